@@ -1,0 +1,148 @@
+// Splits a line into words, and reads names and numbers from them.
+import unicode
+
+// A time, or a length of time.
+pub type Ticks = Int where it >= 0
+
+// Why a line can't be used, in words for the student.
+pub data Mistake { message: Text }
+
+// Text in quotes is one token, and is never taken for a keyword.
+type Token = word(Text) | quoted(Text) | comma
+
+// The part of a line that hasn't been read yet.
+pub type Words { tokens: List<Token>, next: Size = 0 } where next <= tokens.size
+
+pub fn Words.new(line: Str) -> Words {
+  if line.char_list().any(char => char != '\t' and char.is_unsafe_to_print()) {
+    fail Mistake { message: "This line has a control character, which can't be drawn." }
+  }
+
+  var tokens = List<Token>(), rest = unicode.trim(unicode.trim(line).trim_suffix("."))
+  while not rest.is_empty() {
+    if rest.strip_prefix(",") is some(after) {
+      tokens.push(:comma)
+      rest = after
+    } else if rest.strip_prefix("\"") is some(opened) {
+      (inside, some(after)) = opened.cut('"') else fail Mistake { message: "A quote isn't closed." }
+      text = unicode.words(inside).join(" ")
+      if text.is_empty() {
+        fail Mistake { message: "There's nothing between the quotes." }
+      }
+
+      tokens.push(:quoted(text))
+      rest = after
+    } else {
+      (word, after) = unicode.split_prefix_where(rest, char => char != ',' and not char.is_space())
+      tokens.push(:word(word))
+      rest = after
+    }
+
+    rest = unicode.split_prefix_where(rest, char => char.is_space()).1
+  }
+
+  Words { tokens }
+}
+
+// The number of tokens that are left. The methods below count from the first of those.
+pub fn Words.size(self) -> Size { @tokens.size - @next }
+
+pub fn Words.is_comma(self, at: Int) -> Bool { @tokens.get(@next + at) is some(:comma) }
+
+// Returns true if the words of `phrase` come at this place, in any case.
+pub fn Words.has(self, at: Int, phrase: Str) -> Bool {
+  var place = @next + at
+  for keyword in phrase.words() {
+    some(:word(word)) = @tokens.get(place) else return false
+    if not word.equals_no_case_ascii(keyword) { return false }
+    place += 1
+  }
+
+  true
+}
+
+pub fn Words.has_any(self, at: Int, phrases: [Str]) -> Bool {
+  phrases.any(phrase => @has(at, phrase))
+}
+
+// Returns how many tokens come before the next comma, or before the end.
+pub fn Words.clause_size(self) -> Size {
+  @tokens[@next..].find_where(token => token is :comma) else @size()
+}
+
+// Returns where the first of these phrases is, if it's before the next comma. It doesn't look at
+// the first token, which belongs to the name that the phrase ends.
+pub fn Words.find(self, phrases: [Str]) -> Size? {
+  for at in 1..@clause_size() {
+    if @has_any(at, phrases) { return at }
+  }
+
+  none
+}
+
+// Reads `phrase` if it's next.
+pub fn Words.accept(edit self, phrase: Str) -> Bool {
+  if not @has(0, phrase) { return false }
+  @next += phrase.words().count()
+  true
+}
+
+pub fn Words.accept_any(edit self, phrases: [Str]) -> Bool {
+  for phrase in phrases {
+    if @accept(phrase) { return true }
+  }
+
+  false
+}
+
+pub fn Words.accept_comma(edit self) -> Bool {
+  if not @is_comma(0) { return false }
+  @next += 1
+  true
+}
+
+// Reads `count` tokens as a name, so that "the web server" is "web server".
+pub fn Words.read_name(edit self, count: Size) -> Text {
+  require count <= @size()
+
+  first = if count > 1 and @has(0, "the") { @next + 1 } else { @next }
+  @next += count
+  @tokens[first..@next].map(token => token.text()).join(" ")
+}
+
+pub fn Words.read_ticks(edit self, keyword: Str) -> Ticks {
+  digits = if @tokens.get(@next) is some(:word(word)) { word } else { "" }
+  if digits.is_empty() or not digits.bytes.all(byte => byte.is_digit()) {
+    fail Mistake { message: "'{keyword}' needs a whole number, as in '{keyword} 3'." }
+  }
+
+  number = digits.to_int() else fail Mistake { message: "{digits} is too large a number." }
+  @next += 1
+  Ticks(number)
+}
+
+fn Token.text(self) -> Text {
+  match self {
+    :word(text) | :quoted(text) => text
+    :comma => ","
+  }
+}
+
+test "names are read without their quotes, extra spaces or 'the'" {
+  var words = Words.new("  The  web\u{a0}server \"SYN,  to\" , 42. ")
+  expect words.size() == 6 and words.clause_size() == 4
+  expect words.read_name(3) == "web server" and words.read_name(1) == "SYN, to"
+  expect words.accept_comma() and words.read_ticks("at") == 42 and words.size() == 0
+}
+
+test "a keyword matches in any case, but not in quotes" {
+  words = Words.new(`ping "is" lost IS Lost`)
+  expect words.find(["is lost"]) == 3
+}
+
+test "a time is a whole number that fits" {
+  var words = Words.new(each("", "-1", "+1", "2.5", "3ms", "soon", "9223372036854775808"))
+  expect words.read_ticks("takes") fails Mistake { .. }
+}
+
+expect Words.new(each(`"open`, `" "`, "bell\x07", "\u{202e}olleh")) fails Mistake { .. }
