@@ -1,0 +1,248 @@
+// What one line says, before its names are looked up. README.md lists the forms.
+import ./words { Mistake, Ticks, Words }
+
+// A message takes this long if its line doesn't say.
+const usual_takes = 1
+
+pub type Sentence = blank | machines(List<Text>) | loss(message: Text) | action(Action)
+
+// A machine waits for `start`, then for `delay` more, and then does `deed`.
+pub data Action { machine: Text, start: Start = :unstated, delay: Ticks = 0, deed: Deed }
+
+pub type Start =
+  | unstated
+  | meanwhile
+  | at(Ticks)
+  | arrival(message: Text)
+  | timeout(limit: Ticks, message: Text?)
+
+pub type Deed =
+  | send(to: Text, Packet)
+  // With no name, this answers the last message that was sent to the machine.
+  | reply(message: Text?, Packet)
+  | wait
+
+pub data Packet { label: Text, takes: Ticks = usual_takes, is_lost: Bool = false }
+
+// The phrases around a line's main clause, which may come in any order.
+type Details {
+  takes: Ticks? = none,
+  is_lost: Bool = false,
+  delay: Ticks? = none,
+  is_meanwhile: Bool = false,
+  at: Ticks? = none,
+  awaited: Text? = none,
+  timeout: Ticks? = none,
+  // Set by a timeout that's a wait by itself, and not a limit on the wait for a message.
+  is_timer: Bool = false,
+}
+
+const verbs: [Str] = ["sends", "resends", "replies", "answers", "waits", "times out"]
+const loss_phrases: [Str] = ["is lost", "gets lost"]
+const timeout_phrases: [Str] = ["timeout after", "timeout of", "timeout", "times out after"]
+const joining_words: [Str] = ["and", "but", "or", "then"]
+
+// A name at the end of a clause stops at one of these, so commas can be left out.
+const detail_words: [Str] = [
+  "takes", "after", "at", "when", "timeout", "times out", "meanwhile", "lost", "is lost", "and",
+  "but", "or",
+]
+
+pub fn parse(line: Str) -> Sentence {
+  if line.trim().starts_with("#") { return :blank }
+  var words = Words.new(line)
+  if words.size() == 0 { return :blank }
+
+  if words.find(verbs) is none {
+    if words.accept_any(["machines", "machines:"]) { return :machines(read_machines(edit words)) }
+    if words.find(loss_phrases) is some(size) and size + 2 == words.size() {
+      return :loss(words.read_name(size))
+    }
+  }
+
+  :action(read_action(edit words))
+}
+
+fn read_machines(edit words: Words) -> List<Text> {
+  var names = List<Text>()
+  loop {
+    size = words.find(["and"]) else words.clause_size()
+    if size == 0 {
+      fail Mistake { message: "List them, as in 'machines client, router, server'." }
+    }
+
+    names.push(words.read_name(size))
+    if words.size() == 0 { return names }
+    _ = words.accept_comma()
+    _ = words.accept("and")
+  }
+}
+
+fn read_action(edit words: Words) -> Action {
+  var details = Details {}
+  details.read(edit words)
+  size = words.find(verbs) else fail Mistake {
+    message: "Write a sentence such as 'client sends hello to server' or 'hello is lost'.",
+  }
+
+  machine = words.read_name(size)
+  var deed = read_deed(edit words, edit details)
+  details.read(edit words)
+  if words.size() > 0 {
+    extra = words.read_name(words.clause_size())
+    fail Mistake { message: "'{extra}' isn't understood here. If it's part of a name, use quotes." }
+  }
+
+  start = details.start()
+  if deed is :reply(..) and start is not :unstated {
+    fail Mistake { message: "A reply leaves when its message arrives. To delay it, add 'after 2'." }
+  }
+
+  match edit deed {
+    :send(_, packet) | :reply(_, packet) => {
+      packet.takes = details.takes else usual_takes
+      packet.is_lost = details.is_lost
+    }
+    :wait => if details.takes is not none or details.is_lost {
+      fail Mistake { message: "Only a message can take time or be lost, and this line sends none." }
+    }
+  }
+
+  Action { machine, start, delay: details.delay else 0, deed }
+}
+
+fn read_deed(edit words: Words, edit details: Details) -> Deed {
+  if words.accept_any(["sends", "resends"]) { return read_send(edit words) }
+  if words.accept_any(["answers to", "answers", "replies to"]) { return read_answer(edit words) }
+  if words.accept("replies") { return :reply(none, read_reply_label(edit words)) }
+
+  if words.accept("waits for") {
+    if words.accept_any(["a timeout of", "timeout of", "timeout"]) {
+      details.read_timer(edit words)
+    } else {
+      set_once(edit details.awaited, read_last_name(edit words, "what it waits for"), "waits for")
+    }
+  } else if words.accept("waits") {
+    set_once(edit details.delay, words.read_ticks("waits"), "after")
+  } else {
+    _ = words.accept_any(["times out after", "times out"])
+    details.read_timer(edit words)
+  }
+
+  :wait
+}
+
+// The last "to" is the one that counts, since a label such as "request to send" may have its own.
+fn read_send(edit words: Words) -> Deed {
+  var label_size: Size? = none
+  for at in 1..words.clause_size() {
+    if words.has(at, "to") { label_size = at }
+  }
+
+  size = label_size else fail Mistake {
+    message: "Say what goes where, as in 'sends hello to server'. A label with a comma needs quotes.",
+  }
+
+  label = words.read_name(size)
+  _ = words.accept("to")
+  :send(read_last_name(edit words, "who it goes to"), Packet { label })
+}
+
+fn read_answer(edit words: Words) -> Deed {
+  answered: Text? = if words.has(0, "with") or is_at_detail(words) {
+    none
+  } else if words.find(["with"]) is some(size) {
+    words.read_name(size)
+  } else {
+    read_last_name(edit words, "what it answers")
+  }
+
+  :reply(answered, read_reply_label(edit words))
+}
+
+fn read_reply_label(edit words: Words) -> Packet {
+  if not words.accept("with") and is_at_detail(words) { return Packet { label: "reply" } }
+  Packet { label: read_last_name(edit words, "what it replies with") }
+}
+
+fn is_at_detail(words: Words) -> Bool { words.clause_size() == 0 or words.has_any(0, detail_words) }
+
+fn read_last_name(edit words: Words, what: Str) -> Text {
+  size = words.find(detail_words) else words.clause_size()
+  if size == 0 { fail Mistake { message: "Say {what}." } }
+  words.read_name(size)
+}
+
+// Reads as many details as come next.
+fn Details.read(edit self, edit words: Words) {
+  loop {
+    if words.accept_comma() or words.accept_any(joining_words) { continue }
+
+    if words.accept("takes") {
+      set_once(edit @takes, words.read_ticks("takes"), "takes")
+    } else if words.accept("lost") or words.accept_any(loss_phrases) {
+      @is_lost = true
+    } else if words.accept("meanwhile") {
+      @is_meanwhile = true
+    } else if words.accept_any(["at time", "at"]) {
+      set_once(edit @at, words.read_ticks("at"), "at")
+    } else if words.accept_any(timeout_phrases) {
+      set_once(edit @timeout, words.read_ticks("timeout"), "timeout")
+    } else if words.accept_any(["after a timeout of", "after timeout"]) {
+      @read_timer(edit words)
+    } else if words.accept("when") {
+      @read_arrival(edit words)
+    } else if words.accept("after") {
+      if words.find(["arrives"]) is none {
+        set_once(edit @delay, words.read_ticks("after"), "after")
+      } else {
+        @read_arrival(edit words)
+      }
+    } else {
+      return
+    }
+  }
+}
+
+fn Details.read_timer(edit self, edit words: Words) {
+  set_once(edit @timeout, words.read_ticks("timeout"), "timeout")
+  @is_timer = true
+}
+
+fn Details.read_arrival(edit self, edit words: Words) {
+  size = words.find(["arrives"])
+    else fail Mistake { message: "Name a message, as in 'when hello arrives'." }
+
+  set_once(edit @awaited, words.read_name(size), "when")
+  _ = words.accept("arrives")
+}
+
+fn Details.start(self) -> Start {
+  is_waiting = @awaited is not none or @timeout is not none
+  if [@is_meanwhile, @at is not none, is_waiting].count(is_given => is_given) > 1 {
+    fail Mistake { message: "Use only one of 'at', 'meanwhile' and a wait." }
+  }
+
+  if @timeout is some(limit) {
+    // In "a sends b to c, timeout 8", the timer might be meant to run before the send or after it.
+    if @awaited is none and not @is_timer {
+      fail Mistake {
+        message: "A timeout goes on a wait, as in 'client waits for reply, timeout 8'.",
+      }
+    }
+
+    return :timeout(limit, @awaited)
+  }
+
+  if @awaited is some(message) { return :arrival(message) }
+  if @at is some(time) { return :at(time) }
+  if @is_meanwhile { :meanwhile } else { :unstated }
+}
+
+fn set_once<T: Owned>(edit detail: T?, take value: T, keyword: Str) {
+  if detail is not none {
+    fail Mistake { message: "A line can have only one '{keyword}'." }
+  }
+
+  detail = value
+}

@@ -1,0 +1,109 @@
+fn action(line: Str) -> Action {
+  :action(parsed) = parse(line) else panic("not an action")
+  parsed
+}
+
+fn mistake(line: Str) -> Text {
+  _ = parse(line) catch e { return e.message }
+  panic("it was accepted")
+}
+
+expect parse(each("", " \t", "# client sends \"", ".")) == :blank
+expect parse(each("reply is lost", "The reply gets lost.")) == :loss("reply")
+expect parse("timeout at noon is lost") == :loss("timeout at noon")
+
+expect parse(each("machines a, web server, c", "Machines: a, web server and c"))
+  == :machines(["a", "web server", "c"])
+
+test "a send can be worded in several ways" {
+  line = each(
+    "client sends hello to server, takes 3",
+    "client sends hello to server takes 3",
+    "Then the client resends hello to the server, and takes 3.",
+    `"client" SENDS "hello" TO server ,takes 3`,
+  )
+
+  expect action(line)
+    == Action { machine: "client", deed: :send("server", Packet { label: "hello", takes: 3 }) }
+}
+
+test "a label may have several words, and any text in quotes" {
+  expect action("a sends request to send to b").deed
+    == :send("b", Packet { label: "request to send" })
+  expect action(`a sends "seq=1, ack=2" to b but is lost`).deed
+    == :send("b", Packet { label: "seq=1, ack=2", is_lost: true })
+  expect action("a sends packet #1 to b, lost").deed
+    == :send("b", Packet { label: "packet #1", is_lost: true })
+}
+
+test "a reply may leave out its label or what it answers" {
+  expect action("b replies, takes 2").deed == :reply(none, Packet { label: "reply", takes: 2 })
+  expect action(each("b replies with 200 OK", "b replies 200 OK", "b answers with 200 OK")).deed
+    == :reply(none, Packet { label: "200 OK" })
+  expect action(each("b answers ping with pong", "b replies to ping with pong")).deed
+    == :reply("ping", Packet { label: "pong" })
+  expect action("b answers ping after 2")
+    == Action { machine: "b", delay: 2, deed: :reply("ping", Packet { label: "reply" }) }
+}
+
+test "a line can say when it starts, at either end" {
+  expect action(
+    each("at 4, a sends x to b", "at time 4 a sends x to b", "a sends x to b at 4")
+  ).start == :at(4)
+  expect action(each("meanwhile a sends x to b", "a sends x to b, meanwhile")).start == :meanwhile
+  expect action(each("when y arrives, a sends x to b", "a sends x to b after y arrives")).start
+    == :arrival("y")
+  expect action("when y arrives or timeout 8, a sends x to b").start == :timeout(8, "y")
+  expect action("after timeout 8, a sends x to b").start == :timeout(8, none)
+}
+
+test "a machine can wait without sending" {
+  expect action("a waits for y") == Action { machine: "a", start: :arrival("y"), deed: :wait }
+  expect action("a waits 2") == Action { machine: "a", delay: 2, deed: :wait }
+  expect action(each("a waits for y, timeout 8", "a waits for y or times out after 8")).start
+    == :timeout(8, "y")
+  expect action(each("a times out after 8", "a waits for timeout 8")).start == :timeout(8, none)
+}
+
+test "a mistake says what to write" {
+  expect mistake("hello there").starts_with("Write a sentence")
+  expect mistake("a sends x").starts_with("Say what goes where")
+  expect mistake("a sends x to") == "Say who it goes to."
+  expect mistake("a sends x to b takes 2.5") == "'takes' needs a whole number, as in 'takes 3'."
+  expect mistake("a sends x to b, takes 1, takes 2") == "A line can have only one 'takes'."
+  expect mistake("a sends x to b, slowly").starts_with("'slowly' isn't understood")
+  expect mistake("a sends x to b, timeout 8").starts_with("A timeout goes on a wait")
+  expect mistake("at 1, when y arrives, a sends x to b").starts_with("Use only one")
+  expect mistake("a waits for y, takes 3").starts_with("Only a message")
+  expect mistake("machines a,").starts_with("List them")
+}
+
+test "nothing lets a reply start without its message" {
+  start = each("at 0", "meanwhile", "after timeout 1", "when y arrives or timeout 1")
+  expect mistake("{start}, b answers x with y").starts_with("A reply leaves when")
+}
+
+const vocabulary: [Str] = [
+  "a", "b", "3", ",", "\"", "the", "sends", "to", "replies", "answers", "with", "waits", "for",
+  "times out", "after", "at", "when", "arrives", "timeout", "takes", "is", "lost", "or", "machines",
+]
+
+test "no stray keyword gives a machine or a message an empty name" {
+  var parts = ["a", "sends", "x", "to", "b", ""]
+  parts[each(0..6)] = each(vocabulary)
+  parts[each(0..6)] = each(",", "the", "to", "")
+  parsed = parse(parts.join(" ")) catch _ { return }
+  if parsed is :action(found) {
+    expect not found.machine.is_empty()
+    if found.deed is :send(to, packet) { expect not to.is_empty() and not packet.label.is_empty() }
+  }
+}
+
+test "any run of keywords is a sentence or a mistake" (choices: List<u8>) {
+  line = choices.map(choice => vocabulary[Int(choice) % vocabulary.size]).join(" ")
+  _ = parse(line) catch _ { :blank }
+}
+
+test "any text is a sentence or a mistake" (line: Str) {
+  _ = parse(line) catch _ { :blank }
+}
