@@ -1,0 +1,181 @@
+// Looks up the names in the sentences, and works out which messages each line waits for.
+import unicode
+import ./sentence { Action, Packet }
+import ./words { Mistake, Ticks }
+
+// A line on which a machine does something. A machine is a position in `Script.machines`, and a
+// message is known by the position of the step that sends it, which is always an earlier one.
+pub data Step {
+  line: Size,
+  machine: Size,
+  trigger: Trigger,
+  delay: Ticks = 0,
+  message: Message? = none,
+}
+
+pub type Trigger =
+  | meanwhile
+  | at(Ticks)
+  // Waits for all of these messages, with no timeout.
+  | arrivals(List<Size>)
+  | timeout(limit: Ticks, awaited: Size?)
+
+pub data Message { label: Text, to: Size, takes: Ticks, is_lost: Bool }
+
+pub data Script {
+  machines: List<Text> = [],
+  steps: List<Step> = [],
+  // For each line such as "reply is lost", the message that it names.
+  losses: Map<Size, Size> = Map(),
+  // Why each line that was left out can't be used.
+  mistakes: Map<Size, Text> = Map(),
+}
+
+// What the lines so far have sent to one machine.
+type Inbox {
+  // The message that a bare "replies" answers.
+  latest: Size? = none,
+  // The last message from each sender, oldest first. A timeout gives up on them all.
+  expected: List<Size> = [],
+}
+
+type Reader {
+  script: Script = Script {},
+  inboxes: List<Inbox> = [],
+  machine_by_key: Map<Text, Size> = Map(),
+  messages_by_key: Map<Text, List<Size>> = Map(),
+}
+
+pub fn read(text: Str) -> Script {
+  var reader = Reader {}
+  for line, content in text.lines() {
+    reader.read_line(line, content) catch e { reader.script.mistakes[line] = e.message }
+  }
+
+  reader.script
+}
+
+fn Reader.read_line(edit self, line: Size, content: Str) {
+  match sentence.parse(content) {
+    :blank => {}
+    :machines(names) => @declare(names)
+    :loss(name) => @lose(line, name)
+    :action(action) => @act(line, action)
+  }
+}
+
+fn Reader.declare(edit self, names: [Text]) {
+  if not @script.machines.is_empty() {
+    fail Mistake { message: "List the machines once, above the lines that use them." }
+  }
+
+  for name in names { _ = @add_machine(name) }
+}
+
+fn Reader.lose(edit self, line: Size, name: Str) {
+  index = @messages_named(name).last() else fail Mistake { message: "No line above sends {name}." }
+  edit message = @script.steps[index].message else panic("only a step that sends has a name")
+  message.is_lost = true
+  @script.losses[line] = index
+}
+
+// Everything that can fail comes before the first change, so a mistake doesn't add a column.
+fn Reader.act(edit self, line: Size, action: Action) {
+  if action.deed is :reply(name, packet) {
+    answered = @find_received(action.machine, name)
+    machine = @add_machine(action.machine)
+    step = Step { line, machine, trigger: :arrivals([answered]), delay: action.delay }
+    return @send(step, @script.steps[answered].machine, packet)
+  }
+
+  if action.deed is :send(to, _) and unicode.name_key(to) == unicode.name_key(action.machine) {
+    fail Mistake { message: "{action.machine} can't send a message to itself." }
+  }
+
+  stated = @stated_trigger(action)
+  machine = @add_machine(action.machine)
+  recipient: Size? = if action.deed is :send(to, _) { @add_machine(to) } else { none }
+  if stated is some(trigger) { @note_wait(machine, trigger) }
+  trigger = stated else :arrivals(@implied_waits(machine, recipient))
+  step = Step { line, machine, trigger, delay: action.delay }
+  if action.deed is :send(_, packet) and recipient is some(to) {
+    @send(step, to, packet)
+  } else {
+    @script.steps.push(step)
+  }
+}
+
+fn Reader.stated_trigger(self, action: Action) -> Trigger? {
+  match action.start {
+    :unstated => none
+    :meanwhile => :meanwhile
+    :at(time) => :at(time)
+    :arrival(name) => :arrivals([@find_received(action.machine, name)])
+    :timeout(limit, some(name)) => :timeout(limit, @find_received(action.machine, name))
+    :timeout(limit, none) => :timeout(limit, none)
+  }
+}
+
+// A line that doesn't say when it happens follows from the last message to its machine. It may also
+// be an answer to the last one from the machine that it writes to, so it waits for both.
+fn Reader.implied_waits(self, machine: Size, recipient: Size?) -> List<Size> {
+  expected = @inboxes[machine].expected
+  expected.filter(index => index == expected.last() or @script.steps[index].machine == recipient)
+}
+
+// The lines after a wait follow from the message that it names.
+fn Reader.note_wait(edit self, machine: Size, trigger: Trigger) {
+  match trigger {
+    :meanwhile | :at(_) => {}
+    :arrivals(awaited) => for index in awaited { @note_message(machine, index) }
+    :timeout(_, awaited) => {
+      @inboxes[machine].expected.clear()
+      if awaited is not none { @inboxes[machine].latest = awaited }
+    }
+  }
+}
+
+fn Reader.note_message(edit self, machine: Size, index: Size) {
+  sender = @script.steps[index].machine
+  edit inbox = @inboxes[machine]
+  inbox.expected.retain(earlier => @script.steps[earlier].machine != sender)
+  inbox.expected.push(index)
+  inbox.latest = index
+}
+
+fn Reader.send(edit self, step: Step, to: Size, packet: Packet) {
+  index = @script.steps.size
+  message = Message { label: packet.label, to, takes: packet.takes, is_lost: packet.is_lost }
+  @script.steps.push(Step { ..step, message })
+  @messages_by_key.get_or_insert(unicode.name_key(packet.label), []).push(index)
+  @note_message(to, index)
+}
+
+fn Reader.add_machine(edit self, name: Str) -> Size {
+  key = unicode.name_key(name)
+  if @machine_by_key.get(key) is some(known) { return known }
+  machine = @script.machines.size
+  @machine_by_key[key] = machine
+  @script.machines.push(name)
+  @inboxes.push(Inbox {})
+  machine
+}
+
+fn Reader.messages_named(self, name: Str) -> [Size] {
+  @messages_by_key.get(unicode.name_key(name)) else []
+}
+
+// Returns the last message to this machine that has this name, or the latest if there's no name.
+fn Reader.find_received(self, machine_name: Str, name: Text?) -> Size {
+  if @machine_by_key.get(unicode.name_key(machine_name)) is some(machine) {
+    found: Size? = if name is some(label) {
+      @messages_named(label).last_where(index => @script.steps[index].message?.to == machine)
+    } else {
+      @inboxes[machine].latest
+    }
+
+    if found is some(index) { return index }
+  }
+
+  fail Mistake { message: "No line above sends {name else "anything"} to {machine_name}." }
+}
