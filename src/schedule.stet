@@ -1,0 +1,182 @@
+// Works out when each step happens, or why it can't.
+import ./script { Step }
+import ./words { Ticks }
+
+pub type Outcome =
+  | done(Timing)
+  // From `since`, the machine waits with no timeout for a message that's lost or never sent.
+  | blocked(message: Size, since: Ticks)
+  // The line names a time before `free_at`, when its machine's previous line happens.
+  | too_early(free_at: Ticks)
+  // One of its times is too large for an Int.
+  | too_late
+
+pub data Timing {
+  // When the machine acts, and so when its message leaves.
+  time: Ticks,
+  // When its message arrives, or would have if it weren't lost.
+  due: Ticks,
+  // When its timeout ran out, if it did.
+  expired: Ticks? = none,
+}
+
+// Each machine does its own steps in order. One that can't happen is skipped, so that a server that
+// missed the first hello can still answer the second.
+pub fn schedule(steps: [Step], machine_count: Size) -> List<Outcome> {
+  claim result.size == steps.size
+  claim every index in 0..steps.size {
+    follows_the_rules(steps, result, steps[index], result[index])
+  }
+
+  // A machine never goes back in time.
+  claim every later in 0..steps.size {
+    every earlier in 0..later {
+      if steps[earlier].machine == steps[later].machine
+          and result[earlier] is :done(first)
+          and result[later] is :done(second) {
+        first.time <= second.time
+      }
+    }
+  }
+
+  var outcomes = List<Outcome>(), clocks = List.filled(machine_count, Ticks(0))
+  var previous_time: Ticks = 0
+  for step in steps {
+    invariant every index in 0..outcomes.size {
+      if outcomes[index] is :done(timing) {
+        steps[index].machine < clocks.size and timing.time <= clocks[steps[index].machine]
+      }
+    }
+
+    outcome = time_step(steps, outcomes, step, clocks[step.machine], previous_time)
+    if outcome is :done(timing) {
+      clocks[step.machine] = timing.time
+      previous_time = timing.time
+    }
+
+    outcomes.push(outcome)
+  }
+
+  outcomes
+}
+
+// `clock` is the time of this machine's previous step, and `previous_time` is that of any
+// machine's.
+fn time_step(
+  steps: [Step],
+  earlier: [Outcome],
+  step: Step,
+  clock: Ticks,
+  previous_time: Ticks,
+) -> Outcome {
+  claim follows_the_rules(steps, earlier, step, result)
+  claim if result is :done(timing) { timing.time >= clock }
+
+  var start = clock, expired: Ticks? = none
+  match step.trigger {
+    :meanwhile => start = max(clock, previous_time)
+    :at(time) => {
+      if time < clock { return :too_early(clock) }
+      start = time
+    }
+    :arrivals(awaited) => for message in awaited {
+      arrival = arrival_time(steps, earlier, message) else return :blocked(message, clock)
+      start = max(start, arrival)
+    }
+    :timeout(limit, awaited) => {
+      deadline = clock.checked_add(limit) else return :too_late
+      if awaited is some(message)
+          and arrival_time(steps, earlier, message) is some(arrival)
+          and arrival <= deadline {
+        start = max(clock, arrival)
+      } else {
+        start = deadline
+        expired = deadline
+      }
+    }
+  }
+
+  time = start.checked_add(step.delay) else return :too_late
+  due = time.checked_add(step.message?.takes else 0) else return :too_late
+  :done(Timing { time, due, expired })
+}
+
+// Returns none if the message is lost or never sent.
+fn arrival_time(steps: [Step], outcomes: [Outcome], message: Size) -> Ticks? {
+  :done(timing) = outcomes[message] else return none
+  if steps[message].message?.is_lost == false { timing.due } else { none }
+}
+
+spec fn follows_the_rules(
+  steps: [Step],
+  outcomes: [Outcome],
+  step: Step,
+  outcome: Outcome,
+) -> Bool {
+  takes_its_time(step, outcome)
+    and waits_for_arrivals(steps, outcomes, step, outcome)
+    and is_flagged_if_endless(steps, outcomes, step, outcome)
+    and times_out_only_if_late(steps, outcomes, step, outcome)
+}
+
+spec fn takes_its_time(step: Step, outcome: Outcome) -> Bool {
+  if outcome is :done(timing) and step.message is some(message) {
+    timing.due == timing.time + message.takes
+  }
+}
+
+// No reply leaves before the message that it answers arrives.
+spec fn waits_for_arrivals(
+  steps: [Step],
+  outcomes: [Outcome],
+  step: Step,
+  outcome: Outcome,
+) -> Bool {
+  if step.trigger is :arrivals(awaited) and outcome is :done(timing) {
+    every message in awaited {
+      arrives_by(steps, outcomes, message, timing.time - step.delay)
+    }
+  }
+}
+
+// A step is blocked just when it waits, with no timeout, for a message that never arrives.
+spec fn is_flagged_if_endless(
+  steps: [Step],
+  outcomes: [Outcome],
+  step: Step,
+  outcome: Outcome,
+) -> Bool {
+  :arrivals(awaited) = step.trigger else return outcome is not :blocked(..)
+  if outcome is :blocked(missing, _) {
+    awaited.has(missing) and missing < outcomes.size and not arrives(steps, outcomes, missing)
+  } else {
+    every message in awaited { arrives(steps, outcomes, message) }
+  }
+}
+
+spec fn times_out_only_if_late(
+  steps: [Step],
+  outcomes: [Outcome],
+  step: Step,
+  outcome: Outcome,
+) -> Bool {
+  if step.trigger is :timeout(_, some(message)) and outcome is :done(timing) {
+    message < outcomes.size
+      and if timing.expired is some(deadline) {
+        deadline <= timing.time and not arrives_by(steps, outcomes, message, deadline)
+      } else {
+        arrives_by(steps, outcomes, message, timing.time)
+      }
+  }
+}
+
+spec fn arrives(steps: [Step], outcomes: [Outcome], message: Int) -> Bool {
+  0 <= message < min(steps.size, outcomes.size)
+    and outcomes[message] is :done(_)
+    and steps[message].message is some(sent)
+    and not sent.is_lost
+}
+
+spec fn arrives_by(steps: [Step], outcomes: [Outcome], message: Int, time: Int) -> Bool {
+  arrives(steps, outcomes, message) and outcomes[message] is :done(timing) and timing.due <= time
+}
