@@ -1,3 +1,5 @@
+import ./stories
+
 // Describes each step, as in "0-3" for a message or "5!" for a wait that timed out.
 fn times(lines: [Str]) -> Text {
   parsed = script.read(lines.join("\n"))
@@ -76,4 +78,50 @@ test "a time that's too large is flagged" {
   last = Int.max_value()
   expect times(["at {last - 3}, {hello}", "server replies"]) == "{last - 3}-{last} late"
   expect times(["a waits {last}", each("a waits 1", "a times out after 1")]) == "{last} late"
+}
+
+// A slow model, in which a machine looks at the clock on every tick until it may go on. It returns
+// when each step happens and whether it timed out, or none for a step that doesn't happen.
+fn tick_by_tick(steps: [Step]) -> List<(Int, Bool)?> {
+  var results = List<(Int, Bool)?>(), happened = List<(Size, Int)>(), arrivals = Map<Size, Int>()
+  for index, step in steps {
+    since = happened.last_where(((machine, _)) => machine == step.machine)?.1 else 0
+    latest = happened.map(((_, time)) => time).max() else 0
+    var found: (Int, Bool)? = none
+
+    // No number in a story is above 14, so nothing is still to come after this.
+    for now in since..latest + 15 {
+      here = arrivals.filter_map((message, time) => if time <= now { message } else { none })
+      (is_ready, has_expired) = match step.trigger {
+        :meanwhile => (now >= (happened.last()?.1 else 0), false)
+        :at(time) => (now == time, false)
+        :arrivals(awaited) => (awaited.all(message => here.has(message)), false)
+        :timeout(limit, awaited) => (here.any(message => message == awaited), now == since + limit)
+      }
+
+      if is_ready or has_expired {
+        found = (now + step.delay, not is_ready)
+        break
+      }
+    }
+
+    results.push(found)
+    (time, _) = found else continue
+    happened.push((step.machine, time))
+    if step.message is some(sent) and not sent.is_lost { arrivals[index] = time + sent.takes }
+  }
+
+  results
+}
+
+test "the times agree with a model that goes tick by tick" (lines: List<stories.Line>) {
+  parsed = script.read(stories.text(lines))
+  expected = tick_by_tick(parsed.steps)
+  for index, outcome in schedule(parsed.steps, parsed.machines.size) {
+    if outcome is :done(timing) {
+      expect expected[index] == (timing.time, timing.expired is not none)
+    } else {
+      expect expected[index] is none
+    }
+  }
 }

@@ -1,0 +1,64 @@
+// Builds documents from generated values, since random text is almost never a sentence. There are
+// few machines and labels, so that lines often refer to each other.
+
+pub table Machine | text: Str {
+  short           | "a"
+  plain           | "server"
+  long            | "a very distant name server"
+  wide            | "路由器"
+}
+
+pub table Name | text: Str {
+  short        | "m"
+  long         | "GET index of everything"
+  wide         | "你好 café"
+}
+
+// Long enough for a stretch of time to be left out of the drawing.
+pub type Short = Int where 0 <= it <= 14
+
+pub type Opening =
+  | plain
+  | meanwhile
+  | at(Short)
+  | on_arrival(Name)
+  | on_arrival_or_timeout(Name, Short)
+
+pub type Line =
+  | send(Opening, from: Machine, Name, to: Machine, takes: Short)
+  | lost_send(from: Machine, Name, to: Machine, takes: Short)
+  | reply(Machine, Name, takes: Short, delay: Short)
+  | answer(Machine, answered: Name, Name)
+  | loss(Name)
+  | wait(Machine, Name)
+  | wait_with_timeout(Machine, Name, Short)
+  | timer(Machine, Short)
+
+pub fn text(lines: [Line]) -> Text { lines.map(line => line.text()).join("\n") }
+
+fn Line.text(self) -> Text {
+  match self {
+    :send(opening, from, name, to, takes) =>
+      "{opening.text()}{from.text} sends {name.text} to {to.text}, takes {takes}"
+    :lost_send(from, name, to, takes) =>
+      "meanwhile {from.text} sends {name.text} to {to.text}, takes {takes}, lost"
+    :reply(machine, name, takes, delay) =>
+      "{machine.text} replies with {name.text}, takes {takes}, after {delay}"
+    :answer(machine, answered, name) => "{machine.text} answers {answered.text} with {name.text}"
+    :loss(name) => "{name.text} is lost"
+    :wait(machine, name) => "{machine.text} waits for {name.text}"
+    :wait_with_timeout(machine, name, limit) =>
+      "{machine.text} waits for {name.text}, timeout {limit}"
+    :timer(machine, limit) => "{machine.text} times out after {limit}"
+  }
+}
+
+fn Opening.text(self) -> Text {
+  match self {
+    :plain => ""
+    :meanwhile => "meanwhile "
+    :at(time) => "at {time}, "
+    :on_arrival(name) => "when {name.text} arrives, "
+    :on_arrival_or_timeout(name, limit) => "when {name.text} arrives or timeout {limit}, "
+  }
+}
