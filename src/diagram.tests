@@ -1,0 +1,40 @@
+fn flags(lines: [Str]) -> List<(Size, Text)> {
+  Diagram.new(lines.join("\n")).flags.map((line, flag) => (line, copy flag)).sorted()
+}
+
+const exchange = "client sends hello to server, takes 3\nserver replies\nreply is lost"
+
+test "waiting on a lost message is flagged unless there's a timeout" {
+  wait = each("client waits for reply", "when reply arrives, client sends bye to server")
+  expect flags([exchange, wait])
+    == [(3, "client waits for reply (line 2), which is lost, with no timeout.")]
+  expect flags([exchange, "{wait}, timeout 8"]).is_empty()
+}
+
+test "a loss that nobody waits for isn't flagged" { expect flags([exchange]).is_empty() }
+
+test "each flag is on its own line, and says what's wrong" {
+  expect flags([
+    "# A comment",
+    "at 2, a sends x to b, lost",
+    "b replies",
+    "nonsense is lost",
+    "a replies",
+    "at 1, a sends y to b",
+    "at {Int.max_value()}, a sends z to b",
+  ])
+    == [
+      (2, "b waits for x (line 2), which is lost, with no timeout."),
+      (3, "No line above sends nonsense."),
+      (4, "a waits for reply (line 3), which is never sent, with no timeout."),
+      (5, "a does its lines in order, and the one above is at 2."),
+      (6, "This would happen too far in the future."),
+    ]
+}
+
+test "an arrow runs from the row where it leaves to the row where it arrives or is lost" {
+  expect Diagram.new(exchange).arrows.values() == [
+    Arrow { step: 0, from: 0, to: 1, first_row: 0, last_row: 3 },
+    Arrow { step: 1, from: 1, to: 0, first_row: 4, last_row: 5 },
+  ]
+}
