@@ -1,0 +1,157 @@
+import unicode
+import ./schedule
+import ./stories
+
+fn draw(lines: [Str]) -> List<Text> {
+  plain_text(Diagram.new(lines.join("\n"))).lines().map(line => copy line)
+}
+
+expect plain_text(Diagram.new(each("", "# nothing yet", "nonsense"))) == ""
+expect draw(["machines a, b"]) == ["time   a             b"]
+
+test "a lost reply, a timeout and a second try" {
+  expect draw([
+    "client sends hello to server, takes 3",
+    "server replies, takes 2",
+    "reply is lost",
+    "client waits for reply, timeout 6",
+    "client resends hello to server",
+  ])
+    == [
+      `time client                    server`,
+      `   0    |- hello ---.             |`,
+      `   1    |            \            |`,
+      `   2    |             \           |`,
+      `   3    |              '--------->|`,
+      `        |               .- reply -|`,
+      `   4    |              X          |`,
+      `   5    |                         |`,
+      `   6    *- timeout                |`,
+      `        |- hello ---.             |`,
+      `   7    |            '----------->|`,
+    ]
+}
+
+test "messages cross" {
+  expect draw(["a sends FIN to b, takes 4", "meanwhile b sends FIN to a, takes 4"]) == [
+    `time   a                     b`,
+    `   0   |- FIN -.             |`,
+    `       |        \    .- FIN -|`,
+    `   1   |         \  /        |`,
+    `   2   |          \/         |`,
+    `   3   |          /\         |`,
+    `   4   |         /  '------->|`,
+    `       |<-------'            |`,
+  ]
+}
+
+test "one message overtakes another, and a machine is stuck" {
+  expect draw([
+    "a sends 1 to b, takes 3",
+    "a sends 2 to b",
+    "a sends 3 to b, takes 7, lost",
+    "b waits for 3",
+  ])
+    == [
+      `time   a             b`,
+      `   0   |- 1 -.       |`,
+      `       |- 2 -.\      |`,
+      `       |- 3 -.\\     |`,
+      `   1   |      \'\--->|`,
+      `   2   |       \ \   |`,
+      `   3   |        \ '->|`,
+      `   4   |         X   |`,
+      `       |             ?- stuck`,
+    ]
+}
+
+test "an arrow passes a machine, and a long wait is shortened" {
+  expect draw([
+    "machines client, router, server",
+    "client sends GET / to server, takes 40000",
+    "at 1, server sends ping to client, takes 2",
+  ])
+    == [
+      ` time client         router           server`,
+      `    0    |- GET / --------.              |`,
+      `    1    |            .----\------ ping -|`,
+      `    2    |           /  |   \            |`,
+      `    3    |<---------'   |    \           |`,
+      `    :    :              :     \          :`,
+      `40000    |              |      '-------->|`,
+    ]
+}
+
+// Returns what's in each column of a line. A wide character leaves its second column empty.
+fn cells_of(line: Str) -> List<Text> {
+  var cells = List<Text>()
+  for grapheme in unicode.graphemes(line) {
+    cells.push(grapheme)
+    cells.grow_by(unicode.display_width(grapheme) - 1, "")
+  }
+
+  cells
+}
+
+// Reads the time axis as a person would, looking upward for the nearest number.
+fn time_of_row(body: [Text], row: Size) -> Int? {
+  body[..row + 1].filter_map(line => line[..4].trim().to_int()).last()
+}
+
+test "every message can be read, and followed from its sender to its end" (
+  lines: List<stories.Line>,
+) {
+  diagram = Diagram.new(stories.text(lines))
+  steps = diagram.script.steps
+  text = plain_text(diagram)
+  [header, ..] = text.lines() else return
+  body = text.lines()[1..].map(line => copy line)
+  grid = body.map(line => cells_of(line[5..]))
+  expect header.words().list()[1..].join(" ") == diagram.script.machines.join(" ")
+
+  for step, outcome in schedule_of(diagram) {
+    :done(timing) = outcome else continue
+    message = steps[step].message else continue
+    arrow = diagram.arrows[step]
+    sender = diagram.columns[steps[step].machine].lifeline
+    recipient = diagram.columns[message.to].lifeline
+    direction = (recipient - sender).sign()
+
+    start = grid[arrow.first_row]
+    expect time_of_row(body, arrow.first_row) == timing.time
+    expect if direction > 0 {
+      start[sender..].join("").starts_with("|- {message.label} -")
+    } else {
+      start[..sender + 1].join("").ends_with("- {message.label} -|")
+    }
+
+    // Past the label, the arrow is level until it turns. It may pass under other arrows.
+    var column = sender + direction * (unicode.display_width(message.label) + 4)
+    while start[column] != "." {
+      expect `-\/+`.contains(start[column]) and start[column] != ""
+      column += direction
+    }
+
+    for row in arrow.first_row + 1..arrow.last_row {
+      column += direction
+      expect [if direction > 0 { `\` } else { "/" }, "+", "'", "X"].has(grid[row][column])
+    }
+
+    end = grid[arrow.last_row]
+    expect end[column + direction] == if message.is_lost { "X" } else { "'" }
+    if not message.is_lost {
+      expect time_of_row(body, arrow.last_row) == timing.due
+      expect end[recipient] == "|"
+      expect end[recipient - direction] == if direction > 0 { ">" } else { "<" }
+    }
+  }
+}
+
+fn schedule_of(diagram: Diagram) -> List<schedule.Outcome> {
+  schedule.schedule(diagram.script.steps, diagram.script.machines.size)
+}
+
+test "an arrow carries on from one batch of rows to the next" {
+  lines = draw(["a sends slow to b, takes 999", "at 0, b sends x to c\n".repeat(200)])
+  expect lines.size == 404 and lines[2..403].all(line => line.contains(`\`))
+}
