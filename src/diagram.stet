@@ -112,3 +112,17 @@ fn endless_wait(machine: Str, awaited: Step, outcome: Outcome) -> Text {
   fate = if outcome is :done(_) { "lost" } else { "never sent" }
   "{machine} waits for {message.label} (line {awaited.line + 1}), which is {fate}, with no timeout."
 }
+
+// Returns the steps whose arrows and marks stand for this line. For a line that sends nothing, such
+// as a loss or a wait, those include the message that it's about.
+pub fn Diagram.steps_for(self, line: Size) -> List<Size> {
+  if @script.losses.get(line) is some(message) { return [message] }
+  index = @script.steps.find_where(step => step.line == line) else return []
+  step = @script.steps[index]
+  if step.message is not none { return [index] }
+  match step.trigger {
+    :arrivals(awaited) => awaited + [index]
+    :timeout(_, some(awaited)) => [awaited, index]
+    :timeout(_, none) | :meanwhile | :at(_) => [index]
+  }
+}

@@ -1,16 +1,41 @@
 // What the screen shows, and what each key does.
 import extra/term_ui as ui
 import ./app { App }
+import ./diagram_pane
 import ./text_pane
+
+// The sentences get this share of the screen, up to a width that few sentences need.
+const text_percent = 45
+const max_text_columns = 60
 
 // This runs again after every key, so only a handler may change the text. Drawing a pane scrolls
 // it, which comes to the same however often it's done.
 pub fn show(edit app: App) {
   if ui.is_pressed(:char('q'), mods: :ctrl, help: "quit") { ui.quit() }
   ui.on_event(event => app.edit_text(event))
-  ui.panel("Sentences", height: :fill, () => {
-    ui.canvas((edit frame) => text_pane.draw(edit frame, app.document, edit app.text_top))
-  })
+  ui.with_size((columns, _) => ui.row(height: :fill, () => {
+    text_panel(edit app, min(columns * text_percent / 100, max_text_columns))
+    diagram_panel(edit app)
+  }))
 
   ui.key_help()
+}
+
+fn text_panel(edit app: App, width: Size) {
+  ui.panel("Sentences", width: :fixed(width), height: :fill, () => {
+    ui.canvas((edit frame) => text_pane.draw(edit frame, app.document, edit app.text_top))
+  })
+}
+
+fn diagram_panel(edit app: App) {
+  ui.panel("Diagram", width: :fill, height: :fill, () => {
+    if app.diagram.columns.is_empty() {
+      return ui.text("Type a sentence, such as:\n\nclient sends hello to server, takes 3")
+    }
+
+    selected = app.selected_steps()
+    ui.canvas((edit frame) => {
+      diagram_pane.draw(edit frame, app.diagram.value, selected, edit app.scroll, follows: true)
+    })
+  })
 }

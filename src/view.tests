@@ -1,5 +1,7 @@
 // A Session runs the view with no terminal.
 import extra/tui { Frame }
+import ./drawing
+import ./stories
 
 const up = "\x1b[A"
 const down = "\x1b[B"
@@ -50,7 +52,7 @@ test "a change can be undone and redone" {
 }
 
 test "a long line wraps, and the caret follows it" {
-  var tester = Tester.new("", (30, 10))
+  var tester = Tester.new("", (60, 10))
   frame = tester.press("the quick brown fox jumps over the lazy dog\x1b[D\x1b[D\x1b[D")
   expect frame.text().contains("1  the quick") and text_at_caret(frame).starts_with("dog")
 }
@@ -60,4 +62,76 @@ test "the text scrolls to keep the caret in sight" {
   expect text_at_caret(tester.press(home)).starts_with("# line 50.")
   expect text_at_caret(tester.press(page_up.repeat(3))).starts_with("# line 20.")
   expect text_at_caret(tester.press(ctrl_home)).starts_with("# line 1.")
+}
+
+// Returns the highlighted pieces of the diagram, from the top down.
+fn highlighted(frame: Frame) -> Text {
+  runs =
+    frame.runs().flat_map(row => row.filter(run => run.style.reverse or run.style.color == :green))
+  runs.map(run => copy run.text).join(" ")
+}
+
+const exchange = "client sends hello to server, takes 2\nserver replies\nreply is lost"
+
+test "the diagram grows as the lines are typed" {
+  var tester = Tester.new("")
+  expect tester.press("").text().contains("Type a sentence")
+  expect tester.press("client sends hello to server").text().contains("|- hello -.")
+  expect tester.press("\rserver replies").text().contains(".- reply -|")
+  expect not tester.press(backspace).text().contains(".- reply -|")
+}
+
+test "the arrow for the caret's line is highlighted" {
+  var tester = Tester.new("{exchange}\nclient waits for reply, timeout 5\n")
+  expect highlighted(tester.press("")) == ""
+  expect highlighted(tester.press(up)) == ".- reply - X *- timeout"
+  expect highlighted(tester.press(up)) == ".- reply - X"
+  expect highlighted(tester.press(up)) == ".- reply - X"
+  expect highlighted(tester.press(up)) == `- hello ---. \ '--------->`
+}
+
+test "of two messages with one name, only the caret's is highlighted" {
+  var tester = Tester.new("a sends x to b\nb sends x to a")
+  expect highlighted(tester.press("")).contains("<")
+  expect not highlighted(tester.press(up)).contains("<")
+}
+
+test "the diagram scrolls down and sideways to the caret's arrow" {
+  var tester = Tester.new(List.filled_by(30, i => "m{i} sends x{i} to m{i + 1}").join("\n"))
+  frame = tester.press("")
+  expect highlighted(frame).starts_with("- x29 -.") and frame.text().lines()[1].contains("m30")
+  expect highlighted(tester.press(ctrl_home)).starts_with("- x0 -.")
+}
+
+test "each line that sends a message highlights its own label" (lines: List<stories.Line>) {
+  var tester = Tester.new(stories.text(lines.first_items(12)), (100, 12))
+  for line in reverse 0..min(lines.size, 12) {
+    labels = tester.press("").runs().flat_map(row => {
+      row.filter(run => run.style.reverse and run.style.color == :green).map(run => copy run.text)
+    })
+
+    steps = tester.app.diagram.script.steps
+    if not tester.app.diagram.flags.has(line)
+        and steps.first_where(step => step.line == line)?.message is some(message) {
+      expect labels == [message.label]
+    }
+
+    _ = tester.press(up)
+  }
+}
+
+test "a screen that's large enough shows the same drawing as the export" (
+  lines: List<stories.Line>,
+) {
+  var tester = Tester.new(stories.text(lines.first_items(8)), (400, 200))
+  screen = tester.press("").text()
+  for row, line in drawing.plain_text(tester.app.diagram.value).lines() {
+    expect screen.lines()[row + 1].split_text("│").get(3)?.trim_end() == line
+  }
+}
+
+test "a screen of any size can be drawn" {
+  size = (each(0, 1, 7, 12, 13, 14, 15, 16, 20, 40), each(0..6))
+  var tester = Tester.new("{exchange}\n路由器 sends 你好 to client", size)
+  expect tester.press("\t{up}\tx").rows == size.1
 }

@@ -1,0 +1,83 @@
+// Shows the part of the drawing that fits. The names and the time axis stay in sight as it scrolls.
+import extra/tui { Frame, Style }
+import ./diagram { Diagram }
+import ./drawing { Ink, Span }
+
+// The first column and row of the drawing that are in sight.
+pub data Scroll { column: Int = 0, row: Int = 0 }
+
+table usual_style(ink: Ink) -> Style {
+  :name     => Style { color: :cyan, bold: true }
+  :lifeline => Style { dim: true }
+  :arrow    => Style {}
+  :label    => Style {}
+  :timer    => Style { color: :magenta }
+  :alarm    => Style { color: :red }
+}
+
+// The label is in reverse, so that the highlight shows on a terminal with no colors.
+table highlighted_style(ink: Ink) -> Style {
+  :arrow => Style { color: :green, bold: true }
+  :label => Style { color: :green, bold: true, reverse: true }
+  else   => Style { ..usual_style(ink), bold: true, reverse: true }
+}
+
+// Highlights the steps in `selected`. If `follows` is set, it first scrolls to them.
+pub fn draw(
+  edit frame: Frame,
+  diagram: Diagram,
+  selected: [Size],
+  edit scroll: Scroll,
+  follows: Bool,
+) {
+  title = drawing.axis_title(diagram)
+  width = Size.of(frame.columns - title.size) else return
+  height = Size.of(frame.rows - 1) else return
+  if follows { follow(edit scroll, diagram, selected, width, height) }
+  scroll.column = scroll.column.clamp(0, max(diagram.width() - width, 0))
+  scroll.row = scroll.row.clamp(0, max(diagram.rows.size - height, 0))
+
+  var body = Frame.new((width, frame.rows))
+  frame.put(0, 0, title, Style { dim: true })
+  put_spans(edit body, 0, drawing.names(diagram), scroll, selected)
+  for offset, spans in drawing.rows(diagram, scroll.row, height) {
+    frame.put(0, offset + 1, drawing.axis_label(diagram, scroll.row + offset), Style { dim: true })
+    put_spans(edit body, offset + 1, spans, scroll, selected)
+  }
+
+  frame.put_frame(title.size, 0, body)
+}
+
+fn put_spans(edit frame: Frame, row: Int, spans: [Span], scroll: Scroll, selected: [Size]) {
+  for span in spans {
+    is_selected = span.step is some(step) and selected.has(step)
+    style = if is_selected { highlighted_style(span.ink) } else { usual_style(span.ink) }
+    frame.put(span.column - scroll.column, row, span.text, style)
+  }
+}
+
+// Scrolls as little as it can. What's revealed last wins if they don't all fit, so a label comes
+// after its arrow.
+fn follow(edit scroll: Scroll, diagram: Diagram, selected: [Size], width: Size, height: Size) {
+  for step in selected {
+    arrow = diagram.arrows.get(step) else continue
+    bring_into_view(edit scroll.row, height, arrow.last_row, arrow.last_row + 1)
+    for machine in [arrow.to, arrow.from] {
+      start = diagram.columns[machine].name_start
+      end = start + tui.display_width(diagram.script.machines[machine])
+      bring_into_view(edit scroll.column, width, start, end)
+    }
+  }
+
+  for row, caption in diagram.captions {
+    if diagram.rows[row].content is :event(step, _) and selected.has(step) {
+      start = diagram.columns[caption.label.machine].label_start(caption.label)
+      bring_into_view(edit scroll.row, height, row, row + 1)
+      bring_into_view(edit scroll.column, width, start, start + caption.label.width)
+    }
+  }
+}
+
+fn bring_into_view(edit first: Int, size: Size, start: Int, end: Int) {
+  first = min(max(first, end - size), start)
+}
