@@ -1,4 +1,4 @@
-// Draws the sentences, with line numbers and the caret.
+// Draws the sentences, with their line numbers, their flags and the caret.
 import extra/tui { Frame, Run, Style }
 import ./document { Document }
 
@@ -6,7 +6,7 @@ import ./document { Document }
 pub data Position { line: Size = 0, part: Size = 0 }
 
 // Draws from `top`, after scrolling that just enough to show the caret.
-pub fn draw(edit frame: Frame, document: Document, edit top: Position) {
+pub fn draw(edit frame: Frame, document: Document, flags: Map<Size, Text>, edit top: Position) {
   text = document.text()
   lines = text.split('\n').list()
   gutter = "{lines.size}".size + 2
@@ -26,12 +26,19 @@ pub fn draw(edit frame: Frame, document: Document, edit top: Position) {
     is_current = line == caret.line
     number = "{line + 1}".pad_start(gutter - 2)
     frame.put(0, row, number, Style { bold: is_current, dim: not is_current })
+    is_flagged = flags.has(line)
+    if is_flagged {
+      frame.put(gutter - 2, row, "!", Style { color: :red, bold: true })
+    }
+
     if is_current {
       frame.cursor = (gutter + min(caret_column, width), row + caret.part)
     }
 
+    // The caret's line is often just unfinished, so it only gets the mark.
+    style = Style { color: if is_flagged and not is_current { :red } else { :usual } }
     for part in wrapped(lines[line], width) {
-      frame.put(gutter, row, part, Style {})
+      frame.put(gutter, row, part, style)
       row += 1
     }
   }

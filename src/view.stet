@@ -1,5 +1,6 @@
 // What the screen shows, and what each key does.
 import extra/term_ui as ui
+import extra/tui { Style }
 import ./app { App }
 import ./diagram_pane
 import ./text_pane
@@ -18,12 +19,15 @@ pub fn show(edit app: App) {
     diagram_panel(edit app)
   }))
 
+  status_line(app)
   ui.key_help()
 }
 
 fn text_panel(edit app: App, width: Size) {
   ui.panel("Sentences", width: :fixed(width), height: :fill, () => {
-    ui.canvas((edit frame) => text_pane.draw(edit frame, app.document, edit app.text_top))
+    ui.canvas(
+      (edit frame) => text_pane.draw(edit frame, app.document, app.diagram.flags, edit app.text_top)
+    )
   })
 }
 
@@ -38,4 +42,14 @@ fn diagram_panel(edit app: App) {
       diagram_pane.draw(edit frame, app.diagram.value, selected, edit app.scroll, follows: true)
     })
   })
+}
+
+// Explains the flag on the caret's line, or else the first one.
+fn status_line(app: App) {
+  flags = app.diagram.flags
+  caret_line = app.document.caret_line()
+  first = flags.keys().min() else return ui.label("")
+  line = if flags.has(caret_line) { caret_line } else { first }
+  others = if flags.size > 1 { " ({flags.size - 1} more flagged)" } else { "" }
+  ui.text("Line {line + 1}: {flags[line]}{others}", style: Style { color: :yellow })
 }

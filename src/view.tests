@@ -54,7 +54,7 @@ test "a change can be undone and redone" {
 test "a long line wraps, and the caret follows it" {
   var tester = Tester.new("", (60, 10))
   frame = tester.press("the quick brown fox jumps over the lazy dog\x1b[D\x1b[D\x1b[D")
-  expect frame.text().contains("1  the quick") and text_at_caret(frame).starts_with("dog")
+  expect frame.text().contains("1! the quick") and text_at_caret(frame).starts_with("dog")
 }
 
 test "the text scrolls to keep the caret in sight" {
@@ -134,4 +134,21 @@ test "a screen of any size can be drawn" {
   size = (each(0, 1, 7, 12, 13, 14, 15, 16, 20, 40), each(0..6))
   var tester = Tester.new("{exchange}\n路由器 sends 你好 to client", size)
   expect tester.press("\t{up}\tx").rows == size.1
+}
+
+test "waiting on a lost message is flagged until a timeout is added" {
+  var tester = Tester.new("{exchange}\nclient waits for reply")
+  flagged = tester.press("").text()
+  expect flagged.contains("4! client waits") and flagged.contains("?- stuck")
+  expect flagged.contains("Line 4: client waits for reply (line 2), which is lost")
+
+  mended = tester.press(", timeout 8").text()
+  expect mended.contains("4  client waits") and mended.contains("*- timeout")
+  expect not mended.contains("Line 4") and not mended.contains("stuck")
+}
+
+test "the caret's flag is explained, or else the first one" {
+  var tester = Tester.new("x is lost\ny is lost\n")
+  expect tester.press("").text().contains("Line 1: No line above sends x. (1 more flagged)")
+  expect tester.press(up).text().contains("Line 2: No line above sends y. (1 more flagged)")
 }
