@@ -5,10 +5,13 @@ import ./diagram_pane
 import ./document { Document }
 import ./text_pane
 
+pub type Mode = editing | viewing
+
 pub type App {
   pub readonly document: Document,
   // Always the diagram of the document's text. It's frozen because each key copies the App.
   pub readonly diagram: Frozen<Diagram>,
+  pub mode: Mode = :editing,
   pub text_top: text_pane.Position = text_pane.Position {},
   pub scroll: diagram_pane.Scroll = diagram_pane.Scroll {},
 }

@@ -6,6 +6,25 @@ import ./drawing { Ink, Span }
 // The first column and row of the drawing that are in sight.
 pub data Scroll { column: Int = 0, row: Int = 0 }
 
+const columns_per_key = 8
+
+// Returns false if the key doesn't scroll. Drawing stops the scroll at the diagram's edges.
+pub fn Scroll.press(edit self, key: tui.Key, diagram: Diagram, page_rows: Int) -> Bool {
+  match key {
+    :up => @row -= 1
+    :down => @row += 1
+    :left => @column -= columns_per_key
+    :right => @column += columns_per_key
+    :page_up => @row -= page_rows
+    :page_down => @row += page_rows
+    :home => self = Scroll {}
+    :end => @row = diagram.rows.size
+    else => return false
+  }
+
+  true
+}
+
 table usual_style(ink: Ink) -> Style {
   :name     => Style { color: :cyan, bold: true }
   :lifeline => Style { dim: true }

@@ -13,14 +13,31 @@ const max_text_columns = 60
 // it, which comes to the same however often it's done.
 pub fn show(edit app: App) {
   if ui.is_pressed(:char('q'), mods: :ctrl, help: "quit") { ui.quit() }
-  ui.on_event(event => app.edit_text(event))
-  ui.with_size((columns, _) => ui.row(height: :fill, () => {
-    text_panel(edit app, min(columns * text_percent / 100, max_text_columns))
-    diagram_panel(edit app)
-  }))
+  ui.with_size((columns, rows) => match app.mode {
+    :editing => editor(edit app, columns)
+    :viewing => viewer(edit app, rows)
+  })
 
   status_line(app)
   ui.key_help()
+}
+
+fn editor(edit app: App, columns: Size) {
+  if ui.is_pressed(:tab, help: "view") { app.mode = :viewing }
+  ui.on_event(event => app.edit_text(event))
+  ui.row(height: :fill, () => {
+    text_panel(edit app, min(columns * text_percent / 100, max_text_columns))
+    diagram_panel(edit app, "Diagram")
+  })
+}
+
+fn viewer(edit app: App, rows: Size) {
+  if ui.is_pressed(:tab, help: "edit") or ui.is_pressed(:escape) { app.mode = :editing }
+  ui.on_event(event => {
+    event is :key(key, :plain) and app.scroll.press(key, app.diagram.value, max(rows / 2, 1))
+  })
+
+  diagram_panel(edit app, "Diagram (the arrow keys scroll)")
 }
 
 fn text_panel(edit app: App, width: Size) {
@@ -31,15 +48,16 @@ fn text_panel(edit app: App, width: Size) {
   })
 }
 
-fn diagram_panel(edit app: App) {
-  ui.panel("Diagram", width: :fill, height: :fill, () => {
+fn diagram_panel(edit app: App, title: Str) {
+  ui.panel(title, width: :fill, height: :fill, () => {
     if app.diagram.columns.is_empty() {
       return ui.text("Type a sentence, such as:\n\nclient sends hello to server, takes 3")
     }
 
     selected = app.selected_steps()
+    follows = app.mode is :editing
     ui.canvas((edit frame) => {
-      diagram_pane.draw(edit frame, app.diagram.value, selected, edit app.scroll, follows: true)
+      diagram_pane.draw(edit frame, app.diagram.value, selected, edit app.scroll, follows)
     })
   })
 }

@@ -5,6 +5,7 @@ import ./stories
 
 const up = "\x1b[A"
 const down = "\x1b[B"
+const right = "\x1b[C"
 const home = "\x1b[H"
 const end = "\x1b[F"
 const page_up = "\x1b[5~"
@@ -151,4 +152,16 @@ test "the caret's flag is explained, or else the first one" {
   var tester = Tester.new("x is lost\ny is lost\n")
   expect tester.press("").text().contains("Line 1: No line above sends x. (1 more flagged)")
   expect tester.press(up).text().contains("Line 2: No line above sends y. (1 more flagged)")
+}
+
+test "Tab shows the diagram alone, where keys scroll it and don't change the text" {
+  text = List.filled_by(30, i => "m{i} sends x{i} to m{i + 1}").join("\n")
+  var tester = Tester.new(text)
+  start = tester.press("\t{home}").text()
+  expect start.contains("|- x0 -.") and not start.contains("sends")
+  expect tester.press("typing{up}{up}").text() == start
+  expect not tester.press(down).text().contains("x0")
+  expect tester.press("{end}{right.repeat(99)}").text().contains("|- x29 -.")
+  expect tester.press("{home}\t").text().contains("|- x29 -.")
+  expect tester.app.document.text() == text
 }
