@@ -1,23 +1,35 @@
 // The state of the editor, and what the student can do to it.
+import io
 import extra/tui
 import ./diagram { Diagram }
 import ./diagram_pane
 import ./document { Document }
+import ./storage { Places }
 import ./text_pane
 
 pub type Mode = editing | viewing
+
+// The result of a command, which is shown until the next key.
+pub data Notice { text: Text, is_error: Bool = false }
 
 pub type App {
   pub readonly document: Document,
   // Always the diagram of the document's text. It's frozen because each key copies the App.
   pub readonly diagram: Frozen<Diagram>,
+  saved_text: Frozen<Text>,
   pub mode: Mode = :editing,
+  pub is_confirming_quit: Bool = false,
+  pub notice: Notice? = none,
   pub text_top: text_pane.Position = text_pane.Position {},
   pub scroll: diagram_pane.Scroll = diagram_pane.Scroll {},
 }
 
 pub fn App.new(text: Str) -> App {
-  App { document: Document.new(text), diagram: Frozen.of(Diagram.new(text)) }
+  App {
+    document: Document.new(text),
+    diagram: Frozen.of(Diagram.new(text)),
+    saved_text: Frozen.of(copy text),
+  }
 }
 
 // Returns false if the event isn't for editing.
@@ -30,3 +42,19 @@ pub fn App.edit_text(edit self, event: tui.Event) -> Bool {
 }
 
 pub fn App.selected_steps(self) -> List<Size> { @diagram.steps_for(@document.caret_line()) }
+
+pub fn App.has_unsaved_changes(self) -> Bool { @document.text() != @saved_text.value }
+
+pub fn App.save(edit self, places: Places) {
+  // The text only counts as saved once it's on the disk.
+  claim identical(@saved_text, old @saved_text) or io.save returned _
+
+  text = @document.text()
+  io.save(places.text, text) catch e {
+    @notice = Notice { text: "Not saved: {e}", is_error: true }
+    return
+  }
+
+  @saved_text = Frozen.of(text)
+  @notice = Notice { text: "Saved {places.name}." }
+}

@@ -1,4 +1,4 @@
-// ladder
+// ladder [FILE]
 //
 // An editor that draws a ladder diagram from sentences about who sends what to whom.
 import cli
@@ -7,21 +7,26 @@ import screen_io { ScreenIo }
 import terminal
 import extra/term_ui as ui
 import ./app { App }
+import ./storage { Places }
 import ./view
 
 // Draws a ladder diagram from sentences about who sends what to whom.
-data Options is cli.Cli {}
+data Options {
+  file: cli.File?,  // the sentences to edit, which are in untitled.ladder if you don't say
+}
+
+Options is cli.Cli { file as "FILE" }
 
 // How long the program has to finish after a signal such as SIGTERM.
 const time_to_stop = 5s
 
 // Takes over the terminal, runs the view until it ends, and then puts the terminal back.
-fn run_on_screen(edit app: App) -> ui.Ending {
+fn run_on_screen(edit app: App, places: Places) -> ui.Ending {
   (ending, received) = terminal.full_screen(time_to_stop, screen => with ScreenIo = screen.io() {
     // With the mouse off, the terminal's own selecting and copying still work.
     options = ui.Options { uses_mouse: false }
     ui.run(edit app, options, (edit draft, edit provider) => with ui.View = edit provider {
-      view.show(edit draft)
+      view.show(edit draft, places)
     })
   })
 
@@ -30,15 +35,33 @@ fn run_on_screen(edit app: App) -> ui.Ending {
   ending
 }
 
-fn main() -> u8 {
-  _ = cli.read<Options>("ladder") catch e { return cli.report(e) }
-  var app = App.new("")
-  ending = run_on_screen(edit app) catch e {
-    return io.report(1, "ladder: can't use the terminal: {e}")
+fn edit_on_screen(text: Str, places: Places) -> u8 {
+  var app = App.new(text)
+  ending = run_on_screen(edit app, places) catch e {
+    keep_unsaved_text(app, places)
+    return io.report(2, "ladder: can't use the terminal: {e}")
   }
 
-  match ending {
-    :quit => 0
-    :interrupted => 130  // as a shell reports Ctrl-C
+  // The view only quits once the text is saved, or the student has chosen to discard it.
+  if ending is :quit { return 0 }
+  keep_unsaved_text(app, places)
+  130
+}
+
+fn keep_unsaved_text(app: App, places: Places) {
+  if not app.has_unsaved_changes() { return }
+  text = app.document.text()
+  name = storage.rescue(places, text) catch e {
+    return io.print_error("{text}\nladder: can't save your changes, so they're printed above: {e}")
   }
+
+  Log.line("ladder: your unsaved changes are in {name}")
+}
+
+fn main() -> u8 {
+  options = cli.read<Options>("ladder") catch e { return cli.report(e) }
+  path: Path = if options.file is some(file) { file.path() } else { "untitled.ladder" }
+  text = storage.load(path) catch e { return io.report(2, "ladder: {e}") }
+  name = path.name() else return io.report(2, "ladder: {path} isn't a file")
+  edit_on_screen(text, Places { name: name.bytes.utf8_lossy(), text: path })
 }

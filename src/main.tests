@@ -1,38 +1,62 @@
 // These tests run the real main on a fake terminal. Time is simulated, so waiting takes no time.
+// They run as written, since the program would rightly keep running if a key or a signal were lost.
 import sockets { FakeSignals }
-import system { FakeEnv, FakeLog, FakeStdin, FakeStdout }
-import unix { FakeTerminal }
+import system { FakeDisk, FakeEnv, FakeLog, FakeStdin, FakeStdout }
+import unix { FakeStderr, FakeTerminal }
 
-with Env = FakeEnv.new(),
+with Env = FakeEnv { vars: Map(), arguments: ["tcp.ladder"] },
+  Fs, Disk, FileInfo, FileControl = FakeDisk.new(),
   Log = FakeLog.new(),
   Signals = FakeSignals.new(),
+  Stderr = FakeStderr {},
   Stdin = FakeStdin { input: [], stays_open: true },
   Stdout, Console = FakeStdout.new(),
   Terminal = FakeTerminal.new()
 
-test "Ctrl-Q quits, and the terminal is put back" {
-  // If the key were lost, the program would rightly keep running.
+const save = "\x13"
+const quit = "\x11"
+
+test "a file is opened, changed and saved, and the terminal is put back" {
   run_as_written()
-  Stdin.after(1s, "hello")
-  Stdin.after(2s, "\x11")
+  Fs.files["tcp.ladder"] = copy "\u{feff}a sends SYN to b\r\n".bytes
+  Stdin.after(1s, "b replies{save}{quit}")
   expect main() == 0 and Terminal.mode is :normal
-  expect Stdout.out.contains("hello")
+  expect Fs.files["tcp.ladder"] == "a sends SYN to b\nb replies"
 }
 
-test "Ctrl-C isn't a success" {
+test "with nothing changed, Ctrl-C quits and writes nothing" {
   run_as_written()
   Stdin.after(1s, "\x03")
-  expect main() == 130
+  expect main() == 0 and Fs.files.is_empty()
 }
 
-test "the terminal is put back after SIGTERM" {
-  run_as_written()  // If the signal were lost, the program would rightly keep running.
-  Signals.after(1s, :term)
+test "after a signal, unsaved text is kept in a new file, and the terminal is put back" {
+  run_as_written()
+  Fs.files["tcp.ladder.unsaved"] = copy "an earlier rescue".bytes
+  Stdin.after(1s, "a sends SYN to b")
+  Signals.after(2s, :term)
   _ = main()
   expect Terminal.mode is :normal and Signals.exit_signal == :term
+  expect Fs.files["tcp.ladder.unsaved"] == "an earlier rescue"
+  expect Fs.files["tcp.ladder.unsaved2"] == "a sends SYN to b" and not Fs.files.has("tcp.ladder")
+}
+
+test "text that can't be kept is printed" {
+  run_as_written()
+  Fs.free_bytes = 0
+  Stdin.after(1s, "a sends SYN to b")
+  Signals.after(2s, :term)
+  _ = main()
+  expect Stderr.bytes.starts_with("a sends SYN to b\n")
+}
+
+test "a file that isn't text is left alone" {
+  run_as_written()
+  Fs.files["tcp.ladder"] = [0xff, 0xfe]
+  expect main() == 2 and Fs.files["tcp.ladder"] == [0xff, 0xfe]
 }
 
 test "it says so if there's no terminal" {
   Terminal.attached = false
-  expect main() == 1 and Log.lines.any(line => line.contains("can't use the terminal"))
+  expect main() == 2 and Log.lines.any(line => line.contains("can't use the terminal"))
 }

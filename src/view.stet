@@ -3,6 +3,7 @@ import extra/term_ui as ui
 import extra/tui { Style }
 import ./app { App }
 import ./diagram_pane
+import ./storage { Places }
 import ./text_pane
 
 // The sentences get this share of the screen, up to a width that few sentences need.
@@ -11,22 +12,33 @@ const max_text_columns = 60
 
 // This runs again after every key, so only a handler may change the text. Drawing a pane scrolls
 // it, which comes to the same however often it's done.
-pub fn show(edit app: App) {
-  if ui.is_pressed(:char('q'), mods: :ctrl, help: "quit") { ui.quit() }
+pub fn show(edit app: App, places: Places) {
+  ui.intercept_keys(_ => {
+    app.notice = none
+    false
+  })
+
+  if ui.is_pressed(:char('s'), mods: :ctrl, help: "save") { app.save(places) }
+  if ui.is_pressed(:char('q'), mods: :ctrl, help: "quit")
+      or ui.is_pressed(:char('c'), mods: :ctrl) {
+    if app.has_unsaved_changes() { app.is_confirming_quit = true } else { ui.quit() }
+  }
+
   ui.with_size((columns, rows) => match app.mode {
-    :editing => editor(edit app, columns)
+    :editing => editor(edit app, places.name, columns)
     :viewing => viewer(edit app, rows)
   })
 
   status_line(app)
   ui.key_help()
+  if app.is_confirming_quit { quit_dialog(edit app, places) }
 }
 
-fn editor(edit app: App, columns: Size) {
+fn editor(edit app: App, file_name: Str, columns: Size) {
   if ui.is_pressed(:tab, help: "view") { app.mode = :viewing }
   ui.on_event(event => app.edit_text(event))
   ui.row(height: :fill, () => {
-    text_panel(edit app, min(columns * text_percent / 100, max_text_columns))
+    text_panel(edit app, file_name, min(columns * text_percent / 100, max_text_columns))
     diagram_panel(edit app, "Diagram")
   })
 }
@@ -40,8 +52,9 @@ fn viewer(edit app: App, rows: Size) {
   diagram_panel(edit app, "Diagram (the arrow keys scroll)")
 }
 
-fn text_panel(edit app: App, width: Size) {
-  ui.panel("Sentences", width: :fixed(width), height: :fill, () => {
+fn text_panel(edit app: App, file_name: Str, width: Size) {
+  title = if app.has_unsaved_changes() { "{file_name} (unsaved)" } else { file_name }
+  ui.panel(title, width: :fixed(width), height: :fill, () => {
     ui.canvas(
       (edit frame) => text_pane.draw(edit frame, app.document, app.diagram.flags, edit app.text_top)
     )
@@ -62,12 +75,31 @@ fn diagram_panel(edit app: App, title: Str) {
   })
 }
 
-// Explains the flag on the caret's line, or else the first one.
+// With no notice to show, this explains the flag on the caret's line, or else the first one.
 fn status_line(app: App) {
+  if app.notice is some(notice) {
+    return ui.text(notice.text, style: Style { color: if notice.is_error { :red } else { :green } })
+  }
+
   flags = app.diagram.flags
   caret_line = app.document.caret_line()
   first = flags.keys().min() else return ui.label("")
   line = if flags.has(caret_line) { caret_line } else { first }
   others = if flags.size > 1 { " ({flags.size - 1} more flagged)" } else { "" }
   ui.text("Line {line + 1}: {flags[line]}{others}", style: Style { color: :yellow })
+}
+
+fn quit_dialog(edit app: App, places: Places) {
+  ui.dialog("quit", "Quit", () => {
+    ui.text("Save your changes to {places.name}?")
+    if ui.is_pressed(:char('y'), help: "save") {
+      app.is_confirming_quit = false
+      app.save(places)
+      if not app.has_unsaved_changes() { ui.quit() }
+    }
+
+    if ui.is_pressed(:char('n'), help: "discard") { ui.quit() }
+    if ui.is_pressed(:escape, help: "go back") { app.is_confirming_quit = false }
+    ui.key_help()
+  })
 }

@@ -1,7 +1,10 @@
 // A Session runs the view with no terminal.
+import system { FakeDisk }
 import extra/tui { Frame }
 import ./drawing
 import ./stories
+
+with Fs, Disk, FileInfo, FileControl = FakeDisk.new()
 
 const up = "\x1b[A"
 const down = "\x1b[B"
@@ -12,6 +15,9 @@ const page_up = "\x1b[5~"
 const ctrl_home = "\x1b[1;5H"
 const backspace = "\x7f"
 const undo = "\x1a"
+const save = "\x13"
+const quit = "\x11"
+const escape = "\x1b"
 const redo = "\x19"
 
 type Tester { app: App, session: ui.Session }
@@ -21,8 +27,9 @@ fn Tester.new(text: Str, size: (Int, Int) = (80, 24)) -> Tester {
 }
 
 fn Tester.press(edit self, keys: Str) -> Frame {
+  places = Places { name: "a.ladder", text: "a.ladder" }
   @session.send_keys(keys)
-  @session.render((edit provider) => with ui.View = edit provider { show(edit @app) })
+  @session.render((edit provider) => with ui.View = edit provider { show(edit @app, places) })
 }
 
 fn text_after(keys: Str) -> Text {
@@ -164,4 +171,31 @@ test "Tab shows the diagram alone, where keys scroll it and don't change the tex
   expect tester.press("{end}{right.repeat(99)}").text().contains("|- x29 -.")
   expect tester.press("{home}\t").text().contains("|- x29 -.")
   expect tester.app.document.text() == text
+}
+
+test "the title says whether the text is saved" {
+  var tester = Tester.new("")
+  expect tester.press("# hi").text().contains("a.ladder (unsaved)")
+  saved = tester.press(save).text()
+  expect saved.contains("Saved a.ladder.") and not saved.contains("(unsaved)")
+  expect Fs.files["a.ladder"] == "# hi" and not tester.press(up).text().contains("Saved")
+}
+
+test "quitting with unsaved changes asks first" {
+  var tester = Tester.new("")
+  expect tester.press("# hi{each(quit, "\x03")}").text().contains("Save your changes to a.ladder?")
+  _ = tester.press("abc\r{escape}")
+  expect not tester.session.has_quit() and tester.app.document.text() == "# hi"
+
+  answer = each("y", "n")
+  _ = tester.press("{quit}{answer}")
+  expect tester.session.has_quit() and Fs.files.has("a.ladder") == (answer == "y")
+}
+
+test "a save that fails says so, and doesn't quit" {
+  Fs.free_bytes = 0
+  var tester = Tester.new("")
+  screen = tester.press("# hi{each(save, "{quit}y")}").text()
+  expect screen.contains("Not saved") and screen.contains("(unsaved)")
+  expect not tester.session.has_quit()
 }

@@ -1,0 +1,28 @@
+// Reads and writes the student's files.
+import io
+
+// `name` is the last part of the text's path.
+pub data Places { name: Text, text: Path }
+
+// A file that doesn't exist yet is an empty text. Lines end in LF, whatever wrote the file.
+pub fn load(path: Path) -> Text {
+  text = io.read_text(path) catch io.Error { reason: :missing, .. } { "" }
+  text.trim_prefix("\u{feff}").replace("\r\n", "\n")
+}
+
+// Saves text that the student had no chance to decide about, as when the terminal was closed. It
+// replaces no file, not even an earlier rescue. Returns the name that it chose.
+pub fn rescue(places: Places, text: Str) -> Text {
+  claim io.save never called
+
+  var attempt = 1
+  loop {
+    name = if attempt == 1 { "{places.name}.unsaved" } else { "{places.name}.unsaved{attempt}" }
+    io.save_new("./{name}", text) catch io.Error { reason: :exists, .. } {
+      attempt += 1
+      continue
+    }
+
+    return name
+  }
+}
