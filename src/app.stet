@@ -4,6 +4,7 @@ import extra/tui
 import ./diagram { Diagram }
 import ./diagram_pane
 import ./document { Document }
+import ./drawing
 import ./storage { Places }
 import ./text_pane
 
@@ -57,4 +58,31 @@ pub fn App.save(edit self, places: Places) {
 
   @saved_text = Frozen.of(text)
   @notice = Notice { text: "Saved {places.name}." }
+}
+
+pub fn App.export(edit self, places: Places) {
+  @write_drawing(places) catch e {
+    reason = match e {
+      io.Error(problem) => "{problem}"
+      ExportRefusal(refusal) => copy refusal.message
+    }
+
+    @notice = Notice { text: "Not exported: {reason}", is_error: true }
+    return
+  }
+
+  flagged = @diagram.flags.size
+  warning = if flagged == 0 { "" } else { ", with {flagged.with_noun("line", "lines")} flagged" }
+  @notice = Notice { text: "Exported to {places.drawing}{warning}." }
+}
+
+table ExportRefusal | message: Str {
+  empty             | "there's nothing to draw yet."
+  same_file         | "the drawing would replace your sentences."
+}
+
+fn App.write_drawing(self, places: Places) {
+  if @diagram.columns.is_empty() { fail ExportRefusal.empty }
+  if io.is_same_file(places.text, places.drawing) { fail ExportRefusal.same_file }
+  io.save(places.drawing, drawing.plain_text(@diagram.value))
 }

@@ -1,4 +1,4 @@
-// ladder [FILE]
+// ladder [FILE] [--out FILE] [--print]
 //
 // An editor that draws a ladder diagram from sentences about who sends what to whom.
 import cli
@@ -7,15 +7,19 @@ import screen_io { ScreenIo }
 import terminal
 import extra/term_ui as ui
 import ./app { App }
+import ./diagram { Diagram }
+import ./drawing
 import ./storage { Places }
 import ./view
 
 // Draws a ladder diagram from sentences about who sends what to whom.
 data Options {
   file: cli.File?,  // the sentences to edit, which are in untitled.ladder if you don't say
-}
+  out: cli.File?,   // where Ctrl-E exports the drawing, in place of NAME-diagram.txt
+  print: Bool,      // print the drawing and exit, without opening the editor
+} where not (print and out is not none), "--print writes to standard output, so it takes no --out"
 
-Options is cli.Cli { file as "FILE" }
+Options is cli.Cli { file as "FILE", out as "-o --out" }
 
 // How long the program has to finish after a signal such as SIGTERM.
 const time_to_stop = 5s
@@ -58,10 +62,31 @@ fn keep_unsaved_text(app: App, places: Places) {
   Log.line("ladder: your unsaved changes are in {name}")
 }
 
+// Exits with 1 if any line is flagged.
+fn print_drawing(path: Path) -> u8 {
+  diagram = Diagram.new(storage.read(path) catch e { return io.report(2, "ladder: {e}") })
+  io.write_stdout(drawing.plain_text(diagram)) catch e {
+    return io.report(2, "ladder: can't print the drawing: {e}")
+  }
+
+  for line in diagram.flags.keys().sorted() {
+    io.print_error("ladder: line {line + 1}: {diagram.flags[line]}")
+  }
+
+  if diagram.flags.is_empty() { 0 } else { 1 }
+}
+
 fn main() -> u8 {
   options = cli.read<Options>("ladder") catch e { return cli.report(e) }
   path: Path = if options.file is some(file) { file.path() } else { "untitled.ladder" }
-  text = storage.load(path) catch e { return io.report(2, "ladder: {e}") }
-  name = path.name() else return io.report(2, "ladder: {path} isn't a file")
-  edit_on_screen(text, Places { name: name.bytes.utf8_lossy(), text: path })
+  if options.print { return print_drawing(path) }
+
+  text = storage.read(path) catch e {
+    if e.reason is not :missing { return io.report(2, "ladder: {e}") }
+    ""
+  }
+
+  name = path.name()?.bytes.utf8_lossy() else return io.report(2, "ladder: {path} isn't a file")
+  out: Path = if options.out is some(file) { file.path() } else { "./{storage.drawing_name(name)}" }
+  edit_on_screen(text, Places { name, text: path, drawing: out })
 }

@@ -14,6 +14,7 @@ with Env = FakeEnv { vars: Map(), arguments: ["tcp.ladder"] },
   Terminal = FakeTerminal.new()
 
 const save = "\x13"
+const export = "\x05"
 const quit = "\x11"
 
 test "a file is opened, changed and saved, and the terminal is put back" {
@@ -59,4 +60,38 @@ test "a file that isn't text is left alone" {
 test "it says so if there's no terminal" {
   Terminal.attached = false
   expect main() == 2 and Log.lines.any(line => line.contains("can't use the terminal"))
+}
+
+const syn_drawing = "time   a             b\n   0   |- SYN -.     |\n   1   |        '--->|\n"
+
+test "the drawing is exported under the file's name, or to --out" {
+  run_as_written()
+  has_out = each(false, true)
+  if has_out { Env.arguments = ["tcp.ladder", "--out", "answer.txt"] }
+  Stdin.after(1s, "a sends SYN to b{export}{quit}n")
+  expect main() == 0 and Fs.files.size == 1
+  expect Fs.files[if has_out { "answer.txt" } else { "tcp-diagram.txt" }] == syn_drawing
+}
+
+test "an export never replaces the sentences" {
+  run_as_written()
+  Env.arguments = ["tcp.ladder", "--out", "./tcp.ladder"]
+  Fs.files["tcp.ladder"] = copy "a sends SYN to b".bytes
+  Stdin.after(1s, export)
+  Stdin.after(2s, quit)
+  expect main() == 0 and Fs.files["tcp.ladder"] == "a sends SYN to b"
+  expect Stdout.out.contains("Not exported")
+}
+
+test "--print needs no terminal, and reports flagged lines" {
+  run_as_written()
+  Terminal.attached = false
+  Env.arguments = ["tcp.ladder", "--print"]
+  expect main() == 2 and Stdout.out.is_empty()
+
+  Fs.files["tcp.ladder"] = copy "a sends SYN to b".bytes
+  expect main() == 0 and Stdout.out == syn_drawing
+
+  Fs.files["tcp.ladder"] = copy "a sends SYN to b\nACK is lost".bytes
+  expect main() == 1 and Stderr.bytes == "ladder: line 2: No line above sends ACK.\n"
 }

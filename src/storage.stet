@@ -2,12 +2,14 @@
 import io
 
 // `name` is the last part of the text's path.
-pub data Places { name: Text, text: Path }
+pub data Places { name: Text, text: Path, drawing: Path }
 
-// A file that doesn't exist yet is an empty text. Lines end in LF, whatever wrote the file.
-pub fn load(path: Path) -> Text {
-  text = io.read_text(path) catch io.Error { reason: :missing, .. } { "" }
-  text.trim_prefix("\u{feff}").replace("\r\n", "\n")
+// Returns the name to export to, such as tcp-diagram.txt for tcp.ladder.
+pub fn drawing_name(text_name: Str) -> Text { "{text_name.cut_last('.').0}-diagram.txt" }
+
+// The result's lines end in LF, whatever wrote the file.
+pub fn read(path: Path) -> Text {
+  io.read_text(path).trim_prefix("\u{feff}").replace("\r\n", "\n")
 }
 
 // Saves text that the student had no chance to decide about, as when the terminal was closed. It

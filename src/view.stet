@@ -19,6 +19,7 @@ pub fn show(edit app: App, places: Places) {
   })
 
   if ui.is_pressed(:char('s'), mods: :ctrl, help: "save") { app.save(places) }
+  if ui.is_pressed(:char('e'), mods: :ctrl, help: "export") { app.export(places) }
   if ui.is_pressed(:char('q'), mods: :ctrl, help: "quit")
       or ui.is_pressed(:char('c'), mods: :ctrl) {
     if app.has_unsaved_changes() { app.is_confirming_quit = true } else { ui.quit() }

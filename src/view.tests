@@ -16,6 +16,7 @@ const ctrl_home = "\x1b[1;5H"
 const backspace = "\x7f"
 const undo = "\x1a"
 const save = "\x13"
+const export = "\x05"
 const quit = "\x11"
 const escape = "\x1b"
 const redo = "\x19"
@@ -27,7 +28,7 @@ fn Tester.new(text: Str, size: (Int, Int) = (80, 24)) -> Tester {
 }
 
 fn Tester.press(edit self, keys: Str) -> Frame {
-  places = Places { name: "a.ladder", text: "a.ladder" }
+  places = Places { name: "a.ladder", text: "a.ladder", drawing: "a.txt" }
   @session.send_keys(keys)
   @session.render((edit provider) => with ui.View = edit provider { show(edit @app, places) })
 }
@@ -198,4 +199,22 @@ test "a save that fails says so, and doesn't quit" {
   screen = tester.press("# hi{each(save, "{quit}y")}").text()
   expect screen.contains("Not saved") and screen.contains("(unsaved)")
   expect not tester.session.has_quit()
+}
+
+test "the export is the whole drawing, and says if lines are flagged" {
+  var tester = Tester.new(exchange, (60, 6))
+  expect tester.press(export).text().contains("Exported to a.txt.")
+  expect Fs.files["a.txt"] == drawing.plain_text(tester.app.diagram.value)
+  expect tester.press("\rnonsense{export}")
+    .text()
+    .contains("Exported to a.txt, with 1 line flagged.")
+}
+
+test "an export that fails or has nothing to draw leaves the last one" {
+  Fs.files["a.txt"] = copy "old".bytes
+  var tester = Tester.new("")
+  expect tester.press(export).text().contains("Not exported: there's nothing to draw yet.")
+  Fs.free_bytes = 0
+  expect tester.press("a sends x to b{export}").text().contains("Not exported")
+  expect Fs.files["a.txt"] == "old"
 }
