@@ -9,6 +9,7 @@ import ./storage { Places }
 import ./text_pane
 
 pub type Mode = editing | viewing
+pub type Dialog = help | quit
 
 // The result of a command, which is shown until the next key.
 pub data Notice { text: Text, is_error: Bool = false }
@@ -19,7 +20,7 @@ pub type App {
   pub readonly diagram: Frozen<Diagram>,
   saved_text: Frozen<Text>,
   pub mode: Mode = :editing,
-  pub is_confirming_quit: Bool = false,
+  pub dialog: Dialog? = none,
   pub notice: Notice? = none,
   pub text_top: text_pane.Position = text_pane.Position {},
   pub scroll: diagram_pane.Scroll = diagram_pane.Scroll {},

@@ -3,6 +3,7 @@ import extra/term_ui as ui
 import extra/tui { Style }
 import ./app { App }
 import ./diagram_pane
+import ./help
 import ./storage { Places }
 import ./text_pane
 
@@ -18,11 +19,12 @@ pub fn show(edit app: App, places: Places) {
     false
   })
 
+  if ui.is_pressed(:function(1), help: "help") { app.dialog = :help }
   if ui.is_pressed(:char('s'), mods: :ctrl, help: "save") { app.save(places) }
   if ui.is_pressed(:char('e'), mods: :ctrl, help: "export") { app.export(places) }
   if ui.is_pressed(:char('q'), mods: :ctrl, help: "quit")
       or ui.is_pressed(:char('c'), mods: :ctrl) {
-    if app.has_unsaved_changes() { app.is_confirming_quit = true } else { ui.quit() }
+    if app.has_unsaved_changes() { app.dialog = :quit } else { ui.quit() }
   }
 
   ui.with_size((columns, rows) => match app.mode {
@@ -32,7 +34,11 @@ pub fn show(edit app: App, places: Places) {
 
   status_line(app)
   ui.key_help()
-  if app.is_confirming_quit { quit_dialog(edit app, places) }
+  match app.dialog {
+    some(:help) => help_dialog(edit app)
+    some(:quit) => quit_dialog(edit app, places)
+    none => {}
+  }
 }
 
 fn editor(edit app: App, file_name: Str, columns: Size) {
@@ -65,7 +71,9 @@ fn text_panel(edit app: App, file_name: Str, width: Size) {
 fn diagram_panel(edit app: App, title: Str) {
   ui.panel(title, width: :fill, height: :fill, () => {
     if app.diagram.columns.is_empty() {
-      return ui.text("Type a sentence, such as:\n\nclient sends hello to server, takes 3")
+      return ui.text(
+        "Type a sentence, such as:\n\nclient sends hello to server, takes 3\n\nF1 shows more."
+      )
     }
 
     selected = app.selected_steps()
@@ -94,13 +102,21 @@ fn quit_dialog(edit app: App, places: Places) {
   ui.dialog("quit", "Quit", () => {
     ui.text("Save your changes to {places.name}?")
     if ui.is_pressed(:char('y'), help: "save") {
-      app.is_confirming_quit = false
+      app.dialog = none
       app.save(places)
       if not app.has_unsaved_changes() { ui.quit() }
     }
 
     if ui.is_pressed(:char('n'), help: "discard") { ui.quit() }
-    if ui.is_pressed(:escape, help: "go back") { app.is_confirming_quit = false }
+    if ui.is_pressed(:escape, help: "go back") { app.dialog = none }
+    ui.key_help()
+  })
+}
+
+fn help_dialog(edit app: App) {
+  ui.dialog("help", "What you can write", width: :fixed(76), () => {
+    help.show()
+    if ui.is_pressed(:escape, help: "close") or ui.is_pressed(:function(1)) { app.dialog = none }
     ui.key_help()
   })
 }

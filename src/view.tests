@@ -218,3 +218,10 @@ test "an export that fails or has nothing to draw leaves the last one" {
   expect tester.press("a sends x to b{export}").text().contains("Not exported")
   expect Fs.files["a.txt"] == "old"
 }
+
+test "F1 lists the sentences, and Esc goes back to the text" {
+  var tester = Tester.new("")
+  expect tester.press("\x1bOP").text().contains("client waits for reply, timeout 8")
+  expect not tester.press(escape).text().contains("timeout 8")
+  expect tester.press("# hi").text().contains("# hi")
+}

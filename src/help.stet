@@ -1,0 +1,35 @@
+// The sentences and keys that F1 lists.
+import extra/term_ui as ui
+import extra/tui { Style }
+
+const example_columns = 40
+
+// Read from the top, these make one exchange.
+const examples: [(Str, Str)] = [
+  ("machines client, server", "sets the order of the columns"),
+  ("client sends hello to server, takes 3", "takes 1 if you don't say"),
+  ("server replies, after 2", "leaves 2 after hello arrives"),
+  ("reply is lost", "or end its line with ', lost'"),
+  ("client waits for reply, timeout 8", "counts from client's last line"),
+  ("client sends ping to server, takes 2", "follows what client last heard"),
+  ("meanwhile server sends news to client", "leaves with the line above"),
+  ("server answers ping with pong", "replies to a named message"),
+  ("when pong arrives, client sends ...", "waits for a named message"),
+  ("client times out after 5", "a timer by itself"),
+  ("at 30, client sends \"a, b\" to server", "an exact time, a quoted label"),
+  ("# a comment", ""),
+]
+
+const keys = "Ctrl-Z undoes, and Ctrl-Y redoes. Tab shows the diagram alone."
+
+pub fn show() {
+  for (example, meaning) in examples {
+    ui.row(() => {
+      ui.label(example, style: Style { color: :cyan }, width: :fixed(example_columns))
+      ui.label(meaning)
+    })
+  }
+
+  ui.label("")
+  ui.text(keys)
+}
