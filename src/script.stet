@@ -35,8 +35,10 @@ pub data Script {
 type Inbox {
   // The message that a bare "replies" answers.
   latest: Size? = none,
-  // The last message from each sender, oldest first. A timeout gives up on them all.
-  expected: List<Size> = [],
+  // Set by a timeout, after which a plain line doesn't wait for `latest`.
+  has_given_up: Bool = false,
+  // The last message from each sender, unless a timeout gave up on it.
+  last_from: Map<Size, Size> = Map(),
 }
 
 type Reader {
@@ -119,8 +121,11 @@ fn Reader.stated_trigger(self, action: Action) -> Trigger? {
 // A line that doesn't say when it happens follows from the last message to its machine. It may also
 // be an answer to the last one from the machine that it writes to, so it waits for both.
 fn Reader.implied_waits(self, machine: Size, recipient: Size?) -> List<Size> {
-  expected = @inboxes[machine].expected
-  expected.filter(index => index == expected.last() or @script.steps[index].machine == recipient)
+  inbox = @inboxes[machine]
+  var awaited = List<Size>()
+  if recipient is some(to) and inbox.last_from.get(to) is some(index) { awaited.push(index) }
+  if not inbox.has_given_up and inbox.latest is some(index) { _ = awaited.push_unique(index) }
+  awaited
 }
 
 // The lines after a wait follow from the message that it names.
@@ -129,18 +134,20 @@ fn Reader.note_wait(edit self, machine: Size, trigger: Trigger) {
     :meanwhile | :at(_) => {}
     :arrivals(awaited) => for index in awaited { @note_message(machine, index) }
     :timeout(_, awaited) => {
-      @inboxes[machine].expected.clear()
-      if awaited is not none { @inboxes[machine].latest = awaited }
+      edit inbox = @inboxes[machine]
+      inbox.has_given_up = true
+      index = awaited else return inbox.last_from.clear()
+      inbox.latest = index
+      _ = inbox.last_from.swap_remove(@script.steps[index].machine)
     }
   }
 }
 
 fn Reader.note_message(edit self, machine: Size, index: Size) {
-  sender = @script.steps[index].machine
   edit inbox = @inboxes[machine]
-  inbox.expected.retain(earlier => @script.steps[earlier].machine != sender)
-  inbox.expected.push(index)
   inbox.latest = index
+  inbox.has_given_up = false
+  inbox.last_from[@script.steps[index].machine] = index
 }
 
 fn Reader.send(edit self, step: Step, to: Size, packet: Packet) {

@@ -42,6 +42,11 @@ test "after a timeout, a plain line no longer waits, but a reply still does" {
   expect last_trigger(["a sends x to b", wait, "b replies"]) == :arrivals([0])
 }
 
+test "a timeout on one machine's message doesn't let an answer to another leave early" {
+  lines = ["a sends x to b", "c sends y to b", "b waits for y, timeout 5", "b sends z to a"]
+  expect last_trigger(lines) == :arrivals([0])
+}
+
 test "a line with a mistake is flagged, and changes nothing" {
   (line, message) = each(
     ("y is lost", "No line above sends y."),
