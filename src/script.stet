@@ -46,6 +46,7 @@ type Reader {
   inboxes: List<Inbox> = [],
   machine_by_key: Map<Text, Size> = Map(),
   messages_by_key: Map<Text, List<Size>> = Map(),
+  replies: List<Size> = [],
 }
 
 pub fn read(text: Str) -> Script {
@@ -87,6 +88,7 @@ fn Reader.act(edit self, line: Size, action: Action) {
     answered = @find_received(action.machine, name)
     machine = @add_machine(action.machine)
     step = Step { line, machine, trigger: :arrivals([answered]), delay: action.delay }
+    @replies.push(@script.steps.size)
     return @send(step, @script.steps[answered].machine, packet)
   }
 
@@ -168,8 +170,11 @@ fn Reader.add_machine(edit self, name: Str) -> Size {
   machine
 }
 
+// If no message has the label "reply", that word stands for a reply with any label.
 fn Reader.messages_named(self, name: Str) -> [Size] {
-  @messages_by_key.get(unicode.name_key(name)) else []
+  key = unicode.name_key(name)
+  if @messages_by_key.get(key) is some(messages) { return messages }
+  if key == sentence.usual_reply_label { @replies } else { [] }
 }
 
 // Returns the last message to this machine that has this name, or the latest if there's no name.

@@ -16,6 +16,11 @@ test "a loss applies to the last message above with that name" {
   expect script.losses == Map.of_pairs([(3, 1)])
 }
 
+test "'reply' means the last reply, unless a message has that label" {
+  expect read("a sends x to b\nb replies with y\na sends z to b\nreply is lost").losses[3] == 1
+  expect read("a sends reply to b\nb replies with y\nreply is lost").losses[2] == 0
+}
+
 test "a reply goes back to the sender of the message that it answers" {
   script = read("a sends x to b\nc sends y to b\na sends x to c\nb answers x\nb replies")
   expect script.steps[3].trigger == :arrivals([0]) and script.steps[3].message?.to == 0

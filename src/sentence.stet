@@ -4,6 +4,8 @@ import ./words { Mistake, Ticks, Words }
 // A message takes this long if its line doesn't say.
 const usual_takes = 1
 
+pub const usual_reply_label = "reply"
+
 pub type Sentence = blank | machines(List<Text>) | loss(message: Text) | action(Action)
 
 // A machine waits for `start`, then for `delay` more, and then does `deed`.
@@ -161,7 +163,7 @@ fn read_answer(edit words: Words) -> Deed {
 }
 
 fn read_reply_label(edit words: Words) -> Packet {
-  if not words.accept("with") and is_at_detail(words) { return Packet { label: "reply" } }
+  if not words.accept("with") and is_at_detail(words) { return Packet { label: usual_reply_label } }
   Packet { label: read_last_name(edit words, "what it replies with") }
 }
 
