@@ -11,6 +11,9 @@ import ./text_pane
 const text_percent = 45
 const max_text_columns = 60
 
+// A flag can quote a name of any length, and mustn't crowd out the panes.
+const max_status_rows = 3
+
 // This runs again after every key, so only a handler may change the text. Drawing a pane scrolls
 // it, which comes to the same however often it's done.
 pub fn show(edit app: App, places: Places) {
@@ -32,7 +35,7 @@ pub fn show(edit app: App, places: Places) {
     :viewing => viewer(edit app, rows)
   })
 
-  status_line(app)
+  ui.column(height: :at_most(max_status_rows), () => status_line(app))
   ui.key_help()
   match app.dialog {
     some(:help) => help_dialog(edit app)

@@ -1,6 +1,7 @@
 // A Session runs the view with no terminal.
 import system { FakeDisk }
 import extra/tui { Frame }
+import ./diagram { Diagram }
 import ./drawing
 import ./stories
 
@@ -224,4 +225,47 @@ test "F1 lists the sentences, and Esc goes back to the text" {
   expect tester.press("\x1bOP").text().contains("client waits for reply, timeout 8")
   expect not tester.press(escape).text().contains("timeout 8")
   expect tester.press("# hi").text().contains("# hi")
+}
+
+test "a long flag leaves room for the text" {
+  var tester = Tester.new("{"name ".repeat(500)}is lost")
+  frame = tester.press("")
+  expect frame.cursor is not none and frame.text().contains("Line 1: No line above sends name")
+}
+
+const editing_keys: [Str] = [
+  up,
+  down,
+  right,
+  "\x1b[D",
+  home,
+  end,
+  page_up,
+  ctrl_home,
+  backspace,
+  undo,
+  redo,
+  "\r",
+  "\x0b",
+  "\x15",
+  "\x17",
+  "a sends x to b\r",
+  "b replies",
+  ", lost",
+  " ",
+  "你好",
+  "\u{301}",
+  "\x1b[200~one\ttwo\r\n\x07three\u{2028}\x1b[201~",
+]
+
+test "after any edits, the caret is in sight and the diagram is that of the text" (
+  choices: List<u8>,
+) {
+  var tester = Tester.new("", (50, 9))
+  for choice in choices.first_items(40) {
+    expect tester.press(editing_keys[Int(choice) % editing_keys.size]).cursor is not none
+    fresh = Diagram.new(tester.app.document.text())
+    expect drawing.plain_text(tester.app.diagram.value) == drawing.plain_text(fresh)
+    expect tester.app.diagram.flags == fresh.flags
+  }
 }
