@@ -2,6 +2,7 @@
 //
 // Keep this to starting, a key or two and quitting. Test whole screens with a ui.Session.
 import exec
+import io
 import net
 import settings
 import tasks
@@ -25,16 +26,17 @@ fn main() {
     input_permit: exec.any_input(),
   }
 
-  // To pass arguments, write "{program} ARG" in place of `program`.
   :started(child) = exec.start(program, options) else panic("it didn't start")
   terminal = Exec.stream(child, :input) else panic("it has no terminal")
   var screen = tui.Pane.new(80, 24, 0)
   wait_for(terminal, edit screen, "untitled.ladder")
-  terminal.add("hello".bytes)
-  wait_for(terminal, edit screen, "hello")
-  terminal.add("\x13\x11".bytes)
+  terminal.add("a sends hello to b".bytes)
+  wait_for(terminal, edit screen, "|- hello -.")
+  terminal.add("\x13\x05\x11".bytes)  // Ctrl-S, Ctrl-E and Ctrl-Q
 
   // Read to the end, since it can't end while the terminal's buffer is full.
   while tasks.limit_waits(10s, () => terminal.next()) is not none {}
   if not exec.wait_for_end(child) is :exited(0) { panic("it didn't end cleanly") }
+  if io.read_text("untitled.ladder") != "a sends hello to b" { panic("it didn't save") }
+  if not io.read_text("untitled-diagram.txt").contains("|- hello -.") { panic("it didn't export") }
 }

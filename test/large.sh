@@ -1,0 +1,18 @@
+#!/bin/sh
+# Prints drawings that are far longer, busier and wider than any exercise, and counts their arrows.
+set -e
+
+check() {
+  "$PROGRAM" "$1.ladder" --print > "$1.txt"
+  found=$(grep -c -- '->|' "$1.txt")
+  [ "$found" = "$2" ] || { echo "$1: $found arrows arrive, not $2"; exit 1; }
+}
+
+seq 25000 | sed 's/.*/a sends x to b\nb replies\nreply is lost\na waits for reply, timeout 8/' > long.ladder
+check long 25000
+
+seq 2000 | sed 's/.*/at &, a sends x& to b, takes 5000/' > busy.ladder
+check busy 2000
+
+seq 500 | awk '{ print "m" $1 " sends x to m" $1 + 1 }' > wide.ladder
+check wide 500
