@@ -15,3 +15,23 @@
 5. The highlighted arrow is the one for the caret's line.
 6. What I export is the drawing that I see.
 7. What I typed isn't lost unless I say so.
+
+## Other rules
+- Times are whole numbers from 0. Doing a line takes no time, and `takes 0` is allowed.
+- Names match in any case, and a leading "the" or a final full stop is ignored.
+- If no message has the label `reply`, that word means the last reply, whatever its label.
+- A loss applies wherever its line is, even below a line that waits for the message.
+- A lost message ends halfway through its time, rounded up. Whoever waits for it with no timeout is
+  marked `stuck` in the drawing.
+- A flagged line is skipped, and its machine goes on to its next line. Whatever waits for a skipped
+  message is flagged too, unless it has a timeout.
+- The line after a wait happens whether the message arrived or the timeout ran out.
+- After `waits for x` or `when x arrives`, x counts as the last message to that machine.
+- `at` is flagged if it's earlier than its machine's previous line. `meanwhile` waits for that line.
+- A reply can't have `at`, `meanwhile`, `when` or a timeout, and a machine can't send to itself.
+- Each event has its own row, so one tick may take several. Ten or more quiet ticks take one row of `:`.
+- On a line that loses or waits for a message, that message's arrow is highlighted.
+- With no file named, the sentences are in untitled.ladder. Lines are saved with LF.
+- An export replaces the last one without asking, but never replaces the sentences.
+- If a signal or a closed terminal ends the editor, unsaved text goes to a new file, NAME.unsaved, in
+  the working folder. If that fails, it's printed.

@@ -1,2 +1,93 @@
 # Ladder
-A terminal editor that draws a ladder diagram from sentences about who sends what to whom.
+A terminal editor that draws a ladder diagram from sentences about who sends what to whom. You type on the left, and the diagram grows on the right, with the arrow for the caret's line highlighted.
+
+    stet build               # writes tmp/main
+    tmp/main hello.ladder    # opens that file, or starts it
+
+These lines
+
+    client sends hello to server, takes 3
+    server replies, takes 2
+    reply is lost
+    client waits for reply, timeout 6
+    client sends FIN to server, takes 3
+    meanwhile server sends FIN to client, takes 3
+
+give this drawing, in which `X` is a loss and `+` is a crossing.
+
+    time client                     server
+       0    |- hello ---.              |
+       1    |            \             |
+       2    |             \            |
+       3    |              '---------->|
+            |                .- reply -|
+       4    |               X          |
+       5    |                          |
+       6    *- timeout                 |
+            |- FIN -----.              |
+            |            \   .--- FIN -|
+       7    |             \ /          |
+       8    |              +           |
+       9    |             / '--------->|
+            |<-----------'             |
+
+| Key | What it does |
+|-|-|
+| F1 | Lists the sentences |
+| Ctrl-S | Saves the sentences |
+| Ctrl-E | Exports the drawing to hello-diagram.txt in the working folder, or to the file that `--out` names |
+| Tab | Shows the diagram alone, to scroll with the arrow keys, and goes back |
+| Ctrl-Z, Ctrl-Y | Undoes and redoes |
+| Ctrl-Q, Ctrl-C | Quits, and asks about unsaved changes |
+
+`tmp/main hello.ladder --print` prints the drawing without opening the editor. It exits with 1 if a line is flagged, and with 2 if it can't read the file.
+
+## Sentences
+| Write | To |
+|-|-|
+| `client sends hello to server` | Send a message. `resends` means the same |
+| `server replies`, `server replies with 200 OK` | Answer the last message to server. Its label is `reply` if you give none |
+| `server answers hello with welcome` | Answer a named message |
+| `hello is lost` | Lose a message |
+| `client waits for welcome` | Hold client's later lines until it arrives |
+| `client waits for welcome, timeout 8` | Give up 8 ticks after client's previous line |
+| `client times out after 8` | Run a timer by itself |
+| `server waits 2` | Pause |
+| `machines client, router, server` | Set the order of the columns, at the top |
+| `# anything` | Leave a comment |
+
+These go at either end of a line:
+
+| Add | To |
+|-|-|
+| `takes 3` | Say how long the message travels. It's 1 otherwise |
+| `lost` | Lose it |
+| `after 2` | Leave 2 ticks later than it could |
+| `at 5` | Leave at that time |
+| `meanwhile` | Leave together with the line above, so that messages can cross |
+| `when hello arrives` | Wait for a named message. You can add `or timeout 8` |
+| `after timeout 8` | Leave when a timer ends |
+
+Each machine does its own lines in order. A line that doesn't say when it happens waits for the last message that the lines above sent to its machine, and for the last one from the machine that it writes to, unless a timeout has given up on them. A name means the last message above with that label. Put a name in quotes if it has a comma, or a word such as `at` or `timeout`.
+
+A line that can't be understood, or can't happen, gets a `!` and an explanation below the panes, and its message isn't drawn.
+
+## What's proved
+- A line that waits with no timeout never happens before its messages arrive. If one of them is lost or never sent, the line is flagged. A wait with a timeout is never flagged for that, and doesn't time out if its message came in time. Working out from the sentences which messages a line waits for is only tested.
+- No machine goes back in time, and the times of the drawing's rows never go down. That each event gets exactly the right time and row is only tested, against a model that goes tick by tick.
+- Columns are placed so that names don't touch, every label has room beside its lifeline, and no slope reaches the labels on the far side. Measuring the labels and painting them are only tested, and each time a label is drawn, the program checks that it covers nothing else.
+
+Reading the sentences, the highlight, scrolling, editing, saving and exporting are only tested. The tests follow every arrow through generated drawings, compare the screen with the export, and print a file of 100,000 lines.
+
+## Where things are
+A text goes through these files in src/, in order.
+
+| File | What it works out |
+|-|-|
+| words, sentence | What each line says |
+| script | Which machines and messages it means |
+| schedule | When it happens |
+| timeline, columns, diagram | The rows, the columns and the flags |
+| drawing | The characters, for both the screen and the export |
+
+The editor's state is in app and document, its screen is in view, text_pane, diagram_pane and help, and its files are in storage and main.
