@@ -1,11 +1,7 @@
 # Notes
 
 ## Open questions
-- **When does a line leave if it doesn't say?** SPEC.md is silent. Students write a story, so
-  `server sends reply to client` is taken to answer what the lines above sent to server. It waits for
-  that, and is flagged if that's lost. Messages cross only when a line says `meanwhile` or `at 2`, or
-  names what it waits for.
-- **What if a message arrives just as its timeout ends?** It counts as in time.
+None.
 
 ## Rules that must always hold
 1. Time only runs downward: nothing is drawn above something that happened earlier.
@@ -18,6 +14,7 @@
 
 ## Other rules
 - Times are whole numbers from 0. Doing a line takes no time, and `takes 0` is allowed.
+- A message that arrives just as its timeout ends is in time.
 - Names match in any case, and a leading "the" or a final full stop is ignored.
 - If no message has the label `reply`, that word means the last reply, whatever its label.
 - A loss applies wherever its line is, even below a line that waits for the message.
