@@ -11,6 +11,18 @@ test "waiting on a lost message is flagged unless there's a timeout" {
   expect flags([exchange, "{wait}, timeout 8"]).is_empty()
 }
 
+test "an answer is flagged, and isn't drawn, if what its machine went to fetch is lost" {
+  lines = [
+    "browser sends GET to proxy",
+    "proxy sends fetch to origin, takes 3",
+    "origin replies with page, takes 3, lost",
+    "proxy answers GET with copy",
+  ]
+
+  expect flags(lines) == [(3, "proxy waits for page (line 3), which is lost, with no timeout.")]
+  expect Diagram.new(lines.join("\n")).arrows.keys() == [0, 1, 2]
+}
+
 test "a loss that nobody waits for isn't flagged" { expect flags([exchange]).is_empty() }
 
 test "each flag is on its own line, and says what's wrong" {

@@ -80,6 +80,37 @@ test "a time that's too large is flagged" {
   expect times(["a waits {last}", each("a waits 1", "a times out after 1")]) == "{last} late"
 }
 
+const get = "browser sends GET to proxy"
+const fetch = "proxy sends fetch to origin, takes 3"
+const page = "origin replies with page, takes 3"
+const answer = "proxy answers GET with copy"
+
+test "an answer waits for what its machine went to fetch, and 'after' counts from then" {
+  expect times([get, fetch, page, answer]) == "0-1 1-4 4-7 7-8"
+  expect times([get, fetch, page, "{answer}, after 2"]) == "0-1 1-4 4-7 9-10"
+}
+
+test "an answer doesn't wait for what a timeout gave up on" {
+  wait = each("proxy waits for page, timeout 9", "proxy times out after 9")
+  expect times([get, fetch, "{page}, lost", wait, "proxy answers GET with error"])
+    == "0-1 1-4 4-7 10! 10-11"
+}
+
+test "a timeout on one message doesn't give up on a later one" {
+  body = "origin sends body to proxy, takes 5"
+  wait = each("proxy waits for page", "proxy waits for page, timeout 9")
+  expect times([get, fetch, page, body, wait, answer]) == "0-1 1-4 4-7 4-9 7 9-10"
+}
+
+test "an answer doesn't wait for another client, or for the rest of a window" {
+  expect times([
+    "a sends p0 to s, takes 3",
+    "a sends p1 to s, takes 3, after 2",
+    "b sends y to s, takes 9",
+    "s answers p0 with a0",
+  ]) == "0-3 2-5 0-9 3-4"
+}
+
 // A slow model, in which a machine looks at the clock on every tick until it may go on. It returns
 // when each step happens and whether it timed out, or none for a step that doesn't happen.
 fn tick_by_tick(steps: [Step]) -> List<(Int, Bool)?> {
