@@ -62,3 +62,29 @@ fn Opening.text(self) -> Text {
     :on_arrival_or_timeout(name, limit) => "when {name.text} arrives or timeout {limit}, "
   }
 }
+
+// Sentences about one proxy. Its rules need several lines that fit together, which a list of
+// `Line`s seldom has.
+pub table ProxyLine | text: Str {
+  request           | "browser sends GET to proxy"
+  fetch             | "proxy sends fetch to origin"
+  fetch_again       | "at 50, proxy resends fetch to origin"
+  look_up           | "proxy sends query to cache"
+  tell_browser      | "proxy sends wait to browser"
+  page              | "origin answers fetch with page, takes 3"
+  body              | "origin sends body to proxy"
+  hit               | "cache sends hit to proxy"
+  past_proxy        | "origin sends news to browser"
+  answer            | "proxy answers GET with copy"
+  answer_origin     | "proxy answers page with thanks"
+  reply             | "proxy replies"
+  wait              | "proxy waits for page"
+  timed_wait        | "proxy waits for page, timeout 6"
+  timer             | "proxy times out after 4"
+  lose_page         | "page is lost"
+}
+
+// Long enough that most have a request, a fetch, what comes back and an answer, in that order.
+pub type ProxyStory = [ProxyLine; 40]
+
+pub fn proxy_text(story: ProxyStory) -> Text { story.map(line => line.text).join("\n") }
