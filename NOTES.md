@@ -1,11 +1,15 @@
 # Notes
 
 ## Open questions
-None.
+- **Does a timeout on one fetched message give up on a later one from the same machine?** Say that
+  origin sends `header` and then `body`, and `proxy waits for header, timeout 9`. The proxy's answer
+  still waits for `body`, since rule 2 outweighs matching a plain line, which would follow from
+  `header` alone. `times out after` gives up on both.
 
 ## Rules that must always hold
 1. Time only runs downward: nothing is drawn above something that happened earlier.
-2. No reply leaves before the message that it answers arrives.
+2. No reply leaves before the message that it answers arrives, nor before what its machine went to
+   fetch for it comes back, unless a timeout gave up on that.
 3. Waiting on a lost message is flagged, unless there's a timeout.
 4. Every label and name can be read in full: nothing is written over it.
 5. The highlighted arrow is the one for the caret's line.
@@ -24,6 +28,7 @@ None.
   message is flagged too, unless it has a timeout.
 - The line after a wait happens whether the message arrived or the timeout ran out.
 - After `waits for x` or `when x arrives`, x counts as the last message to that machine.
+- A wait with no timeout takes up again a message that a timeout gave up on.
 - `at` is flagged if it's earlier than its machine's previous line. `meanwhile` waits for that line.
 - A reply can't have `at`, `meanwhile`, `when` or a timeout, and a machine can't send to itself.
 - Each event has its own row, so one tick may take several. Ten or more quiet ticks take one row of `:`.

@@ -70,6 +70,15 @@ These go at either end of a line:
 
 Each machine does its own lines in order. A line that doesn't say when it happens waits for the last message that the lines above sent to its machine, and for the last one from the machine that it writes to, unless a timeout has given up on them. A name means the last message above with that label. Put a name in quotes if it has a comma, or a word such as `at` or `timeout`.
 
+A reply waits for the message that it answers, and for what its machine went to fetch for it. Here `copy` leaves when `page` arrives, and is flagged if `page` is lost or never sent.
+
+    browser sends GET to proxy
+    proxy sends fetch to origin, takes 3
+    origin replies with page, takes 3
+    proxy answers GET with copy
+
+Only the lines between the message and its reply count. Where the machine `sends` or `resends` to a third machine there, and a later one of those lines sends something back from that machine, the reply waits for the last such message from each such machine, unless a timeout has given up on it. `after 2` counts from when all have arrived. A reply waits for nothing else, such as another client's request or the rest of a window of packets.
+
 A line that can't be understood, or can't happen, gets a `!` and an explanation below the panes, and its message isn't drawn.
 
 ## What's proved

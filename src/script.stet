@@ -39,7 +39,14 @@ type Inbox {
   has_given_up: Bool = false,
   // The last message from each sender, unless a timeout gave up on it.
   last_from: Map<Size, Size> = Map(),
+  // The last message from each sender that this machine had sent a request to.
+  fetches: Map<Size, Fetch> = Map(),
+  // The messages that no timeout has given up on.
+  expected: Set<Size> = Set(),
 }
+
+// A message that came back from a machine, and the last request to that machine above it.
+data Fetch { request: Size, response: Size }
 
 type Reader {
   script: Script = Script {},
@@ -47,6 +54,8 @@ type Reader {
   machine_by_key: Map<Text, Size> = Map(),
   messages_by_key: Map<Text, List<Size>> = Map(),
   replies: List<Size> = [],
+  // By sender and recipient. A request is any message that isn't a reply.
+  last_requests: Map<(Size, Size), Size> = Map(),
 }
 
 pub fn read(text: Str) -> Script {
@@ -87,7 +96,8 @@ fn Reader.act(edit self, line: Size, action: Action) {
   if action.deed is :reply(name, packet) {
     answered = @find_received(action.machine, name)
     machine = @add_machine(action.machine)
-    step = Step { line, machine, trigger: :arrivals([answered]), delay: action.delay }
+    trigger: Trigger = :arrivals([answered] + @fetched_for(machine, answered))
+    step = Step { line, machine, trigger, delay: action.delay }
     @replies.push(@script.steps.size)
     return @send(step, @script.steps[answered].machine, packet)
   }
@@ -103,6 +113,7 @@ fn Reader.act(edit self, line: Size, action: Action) {
   trigger = stated else :arrivals(@implied_waits(machine, recipient))
   step = Step { line, machine, trigger, delay: action.delay }
   if action.deed is :send(_, packet) and recipient is some(to) {
+    @last_requests[(machine, to)] = @script.steps.size
     @send(step, to, packet)
   } else {
     @script.steps.push(step)
@@ -130,6 +141,22 @@ fn Reader.implied_waits(self, machine: Size, recipient: Size?) -> List<Size> {
   awaited
 }
 
+// Returns the last message back from each third machine that this one has sent a request to since
+// the message that it's answering.
+fn Reader.fetched_for(self, machine: Size, answered: Size) -> List<Size> {
+  inbox = @inboxes[machine]
+  var fetched = List<Size>()
+  for sender, fetch in inbox.fetches {
+    is_third = sender != @script.steps[answered].machine
+    if is_third and fetch.request > answered and inbox.expected.has(fetch.response) {
+      fetched.push(fetch.response)
+    }
+  }
+
+  fetched.sort()
+  fetched
+}
+
 // The lines after a wait follow from the message that it names.
 fn Reader.note_wait(edit self, machine: Size, trigger: Trigger) {
   match trigger {
@@ -138,9 +165,14 @@ fn Reader.note_wait(edit self, machine: Size, trigger: Trigger) {
     :timeout(_, awaited) => {
       edit inbox = @inboxes[machine]
       inbox.has_given_up = true
-      index = awaited else return inbox.last_from.clear()
-      inbox.latest = index
-      _ = inbox.last_from.swap_remove(@script.steps[index].machine)
+      if awaited is some(index) {
+        inbox.latest = index
+        _ = inbox.last_from.swap_remove(@script.steps[index].machine)
+        inbox.expected.swap_remove(index)
+      } else {
+        inbox.last_from.clear()
+        inbox.expected.clear()
+      }
     }
   }
 }
@@ -150,6 +182,7 @@ fn Reader.note_message(edit self, machine: Size, index: Size) {
   inbox.latest = index
   inbox.has_given_up = false
   inbox.last_from[@script.steps[index].machine] = index
+  inbox.expected.add(index)
 }
 
 fn Reader.send(edit self, step: Step, to: Size, packet: Packet) {
@@ -158,6 +191,9 @@ fn Reader.send(edit self, step: Step, to: Size, packet: Packet) {
   @script.steps.push(Step { ..step, message })
   @messages_by_key.get_or_insert(unicode.name_key(packet.label), []).push(index)
   @note_message(to, index)
+  if @last_requests.get((to, step.machine)) is some(request) {
+    @inboxes[to].fetches[step.machine] = Fetch { request, response: index }
+  }
 }
 
 fn Reader.add_machine(edit self, name: Str) -> Size {
