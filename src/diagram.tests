@@ -23,6 +23,15 @@ test "an answer is flagged, and isn't drawn, if what its machine went to fetch i
   expect Diagram.new(lines.join("\n")).arrows.keys() == [0, 1, 2]
 }
 
+test "a wait for a name that isn't sent is flagged, unless there's a loss and a timeout" {
+  hello = "client sends hello to server"
+  expect flags([hello, "server replies with ack", "client waits for akc, timeout 6"])
+    == [(2, "No line above sends akc to client.")]
+  expect flags(["{hello}, lost", "client waits for ack"])
+    == [(1, "No line above sends ack to client.")]
+  expect flags(["{hello}, lost", "client waits for ack, timeout 6"]).is_empty()
+}
+
 test "a loss that nobody waits for isn't flagged" { expect flags([exchange]).is_empty() }
 
 test "each flag is on its own line, and says what's wrong" {

@@ -32,6 +32,33 @@ test "a lost reply, a timeout and a second try" {
     ]
 }
 
+test "a lost request, a timeout and a second try" {
+  hello = "client sends hello to server, takes 2"
+  wait = "client waits for ack, timeout 6"
+  first_try = each("{hello}, lost\n{wait}", "{hello}\n{wait}\nhello is lost")
+  expect draw([
+    first_try,
+    "client resends hello to server, takes 2",
+    "server replies with ack, takes 2",
+  ])
+    == [
+      `time client                 server`,
+      `   0    |- hello ---.          |`,
+      `   1    |            X         |`,
+      `   2    |                      |`,
+      `   3    |                      |`,
+      `   4    |                      |`,
+      `   5    |                      |`,
+      `   6    *- timeout             |`,
+      `        |- hello ---.          |`,
+      `   7    |            \         |`,
+      `   8    |             '------->|`,
+      `        |              .- ack -|`,
+      `   9    |             /        |`,
+      `  10    |<-----------'         |`,
+    ]
+}
+
 test "messages cross" {
   expect draw(["a sends FIN to b, takes 4", "meanwhile b sends FIN to a, takes 4"]) == [
     `time   a                     b`,

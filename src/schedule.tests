@@ -111,6 +111,36 @@ test "an answer doesn't wait for another client, or for the rest of a window" {
   ]) == "0-3 2-5 0-9 3-4"
 }
 
+test "when a request is lost, the wait for its answer times out" {
+  lost = "client sends hello to server, takes 2, lost"
+  resend = "client resends hello to server, takes 2"
+  ack = "server replies with ack, takes 2"
+  expect times([lost, "client waits for ack, timeout 6", resend, ack]) == "0-2 6! 6-8 8-10"
+  expect times([lost, "when ack arrives or timeout 6, {resend}", ack]) == "0-2 6-8! 8-10"
+}
+
+test "the answer from an earlier round doesn't end the wait, wherever the loss is written" {
+  round = "client sends one to server, takes 2\nserver replies with ack, takes 2"
+  two = "client sends two to server, takes 2"
+  wait = "client waits for ack, timeout 6"
+  loss = each("{two}, lost\n{wait}", "{two}\ntwo is lost\n{wait}", "{two}\n{wait}\ntwo is lost")
+  expect times([round, loss, "client resends two to server, takes 2"]) == "0-2 2-4 4-6 10! 10-12"
+}
+
+test "a wait times out when the request is lost further on" {
+  expect times([get, "{fetch}, lost", "browser waits for copy, timeout 6"]) == "0-1 1-4 6!"
+}
+
+test "an answer that no line has waited for yet still ends the wait" {
+  expect times([
+    "s sends p0 to r, takes 2",
+    "r replies with a0, takes 2",
+    "at 1, s sends p1 to r, lost",
+    "s waits for a0, timeout 6",
+    "s sends p2 to r",
+  ]) == "0-2 2-4 1-2 4 4-5"
+}
+
 // A slow model, in which a machine looks at the clock on every tick until it may go on. It returns
 // when each step happens and whether it timed out, or none for a step that doesn't happen.
 fn tick_by_tick(steps: [Step]) -> List<(Int, Bool)?> {
