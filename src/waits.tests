@@ -2,8 +2,8 @@
 // lines above instead of keeping track as the reader does.
 import ./diagram { Diagram }
 import ./schedule
-import ./script { Step }
-import ./sentence
+import ./script { Script, Step }
+import ./sentence { Action }
 import ./stories { ProxyStory, Short }
 
 // A machine that has to ask the next one before it can answer.
@@ -87,4 +87,97 @@ test "a reply waits for its message, for what was fetched for it, and for nothin
 ) {
   check_replies(stories.proxy_text(story))
   check_replies(stories.text(lines))
+}
+
+type LossPlace = on_its_line | above_the_wait | below_the_wait
+
+// A packet that's lost once for each of `losses`, and then gets through.
+data Round { takes: Short, timeout: Short, losses: List<LossPlace> }
+
+test "each lost packet costs a whole timeout, and nothing is flagged" (rounds: List<Round>) {
+  var lines = List<Text>()
+  for round in rounds {
+    send = "client sends data to server, takes {round.takes}"
+    wait = "client waits for ack, timeout {round.timeout}"
+    for place in round.losses {
+      lines += match place {
+        :on_its_line => ["{send}, lost", wait]
+        :above_the_wait => [send, "data is lost", wait]
+        :below_the_wait => [send, wait, "data is lost"]
+      }
+    }
+
+    lines += [send, "server replies with ack"]
+  }
+
+  diagram = Diagram.new(lines.join("\n"))
+  expect diagram.flags.is_empty()
+  expect (diagram.rows.last()?.time else 0)
+    == rounds.sum(round => round.losses.size * round.timeout + round.takes + 1)
+}
+
+// A line that waits for a name with a timeout.
+data TimedWait { line: Size, action: Action, limit: Int, meant: Size?, should_be_timer: Bool }
+
+fn waits_for(step: Step, message: Size) -> Bool {
+  match step.trigger {
+    :arrivals(awaited) => awaited.has(message)
+    :timeout(_, awaited) => awaited == message
+    :meanwhile | :at(_) => false
+  }
+}
+
+fn timed_wait(parsed: Script, line: Size, content: Str) -> TimedWait? {
+  :action(action) = sentence.parse(content) else return none
+  :timeout(limit, some(name)) = action.start else return none
+  if action.deed is :send(to, _) and to == action.machine { return none }
+
+  above = parsed.steps.filter(step => step.line < line)
+  machine = parsed.machines.find(action.machine)
+  meant = above.find_last_where(step => {
+    step.message is some(sent) and sent.to == machine and sent.label == name
+  })
+
+  last_sent = above.find_last_where(step => step.machine == machine and step.message is not none)
+  has_loss = last_sent is some(first) and above[first..].any(step => step.message?.is_lost == true)
+  is_fresh = meant is some(message) and not above.any(step => waits_for(step, message))
+  TimedWait { line, action, limit, meant, should_be_timer: has_loss and not is_fresh }
+}
+
+// The rule has no answer for a line that's flagged, if running its timer would make it send a
+// message that takes over the loss that the timer needs. See NOTES.md.
+fn is_circular(parsed: Script, wait: TimedWait) -> Bool {
+  :send(_, packet) = wait.action.deed else return false
+  wait.should_be_timer and parsed.mistakes.has(wait.line) and parsed.losses.any((line, message) => {
+    lost = parsed.steps[message]
+    lost.line < wait.line < line and lost.message?.label == packet.label
+  })
+}
+
+fn check_timed_waits(text: Str) {
+  parsed = script.read(text)
+  var waits = List<TimedWait>()
+  for line, content in text.lines() {
+    if timed_wait(parsed, line, content) is some(wait) { waits.push(wait) }
+  }
+
+  has_no_answer = waits.any(wait => is_circular(parsed, wait))
+  for wait in waits {
+    trigger = parsed.steps.first_where(step => step.line == wait.line)?.trigger
+    expect parsed.mistakes.has(wait.line) == (trigger is none)
+    if trigger is some(:timeout(limit, none)) {
+      expect wait.should_be_timer and limit == wait.limit
+    } else {
+      expect not wait.should_be_timer or has_no_answer
+      expect trigger == wait.meant.map(message => script.Trigger.timeout(wait.limit, message))
+    }
+  }
+}
+
+test "a timed wait is a timer just when there's a loss and nothing new to wait for" (
+  story: ProxyStory,
+  lines: List<stories.Line>,
+) {
+  check_timed_waits(stories.proxy_text(story))
+  check_timed_waits(stories.text(lines))
 }
