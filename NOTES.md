@@ -5,6 +5,13 @@
   origin sends `header` and then `body`, and `proxy waits for header, timeout 9`. The proxy's answer
   still waits for `body`, since rule 2 outweighs matching a plain line, which would follow from
   `header` alone. `times out after` gives up on both.
+- **Can a resend be set off by its own loss?** Take `a sends x to b`, then `when ack arrives or
+  timeout 6, a resends x to b`, then `x is lost`. If the timer ran, the loss would name the second
+  `x`, and the timer would have no reason to run. So that loss starts no timer: line 2 is flagged,
+  and the first `x` is lost.
+- **Has a reply "already waited for" what was fetched for it?** The rule on timed waits lists waiting
+  by name, by answering and as a plain line. This counts too, so that a proxy's timer runs in its
+  second round.
 
 ## Rules that must always hold
 1. Time only runs downward: nothing is drawn above something that happened earlier.

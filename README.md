@@ -79,6 +79,18 @@ A reply waits for the message that it answers, and for what its machine went to 
 
 Only the lines between the message and its reply count. Where the machine `sends` or `resends` to a third machine there, and a later one of those lines sends something back from that machine, the reply waits for the last such message from each such machine, unless a timeout has given up on it. `after 2` counts from when all have arrived. A reply waits for nothing else, such as another client's request or the rest of a window of packets.
 
+When a request is lost, you don't have to write the answer that never comes. Here the second `hello` leaves at 6, after a timeout.
+
+    client sends hello to server, takes 2, lost
+    client waits for ack, timeout 6
+    client resends hello to server, takes 2
+
+A wait for a name with a timeout (`waits for` or `when … arrives`) acts just like `times out after`, and isn't flagged, when both of these are true:
+- The last message that its machine sends on the lines above is lost, or a message on a line between that one and the wait is. The loss can be written anywhere, even below the wait.
+- No line above sends that name to the machine, or an earlier line of the machine has already waited for the message that the name means, whether by name, in a reply or as a plain line.
+
+Any other wait is for the message that it names, and is flagged if no line above sends that name to its machine. So a misspelled name is flagged where nothing was lost, or where there's no timeout.
+
 A line that can't be understood, or can't happen, gets a `!` and an explanation below the panes, and its message isn't drawn.
 
 ## What's proved

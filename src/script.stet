@@ -56,15 +56,72 @@ type Reader {
   replies: List<Size> = [],
   // By sender and recipient. A request is any message that isn't a reply.
   last_requests: Map<(Size, Size), Size> = Map(),
+  // By sender.
+  last_sent: Map<Size, Size> = Map(),
+  waited_for: Set<Size> = Set(),
+  // The last message that the lines so far have lost.
+  last_lost: Size? = none,
+  // By line.
+  guesses: [Guess],
+  last_guessed_lost: Size? = none,
+  // How many steps are above the last wait that went by the guesses.
+  steps_in_doubt: Size = 0,
+  // Set when a line below that wait loses one of them.
+  has_late_loss: Bool = false,
 }
 
+// Whether a line's message will have been lost by the end of the text.
+table Guess | is_lost: Bool {
+  // Hoping for a loss lets a whole chain of resends settle in one reading.
+  unread    | true
+  not_lost  | false
+  lost      | true
+  // It's only lost when it's guessed not to be, so no guess is right.
+  circular  | false
+}
+
+// A guess never goes back to an earlier value, so rereading comes to an end.
+table Guess.revised(self, is_lost: Bool) -> Guess {
+  :circular | _     => :circular
+  :lost     | false => :circular
+  _         | false => :not_lost
+  _         | true  => :lost
+}
+
+// A timed wait can depend on a loss that's written below it, and which message that loss names
+// depends on the lines in between. A text like that is read until the guesses about it are right.
 pub fn read(text: Str) -> Script {
-  var reader = Reader {}
-  for line, content in text.lines() {
+  lines = text.lines()
+  first = read_lines(lines, List.filled(lines.size, Guess.not_lost))
+  if not first.has_late_loss { return first.script }
+
+  var guesses = List.filled(lines.size, Guess.unread)
+  loop {
+    reader = read_lines(lines, guesses)
+    if not revise(edit guesses, reader.script.steps) { return reader.script }
+  }
+}
+
+fn read_lines(lines: [Str], guesses: [Guess]) -> Reader {
+  var reader = Reader { guesses }
+  for line, content in lines {
     reader.read_line(line, content) catch e { reader.script.mistakes[line] = e.message }
   }
 
-  reader.script
+  reader
+}
+
+// Returns true if any guess now says the opposite.
+fn revise(edit guesses: [Guess], steps: [Step]) -> Bool {
+  var has_changed = false
+  for step in steps {
+    message = step.message else continue
+    revised = guesses[step.line].revised(message.is_lost)
+    if revised.is_lost != guesses[step.line].is_lost { has_changed = true }
+    guesses[step.line] = revised
+  }
+
+  has_changed
 }
 
 fn Reader.read_line(edit self, line: Size, content: Str) {
@@ -89,6 +146,8 @@ fn Reader.lose(edit self, line: Size, name: Str) {
   edit message = @script.steps[index].message else panic("only a step that sends has a name")
   message.is_lost = true
   @script.losses[line] = index
+  @last_lost = max(index, @last_lost else index)
+  if index < @steps_in_doubt { @has_late_loss = true }
 }
 
 // Everything that can fail comes before the first change, so a mistake doesn't add a column.
@@ -116,19 +175,32 @@ fn Reader.act(edit self, line: Size, action: Action) {
     @last_requests[(machine, to)] = @script.steps.size
     @send(step, to, packet)
   } else {
-    @script.steps.push(step)
+    @add_step(step)
   }
 }
 
-fn Reader.stated_trigger(self, action: Action) -> Trigger? {
+fn Reader.stated_trigger(edit self, action: Action) -> Trigger? {
   match action.start {
     :unstated => none
     :meanwhile => :meanwhile
     :at(time) => :at(time)
     :arrival(name) => :arrivals([@find_received(action.machine, name)])
-    :timeout(limit, some(name)) => :timeout(limit, @find_received(action.machine, name))
-    :timeout(limit, none) => :timeout(limit, none)
+    :timeout(limit, some(name)) if not @waits_in_vain(action.machine, name) =>
+      :timeout(limit, @find_received(action.machine, name))
+    :timeout(limit, _) => :timeout(limit, none)
   }
+}
+
+// Returns true if there's no new message of this name to wait for, and a loss explains why: that of
+// the machine's last message, or of any since.
+fn Reader.waits_in_vain(edit self, machine_name: Str, name: Text) -> Bool {
+  machine = @machine_by_key.get(unicode.name_key(machine_name)) else return false
+  sent = @last_sent.get(machine) else return false
+  if @last_received(machine, name) is some(index) and not @waited_for.has(index) { return false }
+  if @last_lost is some(index) and index >= sent { return true }
+
+  @steps_in_doubt = @script.steps.size
+  @last_guessed_lost is some(index) and index >= sent
 }
 
 // A line that doesn't say when it happens follows from the last message to its machine. It may also
@@ -185,10 +257,23 @@ fn Reader.note_message(edit self, machine: Size, index: Size) {
   inbox.expected.add(index)
 }
 
+fn Reader.add_step(edit self, take step: Step) {
+  match step.trigger {
+    :arrivals(awaited) => @waited_for.extend(awaited)
+    :timeout(_, some(awaited)) => _ = @waited_for.add(awaited)
+    :timeout(_, none) | :meanwhile | :at(_) => {}
+  }
+
+  @script.steps.push(step)
+}
+
 fn Reader.send(edit self, step: Step, to: Size, packet: Packet) {
   index = @script.steps.size
   message = Message { label: packet.label, to, takes: packet.takes, is_lost: packet.is_lost }
-  @script.steps.push(Step { ..step, message })
+  @add_step(Step { ..step, message })
+  @last_sent[step.machine] = index
+  if packet.is_lost { @last_lost = index }
+  if @guesses[step.line].is_lost { @last_guessed_lost = index }
   @messages_by_key.get_or_insert(unicode.name_key(packet.label), []).push(index)
   @note_message(to, index)
   if @last_requests.get((to, step.machine)) is some(request) {
@@ -214,15 +299,15 @@ fn Reader.messages_named(self, name: Str) -> [Size] {
 }
 
 // Returns the last message to this machine that has this name, or the latest if there's no name.
-fn Reader.find_received(self, machine_name: Str, name: Text?) -> Size {
-  if @machine_by_key.get(unicode.name_key(machine_name)) is some(machine) {
-    found: Size? = if name is some(label) {
-      @messages_named(label).last_where(index => @script.steps[index].message?.to == machine)
-    } else {
-      @inboxes[machine].latest
-    }
+fn Reader.last_received(self, machine: Size, name: Text?) -> Size? {
+  label = name else return @inboxes[machine].latest
+  @messages_named(label).last_where(index => @script.steps[index].message?.to == machine)
+}
 
-    if found is some(index) { return index }
+fn Reader.find_received(self, machine_name: Str, name: Text?) -> Size {
+  if @machine_by_key.get(unicode.name_key(machine_name)) is some(machine)
+      and @last_received(machine, name) is some(index) {
+    return index
   }
 
   fail Mistake { message: "No line above sends {name else "anything"} to {machine_name}." }

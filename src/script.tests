@@ -52,6 +52,27 @@ test "a timeout on one machine's message doesn't let an answer to another leave 
   expect last_trigger(lines) == :arrivals([0])
 }
 
+const retry = "when ack arrives or timeout 6, a resends x to b"
+
+test "a loss below a wait counts, even for a message that an earlier timer sent" {
+  lines = ["a sends w to b", retry, "a waits for ack, timeout 7", "w is lost", "x is lost"]
+  expect last_trigger(lines) == :timeout(7, none)
+}
+
+test "a loss that passes over a flagged line counts for a wait above" {
+  script = read("a sends x to b\na waits for ack, timeout 7\na sends y to b\n{retry}\nx is lost")
+  expect script.mistakes.keys() == [3] and script.steps[1].trigger == :timeout(7, none)
+}
+
+test "a timer can't be set off by the loss of a message that it leads to" {
+  direct = read("a sends x to b\n{retry}\nx is lost")
+  expect direct.mistakes.keys() == [1] and direct.losses[2] == 0
+
+  ask = "when ack arrives or timeout 6, a sends y to c"
+  indirect = read("a sends x to b\n{ask}\nc replies with x\nx is lost")
+  expect indirect.mistakes.keys() == [1, 2] and indirect.losses[3] == 0
+}
+
 test "a line with a mistake is flagged, and changes nothing" {
   (line, message) = each(
     ("y is lost", "No line above sends y."),

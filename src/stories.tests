@@ -82,10 +82,10 @@ pub table ProxyLine | text: Str {
   timed_wait        | "proxy waits for page, timeout 6"
   timer             | "proxy times out after 4"
   lose_page         | "page is lost"
-  lose_fetch | "fetch is lost"
-  lost_look_up | "proxy sends query to cache, lost"
-  retry | "when page arrives or timeout 6, proxy resends fetch to origin"
-  browser_wait | "browser waits for copy, timeout 9"
+  lose_fetch        | "fetch is lost"
+  lost_look_up      | "proxy sends query to cache, lost"
+  retry             | "when page arrives or timeout 6, proxy resends fetch to origin"
+  browser_wait      | "browser waits for copy, timeout 9"
 }
 
 // Long enough that most have a request, a fetch, what comes back and an answer, in that order.

@@ -3,7 +3,7 @@
 import ./diagram { Diagram }
 import ./schedule
 import ./script { Script, Step }
-import ./sentence { Action }
+import ./sentence
 import ./stories { ProxyStory, Short }
 
 // A machine that has to ask the next one before it can answer.
@@ -117,7 +117,7 @@ test "each lost packet costs a whole timeout, and nothing is flagged" (rounds: L
 }
 
 // A line that waits for a name with a timeout.
-data TimedWait { line: Size, action: Action, limit: Int, meant: Size?, should_be_timer: Bool }
+data TimedWait { line: Size, machine: Text, limit: Int, meant: Size?, should_be_timer: Bool }
 
 fn waits_for(step: Step, message: Size) -> Bool {
   match step.trigger {
@@ -141,17 +141,28 @@ fn timed_wait(parsed: Script, line: Size, content: Str) -> TimedWait? {
   last_sent = above.find_last_where(step => step.machine == machine and step.message is not none)
   has_loss = last_sent is some(first) and above[first..].any(step => step.message?.is_lost == true)
   is_fresh = meant is some(message) and not above.any(step => waits_for(step, message))
-  TimedWait { line, action, limit, meant, should_be_timer: has_loss and not is_fresh }
+  TimedWait {
+    line,
+    machine: action.machine,
+    limit,
+    meant,
+    should_be_timer: has_loss and not is_fresh,
+  }
 }
 
-// The rule has no answer for a line that's flagged, if running its timer would make it send a
-// message that takes over the loss that the timer needs. See NOTES.md.
-fn is_circular(parsed: Script, wait: TimedWait) -> Bool {
-  :send(_, packet) = wait.action.deed else return false
-  wait.should_be_timer and parsed.mistakes.has(wait.line) and parsed.losses.any((line, message) => {
-    lost = parsed.steps[message]
-    lost.line < wait.line < line and lost.message?.label == packet.label
-  })
+// The rule has no answer for a wait if running its timer would send a message that takes over the
+// loss that the timer needs. See NOTES.md.
+fn is_circular(text: Str, wait: TimedWait) -> Bool {
+  var lines = text.lines().map(line => copy line)
+  content = copy lines[wait.line]
+  lines[wait.line] = if content.starts_with("when") {
+    "after timeout {wait.limit},{content.cut(',').1 else panic("an opening ends in a comma")}"
+  } else {
+    "{wait.machine} times out after {wait.limit}"
+  }
+
+  with_timer = script.read(lines.join("\n"))
+  wait.should_be_timer and timed_wait(with_timer, wait.line, content)?.should_be_timer == false
 }
 
 fn check_timed_waits(text: Str) {
@@ -161,14 +172,13 @@ fn check_timed_waits(text: Str) {
     if timed_wait(parsed, line, content) is some(wait) { waits.push(wait) }
   }
 
-  has_no_answer = waits.any(wait => is_circular(parsed, wait))
   for wait in waits {
     trigger = parsed.steps.first_where(step => step.line == wait.line)?.trigger
     expect parsed.mistakes.has(wait.line) == (trigger is none)
     if trigger is some(:timeout(limit, none)) {
       expect wait.should_be_timer and limit == wait.limit
     } else {
-      expect not wait.should_be_timer or has_no_answer
+      expect not wait.should_be_timer or waits.any(other => is_circular(text, other))
       expect trigger == wait.meant.map(message => script.Trigger.timeout(wait.limit, message))
     }
   }
