@@ -3,8 +3,8 @@
 ## Open questions
 - **Does a timeout on one fetched message give up on a later one from the same machine?** Say that
   origin sends `header` and then `body`, and `proxy waits for header, timeout 9`. The proxy's answer
-  still waits for `body`, since rule 2 outweighs matching a plain line, which would follow from
-  `header` alone. `times out after` gives up on both.
+  still waits for `body`, to keep rule 2 below, though a plain line would follow from `header` alone.
+  `times out after` gives up on both.
 - **Can a resend be set off by its own loss?** Take `a sends x to b`, then `when ack arrives or
   timeout 6, a resends x to b`, then `x is lost`. If the timer ran, the loss would name the second
   `x`, and the timer would have no reason to run. So that loss starts no timer: line 2 is flagged,
@@ -36,10 +36,13 @@
 - The line after a wait happens whether the message arrived or the timeout ran out.
 - After `waits for x` or `when x arrives`, x counts as the last message to that machine.
 - A wait with no timeout takes up again a message that a timeout gave up on.
+- If several of a reply's messages never arrive, its flag names the one on the earliest line.
 - `at` is flagged if it's earlier than its machine's previous line. `meanwhile` waits for that line.
 - A reply can't have `at`, `meanwhile`, `when` or a timeout, and a machine can't send to itself.
 - Each event has its own row, so one tick may take several. Ten or more quiet ticks take one row of `:`.
 - On a line that loses or waits for a message, that message's arrow is highlighted.
+- A wait that acts as a timer names no message. So it gives up on all of those above it, and only its
+  timeout is highlighted.
 - With no file named, the sentences are in untitled.ladder. Lines are saved with LF.
 - An export replaces the last one without asking, but never replaces the sentences.
 - If a signal or a closed terminal ends the editor, unsaved text goes to a new file, NAME.unsaved, in

@@ -94,7 +94,7 @@ Any other wait is for the message that it names, and is flagged if no line above
 A line that can't be understood, or can't happen, gets a `!` and an explanation below the panes, and its message isn't drawn.
 
 ## What's proved
-- A line that waits with no timeout never happens before its messages arrive. If one of them is lost or never sent, the line is flagged. A wait with a timeout is never flagged for that, and doesn't time out if its message came in time. Working out from the sentences which messages a line waits for is only tested.
+- A line that waits with no timeout never happens before its messages arrive. If one of them is lost or never sent, the line is flagged. A wait with a timeout is never flagged for that, and doesn't time out if its message came in time. This is about messages that are written on the lines above. Working out which of them a line waits for, including what was fetched for a reply, is only tested. So is whether a timed wait with no new message to wait for acts as a timer.
 - No machine goes back in time, and the times of the drawing's rows never go down. That each event gets exactly the right time and row is only tested, against a model that goes tick by tick.
 - Columns are placed so that names don't touch, every label has room beside its lifeline, and no slope reaches the labels on the far side. Measuring the labels and painting them are only tested, and each time a label is drawn, the program checks that it covers nothing else.
 
