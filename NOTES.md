@@ -7,8 +7,9 @@
   `times out after` gives up on both.
 - **Can a resend be set off by its own loss?** Take `a sends x to b`, then `when ack arrives or
   timeout 6, a resends x to b`, then `x is lost`. If the timer ran, the loss would name the second
-  `x`, and the timer would have no reason to run. So that loss starts no timer: line 2 is flagged,
-  and the first `x` is lost.
+  `x`, and the timer would have no reason to run. So line 2 is flagged, and the first `x` is lost.
+  Any other line that sends, has no message to wait for and needs that loss for its timer is flagged
+  too. Every other timed wait runs its timer as usual.
 - **Has a reply "already waited for" what was fetched for it?** The rule on timed waits lists waiting
   by name, by answering and as a plain line. This counts too, so that a proxy's timer runs in its
   second round.

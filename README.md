@@ -89,7 +89,7 @@ A wait for a name with a timeout (`waits for` or `when … arrives`) acts just l
 - The last message that its machine sends on the lines above is lost, or a message on a line between that one and the wait is. The loss can be written anywhere, even below the wait.
 - No line above sends that name to the machine, or an earlier line of the machine has already waited for the message that the name means, whether by name, in a reply or as a plain line.
 
-Any other wait is for the message that it names, and is flagged if no line above sends that name to its machine. So a misspelled name is flagged where nothing was lost, or where there's no timeout.
+Any other wait is for the message that it names, and is flagged if no line above sends that name to its machine. So a misspelled name is flagged where nothing was lost, or where there's no timeout. A line that sends is also flagged if its timer needs a loss that's written below it, and that a timer's own message could take over. NOTES.md has an example.
 
 A line that can't be understood, or can't happen, gets a `!` and an explanation below the panes, and its message isn't drawn.
 

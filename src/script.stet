@@ -64,28 +64,32 @@ type Reader {
   // By line.
   guesses: [Guess],
   last_guessed_lost: Size? = none,
+  last_guessed_to_add_messages: Size? = none,
   // How many steps are above the last wait that went by the guesses.
   steps_in_doubt: Size = 0,
   // Set when a line below that wait loses one of them.
   has_late_loss: Bool = false,
 }
 
-// Whether a line's message will have been lost by the end of the text.
-table Guess | is_lost: Bool {
+// Whether a line's message will have been lost by the end of the text, and whether that may start a
+// timer that adds a message to the script.
+table Guess  | is_lost: Bool | adds_messages: Bool {
   // Hoping for a loss lets a whole chain of resends settle in one reading.
-  unread    | true
-  not_lost  | false
-  lost      | true
-  // It's only lost when it's guessed not to be, so no guess is right.
-  circular  | false
+  unread     | true          | true
+  not_lost   | false         | false
+  lost       | true          | true
+  // A message that a timer added took over its loss. Timers that add none can still go by it.
+  taken_over | true          | false
+  ruled_out  | false         | false
 }
 
 // A guess never goes back to an earlier value, so rereading comes to an end.
 table Guess.revised(self, is_lost: Bool) -> Guess {
-  :circular | _     => :circular
-  :lost     | false => :circular
-  _         | false => :not_lost
-  _         | true  => :lost
+  :ruled_out  | _     => :ruled_out
+  :taken_over | _     => :taken_over
+  :lost       | false => :taken_over
+  _           | false => :not_lost
+  _           | true  => :lost
 }
 
 // A timed wait can depend on a loss that's written below it, and which message that loss names
@@ -98,7 +102,8 @@ pub fn read(text: Str) -> Script {
   var guesses = List.filled(lines.size, Guess.unread)
   loop {
     reader = read_lines(lines, guesses)
-    if not revise(edit guesses, reader.script.steps) { return reader.script }
+    if revise(edit guesses, reader.script.steps) { continue }
+    if not rule_out(edit guesses, reader.script.steps) { return reader.script }
   }
 }
 
@@ -111,14 +116,32 @@ fn read_lines(lines: [Str], guesses: [Guess]) -> Reader {
   reader
 }
 
-// Returns true if any guess now says the opposite.
+// Returns true if any guess now says something else.
 fn revise(edit guesses: [Guess], steps: [Step]) -> Bool {
   var has_changed = false
   for step in steps {
     message = step.message else continue
-    revised = guesses[step.line].revised(message.is_lost)
-    if revised.is_lost != guesses[step.line].is_lost { has_changed = true }
+    guess = guesses[step.line]
+    revised = guess.revised(message.is_lost)
+    if revised.is_lost != guess.is_lost or revised.adds_messages != guess.adds_messages {
+      has_changed = true
+    }
+
     guesses[step.line] = revised
+  }
+
+  has_changed
+}
+
+// Once the other guesses have settled, no timer may go by a loss that has stayed with another
+// message. Returns true if there was one.
+fn rule_out(edit guesses: [Guess], steps: [Step]) -> Bool {
+  var has_changed = false
+  for step in steps {
+    if guesses[step.line] is :taken_over and step.message?.is_lost == false {
+      guesses[step.line] = :ruled_out
+      has_changed = true
+    }
   }
 
   has_changed
@@ -185,7 +208,7 @@ fn Reader.stated_trigger(edit self, action: Action) -> Trigger? {
     :meanwhile => :meanwhile
     :at(time) => :at(time)
     :arrival(name) => :arrivals([@find_received(action.machine, name)])
-    :timeout(limit, some(name)) if not @waits_in_vain(action.machine, name) =>
+    :timeout(limit, some(name)) if not @waits_in_vain(action, name) =>
       :timeout(limit, @find_received(action.machine, name))
     :timeout(limit, _) => :timeout(limit, none)
   }
@@ -193,14 +216,19 @@ fn Reader.stated_trigger(edit self, action: Action) -> Trigger? {
 
 // Returns true if there's no new message of this name to wait for, and a loss explains why: that of
 // the machine's last message, or of any since.
-fn Reader.waits_in_vain(edit self, machine_name: Str, name: Text) -> Bool {
-  machine = @machine_by_key.get(unicode.name_key(machine_name)) else return false
+fn Reader.waits_in_vain(edit self, action: Action, name: Text) -> Bool {
+  machine = @machine_by_key.get(unicode.name_key(action.machine)) else return false
   sent = @last_sent.get(machine) else return false
-  if @last_received(machine, name) is some(index) and not @waited_for.has(index) { return false }
+  meant = @last_received(machine, name)
+  if meant is some(index) and not @waited_for.has(index) { return false }
   if @last_lost is some(index) and index >= sent { return true }
 
   @steps_in_doubt = @script.steps.size
-  @last_guessed_lost is some(index) and index >= sent
+
+  // With no message to wait for, the line is left out unless its timer runs.
+  adds_message = meant is none and action.deed is :send(..)
+  guessed = if adds_message { @last_guessed_to_add_messages } else { @last_guessed_lost }
+  guessed is some(index) and index >= sent
 }
 
 // A line that doesn't say when it happens follows from the last message to its machine. It may also
@@ -274,6 +302,7 @@ fn Reader.send(edit self, step: Step, to: Size, packet: Packet) {
   @last_sent[step.machine] = index
   if packet.is_lost { @last_lost = index }
   if @guesses[step.line].is_lost { @last_guessed_lost = index }
+  if @guesses[step.line].adds_messages { @last_guessed_to_add_messages = index }
   @messages_by_key.get_or_insert(unicode.name_key(packet.label), []).push(index)
   @note_message(to, index)
   if @last_requests.get((to, step.machine)) is some(request) {

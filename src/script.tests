@@ -73,6 +73,24 @@ test "a timer can't be set off by the loss of a message that it leads to" {
   expect indirect.mistakes.keys() == [1, 2] and indirect.losses[3] == 0
 }
 
+test "a loss that a resend would take over still starts the other timers" {
+  wait = "a waits for ack, timeout 7"
+  unsent = read("a sends x to b\n{wait}\n{retry}\nx is lost")
+  expect unsent.mistakes.keys() == [2] and unsent.steps[1].trigger == :timeout(7, none)
+
+  // The wait mustn't quietly settle for the first round's ack.
+  resend = "when done arrives or timeout 6, a resends x to b"
+  stale = read("a sends w to b\nb replies with ack\na sends x to b\n{wait}\n{resend}\nx is lost")
+  expect stale.mistakes.keys() == [4] and stale.steps[3].trigger == :timeout(7, none)
+}
+
+test "timers that would take over each other's losses are flagged" {
+  ask = "when done arrives or timeout 6, a sends y to c"
+  other_ask = "when done arrives or timeout 6, c sends x to a"
+  script = read("a sends x to b\n{ask}\nc sends y to b\n{other_ask}\nx is lost\n{ask}\ny is lost")
+  expect script.mistakes.keys() == [1, 3] and script.steps[2].trigger == :timeout(6, none)
+}
+
 test "a line with a mistake is flagged, and changes nothing" {
   (line, message) = each(
     ("y is lost", "No line above sends y."),

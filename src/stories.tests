@@ -92,3 +92,23 @@ pub table ProxyLine | text: Str {
 pub type ProxyStory = [ProxyLine; 40]
 
 pub fn proxy_text(story: ProxyStory) -> Text { story.map(line => line.text).join("\n") }
+
+// Sentences in which timers send messages with the names that the losses below them use.
+pub table RetryLine | text: Str {
+  send_x            | "a sends x to b"
+  send_y            | "c sends y to b"
+  ack               | "b answers x with ack"
+  wait              | "a waits for ack, timeout 7"
+  other_wait        | "c waits for ack, timeout 7"
+  resend_x          | "when ack arrives or timeout 6, a resends x to b"
+  resend_y          | "when ack arrives or timeout 6, c resends y to b"
+  ask               | "when done arrives or timeout 6, a sends y to c"
+  other_ask         | "when done arrives or timeout 6, c sends x to a"
+  answer            | "c answers y with x"
+  lose_x            | "x is lost"
+  lose_y            | "y is lost"
+}
+
+pub type RetryStory = [RetryLine; 12]
+
+pub fn retry_text(story: [RetryLine]) -> Text { story.map(line => line.text).join("\n") }

@@ -4,7 +4,7 @@ import ./diagram { Diagram }
 import ./schedule
 import ./script { Script, Step }
 import ./sentence
-import ./stories { ProxyStory, Short }
+import ./stories { ProxyStory, RetryLine, RetryStory, Short }
 
 // A machine that has to ask the next one before it can answer.
 data Hop { out: Short, back: Short, delay: Short, is_lost: Bool }
@@ -117,7 +117,16 @@ test "each lost packet costs a whole timeout, and nothing is flagged" (rounds: L
 }
 
 // A line that waits for a name with a timeout.
-data TimedWait { line: Size, machine: Text, limit: Int, meant: Size?, should_be_timer: Bool }
+data TimedWait {
+  line: Size,
+  machine: Text,
+  limit: Int,
+  meant: Size?,
+  sends: Bool,
+  // The lines of the lost messages that count for it.
+  losses: List<Size>,
+  should_be_timer: Bool,
+}
 
 fn waits_for(step: Step, message: Size) -> Bool {
   match step.trigger {
@@ -139,20 +148,22 @@ fn timed_wait(parsed: Script, line: Size, content: Str) -> TimedWait? {
   })
 
   last_sent = above.find_last_where(step => step.machine == machine and step.message is not none)
-  has_loss = last_sent is some(first) and above[first..].any(step => step.message?.is_lost == true)
+  lost = above[(last_sent else above.size)..].filter(step => step.message?.is_lost == true)
   is_fresh = meant is some(message) and not above.any(step => waits_for(step, message))
   TimedWait {
     line,
     machine: action.machine,
     limit,
     meant,
-    should_be_timer: has_loss and not is_fresh,
+    sends: action.deed is :send(..),
+    losses: lost.map(step => step.line),
+    should_be_timer: not lost.is_empty() and not is_fresh,
   }
 }
 
-// The rule has no answer for a wait if running its timer would send a message that takes over the
-// loss that the timer needs. See NOTES.md.
-fn is_circular(text: Str, wait: TimedWait) -> Bool {
+// Returns true if running this wait's timer would lead to a message that takes over the loss of the
+// one on line `lost`.
+fn takes_over(text: Str, wait: TimedWait, lost: Size) -> Bool {
   var lines = text.lines().map(line => copy line)
   content = copy lines[wait.line]
   lines[wait.line] = if content.starts_with("when") {
@@ -162,25 +173,66 @@ fn is_circular(text: Str, wait: TimedWait) -> Bool {
   }
 
   with_timer = script.read(lines.join("\n"))
-  wait.should_be_timer and timed_wait(with_timer, wait.line, content)?.should_be_timer == false
+  with_timer.steps.first_where(step => step.line == lost)?.message?.is_lost == false
 }
 
-fn check_timed_waits(text: Str) {
-  parsed = script.read(text)
+fn label_sent_by(content: Str) -> Text? {
+  :action(action) = sentence.parse(content) catch _ { return none } else return none
+  match action.deed {
+    :send(_, packet) | :reply(_, packet) => packet.label
+    :wait => none
+  }
+}
+
+// Returns true if the loss of the message on line `lost` is written below a flagged line that would
+// have sent the same name.
+fn passes_a_namesake(text: Str, parsed: Script, lost: Size) -> Bool {
+  lines = text.lines()
+  parsed.losses.any((written, step) => {
+    parsed.steps[step].line == lost and parsed.mistakes.any((flagged, _) => {
+      lost < flagged < written and label_sent_by(lines[flagged]) == label_sent_by(lines[lost])
+    })
+  })
+}
+
+fn timed_waits(text: Str, parsed: Script) -> List<TimedWait> {
   var waits = List<TimedWait>()
   for line, content in text.lines() {
     if timed_wait(parsed, line, content) is some(wait) { waits.push(wait) }
   }
 
-  for wait in waits {
+  waits
+}
+
+// The rule has no answer for a loss that sets off the very message that would take it over. See
+// NOTES.md. This returns the losses that started no timer for that reason, which may only happen on
+// a line that sends and is flagged.
+fn check_timers(text: Str) -> List<Size> {
+  parsed = script.read(text)
+  var ignored = List<Size>()
+  for wait in timed_waits(text, parsed) {
     trigger = parsed.steps.first_where(step => step.line == wait.line)?.trigger
     expect parsed.mistakes.has(wait.line) == (trigger is none)
     if trigger is some(:timeout(limit, none)) {
       expect wait.should_be_timer and limit == wait.limit
-    } else {
-      expect not wait.should_be_timer or waits.any(other => is_circular(text, other))
-      expect trigger == wait.meant.map(message => script.Trigger.timeout(wait.limit, message))
+      continue
     }
+
+    expect trigger == wait.meant.map(message => script.Trigger.timeout(wait.limit, message))
+    if wait.should_be_timer {
+      expect wait.sends and parsed.mistakes.has(wait.line)
+      expect wait.losses.all(lost => passes_a_namesake(text, parsed, lost))
+      ignored += wait.losses
+    }
+  }
+
+  ignored
+}
+
+fn check_timed_waits(text: Str) {
+  waits = timed_waits(text, script.read(text))
+  for lost in check_timers(text) {
+    expect waits.any(wait => wait.losses.has(lost) and takes_over(text, wait, lost))
   }
 }
 
@@ -190,4 +242,16 @@ test "a timed wait is a timer just when there's a loss and nothing new to wait f
 ) {
   check_timed_waits(stories.proxy_text(story))
   check_timed_waits(stories.text(lines))
+}
+
+test "in every short text of retries, a loss is only ignored if a timer would take it over" {
+  between = [each(RetryLine.all), each(RetryLine.all), each(RetryLine.all)]
+  check_timed_waits(stories.retry_text([RetryLine.send_x] + between + [:lose_x]))
+}
+
+// In a longer one, several timers may take a loss over together, where none would by itself.
+test "however timers and losses tangle, no line goes without its timer unflagged" (
+  story: RetryStory,
+) {
+  _ = check_timers(stories.retry_text(story))
 }
