@@ -23,6 +23,7 @@ pub type Opening =
   | at(Short)
   | on_arrival(Name)
   | on_arrival_or_timeout(Name, Short)
+  | after_timeout(Short)
 
 pub type Line =
   | send(Opening, from: Machine, Name, to: Machine, takes: Short)
@@ -33,6 +34,7 @@ pub type Line =
   | wait(Machine, Name)
   | wait_with_timeout(Machine, Name, Short)
   | timer(Machine, Short)
+  | pause(Machine, Short)
 
 pub fn text(lines: [Line]) -> Text { lines.map(line => line.text()).join("\n") }
 
@@ -50,6 +52,7 @@ fn Line.text(self) -> Text {
     :wait_with_timeout(machine, name, limit) =>
       "{machine.text} waits for {name.text}, timeout {limit}"
     :timer(machine, limit) => "{machine.text} times out after {limit}"
+    :pause(machine, delay) => "{machine.text} waits {delay}"
   }
 }
 
@@ -60,6 +63,7 @@ fn Opening.text(self) -> Text {
     :at(time) => "at {time}, "
     :on_arrival(name) => "when {name.text} arrives, "
     :on_arrival_or_timeout(name, limit) => "when {name.text} arrives or timeout {limit}, "
+    :after_timeout(limit) => "after timeout {limit}, "
   }
 }
 

@@ -3,8 +3,8 @@
 import ./diagram { Diagram }
 import ./schedule
 import ./script { Script, Step }
-import ./sentence
-import ./stories { ProxyStory, RetryLine, RetryStory, Short }
+import ./sentence { Action }
+import ./stories { Machine, ProxyStory, RetryLine, RetryStory, Short }
 
 // A machine that has to ask the next one before it can answer.
 data Hop { out: Short, back: Short, delay: Short, is_lost: Bool }
@@ -34,10 +34,11 @@ test "a lookup through any number of machines takes the whole trip, or is flagge
   }
 }
 
-// Returns true if the machine's last word on this message, above step `now`, was a timeout.
-fn is_given_up(steps: [Step], is_reply: [Bool], message: Size, now: Size) -> Bool {
+// Returns true if the machine's last word on this message, above step `now`, was a timeout. The
+// steps in `is_implied` have no say.
+fn is_given_up(steps: [Step], is_implied: [Bool], message: Size, now: Size) -> Bool {
   for index in reverse message + 1..now {
-    if steps[index].machine != steps[message].message?.to or is_reply[index] { continue }
+    if steps[index].machine != steps[message].message?.to or is_implied[index] { continue }
     match steps[index].trigger {
       :timeout(_, awaited) => if awaited is none or awaited == message { return true }
       :arrivals(awaited) => if awaited.has(message) { return false }
@@ -48,13 +49,19 @@ fn is_given_up(steps: [Step], is_reply: [Bool], message: Size, now: Size) -> Boo
   false
 }
 
-fn check_replies(text: Str) {
+// Returns what each step's line says.
+fn actions_of(text: Str, steps: [Step]) -> List<Action> {
   lines = text.lines()
+  steps.map(step => {
+    :action(action) = sentence.parse(lines[step.line]) else panic("only an action is a step")
+    action
+  })
+}
+
+fn check_replies(text: Str) {
   parsed = script.read(text)
   steps = parsed.steps
-  is_reply = steps.map(step => {
-    sentence.parse(lines[step.line]) is :action(action) and action.deed is :reply(..)
-  })
+  is_reply = actions_of(text, steps).map(action => action.deed is :reply(..))
 
   for now, step in steps {
     if not is_reply[now] { continue }
@@ -87,6 +94,90 @@ test "a reply waits for its message, for what was fetched for it, and for nothin
 ) {
   check_replies(stories.proxy_text(story))
   check_replies(stories.text(lines))
+}
+
+// Returns the message that counts as the last to step `now`'s machine, or the last from `sender` if
+// that's given. A wait for a name counts as that message coming again.
+fn last_message(steps: [Step], actions: [Action], now: Size, sender: Size? = none) -> Size? {
+  machine = steps[now].machine
+  for index in reverse 0..now {
+    is_own_wait = steps[index].machine == machine and actions[index].start is not :unstated
+    message = match steps[index].trigger {
+      :arrivals([named]) | :timeout(_, some(named)) if is_own_wait => named
+      else => if steps[index].message?.to == machine { index } else { continue }
+    }
+
+    if sender is none or sender == steps[message].machine { return message }
+  }
+
+  none
+}
+
+fn check_plain_lines(text: Str) {
+  steps = script.read(text).steps
+  actions = actions_of(text, steps)
+  is_implied = actions.map(action => action.start is :unstated)
+  for now, step in steps {
+    if not is_implied[now] { continue }
+    :arrivals(awaited) =
+      step.trigger else panic("a line that doesn't say when has no other trigger")
+    last = last_message(steps, actions, now)
+    if actions[now].deed is :reply(name, _) {
+      if name is none { expect awaited.first() == last }
+      continue
+    }
+
+    var expected = Set<Size>()
+    if last is some(index) and not is_given_up(steps, is_implied, index, now) {
+      expected.add(index)
+    }
+
+    if step.message is some(sent)
+        and last_message(steps, actions, now, sent.to) is some(index)
+        and not is_given_up(steps, is_implied, index, now) {
+      expected.add(index)
+    }
+
+    expect awaited.sorted() == expected.keys().sorted()
+  }
+}
+
+test "a plain line waits for the last message to its machine, and the last from its recipient" (
+  story: ProxyStory,
+  lines: List<stories.Line>,
+) {
+  check_plain_lines(stories.proxy_text(story))
+  check_plain_lines(stories.text(lines))
+}
+
+// The tests of times compare with the same lists of messages that the schedule gets. This one works
+// out the drawing's times from the sentences alone.
+data Turn { from: Machine, to: Machine, takes: Short, delay: Short }
+
+test "plain lines leave as soon as the messages that they follow from have come" (
+  turns: List<Turn>,
+) {
+  var lines = List<Text>(), sent = List<(Turn, Int)>()
+  for turn in turns {
+    if turn.from == turn.to { continue }
+    lines.push("{turn.from.text} sends m to {turn.to.text}, takes {turn.takes}, after {turn.delay}")
+    var ready = sent.last_where(((other, _)) => other.from == turn.from)?.1 else 0
+    received = sent.filter(((other, _)) => other.to == turn.from)
+    if received.last() is some((other, time)) { ready = max(ready, time + other.takes) }
+    if received.last_where(((other, _)) => other.from == turn.to) is some((other, time)) {
+      ready = max(ready, time + other.takes)
+    }
+
+    sent.push((turn, ready + turn.delay))
+  }
+
+  diagram = Diagram.new(lines.join("\n"))
+  expect diagram.flags.is_empty()
+  for step, (turn, time) in sent {
+    arrow = diagram.arrows[step]
+    expect diagram.rows[arrow.first_row].time == time
+    expect diagram.rows[arrow.last_row].time == time + turn.takes
+  }
 }
 
 type LossPlace = on_its_line | above_the_wait | below_the_wait
