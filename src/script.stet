@@ -113,7 +113,15 @@ fn read_lines(lines: [Str], guesses: [Guess]) -> Reader {
     reader.read_line(line, content) catch e { reader.script.mistakes[line] = e.message }
   }
 
+  apply_losses(edit reader.script.steps, reader.script.losses)
   reader
+}
+
+fn apply_losses(edit steps: [Step], losses: Map<Size, Size>) {
+  for _, index in losses {
+    edit message = steps[index].message else panic("only a step that sends has a name")
+    message.is_lost = true
+  }
 }
 
 // Returns true if any guess now says something else.
@@ -166,8 +174,6 @@ fn Reader.declare(edit self, names: [Text]) {
 
 fn Reader.lose(edit self, line: Size, name: Str) {
   index = @messages_named(name).last() else fail Mistake { message: "No line above sends {name}." }
-  edit message = @script.steps[index].message else panic("only a step that sends has a name")
-  message.is_lost = true
   @script.losses[line] = index
   @last_lost = max(index, @last_lost else index)
   if index < @steps_in_doubt { @has_late_loss = true }
@@ -175,31 +181,41 @@ fn Reader.lose(edit self, line: Size, name: Str) {
 
 // Everything that can fail comes before the first change, so a mistake doesn't add a column.
 fn Reader.act(edit self, line: Size, action: Action) {
-  if action.deed is :reply(name, packet) {
-    answered = @find_received(action.machine, name)
-    machine = @add_machine(action.machine)
-    trigger: Trigger = :arrivals([answered] + @fetched_for(machine, answered))
-    step = Step { line, machine, trigger, delay: action.delay }
-    @replies.push(@script.steps.size)
-    return @send(step, @script.steps[answered].machine, packet)
+  step = if action.deed is :reply(name, packet) {
+    @reply_step(line, action, name, packet)
+  } else {
+    @other_step(line, action)
   }
 
+  @add_step(step, action)
+}
+
+fn Reader.reply_step(self, line: Size, action: Action, name: Text?, packet: Packet) -> Step {
+  (machine, answered) = @find_received(action.machine, name)
+  trigger: Trigger = :arrivals([answered] + @fetched_for(machine, answered))
+  message = Message.new(packet, @script.steps[answered].machine)
+  Step { line, machine, trigger, delay: action.delay, message }
+}
+
+fn Reader.other_step(edit self, line: Size, action: Action) -> Step {
   if action.deed is :send(to, _) and unicode.name_key(to) == unicode.name_key(action.machine) {
     fail Mistake { message: "{action.machine} can't send a message to itself." }
   }
 
   stated = @stated_trigger(action)
   machine = @add_machine(action.machine)
-  recipient: Size? = if action.deed is :send(to, _) { @add_machine(to) } else { none }
-  if stated is some(trigger) { @note_wait(machine, trigger) }
-  trigger = stated else :arrivals(@implied_waits(machine, recipient))
-  step = Step { line, machine, trigger, delay: action.delay }
-  if action.deed is :send(_, packet) and recipient is some(to) {
-    @last_requests[(machine, to)] = @script.steps.size
-    @send(step, to, packet)
+  message: Message? = if action.deed is :send(to, packet) {
+    Message.new(packet, @add_machine(to))
   } else {
-    @add_step(step)
+    none
   }
+
+  trigger = stated else :arrivals(@implied_waits(machine, message?.to))
+  Step { line, machine, trigger, delay: action.delay, message }
+}
+
+fn Message.new(packet: Packet, to: Size) -> Message {
+  Message { label: packet.label, to, takes: packet.takes, is_lost: packet.is_lost }
 }
 
 fn Reader.stated_trigger(edit self, action: Action) -> Trigger? {
@@ -207,9 +223,9 @@ fn Reader.stated_trigger(edit self, action: Action) -> Trigger? {
     :unstated => none
     :meanwhile => :meanwhile
     :at(time) => :at(time)
-    :arrival(name) => :arrivals([@find_received(action.machine, name)])
+    :arrival(name) => :arrivals([@find_received(action.machine, name).1])
     :timeout(limit, some(name)) if not @waits_in_vain(action, name) =>
-      :timeout(limit, @find_received(action.machine, name))
+      :timeout(limit, @find_received(action.machine, name).1)
     :timeout(limit, _) => :timeout(limit, none)
   }
 }
@@ -257,57 +273,79 @@ fn Reader.fetched_for(self, machine: Size, answered: Size) -> List<Size> {
   fetched
 }
 
-// The lines after a wait follow from the message that it names.
-fn Reader.note_wait(edit self, machine: Size, trigger: Trigger) {
-  match trigger {
-    :meanwhile | :at(_) => {}
-    :arrivals(awaited) => for index in awaited { @note_message(machine, index) }
-    :timeout(_, awaited) => {
-      edit inbox = @inboxes[machine]
-      inbox.has_given_up = true
-      if awaited is some(index) {
-        inbox.latest = index
-        _ = inbox.last_from.swap_remove(@script.steps[index].machine)
-        inbox.expected.swap_remove(index)
-      } else {
-        inbox.last_from.clear()
-        inbox.expected.clear()
-      }
-    }
+// Steps are only added here, and they don't change until the losses are applied at the end.
+fn Reader.add_step(edit self, take step: Step, action: Action) {
+  @script.steps.push(step)
+  @note_in_inboxes(action)
+  @note_name(action)
+  @note_for_timers()
+}
+
+// This and the next two methods are about the step that was just added.
+fn Reader.note_in_inboxes(edit self, action: Action) {
+  steps = @script.steps[..]
+  index = steps.size - 1
+  machine = steps[index].machine
+  if action.start is not :unstated and action.deed is not :reply(..) {
+    @inboxes[machine].note_wait(steps, steps[index].trigger)
   }
+
+  to = steps[index].message?.to else return
+  @inboxes[to].note_message(steps, index)
+  if @last_requests.get((to, machine)) is some(request) {
+    @inboxes[to].fetches[machine] = Fetch { request, response: index }
+  }
+
+  if action.deed is :send(..) { @last_requests[(machine, to)] = index }
 }
 
-fn Reader.note_message(edit self, machine: Size, index: Size) {
-  edit inbox = @inboxes[machine]
-  inbox.latest = index
-  inbox.has_given_up = false
-  inbox.last_from[@script.steps[index].machine] = index
-  inbox.expected.add(index)
+fn Reader.note_name(edit self, action: Action) {
+  index = @script.steps.size - 1
+  message = @script.steps[index].message else return
+  @messages_by_key.get_or_insert(unicode.name_key(message.label), []).push(index)
+  if action.deed is :reply(..) { @replies.push(index) }
 }
 
-fn Reader.add_step(edit self, take step: Step) {
+fn Reader.note_for_timers(edit self) {
+  index = @script.steps.size - 1
+  step = @script.steps[index]
   match step.trigger {
     :arrivals(awaited) => @waited_for.extend(awaited)
     :timeout(_, some(awaited)) => _ = @waited_for.add(awaited)
     :timeout(_, none) | :meanwhile | :at(_) => {}
   }
 
-  @script.steps.push(step)
-}
-
-fn Reader.send(edit self, step: Step, to: Size, packet: Packet) {
-  index = @script.steps.size
-  message = Message { label: packet.label, to, takes: packet.takes, is_lost: packet.is_lost }
-  @add_step(Step { ..step, message })
+  message = step.message else return
   @last_sent[step.machine] = index
-  if packet.is_lost { @last_lost = index }
+  if message.is_lost { @last_lost = index }
   if @guesses[step.line].is_lost { @last_guessed_lost = index }
   if @guesses[step.line].adds_messages { @last_guessed_to_add_messages = index }
-  @messages_by_key.get_or_insert(unicode.name_key(packet.label), []).push(index)
-  @note_message(to, index)
-  if @last_requests.get((to, step.machine)) is some(request) {
-    @inboxes[to].fetches[step.machine] = Fetch { request, response: index }
+}
+
+// The lines after a wait follow from the message that it names.
+fn Inbox.note_wait(edit self, steps: [Step], trigger: Trigger) {
+  match trigger {
+    :meanwhile | :at(_) => {}
+    :arrivals(awaited) => @note_message(steps, awaited[0])
+    :timeout(_, some(index)) => {
+      @has_given_up = true
+      @latest = index
+      _ = @last_from.swap_remove(steps[index].machine)
+      @expected.swap_remove(index)
+    }
+    :timeout(_, none) => {
+      @has_given_up = true
+      @last_from.clear()
+      @expected.clear()
+    }
   }
+}
+
+fn Inbox.note_message(edit self, steps: [Step], index: Size) {
+  @latest = index
+  @has_given_up = false
+  @last_from[steps[index].machine] = index
+  @expected.add(index)
 }
 
 fn Reader.add_machine(edit self, name: Str) -> Size {
@@ -333,10 +371,11 @@ fn Reader.last_received(self, machine: Size, name: Text?) -> Size? {
   @messages_named(label).last_where(index => @script.steps[index].message?.to == machine)
 }
 
-fn Reader.find_received(self, machine_name: Str, name: Text?) -> Size {
+// Returns the machine and the message.
+fn Reader.find_received(self, machine_name: Str, name: Text?) -> (Size, Size) {
   if @machine_by_key.get(unicode.name_key(machine_name)) is some(machine)
       and @last_received(machine, name) is some(index) {
-    return index
+    return (machine, index)
   }
 
   fail Mistake { message: "No line above sends {name else "anything"} to {machine_name}." }
