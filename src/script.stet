@@ -1,5 +1,8 @@
 // Looks up the names in the sentences, and works out which messages each line waits for.
+part proofs/script
+
 import unicode
+import ./meaning
 import ./sentence { Action, Packet }
 import ./words { Mistake, Ticks }
 
@@ -11,6 +14,7 @@ pub data Step {
   trigger: Trigger,
   delay: Ticks = 0,
   message: Message? = none,
+  said: ProofOnly<Action>,
 }
 
 pub type Trigger =
@@ -95,6 +99,8 @@ table Guess.revised(self, is_lost: Bool) -> Guess {
 // A timed wait can depend on a loss that's written below it, and which message that loss names
 // depends on the lines in between. A text like that is read until the guesses about it are right.
 pub fn read(text: Str) -> Script {
+  claim meaning.is_reading_of(result, text.lines())
+
   lines = text.lines()
   first = read_lines(lines, List.filled(lines.size, Guess.not_lost))
   if not first.has_late_loss { return first.script }
@@ -108,16 +114,25 @@ pub fn read(text: Str) -> Script {
 }
 
 fn read_lines(lines: [Str], guesses: [Guess]) -> Reader {
+  claim meaning.is_reading_of(result.script, lines)
+
   var reader = Reader { guesses }
   for line, content in lines {
+    invariant reader.is_in_step()
+    invariant meaning.has_the_lines(reader.script.steps, reader.script.mistakes, lines[..line])
+
     reader.read_line(line, content) catch e { reader.script.mistakes[line] = e.message }
   }
 
+  spec unlost = reader.script.steps
   apply_losses(edit reader.script.steps, reader.script.losses)
+  proof losses_change_no_wait(unlost, reader.script.steps)
   reader
 }
 
 fn apply_losses(edit steps: [Step], losses: Map<Size, Size>) {
+  claim differ_only_in_losses(old steps, steps)
+
   for _, index in losses {
     edit message = steps[index].message else panic("only a step that sends has a name")
     message.is_lost = true
@@ -156,6 +171,16 @@ fn rule_out(edit guesses: [Guess], steps: [Step]) -> Bool {
 }
 
 fn Reader.read_line(edit self, line: Size, content: Str) {
+  proved require @is_in_step()
+  claim @is_in_step() and identical(@script.mistakes, old @script.mistakes)
+  claim if succeeds and sentence.parse(content) returns :action(action) {
+    has_added(old @script.steps, @script.steps, line, action)
+  } else {
+    @script.steps == old @script.steps
+  }
+
+  claim if succeeds { sentence.parse(content) returns _ }
+
   match sentence.parse(content) {
     :blank => {}
     :machines(names) => @declare(names)
@@ -165,14 +190,23 @@ fn Reader.read_line(edit self, line: Size, content: Str) {
 }
 
 fn Reader.declare(edit self, names: [Text]) {
+  proved require @is_in_step()
+  claim @is_in_step()
+
   if not @script.machines.is_empty() {
     fail Mistake { message: "List the machines once, above the lines that use them." }
   }
 
-  for name in names { _ = @add_machine(name) }
+  for name in names {
+    invariant @is_in_step()
+
+    _ = @add_machine(name)
+  }
 }
 
 fn Reader.lose(edit self, line: Size, name: Str) {
+  proved require @is_in_step()
+
   index = @messages_named(name).last() else fail Mistake { message: "No line above sends {name}." }
   @script.losses[line] = index
   @last_lost = max(index, @last_lost else index)
@@ -181,6 +215,14 @@ fn Reader.lose(edit self, line: Size, name: Str) {
 
 // Everything that can fail comes before the first change, so a mistake doesn't add a column.
 fn Reader.act(edit self, line: Size, action: Action) {
+  proved require @is_in_step()
+  claim @is_in_step()
+  claim if succeeds {
+    has_added(old @script.steps, @script.steps, line, action)
+  } else {
+    @script.steps == old @script.steps
+  }
+
   step = if action.deed is :reply(name, packet) {
     @reply_step(line, action, name, packet)
   } else {
@@ -191,13 +233,20 @@ fn Reader.act(edit self, line: Size, action: Action) {
 }
 
 fn Reader.reply_step(self, line: Size, action: Action, name: Text?, packet: Packet) -> Step {
+  proved require @is_in_step() and action.deed == :reply(name, packet)
+  claim if succeeds { @fits(result, action) and result.line == line }
+
   (machine, answered) = @find_received(action.machine, name)
   trigger: Trigger = :arrivals([answered] + @fetched_for(machine, answered))
   message = Message.new(packet, @script.steps[answered].machine)
-  Step { line, machine, trigger, delay: action.delay, message }
+  Step { line, machine, trigger, delay: action.delay, message, said: proof_only(action) }
 }
 
 fn Reader.other_step(edit self, line: Size, action: Action) -> Step {
+  proved require @is_in_step() and action.deed is not :reply(..)
+  claim @is_in_step()
+  claim if succeeds { @fits(result, action) and result.line == line }
+
   if action.deed is :send(to, _) and unicode.name_key(to) == unicode.name_key(action.machine) {
     fail Mistake { message: "{action.machine} can't send a message to itself." }
   }
@@ -211,7 +260,7 @@ fn Reader.other_step(edit self, line: Size, action: Action) -> Step {
   }
 
   trigger = stated else :arrivals(@implied_waits(machine, message?.to))
-  Step { line, machine, trigger, delay: action.delay, message }
+  Step { line, machine, trigger, delay: action.delay, message, said: proof_only(action) }
 }
 
 fn Message.new(packet: Packet, to: Size) -> Message {
@@ -219,6 +268,8 @@ fn Message.new(packet: Packet, to: Size) -> Message {
 }
 
 fn Reader.stated_trigger(edit self, action: Action) -> Trigger? {
+  proved require @is_in_step()
+
   match action.start {
     :unstated => none
     :meanwhile => :meanwhile
@@ -233,6 +284,8 @@ fn Reader.stated_trigger(edit self, action: Action) -> Trigger? {
 // Returns true if there's no new message of this name to wait for, and a loss explains why: that of
 // the machine's last message, or of any since.
 fn Reader.waits_in_vain(edit self, action: Action, name: Text) -> Bool {
+  proved require @is_in_step()
+
   machine = @machine_by_key.get(unicode.name_key(action.machine)) else return false
   sent = @last_sent.get(machine) else return false
   meant = @last_received(machine, name)
@@ -250,6 +303,9 @@ fn Reader.waits_in_vain(edit self, action: Action, name: Text) -> Bool {
 // A line that doesn't say when it happens follows from the last message to its machine. It may also
 // be an answer to the last one from the machine that it writes to, so it waits for both.
 fn Reader.implied_waits(self, machine: Size, recipient: Size?) -> List<Size> {
+  proved require @is_in_step()
+  claim meaning.are_sent_to(@script.steps, result, machine)
+
   inbox = @inboxes[machine]
   var awaited = List<Size>()
   if recipient is some(to) and inbox.last_from.get(to) is some(index) { awaited.push(index) }
@@ -260,6 +316,9 @@ fn Reader.implied_waits(self, machine: Size, recipient: Size?) -> List<Size> {
 // Returns the last message back from each third machine that this one has sent a request to since
 // the message that it's answering.
 fn Reader.fetched_for(self, machine: Size, answered: Size) -> List<Size> {
+  proved require @is_in_step()
+  claim meaning.are_sent_to(@script.steps, result, machine)
+
   inbox = @inboxes[machine]
   var fetched = List<Size>()
   for sender, fetch in inbox.fetches {
@@ -275,6 +334,9 @@ fn Reader.fetched_for(self, machine: Size, answered: Size) -> List<Size> {
 
 // Steps are only added here, and they don't change until the losses are applied at the end.
 fn Reader.add_step(edit self, take step: Step, action: Action) {
+  proved require @is_in_step() and @fits(step, action)
+  claim @is_in_step() and @script.steps == old @script.steps + [old step]
+
   @script.steps.push(step)
   @note_in_inboxes(action)
   @note_name(action)
@@ -283,6 +345,16 @@ fn Reader.add_step(edit self, take step: Step, action: Action) {
 
 // This and the next two methods are about the step that was just added.
 fn Reader.note_in_inboxes(edit self, action: Action) {
+  proved require @script.steps.size > 0
+  proved require are_inboxes_of(@inboxes, all_but_last(@script.steps))
+  proved require fits(
+    @script.machines,
+    all_but_last(@script.steps),
+    @script.steps[@script.steps.size - 1],
+    action,
+  )
+  claim are_inboxes_of(@inboxes, @script.steps) and @inboxes.size == old @inboxes.size
+
   steps = @script.steps[..]
   index = steps.size - 1
   machine = steps[index].machine
@@ -300,6 +372,16 @@ fn Reader.note_in_inboxes(edit self, action: Action) {
 }
 
 fn Reader.note_name(edit self, action: Action) {
+  proved require @script.steps.size > 0
+  proved require are_names_of(@messages_by_key, @replies, all_but_last(@script.steps))
+  proved require fits(
+    @script.machines,
+    all_but_last(@script.steps),
+    @script.steps[@script.steps.size - 1],
+    action,
+  )
+  claim are_names_of(@messages_by_key, @replies, @script.steps)
+
   index = @script.steps.size - 1
   message = @script.steps[index].message else return
   @messages_by_key.get_or_insert(unicode.name_key(message.label), []).push(index)
@@ -349,9 +431,16 @@ fn Inbox.note_message(edit self, steps: [Step], index: Size) {
 }
 
 fn Reader.add_machine(edit self, name: Str) -> Size {
+  proved require @is_in_step()
+  claim @is_in_step() and (old @script.machines).is_prefix_of(@script.machines)
+  claim meaning.is_called(@script.machines, result, name)
+  claim @machine_by_key.get(unicode.name_key(name)) == result
+  claim every key, known in old @machine_by_key { @machine_by_key.get(key) == known }
+
   key = unicode.name_key(name)
   if @machine_by_key.get(key) is some(known) { return known }
   machine = @script.machines.size
+  proof starts_empty(@script.steps, machine)
   @machine_by_key[key] = machine
   @script.machines.push(name)
   @inboxes.push(Inbox {})
@@ -360,6 +449,13 @@ fn Reader.add_machine(edit self, name: Str) -> Size {
 
 // If no message has the label "reply", that word stands for a reply with any label.
 fn Reader.messages_named(self, name: Str) -> [Size] {
+  proved require @is_in_step()
+  claim is_ascending(result)
+  claim every message in result { meaning.has_name(@script.steps, message, name) }
+  claim every message in 0..@script.steps.size {
+    if meaning.has_name(@script.steps, message, name) { result.has(message) }
+  }
+
   key = unicode.name_key(name)
   if @messages_by_key.get(key) is some(messages) { return messages }
   if key == sentence.usual_reply_label { @replies } else { [] }
@@ -367,12 +463,25 @@ fn Reader.messages_named(self, name: Str) -> [Size] {
 
 // Returns the last message to this machine that has this name, or the latest if there's no name.
 fn Reader.last_received(self, machine: Size, name: Text?) -> Size? {
+  proved require @is_in_step()
+  claim if result is some(message) {
+    meaning.is_sent_to(@script.steps, message, machine)
+      and meaning.is_answered(@script.steps, message, machine, name)
+  }
+
   label = name else return @inboxes[machine].latest
   @messages_named(label).last_where(index => @script.steps[index].message?.to == machine)
 }
 
 // Returns the machine and the message.
 fn Reader.find_received(self, machine_name: Str, name: Text?) -> (Size, Size) {
+  proved require @is_in_step()
+  claim if succeeds {
+    @machine_by_key.get(unicode.name_key(machine_name)) == result.0
+      and meaning.is_sent_to(@script.steps, result.1, result.0)
+      and meaning.is_answered(@script.steps, result.1, result.0, name)
+  }
+
   if @machine_by_key.get(unicode.name_key(machine_name)) is some(machine)
       and @last_received(machine, name) is some(index) {
     return (machine, index)

@@ -91,6 +91,11 @@ test "timers that would take over each other's losses are flagged" {
   expect script.mistakes.keys() == [1, 3] and script.steps[2].trigger == :timeout(6, none)
 }
 
+// A Step has no `==`, because of its field for proofs.
+fn fields(step: Step) -> (Size, Size, Trigger, Ticks, Message?) {
+  (step.line, step.machine, step.trigger, step.delay, step.message)
+}
+
 test "a line with a mistake is flagged, and changes nothing" {
   (line, message) = each(
     ("y is lost", "No line above sends y."),
@@ -104,5 +109,7 @@ test "a line with a mistake is flagged, and changes nothing" {
 
   script = read("a sends x to b\n{line}")
   expect script.mistakes.size == 1 and script.mistakes.get(1) == message
-  expect Script { ..script, mistakes: Map() } == read("a sends x to b")
+  alone = read("a sends x to b")
+  expect script.machines == alone.machines and script.losses == alone.losses
+  expect script.steps.map(step => fields(step)) == alone.steps.map(step => fields(step))
 }

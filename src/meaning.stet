@@ -1,0 +1,137 @@
+// What it means for a script to say what its sentences do. Only claims use this. It follows
+// README.md's words, and looks back over the steps above instead of keeping track as the reader
+// does.
+import unicode
+import ./script { Script, Step }
+import ./sentence
+
+pub spec fn is_reading_of(script: Script, lines: [Str]) -> Bool {
+  has_the_lines(script.steps, script.mistakes, lines)
+    and every step in script.steps { has_its_details(script.machines, step) }
+    and every index, step in script.steps { waits_as_it_says(script.steps[..index], step) }
+}
+
+// Each step is what one line says, in order, and a line that has an action is a step or a mistake.
+pub spec fn has_the_lines(steps: [Step], mistakes: Map<Size, Text>, lines: [Str]) -> Bool {
+  every step in steps {
+    step.line < lines.size
+      and sentence.parse(lines[step.line]) returns :action(action)
+      and step.said == action
+  }
+    and every later in 0..steps.size {
+      every earlier in 0..later { steps[earlier].line < steps[later].line }
+    }
+    and every line, content in lines {
+      if sentence.parse(content) returns :action(_) {
+        mistakes.has(line) or any step in steps { step.line == line }
+      }
+    }
+}
+
+pub spec fn has_its_details(machines: [Text], step: Step) -> Bool {
+  is_called(machines, step.machine, step.said.machine)
+    and (if step.message is some(sent) { sent.to < machines.size and sent.to != step.machine })
+    and step.delay == step.said.delay
+    and match step.said.deed {
+      :send(to, packet) =>
+        step.message is some(sent) and is_called(machines, sent.to, to) and carries(step, packet)
+      :reply(_, packet) => carries(step, packet)
+      :wait => step.message is none
+    }
+}
+
+pub spec fn is_called(machines: [Text], machine: Size, name: Str) -> Bool {
+  machine < machines.size and unicode.name_key(machines[machine]) == unicode.name_key(name)
+}
+
+spec fn carries(step: Step, packet: sentence.Packet) -> Bool {
+  step.message is some(sent)
+    and sent.label == packet.label
+    and sent.takes == packet.takes
+    and (sent.is_lost or not packet.is_lost)
+}
+
+pub spec fn waits_as_it_says(above: [Step], step: Step) -> Bool {
+  opaque
+  if step.said.deed is :reply(name, _) { return waits_to_answer(above, step, name) }
+  match step.said.start {
+    :meanwhile => step.trigger is :meanwhile
+    :at(time) => step.trigger == :at(time)
+    :arrival(name) => step.trigger is :arrivals(awaited)
+      and awaited.size == 1
+      and is_last_named(above, awaited[0], step.machine, name)
+    // Whether a wait for a name acts as a bare timer is only tested.
+    :timeout(limit, name) => step.trigger is :timeout(its_limit, awaited)
+      and its_limit == limit
+      and if awaited is some(message) {
+        name is some(label) and is_last_named(above, message, step.machine, label)
+      }
+    :unstated => step.trigger is :arrivals(awaited) and are_sent_to(above, awaited, step.machine)
+  }
+}
+
+// A reply waits with no timeout, first for the message that it answers, and goes to its sender.
+pub spec fn waits_to_answer(above: [Step], step: Step, name: Text?) -> Bool {
+  step.trigger is :arrivals(awaited)
+    and awaited.size > 0
+    and are_sent_to(above, awaited, step.machine)
+    and is_answered(above, awaited[0], step.machine, name)
+    and step.message?.to == above[awaited[0]].machine
+}
+
+pub spec fn is_answered(above: [Step], message: Int, machine: Size, name: Text?) -> Bool {
+  if name is some(label) {
+    is_last_named(above, message, machine, label)
+  } else {
+    last_message(above, machine) == message
+  }
+}
+
+pub spec fn is_last_named(above: [Step], message: Int, machine: Size, name: Str) -> Bool {
+  is_sent_to(above, message, machine)
+    and has_name(above, message, name)
+    and every later in message + 1..above.size {
+      not (is_sent_to(above, later, machine) and has_name(above, later, name))
+    }
+}
+
+// The last message to a machine. A wait for a name counts as that message coming again.
+pub spec fn last_message(above: [Step], machine: Size) -> Int? {
+  step = above.last() else return none
+  if step.message?.to == machine { return above.size - 1 }
+  if step.machine == machine and named_by(step) is some(message) { return message }
+  last_message(above[..above.size - 1], machine)
+}
+
+pub spec fn named_by(step: Step) -> Size? {
+  if is_reply(step) or step.said.start is :unstated { return none }
+  match step.trigger {
+    :arrivals(awaited) => awaited.first()
+    :timeout(_, awaited) => awaited
+    :meanwhile | :at(_) => none
+  }
+}
+
+// If no message has the label "reply", that word stands for a reply with any label.
+pub spec fn has_name(above: [Step], message: Int, name: Str) -> Bool {
+  0 <= message < above.size
+    and if any step in above { has_label(step, unicode.name_key(name)) } {
+      has_label(above[message], unicode.name_key(name))
+    } else {
+      unicode.name_key(name) == "reply" and is_reply(above[message])
+    }
+}
+
+pub spec fn has_label(step: Step, key: Str) -> Bool {
+  step.message is some(sent) and unicode.name_key(sent.label) == key
+}
+
+pub spec fn is_reply(step: Step) -> Bool { step.said.deed is :reply(..) }
+
+pub spec fn are_sent_to(above: [Step], messages: [Size], machine: Size) -> Bool {
+  every message in messages { is_sent_to(above, message, machine) }
+}
+
+pub spec fn is_sent_to(above: [Step], message: Int, machine: Size) -> Bool {
+  0 <= message < above.size and above[message].message is some(sent) and sent.to == machine
+}

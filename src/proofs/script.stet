@@ -1,0 +1,112 @@
+// What the reader's records say about the steps so far, for the proof of `read`.
+part of script
+
+spec fn Reader.is_in_step(self) -> Bool {
+  @inboxes.size == @script.machines.size
+    and are_machines_of(@machine_by_key, @script.machines)
+    and have_their_details(@script.machines, @script.steps)
+    and wait_as_they_say(@script.steps)
+    and are_inboxes_of(@inboxes, @script.steps)
+    and are_names_of(@messages_by_key, @replies, @script.steps)
+}
+
+spec fn have_their_details(machines: [Text], steps: [Step]) -> Bool {
+  every step in steps { meaning.has_its_details(machines, step) }
+}
+
+spec fn wait_as_they_say(steps: [Step]) -> Bool {
+  every index, step in steps { meaning.waits_as_it_says(steps[..index], step) }
+}
+
+spec fn Reader.fits(self, step: Step, action: Action) -> Bool {
+  fits(@script.machines, @script.steps, step, action)
+}
+
+spec fn fits(machines: [Text], above: [Step], step: Step, action: Action) -> Bool {
+  step.said == action
+    and meaning.has_its_details(machines, step)
+    and meaning.waits_as_it_says(above, step)
+}
+
+spec fn all_but_last(steps: [Step]) -> [Step] { steps[..max(steps.size - 1, 0)] }
+
+spec fn has_added(before: [Step], after: [Step], line: Size, action: Action) -> Bool {
+  after.last() is some(step)
+    and after == before + [step]
+    and step.line == line
+    and step.said == action
+}
+
+spec fn are_machines_of(machine_by_key: Map<Text, Size>, machines: [Text]) -> Bool {
+  every key, machine in machine_by_key {
+    machine < machines.size and unicode.name_key(machines[machine]) == key
+  }
+}
+
+spec fn are_names_of(by_key: Map<Text, List<Size>>, replies: [Size], steps: [Step]) -> Bool {
+  opaque
+  every key, messages in by_key {
+    messages.size > 0 and is_ascending(messages) and every message in messages {
+      message < steps.size and meaning.has_label(steps[message], key)
+    }
+  }
+    and every index, step in steps {
+      if step.message is some(sent) {
+        by_key.get(unicode.name_key(sent.label)) is some(messages) and messages.has(index)
+      }
+    }
+    and is_ascending(replies)
+    and every reply in replies { reply < steps.size and meaning.is_reply(steps[reply]) }
+    and every index, step in steps {
+      if meaning.is_reply(step) { replies.has(index) }
+    }
+}
+
+spec fn is_ascending(messages: [Size]) -> Bool {
+  every later in 0..messages.size {
+    every earlier in 0..later { messages[earlier] < messages[later] }
+  }
+}
+
+spec fn are_inboxes_of(inboxes: [Inbox], steps: [Step]) -> Bool {
+  every machine, inbox in inboxes { is_inbox_of(inbox, steps, machine) }
+}
+
+spec fn is_inbox_of(inbox: Inbox, steps: [Step], machine: Size) -> Bool {
+  opaque
+  inbox.latest == meaning.last_message(steps, machine)
+    and (if inbox.latest is some(message) { meaning.is_sent_to(steps, message, machine) })
+    and every _, message in inbox.last_from { meaning.is_sent_to(steps, message, machine) }
+    and every _, fetch in inbox.fetches { meaning.is_sent_to(steps, fetch.response, machine) }
+}
+
+proof fn starts_empty(steps: [Step], machine: Size) {
+  require every step in steps { step.machine != machine and step.message?.to != machine }
+  claim meaning.last_message(steps, machine) is none
+}
+
+spec fn differ_only_in_losses(before: [Step], after: [Step]) -> Bool {
+  before.size == after.size and every index, step in before {
+    after[index] == step
+      or (step.message is some(sent)
+        and after[index] == Step { ..step, message: Message { ..sent, is_lost: true } })
+  }
+}
+
+proof fn losses_change_no_wait(before: [Step], after: [Step]) {
+  require differ_only_in_losses(before, after), wait_as_they_say(before)
+  claim wait_as_they_say(after)
+
+  prove every index in 0..after.size { meaning.waits_as_it_says(after[..index], after[index]) } by {
+    losses_change_no_last_message(before[..index], after[..index], after[index].machine)
+  }
+}
+
+proof fn losses_change_no_last_message(before: [Step], after: [Step], machine: Size) {
+  require differ_only_in_losses(before, after)
+  claim meaning.last_message(before, machine) == meaning.last_message(after, machine)
+
+  if before.size > 0 {
+    losses_change_no_last_message(all_but_last(before), all_but_last(after), machine)
+  }
+}
