@@ -66,7 +66,11 @@ pub spec fn waits_as_it_says(above: [Step], step: Step) -> Bool {
       and if awaited is some(message) {
         name is some(label) and is_last_named(above, message, step.machine, label)
       }
-    :unstated => step.trigger is :arrivals(awaited) and are_sent_to(above, awaited, step.machine)
+    :unstated => step.trigger is :arrivals(awaited)
+      and are_sent_to(above, awaited, step.machine)
+      and every message in 0..above.size {
+        awaited.has(message) == follows_from(above, message, step.machine, step.message?.to)
+      }
   }
 }
 
@@ -83,7 +87,7 @@ pub spec fn is_answered(above: [Step], message: Int, machine: Size, name: Text?)
   if name is some(label) {
     is_last_named(above, message, machine, label)
   } else {
-    last_message(above, machine) == message
+    last_message(above, machine, none) == message
   }
 }
 
@@ -95,12 +99,40 @@ pub spec fn is_last_named(above: [Step], message: Int, machine: Size, name: Str)
     }
 }
 
-// The last message to a machine. A wait for a name counts as that message coming again.
-pub spec fn last_message(above: [Step], machine: Size) -> Int? {
+// What a line that doesn't say when it happens waits for.
+pub spec fn follows_from(above: [Step], message: Int, machine: Size, recipient: Size?) -> Bool {
+  (last_message(above, machine, none) == message
+      or last_message(above, machine, recipient) == message)
+    and not is_given_up(above, message, machine)
+}
+
+// The last message to a machine, or the last from `sender` if that's given. A wait for a name
+// counts as that message coming again.
+pub spec fn last_message(above: [Step], machine: Size, sender: Size?) -> Int? {
   step = above.last() else return none
-  if step.message?.to == machine { return above.size - 1 }
-  if step.machine == machine and named_by(step) is some(message) { return message }
-  last_message(above[..above.size - 1], machine)
+  if step.message?.to == machine and (sender is none or sender == step.machine) {
+    return above.size - 1
+  }
+
+  if step.machine == machine
+      and named_by(step) is some(message)
+      and (sender is none or sender == above.get(message)?.machine) {
+    return message
+  }
+
+  last_message(above[..above.size - 1], machine, sender)
+}
+
+// The machine's last word on this message was a timeout, on it or on everything.
+pub spec fn is_given_up(above: [Step], message: Int, machine: Size) -> Bool {
+  step = above.last() else return false
+  if message >= above.size - 1 { return false }
+  if step.machine == machine {
+    if step.trigger is :timeout(_, none) { return true }
+    if named_by(step) == message { return step.trigger is :timeout(..) }
+  }
+
+  is_given_up(above[..above.size - 1], message, machine)
 }
 
 pub spec fn named_by(step: Step) -> Size? {

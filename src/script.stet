@@ -305,6 +305,9 @@ fn Reader.waits_in_vain(edit self, action: Action, name: Text) -> Bool {
 fn Reader.implied_waits(self, machine: Size, recipient: Size?) -> List<Size> {
   proved require @is_in_step()
   claim meaning.are_sent_to(@script.steps, result, machine)
+  claim every message in 0..@script.steps.size {
+    result.has(message) == meaning.follows_from(@script.steps, message, machine, recipient)
+  }
 
   inbox = @inboxes[machine]
   var awaited = List<Size>()

@@ -74,15 +74,27 @@ spec fn are_inboxes_of(inboxes: [Inbox], steps: [Step]) -> Bool {
 
 spec fn is_inbox_of(inbox: Inbox, steps: [Step], machine: Size) -> Bool {
   opaque
-  inbox.latest == meaning.last_message(steps, machine)
-    and (if inbox.latest is some(message) { meaning.is_sent_to(steps, message, machine) })
-    and every _, message in inbox.last_from { meaning.is_sent_to(steps, message, machine) }
+  inbox.latest == meaning.last_message(steps, machine, none)
+    and (if inbox.latest is some(message) {
+      meaning.is_sent_to(steps, message, machine)
+        and inbox.has_given_up == meaning.is_given_up(steps, message, machine)
+    })
+    and every sender: Size {
+      is_last_from(inbox.last_from.get(sender), steps, machine, sender)
+    }
     and every _, fetch in inbox.fetches { meaning.is_sent_to(steps, fetch.response, machine) }
+}
+
+spec fn is_last_from(kept: Size?, steps: [Step], machine: Size, sender: Size) -> Bool {
+  message = meaning.last_message(steps, machine, sender) else return kept is none
+  meaning.is_sent_to(steps, message, machine)
+    and steps[message].machine == sender
+    and if meaning.is_given_up(steps, message, machine) { kept is none } else { kept == message }
 }
 
 proof fn starts_empty(steps: [Step], machine: Size) {
   require every step in steps { step.machine != machine and step.message?.to != machine }
-  claim meaning.last_message(steps, machine) is none
+  claim every sender: Size? { meaning.last_message(steps, machine, sender) is none }
 }
 
 spec fn differ_only_in_losses(before: [Step], after: [Step]) -> Bool {
@@ -104,7 +116,13 @@ proof fn losses_change_no_wait(before: [Step], after: [Step]) {
 
 proof fn losses_change_no_last_message(before: [Step], after: [Step], machine: Size) {
   require differ_only_in_losses(before, after)
-  claim meaning.last_message(before, machine) == meaning.last_message(after, machine)
+  claim every sender: Size? {
+    meaning.last_message(before, machine, sender) == meaning.last_message(after, machine, sender)
+  }
+
+  claim every message in 0..before.size {
+    meaning.is_given_up(before, message, machine) == meaning.is_given_up(after, message, machine)
+  }
 
   if before.size > 0 {
     losses_change_no_last_message(all_but_last(before), all_but_last(after), machine)
