@@ -74,13 +74,40 @@ pub spec fn waits_as_it_says(above: [Step], step: Step) -> Bool {
   }
 }
 
-// A reply waits with no timeout, first for the message that it answers, and goes to its sender.
+// A reply waits with no timeout, for the message that it answers and for what was fetched for it.
+// It goes to the sender of the first.
 pub spec fn waits_to_answer(above: [Step], step: Step, name: Text?) -> Bool {
   step.trigger is :arrivals(awaited)
     and awaited.size > 0
     and are_sent_to(above, awaited, step.machine)
     and is_answered(above, awaited[0], step.machine, name)
     and step.message?.to == above[awaited[0]].machine
+    and every message in 0..above.size {
+      awaited.has(message)
+        == (message == awaited[0] or is_fetched(above, message, step.machine, awaited[0]))
+    }
+}
+
+// The last message back from a third machine that this one has sent a request to since `answered`.
+pub spec fn is_fetched(above: [Step], message: Int, machine: Size, answered: Int) -> Bool {
+  third = above.get(message)?.machine else return false
+  third != above.get(answered)?.machine
+    and is_last_from(above, message, machine, third)
+    and not is_given_up(above, message, machine)
+    and any request in answered + 1..message { is_request(above, request, machine, third) }
+}
+
+pub spec fn is_last_from(above: [Step], message: Int, machine: Size, sender: Size) -> Bool {
+  is_sent(above, message, sender, machine)
+    and every later in message + 1..above.size { not is_sent(above, later, sender, machine) }
+}
+
+pub spec fn is_request(above: [Step], message: Int, from: Size, to: Size) -> Bool {
+  is_sent(above, message, from, to) and not is_reply(above[message])
+}
+
+pub spec fn is_sent(above: [Step], message: Int, from: Size, to: Size) -> Bool {
+  is_sent_to(above, message, to) and above[message].machine == from
 }
 
 pub spec fn is_answered(above: [Step], message: Int, machine: Size, name: Text?) -> Bool {

@@ -319,12 +319,27 @@ fn Reader.implied_waits(self, machine: Size, recipient: Size?) -> List<Size> {
 // Returns the last message back from each third machine that this one has sent a request to since
 // the message that it's answering.
 fn Reader.fetched_for(self, machine: Size, answered: Size) -> List<Size> {
-  proved require @is_in_step()
+  proved require are_inboxes_of(@inboxes, @script.steps) and are_fetches_of(@inboxes, @script.steps)
+  proved require answered < @script.steps.size
   claim meaning.are_sent_to(@script.steps, result, machine)
+  claim every message in 0..@script.steps.size {
+    result.has(message) == meaning.is_fetched(@script.steps, message, machine, answered)
+  }
 
   inbox = @inboxes[machine]
   var fetched = List<Size>()
   for sender, fetch in inbox.fetches {
+    invariant every message in fetched {
+      meaning.is_sent_to(@script.steps, message, machine)
+        and meaning.is_fetched(@script.steps, message, machine, answered)
+    }
+
+    invariant every message in 0..@script.steps.size {
+      if meaning.is_fetched(@script.steps, message, machine, answered) {
+        fetched.has(message) or _rest.has(@script.steps[message].machine)
+      }
+    }
+
     is_third = sender != @script.steps[answered].machine
     if is_third and fetch.request > answered and inbox.expected.has(fetch.response) {
       fetched.push(fetch.response)
@@ -342,47 +357,48 @@ fn Reader.add_step(edit self, take step: Step, action: Action) {
 
   @script.steps.push(step)
   @note_in_inboxes(action)
+  @note_fetch(action)
   @note_name(action)
   @note_for_timers()
 }
 
-// This and the next two methods are about the step that was just added.
+// This and the next three methods are about the step that was just added.
 fn Reader.note_in_inboxes(edit self, action: Action) {
-  proved require @script.steps.size > 0
-  proved require are_inboxes_of(@inboxes, all_but_last(@script.steps))
-  proved require fits(
-    @script.machines,
-    all_but_last(@script.steps),
-    @script.steps[@script.steps.size - 1],
-    action,
-  )
+  proved require @has_just_added(action) and are_inboxes_of(@inboxes, all_but_last(@script.steps))
   claim are_inboxes_of(@inboxes, @script.steps) and @inboxes.size == old @inboxes.size
+  claim every machine, inbox in @inboxes {
+    identical(inbox.fetches, (old @inboxes)[machine].fetches)
+  }
 
   steps = @script.steps[..]
   index = steps.size - 1
-  machine = steps[index].machine
   if action.start is not :unstated and action.deed is not :reply(..) {
-    @inboxes[machine].note_wait(steps, steps[index].trigger)
+    @inboxes[steps[index].machine].note_wait(steps, steps[index].trigger)
   }
 
-  to = steps[index].message?.to else return
-  @inboxes[to].note_message(steps, index)
-  if @last_requests.get((to, machine)) is some(request) {
-    @inboxes[to].fetches[machine] = Fetch { request, response: index }
+  if steps[index].message is some(sent) { @inboxes[sent.to].note_message(steps, index) }
+}
+
+fn Reader.note_fetch(edit self, action: Action) {
+  proved require @has_just_added(action) and are_inboxes_of(@inboxes, @script.steps)
+  proved require are_requests_of(@last_requests, all_but_last(@script.steps))
+  proved require are_fetches_of(@inboxes, all_but_last(@script.steps))
+  claim are_requests_of(@last_requests, @script.steps) and are_fetches_of(@inboxes, @script.steps)
+  claim are_inboxes_of(@inboxes, @script.steps) and @inboxes.size == old @inboxes.size
+
+  index = @script.steps.size - 1
+  from = @script.steps[index].machine
+  to = @script.steps[index].message?.to else return
+  if @last_requests.get((to, from)) is some(request) {
+    @inboxes[to].fetches[from] = Fetch { request, response: index }
   }
 
-  if action.deed is :send(..) { @last_requests[(machine, to)] = index }
+  if action.deed is :send(..) { @last_requests[(from, to)] = index }
 }
 
 fn Reader.note_name(edit self, action: Action) {
-  proved require @script.steps.size > 0
+  proved require @has_just_added(action)
   proved require are_names_of(@messages_by_key, @replies, all_but_last(@script.steps))
-  proved require fits(
-    @script.machines,
-    all_but_last(@script.steps),
-    @script.steps[@script.steps.size - 1],
-    action,
-  )
   claim are_names_of(@messages_by_key, @replies, @script.steps)
 
   index = @script.steps.size - 1
@@ -452,7 +468,7 @@ fn Reader.add_machine(edit self, name: Str) -> Size {
 
 // If no message has the label "reply", that word stands for a reply with any label.
 fn Reader.messages_named(self, name: Str) -> [Size] {
-  proved require @is_in_step()
+  proved require are_names_of(@messages_by_key, @replies, @script.steps)
   claim is_ascending(result)
   claim every message in result { meaning.has_name(@script.steps, message, name) }
   claim every message in 0..@script.steps.size {

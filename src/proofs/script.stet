@@ -7,6 +7,8 @@ spec fn Reader.is_in_step(self) -> Bool {
     and have_their_details(@script.machines, @script.steps)
     and wait_as_they_say(@script.steps)
     and are_inboxes_of(@inboxes, @script.steps)
+    and are_requests_of(@last_requests, @script.steps)
+    and are_fetches_of(@inboxes, @script.steps)
     and are_names_of(@messages_by_key, @replies, @script.steps)
 }
 
@@ -20,6 +22,11 @@ spec fn wait_as_they_say(steps: [Step]) -> Bool {
 
 spec fn Reader.fits(self, step: Step, action: Action) -> Bool {
   fits(@script.machines, @script.steps, step, action)
+}
+
+spec fn Reader.has_just_added(self, action: Action) -> Bool {
+  @script.steps.last() is some(step)
+    and fits(@script.machines, all_but_last(@script.steps), step, action)
 }
 
 spec fn fits(machines: [Text], above: [Step], step: Step, action: Action) -> Bool {
@@ -80,12 +87,54 @@ spec fn is_inbox_of(inbox: Inbox, steps: [Step], machine: Size) -> Bool {
         and inbox.has_given_up == meaning.is_given_up(steps, message, machine)
     })
     and every sender: Size {
-      is_last_from(inbox.last_from.get(sender), steps, machine, sender)
+      is_kept_from(inbox.last_from.get(sender), steps, machine, sender)
     }
-    and every _, fetch in inbox.fetches { meaning.is_sent_to(steps, fetch.response, machine) }
+    and every message in inbox.expected { message < steps.size }
+    and every message in 0..steps.size {
+      if meaning.is_sent_to(steps, message, machine) {
+        inbox.expected.has(message) == not meaning.is_given_up(steps, message, machine)
+      }
+    }
 }
 
-spec fn is_last_from(kept: Size?, steps: [Step], machine: Size, sender: Size) -> Bool {
+spec fn are_fetches_of(inboxes: [Inbox], steps: [Step]) -> Bool {
+  every machine, inbox in inboxes {
+    every third: Size {
+      is_last_fetch(inbox.fetches.get(third), steps, machine, third)
+    }
+  }
+}
+
+spec fn is_last_fetch(kept: Fetch?, steps: [Step], machine: Size, third: Size) -> Bool {
+  opaque
+  if kept is some(fetch) {
+    meaning.is_last_from(steps, fetch.response, machine, third)
+      and is_last_request(fetch.request, steps, fetch.response, machine, third)
+  } else {
+    every response in 0..steps.size {
+      if meaning.is_sent(steps, response, third, machine) {
+        is_last_request(none, steps, response, machine, third)
+      }
+    }
+  }
+}
+
+spec fn are_requests_of(last_requests: Map<(Size, Size), Size>, steps: [Step]) -> Bool {
+  every from: Size {
+    every to: Size {
+      is_last_request(last_requests.get((from, to)), steps, steps.size, from, to)
+    }
+  }
+}
+
+// Of the steps before `end`.
+spec fn is_last_request(kept: Size?, steps: [Step], end: Int, from: Size, to: Size) -> Bool {
+  (if kept is some(request) {
+    request < end and meaning.is_request(steps, request, from, to)
+  }) and every later in (kept else -1) + 1..end { not meaning.is_request(steps, later, from, to) }
+}
+
+spec fn is_kept_from(kept: Size?, steps: [Step], machine: Size, sender: Size) -> Bool {
   message = meaning.last_message(steps, machine, sender) else return kept is none
   meaning.is_sent_to(steps, message, machine)
     and steps[message].machine == sender
