@@ -9,6 +9,11 @@ pub spec fn is_reading_of(script: Script, lines: [Str]) -> Bool {
   has_the_lines(script.steps, script.mistakes, lines)
     and every step in script.steps { has_its_details(script.machines, step) }
     and every index, step in script.steps { waits_as_it_says(script.steps[..index], step) }
+    and has_the_losses(script.steps, script.losses, script.mistakes, lines)
+    and every index, step in script.steps {
+      (step.message?.is_lost == true)
+        == (says_lost(step) or any _, lost in script.losses { lost == index })
+    }
 }
 
 // Each step is what one line says, in order, and a line that has an action is a step or a mistake.
@@ -28,6 +33,41 @@ pub spec fn has_the_lines(steps: [Step], mistakes: Map<Size, Text>, lines: [Str]
     }
 }
 
+// A line such as "x is lost" is a mistake, or else loses the last message above with that name.
+pub spec fn has_the_losses(
+  steps: [Step],
+  losses: Map<Size, Size>,
+  mistakes: Map<Size, Text>,
+  lines: [Str],
+) -> Bool {
+  every line, message in losses {
+    line < lines.size
+      and sentence.parse(lines[line]) returns :loss(name)
+      and is_last_with_name(steps_above(steps, line), message, name)
+  }
+    and every line, content in lines {
+      if sentence.parse(content) returns :loss(_) { mistakes.has(line) or losses.has(line) }
+    }
+}
+
+pub spec fn steps_above(steps: [Step], line: Size) -> [Step] {
+  if steps.last() is some(step) and step.line >= line {
+    steps_above(steps[..steps.size - 1], line)
+  } else {
+    steps
+  }
+}
+
+pub spec fn is_last_with_name(above: [Step], message: Int, name: Str) -> Bool {
+  opaque
+  has_name(above, message, name)
+    and every later in message + 1..above.size { not has_name(above, later, name) }
+}
+
+pub spec fn says_lost(step: Step) -> Bool {
+  step.said.deed is :send(_, packet) | :reply(_, packet) and packet.is_lost
+}
+
 pub spec fn has_its_details(machines: [Text], step: Step) -> Bool {
   is_called(machines, step.machine, step.said.machine)
     and (if step.message is some(sent) { sent.to < machines.size and sent.to != step.machine })
@@ -45,10 +85,7 @@ pub spec fn is_called(machines: [Text], machine: Size, name: Str) -> Bool {
 }
 
 spec fn carries(step: Step, packet: sentence.Packet) -> Bool {
-  step.message is some(sent)
-    and sent.label == packet.label
-    and sent.takes == packet.takes
-    and (sent.is_lost or not packet.is_lost)
+  step.message is some(sent) and sent.label == packet.label and sent.takes == packet.takes
 }
 
 pub spec fn waits_as_it_says(above: [Step], step: Step) -> Bool {

@@ -120,6 +120,12 @@ fn read_lines(lines: [Str], guesses: [Guess]) -> Reader {
   for line, content in lines {
     invariant reader.is_in_step()
     invariant meaning.has_the_lines(reader.script.steps, reader.script.mistakes, lines[..line])
+    invariant meaning.has_the_losses(
+      reader.script.steps,
+      reader.script.losses,
+      reader.script.mistakes,
+      lines[..line],
+    )
 
     reader.read_line(line, content) catch e { reader.script.mistakes[line] = e.message }
   }
@@ -127,11 +133,16 @@ fn read_lines(lines: [Str], guesses: [Guess]) -> Reader {
   spec unlost = reader.script.steps
   apply_losses(edit reader.script.steps, reader.script.losses)
   proof losses_change_no_wait(unlost, reader.script.steps)
+  proof losses_change_no_loss(unlost, reader.script, lines)
   reader
 }
 
 fn apply_losses(edit steps: [Step], losses: Map<Size, Size>) {
   claim differ_only_in_losses(old steps, steps)
+  claim every index, step in steps {
+    (step.message?.is_lost == true)
+      == ((old steps)[index].message?.is_lost == true or any _, lost in losses { lost == index })
+  }
 
   for _, index in losses {
     edit message = steps[index].message else panic("only a step that sends has a name")
@@ -180,6 +191,16 @@ fn Reader.read_line(edit self, line: Size, content: Str) {
   }
 
   claim if succeeds { sentence.parse(content) returns _ }
+  claim if succeeds and sentence.parse(content) returns :loss(name) {
+    @script.losses.get(line) is some(message)
+      and meaning.is_last_with_name(@script.steps, message, name)
+  } else {
+    @script.losses.get(line) == (old @script.losses).get(line)
+  }
+
+  claim every other: Size {
+    other == line or @script.losses.get(other) == (old @script.losses).get(other)
+  }
 
   match sentence.parse(content) {
     :blank => {}

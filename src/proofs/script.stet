@@ -5,6 +5,7 @@ spec fn Reader.is_in_step(self) -> Bool {
   @inboxes.size == @script.machines.size
     and are_machines_of(@machine_by_key, @script.machines)
     and have_their_details(@script.machines, @script.steps)
+    and every step in @script.steps { is_lost_as_said(step) }
     and wait_as_they_say(@script.steps)
     and are_inboxes_of(@inboxes, @script.steps)
     and are_requests_of(@last_requests, @script.steps)
@@ -33,6 +34,11 @@ spec fn fits(machines: [Text], above: [Step], step: Step, action: Action) -> Boo
   step.said == action
     and meaning.has_its_details(machines, step)
     and meaning.waits_as_it_says(above, step)
+    and is_lost_as_said(step)
+}
+
+spec fn is_lost_as_said(step: Step) -> Bool {
+  (step.message?.is_lost == true) == meaning.says_lost(step)
 }
 
 spec fn all_but_last(steps: [Step]) -> [Step] { steps[..max(steps.size - 1, 0)] }
@@ -175,5 +181,26 @@ proof fn losses_change_no_last_message(before: [Step], after: [Step], machine: S
 
   if before.size > 0 {
     losses_change_no_last_message(all_but_last(before), all_but_last(after), machine)
+  }
+}
+
+proof fn losses_change_no_loss(before: [Step], after: Script, lines: [Str]) {
+  require differ_only_in_losses(before, after.steps)
+  require meaning.has_the_losses(before, after.losses, after.mistakes, lines)
+  claim meaning.has_the_losses(after.steps, after.losses, after.mistakes, lines)
+
+  prove every line in 0..lines.size {
+    differ_only_in_losses(meaning.steps_above(before, line), meaning.steps_above(after.steps, line))
+  } by {
+    losses_move_no_step(before, after.steps, line)
+  }
+}
+
+proof fn losses_move_no_step(before: [Step], after: [Step], line: Size) {
+  require differ_only_in_losses(before, after)
+  claim differ_only_in_losses(meaning.steps_above(before, line), meaning.steps_above(after, line))
+
+  if before.size > 0 {
+    losses_move_no_step(all_but_last(before), all_but_last(after), line)
   }
 }
