@@ -18,7 +18,7 @@ pub data Timing {
   due: Ticks,
   // When its timeout ran out, if it did.
   expired: Ticks? = none,
-}
+} where time <= due
 
 // Each machine does its own steps in order. One that can't happen is skipped, so that a server that
 // missed the first hello can still answer the second.
