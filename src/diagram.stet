@@ -1,8 +1,12 @@
 // Everything that follows from a text: its flagged lines, and where each part of its drawing goes.
+part proofs/diagram
+
 import extra/tui
 import ./columns { Column, Side }
+import ./meaning
 import ./schedule { Outcome }
 import ./script { Script, Step }
+import ./sentence
 import ./timeline { Kind, Row }
 
 pub type Diagram {
@@ -22,26 +26,39 @@ pub data Arrow { step: Size, from: Size, to: Size, first_row: Size, last_row: Si
 pub data Caption { text: Text, label: columns.Label }
 
 pub fn Diagram.new(text: Str) -> Diagram {
-  parsed = script.read(text)
-  outcomes = schedule.schedule(parsed.steps, parsed.machines.size)
-  rows = timeline.rows(parsed.steps, outcomes)
-  var arrows = Map<Size, Arrow>(), captions = Map<Size, Caption>()
-  for index, row in rows {
-    :event(step, kind) = row.content else continue
-    from = parsed.steps[step].machine
-    match kind {
-      :send => {
-        message = parsed.steps[step].message else panic("only a message is sent")
-        arrows[step] = Arrow { step, from, to: message.to, first_row: index, last_row: index }
-        captions[index] =
-          caption(message.label, from, if message.to > from { :right } else { :left })
+  claim meaning.is_reading_of(result.script, text.lines())
+  claim timeline.runs_downward(result.rows)
+
+  // No reply leaves before the message that it answers arrives, even within one tick.
+  claim every line, content in text.lines() {
+    if sentence.parse(content) returns :action(action) and action.deed is :reply(name, _) {
+      result.flags.has(line) or any reply, step in result.script.steps {
+        step.line == line and result.answers_in_time(reply, name)
       }
-      :arrival | :loss => arrows[step].last_row = index
-      :timeout => captions[index] = caption("timeout", from, :right)
-      :stuck => captions[index] = caption("stuck", from, :right)
     }
   }
 
+  // Nor does any message leave before all that its line waits for with no timeout, which includes
+  // what was fetched for a reply.
+  claim result.waits_for_arrivals()
+
+  // Waiting with no timeout is flagged if the message is lost, or if its own line is flagged.
+  claim every step in result.script.steps {
+    if step.trigger is :arrivals(awaited) and not result.flags.has(step.line) {
+      every message in awaited { result.is_delivered(message) }
+    }
+  }
+
+  // A message has an arrow just when its line isn't flagged.
+  claim every index, step in result.script.steps {
+    result.arrows.has(index) == (step.message is not none and not result.flags.has(step.line))
+  }
+
+  parsed = script.read(text)
+  outcomes = schedule.schedule(parsed.steps, parsed.machines.size)
+  rows = timeline.rows(parsed.steps, outcomes)
+  arrows = find_arrows(parsed.steps, rows)
+  captions = find_captions(parsed.steps, rows)
   placed = columns.place(
     parsed.machines.map(name => tui.display_width(name)),
     captions.map((_, each_caption) => each_caption.label),
@@ -49,7 +66,94 @@ pub fn Diagram.new(text: Str) -> Diagram {
   )
 
   flags = find_flags(parsed, outcomes)
-  Diagram { script: parsed, rows, columns: placed, arrows, captions, flags }
+  diagram = Diagram { script: parsed, rows, columns: placed, arrows, captions, flags }
+  prove diagram.waits_for_arrivals() by { arrivals_come_first(diagram, outcomes) }
+  prove every reply, step in diagram.script.steps {
+    if step.said.deed is :reply(name, _) and diagram.arrows.has(reply) {
+      diagram.answers_in_time(reply, name)
+    }
+  } by {
+    answer_comes_after(diagram, reply)
+  }
+
+  diagram
+}
+
+spec fn Diagram.answers_in_time(self, reply: Size, name: Text?) -> Bool {
+  reply < @script.steps.size and any answered in 0..reply {
+    meaning.is_answered(@script.steps[..reply], answered, @script.steps[reply].machine, name)
+      and @leaves_below(reply, answered)
+  }
+}
+
+spec fn Diagram.waits_for_arrivals(self) -> Bool {
+  every index, step in @script.steps {
+    if @arrows.has(index) and step.trigger is :arrivals(awaited) {
+      every message in awaited { @leaves_below(index, message) }
+    }
+  }
+}
+
+// Both are drawn, and the step's arrow starts on a row below the one where the message arrives.
+spec fn Diagram.leaves_below(self, step: Size, message: Size) -> Bool {
+  @arrows.get(message) is some(incoming)
+    and @arrows.get(step) is some(outgoing)
+    and incoming.last_row < outgoing.first_row < @rows.size
+    and @rows[incoming.last_row].content == :event(message, :arrival)
+    and @rows[outgoing.first_row].content == :event(step, :send)
+}
+
+spec fn Diagram.is_delivered(self, message: Size) -> Bool {
+  @script.steps.get(message) is some(step)
+    and step.message?.is_lost == false
+    and not @flags.has(step.line)
+}
+
+fn find_arrows(steps: [Step], rows: [Row]) -> Map<Size, Arrow> {
+  proved require has_no_repeats(rows)
+  claim are_arrows_of(result, steps, rows)
+
+  var arrows = Map<Size, Arrow>()
+  for index, row in rows {
+    invariant are_arrows_of(arrows, steps, rows[..index])
+
+    :event(step, kind) = row.content else continue
+    match kind {
+      :send => {
+        to = steps[step].message?.to else panic("only a message is sent")
+        arrows[step] = Arrow {
+          step,
+          from: steps[step].machine,
+          to,
+          first_row: index,
+          last_row: index,
+        }
+      }
+      :arrival | :loss => arrows[step].last_row = index
+      :timeout | :stuck => {}
+    }
+  }
+
+  arrows
+}
+
+fn find_captions(steps: [Step], rows: [Row]) -> Map<Size, Caption> {
+  var captions = Map<Size, Caption>()
+  for index, row in rows {
+    :event(step, kind) = row.content else continue
+    from = steps[step].machine
+    captions[index] = match kind {
+      :send => {
+        message = steps[step].message else panic("only a message is sent")
+        caption(message.label, from, if message.to > from { :right } else { :left })
+      }
+      :arrival | :loss => continue
+      :timeout => caption("timeout", from, :right)
+      :stuck => caption("stuck", from, :right)
+    }
+  }
+
+  captions
 }
 
 fn caption(text: Str, machine: Size, side: Side) -> Caption {
@@ -89,6 +193,14 @@ fn find_flags(parsed: Script, outcomes: [Outcome]) -> Map<Size, Text> {
   claim every index in 0..outcomes.size {
     if outcomes[index] is not :done(_) {
       index < parsed.steps.size and result.has(parsed.steps[index].line)
+    }
+  }
+
+  // So is every mistake, and nothing else.
+  claim every line, _ in parsed.mistakes { result.has(line) }
+  claim every line, _ in result {
+    parsed.mistakes.has(line) or any index, outcome in outcomes {
+      outcome is not :done(_) and parsed.steps.get(index)?.line == line
     }
   }
 

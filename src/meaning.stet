@@ -22,6 +22,7 @@ pub spec fn has_the_lines(steps: [Step], mistakes: Map<Size, Text>, lines: [Str]
     step.line < lines.size
       and sentence.parse(lines[step.line]) returns :action(action)
       and step.said == action
+      and not mistakes.has(step.line)
   }
     and every later in 0..steps.size {
       every earlier in 0..later { steps[earlier].line < steps[later].line }

@@ -107,7 +107,7 @@ fn arrival_time(steps: [Step], outcomes: [Outcome], message: Size) -> Ticks? {
   if steps[message].message?.is_lost == false { timing.due } else { none }
 }
 
-spec fn follows_the_rules(
+pub spec fn follows_the_rules(
   steps: [Step],
   outcomes: [Outcome],
   step: Step,

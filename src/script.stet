@@ -119,6 +119,7 @@ fn read_lines(lines: [Str], guesses: [Guess]) -> Reader {
   var reader = Reader { guesses }
   for line, content in lines {
     invariant reader.is_in_step()
+    invariant every above, _ in reader.script.mistakes { above < line }
     invariant meaning.has_the_lines(reader.script.steps, reader.script.mistakes, lines[..line])
     invariant meaning.has_the_losses(
       reader.script.steps,

@@ -1,0 +1,70 @@
+// Joins the claims of the reader, the schedule and the timeline, for the proof of `Diagram.new`.
+part of diagram
+
+// A step sends at most once, and its message ends at most once.
+spec fn has_no_repeats(rows: [Row]) -> Bool {
+  every lower in 0..rows.size {
+    every upper in 0..lower {
+      if rows[upper].content is :event(step, first)
+          and rows[lower].content is :event(other, second)
+          and step == other {
+        first != second and not (first is :arrival | :loss and second is :arrival | :loss)
+      }
+    }
+  }
+}
+
+spec fn are_arrows_of(arrows: Map<Size, Arrow>, steps: [Step], rows: [Row]) -> Bool {
+  every step, arrow in arrows {
+    arrow.step == step
+      and steps.get(step)?.machine == arrow.from
+      and steps.get(step)?.message?.to == arrow.to
+      and arrow.first_row <= arrow.last_row < rows.size
+      and rows[arrow.first_row].content == :event(step, :send)
+  }
+    and every index, row in rows {
+      match row.content {
+        :event(step, :send) => arrows.get(step)?.first_row == index
+        :event(step, :arrival) | :event(step, :loss) => arrows.get(step)?.last_row == index
+        else => true
+      }
+    }
+}
+
+proof fn arrivals_come_first(diagram: Diagram, outcomes: [Outcome]) {
+  spec steps = diagram.script.steps
+
+  require outcomes.size == steps.size
+  require every index, step in steps { meaning.waits_as_it_says(steps[..index], step) }
+  require every index, step in steps {
+    schedule.follows_the_rules(steps, outcomes, step, outcomes[index])
+  }
+
+  require timeline.keeps_order_in_a_tick(diagram.rows)
+  require timeline.shows_just_what_happens(diagram.rows, steps, outcomes)
+  require are_arrows_of(diagram.arrows, steps, diagram.rows)
+
+  claim diagram.waits_for_arrivals()
+
+  prove every index, step in steps {
+    if diagram.arrows.has(index) and step.trigger is :arrivals(awaited) {
+      every message in awaited {
+        message < index
+          and timeline.time_of(steps, outcomes, message, :arrival) is some(arrival)
+          and timeline.time_of(steps, outcomes, index, :send) is some(departure)
+          and arrival <= departure
+      }
+    }
+  }
+}
+
+proof fn answer_comes_after(diagram: Diagram, reply: Size) {
+  spec steps = diagram.script.steps
+
+  require reply < steps.size and meaning.waits_as_it_says(steps[..reply], steps[reply])
+  require diagram.waits_for_arrivals()
+
+  claim if steps[reply].said.deed is :reply(name, _) and diagram.arrows.has(reply) {
+    diagram.answers_in_time(reply, name)
+  }
+}
