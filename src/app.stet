@@ -16,7 +16,7 @@ pub data Notice { text: Text, is_error: Bool = false }
 
 pub type App {
   pub readonly document: Document,
-  // Always the diagram of the document's text. It's frozen because each key copies the App.
+  // This is frozen because each key copies the App.
   pub readonly diagram: Frozen<Diagram>,
   saved_text: Frozen<Text>,
   pub mode: Mode = :editing,
@@ -25,6 +25,8 @@ pub type App {
   pub text_top: text_pane.Position = text_pane.Position {},
   pub scroll: diagram_pane.Scroll = diagram_pane.Scroll {},
 }
+  // The diagram is never out of date.
+  claim identical(@diagram.value, Diagram.new(@document.text()))
 
 pub fn App.new(text: Str) -> App {
   App {
@@ -36,6 +38,8 @@ pub fn App.new(text: Str) -> App {
 
 // Returns false if the event isn't for editing.
 pub fn App.edit_text(edit self, event: tui.Event) -> Bool {
+  claim identical(@saved_text, old @saved_text)
+
   before = @document.text()
   if not @document.handle(event) { return false }
   after = @document.text()
@@ -49,7 +53,16 @@ pub fn App.has_unsaved_changes(self) -> Bool { @document.text() != @saved_text.v
 
 pub fn App.save(edit self, places: Places) {
   // The text only counts as saved once it's on the disk.
-  claim identical(@saved_text, old @saved_text) or io.save returned _
+  claim if io.save returned _ {
+    not @has_unsaved_changes()
+  } else {
+    identical(@saved_text, old @saved_text)
+  }
+
+  claim io.save called and identical(@document, old @document)
+  claim before io.save(path, contents, _) {
+    path == places.text and contents == (old @document).text().bytes
+  }
 
   text = @document.text()
   io.save(places.text, text) catch e {
@@ -62,6 +75,15 @@ pub fn App.save(edit self, places: Places) {
 }
 
 pub fn App.export(edit self, places: Places) {
+  // What's exported is the drawing of the diagram, and never goes over the sentences.
+  claim before io.save(path, contents, _) {
+    path == places.drawing
+      and contents == drawing.plain_text((old @diagram).value).bytes
+      and any io.is_same_file(first, second) returned is_same {
+        first == places.text and second == path and not is_same
+      }
+  }
+
   @write_drawing(places) catch e {
     reason = match e {
       io.Error(problem) => "{problem}"

@@ -21,6 +21,9 @@ data Options {
 
 Options is cli.Cli { file as "FILE", out as "-o --out" }
 
+// Nothing else writes a file, so the claims on these three cover all that's written.
+claim never uses files except [files.read, App.save, App.export, storage.rescue]
+
 // How long the program has to finish after a signal such as SIGTERM.
 const time_to_stop = 5s
 

@@ -42,6 +42,20 @@ test "after a signal, unsaved text is kept in a new file, and the terminal is pu
   expect Fs.files["tcp.ladder.unsaved2"] == "a sends SYN to b" and not Fs.files.has("tcp.ladder")
 }
 
+test "unsaved text is kept if the terminal closes, even at the question about it" {
+  run_as_written()
+  Stdin.stays_open = false
+  Stdin.input = copy "a sends SYN to b{each("", quit)}".bytes
+  expect main() == 130 and Fs.files["tcp.ladder.unsaved"] == "a sends SYN to b"
+}
+
+test "with no file named, the sentences are in untitled.ladder" {
+  run_as_written()
+  Env.arguments = []
+  Stdin.after(1s, "a sends SYN to b{save}{quit}")
+  expect main() == 0 and Fs.files["untitled.ladder"] == "a sends SYN to b"
+}
+
 test "text that can't be kept is printed" {
   run_as_written()
   Fs.free_bytes = 0

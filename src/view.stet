@@ -17,6 +17,12 @@ const max_status_rows = 3
 // This runs again after every key, so only a handler may change the text. Drawing a pane scrolls
 // it, which comes to the same however often it's done.
 pub fn show(edit app: App, places: Places) {
+  // It only quits once it has found nothing unsaved, or on the key that discards the changes.
+  claim before ui.quit() {
+    last App.has_unsaved_changes returned false
+      or (last ui.is_pressed(key) returned true and key == :char('n'))
+  }
+
   ui.intercept_keys(_ => {
     app.notice = none
     false

@@ -202,6 +202,27 @@ test "a save that fails says so, and doesn't quit" {
   expect not tester.session.has_quit()
 }
 
+// Ctrl-Q opens the question, and the keys after it answer that or else edit the text.
+const saving_keys: [Str] = ["x", "\r", backspace, undo, redo, save, export, quit, "y", escape, "\t"]
+
+test "whatever the disk does, quitting without discarding leaves the text in its file" (
+  presses: List<(u8, Bool)>,
+) {
+  Fs.files["a.ladder"] = copy exchange.bytes
+  var tester = Tester.new(exchange)
+  for (choice, is_disk_full) in presses.first_items(30) {
+    Fs.free_bytes = if is_disk_full { 0 } else { 1_000_000 }
+    screen = tester.press(saving_keys[Int(choice) % saving_keys.size]).text()
+    is_saved = Fs.files["a.ladder"] == tester.app.document.text()
+    if tester.session.has_quit() {
+      expect is_saved
+      return
+    }
+
+    if tester.app.mode is :editing { expect screen.contains("(unsaved)") == not is_saved }
+  }
+}
+
 test "the export is the whole drawing, and says if lines are flagged" {
   var tester = Tester.new(exchange, (60, 6))
   expect tester.press(export).text().contains("Exported to a.txt.")
