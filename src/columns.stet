@@ -114,7 +114,7 @@ fn longest_slopes(slopes: [Slope], machine_count: Size) -> List<Size> {
   rows
 }
 
-spec fn is_in_its_band(label: Label, column: Column) -> Bool {
+pub spec fn is_in_its_band(label: Label, column: Column) -> Bool {
   (from, to) = match label.side {
     :left => (column.left_turn, column.lifeline)
     :right => (column.lifeline, column.right_turn)

@@ -54,6 +54,21 @@ pub fn Diagram.new(text: Str) -> Diagram {
     result.arrows.has(index) == (step.message is not none and not result.flags.has(step.line))
   }
 
+  // The line that sends a message selects its arrow, and no other.
+  claim every index, _ in result.arrows {
+    index < result.script.steps.size
+      and result.steps_for(result.script.steps[index].line) == [index]
+  }
+
+  // Each arrow has its label. Every label has room, and no slope strays into the labels' bands.
+  claim every index, arrow in result.arrows {
+    result.captions.get(arrow.first_row) is some(its)
+      and result.script.steps.get(index)?.message?.label == its.text
+  }
+
+  claim every _, its in result.captions { has_room(its, result.columns) }
+  claim every _, arrow in result.arrows { slopes_between_bands(arrow, result.columns) }
+
   parsed = script.read(text)
   outcomes = schedule.schedule(parsed.steps, parsed.machines.size)
   rows = timeline.rows(parsed.steps, outcomes)
@@ -109,6 +124,18 @@ spec fn Diagram.is_delivered(self, message: Size) -> Bool {
     and not @flags.has(step.line)
 }
 
+spec fn has_room(its: Caption, placed: [Column]) -> Bool {
+  its.label.width == tui.display_width(its.text)
+    and placed.get(its.label.machine) is some(column)
+    and columns.is_in_its_band(its.label, column)
+}
+
+spec fn slopes_between_bands(arrow: Arrow, placed: [Column]) -> Bool {
+  left = if arrow.to > arrow.from { arrow.to - 1 } else { arrow.to }
+  left + 1 < placed.size
+    and placed[left].right_turn + (arrow.last_row - arrow.first_row) < placed[left + 1].left_turn
+}
+
 fn find_arrows(steps: [Step], rows: [Row]) -> Map<Size, Arrow> {
   proved require has_no_repeats(rows)
   claim are_arrows_of(result, steps, rows)
@@ -138,6 +165,13 @@ fn find_arrows(steps: [Step], rows: [Row]) -> Map<Size, Arrow> {
 }
 
 fn find_captions(steps: [Step], rows: [Row]) -> Map<Size, Caption> {
+  claim every _, its in result { its.label.width == tui.display_width(its.text) }
+  claim every index, row in rows {
+    if row.content is :event(step, :send) {
+      result.get(index) is some(its) and steps.get(step)?.message?.label == its.text
+    }
+  }
+
   var captions = Map<Size, Caption>()
   for index, row in rows {
     :event(step, kind) = row.content else continue
