@@ -84,11 +84,31 @@ test "a loss that a resend would take over still starts the other timers" {
   expect stale.mistakes.keys() == [4] and stale.steps[3].trigger == :timeout(7, none)
 }
 
+test "such a loss starts the timer of a line that would send even without it" {
+  again = "when ack arrives or timeout 7, a sends y to b"
+  resend = "when done arrives or timeout 6, c resends x to b"
+  lines = [
+    "a sends w to b",
+    "b replies with ack",
+    "a sends v to b",
+    "c sends x to b",
+    again,
+    resend,
+  ]
+  script = read("{lines.join("\n")}\nx is lost")
+  expect script.mistakes.keys() == [5] and script.steps[4].trigger == :timeout(7, none)
+}
+
 test "timers that would take over each other's losses are flagged" {
   ask = "when done arrives or timeout 6, a sends y to c"
   other_ask = "when done arrives or timeout 6, c sends x to a"
   script = read("a sends x to b\n{ask}\nc sends y to b\n{other_ask}\nx is lost\n{ask}\ny is lost")
   expect script.mistakes.keys() == [1, 3] and script.steps[2].trigger == :timeout(6, none)
+}
+
+test "losing an earlier message doesn't hide the loss of a later one" {
+  lines = ["a sends w to b", "a sends x to b, lost", "w is lost", "a waits for ack, timeout 7"]
+  expect last_trigger(lines) == :timeout(7, none)
 }
 
 // A Step has no `==`, because of its field for proofs.

@@ -1,3 +1,5 @@
+import ./stories { Machine, Name, Opening }
+
 fn action(line: Str) -> Action {
   :action(parsed) = parse(line) else panic("not an action")
   parsed
@@ -63,6 +65,50 @@ test "a machine can wait without sending" {
   expect action(each("a waits for y, timeout 8", "a waits for y or times out after 8")).start
     == :timeout(8, "y")
   expect action(each("a times out after 8", "a waits for timeout 8")).start == :timeout(8, none)
+}
+
+type Verb = sends(to: Machine, Opening) | replies | answers(Name)
+
+// The proofs start from what `parse` returns, so this writes an action out and reads it back.
+test "a sentence's details can come in any order, at either end" (
+  machine: Machine,
+  verb: Verb,
+  label: Name,
+  takes: Ticks?,
+  delay: Ticks?,
+  is_lost: Bool,
+  places: [u8; 5],
+) {
+  packet = Packet { label: label.text, takes: takes else 1, is_lost }
+  (main_clause, deed): (Text, Deed) = match verb {
+    :sends(to, _) => ("sends {label.text} to {to.text}", :send(to.text, packet))
+    :replies => ("replies with {label.text}", :reply(none, packet))
+    :answers(name) => ("answers {name.text} with {label.text}", :reply(name.text, packet))
+  }
+
+  var clauses: List<Text> = ["{machine.text} {main_clause}"], start: Start = :unstated
+  if takes is some(ticks) { clauses.push("takes {ticks}") }
+  if delay is some(ticks) { clauses.push("after {ticks}") }
+  if is_lost { clauses.push("lost") }
+  if verb is :sends(_, opening) and opening is not :plain {
+    clauses.push(opening.text().trim_chars(ascii_set(", ")))
+    start = start_of(opening)
+  }
+
+  for at in 1..clauses.size { clauses.swap(at, Int(places[at]) % (at + 1)) }
+  expect action(clauses.join(", "))
+    == Action { machine: machine.text, start, delay: delay else 0, deed }
+}
+
+fn start_of(opening: Opening) -> Start {
+  match opening {
+    :plain => :unstated
+    :meanwhile => :meanwhile
+    :at(time) => :at(time)
+    :on_arrival(name) => :arrival(name.text)
+    :on_arrival_or_timeout(name, limit) => :timeout(limit, name.text)
+    :after_timeout(limit) => :timeout(limit, none)
+  }
 }
 
 test "a mistake says what to write" {

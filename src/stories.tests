@@ -56,7 +56,7 @@ fn Line.text(self) -> Text {
   }
 }
 
-fn Opening.text(self) -> Text {
+pub fn Opening.text(self) -> Text {
   match self {
     :plain => ""
     :meanwhile => "meanwhile "

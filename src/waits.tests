@@ -4,7 +4,7 @@ import ./diagram { Diagram }
 import ./schedule
 import ./script { Script, Step }
 import ./sentence { Action }
-import ./stories { Machine, ProxyStory, RetryLine, RetryStory, Short }
+import ./stories { Machine, Name, ProxyStory, RetryLine, RetryStory, Short }
 
 // A machine that has to ask the next one before it can answer.
 data Hop { out: Short, back: Short, delay: Short, is_lost: Bool }
@@ -345,4 +345,56 @@ test "however timers and losses tangle, no line goes without its timer unflagged
   story: RetryStory,
 ) {
   _ = check_timers(stories.retry_text(story))
+}
+
+test "no timer runs on a loss that another timer's message has kept" {
+  _ = check_timers(stories.retry_text([
+    :send_x,
+    :wait,
+    :send_y,
+    :resend_x,
+    :other_wait,
+    :ask,
+    :other_ask,
+    :answer,
+    :lose_x,
+    :lose_y,
+  ]))
+}
+
+test "capitals make no difference to what a line waits for" (
+  story: ProxyStory,
+  is_loud: [Bool; 40],
+) {
+  usual = script.read(stories.proxy_text(story))
+  lines = List.filled_by(story.size, at => {
+    if is_loud[at] { story[at].text.upper_ascii() } else { copy story[at].text }
+  })
+
+  mixed = script.read(lines.join("\n"))
+  expect mixed.mistakes.keys() == usual.mistakes.keys() and mixed.losses == usual.losses
+  expect mixed.steps.map(step => step.trigger) == usual.steps.map(step => step.trigger)
+}
+
+// The proofs allow any line to be flagged as a mistake, so this says which may be.
+test "a reply, a wait or a loss is only a mistake if no line above sends its message" (
+  lines: List<stories.Line>,
+) {
+  parsed = script.read(stories.text(lines))
+  for at, line in lines {
+    sent = parsed.steps.filter_map(step => if step.line < at { step.message } else { none })
+    (receiver, label): (Machine?, Name?) = match line {
+      :reply(machine, ..) => (machine, none)
+      :answer(machine, name, _) | :wait(machine, name) => (machine, name)
+      :loss(name) => (none, name)
+      else => continue
+    }
+
+    is_sent = sent.any(message => {
+      (receiver is none or receiver?.text == parsed.machines[message.to])
+        and (label is none or label?.text == message.label)
+    })
+
+    expect parsed.mistakes.has(at) == not is_sent
+  }
 }
