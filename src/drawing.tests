@@ -182,3 +182,55 @@ test "an arrow carries on from one batch of rows to the next" {
   lines = draw(["a sends slow to b, takes 999", "at 0, b sends x to c\n".repeat(200)])
   expect lines.size == 404 and lines[2..403].all(line => line.contains(`\`))
 }
+
+test "any run of rows is drawn as it is in the whole" (lines: List<stories.Line>, count: u8) {
+  diagram = Diagram.new(stories.text(lines.first_items(12)))
+  whole = rows(diagram, 0, diagram.rows.size)
+  for first in 0..whole.size {
+    expect rows(diagram, first, count % 5) == whole[first..].first_items(count % 5)
+  }
+}
+
+test "each name is whole and over its lifeline, and each mark is on its machine's" (
+  lines: List<stories.Line>,
+) {
+  diagram = Diagram.new(stories.text(lines))
+  grid = plain_text(diagram).lines().map(line => cells_of(line[5..]))
+  expect grid.all(cells => cells.size <= diagram.width())
+  for machine, name in diagram.script.machines {
+    width = unicode.display_width(name)
+    start = diagram.columns[machine].lifeline - width / 2
+    expect grid[0][start..start + width].join("") == name
+  }
+
+  for index, row in diagram.rows {
+    :event(step, kind) = row.content else continue
+    mark = match kind {
+      :timeout => "*- timeout"
+      :stuck => "?- stuck"
+      :send | :arrival | :loss => continue
+    }
+
+    lifeline = diagram.columns[diagram.script.steps[step].machine].lifeline
+    expect grid[index + 1][lifeline..].join("").starts_with(mark)
+  }
+}
+
+// The highlight goes by each span's step.
+test "each stroke belongs to the arrow or the mark that it's part of" (lines: List<stories.Line>) {
+  diagram = Diagram.new(stories.text(lines))
+  for row, spans in rows(diagram, 0, diagram.rows.size) {
+    for span in spans {
+      if span.text is "|" | ":" {
+        expect span.step is none
+      } else if span.text is `\` | "/" | "+" {
+        expect span.step is some(step)
+          and diagram.arrows.get(step) is some(arrow)
+          and arrow.first_row < row < arrow.last_row
+          and diagram.slope_column(arrow, row) == span.column
+      } else {
+        expect diagram.rows[row].content is :event(step, _) and span.step == step
+      }
+    }
+  }
+}

@@ -100,6 +100,18 @@ test "the arrow for the caret's line is highlighted" {
   expect highlighted(tester.press(up)) == `- hello ---. \ '--------->`
 }
 
+test "a wait highlights its message, and a timer only its timeout" {
+  (wait, expected) = each(
+    ("b waits for x", `- x -. \ '---->`),
+    ("b waits for x, timeout 5", `- x -. \ '---->`),
+    ("b times out after 5", "*- timeout"),
+    ("a waits for ack, timeout 5", "*- timeout"),
+  )
+
+  var tester = Tester.new("a sends x to b\na sends y to b, lost\n{wait}")
+  expect highlighted(tester.press("")) == expected
+}
+
 test "of two messages with one name, only the caret's is highlighted" {
   var tester = Tester.new("a sends x to b\nb sends x to a")
   expect highlighted(tester.press("")).contains("<")
@@ -111,6 +123,13 @@ test "the diagram scrolls down and sideways to the caret's arrow" {
   frame = tester.press("")
   expect highlighted(frame).starts_with("- x29 -.") and frame.text().lines()[1].contains("m30")
   expect highlighted(tester.press(ctrl_home)).starts_with("- x0 -.")
+}
+
+test "the diagram scrolls to show all of an arrow that fits" {
+  var tester = Tester.new("a sends x to b, takes 4, after 9\na sends y to b, after 9", (80, 12))
+  _ = tester.press(ctrl_home)
+  expect highlighted(tester.press(down)).starts_with("- y -.")
+  expect highlighted(tester.press("")).ends_with(">")
 }
 
 test "each line that sends a message highlights its own label" (lines: List<stories.Line>) {
