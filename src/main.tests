@@ -109,3 +109,13 @@ test "--print needs no terminal, and reports flagged lines" {
   Fs.files["tcp.ladder"] = copy "a sends SYN to b\nACK is lost".bytes
   expect main() == 1 and Stderr.bytes == "ladder: line 2: No line above sends ACK.\n"
 }
+
+test "--print reports flagged lines in order" {
+  run_as_written()
+  Env.arguments = ["tcp.ladder", "--print"]
+  Fs.files["tcp.ladder"] = copy "a sends SYN to b, lost\nb replies\nACK is lost".bytes
+  expect main() == 1 and Stderr.bytes.starts_with("ladder: line 2: b waits for SYN")
+}
+
+// Otherwise tcp.v1.ladder and tcp.v2.ladder would replace each other's drawings.
+expect storage.drawing_name("tcp.v2.ladder") == "tcp.v2-diagram.txt"

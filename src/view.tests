@@ -13,6 +13,8 @@ const right = "\x1b[C"
 const home = "\x1b[H"
 const end = "\x1b[F"
 const page_up = "\x1b[5~"
+const page_down = "\x1b[6~"
+const ctrl_end = "\x1b[1;5F"
 const ctrl_home = "\x1b[1;5H"
 const backspace = "\x7f"
 const undo = "\x1a"
@@ -72,6 +74,19 @@ test "the text scrolls to keep the caret in sight" {
   expect text_at_caret(tester.press(home)).starts_with("# line 50.")
   expect text_at_caret(tester.press(page_up.repeat(3))).starts_with("# line 20.")
   expect text_at_caret(tester.press(ctrl_home)).starts_with("# line 1.")
+  expect text_at_caret(tester.press(page_down)).starts_with("# line 11.")
+  expect text_at_caret(tester.press("{ctrl_end}{home}")).starts_with("# line 50.")
+}
+
+test "the caret counts columns, and not bytes" {
+  var tester = Tester.new("# café au lait")
+  expect text_at_caret(tester.press("\x1b[D".repeat(4))).starts_with("lait")
+}
+
+test "a flag stays beside its line when the text scrolls" {
+  var tester = Tester.new("{"# a comment\n".repeat(48)}x is lost\n# the end")
+  screen = tester.press("").text()
+  expect screen.contains("49! x is lost") and screen.count("!") == 1
 }
 
 // Returns the highlighted pieces of the diagram, from the top down.
