@@ -30,19 +30,14 @@ pub fn Diagram.new(text: Str) -> Diagram {
   claim timeline.runs_downward(result.rows)
 
   // No reply leaves before the message that it answers arrives, even within one tick.
-  claim every line, content in text.lines() {
-    if sentence.parse(content) returns :action(action) and action.deed is :reply(name, _) {
-      result.flags.has(line) or any reply, step in result.script.steps {
-        step.line == line and result.answers_in_time(reply, name)
-      }
-    }
-  }
+  claim result.replies_in_time(text.lines())
 
   // Nor does any message leave before all that its line waits for with no timeout, which includes
   // what was fetched for a reply.
   claim result.waits_for_arrivals()
 
-  // Waiting with no timeout is flagged if the message is lost, or if its own line is flagged.
+  // Waiting with no timeout is flagged if the message is lost, or if a flag kept it from being
+  // sent.
   claim every step in result.script.steps {
     if step.trigger is :arrivals(awaited) and not result.flags.has(step.line) {
       every message in awaited { result.is_delivered(message) }
@@ -83,15 +78,18 @@ pub fn Diagram.new(text: Str) -> Diagram {
   flags = find_flags(parsed, outcomes)
   diagram = Diagram { script: parsed, rows, columns: placed, arrows, captions, flags }
   prove diagram.waits_for_arrivals() by { arrivals_come_first(diagram, outcomes) }
-  prove every reply, step in diagram.script.steps {
-    if step.said.deed is :reply(name, _) and diagram.arrows.has(reply) {
-      diagram.answers_in_time(reply, name)
-    }
-  } by {
-    answer_comes_after(diagram, reply)
-  }
-
+  prove diagram.replies_in_time(text.lines()) by { answers_come_after(diagram, text.lines()) }
   diagram
+}
+
+spec fn Diagram.replies_in_time(self, lines: [Str]) -> Bool {
+  opaque
+  every line, content in lines {
+    if sentence.parse(content) returns :action(action) and action.deed is :reply(name, _) {
+      @flags.has(line)
+        or any reply, step in @script.steps { step.line == line and @answers_in_time(reply, name) }
+    }
+  }
 }
 
 spec fn Diagram.answers_in_time(self, reply: Size, name: Text?) -> Bool {

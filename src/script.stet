@@ -219,11 +219,7 @@ fn Reader.declare(edit self, names: [Text]) {
     fail Mistake { message: "List the machines once, above the lines that use them." }
   }
 
-  for name in names {
-    invariant @is_in_step()
-
-    _ = @add_machine(name)
-  }
+  for name in names { _ = @add_machine(name) }
 }
 
 fn Reader.lose(edit self, line: Size, name: Str) {

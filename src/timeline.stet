@@ -25,21 +25,11 @@ pub fn rows(steps: [Step], outcomes: [Outcome]) -> List<Row> {
   claim shows_just_what_happens(result, steps, outcomes)
 
   var events = List<Event>()
-  for index in 0..steps.size {
-    invariant are_events_of(events, steps, outcomes, index) and are_in_step_order(events)
-
-    add_events(edit events, steps, outcomes, index)
-  }
+  for index in 0..steps.size { add_events(edit events, steps, outcomes, index) }
 
   // The sort is stable, and a reply's step is later than its message's. So if they share a tick,
   // the arrival stays above the reply.
-  spec unsorted = events
   events.sort_by_int(event => event.time)
-  prove every later in 0..events.size {
-    every earlier in 0..later { comes_before(events[earlier], events[later]) }
-  }
-
-  prove are_events_of(events, steps, outcomes, steps.size)
   spread(events)
 }
 
@@ -87,13 +77,8 @@ fn spread(events: [Event]) -> List<Row> {
 
   var spread_rows = List<Row>()
   for at, event in events {
-    invariant runs_downward(spread_rows) and keeps_order_in_a_tick(spread_rows)
     invariant every row in spread_rows {
       if row.event() is some(shown) { events[..at].has(shown) }
-    }
-
-    invariant every shown in events[..at] {
-      any row in spread_rows { row.event() == shown }
     }
 
     last_time = spread_rows.last()?.time else -1

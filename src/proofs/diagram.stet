@@ -58,6 +58,29 @@ proof fn arrivals_come_first(diagram: Diagram, outcomes: [Outcome]) {
   }
 }
 
+proof fn answers_come_after(diagram: Diagram, lines: [Str]) {
+  spec steps = diagram.script.steps
+
+  require meaning.has_the_lines(steps, diagram.script.mistakes, lines)
+  require every index, step in steps { meaning.waits_as_it_says(steps[..index], step) }
+  require every line, _ in diagram.script.mistakes { diagram.flags.has(line) }
+  require every index, step in steps {
+    step.message is none or diagram.arrows.has(index) or diagram.flags.has(step.line)
+  }
+
+  require diagram.waits_for_arrivals()
+
+  claim diagram.replies_in_time(lines)
+
+  prove every reply, step in steps {
+    if step.said.deed is :reply(name, _) {
+      diagram.flags.has(step.line) or diagram.answers_in_time(reply, name)
+    }
+  } by {
+    answer_comes_after(diagram, reply)
+  }
+}
+
 proof fn answer_comes_after(diagram: Diagram, reply: Size) {
   spec steps = diagram.script.steps
 
