@@ -20,6 +20,13 @@ echo "a sends x0 to b" > retries.ladder
 seq 50000 | awk '{ print "when ack arrives or timeout 6, a sends x" $1 " to b\nx" $1 - 1 " is lost" }' >> retries.ladder
 check retries 1
 
+# Each resend would take over its own loss and is flagged, but the wait above it still times out.
+seq 25000 | sed 's/.*/a sends x to b\na waits for ack, timeout 3\nwhen ack arrives or timeout 6, a resends x to b\nx is lost/' > circular.ladder
+status=0
+"$PROGRAM" circular.ladder --print > circular.txt 2> circular.flags || status=$?
+found="$status $(grep -c -- '\*- timeout' circular.txt) $(grep -c '' circular.flags)"
+[ "$found" = "1 25000 25000" ] || { echo "circular: exit code, timeouts and flags are $found"; exit 1; }
+
 seq 2000 | sed 's/.*/at &, a sends x& to b, takes 5000/' > busy.ladder
 check busy 2000
 
