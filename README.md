@@ -94,11 +94,27 @@ Any other wait is for the message that it names, and is flagged if no line above
 A line that can't be understood, or can't happen, gets a `!` and an explanation below the panes, and its message isn't drawn.
 
 ## What's proved
-- A line that waits with no timeout never happens before its messages arrive. If one of them is lost or never sent, the line is flagged. A wait with a timeout is never flagged for that, and doesn't time out if its message came in time. This is about messages that are written on the lines above. Working out which of them a line waits for, including what was fetched for a reply, is only tested. So is whether a timed wait with no new message to wait for acts as a timer.
-- No machine goes back in time, and the times of the drawing's rows never go down. That each event gets exactly the right time and row is only tested, against a model that goes tick by tick.
-- Columns are placed so that names don't touch, every label has room beside its lifeline, and no slope reaches the labels on the far side. Measuring the labels and painting them are only tested, and each time a label is drawn, the program checks that it covers nothing else.
+These hold for every text. They start from what each line is understood to say, and end at the rows and columns of the drawing.
 
-Reading the sentences, the highlight, scrolling, editing, saving and exporting are only tested. The tests follow every arrow through generated drawings, compare the screen with the export, and print a file of 100,000 lines.
+- **Replies.** A reply is flagged, or else leaves on a row below the one where the message that it answers arrives, even within one tick. It waits for just that message and what was fetched for it, as described above, and never has a timeout.
+- **Other waits.** A plain line waits for just the messages described above, and a wait for a name is for the last message of that name to its machine. With no timeout, a line's message leaves below the arrival of each of them, and the line is flagged if one is lost or never sent. A wait with a timeout, for a message on a line above, isn't flagged for its loss, and doesn't time out if it came in time.
+- **Losses.** A message is lost just when its own line or a line below says so. It has an arrow just when its line isn't flagged.
+- **Time.** No machine goes back in time, and the times of the rows never go down. Each departure, arrival, loss and timeout has one row, at the time that was worked out for it.
+- **Labels.** Each arrow has its sentence's label. Every label has room for its full width beside a lifeline, and no slope reaches the labels on the far side. Columns are placed so that names of the given widths don't touch.
+- **The highlight.** A line that sends a message selects that arrow and no other. The editor's diagram is always that of its text.
+- **Files.** A save writes the whole text to its own file, and only counts if it succeeded. An export writes that diagram's drawing, after checking that its file isn't the sentences. Nothing else writes a file, apart from the rescue of unsaved text. A key only quits the editor once it has found nothing unsaved, or if it's `n`, which discards the changes.
+
+The proofs say nothing of a run that panics or never ends. They would also allow a line to be flagged for a needless mistake, or a message to leave later than it could.
+
+**Checked at run time.** Each time a label is drawn, the program checks that it covers nothing else.
+
+**Only tested.**
+- Understanding a line, by writing out generated sentences and reading them back, and which lines are mistakes.
+- Whether a timed wait for a name acts as a timer, against a model of the rule. The model lets a line go without its timer only if it sends and is flagged, and each of its losses is written below a flagged line that would send the same name.
+- That each event happens as early as it can, against a model that goes tick by tick.
+- Painting the characters. The tests follow every arrow through generated drawings, check each name, mark and stroke, and compare the screen with the export wherever it's scrolled.
+- Finding the caret's line, the highlight on a line that sends nothing, scrolling, editing, and keeping unsaved text after a signal or a closed terminal.
+- Large inputs, by printing files of 100,000 lines.
 
 ## Where things are
 A text goes through these files in src/, in order.
@@ -112,3 +128,5 @@ A text goes through these files in src/, in order.
 | drawing | The characters, for both the screen and the export |
 
 The editor's state is in app and document, its screen is in view, text_pane, diagram_pane and help, and its files are in storage and main.
+
+The rules on what each line waits for are stated for the proofs in meaning, and the claims about a whole text are on `Diagram.new`. src/proofs/ has the lemmas, and proofs/found/ has what the prover saved.
