@@ -102,7 +102,7 @@ These hold for every text. They start from what each line is understood to say, 
 - **Time.** No machine goes back in time, and the times of the rows never go down. Each departure, arrival, loss and timeout has one row, at the time that was worked out for it.
 - **Labels.** Each arrow has its sentence's label. Every label has room for its full width beside a lifeline, and no slope reaches the labels on the far side. Columns are placed so that names of the given widths don't touch.
 - **The highlight.** A line that sends a message selects that arrow and no other. The editor's diagram is always that of its text.
-- **Files.** A save writes the whole text to its own file, and only counts if it succeeded. An export writes that diagram's drawing, after checking that its file isn't the sentences. Nothing else writes a file, apart from the rescue of unsaved text. A key only quits the editor once it has found nothing unsaved, or if it's `n`, which discards the changes.
+- **Files.** A save writes the whole text to its own file, and only counts if it succeeded. An export writes that diagram's drawing, after checking that its file isn't the sentences. Nothing else writes a file, apart from the rescue of unsaved text, which only makes a new one. A key only quits the editor once it has found nothing unsaved, or if it's `n`, which discards the changes.
 
 The proofs say nothing of a run that panics or never ends. They would also allow a line to be flagged for a needless mistake, or a message to leave later than it could.
 
@@ -111,9 +111,9 @@ The proofs say nothing of a run that panics or never ends. They would also allow
 **Only tested.**
 - Understanding a line, by writing out generated sentences and reading them back, and which lines are mistakes.
 - Whether a timed wait for a name acts as a timer, against a model of the rule. The model lets a line go without its timer only if it sends and is flagged, and each of its losses is written below a flagged line that would send the same name.
-- That each event happens as early as it can, against a model that goes tick by tick.
+- That each event happens at exactly the right time, including `at`, `meanwhile` and the length of a timeout, against a model that goes tick by tick.
 - Painting the characters. The tests follow every arrow through generated drawings, check each name, mark and stroke, and compare the screen with the export wherever it's scrolled.
-- Finding the caret's line, the highlight on a line that sends nothing, scrolling, editing, and keeping unsaved text after a signal or a closed terminal.
+- Finding the caret's line, the highlight on a line that sends nothing, scrolling, editing, telling whether the text is unsaved, and keeping it after a signal or a closed terminal.
 - Large inputs, by printing files of 100,000 lines.
 
 ## Where things are

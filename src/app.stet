@@ -59,6 +59,7 @@ pub fn App.save(edit self, places: Places) {
     identical(@saved_text, old @saved_text)
   }
 
+  claim never uses files except [io.save]
   claim io.save called and identical(@document, old @document)
   claim before io.save(path, contents, _) {
     path == places.text and contents == (old @document).text().bytes
@@ -75,6 +76,8 @@ pub fn App.save(edit self, places: Places) {
 }
 
 pub fn App.export(edit self, places: Places) {
+  claim never uses files except [files.read, io.save]
+
   // What's exported is the drawing of the diagram, and never goes over the sentences.
   claim before io.save(path, contents, _) {
     path == places.drawing

@@ -16,6 +16,7 @@ pub fn read(path: Path) -> Text {
 // replaces no file, not even an earlier rescue. Returns the name that it chose.
 pub fn rescue(places: Places, text: Str) -> Text {
   claim io.save never called
+  claim never uses files except [io.save_new]
 
   var attempt = 1
   loop {
