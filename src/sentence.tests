@@ -67,6 +67,19 @@ test "a machine can wait without sending" {
   expect action(each("a times out after 8", "a waits for timeout 8")).start == :timeout(8, none)
 }
 
+test "with no comma, a detail isn't taken for part of a name" {
+  (without_comma, with_comma) = each(
+    ("a sends x to b gets lost", "a sends x to b, gets lost"),
+    ("b replies with ack gets lost", "b replies with ack, gets lost"),
+    ("a sends x to b then takes 3", "a sends x to b, then takes 3"),
+    ("b sends y to a after 2 when x arrives", "b sends y to a after 2, when x arrives"),
+    ("after 2 b sends y to a when x arrives", "after 2, b sends y to a when x arrives"),
+    ("b sends y to a when go to c arrives", "b sends y to a, when go to c arrives"),
+  )
+
+  expect action(without_comma) == action(with_comma)
+}
+
 type Verb = sends(to: Machine, Opening) | replies | answers(Name)
 
 // The proofs start from what `parse` returns, so this writes an action out and reads it back.
