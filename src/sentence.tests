@@ -113,6 +113,49 @@ test "a sentence's details can come in any order, at either end" (
     == Action { machine: machine.text, start, delay: delay else 0, deed }
 }
 
+const separators: [Str] = [" ", " and ", " but ", " or ", " then ", ", then "]
+const awkward_names: [Str] = ["ack", "2", "200 OK", "request to send"]
+
+// NAME stands for the name of a message.
+const main_clauses: [Str] = [
+  "a sends NAME to web server",
+  "a replies",
+  "a replies with NAME",
+  "a answers NAME",
+  "a waits for NAME",
+]
+
+// Each row has the ways to word one detail.
+const wordings: [[Str]] = [
+  ["takes 3"],
+  ["after 2"],
+  ["lost", "is lost", "gets lost"],
+  ["meanwhile", "at 4", "at time 4", "when NAME arrives", "after NAME arrives", "after timeout 8"],
+  ["timeout 8", "timeout of 8", "timeout after 8", "times out after 8"],
+]
+
+test "a sentence means the same without its commas, however its details are worded" (
+  choices: [(u8, u8, u8); 5],
+) {
+  name = each(awkward_names)
+  var with_commas = each(main_clauses).replace("NAME", name)
+  var without = copy with_commas
+  for at, (wording, joiner, place) in choices {
+    if place % 3 == 0 { continue }
+    detail = wordings[at][Int(wording) % wordings[at].size].replace("NAME", name)
+    separator = separators[Int(joiner) % separators.size]
+    (with_commas, without) = if place % 3 == 1 {
+      ("{with_commas}, {detail}", "{without}{separator}{detail}")
+    } else {
+      ("{detail}, {with_commas}", "{detail}{separator}{without}")
+    }
+
+    // Not every detail suits every verb, or the others.
+    expected = parse(with_commas) catch _ { return }
+    expect parse(without) == expected
+  }
+}
+
 fn start_of(opening: Opening) -> Start {
   match opening {
     :plain => :unstated
