@@ -45,10 +45,10 @@ const timeout_phrases: [Str] = ["timeout after", "timeout of", "timeout", "times
 const joining_words: [Str] = ["and", "but", "or", "then"]
 
 // A name at the end of a clause stops at one of these, so commas can be left out.
-const detail_words: [Str] = [
-  "takes", "after", "at", "when", "timeout", "times out", "meanwhile", "lost", "is lost", "and",
-  "but", "or",
-]
+const detail_words: List<Str> = ["takes", "after", "at", "when", "times out", "meanwhile", "lost"]
+  + loss_phrases
+  + timeout_phrases
+  + joining_words
 
 pub fn parse(line: Str) -> Sentence {
   if line.trim().starts_with("#") { return :blank }
@@ -134,20 +134,27 @@ fn read_deed(edit words: Words, edit details: Details) -> Deed {
   :wait
 }
 
-// The last "to" is the one that counts, since a label such as "request to send" may have its own.
 fn read_send(edit words: Words) -> Deed {
-  var label_size: Size? = none
-  for at in 1..words.clause_size() {
-    if words.has(at, "to") { label_size = at }
-  }
-
-  size = label_size else fail Mistake {
+  size = label_size(words) else fail Mistake {
     message: "Say what goes where, as in 'sends hello to server'. A label with a comma needs quotes.",
   }
 
   label = words.read_name(size)
   _ = words.accept("to")
   :send(read_last_name(edit words, "who it goes to"), Packet { label })
+}
+
+// The last "to" is the one that counts, since a label such as "request to send" may have its own.
+// So may the name in a closing "when request to send arrives", and that one doesn't count.
+fn label_size(words: Words) -> Size? {
+  var last_to: Size? = none, before_wait: Size? = none
+  for at in 1..words.clause_size() {
+    if words.has(at, "to") { last_to = at }
+    if words.has_any(at, ["when", "after"]) { before_wait = last_to }
+    if words.has(at, "arrives") and before_wait is not none { return before_wait }
+  }
+
+  last_to
 }
 
 fn read_answer(edit words: Words) -> Deed {
@@ -195,10 +202,11 @@ fn Details.read(edit self, edit words: Words) {
     } else if words.accept("when") {
       @read_arrival(edit words)
     } else if words.accept("after") {
-      if words.find(["arrives"]) is none {
-        set_once(edit @delay, words.read_ticks("after"), "after")
-      } else {
+      // In "after 2 when x arrives", the last word belongs to the second detail.
+      if words.find(["arrives", "when", "after"]) is some(at) and words.has(at, "arrives") {
         @read_arrival(edit words)
+      } else {
+        set_once(edit @delay, words.read_ticks("after"), "after")
       }
     } else {
       return

@@ -32,6 +32,8 @@ test "a send can be worded in several ways" {
 test "a label may have several words, and any text in quotes" {
   expect action("a sends request to send to b").deed
     == :send("b", Packet { label: "request to send" })
+  expect action("a sends go to bed after tea to b when x arrives").deed
+    == :send("b", Packet { label: "go to bed after tea" })
   expect action(`a sends "seq=1, ack=2" to b but is lost`).deed
     == :send("b", Packet { label: "seq=1, ack=2", is_lost: true })
   expect action("a sends packet #1 to b, lost").deed
