@@ -11,6 +11,7 @@ fn mistake(line: Str) -> Text {
 }
 
 expect parse(each("", " \t", "# client sends \"", ".")) == :blank
+expect parse(each("\u{a0}# a sends x to b", "\u{3000}# a note")) == :blank
 expect parse(each("reply is lost", "The reply gets lost.")) == :loss("reply")
 expect parse("timeout at noon is lost") == :loss("timeout at noon")
 
