@@ -1,4 +1,5 @@
 // What one line says, before its names are looked up. README.md lists the forms.
+import unicode
 import ./words { Mistake, Ticks, Words }
 
 // A message takes this long if its line doesn't say.
@@ -51,7 +52,7 @@ const detail_words: List<Str> = ["takes", "after", "at", "when", "times out", "m
   + joining_words
 
 pub fn parse(line: Str) -> Sentence {
-  if line.trim().starts_with("#") { return :blank }
+  if unicode.trim(line).starts_with("#") { return :blank }
   var words = Words.new(line)
   if words.size() == 0 { return :blank }
 
