@@ -97,6 +97,15 @@ test "an export never replaces the sentences" {
   expect Stdout.out.contains("Not exported")
 }
 
+test "an export doesn't go to the sentences' file before their first save" {
+  run_as_written()
+  Env.arguments = ["tcp.ladder", "--out", "tcp.ladder"]
+  Stdin.after(1s, "a sends SYN to b{export}")
+  Stdin.after(2s, "{quit}n")
+  expect main() == 0 and Fs.files.is_empty()
+  expect Stdout.out.contains("Not exported")
+}
+
 test "--print needs no terminal, and reports flagged lines" {
   run_as_written()
   Terminal.attached = false
