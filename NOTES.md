@@ -45,6 +45,7 @@
 - A wait that acts as a timer names no message. So it gives up on all of those above it, and only its
   timeout is highlighted.
 - With no file named, the sentences are in untitled.ladder. Lines are saved with LF.
-- An export replaces the last one without asking, but never replaces the sentences.
+- An export replaces the last one without asking, but never replaces the sentences. It's also refused
+  their name before the first save, except through a link to the file that doesn't exist yet.
 - If a signal or a closed terminal ends the editor, unsaved text goes to a new file, NAME.unsaved, in
   the working folder. If that fails, it's printed.

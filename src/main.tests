@@ -1,5 +1,6 @@
 // These tests run the real main on a fake terminal. Time is simulated, so waiting takes no time.
 // They run as written, since the program would rightly keep running if a key or a signal were lost.
+import file_details
 import sockets { FakeSignals }
 import system { FakeDisk, FakeEnv, FakeLog, FakeStdin, FakeStdout }
 import unix { FakeStderr, FakeTerminal }
@@ -104,6 +105,30 @@ test "an export doesn't go to the sentences' file before their first save" {
   Stdin.after(2s, "{quit}n")
   expect main() == 0 and Fs.files.is_empty()
   expect Stdout.out.contains("Not exported")
+}
+
+test "however the files are named, an export is refused just when it would go to the sentences" {
+  run_as_written()
+  is_saved = each(false, true)
+  if is_saved { Fs.files["tcp.ladder"] = copy "# saved\n".bytes }
+  io.make_folders("notes")
+  file_details.make_symlink("tcp.ladder", "link")
+  file_details.make_symlink(".", "folder")
+  var names: List<Str> = ["tcp.ladder", "./tcp.ladder", "/here/tcp.ladder", "folder/tcp.ladder"]
+
+  // A link to nothing is compared by its own name. See NOTES.md.
+  if is_saved { names.push("link") }
+  out = each(names + ["tcp.ladder.txt", "notes/tcp.ladder"])
+  Env.arguments = [each(names), "--out", out]
+  Stdin.after(1s, "a sends SYN to b{export}")
+  Stdin.after(2s, "{quit}n")
+  expect main() == 0 and Fs.files.has("tcp.ladder") == is_saved
+  if is_saved { expect Fs.files["tcp.ladder"] == "# saved\n" }
+  expect if names.has(out) {
+    Stdout.out.contains("would replace your sentences")
+  } else {
+    Fs.files[out] == syn_drawing
+  }
 }
 
 test "--print needs no terminal, and reports flagged lines" {
