@@ -85,6 +85,9 @@ pub fn App.export(edit self, places: Places) {
       and any io.is_same_file(first, second) returned is_same {
         first == places.text and second == path and not is_same
       }
+      and any io.is_within(inner, outer) returned is_inside {
+        inner == path and outer == places.text and not is_inside
+      }
   }
 
   @write_drawing(places) catch e {
@@ -109,6 +112,11 @@ table ExportRefusal | message: Str {
 
 fn App.write_drawing(self, places: Places) {
   if @diagram.columns.is_empty() { fail ExportRefusal.empty }
-  if io.is_same_file(places.text, places.drawing) { fail ExportRefusal.same_file }
+
+  // Only the second test works before the sentences have been saved.
+  if io.is_same_file(places.text, places.drawing) or io.is_within(places.drawing, places.text) {
+    fail ExportRefusal.same_file
+  }
+
   io.save(places.drawing, drawing.plain_text(@diagram.value))
 }
