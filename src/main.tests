@@ -17,6 +17,7 @@ with Env = FakeEnv { vars: Map(), arguments: ["tcp.ladder"] },
 const save = "\x13"
 const export = "\x05"
 const quit = "\x11"
+const undo = "\x1a"
 
 test "a file is opened, changed and saved, and the terminal is put back" {
   run_as_written()
@@ -30,6 +31,14 @@ test "with nothing changed, Ctrl-C quits and writes nothing" {
   run_as_written()
   Stdin.after(1s, "\x03")
   expect main() == 0 and Fs.files.is_empty()
+}
+
+test "Ctrl-Z doesn't leave for the shell when the diagram is shown alone" {
+  run_as_written()
+  Stdin.after(1s, "a sends SYN to b\t{undo}")
+  Stdin.after(2s, "{save}{quit}")
+  expect main() == 0 and Fs.files["tcp.ladder"] == "a sends SYN to b"
+  expect ScreenIo.suspend never called
 }
 
 test "after a signal, unsaved text is kept in a new file, and the terminal is put back" {
