@@ -18,6 +18,7 @@ const save = "\x13"
 const export = "\x05"
 const quit = "\x11"
 const undo = "\x1a"
+const help = "\x1bOP"
 
 test "a file is opened, changed and saved, and the terminal is put back" {
   run_as_written()
@@ -39,6 +40,16 @@ test "Ctrl-Z doesn't leave for the shell when the diagram is shown alone" {
   Stdin.after(2s, "{save}{quit}")
   expect main() == 0 and Fs.files["tcp.ladder"] == "a sends SYN to b"
   expect ScreenIo.suspend never called
+}
+
+// The view's claim doesn't cover what term_ui does with a key that the view leaves alone.
+test "on every screen, no control key leaves the editor while the text is unsaved" {
+  run_as_written()
+  Stdin.after(1s, "a sends SYN to b{each("", "\t")}{each("", help, quit)}")
+  Stdin.after(2s, "{Char(u8(each(0..32)))}")
+  Signals.after(3s, :term)
+  _ = main()
+  expect Signals.exit_signal == :term and ScreenIo.suspend never called
 }
 
 test "after a signal, unsaved text is kept in a new file, and the terminal is put back" {
