@@ -44,6 +44,7 @@
 - On a line that loses or waits for a message, that message's arrow is highlighted.
 - A wait that acts as a timer names no message. So it gives up on all of those above it, and only its
   timeout is highlighted.
+- Ctrl-Z does nothing in a dialog or with the diagram shown alone. It never suspends the editor.
 - With no file named, the sentences are in untitled.ladder. Lines are saved with LF.
 - An export replaces the last one without asking, but never replaces the sentences. It's also refused
   their name before the first save, except through a link to the file that doesn't exist yet.

@@ -23,9 +23,12 @@ pub fn show(edit app: App, places: Places) {
       or (last ui.is_pressed(key) returned true and key == :char('n'))
   }
 
-  ui.intercept_keys(_ => {
+  ui.intercept_keys(event => {
     app.notice = none
-    false
+
+    // Where the text isn't being edited, term_ui would take Ctrl-Z to suspend the program.
+    is_typing = app.mode is :editing and app.dialog is none
+    event is :key(:char('z'), :ctrl) and not is_typing
   })
 
   if ui.is_pressed(:function(1), help: "help") { app.dialog = :help }
