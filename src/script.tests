@@ -73,6 +73,14 @@ test "a timer can't be set off by the loss of a message that it leads to" {
   expect indirect.mistakes.keys() == [1, 2] and indirect.losses[3] == 0
 }
 
+test "a line that goes without its timer is told to move the loss, and that mends it" {
+  sends = "c sends w to b\na sends x to b"
+  other = "when ack arrives or timeout 6, c sends y to d"
+  flagged = read("{sends}\n{other}\n{retry}\nx is lost").mistakes
+  expect flagged.keys() == [2, 3] and flagged.all((_, why) => why.contains("Move the loss above"))
+  expect read("{sends}\nx is lost\n{other}\n{retry}").mistakes.is_empty()
+}
+
 test "a loss that a resend would take over still starts the other timers" {
   wait = "a waits for ack, timeout 7"
   unsent = read("a sends x to b\n{wait}\n{retry}\nx is lost")
