@@ -310,6 +310,11 @@ fn check_timers(text: Str) -> List<Size> {
     }
 
     expect trigger == wait.meant.map(message => script.Trigger.timeout(wait.limit, message))
+    if parsed.mistakes.get(wait.line) is some(why) {
+      cause = if wait.should_be_timer { "Move the loss above" } else { "No line above sends" }
+      expect why.contains(cause)
+    }
+
     if wait.should_be_timer {
       expect wait.sends and parsed.mistakes.has(wait.line)
       expect wait.losses.all(lost => passes_a_namesake(text, parsed, lost))
