@@ -300,7 +300,7 @@ fn Reader.stated_trigger(edit self, action: Action) -> Trigger? {
 }
 
 // Returns true if there's no new message of this name to wait for, and a loss explains why: that of
-// the machine's last message, or of any since.
+// the machine's last message, or of any since. It fails if that loss may not start this timer.
 fn Reader.waits_in_vain(edit self, action: Action, name: Text) -> Bool {
   proved require @is_in_step()
 
@@ -311,11 +311,20 @@ fn Reader.waits_in_vain(edit self, action: Action, name: Text) -> Bool {
   if @last_lost is some(index) and index >= sent { return true }
 
   @steps_in_doubt = @script.steps.size
+  is_lost_below = @last_guessed_lost is some(index) and index >= sent
+  if not is_lost_below { return false }
 
   // With no message to wait for, the line is left out unless its timer runs.
   adds_message = meant is none and action.deed is :send(..)
-  guessed = if adds_message { @last_guessed_to_add_messages } else { @last_guessed_lost }
-  guessed is some(index) and index >= sent
+  may_add_message = @last_guessed_to_add_messages is some(index) and index >= sent
+  if adds_message and not may_add_message {
+    fail Mistake {
+      message: "A timer's own message could take over the loss that this timeout needs. "
+        + "Move the loss above this line.",
+    }
+  }
+
+  true
 }
 
 // A line that doesn't say when it happens follows from the last message to its machine. It may also
