@@ -68,7 +68,7 @@ These go at either end of a line:
 | `when hello arrives` | Wait for a named message. You can add `or timeout 8` |
 | `after timeout 8` | Leave when a timer ends |
 
-Each machine does its own lines in order. A line that doesn't say when it happens waits for the last message that the lines above sent to its machine, and for the last one from the machine that it writes to, unless a timeout has given up on them. A name means the last message above with that label. Put a name in quotes if it has a comma, or a word such as `at` or `timeout`.
+Each machine does its own lines in order. A line that doesn't say when it happens waits for the last message that the lines above sent to its machine, and for the last one from the machine that it writes to, unless a timeout has given up on them. A name means the last message above with that label. Put a name in quotes if it has a comma, or a word such as `at`, `and`, `then` or `timeout`.
 
 A reply waits for the message that it answers, and for what its machine went to fetch for it. Here `copy` leaves when `page` arrives, and is flagged if `page` is lost or never sent.
 
@@ -89,22 +89,22 @@ A wait for a name with a timeout (`waits for` or `when … arrives`) acts just l
 - The last message that its machine sends on the lines above is lost, or a message on a line between that one and the wait is. The loss can be written anywhere, even below the wait.
 - No line above sends that name to the machine, or an earlier line of the machine has already waited for the message that the name means, whether by name, in a reply or as a plain line.
 
-Any other wait is for the message that it names, and is flagged if no line above sends that name to its machine. So a misspelled name is flagged where nothing was lost, or where there's no timeout. A line that sends is also flagged if its timer needs a loss that's written below it, and that a timer's own message could take over. NOTES.md has an example.
+Any other wait is for the message that it names, and is flagged if no line above sends that name to its machine. So a misspelled name is flagged where nothing was lost, or where there's no timeout. A line that sends is also flagged if its timer needs a loss that's written below it, and that a timer's own message could take over. Move the loss above that line. NOTES.md has an example.
 
-A line that can't be understood, or can't happen, gets a `!` and an explanation below the panes, and its message isn't drawn.
+A line that can't be understood, or can't happen, gets a `!` and an explanation below the panes, and its message isn't drawn. If the line is a mistake, such as a misspelled name, the other lines are read as if it weren't there.
 
 ## What's proved
 These hold for every text. They start from what each line is understood to say, and end at the rows and columns of the drawing.
 
 - **Replies.** A reply is flagged, or else leaves on a row below the one where the message that it answers arrives, even within one tick. It waits for just that message and what was fetched for it, as described above, and never has a timeout.
-- **Other waits.** A plain line waits for just the messages described above, and a wait for a name is for the last message of that name to its machine. With no timeout, a line's message leaves below the arrival of each of them, and the line is flagged if one is lost or never sent. A wait with a timeout, for a message on a line above, isn't flagged for its loss, and doesn't time out if it came in time.
+- **Other waits.** A plain line waits for just the messages described above, and a wait for a name is for the last message of that name to its machine. With no timeout, a line's message leaves below the arrival of each of them, and the line is flagged if one is lost or never sent. A wait with a timeout, for a message on a line above, isn't flagged for its loss. Unless it acts as a timer, it only times out if the message hadn't come by then.
 - **Losses.** A message is lost just when its own line or a line below says so. It has an arrow just when its line isn't flagged.
 - **Time.** No machine goes back in time, and the times of the rows never go down. Each departure, arrival, loss and timeout has one row, at the time that was worked out for it.
 - **Labels.** Each arrow has its sentence's label. Every label has room for its full width beside a lifeline, and no slope reaches the labels on the far side. Columns are placed so that names of the given widths don't touch.
 - **The highlight.** A line that sends a message selects that arrow and no other. The editor's diagram is always that of its text.
-- **Files.** A save writes the whole text to its own file, and only counts if it succeeded. An export writes that diagram's drawing, after checking that its file isn't the sentences. Nothing else writes a file, apart from the rescue of unsaved text, which only makes a new one. A key only quits the editor once it has found nothing unsaved, or if it's `n`, which discards the changes.
+- **Files.** A save writes the whole text to its own file, and only counts if it succeeded. An export writes that diagram's drawing, after checking that its file isn't the sentences. Nothing else writes a file, apart from the rescue of unsaved text, which only makes a new one. The editor's own code only quits once it has found nothing unsaved, or on `n`, which discards the changes.
 
-The proofs say nothing of a run that panics or never ends. They would also allow a line to be flagged for a needless mistake, or a message to leave later than it could.
+The proofs say nothing of a run that panics or never ends. They would also allow a line to be flagged needlessly, a message to leave later than it could, or a timeout to end too soon.
 
 **Checked at run time.** Each time a label is drawn, the program checks that it covers nothing else.
 
@@ -114,7 +114,8 @@ The proofs say nothing of a run that panics or never ends. They would also allow
 - That each event happens at exactly the right time, including `at`, `meanwhile` and the length of a timeout, against a model that goes tick by tick.
 - Painting the characters. The tests follow every arrow through generated drawings, check each name, mark and stroke, and compare the screen with the export wherever it's scrolled.
 - Finding the caret's line, the highlight on a line that sends nothing, scrolling, editing, telling whether the text is unsaved, and keeping it after a signal or a closed terminal.
-- Large inputs, by printing files of 100,000 lines.
+- That the terminal library doesn't quit or suspend the editor on a key such as Ctrl-C or Ctrl-Z.
+- Large inputs, by printing files of 100,000 lines. A drawing's size grows with the square of the number of messages that are in flight at once, and is about 8 MB for 2,000.
 
 ## Where things are
 A text goes through these files in src/, in order.
