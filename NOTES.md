@@ -9,10 +9,29 @@
   timeout 6, a resends x to b`, then `x is lost`. If the timer ran, the loss would name the second
   `x`, and the timer would have no reason to run. So line 2 is flagged, and the first `x` is lost.
   Any other line that sends, has no message to wait for and needs that loss for its timer is flagged
-  too. Every other timed wait runs its timer as usual.
+  too, even if it isn't circular itself, and so are a few lines where timers would take over each
+  other's losses. Each is told to move the loss up. Every other timed wait runs its timer as usual.
+  The alternative is for such a loss to pass over the resend and name the first `x`, so that the
+  timer runs and nothing is flagged.
 - **Has a reply "already waited for" what was fetched for it?** The rule on timed waits lists waiting
   by name, by answering and as a plain line. This counts too, so that a proxy's timer runs in its
   second round.
+- **Should a late answer end a second wait?** Say `a waits for ack, timeout 3` runs out, `a` resends
+  and that's lost, and the first `ack` then arrives during `a waits for ack, timeout 6`. It has been
+  waited for already, so the second wait is a timer, and its timeout is drawn below the arrival. The
+  alternative is not to count a wait that timed out.
+- **Should a reply be flagged when its message's line has a mistake?** With `when fecth arrives,
+  origin sends page to proxy`, only that line is flagged, and the proxy answers at once, without
+  `page`. Likewise a bare `replies` answers an earlier message. The alternative is to count such a
+  message as never sent, which flags more lines while one is being typed.
+- **Should `reply is lost` always mean the last reply?** After `b replies` and later `b replies with
+  OK`, it loses the first, since that one has the label `reply`.
+- **May a reply name its recipient, or a line end in a comment?** `b replies with ack to a` has the
+  label `ack to a`, and goes to whoever last wrote to `b`. `a sends x to b # first` adds a machine
+  called `b # first`. Neither is flagged, since a name may have `to` or `#` in it.
+- **Should a save notice that the file has changed?** It replaces what another editor saved in the
+  meantime, without asking. And if the file can't be written, there's no way to save under another
+  name.
 
 ## Rules that must always hold
 1. Time only runs downward: nothing is drawn above something that happened earlier.
@@ -30,10 +49,10 @@
 - Names match in any case, and a leading "the" or a final full stop is ignored.
 - If no message has the label `reply`, that word means the last reply, whatever its label.
 - A loss applies wherever its line is, even below a line that waits for the message.
-- A lost message ends halfway through its time, rounded up. Whoever waits for it with no timeout is
-  marked `stuck` in the drawing.
-- A flagged line is skipped, and its machine goes on to its next line. Whatever waits for a skipped
-  message is flagged too, unless it has a timeout.
+- A lost message ends halfway through its time, rounded up. A line whose flag names it is marked
+  `stuck` in the drawing.
+- A flagged line is skipped, and its machine goes on to its next line. If the line is stuck, too early
+  or too far in the future, whatever waits for its message is flagged too, unless it has a timeout.
 - The line after a wait happens whether the message arrived or the timeout ran out.
 - After `waits for x` or `when x arrives`, x counts as the last message to that machine.
 - A wait with no timeout takes up again a message that a timeout gave up on.
@@ -46,6 +65,7 @@
   timeout is highlighted.
 - Ctrl-Z does nothing in a dialog or with the diagram shown alone. It never suspends the editor.
 - With no file named, the sentences are in untitled.ladder. Lines are saved with LF.
+- A link in the working folder that leads out of it can't be opened or exported to.
 - An export replaces the last one without asking, but never replaces the sentences. It's also refused
   their name before the first save, except through a link to the file that doesn't exist yet.
 - If a signal or a closed terminal ends the editor, unsaved text goes to a new file, NAME.unsaved, in
