@@ -59,3 +59,32 @@ test "an arrow runs from the row where it leaves to the row where it arrives or 
     Arrow { step: 1, from: 1, to: 0, first_row: 4, last_row: 5 },
   ]
 }
+
+// Lists what's drawn at each time, as in "x a>b 0-1", "y b>a 1-2 lost" and "a times out 5".
+fn events(lines: [Str]) -> List<Text> {
+  diagram = Diagram.new(lines.join("\n"))
+  names = diagram.script.machines
+  diagram.rows.filter_map(row => match row.content {
+    :event(step, :timeout) => "{names[diagram.script.steps[step].machine]} times out {row.time}"
+    :event(step, :send) => {
+      arrow = diagram.arrows[step]
+      end = diagram.rows[arrow.last_row]
+      label = diagram.captions[arrow.first_row].text
+      fate = if end.content is :event(_, :loss) { " lost" } else { "" }
+      "{label} {names[arrow.from]}>{names[arrow.to]} {row.time}-{end.time}{fate}"
+    }
+    else => none
+  })
+}
+
+test "a closing comment isn't part of a name" {
+  expect events(["client sends hello to server # first try"]) == ["hello client>server 0-1"]
+
+  lines = [
+    `client sends packet #1 to server, takes 2. # the "first, lost`,
+    `server replies with "ack # 1" #`,
+  ]
+
+  expect events(lines) == ["packet #1 client>server 0-2", "ack # 1 server>client 2-3"]
+  expect flags(lines).is_empty() and Diagram.new(lines.join("\n")).columns.size == 2
+}
