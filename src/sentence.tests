@@ -159,6 +159,25 @@ test "a sentence means the same without its commas, however its details are word
   }
 }
 
+// Returns the mistake's message if the line has one.
+fn reading(line: Str) -> (Sentence, Text) {
+  (parse(line) catch e { return (:blank, e.message) }, "")
+}
+
+test "a line means the same with any comment after it" (line: stories.Line, note: Str) {
+  bare = each(stories.text([line]), "machines a, b", "a sends x to", "") + each("", ".")
+  (before, after) = each((" ", " "), ("\t", "\t"), ("  \u{a0}", "\u{3000}"))
+  expect reading("{bare}{before}#{after}{note}") == reading(bare)
+  expect reading("{bare}{before}#") == reading(bare)
+}
+
+test "any other # is part of a name, even with a comment after it" {
+  name = each("#1", "packet #1", "C# code", "a#b", "a ## b", `5" #2`, `"a # b"`, `"#"`, `"a #"`)
+  label = name.trim_chars(ascii_set("\""))
+  expect action("a sends {name} to {name}{each("", ` # "`, " # a # b")}").deed
+    == :send(label, Packet { label })
+}
+
 fn start_of(opening: Opening) -> Start {
   match opening {
     :plain => :unstated
