@@ -26,9 +26,8 @@
   message as never sent, which flags more lines while one is being typed.
 - **Should `reply is lost` always mean the last reply?** After `b replies` and later `b replies with
   OK`, it loses the first, since that one has the label `reply`.
-- **May a reply name its recipient, or a line end in a comment?** `b replies with ack to a` has the
-  label `ack to a`, and goes to whoever last wrote to `b`. `a sends x to b # first` adds a machine
-  called `b # first`. Neither is flagged, since a name may have `to` or `#` in it.
+- **May a reply name its recipient?** `b replies with ack to a` has the label `ack to a`, and goes to
+  whoever last wrote to `b`. It isn't flagged, since a name may have `to` in it.
 - **Should a save notice that the file has changed?** It replaces what another editor saved in the
   meantime, without asking. And if the file can't be written, there's no way to save under another
   name.

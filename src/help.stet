@@ -17,7 +17,7 @@ const examples: [(Str, Str)] = [
   ("when pong arrives, client sends ...", "waits for a named message"),
   ("client times out after 5", "a timer by itself"),
   ("at 30, client sends \"a, b\" to server", "an exact time, a quoted label"),
-  ("# a comment", ""),
+  ("# a comment", "may also end a line"),
 ]
 
 const keys = "Ctrl-Z undoes, and Ctrl-Y redoes. Tab shows the diagram alone."

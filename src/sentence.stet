@@ -1,5 +1,4 @@
 // What one line says, before its names are looked up. README.md lists the forms.
-import unicode
 import ./words { Mistake, Ticks, Words }
 
 // A message takes this long if its line doesn't say.
@@ -52,7 +51,6 @@ const detail_words: List<Str> = ["takes", "after", "at", "when", "times out", "m
   + joining_words
 
 pub fn parse(line: Str) -> Sentence {
-  if unicode.trim(line).starts_with("#") { return :blank }
   var words = Words.new(line)
   if words.size() == 0 { return :blank }
 

@@ -14,34 +14,56 @@ type Token = word(Text) | quoted(Text) | comma
 pub type Words { tokens: List<Token>, next: Size = 0 } where next <= tokens.size
 
 pub fn Words.new(line: Str) -> Words {
-  if line.char_list().any(char => char != '\t' and char.is_unsafe_to_print()) {
+  said = without_comment(line)
+  if said.char_list().any(char => char != '\t' and char.is_unsafe_to_print()) {
     fail Mistake { message: "This line has a control character, which can't be drawn." }
   }
 
-  var tokens = List<Token>(), rest = unicode.trim(unicode.trim(line).trim_suffix("."))
+  var tokens = List<Token>(), rest = unicode.trim(unicode.trim(said).trim_suffix("."))
   while not rest.is_empty() {
-    if rest.strip_prefix(",") is some(after) {
-      tokens.push(:comma)
-      rest = after
-    } else if rest.strip_prefix("\"") is some(opened) {
-      (inside, some(after)) = opened.cut('"') else fail Mistake { message: "A quote isn't closed." }
-      text = unicode.words(inside).join(" ")
-      if text.is_empty() {
-        fail Mistake { message: "There's nothing between the quotes." }
-      }
-
-      tokens.push(:quoted(text))
-      rest = after
-    } else {
-      (word, after) = unicode.split_prefix_where(rest, char => char != ',' and not char.is_space())
-      tokens.push(:word(word))
-      rest = after
-    }
-
-    rest = unicode.split_prefix_where(rest, char => char.is_space()).1
+    (written, after) = split_token(rest)
+    tokens.push(Token.new(written))
+    rest = split_spaces(after).1
   }
 
   Words { tokens }
+}
+
+// A comment starts at a "#" that begins the line, or that stands by itself outside quotes.
+fn without_comment(line: Str) -> Str {
+  if not line.has('#') { return line }
+  var rest = split_spaces(line).1
+  if rest.starts_with("#") { return "" }
+
+  while not rest.is_empty() {
+    (spaces, next) = split_spaces(split_token(rest).1)
+    if not spaces.is_empty()
+        and next.strip_prefix("#") is some(note)
+        and (note.is_empty() or not split_spaces(note).0.is_empty()) {
+      return line[..line.size - next.size]
+    }
+
+    rest = next
+  }
+
+  line
+}
+
+// Returns the first token as it's written, and what follows it.
+fn split_token(text: Str) -> (Str, Str) {
+  size = if text.starts_with(",") {
+    1
+  } else if text.strip_prefix("\"") is some(opened) {
+    text.size - (opened.cut('"').1 else "").size
+  } else {
+    unicode.split_prefix_where(text, char => char != ',' and not char.is_space()).0.size
+  }
+
+  (text[..size], text[size..])
+}
+
+fn split_spaces(text: Str) -> (Str, Str) {
+  unicode.split_prefix_where(text, char => char.is_space())
 }
 
 // The number of tokens that are left. The methods below count from the first of those.
@@ -119,6 +141,18 @@ pub fn Words.read_ticks(edit self, keyword: Str) -> Ticks {
   number = digits.to_int() else fail Mistake { message: "{digits} is too large a number." }
   @next += 1
   Ticks(number)
+}
+
+fn Token.new(written: Str) -> Token {
+  if written == "," { return :comma }
+  opened = written.strip_prefix("\"") else return :word(written)
+  inside = opened.strip_suffix("\"") else fail Mistake { message: "A quote isn't closed." }
+  text = unicode.words(inside).join(" ")
+  if text.is_empty() {
+    fail Mistake { message: "There's nothing between the quotes." }
+  }
+
+  :quoted(text)
 }
 
 fn Token.text(self) -> Text {
