@@ -88,3 +88,21 @@ test "a closing comment isn't part of a name" {
   expect events(lines) == ["packet #1 client>server 0-2", "ack # 1 server>client 2-3"]
   expect flags(lines).is_empty() and Diagram.new(lines.join("\n")).columns.size == 2
 }
+
+test "'reply is lost' loses the reply just above it, whatever an earlier one was called" {
+  lines = [
+    "client sends hello to server",
+    "server replies",
+    "client sends GET to server",
+    "server replies with 200 OK",
+    "reply is lost",
+  ]
+
+  expect flags(lines).is_empty()
+  expect events(lines) == [
+    "hello client>server 0-1",
+    "reply server>client 1-2",
+    "GET client>server 2-3",
+    "200 OK server>client 3-4 lost",
+  ]
+}
