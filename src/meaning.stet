@@ -209,14 +209,13 @@ pub spec fn named_by(step: Step) -> Size? {
   }
 }
 
-// If no message has the label "reply", that word stands for a reply with any label.
 pub spec fn has_name(above: [Step], message: Int, name: Str) -> Bool {
-  0 <= message < above.size
-    and if any step in above { has_label(step, unicode.name_key(name)) } {
-      has_label(above[message], unicode.name_key(name))
-    } else {
-      unicode.name_key(name) == "reply" and is_reply(above[message])
-    }
+  0 <= message < above.size and goes_by(above[message], unicode.name_key(name))
+}
+
+// The word "reply" also stands for a reply with any label.
+pub spec fn goes_by(step: Step, key: Str) -> Bool {
+  has_label(step, key) or (key == "reply" and is_reply(step))
 }
 
 pub spec fn has_label(step: Step, key: Str) -> Bool {

@@ -12,6 +12,7 @@ pub table Name | text: Str {
   short        | "m"
   long         | "GET index of everything"
   wide         | "你好 café"
+  reply        | "reply"
 }
 
 // Long enough for a stretch of time to be left out of the drawing.

@@ -227,15 +227,22 @@ fn waits_for(step: Step, message: Size) -> Bool {
   }
 }
 
-fn timed_wait(parsed: Script, line: Size, content: Str) -> TimedWait? {
-  :action(action) = sentence.parse(content) else return none
+// "reply" also stands for a reply with any label.
+fn has_name(lines: [Str], step: Step, name: Str) -> Bool {
+  step.message?.label == name
+    or (name == "reply"
+      and sentence.parse(lines[step.line]) is :action(Action { deed: :reply(..), .. }))
+}
+
+fn timed_wait(parsed: Script, lines: [Str], line: Size) -> TimedWait? {
+  :action(action) = sentence.parse(lines[line]) else return none
   :timeout(limit, some(name)) = action.start else return none
   if action.deed is :send(to, _) and to == action.machine { return none }
 
   above = parsed.steps.filter(step => step.line < line)
   machine = parsed.machines.find(action.machine)
   meant = above.find_last_where(step => {
-    step.message is some(sent) and sent.to == machine and sent.label == name
+    step.message is some(sent) and sent.to == machine and has_name(lines, step, name)
   })
 
   last_sent = above.find_last_where(step => step.machine == machine and step.message is not none)
@@ -267,11 +274,12 @@ fn takes_over(text: Str, wait: TimedWait, lost: Size) -> Bool {
   with_timer.steps.first_where(step => step.line == lost)?.message?.is_lost == false
 }
 
-fn label_sent_by(content: Str) -> Text? {
-  :action(action) = sentence.parse(content) catch _ { return none } else return none
+fn names_sent_by(content: Str) -> List<Text> {
+  :action(action) = sentence.parse(content) catch _ { return [] } else return []
   match action.deed {
-    :send(_, packet) | :reply(_, packet) => packet.label
-    :wait => none
+    :send(_, packet) => [packet.label]
+    :reply(_, packet) => [packet.label, "reply"]
+    :wait => []
   }
 }
 
@@ -280,16 +288,18 @@ fn label_sent_by(content: Str) -> Text? {
 fn passes_a_namesake(text: Str, parsed: Script, lost: Size) -> Bool {
   lines = text.lines()
   parsed.losses.any((written, step) => {
+    :loss(name) = sentence.parse(lines[written]) else panic("only a loss names a message")
     parsed.steps[step].line == lost and parsed.mistakes.any((flagged, _) => {
-      lost < flagged < written and label_sent_by(lines[flagged]) == label_sent_by(lines[lost])
+      lost < flagged < written and names_sent_by(lines[flagged]).has(name)
     })
   })
 }
 
 fn timed_waits(text: Str, parsed: Script) -> List<TimedWait> {
   var waits = List<TimedWait>()
-  for line, content in text.lines() {
-    if timed_wait(parsed, line, content) is some(wait) { waits.push(wait) }
+  lines = text.lines()
+  for line in 0..lines.size {
+    if timed_wait(parsed, lines, line) is some(wait) { waits.push(wait) }
   }
 
   waits
@@ -385,9 +395,10 @@ test "capitals make no difference to what a line waits for" (
 test "a reply, a wait or a loss is only a mistake if no line above sends its message" (
   lines: List<stories.Line>,
 ) {
-  parsed = script.read(stories.text(lines))
+  text = stories.text(lines)
+  parsed = script.read(text)
+  contents = text.lines()
   for at, line in lines {
-    sent = parsed.steps.filter_map(step => if step.line < at { step.message } else { none })
     (receiver, label): (Machine?, Name?) = match line {
       :reply(machine, ..) => (machine, none)
       :answer(machine, name, _) | :wait(machine, name) => (machine, name)
@@ -395,9 +406,11 @@ test "a reply, a wait or a loss is only a mistake if no line above sends its mes
       else => continue
     }
 
-    is_sent = sent.any(message => {
-      (receiver is none or receiver?.text == parsed.machines[message.to])
-        and (label is none or label?.text == message.label)
+    is_sent = parsed.steps.any(step => {
+      message = step.message else return false
+      step.line < at
+        and (receiver is none or receiver?.text == parsed.machines[message.to])
+        and (if label is some(name) { has_name(contents, step, name.text) } else { true })
     })
 
     expect parsed.mistakes.has(at) == not is_sent
