@@ -24,8 +24,6 @@
   origin sends page to proxy`, only that line is flagged, and the proxy answers at once, without
   `page`. Likewise a bare `replies` answers an earlier message. The alternative is to count such a
   message as never sent, which flags more lines while one is being typed.
-- **Should `reply is lost` always mean the last reply?** After `b replies` and later `b replies with
-  OK`, it loses the first, since that one has the label `reply`.
 - **May a reply name its recipient?** `b replies with ack to a` has the label `ack to a`, and goes to
   whoever last wrote to `b`. It isn't flagged, since a name may have `to` in it.
 - **Should a save notice that the file has changed?** It replaces what another editor saved in the
@@ -46,7 +44,6 @@
 - Times are whole numbers from 0. Doing a line takes no time, and `takes 0` is allowed.
 - A message that arrives just as its timeout ends is in time.
 - Names match in any case, and a leading "the" or a final full stop is ignored.
-- If no message has the label `reply`, that word means the last reply, whatever its label.
 - A loss applies wherever its line is, even below a line that waits for the message.
 - A lost message ends halfway through its time, rounded up. A line whose flag names it is marked
   `stuck` in the drawing.

@@ -68,7 +68,7 @@ These go at either end of a line:
 | `when hello arrives` | Wait for a named message. You can add `or timeout 8` |
 | `after timeout 8` | Leave when a timer ends |
 
-Each machine does its own lines in order. A line that doesn't say when it happens waits for the last message that the lines above sent to its machine, and for the last one from the machine that it writes to, unless a timeout has given up on them. A name means the last message above with that label. Put a name in quotes if it has a comma, or a word such as `at`, `and`, `then` or `timeout`. After a sentence, a `#` only starts a comment if it's outside quotes, with a space before it and a space or the line's end after it. So `packet #1` is a name.
+Each machine does its own lines in order. A line that doesn't say when it happens waits for the last message that the lines above sent to its machine, and for the last one from the machine that it writes to, unless a timeout has given up on them. A name means the last message above with that label, and `reply` means the last one that's a reply or has that label. In a wait or an answer, only messages to that machine count. Put a name in quotes if it has a comma, or a word such as `at`, `and`, `then` or `timeout`. After a sentence, a `#` only starts a comment if it's outside quotes, with a space before it and a space or the line's end after it. So `packet #1` is a name.
 
 A reply waits for the message that it answers, and for what its machine went to fetch for it. Here `copy` leaves when `page` arrives, and is flagged if `page` is lost or never sent.
 

@@ -56,8 +56,8 @@ type Reader {
   script: Script = Script {},
   inboxes: List<Inbox> = [],
   machine_by_key: Map<Text, Size> = Map(),
+  // Every reply is also listed under "reply".
   messages_by_key: Map<Text, List<Size>> = Map(),
-  replies: List<Size> = [],
   // By sender and recipient. A request is any message that isn't a reply.
   last_requests: Map<(Size, Size), Size> = Map(),
   // By sender.
@@ -425,13 +425,16 @@ fn Reader.note_fetch(edit self, action: Action) {
 
 fn Reader.note_name(edit self, action: Action) {
   proved require @has_just_added(action)
-  proved require are_names_of(@messages_by_key, @replies, all_but_last(@script.steps))
-  claim are_names_of(@messages_by_key, @replies, @script.steps)
+  proved require are_names_of(@messages_by_key, all_but_last(@script.steps))
+  claim are_names_of(@messages_by_key, @script.steps)
 
   index = @script.steps.size - 1
   message = @script.steps[index].message else return
-  @messages_by_key.get_or_insert(unicode.name_key(message.label), []).push(index)
-  if action.deed is :reply(..) { @replies.push(index) }
+  key = unicode.name_key(message.label)
+  @messages_by_key.get_or_insert(key, []).push(index)
+  if action.deed is :reply(..) and key != sentence.usual_reply_label {
+    @messages_by_key.get_or_insert(sentence.usual_reply_label, []).push(index)
+  }
 }
 
 fn Reader.note_for_timers(edit self) {
@@ -493,18 +496,15 @@ fn Reader.add_machine(edit self, name: Str) -> Size {
   machine
 }
 
-// If no message has the label "reply", that word stands for a reply with any label.
 fn Reader.messages_named(self, name: Str) -> [Size] {
-  proved require are_names_of(@messages_by_key, @replies, @script.steps)
+  proved require are_names_of(@messages_by_key, @script.steps)
   claim is_ascending(result)
   claim every message in result { meaning.has_name(@script.steps, message, name) }
   claim every message in 0..@script.steps.size {
     if meaning.has_name(@script.steps, message, name) { result.has(message) }
   }
 
-  key = unicode.name_key(name)
-  if @messages_by_key.get(key) is some(messages) { return messages }
-  if key == sentence.usual_reply_label { @replies } else { [] }
+  if @messages_by_key.get(unicode.name_key(name)) is some(messages) { messages } else { [] }
 }
 
 // Returns the last message to this machine that has this name, or the latest if there's no name.

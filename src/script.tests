@@ -16,9 +16,15 @@ test "a loss applies to the last message above with that name" {
   expect script.losses == Map.of_pairs([(3, 1)])
 }
 
-test "'reply' means the last reply, unless a message has that label" {
+test "'reply' means the last message that's a reply or has that label" {
   expect read("a sends x to b\nb replies with y\na sends z to b\nreply is lost").losses[3] == 1
-  expect read("a sends reply to b\nb replies with y\nreply is lost").losses[2] == 0
+  expect read("a sends reply to b\nb replies with y\nreply is lost").losses[2] == 1
+  expect read("a sends x to b\nb replies with y\na sends Reply to b\nreply is lost").losses[3] == 2
+}
+
+test "in a wait or an answer, 'reply' only means a message to that machine" {
+  lines = ["a sends x to b", "b replies", "b replies with y", "c sends z to b", "b replies"]
+  expect last_trigger(lines + [each("a waits for reply", "a answers reply")]) == :arrivals([2])
 }
 
 test "a reply goes back to the sender of the message that it answers" {

@@ -10,7 +10,7 @@ spec fn Reader.is_in_step(self) -> Bool {
     and are_inboxes_of(@inboxes, @script.steps)
     and are_requests_of(@last_requests, @script.steps)
     and are_fetches_of(@inboxes, @script.steps)
-    and are_names_of(@messages_by_key, @replies, @script.steps)
+    and are_names_of(@messages_by_key, @script.steps)
 }
 
 spec fn have_their_details(machines: [Text], steps: [Step]) -> Bool {
@@ -56,22 +56,17 @@ spec fn are_machines_of(machine_by_key: Map<Text, Size>, machines: [Text]) -> Bo
   }
 }
 
-spec fn are_names_of(by_key: Map<Text, List<Size>>, replies: [Size], steps: [Step]) -> Bool {
+spec fn are_names_of(by_key: Map<Text, List<Size>>, steps: [Step]) -> Bool {
   opaque
   every key, messages in by_key {
-    messages.size > 0 and is_ascending(messages) and every message in messages {
-      message < steps.size and meaning.has_label(steps[message], key)
+    is_ascending(messages) and every message in messages {
+      message < steps.size and meaning.goes_by(steps[message], key)
     }
   }
     and every index, step in steps {
-      if step.message is some(sent) {
-        by_key.get(unicode.name_key(sent.label)) is some(messages) and messages.has(index)
+      every key: Text {
+        if meaning.goes_by(step, key) { by_key.get(key) is some(messages) and messages.has(index) }
       }
-    }
-    and is_ascending(replies)
-    and every reply in replies { reply < steps.size and meaning.is_reply(steps[reply]) }
-    and every index, step in steps {
-      if meaning.is_reply(step) { replies.has(index) }
     }
 }
 
