@@ -106,3 +106,40 @@ test "'reply is lost' loses the reply just above it, whatever an earlier one was
     "200 OK server>client 3-4 lost",
   ]
 }
+
+const two_locks = "alice sends lock to server\nbob sends lock to server, takes 2"
+
+test "a reply goes to the machine that it names" {
+  reply = each(
+    "server replies with granted to alice",
+    "server replies to alice with granted",
+    "server answers lock with granted to alice",
+    "server answers alice with granted",
+    "server answers with granted to the ALICE",
+  )
+
+  expect events([two_locks, reply])
+    == ["lock alice>server 0-1", "lock bob>server 0-2", "granted server>alice 1-2"]
+  expect flags([two_locks, reply]).is_empty()
+}
+
+test "a reply that names a machine still waits for what was fetched" {
+  lines = [
+    "browser sends GET to proxy",
+    "proxy sends fetch to origin, takes 3",
+    "origin replies with page to proxy, takes 3",
+    "proxy replies to browser with copy",
+  ]
+
+  expect events(lines)[2..] == ["page origin>proxy 4-7", "copy proxy>browser 7-8"]
+  expect flags(lines).is_empty()
+}
+
+test "a closing 'to' stays in the label unless it's outside quotes and before a machine" {
+  above = "a sends RTS to b\nb replies with clear to send\nc sends x to a"
+  expect events([above]).has("clear to send b>a 1-2")
+  expect flags([above, "b replies with no to c"])
+    == [(3, "No line above sends anything from c to b.")]
+  expect flags([above, `b replies with "no to c"`]).is_empty()
+  expect events([above, `b replies with "no to c"`]).has("no to c b>a 1-2")
+}
