@@ -24,8 +24,6 @@
   origin sends page to proxy`, only that line is flagged, and the proxy answers at once, without
   `page`. Likewise a bare `replies` answers an earlier message. The alternative is to count such a
   message as never sent, which flags more lines while one is being typed.
-- **May a reply name its recipient?** `b replies with ack to a` has the label `ack to a`, and goes to
-  whoever last wrote to `b`. It isn't flagged, since a name may have `to` in it.
 - **Should a save notice that the file has changed?** It replaces what another editor saved in the
   meantime, without asking. And if the file can't be written, there's no way to save under another
   name.
@@ -39,6 +37,7 @@
 5. The highlighted arrow is the one for the caret's line.
 6. What I export is the drawing that I see.
 7. What I typed isn't lost unless I say so.
+8. A reply that names a machine goes to that machine, or is flagged.
 
 ## Other rules
 - Times are whole numbers from 0. Doing a line takes no time, and `takes 0` is allowed.
@@ -50,7 +49,10 @@
 - A flagged line is skipped, and its machine goes on to its next line. If the line is stuck, too early
   or too far in the future, whatever waits for its message is flagged too, unless it has a timeout.
 - The line after a wait happens whether the message arrived or the timeout ran out.
-- After `waits for x` or `when x arrives`, x counts as the last message to that machine.
+- After `waits for x` or `when x arrives`, x counts as the last message to that machine. A reply that
+  names a machine still answers the last message that the lines above send from it.
+- A reply that names two different machines is flagged. If several `to`s come before a machine's
+  name, the last counts. `answers lock to alice` has the label `reply`.
 - A wait with no timeout takes up again a message that a timeout gave up on.
 - If several of a reply's messages never arrive, its flag names the one on the earliest line.
 - `at` is flagged if it's earlier than its machine's previous line. `meanwhile` waits for that line.

@@ -48,6 +48,8 @@ give this drawing, in which `X` is a loss and `+` is a crossing.
 | `client sends hello to server` | Send a message. `resends` means the same |
 | `server replies`, `server replies with 200 OK` | Answer the last message to server. Its label is `reply` if you give none |
 | `server answers hello with welcome` | Answer a named message |
+| `server replies to alice`, `server replies to alice with granted`, `server replies with granted to alice` | Answer the last message from alice to server. `answers` works too |
+| `server answers lock with granted to alice` | Answer the last `lock` from alice |
 | `hello is lost` | Lose a message |
 | `client waits for welcome` | Hold client's later lines until it arrives |
 | `client waits for welcome, timeout 8` | Give up 8 ticks after client's previous line |
@@ -69,6 +71,8 @@ These go at either end of a line:
 | `after timeout 8` | Leave when a timer ends |
 
 Each machine does its own lines in order. A line that doesn't say when it happens waits for the last message that the lines above sent to its machine, and for the last one from the machine that it writes to, unless a timeout has given up on them. A name means the last message above with that label, and `reply` means the last one that's a reply or has that label. In a wait or an answer, only messages to that machine count. Put a name in quotes if it has a comma, or a word such as `at`, `and`, `then` or `timeout`. After a sentence, a `#` only starts a comment if it's outside quotes, with a space before it and a space or the line's end after it. So `packet #1` is a name.
+
+A reply that names a machine is flagged if no line above sends a message from that machine to its own. Just after `replies to` or `answers`, a name that means a message above to the replying machine is that message, even if a machine has the same name. A closing `to NAME` only names the recipient if NAME is a machine on a line above, and the `to` isn't in quotes. Otherwise it stays in the label, as in `clear to send`. So a misspelled recipient there isn't flagged: it shows in the label, and the reply goes where it would with no recipient.
 
 A reply waits for the message that it answers, and for what its machine went to fetch for it. Here `copy` leaves when `page` arrives, and is flagged if `page` is lost or never sent.
 
@@ -96,7 +100,7 @@ A line that can't be understood, or can't happen, gets a `!` and an explanation 
 ## What's proved
 These hold for every text. They start from what each line is understood to say, and end at the rows and columns of the drawing.
 
-- **Replies.** A reply is flagged, or else leaves on a row below the one where the message that it answers arrives, even within one tick. It waits for just that message and what was fetched for it, as described above, and never has a timeout.
+- **Replies.** A reply is flagged, or else goes to the sender of the message that it answers, and leaves on a row below the one where that arrives, even within one tick. If it names a machine that a line above sends from or to, that message is the last from that machine, or the last with the given name. It waits for just that message and what was fetched for it, as described above, and never has a timeout.
 - **Other waits.** A plain line waits for just the messages described above, and a wait for a name is for the last message of that name to its machine. With no timeout, a line's message leaves below the arrival of each of them, and the line is flagged if one is lost or never sent. A wait with a timeout, for a message on a line above, isn't flagged for its loss. Unless it acts as a timer, it only times out if the message hadn't come by then.
 - **Losses.** A message is lost just when its own line or a line below says so. It has an arrow just when its line isn't flagged.
 - **Time.** No machine goes back in time, and the times of the rows never go down. Each departure, arrival, loss and timeout has one row, at the time that was worked out for it.
@@ -110,6 +114,7 @@ The proofs say nothing of a run that panics or never ends. They would also allow
 
 **Only tested.**
 - Understanding a line, by writing out generated sentences and reading them back, and which lines are mistakes.
+- That a closing `to` before a machine that's only on the `machines` line is flagged, and that one before any other name stays in the label, against a model.
 - Whether a timed wait for a name acts as a timer, against a model of the rule. The model lets a line go without its timer only if it sends and is flagged, and each of its losses is written below a flagged line that would send the same name.
 - That each event happens at exactly the right time, including `at`, `meanwhile` and the length of a timeout, against a model that goes tick by tick.
 - Painting the characters. The tests follow every arrow through generated drawings, check each name, mark and stroke, and compare the screen with the export wherever it's scrolled.

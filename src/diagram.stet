@@ -29,7 +29,8 @@ pub fn Diagram.new(text: Str) -> Diagram {
   claim meaning.is_reading_of(result.script, text.lines())
   claim timeline.runs_downward(result.rows)
 
-  // No reply leaves before the message that it answers arrives, even within one tick.
+  // A reply is flagged, or its arrow goes to the sender of the message that its words pick out. It
+  // doesn't leave before that arrives, even within one tick.
   claim result.replies_in_time(text.lines())
 
   // Nor does any message leave before all that its line waits for with no timeout, which includes
@@ -85,16 +86,17 @@ pub fn Diagram.new(text: Str) -> Diagram {
 spec fn Diagram.replies_in_time(self, lines: [Str]) -> Bool {
   opaque
   every line, content in lines {
-    if sentence.parse(content) returns :action(action) and action.deed is :reply(name, _) {
+    if sentence.parse(content) returns :action(action) and action.deed is :reply(..) {
       @flags.has(line)
-        or any reply, step in @script.steps { step.line == line and @answers_in_time(reply, name) }
+        or any reply, step in @script.steps { step.line == line and @answers_in_time(reply) }
     }
   }
 }
 
-spec fn Diagram.answers_in_time(self, reply: Size, name: Text?) -> Bool {
+spec fn Diagram.answers_in_time(self, reply: Size) -> Bool {
   reply < @script.steps.size and any answered in 0..reply {
-    meaning.is_answered(@script.steps[..reply], answered, @script.steps[reply].machine, name)
+    meaning.answers(@script.steps[..reply], @script.steps[reply], answered)
+      and @arrows.get(reply)?.to == @script.steps[answered].machine
       and @leaves_below(reply, answered)
   }
 }

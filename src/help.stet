@@ -14,6 +14,7 @@ const examples: [(Str, Str)] = [
   ("client sends ping to server, takes 2", "follows what client last heard"),
   ("meanwhile server sends news to client", "leaves with the line above"),
   ("server answers ping with pong", "replies to a named message"),
+  ("server replies to client with done", "or: with done to client"),
   ("when pong arrives, client sends ...", "waits for a named message"),
   ("client times out after 5", "a timer by itself"),
   ("at 30, client sends \"a, b\" to server", "an exact time, a quoted label"),

@@ -3,7 +3,7 @@
 // does.
 import unicode
 import ./script { Script, Step }
-import ./sentence
+import ./sentence { Wording }
 
 pub spec fn is_reading_of(script: Script, lines: [Str]) -> Bool {
   has_the_lines(script.steps, script.mistakes, lines)
@@ -66,7 +66,7 @@ pub spec fn is_last_with_name(above: [Step], message: Int, name: Str) -> Bool {
 }
 
 pub spec fn says_lost(step: Step) -> Bool {
-  step.said.deed is :send(_, packet) | :reply(_, packet) and packet.is_lost
+  step.said.deed is :send(_, packet) | :reply(_, packet, _) and packet.is_lost
 }
 
 pub spec fn has_its_details(machines: [Text], step: Step) -> Bool {
@@ -76,7 +76,8 @@ pub spec fn has_its_details(machines: [Text], step: Step) -> Bool {
     and match step.said.deed {
       :send(to, packet) =>
         step.message is some(sent) and is_called(machines, sent.to, to) and carries(step, packet)
-      :reply(_, packet) => carries(step, packet)
+      // Its label depends on the lines above, so `waits_to_answer` has that.
+      :reply(_, packet, _) => step.message?.takes == packet.takes
       :wait => step.message is none
     }
 }
@@ -91,7 +92,7 @@ spec fn carries(step: Step, packet: sentence.Packet) -> Bool {
 
 pub spec fn waits_as_it_says(above: [Step], step: Step) -> Bool {
   opaque
-  if step.said.deed is :reply(name, _) { return waits_to_answer(above, step, name) }
+  if step.said.deed is :reply(..) { return waits_to_answer(above, step) }
   match step.said.start {
     :meanwhile => step.trigger is :meanwhile
     :at(time) => step.trigger == :at(time)
@@ -113,13 +114,11 @@ pub spec fn waits_as_it_says(above: [Step], step: Step) -> Bool {
 }
 
 // A reply waits with no timeout, for the message that it answers and for what was fetched for it.
-// It goes to the sender of the first.
-pub spec fn waits_to_answer(above: [Step], step: Step, name: Text?) -> Bool {
+pub spec fn waits_to_answer(above: [Step], step: Step) -> Bool {
   step.trigger is :arrivals(awaited)
     and awaited.size > 0
     and are_sent_to(above, awaited, step.machine)
-    and is_answered(above, awaited[0], step.machine, name)
-    and step.message?.to == above[awaited[0]].machine
+    and answers(above, step, awaited[0])
     and every message in 0..above.size {
       awaited.has(message)
         == (message == awaited[0] or is_fetched(above, message, step.machine, awaited[0]))
@@ -148,7 +147,95 @@ pub spec fn is_sent(above: [Step], message: Int, from: Size, to: Size) -> Bool {
   is_sent_to(above, message, to) and above[message].machine == from
 }
 
-pub spec fn is_answered(above: [Step], message: Int, machine: Size, name: Text?) -> Bool {
+// This is the message that the reply's words pick out, and the reply goes back to its sender.
+pub spec fn answers(above: [Step], step: Step, message: Int) -> Bool {
+  :reply(name, packet, closings) = step.said.deed else return false
+  is_sent_to(above, message, step.machine)
+    and step.message?.to == above[message].machine
+    and any wording: Wording {
+      is_wording(above, step.machine, Wording { name, label: packet.label }, closings, wording)
+        and is_answered(above, message, step.machine, wording)
+        and step.message?.label == wording.label
+    }
+}
+
+// No closing "to" is passed over if it comes before a machine, unless it's in a message's name.
+pub spec fn is_wording(
+  above: [Step],
+  machine: Size,
+  whole: Wording,
+  closings: [Wording],
+  chosen: Wording,
+) -> Bool {
+  opaque
+  is_message = whole.name is some(name) and has_received(above, machine, name)
+  (chosen == whole or closings.has(chosen))
+    and (if is_message { chosen.name == whole.name })
+    and every at, closing in closings {
+      if may_close(above, whole, is_message, closing) {
+        any later in at..closings.size { closings[later] == chosen }
+      }
+    }
+}
+
+pub spec fn may_close(above: [Step], whole: Wording, is_message: Bool, closing: Wording) -> Bool {
+  closing.recipient is some(recipient)
+    and is_machine(above, recipient)
+    and if is_message { closing.name == whole.name }
+}
+
+// This leaves out a machine that's only on the "machines" line. It has sent nothing to answer.
+pub spec fn is_machine(above: [Step], name: Str) -> Bool {
+  opaque
+  any step in above {
+    is_by(step, name)
+      or (step.said.deed is :send(to, _) and unicode.name_key(to) == unicode.name_key(name))
+  }
+}
+
+// The name after "answers" is a machine's, unless it means a message.
+pub spec fn is_answered(above: [Step], message: Int, machine: Size, wording: Wording) -> Bool {
+  opaque
+  if wording.name is some(name) and not has_received(above, machine, name) {
+    is_last_by(above, message, machine, name, none)
+      and if wording.recipient is some(recipient) { is_by(above[message], recipient) }
+  } else if wording.recipient is some(recipient) {
+    is_last_by(above, message, machine, recipient, wording.name)
+  } else {
+    is_last_received(above, message, machine, wording.name)
+  }
+}
+
+pub spec fn has_received(above: [Step], machine: Size, name: Str) -> Bool {
+  any message in 0..above.size {
+    is_sent_to(above, message, machine) and has_name(above, message, name)
+  }
+}
+
+// The last message from `sender` to the machine, or the last with this name if there is one.
+pub spec fn is_last_by(
+  above: [Step],
+  message: Int,
+  machine: Size,
+  sender: Str,
+  name: Text?,
+) -> Bool {
+  is_sent_by(above, message, machine, sender, name) and every later in message + 1..above.size {
+    not is_sent_by(above, later, machine, sender, name)
+  }
+}
+
+spec fn is_sent_by(above: [Step], message: Int, machine: Size, sender: Str, name: Text?) -> Bool {
+  is_sent_to(above, message, machine)
+    and is_by(above[message], sender)
+    and if name is some(label) { has_name(above, message, label) }
+}
+
+pub spec fn is_by(step: Step, machine: Str) -> Bool {
+  unicode.name_key(step.said.machine) == unicode.name_key(machine)
+}
+
+pub spec fn is_last_received(above: [Step], message: Int, machine: Size, name: Text?) -> Bool {
   if name is some(label) {
     is_last_named(above, message, machine, label)
   } else {

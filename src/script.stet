@@ -3,7 +3,7 @@ part proofs/script
 
 import unicode
 import ./meaning
-import ./sentence { Action, Packet }
+import ./sentence { Action, Packet, Wording }
 import ./words { Mistake, Ticks }
 
 // A line on which a machine does something. A machine is a position in `Script.machines`, and a
@@ -59,6 +59,7 @@ type Reader {
   // Every reply is also listed under "reply".
   messages_by_key: Map<Text, List<Size>> = Map(),
   // By sender and recipient. A request is any message that isn't a reply.
+  last_messages: Map<(Size, Size), Size> = Map(),
   last_requests: Map<(Size, Size), Size> = Map(),
   // By sender.
   last_sent: Map<Size, Size> = Map(),
@@ -241,8 +242,8 @@ fn Reader.act(edit self, line: Size, action: Action) {
     @script.steps == old @script.steps
   }
 
-  step = if action.deed is :reply(name, packet) {
-    @reply_step(line, action, name, packet)
+  step = if action.deed is :reply(..) {
+    @reply_step(line, action)
   } else {
     @other_step(line, action)
   }
@@ -250,14 +251,65 @@ fn Reader.act(edit self, line: Size, action: Action) {
   @add_step(step, action)
 }
 
-fn Reader.reply_step(self, line: Size, action: Action, name: Text?, packet: Packet) -> Step {
-  proved require @is_in_step() and action.deed == :reply(name, packet)
+fn Reader.reply_step(self, line: Size, action: Action) -> Step {
+  proved require @is_in_step() and action.deed is :reply(..)
   claim if succeeds { @fits(result, action) and result.line == line }
 
-  (machine, answered) = @find_received(action.machine, name)
+  :reply(name, packet, closings) = action.deed else panic("only a reply answers")
+  wording = @choose_wording(action.machine, Wording { name, label: packet.label }, closings)
+  (machine, answered) = @find_answered(action.machine, wording)
   trigger: Trigger = :arrivals([answered] + @fetched_for(machine, answered))
-  message = Message.new(packet, @script.steps[answered].machine)
+  message = Message.new(Packet { ..packet, label: wording.label }, @script.steps[answered].machine)
   Step { line, machine, trigger, delay: action.delay, message, said: proof_only(action) }
+}
+
+// A closing "to" has to come before a machine, and mustn't cut up the name of a message.
+fn Reader.choose_wording(self, machine_name: Str, whole: Wording, closings: [Wording]) -> Wording {
+  proved require @is_in_step()
+  claim if @machine_called(machine_name) is some(machine) {
+    meaning.is_wording(@script.steps, machine, whole, closings, result)
+  }
+
+  is_message = whole.name is some(name) and @has_received(machine_name, name)
+  proof knows_every_machine(self)
+  for at, closing in reverse closings {
+    invariant every later in at..closings.size {
+      not meaning.may_close(@script.steps, whole, is_message, closings[later])
+    }
+
+    if closing.recipient is some(recipient)
+        and @machine_called(recipient) is not none
+        and (closing.name == whole.name or not is_message) {
+      return closing
+    }
+  }
+
+  whole
+}
+
+// Returns the machine and the message.
+fn Reader.find_answered(self, machine_name: Str, wording: Wording) -> (Size, Size) {
+  proved require @is_in_step()
+  claim if succeeds {
+    @machine_by_key.get(unicode.name_key(machine_name)) == result.0
+      and meaning.is_sent_to(@script.steps, result.1, result.0)
+      and meaning.is_answered(@script.steps, result.1, result.0, wording)
+  }
+
+  if wording.name is some(name)
+      and @machine_called(name) is some(sender)
+      and not @has_received(machine_name, name) {
+    if wording.recipient is some(other) and @machine_called(other) != sender {
+      fail Mistake {
+        message: "A reply can't go to both {name} and {other}. A label with 'to' may need quotes.",
+      }
+    }
+
+    return @find_received_from(name, machine_name, none)
+  }
+
+  recipient = wording.recipient else return @find_received(machine_name, wording.name)
+  @find_received_from(recipient, machine_name, wording.name)
 }
 
 fn Reader.other_step(edit self, line: Size, action: Action) -> Step {
@@ -304,7 +356,7 @@ fn Reader.stated_trigger(edit self, action: Action) -> Trigger? {
 fn Reader.waits_in_vain(edit self, action: Action, name: Text) -> Bool {
   proved require @is_in_step()
 
-  machine = @machine_by_key.get(unicode.name_key(action.machine)) else return false
+  machine = @machine_called(action.machine) else return false
   sent = @last_sent.get(machine) else return false
   meant = @last_received(machine, name)
   if meant is some(index) and not @waited_for.has(index) { return false }
@@ -385,11 +437,12 @@ fn Reader.add_step(edit self, take step: Step, action: Action) {
   @script.steps.push(step)
   @note_in_inboxes(action)
   @note_fetch(action)
+  @note_pair()
   @note_name(action)
   @note_for_timers()
 }
 
-// This and the next three methods are about the step that was just added.
+// This and the next four methods are about the step that was just added.
 fn Reader.note_in_inboxes(edit self, action: Action) {
   proved require @has_just_added(action) and are_inboxes_of(@inboxes, all_but_last(@script.steps))
   claim are_inboxes_of(@inboxes, @script.steps) and @inboxes.size == old @inboxes.size
@@ -421,6 +474,15 @@ fn Reader.note_fetch(edit self, action: Action) {
   }
 
   if action.deed is :send(..) { @last_requests[(from, to)] = index }
+}
+
+fn Reader.note_pair(edit self) {
+  proved require are_last_messages_of(@last_messages, all_but_last(@script.steps))
+  claim are_last_messages_of(@last_messages, @script.steps)
+
+  index = @script.steps.size - 1
+  to = @script.steps[index].message?.to else return
+  @last_messages[(@script.steps[index].machine, to)] = index
 }
 
 fn Reader.note_name(edit self, action: Action) {
@@ -479,6 +541,8 @@ fn Inbox.note_message(edit self, steps: [Step], index: Size) {
   @expected.add(index)
 }
 
+fn Reader.machine_called(self, name: Str) -> Size? { @machine_by_key.get(unicode.name_key(name)) }
+
 fn Reader.add_machine(edit self, name: Str) -> Size {
   proved require @is_in_step()
   claim @is_in_step() and (old @script.machines).is_prefix_of(@script.machines)
@@ -512,11 +576,22 @@ fn Reader.last_received(self, machine: Size, name: Text?) -> Size? {
   proved require @is_in_step()
   claim if result is some(message) {
     meaning.is_sent_to(@script.steps, message, machine)
-      and meaning.is_answered(@script.steps, message, machine, name)
+      and meaning.is_last_received(@script.steps, message, machine, name)
+  } else {
+    if name is some(label) { not meaning.has_received(@script.steps, machine, label) }
   }
 
   label = name else return @inboxes[machine].latest
   @messages_named(label).last_where(index => @script.steps[index].message?.to == machine)
+}
+
+fn Reader.has_received(self, machine_name: Str, name: Text) -> Bool {
+  proved require @is_in_step()
+  claim if @machine_called(machine_name) is some(machine) {
+    result == meaning.has_received(@script.steps, machine, name)
+  }
+
+  @machine_called(machine_name) is some(machine) and @last_received(machine, name) is not none
 }
 
 // Returns the machine and the message.
@@ -525,13 +600,44 @@ fn Reader.find_received(self, machine_name: Str, name: Text?) -> (Size, Size) {
   claim if succeeds {
     @machine_by_key.get(unicode.name_key(machine_name)) == result.0
       and meaning.is_sent_to(@script.steps, result.1, result.0)
-      and meaning.is_answered(@script.steps, result.1, result.0, name)
+      and meaning.is_last_received(@script.steps, result.1, result.0, name)
   }
 
-  if @machine_by_key.get(unicode.name_key(machine_name)) is some(machine)
+  if @machine_called(machine_name) is some(machine)
       and @last_received(machine, name) is some(index) {
     return (machine, index)
   }
 
   fail Mistake { message: "No line above sends {name else "anything"} to {machine_name}." }
+}
+
+// Like `find_received`, for one sender's messages. No wait changes which of those is the last.
+fn Reader.find_received_from(
+  self,
+  sender_name: Str,
+  machine_name: Str,
+  name: Text?,
+) -> (Size, Size) {
+  proved require @is_in_step()
+  claim if succeeds {
+    @machine_by_key.get(unicode.name_key(machine_name)) == result.0
+      and meaning.is_last_by(@script.steps, result.1, result.0, sender_name, name)
+  }
+
+  if @machine_called(sender_name) is some(sender)
+      and @machine_called(machine_name) is some(machine) {
+    last: Size? = if name is some(label) {
+      @messages_named(label).last_where(index => {
+        @script.steps[index].machine == sender and @script.steps[index].message?.to == machine
+      })
+    } else {
+      @last_messages.get((sender, machine))
+    }
+
+    if last is some(index) { return (machine, index) }
+  }
+
+  fail Mistake {
+    message: "No line above sends {name else "anything"} from {sender_name} to {machine_name}.",
+  }
 }

@@ -20,9 +20,14 @@ pub type Start =
 
 pub type Deed =
   | send(to: Text, Packet)
-  // With no name, this answers the last message that was sent to the machine.
-  | reply(message: Text?, Packet)
+  // `name` follows "answers" or "replies to", and may be a message or a machine. Only the lines
+  // above can tell whether a closing "to" names the recipient, so `closings` has a wording for
+  // each.
+  | reply(name: Text?, Packet, closings: List<Wording>)
   | wait
+
+// One way to divide a reply's words, as in "answers NAME with LABEL to RECIPIENT".
+pub data Wording { name: Text?, label: Text, recipient: Text? = none }
 
 pub data Packet { label: Text, takes: Ticks = usual_takes, is_lost: Bool = false }
 
@@ -100,7 +105,7 @@ fn read_action(edit words: Words) -> Action {
   }
 
   match edit deed {
-    :send(_, packet) | :reply(_, packet) => {
+    :send(_, packet) | :reply(_, packet, _) => {
       packet.takes = details.takes else usual_takes
       packet.is_lost = details.is_lost
     }
@@ -115,7 +120,7 @@ fn read_action(edit words: Words) -> Action {
 fn read_deed(edit words: Words, edit details: Details) -> Deed {
   if words.accept_any(["sends", "resends"]) { return read_send(edit words) }
   if words.accept_any(["answers to", "answers", "replies to"]) { return read_answer(edit words) }
-  if words.accept("replies") { return :reply(none, read_reply_label(edit words)) }
+  if words.accept("replies") { return read_reply(edit words, none) }
 
   if words.accept("waits for") {
     if words.accept_any(["a timeout of", "timeout of", "timeout"]) {
@@ -157,29 +162,51 @@ fn label_size(words: Words) -> Size? {
 }
 
 fn read_answer(edit words: Words) -> Deed {
-  answered: Text? = if words.has(0, "with") or is_at_detail(words) {
-    none
-  } else if words.find(["with"]) is some(size) {
-    words.read_name(size)
-  } else {
-    read_last_name(edit words, "what it answers")
+  if words.has(0, "with") or is_at_detail(words) { return read_reply(edit words, none) }
+  if words.find(["with"]) is some(size) {
+    name = words.read_name(size)
+    return read_reply(edit words, name)
   }
 
-  :reply(answered, read_reply_label(edit words))
+  label = usual_reply_label
+  closings = splits_at_to(words).map(((name, recipient)) => Wording { name, label, recipient })
+  :reply(read_last_name(edit words, "what it answers"), Packet { label }, closings)
 }
 
-fn read_reply_label(edit words: Words) -> Packet {
-  if not words.accept("with") and is_at_detail(words) { return Packet { label: usual_reply_label } }
-  Packet { label: read_last_name(edit words, "what it replies with") }
+fn read_reply(edit words: Words, name: Text?) -> Deed {
+  if not words.accept("with") and is_at_detail(words) {
+    return :reply(name, Packet { label: usual_reply_label }, [])
+  }
+
+  closings = splits_at_to(words).map(((label, recipient)) => {
+    Wording { name, label: label else usual_reply_label, recipient }
+  })
+
+  :reply(name, Packet { label: read_last_name(edit words, "what it replies with") }, closings)
+}
+
+// Returns what's before and after each "to" in the name that ends this clause. A machine's own name
+// may have one, so the last isn't the only one that can count.
+fn splits_at_to(words: Words) -> List<(Text?, Text)> {
+  size = last_name_size(words)
+  var splits = List<(Text?, Text)>()
+  for at in 0..size - 1 {
+    if not words.has(at, "to") { continue }
+    splits.push((if at == 0 { none } else { words.name(0, at) }, words.name(at + 1, size)))
+  }
+
+  splits
 }
 
 fn is_at_detail(words: Words) -> Bool { words.clause_size() == 0 or words.has_any(0, detail_words) }
 
 fn read_last_name(edit words: Words, what: Str) -> Text {
-  size = words.find(detail_words) else words.clause_size()
+  size = last_name_size(words)
   if size == 0 { fail Mistake { message: "Say {what}." } }
   words.read_name(size)
 }
+
+fn last_name_size(words: Words) -> Size { words.find(detail_words) else words.clause_size() }
 
 // Reads as many details as come next.
 fn Details.read(edit self, edit words: Words) {

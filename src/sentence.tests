@@ -42,13 +42,13 @@ test "a label may have several words, and any text in quotes" {
 }
 
 test "a reply may leave out its label or what it answers" {
-  expect action("b replies, takes 2").deed == :reply(none, Packet { label: "reply", takes: 2 })
+  expect action("b replies, takes 2").deed == :reply(none, Packet { label: "reply", takes: 2 }, [])
   expect action(each("b replies with 200 OK", "b replies 200 OK", "b answers with 200 OK")).deed
-    == :reply(none, Packet { label: "200 OK" })
+    == :reply(none, Packet { label: "200 OK" }, [])
   expect action(each("b answers ping with pong", "b replies to ping with pong")).deed
-    == :reply("ping", Packet { label: "pong" })
+    == :reply("ping", Packet { label: "pong" }, [])
   expect action("b answers ping after 2")
-    == Action { machine: "b", delay: 2, deed: :reply("ping", Packet { label: "reply" }) }
+    == Action { machine: "b", delay: 2, deed: :reply("ping", Packet { label: "reply" }, []) }
 }
 
 test "a line can say when it starts, at either end" {
@@ -98,8 +98,8 @@ test "a sentence's details can come in any order, at either end" (
   packet = Packet { label: label.text, takes: takes else 1, is_lost }
   (main_clause, deed): (Text, Deed) = match verb {
     :sends(to, _) => ("sends {label.text} to {to.text}", :send(to.text, packet))
-    :replies => ("replies with {label.text}", :reply(none, packet))
-    :answers(name) => ("answers {name.text} with {label.text}", :reply(name.text, packet))
+    :replies => ("replies with {label.text}", :reply(none, packet, []))
+    :answers(name) => ("answers {name.text} with {label.text}", :reply(name.text, packet, []))
   }
 
   var clauses: List<Text> = ["{machine.text} {main_clause}"], start: Start = :unstated

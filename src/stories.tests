@@ -83,6 +83,7 @@ pub table ProxyLine | text: Str {
   answer            | "proxy answers GET with copy"
   answer_origin     | "proxy answers page with thanks"
   reply             | "proxy replies"
+  reply_to_browser  | "proxy replies to browser with copy"
   wait              | "proxy waits for page"
   timed_wait        | "proxy waits for page, timeout 6"
   timer             | "proxy times out after 4"

@@ -122,7 +122,7 @@ fn check_plain_lines(text: Str) {
     :arrivals(awaited) =
       step.trigger else panic("a line that doesn't say when has no other trigger")
     last = last_message(steps, actions, now)
-    if actions[now].deed is :reply(name, _) {
+    if actions[now].deed is :reply(name, ..) {
       if name is none { expect awaited.first() == last }
       continue
     }
@@ -278,7 +278,7 @@ fn names_sent_by(content: Str) -> List<Text> {
   :action(action) = sentence.parse(content) catch _ { return [] } else return []
   match action.deed {
     :send(_, packet) => [packet.label]
-    :reply(_, packet) => [packet.label, "reply"]
+    :reply(_, packet, _) => [packet.label, "reply"]
     :wait => []
   }
 }

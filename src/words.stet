@@ -123,13 +123,20 @@ pub fn Words.accept_comma(edit self) -> Bool {
   true
 }
 
-// Reads `count` tokens as a name, so that "the web server" is "web server".
+// Returns these tokens as a name, so that "the web server" is "web server".
+pub fn Words.name(self, start: Size, end: Size) -> Text {
+  require start <= end <= @size()
+
+  first = if end - start > 1 and @has(start, "the") { start + 1 } else { start }
+  @tokens[@next + first..@next + end].map(token => token.text()).join(" ")
+}
+
 pub fn Words.read_name(edit self, count: Size) -> Text {
   require count <= @size()
 
-  first = if count > 1 and @has(0, "the") { @next + 1 } else { @next }
+  name = @name(0, count)
   @next += count
-  @tokens[first..@next].map(token => token.text()).join(" ")
+  name
 }
 
 pub fn Words.read_ticks(edit self, keyword: Str) -> Ticks {

@@ -15,6 +15,9 @@ seq 25000 | sed 's/.*/b sends GET& to p, after 1/' > proxy.ladder
 seq 25000 | sed 's/.*/p sends fetch to o\no replies\np answers GET& with copy/' >> proxy.ladder
 check proxy 50000
 
+seq 25000 | sed 's/.*/a sends x to s\nb sends x to s\ns replies to a\ns answers x with y to b/' > named.ladder
+check named 50000
+
 # Each resend depends on the one before, whose loss is written below it.
 echo "a sends x0 to b" > retries.ladder
 seq 50000 | awk '{ print "when ack arrives or timeout 6, a sends x" $1 " to b\nx" $1 - 1 " is lost" }' >> retries.ladder

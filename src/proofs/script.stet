@@ -8,6 +8,7 @@ spec fn Reader.is_in_step(self) -> Bool {
     and every step in @script.steps { is_lost_as_said(step) }
     and wait_as_they_say(@script.steps)
     and are_inboxes_of(@inboxes, @script.steps)
+    and are_last_messages_of(@last_messages, @script.steps)
     and are_requests_of(@last_requests, @script.steps)
     and are_fetches_of(@inboxes, @script.steps)
     and are_names_of(@messages_by_key, @script.steps)
@@ -53,7 +54,7 @@ spec fn has_added(before: [Step], after: [Step], line: Size, action: Action) -> 
 spec fn are_machines_of(machine_by_key: Map<Text, Size>, machines: [Text]) -> Bool {
   every key, machine in machine_by_key {
     machine < machines.size and unicode.name_key(machines[machine]) == key
-  }
+  } and every machine, name in machines { machine_by_key.get(unicode.name_key(name)) == machine }
 }
 
 spec fn are_names_of(by_key: Map<Text, List<Size>>, steps: [Step]) -> Bool {
@@ -120,6 +121,11 @@ spec fn is_last_fetch(kept: Fetch?, steps: [Step], machine: Size, third: Size) -
   }
 }
 
+spec fn are_last_messages_of(last_messages: Map<(Size, Size), Size>, steps: [Step]) -> Bool {
+  opaque
+  every (from, to), message in last_messages { meaning.is_last_from(steps, message, to, from) }
+}
+
 spec fn are_requests_of(last_requests: Map<(Size, Size), Size>, steps: [Step]) -> Bool {
   every from: Size {
     every to: Size {
@@ -140,6 +146,15 @@ spec fn is_kept_from(kept: Size?, steps: [Step], machine: Size, sender: Size) ->
   meaning.is_sent_to(steps, message, machine)
     and steps[message].machine == sender
     and if meaning.is_given_up(steps, message, machine) { kept is none } else { kept == message }
+}
+
+proof fn knows_every_machine(reader: Reader) {
+  require reader.is_in_step()
+  claim every name: Text {
+    if meaning.is_machine(reader.script.steps, name) {
+      reader.machine_by_key.has(unicode.name_key(name))
+    }
+  }
 }
 
 proof fn starts_empty(steps: [Step], machine: Size) {
