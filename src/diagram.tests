@@ -180,3 +180,38 @@ test "a reply that can't go to the machine that it names is flagged" {
   expect flags(["a sends x to b, lost", "c sends y to b", "b replies to a"])
     == [(2, "b waits for x (line 1), which is lost, with no timeout.")]
 }
+
+const late_ack: List<Str> = [
+  "client sends data to server, takes 2",
+  "server replies with ack, takes 5",
+  "client waits for ack, timeout 4",
+  "client resends data to server, takes 2, lost",
+]
+
+const second_wait = "client waits for ack, timeout 6"
+
+test "a late ack ends the next wait for it, and is then used up" {
+  start: List<Text> = [
+    "data client>server 0-2",
+    "ack server>client 2-7",
+    "client times out 4",
+    "data client>server 4-5 lost",
+  ]
+
+  lines = late_ack + [second_wait, "client sends next to server"]
+  expect flags(lines).is_empty() and events(lines) == start + ["next client>server 7-8"]
+
+  longer = late_ack + [second_wait, "client sends next to server, lost", second_wait]
+  expect flags(longer).is_empty()
+  expect events(longer) == start + ["next client>server 7-8 lost", "client times out 13"]
+}
+
+test "a late ack that's already there ends the wait at once" {
+  retry = "when ack arrives or timeout 6, client sends next to server"
+  expect events(late_ack + ["client waits 5", retry])[4..] == ["next client>server 9-10"]
+}
+
+test "a wait that a late ack ends gives up on nothing else" {
+  lines = late_ack + ["dns sends x to client, lost", second_wait, "client sends y to dns"]
+  expect flags(lines) == [(6, "client waits for x (line 5), which is lost, with no timeout.")]
+}
