@@ -118,3 +118,26 @@ pub table RetryLine | text: Str {
 pub type RetryStory = [RetryLine; 12]
 
 pub fn retry_text(story: [RetryLine]) -> Text { story.map(line => line.text).join("\n") }
+
+// Sentences in which an ack comes before, during or after the waits for it, or never.
+pub table AckLine | text: Str {
+  send            | "a sends x to b"
+  lost_send       | "a resends x to b, lost"
+  quick_ack       | "b sends ack to a"
+  slow_ack        | "b sends ack to a, takes 9"
+  news            | "c sends news to a, takes 4"
+  short_wait      | "a waits for ack, timeout 2"
+  long_wait       | "a waits for ack, timeout 7"
+  retry           | "when ack arrives or timeout 3, a resends x to b, lost"
+  news_wait       | "a waits for news, timeout 5"
+  untimed_wait    | "a waits for ack"
+  timer           | "a times out after 3"
+  reply           | "a replies"
+  lose_x          | "x is lost"
+  lose_ack        | "ack is lost"
+  lose_news       | "news is lost"
+}
+
+pub type AckStory = [AckLine; 24]
+
+pub fn ack_text(story: [AckLine]) -> Text { story.map(line => line.text).join("\n") }

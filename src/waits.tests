@@ -1,10 +1,10 @@
 // Checks what lines wait for. The models here follow README.md's words, and look back over all the
 // lines above instead of keeping track as the reader does.
 import ./diagram { Diagram }
-import ./schedule
+import ./schedule { Outcome }
 import ./script { Script, Step }
 import ./sentence { Action }
-import ./stories { Machine, Name, ProxyStory, RetryLine, RetryStory, Short }
+import ./stories { AckLine, AckStory, Machine, Name, ProxyStory, RetryLine, RetryStory, Short }
 
 // A machine that has to ask the next one before it can answer.
 data Hop { out: Short, back: Short, delay: Short, is_lost: Bool }
@@ -219,10 +219,11 @@ data TimedWait {
   should_be_timer: Bool,
 }
 
-fn waits_for(step: Step, message: Size) -> Bool {
+fn uses_up(step: Step, outcome: Outcome, message: Size) -> Bool {
   match step.trigger {
     :arrivals(awaited) => awaited.has(message)
-    :timeout(_, awaited) => awaited == message
+    :timeout(_, awaited) =>
+      awaited == message and not (outcome is :done(timing) and timing.expired is not none)
     :meanwhile | :at(_) => false
   }
 }
@@ -234,7 +235,7 @@ fn has_name(lines: [Str], step: Step, name: Str) -> Bool {
       and sentence.parse(lines[step.line]) is :action(Action { deed: :reply(..), .. }))
 }
 
-fn timed_wait(parsed: Script, lines: [Str], line: Size) -> TimedWait? {
+fn timed_wait(parsed: Script, outcomes: [Outcome], lines: [Str], line: Size) -> TimedWait? {
   :action(action) = sentence.parse(lines[line]) else return none
   :timeout(limit, some(name)) = action.start else return none
   if action.deed is :send(to, _) and to == action.machine { return none }
@@ -247,7 +248,11 @@ fn timed_wait(parsed: Script, lines: [Str], line: Size) -> TimedWait? {
 
   last_sent = above.find_last_where(step => step.machine == machine and step.message is not none)
   lost = above[(last_sent else above.size)..].filter(step => step.message?.is_lost == true)
-  is_fresh = meant is some(message) and not above.any(step => waits_for(step, message))
+  var is_fresh = meant is not none
+  for at, step in above {
+    if meant is some(message) and uses_up(step, outcomes[at], message) { is_fresh = false }
+  }
+
   TimedWait {
     line,
     machine: action.machine,
@@ -298,8 +303,9 @@ fn passes_a_namesake(text: Str, parsed: Script, lost: Size) -> Bool {
 fn timed_waits(text: Str, parsed: Script) -> List<TimedWait> {
   var waits = List<TimedWait>()
   lines = text.lines()
+  outcomes = schedule.schedule(parsed.steps, parsed.machines.size)
   for line in 0..lines.size {
-    if timed_wait(parsed, lines, line) is some(wait) { waits.push(wait) }
+    if timed_wait(parsed, outcomes, lines, line) is some(wait) { waits.push(wait) }
   }
 
   waits
@@ -348,6 +354,63 @@ test "a timed wait is a timer just when there's a loss and nothing new to wait f
 ) {
   check_timed_waits(stories.proxy_text(story))
   check_timed_waits(stories.text(lines))
+}
+
+// This goes by the drawing alone. A line has had a message if it waited for it and drew no timeout.
+fn check_no_timeout_after_arrival(text: Str) {
+  diagram = Diagram.new(text)
+  steps = diagram.script.steps
+  var timeouts = Map<Size, Int>(), arrivals = Map<Size, Int>()
+  for row in diagram.rows {
+    if row.content is :event(step, :timeout) { timeouts[step] = row.time }
+    if row.content is :event(step, :arrival) { arrivals[step] = row.time }
+  }
+
+  var had = Set<Size>()
+  for now, action in actions_of(text, steps) {
+    named = if action.start is :timeout(_, some(name)) {
+      steps[..now].find_last_where(step => {
+        step.message is some(sent) and sent.to == steps[now].machine and sent.label == name
+      })
+    } else {
+      none
+    }
+
+    if steps[now].trigger is :arrivals(awaited) { had.extend(awaited) }
+    message = named else continue
+    if timeouts.get(now) is some(timeout) {
+      if arrivals.get(message) is some(arrival) { expect arrival > timeout or had.has(message) }
+    } else {
+      _ = had.add(message)
+    }
+  }
+}
+
+fn check_late_acks(story: [AckLine]) {
+  check_no_timeout_after_arrival(stories.ack_text(story))
+  check_timed_waits(stories.ack_text(story))
+}
+
+test "a wait never times out once its message has come, unless an earlier line had that" (
+  story: AckStory,
+) {
+  check_late_acks(story)
+}
+
+test "an ack is used up just when a line has had it, whatever is lost above or below" {
+  ack = each(AckLine.quick_ack, AckLine.slow_ack)
+  first_wait = each(AckLine.short_wait, AckLine.long_wait)
+  check_late_acks([
+    :send,
+    :news,
+    each(AckLine.all),
+    ack,
+    first_wait,
+    :send,
+    :long_wait,
+    :lose_x,
+    each(AckLine.all),
+  ])
 }
 
 test "in every short text of retries, a loss is only ignored if a timer would take it over" {
