@@ -16,10 +16,6 @@
 - **Has a reply "already waited for" what was fetched for it?** The rule on timed waits lists waiting
   by name, by answering and as a plain line. This counts too, so that a proxy's timer runs in its
   second round.
-- **Should a late answer end a second wait?** Say `a waits for ack, timeout 3` runs out, `a` resends
-  and that's lost, and the first `ack` then arrives during `a waits for ack, timeout 6`. It has been
-  waited for already, so the second wait is a timer, and its timeout is drawn below the arrival. The
-  alternative is not to count a wait that timed out.
 - **Should a reply be flagged when its message's line has a mistake?** With `when fecth arrives,
   origin sends page to proxy`, only that line is flagged, and the proxy answers at once, without
   `page`. Likewise a bare `replies` answers an earlier message. The alternative is to count such a
@@ -61,6 +57,10 @@
 - On a line that loses or waits for a message, that message's arrow is highlighted.
 - A wait that acts as a timer names no message. So it gives up on all of those above it, and only its
   timeout is highlighted.
+- After a wait that ran out, the next timed wait for that message isn't a timer, even if it runs out
+  too. So it gives up on that message alone. A flagged line that waits for a message does use it up.
+- If losing a message would make a wait run out, and so lead to a later message that takes the loss
+  over, the timers are chosen as if the first message weren't lost.
 - Ctrl-Z does nothing in a dialog or with the diagram shown alone. It never suspends the editor.
 - With no file named, the sentences are in untitled.ladder. Lines are saved with LF.
 - A link in the working folder that leads out of it can't be opened or exported to.

@@ -91,7 +91,7 @@ When a request is lost, you don't have to write the answer that never comes. Her
 
 A wait for a name with a timeout (`waits for` or `when … arrives`) acts just like `times out after`, and isn't flagged, when both of these are true:
 - The last message that its machine sends on the lines above is lost, or a message on a line between that one and the wait is. The loss can be written anywhere, even below the wait.
-- No line above sends that name to the machine, or an earlier line of the machine has already waited for the message that the name means, whether by name, in a reply or as a plain line.
+- No line above sends that name to the machine, or an earlier line of the machine has already waited for the message that the name means, whether by name, in a reply or as a plain line. A wait that ran out without the message doesn't count. So a late `ack` ends the next timed wait for it, at once if it's already there.
 
 Any other wait is for the message that it names, and is flagged if no line above sends that name to its machine. So a misspelled name is flagged where nothing was lost, or where there's no timeout. A line that sends is also flagged if its timer needs a loss that's written below it, and that a timer's own message could take over. Move the loss above that line. NOTES.md has an example.
 
@@ -115,7 +115,7 @@ The proofs say nothing of a run that panics or never ends. They would also allow
 **Only tested.**
 - Understanding a line, by writing out generated sentences and reading them back, and which lines are mistakes.
 - That a closing `to` before a machine that's only on the `machines` line is flagged, and that one before any other name stays in the label, against a model.
-- Whether a timed wait for a name acts as a timer, against a model of the rule. The model lets a line go without its timer only if it sends and is flagged, and each of its losses is written below a flagged line that would send the same name.
+- Whether a timed wait for a name acts as a timer, against a model of the rule, and that none times out after a message that no line has had. The model lets a line go without its timer only if it sends and is flagged, and each of its losses is written below a flagged line that would send the same name.
 - That each event happens at exactly the right time, including `at`, `meanwhile` and the length of a timeout, against a model that goes tick by tick.
 - Painting the characters. The tests follow every arrow through generated drawings, check each name, mark and stroke, and compare the screen with the export wherever it's scrolled.
 - Finding the caret's line, the highlight on a line that sends nothing, scrolling, editing, telling whether the text is unsaved, and keeping it after a signal or a closed terminal.
@@ -129,7 +129,7 @@ A text goes through these files in src/, in order.
 |-|-|
 | words, sentence | What each line says |
 | script | Which machines and messages it means |
-| schedule | When it happens |
+| schedule | When it happens. The script also asks this, through rehearsal, whether a wait ran out |
 | timeline, columns, diagram | The rows, the columns and the flags |
 | drawing | The characters, for both the screen and the export |
 

@@ -41,6 +41,7 @@ pub spec fn has_the_losses(
   mistakes: Map<Size, Text>,
   lines: [Str],
 ) -> Bool {
+  opaque
   every line, message in losses {
     line < lines.size
       and sentence.parse(lines[line]) returns :loss(name)

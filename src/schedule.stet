@@ -39,25 +39,37 @@ pub fn schedule(steps: [Step], machine_count: Size) -> List<Outcome> {
     }
   }
 
-  var outcomes = List<Outcome>(), clocks = List.filled(machine_count, Ticks(0))
-  var previous_time: Ticks = 0
+  var outcomes = List<Outcome>(), clocks = Clocks.new(machine_count)
   for step in steps {
     invariant every index in 0..outcomes.size {
       if outcomes[index] is :done(timing) {
-        steps[index].machine < clocks.size and timing.time <= clocks[steps[index].machine]
+        clocks.by_machine.get(steps[index].machine) is some(clock) and timing.time <= clock
       }
     }
 
-    outcome = time_step(steps, outcomes, step, clocks[step.machine], previous_time)
-    if outcome is :done(timing) {
-      clocks[step.machine] = timing.time
-      previous_time = timing.time
-    }
-
-    outcomes.push(outcome)
+    outcomes.push(clocks.advance(steps, outcomes, step))
   }
 
   outcomes
+}
+
+// When each machine last acted, and when the last step that happened did.
+pub type Clocks { by_machine: List<Ticks>, previous_time: Ticks = 0 }
+
+// A machine that's named later gets its clock at its first step.
+pub fn Clocks.new(machine_count: Size) -> Clocks {
+  Clocks { by_machine: List.filled(machine_count, Ticks(0)) }
+}
+
+pub fn Clocks.advance(edit self, steps: [Step], earlier: [Outcome], step: Step) -> Outcome {
+  if step.machine >= @by_machine.size { @by_machine.grow_to(step.machine + 1, 0) }
+  outcome = time_step(steps, earlier, step, @by_machine[step.machine], @previous_time)
+  if outcome is :done(timing) {
+    @by_machine[step.machine] = timing.time
+    @previous_time = timing.time
+  }
+
+  outcome
 }
 
 // `clock` is the time of this machine's previous step, and `previous_time` is that of any

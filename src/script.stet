@@ -3,6 +3,7 @@ part proofs/script
 
 import unicode
 import ./meaning
+import ./rehearsal { Rehearsal }
 import ./sentence { Action, Packet, Wording }
 import ./words { Mistake, Ticks }
 
@@ -63,11 +64,16 @@ type Reader {
   last_requests: Map<(Size, Size), Size> = Map(),
   // By sender.
   last_sent: Map<Size, Size> = Map(),
+  // The messages that a line has waited for with no timeout.
   waited_for: Set<Size> = Set(),
+  // By message.
+  last_timed_waits: Map<Size, Size> = Map(),
+  rehearsal: Rehearsal = Rehearsal.new(),
   // The last message that the lines so far have lost.
   last_lost: Size? = none,
-  // By line.
+  // By line. The first are for whether a loss starts a timer, and the others for the rehearsal.
   guesses: [Guess],
+  rehearsal_guesses: [Guess],
   last_guessed_lost: Size? = none,
   last_guessed_to_add_messages: Size? = none,
   // How many steps are above the last wait that went by the guesses.
@@ -97,27 +103,40 @@ table Guess.revised(self, is_lost: Bool) -> Guess {
   _           | true  => :lost
 }
 
-// A timed wait can depend on a loss that's written below it, and which message that loss names
-// depends on the lines in between. A text like that is read until the guesses about it are right.
+// Whether a wait ran out depends on the losses, wherever they're written. So a text that needs the
+// rehearsal is read again if that had the wrong ones.
 pub fn read(text: Str) -> Script {
   claim meaning.is_reading_of(result, text.lines())
 
   lines = text.lines()
-  first = read_lines(lines, List.filled(lines.size, Guess.not_lost))
-  if not first.has_late_loss { return first.script }
-
-  var guesses = List.filled(lines.size, Guess.unread)
+  var guesses = List.filled(lines.size, Guess.not_lost)
   loop {
-    reader = read_lines(lines, guesses)
-    if revise(edit guesses, reader.script.steps) { continue }
-    if not rule_out(edit guesses, reader.script.steps) { return reader.script }
+    (found, rehearsed) = settle_timers(lines, guesses)
+    if rehearsed.has_the_losses_of(found.steps) { return found }
+    if not revise(edit guesses, found.steps) { return found }
   }
 }
 
-fn read_lines(lines: [Str], guesses: [Guess]) -> Reader {
+// A timed wait can depend on a loss that's written below it, and which message that loss names
+// depends on the lines in between. A text like that is read until the guesses about it are right.
+fn settle_timers(lines: [Str], rehearsal_guesses: [Guess]) -> (Script, Rehearsal) {
+  claim meaning.is_reading_of(result.0, lines)
+
+  first = read_lines(lines, List.filled(lines.size, Guess.not_lost), rehearsal_guesses)
+  if not first.has_late_loss { return (first.script, first.rehearsal) }
+
+  var guesses = List.filled(lines.size, Guess.unread)
+  loop {
+    reader = read_lines(lines, guesses, rehearsal_guesses)
+    if revise(edit guesses, reader.script.steps) { continue }
+    if not rule_out(edit guesses, reader.script.steps) { return (reader.script, reader.rehearsal) }
+  }
+}
+
+fn read_lines(lines: [Str], guesses: [Guess], rehearsal_guesses: [Guess]) -> Reader {
   claim meaning.is_reading_of(result.script, lines)
 
-  var reader = Reader { guesses }
+  var reader = Reader { guesses, rehearsal_guesses }
   for line, content in lines {
     invariant reader.is_in_step()
     invariant every above, _ in reader.script.mistakes { above < line }
@@ -129,7 +148,9 @@ fn read_lines(lines: [Str], guesses: [Guess]) -> Reader {
       lines[..line],
     )
 
+    spec before = reader.script
     reader.read_line(line, content) catch e { reader.script.mistakes[line] = e.message }
+    proof a_line_keeps_the_losses(before, reader.script, lines, line)
   }
 
   spec unlost = reader.script.steps
@@ -359,7 +380,7 @@ fn Reader.waits_in_vain(edit self, action: Action, name: Text) -> Bool {
   machine = @machine_called(action.machine) else return false
   sent = @last_sent.get(machine) else return false
   meant = @last_received(machine, name)
-  if meant is some(index) and not @waited_for.has(index) { return false }
+  if meant is some(index) and not @is_used_up(index) { return false }
   if @last_lost is some(index) and index >= sent { return true }
 
   @steps_in_doubt = @script.steps.size
@@ -377,6 +398,17 @@ fn Reader.waits_in_vain(edit self, action: Action, name: Text) -> Bool {
   }
 
   true
+}
+
+// A wait that ran out without the message doesn't use it up. Once a timed wait has had it, so have
+// all the later ones, and it's enough to look at the last.
+fn Reader.is_used_up(edit self, message: Size) -> Bool {
+  if @waited_for.has(message) { return true }
+  wait = @last_timed_waits.get(message) else return false
+  not @rehearsal.times_out(
+    @script.steps[..wait + 1],
+    step => @rehearsal_guesses[step.line] is :lost,
+  )
 }
 
 // A line that doesn't say when it happens follows from the last message to its machine. It may also
@@ -504,7 +536,7 @@ fn Reader.note_for_timers(edit self) {
   step = @script.steps[index]
   match step.trigger {
     :arrivals(awaited) => @waited_for.extend(awaited)
-    :timeout(_, some(awaited)) => _ = @waited_for.add(awaited)
+    :timeout(_, some(awaited)) => @last_timed_waits[awaited] = index
     :timeout(_, none) | :meanwhile | :at(_) => {}
   }
 

@@ -147,3 +147,20 @@ test "a line with a mistake is flagged, and changes nothing" {
   expect script.machines == alone.machines and script.losses == alone.losses
   expect script.steps.map(step => fields(step)) == alone.steps.map(step => fields(step))
 }
+
+test "a loss below decides whether an earlier wait ran out" {
+  wait = "a waits for ack, timeout 6"
+  lines = ["b sends ack to a", wait, "a sends x to b, lost", wait]
+  expect last_trigger(lines) == :timeout(6, none)
+  expect last_trigger(lines + ["ack is lost"]) == :timeout(6, 0)
+}
+
+// If the first ack is lost, the reply goes to b, whose answer then takes the loss over.
+test "a loss that would change which message it names is read in the end" {
+  wait = "a waits for ack, timeout 6"
+  lines = ["b sends ack to a", wait, "a sends x to b, lost", "c sends y to a", wait]
+  script =
+    read((lines[..] + ["a replies with z", "b answers z with ack", "ack is lost"]).join("\n"))
+  expect script.steps[4].trigger == :timeout(6, none)
+  expect script.mistakes.keys() == [6] and script.losses[7] == 0
+}

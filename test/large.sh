@@ -30,6 +30,11 @@ status=0
 found="$status $(grep -c -- '\*- timeout' circular.txt) $(grep -c '' circular.flags)"
 [ "$found" = "1 25000 25000" ] || { echo "circular: exit code, timeouts and flags are $found"; exit 1; }
 
+# Each ack comes after one wait has run out, and ends the next.
+seq 20000 | sed 's/.*/a sends x to b\nb replies with ack, takes 5\na waits for ack, timeout 2\na resends x to b\na waits for ack, timeout 6\nx is lost/' > late.ladder
+check late 20000
+[ "$(grep -c -- '\*- timeout' late.txt)" = 20000 ] || { echo "late: not one timeout a round"; exit 1; }
+
 seq 2000 | sed 's/.*/at &, a sends x& to b, takes 5000/' > busy.ladder
 check busy 2000
 

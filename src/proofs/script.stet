@@ -157,6 +157,35 @@ proof fn knows_every_machine(reader: Reader) {
   }
 }
 
+proof fn a_line_keeps_the_losses(before: Script, after: Script, lines: [Str], line: Size) {
+  require line < lines.size and every step in before.steps { step.line < line }
+  require meaning.has_the_losses(before.steps, before.losses, before.mistakes, lines[..line])
+  require after.steps == before.steps
+    or (after.steps.last() is some(step)
+      and after.steps == before.steps + [step]
+      and step.line == line)
+  require every other: Size {
+    other == line or after.losses.get(other) == before.losses.get(other)
+  }
+
+  require every other, _ in before.mistakes { after.mistakes.has(other) }
+  require if after.losses.get(line) is some(message) and not before.losses.has(line) {
+    sentence.parse(lines[line]) returns :loss(name)
+      and meaning.is_last_with_name(before.steps, message, name)
+  }
+
+  require if sentence.parse(lines[line]) returns :loss(_) {
+    after.mistakes.has(line) or after.losses.has(line)
+  }
+
+  claim meaning.has_the_losses(after.steps, after.losses, after.mistakes, lines[..line + 1])
+
+  prove meaning.steps_above(after.steps, line) == before.steps
+  prove every earlier in 0..line {
+    meaning.steps_above(after.steps, earlier) == meaning.steps_above(before.steps, earlier)
+  }
+}
+
 proof fn starts_empty(steps: [Step], machine: Size) {
   require every step in steps { step.machine != machine and step.message?.to != machine }
   claim every sender: Size? { meaning.last_message(steps, machine, sender) is none }

@@ -1,0 +1,34 @@
+// Times the steps that have been read so far. Whether a wait acts as a timer, and so what the lines
+// below it wait for, can depend on whether an earlier wait ran out.
+import ./schedule { Clocks, Outcome }
+import ./script { Step }
+
+pub type Rehearsal {
+  // Copies of the first steps, with the losses that were guessed for them.
+  steps: List<Step> = [],
+  outcomes: List<Outcome> = [],
+  clocks: Clocks = Clocks.new(0),
+}
+
+pub fn Rehearsal.new() -> Rehearsal { Rehearsal {} }
+
+// Returns true if the last of these steps times out. Only those that are new are timed.
+pub fn Rehearsal.times_out(edit self, steps: [Step], is_guessed_lost: fn(Step) -> Bool) -> Bool {
+  for index in @steps.size..steps.size {
+    var step = copy steps[index]
+    if is_guessed_lost(step) and edit step.message is some(message) { message.is_lost = true }
+    @outcomes.push(@clocks.advance(@steps, @outcomes, step))
+    @steps.push(step)
+  }
+
+  @outcomes[steps.size - 1] is :done(timing) and timing.expired is not none
+}
+
+// Returns true if its guesses were right, so that its times are the real ones.
+pub fn Rehearsal.has_the_losses_of(self, steps: [Step]) -> Bool {
+  for index, step in @steps {
+    if step.message?.is_lost != steps[index].message?.is_lost { return false }
+  }
+
+  true
+}
