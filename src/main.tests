@@ -86,6 +86,16 @@ test "text that can't be kept is printed" {
   expect Stderr.bytes.starts_with("a sends SYN to b\n")
 }
 
+test "if there's no folder to save in, the editor stays open and keeps a copy" {
+  run_as_written()
+  Env.arguments = ["week3/hw.ladder"]
+  Stdin.after(1s, "a sends x to b{quit}y")
+  Stdin.after(2s, "{quit}n")
+  expect main() == 0 and Fs.files.keys() == ["hw.ladder.unsaved"]
+  expect Fs.files["hw.ladder.unsaved"] == "a sends x to b"
+  expect Stdout.out.contains("Not saved") and Stdout.out.contains("hw.ladder.unsaved")
+}
+
 test "a file that isn't text is left alone" {
   run_as_written()
   Fs.files["tcp.ladder"] = [0xff, 0xfe]

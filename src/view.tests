@@ -324,3 +324,23 @@ test "after any edits, the caret is in sight and the diagram is that of the text
     expect tester.app.diagram.flags == fresh.flags
   }
 }
+
+const theirs = "a sends x to b\nb replies\n"
+
+test "a save asks before it replaces what another editor wrote" {
+  Fs.files["a.ladder"] = copy "a sends x to b\n".bytes
+  var tester = Tester.new("a sends x to b\n")
+  Fs.files["a.ladder"] = copy theirs.bytes
+  mine = "a sends x to b\n# mine\n"
+  expect tester.press("# mine\r{save}").text().contains("Replace it")
+  expect not tester.press(escape).text().contains("Replace it")
+  expect Fs.files.size == 1 and Fs.files["a.ladder"] == theirs
+
+  refused = tester.press("{save}n").text()
+  expect refused.contains("Not saved") and refused.contains("a.ladder (unsaved)")
+  expect Fs.files["a.ladder"] == theirs and Fs.files["a.ladder.unsaved"] == mine
+
+  expect tester.press("{save}y").text().contains("Saved") and Fs.files["a.ladder"] == mine
+  expect tester.press("#{save}").text().contains("Saved") and Fs.files["a.ladder"] == "{mine}#"
+  expect not tester.session.has_quit()
+}
