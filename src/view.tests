@@ -1,4 +1,5 @@
 // A Session runs the view with no terminal.
+import io
 import system { FakeDisk }
 import extra/tui { Frame }
 import ./diagram { Diagram }
@@ -343,4 +344,95 @@ test "a save asks before it replaces what another editor wrote" {
   expect tester.press("{save}y").text().contains("Saved") and Fs.files["a.ladder"] == mine
   expect tester.press("#{save}").text().contains("Saved") and Fs.files["a.ladder"] == "{mine}#"
   expect not tester.session.has_quit()
+}
+
+type Move = typing | saving | quitting | yes | no | going_back | other_edit | undone_edit | deletion
+
+type Question = none_asked | save_changes | replace(quits: Bool)
+
+// What the editor should have done so far.
+data Model {
+  // What it last read from the file or wrote there.
+  known: Text,
+  file: Text?,
+  copies: List<Text> = [],
+  question: Question = :none_asked,
+  has_quit: Bool = false,
+}
+
+fn Model.save(edit self, text: Str, is_disk_full: Bool, quits: Bool, may_replace: Bool = false) {
+  if @file is some(held) and held != @known and not may_replace {
+    @question = :replace(quits)
+  } else if not is_disk_full {
+    (@known, @file, @has_quit) = (text, text, quits)
+  }
+}
+
+test "whatever another editor and the disk do, neither one's work is lost without an answer" (
+  moves: [(Move, u8); 24],
+) {
+  Fs.files["a.ladder"] = copy "# old".bytes
+  var tester = Tester.new("# old"), model = Model { known: "# old", file: "# old" }
+  for at, (move, luck) in moves {
+    is_disk_full = luck % 4 == 3
+    Fs.free_bytes = 1_000_000
+    if move is :other_edit | :undone_edit {
+      theirs_now: Text = if move is :other_edit { "# theirs {at}" } else { model.known }
+      Fs.write_file("a.ladder", theirs_now)
+      model.file = theirs_now
+      continue
+    }
+
+    if move is :deletion {
+      io.remove("a.ladder")
+      model.file = none
+      continue
+    }
+
+    if is_disk_full { Fs.free_bytes = 0 }
+    text = tester.app.document.text()
+    asked = replace(edit model.question, :none_asked)
+    key: Str = match (asked, move) {
+      (:none_asked, :saving) => {
+        model.save(text, is_disk_full, quits: false)
+        save
+      }
+      (:none_asked, :quitting) => {
+        model.question = :save_changes
+        "x{quit}"
+      }
+      (:none_asked, _) => "x"
+      (:save_changes, :yes | :saving) => {
+        model.save(text, is_disk_full, quits: true)
+        "y"
+      }
+      (:replace(quits), :yes) => {
+        model.save(text, is_disk_full, quits, may_replace: true)
+        "y"
+      }
+      (:replace(_), :no) => {
+        if not is_disk_full { model.copies.push(text) }
+        "n"
+      }
+      (_, :going_back) => escape
+      (_, _) => {
+        model.question = asked
+        "x"
+      }
+    }
+
+    screen = tester.press(key).text()
+    expect Fs.files.get("a.ladder")?.utf8() == model.file
+    copies = Fs.files.filter_map((name, bytes) => if name != "a.ladder" {
+      bytes.utf8_lossy()
+    } else {
+      none
+    })
+
+    expect copies.sorted() == model.copies.sorted()
+    expect tester.session.has_quit() == model.has_quit
+    if model.has_quit { return }
+    expect screen.contains("Replace it") == (model.question is :replace(_))
+    if model.known != tester.app.document.text() { expect screen.contains("(unsaved)") }
+  }
 }
