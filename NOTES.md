@@ -20,9 +20,6 @@
   origin sends page to proxy`, only that line is flagged, and the proxy answers at once, without
   `page`. Likewise a bare `replies` answers an earlier message. The alternative is to count such a
   message as never sent, which flags more lines while one is being typed.
-- **Should a save notice that the file has changed?** It replaces what another editor saved in the
-  meantime, without asking. And if the file can't be written, there's no way to save under another
-  name.
 
 ## Rules that must always hold
 1. Time only runs downward: nothing is drawn above something that happened earlier.
@@ -32,7 +29,7 @@
 4. Every label and name can be read in full: nothing is written over it.
 5. The highlighted arrow is the one for the caret's line.
 6. What I export is the drawing that I see.
-7. What I typed isn't lost unless I say so.
+7. Nothing that I typed, here or in another editor, is lost unless I say so.
 8. A reply that names a machine goes to that machine, or is flagged.
 
 ## Other rules
@@ -66,5 +63,9 @@
 - A link in the working folder that leads out of it can't be opened or exported to.
 - An export replaces the last one without asking, but never replaces the sentences. It's also refused
   their name before the first save, except through a link to the file that doesn't exist yet.
+- A save compares the file byte for byte, just before it writes. A change during the write itself
+  isn't noticed. If the file can't be read, the save fails.
+- After a failed save the text counts as unsaved until a save succeeds, even if it has no changes.
+  Each failure makes its own copy: NAME.unsaved, then NAME.unsaved2 and so on.
 - If a signal or a closed terminal ends the editor, unsaved text goes to a new file, NAME.unsaved, in
   the working folder. If that fails, it's printed.

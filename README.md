@@ -34,11 +34,13 @@ give this drawing, in which `X` is a loss and `+` is a crossing.
 | Key | What it does |
 |-|-|
 | F1 | Lists the sentences |
-| Ctrl-S | Saves the sentences |
+| Ctrl-S | Saves the sentences, and asks first if another program has written to the file |
 | Ctrl-E | Exports the drawing to hello-diagram.txt in the working folder, or to the file that `--out` names |
 | Tab | Shows the diagram alone, to scroll with the arrow keys, and goes back |
 | Ctrl-Z, Ctrl-Y | Undoes and redoes |
 | Ctrl-Q, Ctrl-C | Quits, and asks about unsaved changes |
+
+If the file holds something other than what the editor last read or wrote there, or has appeared since it started, a save asks first. `y` replaces it, `n` makes the save fail, and Escape goes back. A deleted file is just written again. When a save fails, the text goes to a new file in the working folder, such as hello.ladder.unsaved, and the editor stays open. The save on quitting does the same.
 
 `tmp/main hello.ladder --print` prints the drawing without opening the editor. It exits with 1 if a line is flagged, and with 2 if it can't read the file.
 
@@ -106,7 +108,7 @@ These hold for every text. They start from what each line is understood to say, 
 - **Time.** No machine goes back in time, and the times of the rows never go down. Each departure, arrival, loss and timeout has one row, at the time that was worked out for it.
 - **Labels.** Each arrow has its sentence's label. Every label has room for its full width beside a lifeline, and no slope reaches the labels on the far side. Columns are placed so that names of the given widths don't touch.
 - **The highlight.** A line that sends a message selects that arrow and no other. The editor's diagram is always that of its text.
-- **Files.** A save writes the whole text to its own file, and only counts if it succeeded. An export writes that diagram's drawing, after checking that its file isn't the sentences. Nothing else writes a file, apart from the rescue of unsaved text, which only makes a new one. The editor's own code only quits once it has found nothing unsaved, or on `n`, which discards the changes.
+- **Files.** A save writes the whole text to its own file, and only counts if it succeeded. Unless you answered `y` to replace it, the save has just found that file missing, or holding what the editor last read or wrote. A save that can't read or write the file tries to make a copy of the whole text. An export writes that diagram's drawing, after checking that its file isn't the sentences. Nothing else writes a file, apart from the rescue of unsaved text, which only makes a new one. The editor's own code only quits once it has found nothing unsaved, or on the `n` that discards the changes.
 
 The proofs say nothing of a run that panics or never ends. They would also allow a line to be flagged needlessly, a message to leave later than it could, or a timeout to end too soon.
 
@@ -119,6 +121,7 @@ The proofs say nothing of a run that panics or never ends. They would also allow
 - That each event happens at exactly the right time, including `at`, `meanwhile` and the length of a timeout, against a model that goes tick by tick.
 - Painting the characters. The tests follow every arrow through generated drawings, check each name, mark and stroke, and compare the screen with the export wherever it's scrolled.
 - Finding the caret's line, the highlight on a line that sends nothing, scrolling, editing, telling whether the text is unsaved, and keeping it after a signal or a closed terminal.
+- What the editor remembers of the file when it starts, what the questions and notices say, and that `n` to replacing a file makes a copy. A model checks whole sessions, with another editor and a full disk.
 - That the terminal library doesn't quit or suspend the editor on a key such as Ctrl-C or Ctrl-Z.
 - Large inputs, by printing files of 100,000 lines. A drawing's size grows with the square of the number of messages that are in flight at once, and is about 8 MB for 2,000.
 

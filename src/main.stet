@@ -42,8 +42,8 @@ fn run_on_screen(edit app: App, places: Places) -> ui.Ending {
   ending
 }
 
-fn edit_on_screen(text: Str, places: Places) -> u8 {
-  var app = App.new(text)
+fn edit_on_screen(contents: Str?, places: Places) -> u8 {
+  var app = App.new(contents)
   ending = run_on_screen(edit app, places) catch e {
     keep_unsaved_text(app, places)
     return io.report(2, "ladder: can't use the terminal: {e}")
@@ -67,7 +67,8 @@ fn keep_unsaved_text(app: App, places: Places) {
 
 // Exits with 1 if any line is flagged.
 fn print_drawing(path: Path) -> u8 {
-  diagram = Diagram.new(storage.read(path) catch e { return io.report(2, "ladder: {e}") })
+  contents = io.read_text(path) catch e { return io.report(2, "ladder: {e}") }
+  diagram = Diagram.new(storage.sentences(contents))
   io.write_stdout(drawing.plain_text(diagram)) catch e {
     return io.report(2, "ladder: can't print the drawing: {e}")
   }
@@ -84,12 +85,12 @@ fn main() -> u8 {
   path: Path = if options.file is some(file) { file.path() } else { "untitled.ladder" }
   if options.print { return print_drawing(path) }
 
-  text = storage.read(path) catch e {
+  contents: Text? = io.read_text(path) catch e {
     if e.reason is not :missing { return io.report(2, "ladder: {e}") }
-    ""
+    none
   }
 
   name = path.name()?.bytes.utf8_lossy() else return io.report(2, "ladder: {path} isn't a file")
   out: Path = if options.out is some(file) { file.path() } else { "./{storage.drawing_name(name)}" }
-  edit_on_screen(text, Places { name, text: path, drawing: out })
+  edit_on_screen(contents, Places { name, text: path, drawing: out })
 }

@@ -28,6 +28,16 @@ test "a file is opened, changed and saved, and the terminal is put back" {
   expect Fs.files["tcp.ladder"] == "a sends SYN to b\nb replies"
 }
 
+test "a file that appears after the start isn't replaced without asking" {
+  run_as_written()
+  Stdin.after(1s, "# mine{save}")
+  Stdin.after(2s, "n{quit}n")
+  Fs.files["tcp.ladder"] = copy "# theirs".bytes
+  expect edit_on_screen(none, Places { name: "tcp.ladder", text: "tcp.ladder", drawing: "out" })
+    == 0
+  expect Fs.files["tcp.ladder"] == "# theirs" and Fs.files["tcp.ladder.unsaved"] == "# mine"
+}
+
 test "with nothing changed, Ctrl-C quits and writes nothing" {
   run_as_written()
   Stdin.after(1s, "\x03")

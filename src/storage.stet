@@ -7,12 +7,22 @@ pub data Places { name: Text, text: Path, drawing: Path }
 // Returns the name to export to, such as tcp-diagram.txt for tcp.ladder.
 pub fn drawing_name(text_name: Str) -> Text { "{text_name.cut_last('.').0}-diagram.txt" }
 
-// The result's lines end in LF, whatever wrote the file.
-pub fn read(path: Path) -> Text {
-  io.read_text(path).trim_prefix("\u{feff}").replace("\r\n", "\n")
+// Returns the sentences in a file's contents. Their lines end in LF, whatever wrote the file.
+pub fn sentences(contents: Str) -> Text { contents.trim_prefix("\u{feff}").replace("\r\n", "\n") }
+
+// Returns true if there's a file that doesn't hold `known`.
+pub fn has_changed(path: Path, known: Str?) -> Bool {
+  claim before io.read(source, _) { source == path }
+  claim if succeeds and not result {
+    io.read failed io.Error { reason: :missing, .. }
+      or any io.read(_, _) returned held { known is some(text) and held == text.bytes }
+  }
+
+  held = io.read(path) catch io.Error { reason: :missing, .. } { return false }
+  known?.bytes != held
 }
 
-// Saves text that the student had no chance to decide about, as when the terminal was closed. It
+// Keeps text that can't go to its own file, as when a save failed or the terminal was closed. It
 // replaces no file, not even an earlier rescue. Returns the name that it chose.
 pub fn rescue(places: Places, text: Str) -> Text {
   claim io.save never called

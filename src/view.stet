@@ -12,7 +12,7 @@ const text_percent = 45
 const max_text_columns = 60
 
 // A flag can quote a name of any length, and mustn't crowd out the panes.
-const max_status_rows = 3
+const max_flag_rows = 3
 
 // This runs again after every key, so only a handler may change the text. Drawing a pane scrolls
 // it, which comes to the same however often it's done.
@@ -20,7 +20,16 @@ pub fn show(edit app: App, places: Places) {
   // It only quits once it has found nothing unsaved, or on the key that discards the changes.
   claim before ui.quit() {
     last App.has_unsaved_changes returned false
-      or (last ui.is_pressed(key) returned true and key == :char('n'))
+      or (last ui.is_pressed(key, _, shown) returned true
+        and key == :char('n')
+        and shown == "discard")
+  }
+
+  // A file that has changed is only replaced on the key that says so.
+  claim before App.save(_, _, may_replace) {
+    if may_replace {
+      last ui.is_pressed(key, _, shown) returned true and key == :char('y') and shown == "replace"
+    }
   }
 
   ui.intercept_keys(event => {
@@ -32,7 +41,10 @@ pub fn show(edit app: App, places: Places) {
   })
 
   if ui.is_pressed(:function(1), help: "help") { app.dialog = :help }
-  if ui.is_pressed(:char('s'), mods: :ctrl, help: "save") { app.save(places) }
+  if ui.is_pressed(:char('s'), mods: :ctrl, help: "save") {
+    save_or_ask(edit app, places, quits: false)
+  }
+
   if ui.is_pressed(:char('e'), mods: :ctrl, help: "export") { app.export(places) }
   if ui.is_pressed(:char('q'), mods: :ctrl, help: "quit")
       or ui.is_pressed(:char('c'), mods: :ctrl) {
@@ -44,12 +56,22 @@ pub fn show(edit app: App, places: Places) {
     :viewing => viewer(edit app, rows)
   })
 
-  ui.column(height: :at_most(max_status_rows), () => status_line(app))
+  status_line(app)
   ui.key_help()
   match app.dialog {
     some(:help) => help_dialog(edit app)
     some(:quit) => quit_dialog(edit app, places)
+    some(:replace(quits)) => replace_dialog(edit app, places, quits)
     none => {}
+  }
+}
+
+fn save_or_ask(edit app: App, places: Places, quits: Bool, may_replace: Bool = false) {
+  if app.save(places, may_replace) is :file_has_changed {
+    app.dialog = :replace(quits)
+  } else {
+    app.dialog = none
+    if quits and not app.has_unsaved_changes() { ui.quit() }
   }
 }
 
@@ -107,19 +129,33 @@ fn status_line(app: App) {
   first = flags.keys().min() else return ui.label("")
   line = if flags.has(caret_line) { caret_line } else { first }
   others = if flags.size > 1 { " ({flags.size - 1} more flagged)" } else { "" }
-  ui.text("Line {line + 1}: {flags[line]}{others}", style: Style { color: :yellow })
+  ui.column(height: :at_most(max_flag_rows), () => {
+    ui.text("Line {line + 1}: {flags[line]}{others}", style: Style { color: :yellow })
+  })
 }
 
 fn quit_dialog(edit app: App, places: Places) {
   ui.dialog("quit", "Quit", () => {
     ui.text("Save your changes to {places.name}?")
-    if ui.is_pressed(:char('y'), help: "save") {
-      app.dialog = none
-      app.save(places)
-      if not app.has_unsaved_changes() { ui.quit() }
+    if ui.is_pressed(:char('y'), help: "save") { save_or_ask(edit app, places, quits: true) }
+    if ui.is_pressed(:char('n'), help: "discard") { ui.quit() }
+    if ui.is_pressed(:escape, help: "go back") { app.dialog = none }
+    ui.key_help()
+  })
+}
+
+fn replace_dialog(edit app: App, places: Places, quits: Bool) {
+  ui.dialog("replace", "Save", () => {
+    ui.text("Another program has written to {places.name}.\nReplace it with your text?")
+    if ui.is_pressed(:char('y'), help: "replace") {
+      save_or_ask(edit app, places, quits, may_replace: true)
     }
 
-    if ui.is_pressed(:char('n'), help: "discard") { ui.quit() }
+    if ui.is_pressed(:char('n'), help: "keep both") {
+      app.dialog = none
+      app.fail_save(places, "another program has written to {places.name}.")
+    }
+
     if ui.is_pressed(:escape, help: "go back") { app.dialog = none }
     ui.key_help()
   })

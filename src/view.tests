@@ -31,8 +31,8 @@ fn Tester.new(text: Str, size: (Int, Int) = (80, 24)) -> Tester {
   Tester { app: App.new(text), session: ui.Session.new(size) }
 }
 
-fn Tester.press(edit self, keys: Str) -> Frame {
-  places = Places { name: "a.ladder", text: "a.ladder", drawing: "a.txt" }
+fn Tester.press(edit self, keys: Str, path: Path = "a.ladder") -> Frame {
+  places = Places { name: "a.ladder", text: path, drawing: "a.txt" }
   @session.send_keys(keys)
   @session.render((edit provider) => with ui.View = edit provider { show(edit @app, places) })
 }
@@ -234,7 +234,21 @@ test "a save that fails says so, and doesn't quit" {
   var tester = Tester.new("")
   screen = tester.press("# hi{each(save, "{quit}y")}").text()
   expect screen.contains("Not saved") and screen.contains("(unsaved)")
-  expect not tester.session.has_quit()
+  expect screen.contains("A copy failed too") and not tester.session.has_quit()
+}
+
+test "a failed save shows the failure and the copy's whole name, however long the path" {
+  var tester = Tester.new("")
+  path: Path = "./{each("week3", "folder".repeat(40))}/a.ladder"
+  screen = tester.press("# hi{quit}y", path).text()
+  expect screen.contains("Not saved") and screen.contains("Your text is in a.ladder.unsaved.")
+  expect screen.contains("(unsaved)") and Fs.files["a.ladder.unsaved"] == "# hi"
+}
+
+test "after a failed save, even text with no changes isn't dropped without asking" {
+  Fs.files["a.ladder"] = [0xff]
+  var tester = Tester.new("# hi")
+  expect tester.press("{save}n{quit}").text().contains("Save your changes")
 }
 
 // Ctrl-Q opens the question, and the keys after it answer that or else edit the text.
@@ -244,7 +258,7 @@ test "whatever the disk does, quitting without discarding leaves the text in its
   presses: List<(u8, Bool)>,
 ) {
   Fs.files["a.ladder"] = copy exchange.bytes
-  var tester = Tester.new(exchange)
+  var tester = Tester.new(exchange), has_save_failed = false
   for (choice, is_disk_full) in presses.first_items(30) {
     Fs.free_bytes = if is_disk_full { 0 } else { 1_000_000 }
     screen = tester.press(saving_keys[Int(choice) % saving_keys.size]).text()
@@ -254,7 +268,11 @@ test "whatever the disk does, quitting without discarding leaves the text in its
       return
     }
 
-    if tester.app.mode is :editing { expect screen.contains("(unsaved)") == not is_saved }
+    if screen.contains("Not saved") { has_save_failed = true }
+    if screen.contains("Saved a.ladder") { has_save_failed = false }
+    if tester.app.mode is :editing {
+      expect screen.contains("(unsaved)") == (has_save_failed or not is_saved)
+    }
   }
 }
 
@@ -327,6 +345,14 @@ test "after any edits, the caret is in sight and the diagram is that of the text
 }
 
 const theirs = "a sends x to b\nb replies\n"
+
+test "a file that has appeared is only replaced on y, even if it's empty" {
+  var tester = Tester { app: App.new(none), session: ui.Session.new((80, 24)) }
+  Fs.files["a.ladder"] = []
+  expect tester.press("# hi{quit}y").text().contains("Replace it") and Fs.files["a.ladder"] == ""
+  _ = tester.press("y")
+  expect tester.session.has_quit() and Fs.files["a.ladder"] == "# hi"
+}
 
 test "a save asks before it replaces what another editor wrote" {
   Fs.files["a.ladder"] = copy "a sends x to b\n".bytes
