@@ -1,25 +1,7 @@
 # Notes
 
 ## Open questions
-- **Does a timeout on one fetched message give up on a later one from the same machine?** Say that
-  origin sends `header` and then `body`, and `proxy waits for header, timeout 9`. The proxy's answer
-  still waits for `body`, to keep rule 2 below, though a plain line would follow from `header` alone.
-  `times out after` gives up on both.
-- **Can a resend be set off by its own loss?** Take `a sends x to b`, then `when ack arrives or
-  timeout 6, a resends x to b`, then `x is lost`. If the timer ran, the loss would name the second
-  `x`, and the timer would have no reason to run. So line 2 is flagged, and the first `x` is lost.
-  Any other line that sends, has no message to wait for and needs that loss for its timer is flagged
-  too, even if it isn't circular itself, and so are a few lines where timers would take over each
-  other's losses. Each is told to move the loss up. Every other timed wait runs its timer as usual.
-  The alternative is for such a loss to pass over the resend and name the first `x`, so that the
-  timer runs and nothing is flagged.
-- **Has a reply "already waited for" what was fetched for it?** The rule on timed waits lists waiting
-  by name, by answering and as a plain line. This counts too, so that a proxy's timer runs in its
-  second round.
-- **Should a reply be flagged when its message's line has a mistake?** With `when fecth arrives,
-  origin sends page to proxy`, only that line is flagged, and the proxy answers at once, without
-  `page`. Likewise a bare `replies` answers an earlier message. The alternative is to count such a
-  message as never sent, which flags more lines while one is being typed.
+None.
 
 ## Rules that must always hold
 1. Time only runs downward: nothing is drawn above something that happened earlier.
@@ -58,6 +40,15 @@
   too. So it gives up on that message alone. A flagged line that waits for a message does use it up.
 - If losing a message would make a wait run out, and so lead to a later message that takes the loss
   over, the timers are chosen as if the first message weren't lost.
+- A timeout on one fetched message doesn't give up on a later one from the same machine, so a reply
+  still waits for that. `times out after` gives up on both.
+- For the rule on timers, a reply has also waited for what was fetched for it.
+- A resend can't be set off by its own loss. Take `a sends x to b`, then `when ack arrives or
+  timeout 6, a resends x to b`, then `x is lost`. If the timer ran, the loss would name the second
+  `x`. So line 2 is flagged, and the first `x` is lost. Any other line that sends, has no message to
+  wait for and needs that loss for its timer is flagged too, and so are a few lines where timers
+  would take over each other's losses. Each is told to move the loss up.
+- If a message's line has a mistake, a reply doesn't wait for it and isn't flagged for it.
 - Ctrl-Z does nothing in a dialog or with the diagram shown alone. It never suspends the editor.
 - With no file named, the sentences are in untitled.ladder. Lines are saved with LF.
 - A link in the working folder that leads out of it can't be opened or exported to.
