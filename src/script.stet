@@ -141,6 +141,8 @@ fn read_lines(lines: [Str], guesses: [Guess], rehearsal_guesses: [Guess]) -> Rea
     invariant reader.is_in_step()
     invariant every above, _ in reader.script.mistakes { above < line }
     invariant meaning.has_the_lines(reader.script.steps, reader.script.mistakes, lines[..line])
+
+    // The lemma below carries this from one line to the next.
     invariant meaning.has_the_losses(
       reader.script.steps,
       reader.script.losses,

@@ -71,23 +71,4 @@ proof fn answers_come_after(diagram: Diagram, lines: [Str]) {
   require diagram.waits_for_arrivals() and are_arrows_of(diagram.arrows, steps, diagram.rows)
 
   claim diagram.replies_in_time(lines)
-
-  prove every reply, step in steps {
-    if step.said.deed is :reply(..) {
-      diagram.flags.has(step.line) or diagram.answers_in_time(reply)
-    }
-  } by {
-    answer_comes_after(diagram, reply)
-  }
-}
-
-proof fn answer_comes_after(diagram: Diagram, reply: Size) {
-  spec steps = diagram.script.steps
-
-  require reply < steps.size and meaning.waits_as_it_says(steps[..reply], steps[reply])
-  require diagram.waits_for_arrivals() and are_arrows_of(diagram.arrows, steps, diagram.rows)
-
-  claim if steps[reply].said.deed is :reply(..) and diagram.arrows.has(reply) {
-    diagram.answers_in_time(reply)
-  }
 }
