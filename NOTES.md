@@ -1,7 +1,9 @@
 # Notes
 
 ## Open questions
-None.
+- **Should a second wait that also runs out give up on everything?** Its message isn't used up, so it
+  isn't a timer, and gives up on that message alone. A later line that follows from some other lost
+  message is then flagged. The alternative is for it to act as a timer whenever it runs out.
 
 ## Rules that must always hold
 1. Time only runs downward: nothing is drawn above something that happened earlier.
@@ -36,8 +38,7 @@ None.
 - On a line that loses or waits for a message, that message's arrow is highlighted.
 - A wait that acts as a timer names no message. So it gives up on all of those above it, and only its
   timeout is highlighted.
-- After a wait that ran out, the next timed wait for that message isn't a timer, even if it runs out
-  too. So it gives up on that message alone. A flagged line that waits for a message does use it up.
+- For the rule on timers, a flagged line that waits for a message has used it up.
 - If losing a message would make a wait run out, and so lead to a later message that takes the loss
   over, the timers are chosen as if the first message weren't lost.
 - A timeout on one fetched message doesn't give up on a later one from the same machine, so a reply

@@ -108,7 +108,7 @@ These hold for every text. They start from what each line is understood to say, 
 - **Time.** No machine goes back in time, and the times of the rows never go down. Each departure, arrival, loss and timeout has one row, at the time that was worked out for it.
 - **Labels.** Each arrow has its sentence's label. Every label has room for its full width beside a lifeline, and no slope reaches the labels on the far side. Columns are placed so that names of the given widths don't touch.
 - **The highlight.** A line that sends a message selects that arrow and no other. The editor's diagram is always that of its text.
-- **Files.** A save writes the whole text to its own file, and only counts if it succeeded. Unless you answered `y` to replace it, the save has just found that file missing, or holding what the editor last read or wrote. A save that can't read or write the file tries to make a copy of the whole text. An export writes that diagram's drawing, after checking that its file isn't the sentences. Nothing else writes a file, apart from the rescue of unsaved text, which only makes a new one. The editor's own code only quits once it has found nothing unsaved, or on the `n` that discards the changes.
+- **Files.** A save writes the whole text to its own file, and only counts if it succeeded. Unless you answered `y` to replace it, the save has just found that file missing, or holding what the editor last read or wrote. A save that fails tries to make a copy of the whole text. An export writes that diagram's drawing, after checking that its file isn't the sentences. Nothing else writes a file, apart from the rescue of unsaved text, which only makes a new one. The editor's own code only quits once it has found nothing unsaved, or on the `n` that discards the changes.
 
 The proofs say nothing of a run that panics or never ends. They would also allow a line to be flagged needlessly, a message to leave later than it could, or a timeout to end too soon.
 

@@ -69,7 +69,10 @@ pub fn App.save(edit self, places: Places, may_replace: Bool) -> SaveResult {
     :failed => @has_unsaved_changes()
       and identical(@known_contents, old @known_contents)
       and App.fail_save called
-    :file_has_changed => not may_replace and io.save never called and identical(self, old self)
+    :file_has_changed => storage.has_changed returned true
+      and not may_replace
+      and io.save never called
+      and identical(self, old self)
   }
 
   claim never uses files except [files.read, io.save, storage.rescue]
@@ -77,7 +80,7 @@ pub fn App.save(edit self, places: Places, may_replace: Bool) -> SaveResult {
     path == places.text and contents == (old @document).text().bytes
   }
 
-  // Another editor's work is only replaced with leave.
+  // Another editor's work is only replaced if the student said so.
   claim before io.save(path, _, _) {
     may_replace
       or (last storage.has_changed(checked, known) returned false
