@@ -1,9 +1,9 @@
 # Notes
 
 ## Open questions
-- **Should a second wait that also runs out give up on everything?** Its message isn't used up, so it
-  isn't a timer, and gives up on that message alone. A later line that follows from some other lost
-  message is then flagged. The alternative is for it to act as a timer whenever it runs out.
+- **If the first reply to a retried message is stuck, should a later reply stop the retries?** It
+  doesn't: the stuck line is still the answering line, so the sender gives up. Only a reply that's a
+  mistake is passed over. The alternative is to take the first reply that isn't flagged.
 
 ## Rules that must always hold
 1. Time only runs downward: nothing is drawn above something that happened earlier.
@@ -15,6 +15,10 @@
 6. What I export is the drawing that I see.
 7. Nothing that I typed, here or in another editor, is lost unless I say so.
 8. A reply that names a machine goes to that machine, or is flagged.
+9. A sender's next copy leaves just when its timer runs out with no answer back and a try left.
+10. No answer leaves before the copy that it answers arrives, even within one tick, and a lost copy
+    gets none.
+11. Retries change nothing for a text that doesn't use their phrases.
 
 ## Other rules
 - Times are whole numbers from 0. Doing a line takes no time, and `takes 0` is allowed.
@@ -22,7 +26,7 @@
 - Names match in any case, and a leading "the" or a final full stop is ignored.
 - A loss applies wherever its line is, even below a line that waits for the message.
 - A lost message ends halfway through its time, rounded up. A line whose flag names it is marked
-  `stuck` in the drawing.
+  `stuck` in the drawing, once the last copy has been lost.
 - A flagged line is skipped, and its machine goes on to its next line. If the line is stuck, too early
   or too far in the future, whatever waits for its message is flagged too, unless it has a timeout.
 - The line after a wait happens whether the message arrived or the timeout ran out.
@@ -38,6 +42,7 @@
 - On a line that loses or waits for a message, that message's arrow is highlighted.
 - A wait that acts as a timer names no message. So it gives up on all of those above it, and only its
   timeout is highlighted.
+- A second wait for a message that also runs out isn't a timer, and gives up on that message alone.
 - For the rule on timers, a flagged line that waits for a message has used it up.
 - If losing a message would make a wait run out, and so lead to a later message that takes the loss
   over, the timers are chosen as if the first message weren't lost.
@@ -50,6 +55,19 @@
   wait for and needs that loss for its timer is flagged too, and so are a few lines where timers
   would take over each other's losses. Each is told to move the loss up.
 - If a message's line has a mistake, a reply doesn't wait for it and isn't flagged for it.
+- `retry every` and `tries` only count after the main clause, each after its own comma. A word such as
+  `and` may come between.
+- Only a message with `retry every` has an answering line, even with `tries 1`. Any other reply, such
+  as a second one or a reply to an answer, has one copy and waits for all its machine's lines above.
+- Answers are numbered in the order that they leave, so `ack` may answer `data (2)`. One that arrives
+  after the sender gave up still counts for the lines that wait for it.
+- A line with `retry every` is too far in the future if its last try or timer would be, even if it's
+  answered sooner. So is an answering line, if its answer to the last try would be.
+- If a message's line is stuck, too early or too far in the future, `copy 1 of x is lost` is flagged,
+  and `x is lost` and `every copy of x is lost` aren't. For the rule on timers, it's lost if every copy
+  that it could have had is. An answering line with nothing to answer counts as having one.
+- The mark of a line's own wait, `timeout` or `stuck`, is highlighted with its first copy. Those of
+  its retry timer are only highlighted on that line. If its copies don't all fit, the first is shown.
 - Ctrl-Z does nothing in a dialog or with the diagram shown alone. It never suspends the editor.
 - With no file named, the sentences are in untitled.ladder. Lines are saved with LF.
 - A link in the working folder that leads out of it can't be opened or exported to.
