@@ -7,21 +7,21 @@ import ./meaning
 import ./schedule { Outcome }
 import ./script { Script, Step }
 import ./sentence
-import ./timeline { Kind, Row }
+import ./timeline { CopyId, Kind, Row }
 
 pub type Diagram {
   pub readonly script: Script,
   pub readonly rows: List<Row>,
   pub readonly columns: List<Column>,
-  // By the step that sends it, in the order that they leave.
-  pub readonly arrows: Map<Size, Arrow>,
+  // In the order that they leave.
+  pub readonly arrows: Map<CopyId, Arrow>,
   // By row.
   pub readonly captions: Map<Size, Caption>,
   // What's wrong with each flagged line.
   pub readonly flags: Map<Size, Text>,
 }
 
-pub data Arrow { step: Size, from: Size, to: Size, first_row: Size, last_row: Size }
+pub data Arrow { id: CopyId, from: Size, to: Size, first_row: Size, last_row: Size }
 
 pub data Caption { text: Text, label: columns.Label }
 
@@ -47,19 +47,20 @@ pub fn Diagram.new(text: Str) -> Diagram {
 
   // A message has an arrow just when its line isn't flagged.
   claim every index, step in result.script.steps {
-    result.arrows.has(index) == (step.message is not none and not result.flags.has(step.line))
+    result.arrows.has(CopyId { step: index })
+      == (step.message is not none and not result.flags.has(step.line))
   }
 
   // The line that sends a message selects its arrow, and no other.
-  claim every index, _ in result.arrows {
-    index < result.script.steps.size
-      and result.steps_for(result.script.steps[index].line) == [index]
+  claim every id, _ in result.arrows {
+    id.step < result.script.steps.size
+      and result.steps_for(result.script.steps[id.step].line) == [id.step]
   }
 
   // Each arrow has its label. Every label has room, and no slope strays into the labels' bands.
-  claim every index, arrow in result.arrows {
+  claim every id, arrow in result.arrows {
     result.captions.get(arrow.first_row) is some(its)
-      and result.script.steps.get(index)?.message?.label == its.text
+      and result.script.steps.get(id.step)?.message?.label == its.text
   }
 
   claim every _, its in result.captions { has_room(its, result.columns) }
@@ -67,7 +68,7 @@ pub fn Diagram.new(text: Str) -> Diagram {
 
   parsed = script.read(text)
   outcomes = schedule.schedule(parsed.steps, parsed.machines.size)
-  rows = timeline.rows(parsed.steps, outcomes)
+  rows = timeline.rows(outcomes)
   arrows = find_arrows(parsed.steps, rows)
   captions = find_captions(parsed.steps, rows)
   placed = columns.place(
@@ -96,26 +97,31 @@ spec fn Diagram.replies_in_time(self, lines: [Str]) -> Bool {
 spec fn Diagram.answers_in_time(self, reply: Size) -> Bool {
   reply < @script.steps.size and any answered in 0..reply {
     meaning.answers(@script.steps[..reply], @script.steps[reply], answered)
-      and @arrows.get(reply)?.to == @script.steps[answered].machine
-      and @leaves_below(reply, answered)
+      and @arrows.get(CopyId { step: reply })?.to == @script.steps[answered].machine
+      and @follows(CopyId { step: reply }, answered)
   }
 }
 
 spec fn Diagram.waits_for_arrivals(self) -> Bool {
-  every index, step in @script.steps {
-    if @arrows.has(index) and step.trigger is :arrivals(awaited) {
-      every message in awaited { @leaves_below(index, message) }
+  every id, _ in @arrows {
+    if @script.steps.get(id.step) is some(step) and step.trigger is :arrivals(awaited) {
+      every message in awaited { @follows(id, message) }
     }
   }
 }
 
-// Both are drawn, and the step's arrow starts on a row below the one where the message arrives.
-spec fn Diagram.leaves_below(self, step: Size, message: Size) -> Bool {
-  @arrows.get(message) is some(incoming)
-    and @arrows.get(step) is some(outgoing)
+// This copy leaves below the arrival of one of the message's.
+spec fn Diagram.follows(self, id: CopyId, message: Size) -> Bool {
+  any nth: Size { @leaves_below(id, CopyId { step: message, nth }) }
+}
+
+// Both are drawn, and the first starts on a row below the one where the second arrives.
+spec fn Diagram.leaves_below(self, id: CopyId, awaited: CopyId) -> Bool {
+  @arrows.get(awaited) is some(incoming)
+    and @arrows.get(id) is some(outgoing)
     and incoming.last_row < outgoing.first_row < @rows.size
-    and @rows[incoming.last_row].content == :event(message, :arrival)
-    and @rows[outgoing.first_row].content == :event(step, :send)
+    and @rows[incoming.last_row].content == :event(awaited, :arrival)
+    and @rows[outgoing.first_row].content == :event(id, :send)
 }
 
 spec fn Diagram.is_delivered(self, message: Size) -> Bool {
@@ -136,27 +142,27 @@ spec fn slopes_between_bands(arrow: Arrow, placed: [Column]) -> Bool {
     and placed[left].right_turn + (arrow.last_row - arrow.first_row) < placed[left + 1].left_turn
 }
 
-fn find_arrows(steps: [Step], rows: [Row]) -> Map<Size, Arrow> {
+fn find_arrows(steps: [Step], rows: [Row]) -> Map<CopyId, Arrow> {
   proved require has_no_repeats(rows)
   claim are_arrows_of(result, steps, rows)
 
-  var arrows = Map<Size, Arrow>()
+  var arrows = Map<CopyId, Arrow>()
   for index, row in rows {
     invariant are_arrows_of(arrows, steps, rows[..index])
 
-    :event(step, kind) = row.content else continue
+    :event(id, kind) = row.content else continue
     match kind {
       :send => {
-        to = steps[step].message?.to else panic("only a message is sent")
-        arrows[step] = Arrow {
-          step,
-          from: steps[step].machine,
+        to = steps[id.step].message?.to else panic("only a message is sent")
+        arrows[id] = Arrow {
+          id,
+          from: steps[id.step].machine,
           to,
           first_row: index,
           last_row: index,
         }
       }
-      :arrival | :loss => arrows[step].last_row = index
+      :arrival | :loss => arrows[id].last_row = index
       :timeout | :stuck => {}
     }
   }
@@ -167,18 +173,18 @@ fn find_arrows(steps: [Step], rows: [Row]) -> Map<Size, Arrow> {
 fn find_captions(steps: [Step], rows: [Row]) -> Map<Size, Caption> {
   claim every _, its in result { its.label.width == tui.display_width(its.text) }
   claim every index, row in rows {
-    if row.content is :event(step, :send) {
-      result.get(index) is some(its) and steps.get(step)?.message?.label == its.text
+    if row.content is :event(id, :send) {
+      result.get(index) is some(its) and steps.get(id.step)?.message?.label == its.text
     }
   }
 
   var captions = Map<Size, Caption>()
   for index, row in rows {
-    :event(step, kind) = row.content else continue
-    from = steps[step].machine
+    :event(id, kind) = row.content else continue
+    from = steps[id.step].machine
     captions[index] = match kind {
       :send => {
-        message = steps[step].message else panic("only a message is sent")
+        message = steps[id.step].message else panic("only a message is sent")
         caption(message.label, from, if message.to > from { :right } else { :left })
       }
       :arrival | :loss => continue

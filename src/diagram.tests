@@ -20,7 +20,7 @@ test "an answer is flagged, and isn't drawn, if what its machine went to fetch i
   ]
 
   expect flags(lines) == [(3, "proxy waits for page (line 3), which is lost, with no timeout.")]
-  expect Diagram.new(lines.join("\n")).arrows.keys() == [0, 1, 2]
+  expect Diagram.new(lines.join("\n")).arrows.map((id, _) => id.step) == [0, 1, 2]
 }
 
 test "a wait for a name that isn't sent is flagged, unless there's a loss and a timeout" {
@@ -55,8 +55,8 @@ test "each flag is on its own line, and says what's wrong" {
 
 test "an arrow runs from the row where it leaves to the row where it arrives or is lost" {
   expect Diagram.new(exchange).arrows.values() == [
-    Arrow { step: 0, from: 0, to: 1, first_row: 0, last_row: 3 },
-    Arrow { step: 1, from: 1, to: 0, first_row: 4, last_row: 5 },
+    Arrow { id: CopyId { step: 0 }, from: 0, to: 1, first_row: 0, last_row: 3 },
+    Arrow { id: CopyId { step: 1 }, from: 1, to: 0, first_row: 4, last_row: 5 },
   ]
 }
 
@@ -65,9 +65,9 @@ fn events(lines: [Str]) -> List<Text> {
   diagram = Diagram.new(lines.join("\n"))
   names = diagram.script.machines
   diagram.rows.filter_map(row => match row.content {
-    :event(step, :timeout) => "{names[diagram.script.steps[step].machine]} times out {row.time}"
-    :event(step, :send) => {
-      arrow = diagram.arrows[step]
+    :event(id, :timeout) => "{names[diagram.script.steps[id.step].machine]} times out {row.time}"
+    :event(id, :send) => {
+      arrow = diagram.arrows[id]
       end = diagram.rows[arrow.last_row]
       label = diagram.captions[arrow.first_row].text
       fate = if end.content is :event(_, :loss) { " lost" } else { "" }

@@ -2,6 +2,7 @@
 import extra/tui { Frame, Style }
 import ./diagram { Diagram }
 import ./drawing { Ink, Span }
+import ./timeline { CopyId }
 
 // The first column and row of the drawing that are in sight.
 pub data Scroll { column: Int = 0, row: Int = 0 }
@@ -79,7 +80,7 @@ fn put_spans(edit frame: Frame, row: Int, spans: [Span], scroll: Scroll, selecte
 // after its arrow.
 fn follow(edit scroll: Scroll, diagram: Diagram, selected: [Size], width: Size, height: Size) {
   for step in selected {
-    arrow = diagram.arrows.get(step) else continue
+    arrow = diagram.arrows.get(CopyId { step }) else continue
     bring_into_view(edit scroll.row, height, arrow.last_row, arrow.last_row + 1)
     for machine in [arrow.to, arrow.from] {
       start = diagram.columns[machine].name_start
@@ -89,7 +90,7 @@ fn follow(edit scroll: Scroll, diagram: Diagram, selected: [Size], width: Size, 
   }
 
   for row, caption in diagram.captions {
-    if diagram.rows[row].content is :event(step, _) and selected.has(step) {
+    if diagram.rows[row].content is :event(id, _) and selected.has(id.step) {
       start = diagram.columns[caption.label.machine].label_start(caption.label)
       bring_into_view(edit scroll.row, height, row, row + 1)
       bring_into_view(edit scroll.column, width, start, start + caption.label.width)

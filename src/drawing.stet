@@ -2,7 +2,7 @@
 // this.
 import extra/tui
 import ./diagram { Arrow, Diagram }
-import ./timeline { Kind }
+import ./timeline { CopyId, Kind }
 
 // The export is drawn this many rows at a time, so that each row only looks at the arrows near it.
 const rows_per_batch = 256
@@ -87,13 +87,14 @@ fn draw_row(diagram: Diagram, nearby: [Arrow], row: Size) -> List<Span> {
       cell = Cell {
         glyph: if cell.glyph == ' ' { slant } else { '+' },
         ink: :arrow,
-        step: arrow.step,
+        step: arrow.id.step,
       }
     }
   }
 
-  :event(step, kind) = content else return to_spans(cells)
-  draw_event(edit cells, diagram, row, step, kind)
+  :event(id, kind) = content else return to_spans(cells)
+  step = id.step
+  draw_event(edit cells, diagram, row, id, kind)
   caption = diagram.captions.get(row) else return to_spans(cells)
 
   // Clear a place for the caption, with a space on each side.
@@ -109,7 +110,8 @@ fn draw_row(diagram: Diagram, nearby: [Arrow], row: Size) -> List<Span> {
   spans
 }
 
-fn draw_event(edit cells: [Cell], diagram: Diagram, row: Size, step: Size, kind: Kind) {
+fn draw_event(edit cells: [Cell], diagram: Diagram, row: Size, id: CopyId, kind: Kind) {
+  step = id.step
   if kind is :timeout | :stuck {
     lifeline = diagram.columns[diagram.script.steps[step].machine].lifeline
     cells[lifeline] = Cell {
@@ -122,7 +124,7 @@ fn draw_event(edit cells: [Cell], diagram: Diagram, row: Size, step: Size, kind:
     return
   }
 
-  arrow = diagram.arrows[step]
+  arrow = diagram.arrows[id]
   corner = diagram.slope_column(arrow, row)
   stroke = Cell { glyph: '-', ink: :arrow, step }
   if kind is :send {

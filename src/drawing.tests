@@ -1,4 +1,5 @@
 import unicode
+import ./copies { Flight }
 import ./schedule
 import ./stories
 
@@ -136,16 +137,15 @@ test "every message can be read, and followed from its sender to its end" (
   grid = body.map(line => cells_of(line[5..]))
   expect header.words().list()[1..].join(" ") == diagram.script.machines.join(" ")
 
-  for step, outcome in schedule_of(diagram) {
-    :done(timing) = outcome else continue
-    message = steps[step].message else continue
-    arrow = diagram.arrows[step]
-    sender = diagram.columns[steps[step].machine].lifeline
+  for (id, flight) in flights_of(diagram) {
+    message = steps[id.step].message else panic("only a message has copies")
+    arrow = diagram.arrows[id]
+    sender = diagram.columns[steps[id.step].machine].lifeline
     recipient = diagram.columns[message.to].lifeline
     direction = (recipient - sender).sign()
 
     start = grid[arrow.first_row]
-    expect time_of_row(body, arrow.first_row) == timing.time
+    expect time_of_row(body, arrow.first_row) == flight.time
     expect if direction > 0 {
       start[sender..].join("").starts_with("|- {message.label} -")
     } else {
@@ -165,17 +165,22 @@ test "every message can be read, and followed from its sender to its end" (
     }
 
     end = grid[arrow.last_row]
-    expect end[column + direction] == if message.is_lost { "X" } else { "'" }
-    if not message.is_lost {
-      expect time_of_row(body, arrow.last_row) == timing.due
+    expect end[column + direction] == if flight.is_lost { "X" } else { "'" }
+    if not flight.is_lost {
+      expect time_of_row(body, arrow.last_row) == flight.due
       expect end[recipient] == "|"
       expect end[recipient - direction] == if direction > 0 { ">" } else { "<" }
     }
   }
 }
 
-fn schedule_of(diagram: Diagram) -> List<schedule.Outcome> {
-  schedule.schedule(diagram.script.steps, diagram.script.machines.size)
+fn flights_of(diagram: Diagram) -> List<(CopyId, Flight)> {
+  var flights = List<(CopyId, Flight)>()
+  for step, outcome in schedule.schedule(diagram.script.steps, diagram.script.machines.size) {
+    for nth, flight in outcome.flights() { flights.push((CopyId { step, nth }, flight)) }
+  }
+
+  flights
 }
 
 test "an arrow carries on from one batch of rows to the next" {
@@ -204,14 +209,14 @@ test "each name is whole and over its lifeline, and each mark is on its machine'
   }
 
   for index, row in diagram.rows {
-    :event(step, kind) = row.content else continue
+    :event(id, kind) = row.content else continue
     mark = match kind {
       :timeout => "*- timeout"
       :stuck => "?- stuck"
       :send | :arrival | :loss => continue
     }
 
-    lifeline = diagram.columns[diagram.script.steps[step].machine].lifeline
+    lifeline = diagram.columns[diagram.script.steps[id.step].machine].lifeline
     expect grid[index + 1][lifeline..].join("").starts_with(mark)
   }
 }
@@ -225,11 +230,11 @@ test "each stroke belongs to the arrow or the mark that it's part of" (lines: Li
         expect span.step is none
       } else if span.text is `\` | "/" | "+" {
         expect span.step is some(step)
-          and diagram.arrows.get(step) is some(arrow)
+          and diagram.arrows.get(CopyId { step }) is some(arrow)
           and arrow.first_row < row < arrow.last_row
           and diagram.slope_column(arrow, row) == span.column
       } else {
-        expect diagram.rows[row].content is :event(step, _) and span.step == step
+        expect diagram.rows[row].content is :event(id, _) and span.step == id.step
       }
     }
   }

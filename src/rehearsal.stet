@@ -17,7 +17,7 @@ pub fn Rehearsal.times_out(edit self, steps: [Step], is_guessed_lost: fn(Step) -
   for index in @steps.size..steps.size {
     var step = copy steps[index]
     if is_guessed_lost(step) and edit step.message is some(message) { message.is_lost = true }
-    @outcomes.push(@clocks.advance(@steps, @outcomes, step))
+    @outcomes.push(@clocks.advance(@outcomes, step))
     @steps.push(step)
   }
 

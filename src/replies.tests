@@ -1,6 +1,7 @@
 // Checks where replies go, against a model that works from generated values and parses nothing.
 import ./diagram { Diagram }
 import ./stories { Short }
+import ./timeline { CopyId }
 
 // Any of these may be a machine, a label, both or neither.
 type Word = a | b | c | reply
@@ -80,13 +81,13 @@ test "a reply goes to the machine that it names, after that machine's message, o
 
     expect diagram.flags.has(at + 1) == (expected is none)
     sent = expected else continue
-    arrow = diagram.arrows[above.size]
+    arrow = diagram.arrows[CopyId { step: above.size }]
     expect diagram.script.machines[arrow.to] == sent.to.name
     expect diagram.captions[arrow.first_row].text == sent.label
     if sent.answered is some(answered) {
       expect diagram.script.steps[above.size].trigger is :arrivals([first, ..])
         and first == answered
-      expect diagram.arrows[answered].last_row < arrow.first_row
+      expect diagram.arrows[CopyId { step: answered }].last_row < arrow.first_row
     }
 
     machines += [sent.from, sent.to]

@@ -1,4 +1,5 @@
 // Works out when each step happens, or why it can't.
+import ./copies { Flight, Sending }
 import ./script { Step }
 import ./words { Ticks }
 
@@ -12,21 +13,22 @@ pub type Outcome =
   | too_late
 
 pub data Timing {
-  // When the machine acts, and so when its message leaves.
+  // When the machine acts, and so when its message's first copy leaves.
   time: Ticks,
-  // When its message arrives, or would have if it weren't lost.
-  due: Ticks,
   // When its timeout ran out, if it did.
   expired: Ticks? = none,
-} where time <= due
+  sending: Sending = Sending {},
+}
+
+pub fn Outcome.flights(self) -> [Flight] {
+  if self is :done(timing) { timing.sending.flights } else { [] }
+}
 
 // Each machine does its own steps in order. One that can't happen is skipped, so that a server that
 // missed the first hello can still answer the second.
 pub fn schedule(steps: [Step], machine_count: Size) -> List<Outcome> {
   claim result.size == steps.size
-  claim every index in 0..steps.size {
-    follows_the_rules(steps, result, steps[index], result[index])
-  }
+  claim every index in 0..steps.size { follows_the_rules(result, steps[index], result[index]) }
 
   // A machine never goes back in time.
   claim every later in 0..steps.size {
@@ -47,7 +49,7 @@ pub fn schedule(steps: [Step], machine_count: Size) -> List<Outcome> {
       }
     }
 
-    outcomes.push(clocks.advance(steps, outcomes, step))
+    outcomes.push(clocks.advance(outcomes, step))
   }
 
   outcomes
@@ -61,9 +63,9 @@ pub fn Clocks.new(machine_count: Size) -> Clocks {
   Clocks { by_machine: List.filled(machine_count, Ticks(0)) }
 }
 
-pub fn Clocks.advance(edit self, steps: [Step], earlier: [Outcome], step: Step) -> Outcome {
+pub fn Clocks.advance(edit self, earlier: [Outcome], step: Step) -> Outcome {
   if step.machine >= @by_machine.size { @by_machine.grow_to(step.machine + 1, 0) }
-  outcome = time_step(steps, earlier, step, @by_machine[step.machine], @previous_time)
+  outcome = time_step(earlier, step, @by_machine[step.machine], @previous_time)
   if outcome is :done(timing) {
     @by_machine[step.machine] = timing.time
     @previous_time = timing.time
@@ -74,14 +76,8 @@ pub fn Clocks.advance(edit self, steps: [Step], earlier: [Outcome], step: Step) 
 
 // `clock` is the time of this machine's previous step, and `previous_time` is that of any
 // machine's.
-fn time_step(
-  steps: [Step],
-  earlier: [Outcome],
-  step: Step,
-  clock: Ticks,
-  previous_time: Ticks,
-) -> Outcome {
-  claim follows_the_rules(steps, earlier, step, result)
+fn time_step(earlier: [Outcome], step: Step, clock: Ticks, previous_time: Ticks) -> Outcome {
+  claim follows_the_rules(earlier, step, result)
   claim if result is :done(timing) { timing.time >= clock }
 
   var start = clock, expired: Ticks? = none
@@ -92,13 +88,13 @@ fn time_step(
       start = time
     }
     :arrivals(awaited) => for message in awaited {
-      arrival = arrival_time(steps, earlier, message) else return :blocked(message, clock)
+      arrival = arrival_time(earlier, message) else return :blocked(message, clock)
       start = max(start, arrival)
     }
     :timeout(limit, awaited) => {
       deadline = clock.checked_add(limit) else return :too_late
       if awaited is some(message)
-          and arrival_time(steps, earlier, message) is some(arrival)
+          and arrival_time(earlier, message) is some(arrival)
           and arrival <= deadline {
         start = max(clock, arrival)
       } else {
@@ -109,86 +105,64 @@ fn time_step(
   }
 
   time = start.checked_add(step.delay) else return :too_late
-  due = time.checked_add(step.message?.takes else 0) else return :too_late
-  :done(Timing { time, due, expired })
+  message = step.message else return :done(Timing { time, expired })
+  sending = copies.once(message, time) else return :too_late
+  :done(Timing { time, expired, sending })
 }
 
 // Returns none if the message is lost or never sent.
-fn arrival_time(steps: [Step], outcomes: [Outcome], message: Size) -> Ticks? {
+fn arrival_time(outcomes: [Outcome], message: Size) -> Ticks? {
   :done(timing) = outcomes[message] else return none
-  if steps[message].message?.is_lost == false { timing.due } else { none }
+  timing.sending.arrival()
 }
 
-pub spec fn follows_the_rules(
-  steps: [Step],
-  outcomes: [Outcome],
-  step: Step,
-  outcome: Outcome,
-) -> Bool {
-  takes_its_time(step, outcome)
-    and waits_for_arrivals(steps, outcomes, step, outcome)
-    and is_flagged_if_endless(steps, outcomes, step, outcome)
-    and times_out_only_if_late(steps, outcomes, step, outcome)
+pub spec fn follows_the_rules(outcomes: [Outcome], step: Step, outcome: Outcome) -> Bool {
+  sends_its_message(step, outcome)
+    and waits_for_arrivals(outcomes, step, outcome)
+    and is_flagged_if_endless(outcomes, step, outcome)
+    and times_out_only_if_late(outcomes, step, outcome)
 }
 
-spec fn takes_its_time(step: Step, outcome: Outcome) -> Bool {
-  if outcome is :done(timing) and step.message is some(message) {
-    timing.due == timing.time + message.takes
-  }
+spec fn sends_its_message(step: Step, outcome: Outcome) -> Bool {
+  :done(timing) = outcome else return true
+  message = step.message else return timing.sending.flights.is_empty()
+  copies.are_copies_of(timing.sending.flights, message, timing.time)
 }
 
 // No reply leaves before the message that it answers arrives.
-spec fn waits_for_arrivals(
-  steps: [Step],
-  outcomes: [Outcome],
-  step: Step,
-  outcome: Outcome,
-) -> Bool {
+spec fn waits_for_arrivals(outcomes: [Outcome], step: Step, outcome: Outcome) -> Bool {
   if step.trigger is :arrivals(awaited) and outcome is :done(timing) {
-    every message in awaited {
-      arrives_by(steps, outcomes, message, timing.time - step.delay)
-    }
+    every message in awaited { arrives_by(outcomes, message, timing.time - step.delay) }
   }
 }
 
 // A step is blocked just when it waits, with no timeout, for a message that never arrives.
-spec fn is_flagged_if_endless(
-  steps: [Step],
-  outcomes: [Outcome],
-  step: Step,
-  outcome: Outcome,
-) -> Bool {
+spec fn is_flagged_if_endless(outcomes: [Outcome], step: Step, outcome: Outcome) -> Bool {
   :arrivals(awaited) = step.trigger else return outcome is not :blocked(..)
   if outcome is :blocked(missing, _) {
-    awaited.has(missing) and missing < outcomes.size and not arrives(steps, outcomes, missing)
+    awaited.has(missing) and missing < outcomes.size and not arrives(outcomes, missing)
   } else {
-    every message in awaited { arrives(steps, outcomes, message) }
+    every message in awaited { arrives(outcomes, message) }
   }
 }
 
-spec fn times_out_only_if_late(
-  steps: [Step],
-  outcomes: [Outcome],
-  step: Step,
-  outcome: Outcome,
-) -> Bool {
+spec fn times_out_only_if_late(outcomes: [Outcome], step: Step, outcome: Outcome) -> Bool {
   if step.trigger is :timeout(_, some(message)) and outcome is :done(timing) {
     message < outcomes.size
       and if timing.expired is some(deadline) {
-        deadline <= timing.time and not arrives_by(steps, outcomes, message, deadline)
+        deadline <= timing.time and not arrives_by(outcomes, message, deadline)
       } else {
-        arrives_by(steps, outcomes, message, timing.time)
+        arrives_by(outcomes, message, timing.time)
       }
   }
 }
 
-spec fn arrives(steps: [Step], outcomes: [Outcome], message: Int) -> Bool {
-  0 <= message < min(steps.size, outcomes.size)
-    and outcomes[message] is :done(_)
-    and steps[message].message is some(sent)
-    and not sent.is_lost
+spec fn arrives(outcomes: [Outcome], message: Int) -> Bool {
+  outcomes.get(message) is some(:done(timing))
+    and any flight in timing.sending.flights { not flight.is_lost }
 }
 
-spec fn arrives_by(steps: [Step], outcomes: [Outcome], message: Int, time: Int) -> Bool {
-  arrives(steps, outcomes, message) and outcomes[message] is :done(timing) and timing.due <= time
+spec fn arrives_by(outcomes: [Outcome], message: Int, time: Int) -> Bool {
+  outcomes.get(message) is some(:done(timing))
+    and any flight in timing.sending.flights { not flight.is_lost and flight.due <= time }
 }

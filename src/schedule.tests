@@ -10,7 +10,8 @@ fn times(lines: [Str]) -> Text {
 fn describe(outcome: Outcome) -> Text {
   match outcome {
     :done(timing) => {
-      span = if timing.due == timing.time { "{timing.time}" } else { "{timing.time}-{timing.due}" }
+      due = outcome.flights().first()?.due else timing.time
+      span = if due == timing.time { "{timing.time}" } else { "{timing.time}-{due}" }
       if timing.expired is none { span } else { "{span}!" }
     }
     :blocked(message, _) => "blocked({message})"

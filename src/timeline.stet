@@ -1,31 +1,35 @@
 // Puts the events in order, with a row of the drawing for each.
-import ./schedule { Outcome, Timing }
-import ./script { Step }
+import ./copies { Flight }
+import ./schedule { Outcome }
 import ./words { Ticks }
 
 // A quiet stretch of up to this many ticks is drawn to scale. A longer one takes a single row.
 const max_idle_rows = 9
 
-// Within one tick, a step's events are in the order of these cases.
+// Within one tick, a copy's events are in the order of these cases.
 pub type Kind = timeout | send | arrival | loss | stuck
 
-pub data Event { time: Ticks, step: Size, kind: Kind }
+// One copy of a step's message, counting from 0. The marks of the step's own wait go with the
+// first.
+pub data CopyId { step: Size, nth: Size = 0 }
+
+pub data Event { time: Ticks, id: CopyId, kind: Kind }
 
 pub data Row { time: Ticks, content: Content }
 
 pub type Content =
-  | event(step: Size, Kind)
+  | event(CopyId, Kind)
   | idle
   // Stands for a long quiet stretch that begins at the row's time.
   | skipped
 
 // No two events share a row, so no two labels do.
-pub fn rows(steps: [Step], outcomes: [Outcome]) -> List<Row> {
+pub fn rows(outcomes: [Outcome]) -> List<Row> {
   claim runs_downward(result) and keeps_order_in_a_tick(result)
-  claim shows_just_what_happens(result, steps, outcomes)
+  claim shows_just_what_happens(result, outcomes)
 
   var events = List<Event>()
-  for index in 0..steps.size { add_events(edit events, steps, outcomes, index) }
+  for index in 0..outcomes.size { add_events(edit events, outcomes, index) }
 
   // The sort is stable, and a reply's step is later than its message's. So if they share a tick,
   // the arrival stays above the reply.
@@ -33,33 +37,39 @@ pub fn rows(steps: [Step], outcomes: [Outcome]) -> List<Row> {
   spread(events)
 }
 
-fn add_events(edit events: List<Event>, steps: [Step], outcomes: [Outcome], step: Size) {
-  proved require are_events_of(events, steps, outcomes, step) and are_in_step_order(events)
-  claim are_events_of(events, steps, outcomes, step + 1) and are_in_step_order(events)
+fn add_events(edit events: List<Event>, outcomes: [Outcome], step: Size) {
+  proved require are_events_of(events, outcomes, step) and are_in_step_order(events)
+  claim are_events_of(events, outcomes, step + 1) and are_in_step_order(events)
 
+  id = CopyId { step }
   match outcomes[step] {
     :done(timing) => {
-      if timing.expired is some(time) { events.push(Event { time, step, kind: :timeout }) }
-      message = steps[step].message else return
-      events.push(Event { time: timing.time, step, kind: :send })
-      events.push(
-        if message.is_lost {
-          Event { time: loss_time(timing), step, kind: :loss }
-        } else {
-          Event { time: timing.due, step, kind: :arrival }
-        }
-      )
+      if timing.expired is some(time) { events.push(Event { time, id, kind: :timeout }) }
+      for nth, flight in timing.sending.flights {
+        add_flight(edit events, CopyId { step, nth }, flight)
+      }
     }
     // One loss can hold up many lines, and only those that wait for it directly get a mark.
-    :blocked(message, since) => if outcomes[message] is :done(timing) {
-      events.push(Event { time: max(since, loss_time(timing)), step, kind: :stuck })
+    :blocked(message, since) => if outcomes[message].flights().last() is some(flight) {
+      events.push(Event { time: max(since, loss_time(flight)), id, kind: :stuck })
     }
     :too_early(_) | :too_late => {}
   }
 }
 
+fn add_flight(edit events: List<Event>, id: CopyId, flight: Flight) {
+  events.push(Event { time: flight.time, id, kind: :send })
+  events.push(
+    if flight.is_lost {
+      Event { time: loss_time(flight), id, kind: :loss }
+    } else {
+      Event { time: flight.due, id, kind: :arrival }
+    }
+  )
+}
+
 // A message is lost halfway.
-fn loss_time(timing: Timing) -> Ticks { timing.due - (timing.due - timing.time) / 2 }
+fn loss_time(flight: Flight) -> Ticks { flight.due - (flight.due - flight.time) / 2 }
 
 fn spread(events: [Event]) -> List<Row> {
   proved require every later in 0..events.size {
@@ -88,7 +98,7 @@ fn spread(events: [Event]) -> List<Row> {
       for time in last_time + 1..event.time { spread_rows.push(Row { time, content: :idle }) }
     }
 
-    spread_rows.push(Row { time: event.time, content: :event(event.step, event.kind) })
+    spread_rows.push(Row { time: event.time, content: :event(event.id, event.kind) })
   }
 
   spread_rows
@@ -116,52 +126,64 @@ pub spec fn comes_before(a: Event, b: Event) -> Bool {
 }
 
 pub spec fn is_earlier_in_script(a: Event, b: Event) -> Bool {
-  a.step < b.step or (a.step == b.step and Int(a.kind) < Int(b.kind))
+  is_earlier_copy(a.id, b.id) or (a.id == b.id and Int(a.kind) < Int(b.kind))
+}
+
+pub spec fn is_earlier_copy(a: CopyId, b: CopyId) -> Bool {
+  a.step < b.step or (a.step == b.step and a.nth < b.nth)
 }
 
 pub spec fn Row.event(self) -> Event? {
-  :event(step, kind) = @content else return none
-  Event { time: @time, step, kind }
+  :event(id, kind) = @content else return none
+  Event { time: @time, id, kind }
 }
 
-pub spec fn shows_just_what_happens(rows: [Row], steps: [Step], outcomes: [Outcome]) -> Bool {
+pub spec fn shows_just_what_happens(rows: [Row], outcomes: [Outcome]) -> Bool {
   every row in rows {
-    if row.content is :event(step, kind) { time_of(steps, outcomes, step, kind) == row.time }
+    if row.content is :event(id, kind) { time_of(outcomes, id, kind) == row.time }
   }
-    and every step in 0..steps.size {
+    and every id: CopyId {
       every kind: Kind {
-        if time_of(steps, outcomes, step, kind) is not none {
-          any row in rows { row.content == :event(step, kind) }
+        if time_of(outcomes, id, kind) is not none {
+          any row in rows { row.content == :event(id, kind) }
         }
       }
     }
 }
 
-// Returns none if the step has no such event.
-pub spec fn time_of(steps: [Step], outcomes: [Outcome], step: Int, kind: Kind) -> Int? {
-  is_lost = steps.get(step)?.message?.is_lost
-  match (try outcomes.get(step), kind) {
-    (:done(timing), :timeout) => timing.expired
-    (:done(timing), :send) if is_lost is not none => timing.time
-    (:done(timing), :arrival) if is_lost == false => timing.due
-    (:done(timing), :loss) if is_lost == true => halfway(timing)
-    (:blocked(message, since), :stuck) if outcomes.get(message) is some(:done(timing)) =>
-      max(since, halfway(timing))
+// Returns none if there's no such event.
+pub spec fn time_of(outcomes: [Outcome], id: CopyId, kind: Kind) -> Int? {
+  match (try outcomes.get(id.step), kind) {
+    (:done(timing), :timeout) if id.nth == 0 => timing.expired
+    (:done(timing), _) => time_in_flight(try timing.sending.flights.get(id.nth), kind)
+    (:blocked(message, since), :stuck) if id.nth == 0 => {
+      some(:done(timing)) = outcomes.get(message) else return none
+      max(since, halfway(try timing.sending.flights.last()))
+    }
     else => none
   }
 }
 
-pub spec fn halfway(timing: Timing) -> Int { (timing.time + timing.due).ceil_div(2) }
+pub spec fn time_in_flight(flight: Flight, kind: Kind) -> Int? {
+  match kind {
+    :send => flight.time
+    :arrival if not flight.is_lost => flight.due
+    :loss if flight.is_lost => halfway(flight)
+    else => none
+  }
+}
+
+pub spec fn halfway(flight: Flight) -> Int { (flight.time + flight.due).ceil_div(2) }
 
 // These are all the events of the first `count` steps, and no others.
-spec fn are_events_of(events: [Event], steps: [Step], outcomes: [Outcome], count: Int) -> Bool {
+spec fn are_events_of(events: [Event], outcomes: [Outcome], count: Int) -> Bool {
   every event in events {
-    event.step < count and time_of(steps, outcomes, event.step, event.kind) == event.time
+    event.id.step < count and time_of(outcomes, event.id, event.kind) == event.time
   }
-    and every step in 0..count {
+    and every id: CopyId {
       every kind: Kind {
-        if time_of(steps, outcomes, step, kind) is not none {
-          any event in events { event.step == step and event.kind == kind }
+        if id.step < count and time_of(outcomes, id, kind) is not none {
+          any event in events { event.id == id and event.kind == kind }
         }
       }
     }

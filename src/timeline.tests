@@ -1,14 +1,15 @@
+import ./script
 import ./stories
 
 fn rows_for(text: Str) -> List<Row> {
   parsed = script.read(text)
-  rows(parsed.steps, schedule.schedule(parsed.steps, parsed.machines.size))
+  rows(schedule.schedule(parsed.steps, parsed.machines.size))
 }
 
 fn summary(text: Str) -> Text {
   rows_for(text)
     .map(row => match row.content {
-      :event(step, kind) => "{row.time}:{kind.name}{step}"
+      :event(id, kind) => "{row.time}:{kind.name}{id.step}"
       :idle => "{row.time}"
       :skipped => "..."
     })
@@ -44,8 +45,8 @@ test "a message leaves below every arrival that it waits for" (lines: List<stori
   steps = script.read(text).steps
   var arrived = Set<Size>()
   for row in rows_for(text) {
-    if row.content is :event(step, :arrival) { _ = arrived.add(step) }
-    if row.content is :event(step, :send) and steps[step].trigger is :arrivals(awaited) {
+    if row.content is :event(id, :arrival) { _ = arrived.add(id.step) }
+    if row.content is :event(id, :send) and steps[id.step].trigger is :arrivals(awaited) {
       expect awaited.all(message => arrived.has(message))
     }
   }

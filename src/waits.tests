@@ -5,6 +5,7 @@ import ./schedule { Outcome }
 import ./script { Script, Step }
 import ./sentence { Action }
 import ./stories { AckLine, AckStory, Machine, Name, ProxyStory, RetryLine, RetryStory, Short }
+import ./timeline { CopyId }
 
 // A machine that has to ask the next one before it can answer.
 data Hop { out: Short, back: Short, delay: Short, is_lost: Bool }
@@ -30,7 +31,7 @@ test "a lookup through any number of machines takes the whole trip, or is flagge
   expect diagram.flags.size == (hops.find_last_where(hop => hop.is_lost) else 0)
   if diagram.flags.is_empty() {
     expect schedule.schedule(parsed.steps, parsed.machines.size).last() is some(:done(timing))
-      and timing.due == hops.sum(hop => hop.out + hop.delay + hop.back)
+      and timing.sending.flights[0].due == hops.sum(hop => hop.out + hop.delay + hop.back)
   }
 }
 
@@ -174,7 +175,7 @@ test "plain lines leave as soon as the messages that they follow from have come"
   diagram = Diagram.new(lines.join("\n"))
   expect diagram.flags.is_empty()
   for step, (turn, time) in sent {
-    arrow = diagram.arrows[step]
+    arrow = diagram.arrows[CopyId { step }]
     expect diagram.rows[arrow.first_row].time == time
     expect diagram.rows[arrow.last_row].time == time + turn.takes
   }
@@ -362,8 +363,8 @@ fn check_no_timeout_after_arrival(text: Str) {
   steps = diagram.script.steps
   var timeouts = Map<Size, Int>(), arrivals = Map<Size, Int>()
   for row in diagram.rows {
-    if row.content is :event(step, :timeout) { timeouts[step] = row.time }
-    if row.content is :event(step, :arrival) { arrivals[step] = row.time }
+    if row.content is :event(id, :timeout) { timeouts[id.step] = row.time }
+    if row.content is :event(id, :arrival) { arrivals[id.step] = row.time }
   }
 
   var had = Set<Size>()

@@ -1,31 +1,31 @@
 // Joins the claims of the reader, the schedule and the timeline, for the proof of `Diagram.new`.
 part of diagram
 
-// A step sends at most once, and its message ends at most once.
+// A copy leaves at most once, and ends at most once.
 spec fn has_no_repeats(rows: [Row]) -> Bool {
   every lower in 0..rows.size {
     every upper in 0..lower {
-      if rows[upper].content is :event(step, first)
+      if rows[upper].content is :event(id, first)
           and rows[lower].content is :event(other, second)
-          and step == other {
+          and id == other {
         first != second and not (first is :arrival | :loss and second is :arrival | :loss)
       }
     }
   }
 }
 
-spec fn are_arrows_of(arrows: Map<Size, Arrow>, steps: [Step], rows: [Row]) -> Bool {
-  every step, arrow in arrows {
-    arrow.step == step
-      and steps.get(step)?.machine == arrow.from
-      and steps.get(step)?.message?.to == arrow.to
+spec fn are_arrows_of(arrows: Map<CopyId, Arrow>, steps: [Step], rows: [Row]) -> Bool {
+  every id, arrow in arrows {
+    arrow.id == id
+      and steps.get(id.step)?.machine == arrow.from
+      and steps.get(id.step)?.message?.to == arrow.to
       and arrow.first_row <= arrow.last_row < rows.size
-      and rows[arrow.first_row].content == :event(step, :send)
+      and rows[arrow.first_row].content == :event(id, :send)
   }
     and every index, row in rows {
       match row.content {
-        :event(step, :send) => arrows.get(step)?.first_row == index
-        :event(step, :arrival) | :event(step, :loss) => arrows.get(step)?.last_row == index
+        :event(id, :send) => arrows.get(id)?.first_row == index
+        :event(id, :arrival) | :event(id, :loss) => arrows.get(id)?.last_row == index
         else => true
       }
     }
@@ -36,26 +36,13 @@ proof fn arrivals_come_first(diagram: Diagram, outcomes: [Outcome]) {
 
   require outcomes.size == steps.size
   require every index, step in steps { meaning.waits_as_it_says(steps[..index], step) }
-  require every index, step in steps {
-    schedule.follows_the_rules(steps, outcomes, step, outcomes[index])
-  }
+  require every index, step in steps { schedule.follows_the_rules(outcomes, step, outcomes[index]) }
 
   require timeline.keeps_order_in_a_tick(diagram.rows)
-  require timeline.shows_just_what_happens(diagram.rows, steps, outcomes)
+  require timeline.shows_just_what_happens(diagram.rows, outcomes)
   require are_arrows_of(diagram.arrows, steps, diagram.rows)
 
   claim diagram.waits_for_arrivals()
-
-  prove every index, step in steps {
-    if diagram.arrows.has(index) and step.trigger is :arrivals(awaited) {
-      every message in awaited {
-        message < index
-          and timeline.time_of(steps, outcomes, message, :arrival) is some(arrival)
-          and timeline.time_of(steps, outcomes, index, :send) is some(departure)
-          and arrival <= departure
-      }
-    }
-  }
 }
 
 proof fn answers_come_after(diagram: Diagram, lines: [Str]) {
@@ -65,7 +52,9 @@ proof fn answers_come_after(diagram: Diagram, lines: [Str]) {
   require every index, step in steps { meaning.waits_as_it_says(steps[..index], step) }
   require every line, _ in diagram.script.mistakes { diagram.flags.has(line) }
   require every index, step in steps {
-    step.message is none or diagram.arrows.has(index) or diagram.flags.has(step.line)
+    step.message is none
+      or diagram.arrows.has(CopyId { step: index })
+      or diagram.flags.has(step.line)
   }
 
   require diagram.waits_for_arrivals() and are_arrows_of(diagram.arrows, steps, diagram.rows)
