@@ -20,7 +20,7 @@ pub fn once(message: Message, time: Ticks) -> Sending? {
   }
 
   due = try time.checked_add(message.takes)
-  Sending { flights: [Flight { time, due, is_lost: message.is_lost }] }
+  Sending { flights: [Flight { time, due, is_lost: message.loses(0) }] }
 }
 
 // A message arrives when the first copy to get through does.
@@ -29,8 +29,8 @@ pub fn Sending.arrival(self) -> Ticks? { @flights.first_where(flight => not flig
 // The first leaves at its line's time, and the others follow in order.
 pub spec fn are_copies_of(flights: [Flight], message: Message, time: Int) -> Bool {
   flights.first()?.time == time
-    and every flight in flights {
-      flight.due == flight.time + message.takes and flight.is_lost == message.is_lost
+    and every nth, flight in flights {
+      flight.due == flight.time + message.takes and flight.is_lost == message.loses(nth)
     }
     and every later in 0..flights.size {
       every earlier in 0..later { flights[earlier].time <= flights[later].time }

@@ -5,7 +5,7 @@ import extra/tui
 import ./columns { Column, Side }
 import ./meaning
 import ./schedule { Outcome }
-import ./script { Script, Step }
+import ./script { Loss, Script, Step }
 import ./sentence
 import ./timeline { CopyId, Kind, Row }
 
@@ -126,8 +126,11 @@ spec fn Diagram.leaves_below(self, id: CopyId, awaited: CopyId) -> Bool {
 
 spec fn Diagram.is_delivered(self, message: Size) -> Bool {
   @script.steps.get(message) is some(step)
-    and step.message?.is_lost == false
+    and step.message is some(sent)
     and not @flags.has(step.line)
+    and any nth: Size {
+      @arrows.has(CopyId { step: message, nth }) and not sent.loses(nth)
+    }
 }
 
 spec fn has_room(its: Caption, placed: [Column]) -> Bool {
@@ -236,10 +239,10 @@ fn find_flags(parsed: Script, outcomes: [Outcome]) -> Map<Size, Text> {
     }
   }
 
-  // So is every mistake, and nothing else.
+  // So is every mistake, and no other line but a loss.
   claim every line, _ in parsed.mistakes { result.has(line) }
   claim every line, _ in result {
-    parsed.mistakes.has(line) or any index, outcome in outcomes {
+    parsed.mistakes.has(line) or parsed.losses.has(line) or any index, outcome in outcomes {
       outcome is not :done(_) and parsed.steps.get(index)?.line == line
     }
   }
@@ -256,19 +259,29 @@ fn find_flags(parsed: Script, outcomes: [Outcome]) -> Map<Size, Text> {
     }
   }
 
+  for line, loss in parsed.losses {
+    if loss.which is :numbered(number) and number > outcomes[loss.message].flights().size {
+      flags[line] = "Copy {number} of {mention(parsed.steps[loss.message])} never leaves."
+    }
+  }
+
   flags
 }
 
 fn endless_wait(machine: Str, awaited: Step, outcome: Outcome) -> Text {
-  message = awaited.message else panic("only a message is waited for")
   fate = if outcome is :done(_) { "lost" } else { "never sent" }
-  "{machine} waits for {message.label} (line {awaited.line + 1}), which is {fate}, with no timeout."
+  "{machine} waits for {mention(awaited)}, which is {fate}, with no timeout."
+}
+
+fn mention(step: Step) -> Text {
+  message = step.message else panic("only a message is waited for or lost")
+  "{message.label} (line {step.line + 1})"
 }
 
 // Returns the steps whose arrows and marks stand for this line. For a line that sends nothing, such
 // as a loss or a wait, those include the message that it's about.
 pub fn Diagram.steps_for(self, line: Size) -> List<Size> {
-  if @script.losses.get(line) is some(message) { return [message] }
+  if @script.losses.get(line) is some(loss) { return [loss.message] }
   index = @script.steps.find_where(step => step.line == line) else return []
   step = @script.steps[index]
   if step.message is not none { return [index] }

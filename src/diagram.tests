@@ -215,3 +215,41 @@ test "a wait that a late ack ends gives up on nothing else" {
   lines = late_ack + ["dns sends x to client, lost", second_wait, "client sends y to dns"]
   expect flags(lines) == [(6, "client waits for x (line 5), which is lost, with no timeout.")]
 }
+
+test "an ordinary message has one copy" {
+  lines = ["a sends x to b", "{each("copy 1", "every copy")} of x is lost"]
+  expect flags(lines).is_empty() and events(lines) == ["x a>b 0-1 lost"]
+}
+
+test "the loss of a copy that never leaves is flagged, and loses nothing" {
+  (number, flag) = each(
+    ("2", "Copy 2 of x (line 1) never leaves."),
+    ("0", "No line above sends copy 0 of x."),
+    ("99999999999999999999", "No line above sends copy 99999999999999999999 of x."),
+  )
+
+  lines = ["a sends x to b", "copy {number} of x is lost"]
+  expect flags(lines) == [(1, flag)] and events(lines) == ["x a>b 0-1"]
+}
+
+test "of the losses of a message that's never sent, only a numbered one is flagged" {
+  lines = [
+    "a sends x to b, lost",
+    "b replies with y",
+    "y is lost",
+    "every copy of y is lost",
+    "copy 1 of y is lost",
+  ]
+  expect flags(lines).map(((line, _)) => line) == [1, 4]
+}
+
+test "a whole name that reads like a copy still means its own message" {
+  lines = [
+    "a sends please retry to b",
+    "b replies with copy 2 of please retry",
+    "copy 2 of please retry is lost",
+  ]
+
+  expect flags(lines).is_empty()
+  expect events(lines) == ["please retry a>b 0-1", "copy 2 of please retry b>a 1-2 lost"]
+}

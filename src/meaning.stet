@@ -2,8 +2,8 @@
 // README.md's words, and looks back over the steps above instead of keeping track as the reader
 // does.
 import unicode
-import ./script { Script, Step }
-import ./sentence { Wording }
+import ./script { Loss, Script, Step }
+import ./sentence { CopiesOf, WhichCopies, Wording }
 
 pub spec fn is_reading_of(script: Script, lines: [Str]) -> Bool {
   has_the_lines(script.steps, script.mistakes, lines)
@@ -11,9 +11,19 @@ pub spec fn is_reading_of(script: Script, lines: [Str]) -> Bool {
     and every index, step in script.steps { waits_as_it_says(script.steps[..index], step) }
     and has_the_losses(script.steps, script.losses, script.mistakes, lines)
     and every index, step in script.steps {
-      (step.message?.is_lost == true)
-        == (says_lost(step) or any _, lost in script.losses { lost == index })
+      every which: WhichCopies {
+        has_loss(step, which)
+          == (says_lost(step, which) or is_named_in(script.losses, index, which))
+      }
     }
+}
+
+pub spec fn has_loss(step: Step, which: WhichCopies) -> Bool {
+  step.message is some(sent) and sent.losses.has(which)
+}
+
+pub spec fn is_named_in(losses: Map<Size, Loss>, message: Int, which: WhichCopies) -> Bool {
+  any _, loss in losses { loss.message == message and loss.which == which }
 }
 
 // Each step is what one line says, in order, and a line that has an action is a step or a mistake.
@@ -37,18 +47,18 @@ pub spec fn has_the_lines(steps: [Step], mistakes: Map<Size, Text>, lines: [Str]
 // A line such as "x is lost" is a mistake, or else loses the last message above with that name.
 pub spec fn has_the_losses(
   steps: [Step],
-  losses: Map<Size, Size>,
+  losses: Map<Size, Loss>,
   mistakes: Map<Size, Text>,
   lines: [Str],
 ) -> Bool {
   opaque
-  every line, message in losses {
+  every line, loss in losses {
     line < lines.size
-      and sentence.parse(lines[line]) returns :loss(name)
-      and is_last_with_name(steps_above(steps, line), message, name)
+      and sentence.parse(lines[line]) returns :loss(name, copies_of)
+      and is_loss_of(steps_above(steps, line), loss, name, copies_of)
   }
     and every line, content in lines {
-      if sentence.parse(content) returns :loss(_) { mistakes.has(line) or losses.has(line) }
+      if sentence.parse(content) returns :loss(..) { mistakes.has(line) or losses.has(line) }
     }
 }
 
@@ -60,14 +70,25 @@ pub spec fn steps_above(steps: [Step], line: Size) -> [Step] {
   }
 }
 
-pub spec fn is_last_with_name(above: [Step], message: Int, name: Str) -> Bool {
+// A whole name such as "copy 2 of data" comes first, if it means a message above.
+pub spec fn is_loss_of(above: [Step], loss: Loss, whole: Str, copies_of: CopiesOf?) -> Bool {
   opaque
+  if any message in 0..above.size { has_name(above, message, whole) } {
+    loss.which is :first and is_last_with_name(above, loss.message, whole)
+  } else {
+    copies_of is some(named)
+      and loss.which == named.which
+      and is_last_with_name(above, loss.message, named.name)
+  }
+}
+
+pub spec fn is_last_with_name(above: [Step], message: Int, name: Str) -> Bool {
   has_name(above, message, name)
     and every later in message + 1..above.size { not has_name(above, later, name) }
 }
 
-pub spec fn says_lost(step: Step) -> Bool {
-  step.said.deed is :send(_, packet) | :reply(_, packet, _) and packet.is_lost
+pub spec fn says_lost(step: Step, which: WhichCopies) -> Bool {
+  which is :first and step.said.deed is :send(_, packet) | :reply(_, packet, _) and packet.is_lost
 }
 
 pub spec fn has_its_details(machines: [Text], step: Step) -> Bool {

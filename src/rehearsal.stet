@@ -2,6 +2,7 @@
 // below it wait for, can depend on whether an earlier wait ran out.
 import ./schedule { Clocks, Outcome }
 import ./script { Step }
+import ./sentence { WhichCopies }
 
 pub type Rehearsal {
   // Copies of the first steps, with the losses that were guessed for them.
@@ -13,10 +14,14 @@ pub type Rehearsal {
 pub fn Rehearsal.new() -> Rehearsal { Rehearsal {} }
 
 // Returns true if the last of these steps times out. Only those that are new are timed.
-pub fn Rehearsal.times_out(edit self, steps: [Step], is_guessed_lost: fn(Step) -> Bool) -> Bool {
+pub fn Rehearsal.times_out(
+  edit self,
+  steps: [Step],
+  guessed_losses: fn(Step) -> List<WhichCopies>,
+) -> Bool {
   for index in @steps.size..steps.size {
     var step = copy steps[index]
-    if is_guessed_lost(step) and edit step.message is some(message) { message.is_lost = true }
+    if edit step.message is some(message) { message.losses += guessed_losses(steps[index]) }
     @outcomes.push(@clocks.advance(@outcomes, step))
     @steps.push(step)
   }
@@ -27,7 +32,10 @@ pub fn Rehearsal.times_out(edit self, steps: [Step], is_guessed_lost: fn(Step) -
 // Returns true if its guesses were right, so that its times are the real ones.
 pub fn Rehearsal.has_the_losses_of(self, steps: [Step]) -> Bool {
   for index, step in @steps {
-    if step.message?.is_lost != steps[index].message?.is_lost { return false }
+    guessed = step.message else continue
+    real = steps[index].message else panic("it's a copy of that step")
+    if guessed.losses.any(which => not real.losses.has(which)) { return false }
+    if real.losses.any(which => not guessed.losses.has(which)) { return false }
   }
 
   true

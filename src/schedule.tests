@@ -170,7 +170,7 @@ fn tick_by_tick(steps: [Step]) -> List<(Int, Bool)?> {
     results.push(found)
     (time, _) = found else continue
     happened.push((step.machine, time))
-    if step.message is some(sent) and not sent.is_lost { arrivals[index] = time + sent.takes }
+    if step.message is some(sent) and not sent.loses(0) { arrivals[index] = time + sent.takes }
   }
 
   results

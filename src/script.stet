@@ -4,7 +4,7 @@ part proofs/script
 import unicode
 import ./meaning
 import ./rehearsal { Rehearsal }
-import ./sentence { Action, Packet, Wording }
+import ./sentence { Action, CopiesOf, Packet, WhichCopies, Wording }
 import ./words { Mistake, Ticks }
 
 // A line on which a machine does something. A machine is a position in `Script.machines`, and a
@@ -25,13 +25,17 @@ pub type Trigger =
   | arrivals(List<Size>)
   | timeout(limit: Ticks, awaited: Size?)
 
-pub data Message { label: Text, to: Size, takes: Ticks, is_lost: Bool }
+pub data Message { label: Text, to: Size, takes: Ticks, losses: List<WhichCopies> }
+
+pub fn Message.loses(self, nth: Int) -> Bool { @losses.any(which => which.includes(nth)) }
+
+pub data Loss { message: Size, which: WhichCopies }
 
 pub data Script {
   machines: List<Text> = [],
   steps: List<Step> = [],
-  // For each line such as "reply is lost", the message that it names.
-  losses: Map<Size, Size> = Map(),
+  // For each line such as "reply is lost", the copies that it names.
+  losses: Map<Size, Loss> = Map(),
   // Why each line that was left out can't be used.
   mistakes: Map<Size, Text> = Map(),
 }
@@ -73,7 +77,7 @@ type Reader {
   last_lost: Size? = none,
   // By line. The first are for whether a loss starts a timer, and the others for the rehearsal.
   guesses: [Guess],
-  rehearsal_guesses: [Guess],
+  rehearsal_guesses: [CopyGuesses],
   last_guessed_lost: Size? = none,
   last_guessed_to_add_messages: Size? = none,
   // How many steps are above the last wait that went by the guesses.
@@ -103,23 +107,26 @@ table Guess.revised(self, is_lost: Bool) -> Guess {
   _           | true  => :lost
 }
 
+// The rehearsal needs to know when a message arrives, and so which of its copies are lost.
+type CopyGuesses = List<(WhichCopies, Guess)>
+
 // Whether a wait ran out depends on the losses, wherever they're written. So a text that needs the
 // rehearsal is read again if that had the wrong ones.
 pub fn read(text: Str) -> Script {
   claim meaning.is_reading_of(result, text.lines())
 
   lines = text.lines()
-  var guesses = List.filled(lines.size, Guess.not_lost)
+  var guesses = List<CopyGuesses>.filled(lines.size, [])
   loop {
     (found, rehearsed) = settle_timers(lines, guesses)
     if rehearsed.has_the_losses_of(found.steps) { return found }
-    if not revise(edit guesses, found.steps) { return found }
+    if not revise_copies(edit guesses, found.steps) { return found }
   }
 }
 
 // A timed wait can depend on a loss that's written below it, and which message that loss names
 // depends on the lines in between. A text like that is read until the guesses about it are right.
-fn settle_timers(lines: [Str], rehearsal_guesses: [Guess]) -> (Script, Rehearsal) {
+fn settle_timers(lines: [Str], rehearsal_guesses: [CopyGuesses]) -> (Script, Rehearsal) {
   claim meaning.is_reading_of(result.0, lines)
 
   first = read_lines(lines, List.filled(lines.size, Guess.not_lost), rehearsal_guesses)
@@ -133,7 +140,7 @@ fn settle_timers(lines: [Str], rehearsal_guesses: [Guess]) -> (Script, Rehearsal
   }
 }
 
-fn read_lines(lines: [Str], guesses: [Guess], rehearsal_guesses: [Guess]) -> Reader {
+fn read_lines(lines: [Str], guesses: [Guess], rehearsal_guesses: [CopyGuesses]) -> Reader {
   claim meaning.is_reading_of(result.script, lines)
 
   var reader = Reader { guesses, rehearsal_guesses }
@@ -162,26 +169,32 @@ fn read_lines(lines: [Str], guesses: [Guess], rehearsal_guesses: [Guess]) -> Rea
   reader
 }
 
-fn apply_losses(edit steps: [Step], losses: Map<Size, Size>) {
+fn apply_losses(edit steps: [Step], losses: Map<Size, Loss>) {
   claim differ_only_in_losses(old steps, steps)
   claim every index, step in steps {
-    (step.message?.is_lost == true)
-      == ((old steps)[index].message?.is_lost == true or any _, lost in losses { lost == index })
+    every which: WhichCopies {
+      meaning.has_loss(step, which)
+        == (meaning.has_loss((old steps)[index], which)
+          or meaning.is_named_in(losses, index, which))
+    }
   }
 
-  for _, index in losses {
-    edit message = steps[index].message else panic("only a step that sends has a name")
-    message.is_lost = true
+  for _, loss in losses {
+    edit message = steps[loss.message].message else panic("only a step that sends has a name")
+    _ = message.losses.push_unique(loss.which)
   }
 }
+
+// Returns true if none of the message's copies can get through.
+fn is_lost(steps: [Step], message: Size) -> Bool { steps[message].message?.loses(0) == true }
 
 // Returns true if any guess now says something else.
 fn revise(edit guesses: [Guess], steps: [Step]) -> Bool {
   var has_changed = false
-  for step in steps {
-    message = step.message else continue
+  for index, step in steps {
+    if step.message is none { continue }
     guess = guesses[step.line]
-    revised = guess.revised(message.is_lost)
+    revised = guess.revised(is_lost(steps, index))
     if revised.is_lost != guess.is_lost or revised.adds_messages != guess.adds_messages {
       has_changed = true
     }
@@ -192,12 +205,31 @@ fn revise(edit guesses: [Guess], steps: [Step]) -> Bool {
   has_changed
 }
 
+fn revise_copies(edit guesses: [CopyGuesses], steps: [Step]) -> Bool {
+  var has_changed = false
+  for step in steps {
+    message = step.message else continue
+    edit known = guesses[step.line]
+    for which in message.losses {
+      if known.all(((other, _)) => other != which) { known.push((which, :not_lost)) }
+    }
+
+    for edit (which, guess) in known {
+      revised = guess.revised(message.losses.has(which))
+      if revised != guess { has_changed = true }
+      guess = revised
+    }
+  }
+
+  has_changed
+}
+
 // Once the other guesses have settled, no timer may go by a loss that has stayed with another
 // message. Returns true if there was one.
 fn rule_out(edit guesses: [Guess], steps: [Step]) -> Bool {
   var has_changed = false
-  for step in steps {
-    if guesses[step.line] is :taken_over and step.message?.is_lost == false {
+  for index, step in steps {
+    if guesses[step.line] is :taken_over and not is_lost(steps, index) {
       guesses[step.line] = :ruled_out
       has_changed = true
     }
@@ -216,9 +248,9 @@ fn Reader.read_line(edit self, line: Size, content: Str) {
   }
 
   claim if succeeds { sentence.parse(content) returns _ }
-  claim if succeeds and sentence.parse(content) returns :loss(name) {
-    @script.losses.get(line) is some(message)
-      and meaning.is_last_with_name(@script.steps, message, name)
+  claim if succeeds and sentence.parse(content) returns :loss(name, copies_of) {
+    @script.losses.get(line) is some(loss)
+      and meaning.is_loss_of(@script.steps, loss, name, copies_of)
   } else {
     @script.losses.get(line) == (old @script.losses).get(line)
   }
@@ -230,7 +262,7 @@ fn Reader.read_line(edit self, line: Size, content: Str) {
   match sentence.parse(content) {
     :blank => {}
     :machines(names) => @declare(names)
-    :loss(name) => @lose(line, name)
+    :loss(name, copies_of) => @lose(line, name, copies_of)
     :action(action) => @act(line, action)
   }
 }
@@ -246,13 +278,29 @@ fn Reader.declare(edit self, names: [Text]) {
   for name in names { _ = @add_machine(name) }
 }
 
-fn Reader.lose(edit self, line: Size, name: Str) {
+fn Reader.lose(edit self, line: Size, name: Str, copies_of: CopiesOf?) {
   proved require @is_in_step()
 
-  index = @messages_named(name).last() else fail Mistake { message: "No line above sends {name}." }
-  @script.losses[line] = index
-  @last_lost = max(index, @last_lost else index)
-  if index < @steps_in_doubt { @has_late_loss = true }
+  loss = @find_loss(name, copies_of)
+  @script.losses[line] = loss
+  if loss.which.includes(0) { @note_lost(loss.message) }
+}
+
+fn Reader.note_lost(edit self, message: Size) {
+  @last_lost = max(message, @last_lost else message)
+  if message < @steps_in_doubt { @has_late_loss = true }
+}
+
+fn Reader.find_loss(self, whole: Str, copies_of: CopiesOf?) -> Loss {
+  proved require are_names_of(@messages_by_key, @script.steps)
+  claim if succeeds { meaning.is_loss_of(@script.steps, result, whole, copies_of) }
+
+  if @messages_named(whole).last() is some(message) { return Loss { message, which: :first } }
+  if copies_of is some(named) and @messages_named(named.name).last() is some(message) {
+    return Loss { message, which: named.which }
+  }
+
+  fail Mistake { message: "No line above sends {whole}." }
 }
 
 // Everything that can fail comes before the first change, so a mistake doesn't add a column.
@@ -357,7 +405,8 @@ fn Reader.other_step(edit self, line: Size, action: Action) -> Step {
 }
 
 fn Message.new(packet: Packet, to: Size) -> Message {
-  Message { label: packet.label, to, takes: packet.takes, is_lost: packet.is_lost }
+  losses: List<WhichCopies> = if packet.is_lost { [:first] } else { [] }
+  Message { label: packet.label, to, takes: packet.takes, losses }
 }
 
 fn Reader.stated_trigger(edit self, action: Action) -> Trigger? {
@@ -407,10 +456,13 @@ fn Reader.waits_in_vain(edit self, action: Action, name: Text) -> Bool {
 fn Reader.is_used_up(edit self, message: Size) -> Bool {
   if @waited_for.has(message) { return true }
   wait = @last_timed_waits.get(message) else return false
-  not @rehearsal.times_out(
-    @script.steps[..wait + 1],
-    step => @rehearsal_guesses[step.line] is :lost,
-  )
+  not @rehearsal.times_out(@script.steps[..wait + 1], step => {
+    @rehearsal_guesses[step.line].filter_map(((which, guess)) => if guess is :lost {
+      which
+    } else {
+      none
+    })
+  })
 }
 
 // A line that doesn't say when it happens follows from the last message to its machine. It may also
@@ -542,9 +594,9 @@ fn Reader.note_for_timers(edit self) {
     :timeout(_, none) | :meanwhile | :at(_) => {}
   }
 
-  message = step.message else return
+  if step.message is none { return }
   @last_sent[step.machine] = index
-  if message.is_lost { @last_lost = index }
+  if is_lost(@script.steps, index) { @last_lost = index }
   if @guesses[step.line].is_lost { @last_guessed_lost = index }
   if @guesses[step.line].adds_messages { @last_guessed_to_add_messages = index }
 }

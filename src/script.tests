@@ -12,14 +12,17 @@ test "machines get columns as they're named, in any case, unless they're listed"
 
 test "a loss applies to the last message above with that name" {
   script = read("a sends x to b\n\na sends x to b\nX is lost\na sends x to b")
-  expect script.steps.map(step => step.message?.is_lost == true) == [false, true, false]
-  expect script.losses == Map.of_pairs([(3, 1)])
+  expect script.steps.map(step => step.message?.loses(0) == true) == [false, true, false]
+  expect script.losses == Map.of_pairs([(3, Loss { message: 1, which: :first })])
 }
 
 test "'reply' means the last message that's a reply or has that label" {
-  expect read("a sends x to b\nb replies with y\na sends z to b\nreply is lost").losses[3] == 1
-  expect read("a sends reply to b\nb replies with y\nreply is lost").losses[2] == 1
-  expect read("a sends x to b\nb replies with y\na sends Reply to b\nreply is lost").losses[3] == 2
+  expect read("a sends x to b\nb replies with y\na sends z to b\nreply is lost").losses[3].message
+    == 1
+  expect read("a sends reply to b\nb replies with y\nreply is lost").losses[2].message == 1
+  expect read(
+    "a sends x to b\nb replies with y\na sends Reply to b\nreply is lost"
+  ).losses[3].message == 2
 }
 
 test "in a wait or an answer, 'reply' only means a message to that machine" {
@@ -72,11 +75,11 @@ test "a loss that passes over a flagged line counts for a wait above" {
 
 test "a timer can't be set off by the loss of a message that it leads to" {
   direct = read("a sends x to b\n{retry}\nx is lost")
-  expect direct.mistakes.keys() == [1] and direct.losses[2] == 0
+  expect direct.mistakes.keys() == [1] and direct.losses[2].message == 0
 
   ask = "when ack arrives or timeout 6, a sends y to c"
   indirect = read("a sends x to b\n{ask}\nc replies with x\nx is lost")
-  expect indirect.mistakes.keys() == [1, 2] and indirect.losses[3] == 0
+  expect indirect.mistakes.keys() == [1, 2] and indirect.losses[3].message == 0
 }
 
 test "a line that goes without its timer is told to move the loss, and that mends it" {
@@ -162,5 +165,12 @@ test "a loss that would change which message it names is read in the end" {
   script =
     read((lines[..] + ["a replies with z", "b answers z with ack", "ack is lost"]).join("\n"))
   expect script.steps[4].trigger == :timeout(6, none)
-  expect script.mistakes.keys() == [6] and script.losses[7] == 0
+  expect script.mistakes.keys() == [6] and script.losses[7].message == 0
+}
+
+test "the loss of a copy that never leaves starts no timer" {
+  (send, wait) = ("a sends x to b", "a waits for ack, timeout 6")
+  expect last_trigger([send, wait, "{each("copy 1", "every copy")} of x is lost"])
+    == :timeout(6, none)
+  expect read("{send}\ncopy 2 of x is lost\n{wait}\ncopy 3 of x is lost").mistakes.keys() == [2]
 }

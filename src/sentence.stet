@@ -6,7 +6,31 @@ const usual_takes = 1
 
 pub const usual_reply_label = "reply"
 
-pub type Sentence = blank | machines(List<Text>) | loss(message: Text) | action(Action)
+const max_tries = 99
+
+pub type CopyNumber = Int where 1 <= it <= max_tries
+
+pub type Sentence =
+  | blank
+  | machines(List<Text>)
+  // Only the lines above can tell whether "copy 2 of data" is a whole name, so this has it both
+  // ways.
+  | loss(name: Text, CopiesOf?)
+  | action(Action)
+
+pub data CopiesOf { which: WhichCopies, name: Text }
+
+// A plain loss is of the `first`. Unlike `numbered(1)`, it isn't flagged if that never leaves.
+pub type WhichCopies = first | numbered(CopyNumber) | every_copy
+
+// `nth` counts from 0.
+pub fn WhichCopies.includes(self, nth: Int) -> Bool {
+  match self {
+    :first => nth == 0
+    :numbered(number) => nth == number - 1
+    :every_copy => true
+  }
+}
 
 // A machine waits for `start`, then for `delay` more, and then does `deed`.
 pub data Action { machine: Text, start: Start = :unstated, delay: Ticks = 0, deed: Deed }
@@ -62,11 +86,22 @@ pub fn parse(line: Str) -> Sentence {
   if words.find(verbs) is none {
     if words.accept_any(["machines", "machines:"]) { return :machines(read_machines(edit words)) }
     if words.find(loss_phrases) is some(size) and size + 2 == words.size() {
-      return :loss(words.read_name(size))
+      return :loss(words.name(0, size), copies_of(words, size))
     }
   }
 
   :action(read_action(edit words))
+}
+
+// Reads the first `size` tokens as "copy 2 of NAME" or "every copy of NAME", if they say that.
+fn copies_of(words: Words, size: Size) -> CopiesOf? {
+  start = if words.has(0, "the") { 1 } else { 0 }
+  if size <= start + 3 or not words.has(start + 2, "of") { return none }
+
+  name = words.name(start + 3, size)
+  if words.has(start, "every copy") { return CopiesOf { which: :every_copy, name } }
+  if not words.has(start, "copy") { return none }
+  CopiesOf { which: :numbered(try CopyNumber.of(try words.number(start + 1))), name }
 }
 
 fn read_machines(edit words: Words) -> List<Text> {

@@ -248,7 +248,7 @@ fn timed_wait(parsed: Script, outcomes: [Outcome], lines: [Str], line: Size) -> 
   })
 
   last_sent = above.find_last_where(step => step.machine == machine and step.message is not none)
-  lost = above[(last_sent else above.size)..].filter(step => step.message?.is_lost == true)
+  lost = above[(last_sent else above.size)..].filter(step => step.message?.loses(0) == true)
   var is_fresh = meant is not none
   for at, step in above {
     if meant is some(message) and uses_up(step, outcomes[at], message) { is_fresh = false }
@@ -277,7 +277,7 @@ fn takes_over(text: Str, wait: TimedWait, lost: Size) -> Bool {
   }
 
   with_timer = script.read(lines.join("\n"))
-  with_timer.steps.first_where(step => step.line == lost)?.message?.is_lost == false
+  with_timer.steps.first_where(step => step.line == lost)?.message?.loses(0) == false
 }
 
 fn names_sent_by(content: Str) -> List<Text> {
@@ -293,9 +293,9 @@ fn names_sent_by(content: Str) -> List<Text> {
 // have sent the same name.
 fn passes_a_namesake(text: Str, parsed: Script, lost: Size) -> Bool {
   lines = text.lines()
-  parsed.losses.any((written, step) => {
-    :loss(name) = sentence.parse(lines[written]) else panic("only a loss names a message")
-    parsed.steps[step].line == lost and parsed.mistakes.any((flagged, _) => {
+  parsed.losses.any((written, loss) => {
+    :loss(name, _) = sentence.parse(lines[written]) else panic("only a loss names a message")
+    parsed.steps[loss.message].line == lost and parsed.mistakes.any((flagged, _) => {
       lost < flagged < written and names_sent_by(lines[flagged]).has(name)
     })
   })

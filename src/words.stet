@@ -139,6 +139,11 @@ pub fn Words.read_name(edit self, count: Size) -> Text {
   name
 }
 
+pub fn Words.number(self, at: Int) -> u64? {
+  some(:word(word)) = @tokens.get(@next + at) else return none
+  word.to_u64()
+}
+
 pub fn Words.read_ticks(edit self, keyword: Str) -> Ticks {
   digits = if @tokens.get(@next) is some(:word(word)) { word } else { "" }
   if digits.is_empty() or not digits.bytes.all(byte => byte.is_digit()) {

@@ -39,7 +39,9 @@ spec fn fits(machines: [Text], above: [Step], step: Step, action: Action) -> Boo
 }
 
 spec fn is_lost_as_said(step: Step) -> Bool {
-  (step.message?.is_lost == true) == meaning.says_lost(step)
+  every which: WhichCopies {
+    meaning.has_loss(step, which) == meaning.says_lost(step, which)
+  }
 }
 
 spec fn all_but_last(steps: [Step]) -> [Step] { steps[..max(steps.size - 1, 0)] }
@@ -169,12 +171,12 @@ proof fn a_line_keeps_the_losses(before: Script, after: Script, lines: [Str], li
   }
 
   require every other, _ in before.mistakes { after.mistakes.has(other) }
-  require if after.losses.get(line) is some(message) and not before.losses.has(line) {
-    sentence.parse(lines[line]) returns :loss(name)
-      and meaning.is_last_with_name(before.steps, message, name)
+  require if after.losses.get(line) is some(loss) and not before.losses.has(line) {
+    sentence.parse(lines[line]) returns :loss(name, copies_of)
+      and meaning.is_loss_of(before.steps, loss, name, copies_of)
   }
 
-  require if sentence.parse(lines[line]) returns :loss(_) {
+  require if sentence.parse(lines[line]) returns :loss(..) {
     after.mistakes.has(line) or after.losses.has(line)
   }
 
@@ -195,7 +197,8 @@ spec fn differ_only_in_losses(before: [Step], after: [Step]) -> Bool {
   before.size == after.size and every index, step in before {
     after[index] == step
       or (step.message is some(sent)
-        and after[index] == Step { ..step, message: Message { ..sent, is_lost: true } })
+        and after[index].message is some(now)
+        and after[index] == Step { ..step, message: Message { ..sent, losses: now.losses } })
   }
 }
 
