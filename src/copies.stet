@@ -1,5 +1,6 @@
 // Works out when each copy of a message leaves.
 import ./script { Message }
+import ./sentence { Retry }
 import ./words { Ticks }
 
 // One copy of a message.
@@ -10,17 +11,35 @@ pub data Flight {
   is_lost: Bool,
 } where time <= due
 
-// All that one line sends, in the order that it leaves.
-pub data Sending { flights: List<Flight> = [] }
+// All that one line sends, in the order that it leaves, and when its sender gives up, if it does.
+pub data Sending { flights: List<Flight> = [], gives_up: Ticks? = none }
 
-// Returns none if a time is too large for an Int.
+// This and the functions below return none if a time is too large for an Int.
 pub fn once(message: Message, time: Ticks) -> Sending? {
   claim if result is some(sending) {
     are_copies_of(sending.flights, message, time) and sending.flights.size == 1
   }
 
-  due = try time.checked_add(message.takes)
-  Sending { flights: [Flight { time, due, is_lost: message.loses(0) }] }
+  Sending { flights: [try launch(message, 0, time)] }
+}
+
+// Returns every try, as it would be with no answer.
+pub fn retried(message: Message, time: Ticks, retry: Retry) -> Sending? {
+  claim if result is some(sending) {
+    are_copies_of(sending.flights, message, time) and follows_the_timer(sending, retry)
+  }
+
+  var flights = List<Flight>(), next = time
+  for nth in 0..retry.tries {
+    flights.push(try launch(message, nth, next))
+    next = try next.checked_add(retry.interval)
+  }
+
+  Sending { flights, gives_up: next }
+}
+
+fn launch(message: Message, nth: Int, time: Ticks) -> Flight? {
+  Flight { time, due: try time.checked_add(message.takes), is_lost: message.loses(nth) }
 }
 
 // A message arrives when the first copy to get through does.
@@ -35,4 +54,16 @@ pub spec fn are_copies_of(flights: [Flight], message: Message, time: Int) -> Boo
     and every later in 0..flights.size {
       every earlier in 0..later { flights[earlier].time <= flights[later].time }
     }
+}
+
+// The next copy leaves just when the timer runs out with a try left. With none, the sender gives
+// up.
+pub spec fn follows_the_timer(sending: Sending, retry: Retry) -> Bool {
+  every nth, flight in sending.flights {
+    if nth + 1 < retry.tries {
+      sending.flights.get(nth + 1)?.time == flight.time + retry.interval
+    } else {
+      sending.flights.size == nth + 1 and sending.gives_up == flight.time + retry.interval
+    }
+  }
 }

@@ -60,7 +60,7 @@ pub fn Diagram.new(text: Str) -> Diagram {
   // Each arrow has its label. Every label has room, and no slope strays into the labels' bands.
   claim every id, arrow in result.arrows {
     result.captions.get(arrow.first_row) is some(its)
-      and result.script.steps.get(id.step)?.message?.label == its.text
+      and is_label_of(its.text, result.script.steps, id)
   }
 
   claim every _, its in result.captions { has_room(its, result.columns) }
@@ -133,6 +133,15 @@ spec fn Diagram.is_delivered(self, message: Size) -> Bool {
     }
 }
 
+spec fn is_label_of(text: Str, steps: [Step], id: CopyId) -> Bool {
+  sent = steps.get(id.step)?.message else return false
+  if id.nth == 0 {
+    text == sent.label
+  } else {
+    text.bytes == sent.label.bytes + " (".bytes + signed_decimal(id.nth + 1) + ")".bytes
+  }
+}
+
 spec fn has_room(its: Caption, placed: [Column]) -> Bool {
   its.label.width == tui.display_width(its.text)
     and placed.get(its.label.machine) is some(column)
@@ -166,7 +175,7 @@ fn find_arrows(steps: [Step], rows: [Row]) -> Map<CopyId, Arrow> {
         }
       }
       :arrival | :loss => arrows[id].last_row = index
-      :timeout | :stuck => {}
+      :timeout | :retry | :give_up | :stuck => {}
     }
   }
 
@@ -177,7 +186,7 @@ fn find_captions(steps: [Step], rows: [Row]) -> Map<Size, Caption> {
   claim every _, its in result { its.label.width == tui.display_width(its.text) }
   claim every index, row in rows {
     if row.content is :event(id, :send) {
-      result.get(index) is some(its) and steps.get(id.step)?.message?.label == its.text
+      result.get(index) is some(its) and is_label_of(its.text, steps, id)
     }
   }
 
@@ -188,10 +197,15 @@ fn find_captions(steps: [Step], rows: [Row]) -> Map<Size, Caption> {
     captions[index] = match kind {
       :send => {
         message = steps[id.step].message else panic("only a message is sent")
-        caption(message.label, from, if message.to > from { :right } else { :left })
+        text = if id.nth == 0 { message.label } else { "{message.label} ({id.nth + 1})" }
+        caption(text, from, if message.to > from { :right } else { :left })
       }
       :arrival | :loss => continue
-      :timeout => caption("timeout", from, :right)
+      :timeout | :retry => caption("timeout", from, :right)
+      :give_up => {
+        message = steps[id.step].message else panic("only a message is retried")
+        caption("gives up on {message.label}", from, :right)
+      }
       :stuck => caption("stuck", from, :right)
     }
   }

@@ -65,7 +65,9 @@ fn events(lines: [Str]) -> List<Text> {
   diagram = Diagram.new(lines.join("\n"))
   names = diagram.script.machines
   diagram.rows.filter_map(row => match row.content {
-    :event(id, :timeout) => "{names[diagram.script.steps[id.step].machine]} times out {row.time}"
+    :event(id, :give_up) => "{names[diagram.script.steps[id.step].machine]} gives up {row.time}"
+    :event(id, :timeout | :retry) =>
+      "{names[diagram.script.steps[id.step].machine]} times out {row.time}"
     :event(id, :send) => {
       arrow = diagram.arrows[id]
       end = diagram.rows[arrow.last_row]
@@ -252,4 +254,48 @@ test "a whole name that reads like a copy still means its own message" {
 
   expect flags(lines).is_empty()
   expect events(lines) == ["please retry a>b 0-1", "copy 2 of please retry b>a 1-2 lost"]
+}
+
+const instant = "a sends x to b, takes 0, lost, retry every 2"
+
+test "a message that nobody answers is tried three times, which isn't flagged" {
+  expect flags([instant]).is_empty()
+  expect events([instant]) == [
+    "x a>b 0-0 lost",
+    "a times out 2",
+    "x (2) a>b 2-2",
+    "a times out 4",
+    "x (3) a>b 4-4",
+    "a gives up 6",
+  ]
+}
+
+test "other lines go by the first copy to get through, and the timer holds none of them up" {
+  lines = [instant, "a sends y to c", "b sends z to a"]
+  expect events(lines).has("y a>c 0-1") and events(lines).has("z b>a 2-3")
+  expect events(lines).last() == "a gives up 6"
+}
+
+test "a wait is flagged if every copy is lost" {
+  losses = each("every copy of x is lost", "copy 3 of x is lost\ncopy 2 of x is lost")
+  expect flags([instant, "b waits for x", losses])
+    == [(1, "b waits for x (line 1), which is lost, with no timeout.")]
+}
+
+test "a copy's label isn't a name" {
+  expect flags([instant, "x (2) is lost"]) == [(1, "No line above sends x (2).")]
+}
+
+test "a retry that's out of place or out of range is flagged, and isn't drawn" {
+  line = each(
+    "b replies, retry every 3",
+    "b waits for x, retry every 3",
+    "a sends y to b, retry every 0",
+    "a sends y to b, tries 2",
+    "a sends y to b, retry every 3, tries 100",
+    "a sends y to b, retry every 4000000000000000000",
+  )
+
+  expect flags(["a sends x to b", line]) is [(1, _)]
+  expect events(["a sends x to b", line]) == ["x a>b 0-1"]
 }

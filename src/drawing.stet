@@ -112,10 +112,10 @@ fn draw_row(diagram: Diagram, nearby: [Arrow], row: Size) -> List<Span> {
 
 fn draw_event(edit cells: [Cell], diagram: Diagram, row: Size, id: CopyId, kind: Kind) {
   step = id.step
-  if kind is :timeout | :stuck {
+  if kind is :timeout | :retry | :give_up | :stuck {
     lifeline = diagram.columns[diagram.script.steps[step].machine].lifeline
     cells[lifeline] = Cell {
-      glyph: if kind is :timeout { '*' } else { '?' },
+      glyph: if kind is :stuck { '?' } else { '*' },
       ink: caption_ink(kind),
       step,
     }
@@ -152,9 +152,9 @@ fn draw_level(edit cells: [Cell], one_end: Int, other_end: Int, stroke: Cell) {
 }
 
 table caption_ink(kind: Kind) -> Ink {
-  :timeout                   => :timer
-  :stuck                     => :alarm
-  :send or :arrival or :loss => :label
+  :timeout or :retry or :give_up => :timer
+  :stuck                         => :alarm
+  :send or :arrival or :loss     => :label
 }
 
 fn to_spans(cells: [Cell]) -> List<Span> {

@@ -60,6 +60,18 @@ test "a lost request, a timeout and a second try" {
     ]
 }
 
+test "a sender tries again, and then gives up" {
+  expect draw(["a sends x to b, lost, retry every 2, tries 2"]) == [
+    `time   a                     b`,
+    `   0   |- x -------------.   |`,
+    `   1   |                  X  |`,
+    `   2   *- timeout            |`,
+    `       |- x (2) ---------.   |`,
+    `   3   |                  '->|`,
+    `   4   *- gives up on x      |`,
+  ]
+}
+
 test "messages cross" {
   expect draw(["a sends FIN to b, takes 4", "meanwhile b sends FIN to a, takes 4"]) == [
     `time   a                     b`,
@@ -211,7 +223,8 @@ test "each name is whole and over its lifeline, and each mark is on its machine'
   for index, row in diagram.rows {
     :event(id, kind) = row.content else continue
     mark = match kind {
-      :timeout => "*- timeout"
+      :timeout | :retry => "*- timeout"
+      :give_up => "*- gives up on {diagram.script.steps[id.step].message?.label else "nothing"}"
       :stuck => "?- stuck"
       :send | :arrival | :loss => continue
     }

@@ -109,7 +109,14 @@ pub spec fn is_called(machines: [Text], machine: Size, name: Str) -> Bool {
 }
 
 spec fn carries(step: Step, packet: sentence.Packet) -> Bool {
-  step.message is some(sent) and sent.label == packet.label and sent.takes == packet.takes
+  step.message is some(sent)
+    and sent.label == packet.label
+    and sent.takes == packet.takes
+    and if packet.retry is some(retry) {
+      sent.repeats == :retried(retry)
+    } else {
+      sent.repeats is :once
+    }
 }
 
 pub spec fn waits_as_it_says(above: [Step], step: Step) -> Bool {

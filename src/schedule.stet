@@ -1,6 +1,6 @@
 // Works out when each step happens, or why it can't.
 import ./copies { Flight, Sending }
-import ./script { Step }
+import ./script { Message, Step }
 import ./words { Ticks }
 
 pub type Outcome =
@@ -106,8 +106,15 @@ fn time_step(earlier: [Outcome], step: Step, clock: Ticks, previous_time: Ticks)
 
   time = start.checked_add(step.delay) else return :too_late
   message = step.message else return :done(Timing { time, expired })
-  sending = copies.once(message, time) else return :too_late
+  sending = send(message, time) else return :too_late
   :done(Timing { time, expired, sending })
+}
+
+fn send(message: Message, time: Ticks) -> Sending? {
+  match message.repeats {
+    :once => copies.once(message, time)
+    :retried(retry) => copies.retried(message, time, retry)
+  }
 }
 
 // Returns none if the message is lost or never sent.

@@ -4,7 +4,7 @@ part proofs/script
 import unicode
 import ./meaning
 import ./rehearsal { Rehearsal }
-import ./sentence { Action, CopiesOf, Packet, WhichCopies, Wording }
+import ./sentence { Action, CopiesOf, Packet, Retry, WhichCopies, Wording }
 import ./words { Mistake, Ticks }
 
 // A line on which a machine does something. A machine is a position in `Script.machines`, and a
@@ -25,7 +25,15 @@ pub type Trigger =
   | arrivals(List<Size>)
   | timeout(limit: Ticks, awaited: Size?)
 
-pub data Message { label: Text, to: Size, takes: Ticks, losses: List<WhichCopies> }
+pub data Message {
+  label: Text,
+  to: Size,
+  takes: Ticks,
+  losses: List<WhichCopies>,
+  repeats: Repeats,
+}
+
+pub type Repeats = once | retried(Retry)
 
 pub fn Message.loses(self, nth: Int) -> Bool { @losses.any(which => which.includes(nth)) }
 
@@ -57,6 +65,8 @@ type Inbox {
 // A message that came back from a machine, and the last request to that machine above it.
 data Fetch { request: Size, response: Size }
 
+type LossesByMessage = Map<Size, List<WhichCopies>>
+
 type Reader {
   script: Script = Script {},
   inboxes: List<Inbox> = [],
@@ -73,6 +83,7 @@ type Reader {
   // By message.
   last_timed_waits: Map<Size, Size> = Map(),
   rehearsal: Rehearsal = Rehearsal.new(),
+  unapplied_losses: LossesByMessage = Map(),
   // The last message that the lines so far have lost.
   last_lost: Size? = none,
   // By line. The first are for whether a loss starts a timer, and the others for the rehearsal.
@@ -186,7 +197,26 @@ fn apply_losses(edit steps: [Step], losses: Map<Size, Loss>) {
 }
 
 // Returns true if none of the message's copies can get through.
-fn is_lost(steps: [Step], message: Size) -> Bool { steps[message].message?.loses(0) == true }
+fn is_lost(steps: [Step], message: Size, unapplied: LossesByMessage = Map()) -> Bool {
+  count_survivors(steps, message, unapplied) == 0
+}
+
+// Returns how many copies would get through if every try were made.
+fn count_survivors(steps: [Step], index: Size, unapplied: LossesByMessage) -> Int {
+  message = steps[index].message else panic("only a message can be lost")
+  count: Int = match message.repeats {
+    :once => 1
+    :retried(retry) => retry.tries
+  }
+
+  more: [WhichCopies] = if unapplied.get(index) is some(losses) { losses } else { [] }
+  var survivors = 0
+  for nth in 0..count {
+    if not message.loses(nth) and not more.any(which => which.includes(nth)) { survivors += 1 }
+  }
+
+  survivors
+}
 
 // Returns true if any guess now says something else.
 fn revise(edit guesses: [Guess], steps: [Step]) -> Bool {
@@ -283,10 +313,12 @@ fn Reader.lose(edit self, line: Size, name: Str, copies_of: CopiesOf?) {
 
   loss = @find_loss(name, copies_of)
   @script.losses[line] = loss
-  if loss.which.includes(0) { @note_lost(loss.message) }
+  _ = @unapplied_losses.get_or_insert(loss.message, []).push_unique(loss.which)
+  @note_if_lost(loss.message)
 }
 
-fn Reader.note_lost(edit self, message: Size) {
+fn Reader.note_if_lost(edit self, message: Size) {
+  if not is_lost(@script.steps, message, @unapplied_losses) { return }
   @last_lost = max(message, @last_lost else message)
   if message < @steps_in_doubt { @has_late_loss = true }
 }
@@ -406,7 +438,8 @@ fn Reader.other_step(edit self, line: Size, action: Action) -> Step {
 
 fn Message.new(packet: Packet, to: Size) -> Message {
   losses: List<WhichCopies> = if packet.is_lost { [:first] } else { [] }
-  Message { label: packet.label, to, takes: packet.takes, losses }
+  repeats: Repeats = if packet.retry is some(retry) { :retried(retry) } else { :once }
+  Message { label: packet.label, to, takes: packet.takes, losses, repeats }
 }
 
 fn Reader.stated_trigger(edit self, action: Action) -> Trigger? {

@@ -174,3 +174,19 @@ test "the loss of a copy that never leaves starts no timer" {
     == :timeout(6, none)
   expect read("{send}\ncopy 2 of x is lost\n{wait}\ncopy 3 of x is lost").mistakes.keys() == [2]
 }
+
+test "a retried message only starts a timer if all its copies are lost, above the wait or below" {
+  (send, wait) = ("a sends x to b, retry every 2, tries 2", "a waits for ack, timeout 6")
+  (one, other) = ("x is lost", "copy 2 of x is lost")
+  all_lost =
+    each("{one}\n{other}\n{wait}", "{one}\n{wait}\n{other}", "{wait}\nevery copy of x is lost")
+  expect last_trigger([send, all_lost]) == :timeout(6, none)
+  expect read("{send}\n{each("{one}\n{wait}", "\n{wait}\n{other}")}").mistakes.keys() == [2]
+}
+
+test "which copies are lost below decides whether an earlier wait ran out" {
+  wait = "a waits for ack, timeout 6"
+  lines = ["b sends ack to a, retry every 4", wait, "a sends x to b, lost", wait, "ack is lost"]
+  expect last_trigger(lines) == :timeout(6, none)
+  expect last_trigger(lines + ["copy 2 of ack is lost"]) == :timeout(6, 0)
+}

@@ -6,6 +6,8 @@ const usual_takes = 1
 
 pub const usual_reply_label = "reply"
 
+// A line with "retry every" has this many tries if it doesn't say.
+const usual_tries = 3
 const max_tries = 99
 
 pub type CopyNumber = Int where 1 <= it <= max_tries
@@ -53,7 +55,16 @@ pub type Deed =
 // One way to divide a reply's words, as in "answers NAME with LABEL to RECIPIENT".
 pub data Wording { name: Text?, label: Text, recipient: Text? = none }
 
-pub data Packet { label: Text, takes: Ticks = usual_takes, is_lost: Bool = false }
+pub data Packet {
+  label: Text,
+  takes: Ticks = usual_takes,
+  is_lost: Bool = false,
+  retry: Retry? = none,
+}
+
+pub type Interval = Int where it >= 1
+
+pub data Retry { interval: Interval, tries: CopyNumber }
 
 // The phrases around a line's main clause, which may come in any order.
 type Details {
@@ -66,6 +77,8 @@ type Details {
   timeout: Ticks? = none,
   // Set by a timeout that's a wait by itself, and not a limit on the wait for a message.
   is_timer: Bool = false,
+  interval: Ticks? = none,
+  tries: Int? = none,
 }
 
 const verbs: [Str] = ["sends", "resends", "replies", "answers", "waits", "times out"]
@@ -128,7 +141,7 @@ fn read_action(edit words: Words) -> Action {
 
   machine = words.read_name(size)
   var deed = read_deed(edit words, edit details)
-  details.read(edit words)
+  details.read(edit words, is_closing: true)
   if words.size() > 0 {
     extra = words.read_name(words.clause_size())
     fail Mistake { message: "'{extra}' isn't understood here. If it's part of a name, use quotes." }
@@ -139,10 +152,12 @@ fn read_action(edit words: Words) -> Action {
     fail Mistake { message: "A reply leaves when its message arrives. To delay it, add 'after 2'." }
   }
 
+  retry = details.retry(deed)
   match edit deed {
     :send(_, packet) | :reply(_, packet, _) => {
       packet.takes = details.takes else usual_takes
       packet.is_lost = details.is_lost
+      packet.retry = retry
     }
     :wait => if details.takes is not none or details.is_lost {
       fail Mistake { message: "Only a message can take time or be lost, and this line sends none." }
@@ -244,9 +259,10 @@ fn read_last_name(edit words: Words, what: Str) -> Text {
 fn last_name_size(words: Words) -> Size { words.find(detail_words) else words.clause_size() }
 
 // Reads as many details as come next.
-fn Details.read(edit self, edit words: Words) {
+fn Details.read(edit self, edit words: Words, is_closing: Bool = false) {
   loop {
-    if words.accept_comma() or words.accept_any(joining_words) { continue }
+    // Anywhere else, the words of a retry may be part of a name.
+    if skip_separators(edit words) and is_closing and @accept_retry(edit words) { continue }
 
     if words.accept("takes") {
       set_once(edit @takes, words.read_ticks("takes"), "takes")
@@ -273,6 +289,30 @@ fn Details.read(edit self, edit words: Words) {
       return
     }
   }
+}
+
+// Returns true if there was a comma.
+fn skip_separators(edit words: Words) -> Bool {
+  var has_comma = false
+  loop {
+    if words.accept_comma() {
+      has_comma = true
+    } else if not words.accept_any(joining_words) {
+      return has_comma
+    }
+  }
+}
+
+fn Details.accept_retry(edit self, edit words: Words) -> Bool {
+  if words.accept("retry every") {
+    set_once(edit @interval, words.read_ticks("retry every"), "retry every")
+  } else if words.accept("tries") {
+    set_once(edit @tries, words.read_ticks("tries"), "tries")
+  } else {
+    return false
+  }
+
+  true
 }
 
 fn Details.read_timer(edit self, edit words: Words) {
@@ -308,6 +348,23 @@ fn Details.start(self) -> Start {
   if @awaited is some(message) { return :arrival(message) }
   if @at is some(time) { return :at(time) }
   if @is_meanwhile { :meanwhile } else { :unstated }
+}
+
+fn Details.retry(self, deed: Deed) -> Retry? {
+  if @interval is none and @tries is none { return none }
+  if deed is not :send(..) {
+    fail Mistake { message: "Only a line with 'sends' or 'resends' can retry." }
+  }
+
+  ticks = @interval else fail Mistake {
+    message: "'tries' goes with 'retry every', as in 'retry every 6, tries 3'.",
+  }
+
+  interval = Interval.of(ticks) else fail Mistake { message: "'retry every' needs at least 1." }
+  tries = CopyNumber.of(@tries else usual_tries)
+    else fail Mistake { message: "'tries' needs a number from 1 to {max_tries}." }
+
+  Retry { interval, tries }
 }
 
 fn set_once<T: Owned>(edit detail: T?, take value: T, keyword: Str) {

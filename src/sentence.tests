@@ -72,6 +72,42 @@ test "a line can say when it starts, at either end" {
   expect action("after timeout 8, a sends x to b").start == :timeout(8, none)
 }
 
+test "a retry's phrases may come in any order with the other closing ones" {
+  line = each(
+    "a sends x to b, takes 2, retry every 6, tries 99",
+    "a resends x to b, Tries 99, takes 2, and retry every 6.",
+    "takes 2, a sends x to b, retry every 6, tries 99 # at most",
+  )
+
+  retry = Retry { interval: 6, tries: 99 }
+  expect action(line).deed == :send("b", Packet { label: "x", takes: 2, retry })
+  expect action("a sends x to b, retry every 1").deed
+    == :send("b", Packet { label: "x", retry: Retry { interval: 1, tries: 3 } })
+}
+
+test "a retry's words are part of a name, unless they follow a closing comma" {
+  name = each("tries", "tries 2", "retry every 3")
+  expect action("at 1, {name} sends {name} to b {name}")
+    == Action { machine: name, start: :at(1), deed: :send("b {name}", Packet { label: name }) }
+}
+
+test "a mistake in a retry says what to write" {
+  (ending, start) = each(
+    ("retry every 0", "'retry every' needs at least 1"),
+    ("retry every", "'retry every' needs a whole number"),
+    ("tries 2", "'tries' goes with 'retry every'"),
+    ("retry every 3, tries 0", "'tries' needs a number from 1 to 99"),
+    ("retry every 3, tries 100", "'tries' needs a number from 1 to 99"),
+    ("retry every 3, retry every 3", "A line can have only one 'retry every'"),
+    ("tries 2, retry every 3, tries 2", "A line can have only one 'tries'"),
+    ("retry every 3 tries 2", "'tries 2' isn't understood here"),
+  )
+
+  expect mistake("a sends x to b, {ending}").starts_with(start)
+  line = "{each("b replies", "b waits 2")}, {each("tries 2", "retry every 3")}"
+  expect mistake(line).starts_with("Only a line with 'sends'")
+}
+
 test "a machine can wait without sending" {
   expect action("a waits for y") == Action { machine: "a", start: :arrival("y"), deed: :wait }
   expect action("a waits 2") == Action { machine: "a", delay: 2, deed: :wait }
@@ -220,6 +256,7 @@ test "nothing lets a reply start without its message" {
 const vocabulary: [Str] = [
   "a", "b", "3", ",", "\"", "the", "sends", "to", "replies", "answers", "with", "waits", "for",
   "times out", "after", "at", "when", "arrives", "timeout", "takes", "is", "lost", "or", "machines",
+  "retry every", "tries", "copy", "every", "of",
 ]
 
 test "no stray keyword gives a machine or a message an empty name" {

@@ -6,8 +6,9 @@ import ./words { Ticks }
 // A quiet stretch of up to this many ticks is drawn to scale. A longer one takes a single row.
 const max_idle_rows = 9
 
-// Within one tick, a copy's events are in the order of these cases.
-pub type Kind = timeout | send | arrival | loss | stuck
+// Within one tick, a copy's events are in the order of these cases. A `retry` is the timeout that
+// sets the copy off.
+pub type Kind = timeout | retry | send | arrival | loss | give_up | stuck
 
 // One copy of a step's message, counting from 0. The marks of the step's own wait go with the
 // first.
@@ -48,6 +49,11 @@ fn add_events(edit events: List<Event>, outcomes: [Outcome], step: Size) {
       for nth, flight in timing.sending.flights {
         add_flight(edit events, CopyId { step, nth }, flight)
       }
+
+      if timing.sending.gives_up is some(time) {
+        last = CopyId { step, nth: timing.sending.flights.size - 1 }
+        events.push(Event { time, id: last, kind: :give_up })
+      }
     }
     // One loss can hold up many lines, and only those that wait for it directly get a mark.
     :blocked(message, since) => if outcomes[message].flights().last() is some(flight) {
@@ -58,6 +64,7 @@ fn add_events(edit events: List<Event>, outcomes: [Outcome], step: Size) {
 }
 
 fn add_flight(edit events: List<Event>, id: CopyId, flight: Flight) {
+  if id.nth > 0 { events.push(Event { time: flight.time, id, kind: :retry }) }
   events.push(Event { time: flight.time, id, kind: :send })
   events.push(
     if flight.is_lost {
@@ -155,7 +162,9 @@ pub spec fn shows_just_what_happens(rows: [Row], outcomes: [Outcome]) -> Bool {
 pub spec fn time_of(outcomes: [Outcome], id: CopyId, kind: Kind) -> Int? {
   match (try outcomes.get(id.step), kind) {
     (:done(timing), :timeout) if id.nth == 0 => timing.expired
-    (:done(timing), _) => time_in_flight(try timing.sending.flights.get(id.nth), kind)
+    (:done(timing), :give_up) if id.nth + 1 == timing.sending.flights.size =>
+      timing.sending.gives_up
+    (:done(timing), _) => time_in_flight(try timing.sending.flights.get(id.nth), id.nth, kind)
     (:blocked(message, since), :stuck) if id.nth == 0 => {
       some(:done(timing)) = outcomes.get(message) else return none
       max(since, halfway(try timing.sending.flights.last()))
@@ -164,8 +173,9 @@ pub spec fn time_of(outcomes: [Outcome], id: CopyId, kind: Kind) -> Int? {
   }
 }
 
-pub spec fn time_in_flight(flight: Flight, kind: Kind) -> Int? {
+pub spec fn time_in_flight(flight: Flight, nth: Int, kind: Kind) -> Int? {
   match kind {
+    :retry if nth > 0 => flight.time
     :send => flight.time
     :arrival if not flight.is_lost => flight.due
     :loss if flight.is_lost => halfway(flight)

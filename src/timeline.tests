@@ -40,6 +40,11 @@ test "a loss is halfway, and whoever waits for it is marked" {
     == "0:send0 1 2:loss0 2:stuck1 3:timeout3"
 }
 
+test "a machine isn't stuck until the last copy is lost" {
+  expect summary("a sends x to b, retry every 2, tries 2\nb replies\nevery copy of x is lost")
+    == "0:send0 1:loss0 2:retry0 2:send0 3:loss0 3:stuck1 4:give_up0"
+}
+
 test "a message leaves below every arrival that it waits for" (lines: List<stories.Line>) {
   text = stories.text(lines)
   steps = script.read(text).steps
