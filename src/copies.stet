@@ -9,12 +9,14 @@ pub data Flight {
   // When it arrives, or would have if it weren't lost.
   due: Ticks,
   is_lost: Bool,
+  // On an answering line, which of the request's copies it answers.
+  answered: Size? = none,
 } where time <= due
 
 // All that one line sends, in the order that it leaves, and when its sender gives up, if it does.
 pub data Sending { flights: List<Flight> = [], gives_up: Ticks? = none }
 
-// This and the functions below return none if a time is too large for an Int.
+// This and the next three functions return none if a time is too large for an Int.
 pub fn once(message: Message, time: Ticks) -> Sending? {
   claim if result is some(sending) {
     are_copies_of(sending.flights, message, time) and sending.flights.size == 1
@@ -26,7 +28,7 @@ pub fn once(message: Message, time: Ticks) -> Sending? {
 // Returns every try, as it would be with no answer.
 pub fn retried(message: Message, time: Ticks, retry: Retry) -> Sending? {
   claim if result is some(sending) {
-    are_copies_of(sending.flights, message, time) and follows_the_timer(sending, retry)
+    are_copies_of(sending.flights, message, time) and follows_the_timer(sending, retry, [])
   }
 
   var flights = List<Flight>(), next = time
@@ -38,8 +40,42 @@ pub fn retried(message: Message, time: Ticks, retry: Retry) -> Sending? {
   Sending { flights, gives_up: next }
 }
 
+// Answers each copy of `request` that arrives, `delay` later but never before `time`.
+pub fn answering(message: Message, time: Ticks, delay: Ticks, request: [Flight]) -> Sending? {
+  claim if result is some(sending) { answer_each(sending.flights, time, delay, request) }
+
+  var flights = List<Flight>()
+  for answered, incoming in request {
+    if incoming.is_lost { continue }
+    ready = try incoming.due.checked_add(delay)
+    flight = try launch(message, flights.size, max(time, ready))
+    flights.push(Flight { ..flight, answered })
+  }
+
+  Sending { flights }
+}
+
 fn launch(message: Message, nth: Int, time: Ticks) -> Flight? {
   Flight { time, due: try time.checked_add(message.takes), is_lost: message.loses(nth) }
+}
+
+// Takes back the tries that the first answer to get through makes needless, and their answers. That
+// answer's own copy always stays, so this changes neither message's arrival.
+pub fn stop_retries(edit request: Sending, edit answers: Sending) {
+  back = answers.flights.first_where(answer => not answer.is_lost) else return
+  if request.gives_up is some(time) and time < back.due { return }
+
+  answered = back.answered else panic("an answering line's copies are answers")
+  count = max(answered + 1, request.count_until(flight => flight.time >= back.due))
+  request.flights.truncate(count)
+  request.gives_up = none
+  answers.flights.truncate(
+    answers.count_until(answer => answer.answered is some(nth) and nth >= count)
+  )
+}
+
+fn Sending.count_until(self, is_end: fn(Flight) -> Bool) -> Size {
+  @flights.find_where(is_end) else @flights.size
 }
 
 // A message arrives when the first copy to get through does.
@@ -56,14 +92,43 @@ pub spec fn are_copies_of(flights: [Flight], message: Message, time: Int) -> Boo
     }
 }
 
-// The next copy leaves just when the timer runs out with a try left. With none, the sender gives
-// up.
-pub spec fn follows_the_timer(sending: Sending, retry: Retry) -> Bool {
+// The next copy leaves just when the timer runs out with no answer back and a try left. With no try
+// left, the sender gives up instead.
+pub spec fn follows_the_timer(sending: Sending, retry: Retry, answers: [Flight]) -> Bool {
   every nth, flight in sending.flights {
-    if nth + 1 < retry.tries {
+    if is_answered_by(answers, nth, flight.time + retry.interval) {
+      sending.flights.size == nth + 1 and sending.gives_up is none
+    } else if nth + 1 < retry.tries {
       sending.flights.get(nth + 1)?.time == flight.time + retry.interval
     } else {
       sending.flights.size == nth + 1 and sending.gives_up == flight.time + retry.interval
     }
   }
+}
+
+// An answer to this copy or an earlier one has arrived.
+pub spec fn is_answered_by(answers: [Flight], nth: Int, time: Int) -> Bool {
+  any answer in answers {
+    not answer.is_lost and answer.due <= time and answer.answered is some(its) and its <= nth
+  }
+}
+
+// Each copy that arrives gets one answer, in order, and a lost copy gets none.
+pub spec fn answer_each(answers: [Flight], time: Int, delay: Int, request: [Flight]) -> Bool {
+  every answer in answers {
+    answer.answered is some(nth)
+      and request.get(nth) is some(incoming)
+      and not incoming.is_lost
+      and answer.time == max(time, incoming.due + delay)
+  }
+    and every nth, incoming in request {
+      incoming.is_lost or any answer in answers { answer.answered == nth }
+    }
+    and every later in 0..answers.size {
+      every earlier in 0..later {
+        answers[earlier].answered is some(first)
+          and answers[later].answered is some(second)
+          and first < second
+      }
+    }
 }

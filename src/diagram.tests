@@ -299,3 +299,99 @@ test "a retry that's out of place or out of range is flagged, and isn't drawn" {
   expect flags(["a sends x to b", line]) is [(1, _)]
   expect events(["a sends x to b", line]) == ["x a>b 0-1"]
 }
+
+fn retried_exchange(retry: Str = "retry every 6") -> List<Text> {
+  [
+    "client sends data to server, takes 2, {retry}",
+    "server replies with ack, takes 2",
+    "client sends next to server",
+  ]
+}
+
+fn unflagged_events(lines: [Text]) -> List<Text> {
+  text = lines.join("\n")
+  expect flags([text]).is_empty()
+  events([text])
+}
+
+const untroubled: List<Text> = [
+  "data client>server 0-2",
+  "ack server>client 2-4",
+  "next client>server 4-5",
+]
+
+test "an answer that's in time, even only just, leaves nothing to retry" {
+  expect unflagged_events(retried_exchange("retry every {each(6, 4)}, tries {each(1, 3)}"))
+    == untroubled
+}
+
+test "a copy that's no longer needed is still answered" {
+  expect unflagged_events(retried_exchange("retry every 3")) == [
+    "data client>server 0-2",
+    "ack server>client 2-4",
+    "client times out 3",
+    "data (2) client>server 3-5",
+    "next client>server 4-5",
+    "ack (2) server>client 5-7",
+  ]
+}
+
+test "a lost request is sent again, and its answers are numbered on their own" {
+  expect unflagged_events(retried_exchange() + ["data is lost"]) == [
+    "data client>server 0-1 lost",
+    "client times out 6",
+    "data (2) client>server 6-8",
+    "ack server>client 8-10",
+    "next client>server 10-11",
+  ]
+}
+
+test "a second copy can only be lost if something makes it leave" {
+  second = "copy 2 of data is lost"
+  expect unflagged_events(retried_exchange() + ["ack is lost", second]) == [
+    "data client>server 0-2",
+    "ack server>client 2-3 lost",
+    "client times out 6",
+    "data (2) client>server 6-7 lost",
+    "client times out 12",
+    "data (3) client>server 12-14",
+    "ack (2) server>client 14-16",
+    "next client>server 16-17",
+  ]
+
+  text = retried_exchange().join("\n")
+  expect flags([text, second]) == [(3, "Copy 2 of data (line 1) never leaves.")]
+  expect events([text, second]) == untroubled
+}
+
+test "giving up doesn't excuse a wait for a lost answer, but a timeout does" {
+  var lines = retried_exchange("retry every 6, tries 2") + ["every copy of ack is lost"]
+  tries: List<Text> = [
+    "data client>server 0-2",
+    "ack server>client 2-3 lost",
+    "client times out 6",
+    "data (2) client>server 6-8",
+    "ack (2) server>client 8-9 lost",
+    "client gives up 12",
+  ]
+
+  text = lines.join("\n")
+  expect events([text]) == tries
+  expect flags([text]) == [(2, "client waits for ack (line 2), which is lost, with no timeout.")]
+
+  lines.insert(2, "client waits for ack, timeout 15")
+  expect unflagged_events(lines) == tries + ["client times out 15", "next client>server 15-16"]
+}
+
+test "only the first reply stops the retries, and any other answer has one copy" {
+  first = each("b replies with y\nevery copy of y is lost", "# no reply")
+  second = if first.starts_with("#") { "b sends z to a" } else { "b answers x with z" }
+  drawn = unflagged_events(["a sends x to b, retry every 4", first, second])
+  expect drawn.filter(event => event.starts_with("z")) == ["z b>a 1-2"]
+  expect drawn.last() == "a gives up 12"
+}
+
+test "an answer that comes after the sender gave up still ends a wait" {
+  expect unflagged_events(retried_exchange("retry every 3, tries 1"))[2..]
+    == ["client gives up 3", "next client>server 4-5"]
+}

@@ -72,6 +72,39 @@ test "a sender tries again, and then gives up" {
   ]
 }
 
+test "a slow proxy answers every copy once its page has come" {
+  expect draw([
+    "browser sends GET to proxy, retry every 3, tries 5",
+    "proxy sends fetch to origin, takes 3",
+    "origin replies with page, takes 3",
+    "proxy answers GET with copy",
+    "copy is lost",
+  ])
+    == [
+      `time browser                       proxy                   origin`,
+      `   0    |- GET -----.                |                        |`,
+      `   1    |            '-------------->|                        |`,
+      `        |                            |- fetch -.              |`,
+      `   2    |                            |          \             |`,
+      `   3    *- timeout                   |           \            |`,
+      `        |- GET (2) -.                |            \           |`,
+      `   4    |            '-------------->|             \          |`,
+      `        |                            |              '-------->|`,
+      `        |                            |               .- page -|`,
+      `   5    |                            |              /         |`,
+      `   6    *- timeout                   |             /          |`,
+      `        |- GET (3) -.                |            /           |`,
+      `   7    |            '-------------->|           /            |`,
+      `        |                            |<---------'             |`,
+      `        |               .----- copy -|                        |`,
+      `        |              /.- copy (2) -|                        |`,
+      `        |             //.- copy (3) -|                        |`,
+      `   8    |            X//             |                        |`,
+      `        |<-----------'/              |                        |`,
+      `        |<-----------'               |                        |`,
+    ]
+}
+
 test "messages cross" {
   expect draw(["a sends FIN to b, takes 4", "meanwhile b sends FIN to a, takes 4"]) == [
     `time   a                     b`,

@@ -148,10 +148,32 @@ pub spec fn waits_to_answer(above: [Step], step: Step) -> Bool {
     and awaited.size > 0
     and are_sent_to(above, awaited, step.machine)
     and answers(above, step, awaited[0])
+    and repeats_if_first(above, step, awaited[0])
     and every message in 0..above.size {
       awaited.has(message)
         == (message == awaited[0] or is_fetched(above, message, step.machine, awaited[0]))
     }
+}
+
+// The first reply to a retried message is its answering line. Any other reply is sent once.
+pub spec fn repeats_if_first(above: [Step], step: Step, answered: Size) -> Bool {
+  if is_retried(above, answered) and not has_answering_line(above, answered) {
+    is_answering(step, answered)
+  } else {
+    step.message?.repeats is some(:once)
+  }
+}
+
+pub spec fn is_retried(steps: [Step], message: Int) -> Bool {
+  steps.get(message)?.message?.repeats is some(:retried(_))
+}
+
+pub spec fn has_answering_line(steps: [Step], request: Int) -> Bool {
+  any step in steps { is_answering(step, request) }
+}
+
+pub spec fn is_answering(step: Step, request: Int) -> Bool {
+  step.message?.repeats is some(:answering(answered)) and answered == request
 }
 
 // The last message back from a third machine that this one has sent a request to since `answered`.

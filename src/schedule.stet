@@ -52,6 +52,16 @@ pub fn schedule(steps: [Step], machine_count: Size) -> List<Outcome> {
     outcomes.push(clocks.advance(outcomes, step))
   }
 
+  // No line's time depends on the tries that an answer makes needless, so they can go last.
+  for index, step in steps {
+    request = step.request() else continue
+    outcomes.edit_two(request, index, (edit asked, edit answered) => {
+      if edit asked is :done(tries) and edit answered is :done(answers) {
+        copies.stop_retries(edit tries.sending, edit answers.sending)
+      }
+    })
+  }
+
   outcomes
 }
 
@@ -106,14 +116,15 @@ fn time_step(earlier: [Outcome], step: Step, clock: Ticks, previous_time: Ticks)
 
   time = start.checked_add(step.delay) else return :too_late
   message = step.message else return :done(Timing { time, expired })
-  sending = send(message, time) else return :too_late
+  sending = send(earlier, message, time, step.delay) else return :too_late
   :done(Timing { time, expired, sending })
 }
 
-fn send(message: Message, time: Ticks) -> Sending? {
+fn send(earlier: [Outcome], message: Message, time: Ticks, delay: Ticks) -> Sending? {
   match message.repeats {
     :once => copies.once(message, time)
     :retried(retry) => copies.retried(message, time, retry)
+    :answering(request) => copies.answering(message, time, delay, earlier[request].flights())
   }
 }
 

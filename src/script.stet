@@ -33,7 +33,16 @@ pub data Message {
   repeats: Repeats,
 }
 
-pub type Repeats = once | retried(Retry)
+pub type Repeats =
+  | once
+  | retried(Retry)
+  // The first reply to a retried message is its answering line, and answers each copy that arrives.
+  | answering(request: Size)
+
+// Returns the retried message, if this is an answering line.
+pub fn Step.request(self) -> Size? {
+  if @message?.repeats is some(:answering(request)) { request } else { none }
+}
 
 pub fn Message.loses(self, nth: Int) -> Bool { @losses.any(which => which.includes(nth)) }
 
@@ -82,6 +91,7 @@ type Reader {
   waited_for: Set<Size> = Set(),
   // By message.
   last_timed_waits: Map<Size, Size> = Map(),
+  answering_steps: Map<Size, Size> = Map(),
   rehearsal: Rehearsal = Rehearsal.new(),
   unapplied_losses: LossesByMessage = Map(),
   // The last message that the lines so far have lost.
@@ -207,6 +217,8 @@ fn count_survivors(steps: [Step], index: Size, unapplied: LossesByMessage) -> In
   count: Int = match message.repeats {
     :once => 1
     :retried(retry) => retry.tries
+    // With nothing to answer, it's only lost if a line says so, like any reply that's never sent.
+    :answering(request) => max(count_survivors(steps, request, unapplied), 1)
   }
 
   more: [WhichCopies] = if unapplied.get(index) is some(losses) { losses } else { [] }
@@ -315,6 +327,9 @@ fn Reader.lose(edit self, line: Size, name: Str, copies_of: CopiesOf?) {
   @script.losses[line] = loss
   _ = @unapplied_losses.get_or_insert(loss.message, []).push_unique(loss.which)
   @note_if_lost(loss.message)
+
+  // With a copy fewer to answer, the only answer that would have got through may be gone.
+  if @answering_steps.get(loss.message) is some(answers) { @note_if_lost(answers) }
 }
 
 fn Reader.note_if_lost(edit self, message: Size) {
@@ -362,7 +377,12 @@ fn Reader.reply_step(self, line: Size, action: Action) -> Step {
   wording = @choose_wording(action.machine, Wording { name, label: packet.label }, closings)
   (machine, answered) = @find_answered(action.machine, wording)
   trigger: Trigger = :arrivals([answered] + @fetched_for(machine, answered))
-  message = Message.new(Packet { ..packet, label: wording.label }, @script.steps[answered].machine)
+  asking = @script.steps[answered]
+  var message = Message.new(Packet { ..packet, label: wording.label, retry: none }, asking.machine)
+  if asking.message?.repeats is some(:retried(_)) and not @answering_steps.has(answered) {
+    message.repeats = :answering(answered)
+  }
+
   Step { line, machine, trigger, delay: action.delay, message, said: proof_only(action) }
 }
 
@@ -557,11 +577,12 @@ fn Reader.add_step(edit self, take step: Step, action: Action) {
   @note_in_inboxes(action)
   @note_fetch(action)
   @note_pair()
+  @note_answering()
   @note_name(action)
   @note_for_timers()
 }
 
-// This and the next four methods are about the step that was just added.
+// This and the next five methods are about the step that was just added.
 fn Reader.note_in_inboxes(edit self, action: Action) {
   proved require @has_just_added(action) and are_inboxes_of(@inboxes, all_but_last(@script.steps))
   claim are_inboxes_of(@inboxes, @script.steps) and @inboxes.size == old @inboxes.size
@@ -602,6 +623,14 @@ fn Reader.note_pair(edit self) {
   index = @script.steps.size - 1
   to = @script.steps[index].message?.to else return
   @last_messages[(@script.steps[index].machine, to)] = index
+}
+
+fn Reader.note_answering(edit self) {
+  proved require are_answering_steps_of(@answering_steps, all_but_last(@script.steps))
+  claim are_answering_steps_of(@answering_steps, @script.steps)
+
+  index = @script.steps.size - 1
+  if @script.steps[index].request() is some(request) { @answering_steps[request] = index }
 }
 
 fn Reader.note_name(edit self, action: Action) {

@@ -190,3 +190,10 @@ test "which copies are lost below decides whether an earlier wait ran out" {
   expect last_trigger(lines) == :timeout(6, none)
   expect last_trigger(lines + ["copy 2 of ack is lost"]) == :timeout(6, 0)
 }
+
+test "an answer counts as lost for a timer once no copy is left to answer" {
+  start = "a sends x to b, retry every 4, tries 2\nb replies with y\ny is lost"
+  (wait, loss) = ("b waits for z, timeout 6", "copy 2 of x is lost")
+  expect read("{start}\n{wait}").mistakes.keys() == [3]
+  expect last_trigger([start, each("{loss}\n{wait}", "{wait}\n{loss}")]) == :timeout(6, none)
+}

@@ -64,7 +64,10 @@ fn add_events(edit events: List<Event>, outcomes: [Outcome], step: Size) {
 }
 
 fn add_flight(edit events: List<Event>, id: CopyId, flight: Flight) {
-  if id.nth > 0 { events.push(Event { time: flight.time, id, kind: :retry }) }
+  if id.nth > 0 and flight.answered is none {
+    events.push(Event { time: flight.time, id, kind: :retry })
+  }
+
   events.push(Event { time: flight.time, id, kind: :send })
   events.push(
     if flight.is_lost {
@@ -175,7 +178,7 @@ pub spec fn time_of(outcomes: [Outcome], id: CopyId, kind: Kind) -> Int? {
 
 pub spec fn time_in_flight(flight: Flight, nth: Int, kind: Kind) -> Int? {
   match kind {
-    :retry if nth > 0 => flight.time
+    :retry if nth > 0 and flight.answered is none => flight.time
     :send => flight.time
     :arrival if not flight.is_lost => flight.due
     :loss if flight.is_lost => halfway(flight)

@@ -45,6 +45,11 @@ test "a machine isn't stuck until the last copy is lost" {
     == "0:send0 1:loss0 2:retry0 2:send0 3:loss0 3:stuck1 4:give_up0"
 }
 
+test "an answer in the same tick doesn't stop the copy that it answers" {
+  expect summary("a sends x to b, takes 0, lost, retry every 2\nb replies, takes 0")
+    == "0:send0 0:loss0 1 2:retry0 2:send0 2:arrival0 2:send1 2:arrival1"
+}
+
 test "a message leaves below every arrival that it waits for" (lines: List<stories.Line>) {
   text = stories.text(lines)
   steps = script.read(text).steps

@@ -9,6 +9,7 @@ spec fn Reader.is_in_step(self) -> Bool {
     and wait_as_they_say(@script.steps)
     and are_inboxes_of(@inboxes, @script.steps)
     and are_last_messages_of(@last_messages, @script.steps)
+    and are_answering_steps_of(@answering_steps, @script.steps)
     and are_requests_of(@last_requests, @script.steps)
     and are_fetches_of(@inboxes, @script.steps)
     and are_names_of(@messages_by_key, @script.steps)
@@ -126,6 +127,13 @@ spec fn is_last_fetch(kept: Fetch?, steps: [Step], machine: Size, third: Size) -
 spec fn are_last_messages_of(last_messages: Map<(Size, Size), Size>, steps: [Step]) -> Bool {
   opaque
   every (from, to), message in last_messages { meaning.is_last_from(steps, message, to, from) }
+}
+
+spec fn are_answering_steps_of(answering_steps: Map<Size, Size>, steps: [Step]) -> Bool {
+  opaque
+  every request: Size {
+    answering_steps.has(request) == meaning.has_answering_line(steps, request)
+  }
 }
 
 spec fn are_requests_of(last_requests: Map<(Size, Size), Size>, steps: [Step]) -> Bool {
