@@ -395,3 +395,27 @@ test "an answer that comes after the sender gave up still ends a wait" {
   expect unflagged_events(retried_exchange("retry every 3, tries 1"))[2..]
     == ["client gives up 3", "next client>server 4-5"]
 }
+
+test "one lost packet doesn't hold up the rest of a window's acks" {
+  expect unflagged_events([
+    "a sends p1 to b, takes 2, retry every 6",
+    "a sends p2 to b, takes 2, after 1, retry every 6",
+    "a sends p3 to b, retry every 6, takes 2, after 1",
+    "b answers p1 with ack1, takes 2",
+    "b answers p2 with ack2, takes 2",
+    "b answers p3 with ack3, takes 2",
+    "p2 is lost",
+    "b sends done to a",
+  ])
+    == [
+      "p1 a>b 0-2",
+      "p2 a>b 1-2 lost",
+      "p3 a>b 2-4",
+      "ack1 b>a 2-4",
+      "ack3 b>a 4-6",
+      "a times out 7",
+      "p2 (2) a>b 7-9",
+      "ack2 b>a 9-11",
+      "done b>a 9-10",
+    ]
+}

@@ -24,16 +24,17 @@ pub fn Outcome.flights(self) -> [Flight] {
   if self is :done(timing) { timing.sending.flights } else { [] }
 }
 
-// Each machine does its own steps in order. One that can't happen is skipped, so that a server that
-// missed the first hello can still answer the second.
+// Apart from its answering lines, each machine does its own steps in order. One that can't happen
+// is skipped, so that a server that missed the first hello can still answer the second.
 pub fn schedule(steps: [Step], machine_count: Size) -> List<Outcome> {
   claim result.size == steps.size
   claim every index in 0..steps.size { follows_the_rules(result, steps[index], result[index]) }
 
-  // A machine never goes back in time.
+  // A machine never goes back in time, except from one answering line to another.
   claim every later in 0..steps.size {
     every earlier in 0..later {
       if steps[earlier].machine == steps[later].machine
+          and (steps[earlier].request() is none or steps[later].request() is none)
           and result[earlier] is :done(first)
           and result[later] is :done(second) {
         first.time <= second.time
@@ -45,7 +46,9 @@ pub fn schedule(steps: [Step], machine_count: Size) -> List<Outcome> {
   for step in steps {
     invariant every index in 0..outcomes.size {
       if outcomes[index] is :done(timing) {
-        clocks.by_machine.get(steps[index].machine) is some(clock) and timing.time <= clock
+        clocks.by_machine.get(steps[index].machine) is some(clock)
+          and timing.time <= clock.latest
+          and if steps[index].request() is none { timing.time <= clock.for_answering }
       }
     }
 
@@ -65,27 +68,34 @@ pub fn schedule(steps: [Step], machine_count: Size) -> List<Outcome> {
   outcomes
 }
 
-// When each machine last acted, and when the last step that happened did.
-pub type Clocks { by_machine: List<Ticks>, previous_time: Ticks = 0 }
+// When a machine last acted, with and without its answering lines. Those don't wait for each other.
+data MachineClock { latest: Ticks = 0, for_answering: Ticks = 0 } where for_answering <= latest
+
+// `previous_time` is that of the last step that happened.
+pub type Clocks { by_machine: List<MachineClock>, previous_time: Ticks = 0 }
 
 // A machine that's named later gets its clock at its first step.
 pub fn Clocks.new(machine_count: Size) -> Clocks {
-  Clocks { by_machine: List.filled(machine_count, Ticks(0)) }
+  Clocks { by_machine: List.filled(machine_count, MachineClock {}) }
 }
 
 pub fn Clocks.advance(edit self, earlier: [Outcome], step: Step) -> Outcome {
-  if step.machine >= @by_machine.size { @by_machine.grow_to(step.machine + 1, 0) }
-  outcome = time_step(earlier, step, @by_machine[step.machine], @previous_time)
+  if step.machine >= @by_machine.size { @by_machine.grow_to(step.machine + 1, MachineClock {}) }
+  edit clock = @by_machine[step.machine]
+  is_answering = step.request() is not none
+  free_at = if is_answering { clock.for_answering } else { clock.latest }
+  outcome = time_step(earlier, step, free_at, @previous_time)
   if outcome is :done(timing) {
-    @by_machine[step.machine] = timing.time
+    clock.latest = max(clock.latest, timing.time)
+    if not is_answering { clock.for_answering = timing.time }
     @previous_time = timing.time
   }
 
   outcome
 }
 
-// `clock` is the time of this machine's previous step, and `previous_time` is that of any
-// machine's.
+// `clock` is when this machine is free for the step, and `previous_time` is the time of the
+// previous step of any machine.
 fn time_step(earlier: [Outcome], step: Step, clock: Ticks, previous_time: Ticks) -> Outcome {
   claim follows_the_rules(earlier, step, result)
   claim if result is :done(timing) { timing.time >= clock }

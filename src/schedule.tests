@@ -142,6 +142,14 @@ test "an answer that no line has waited for yet still ends the wait" {
   ]) == "0-2 2-4 1-2 4 4-5"
 }
 
+test "an answering line waits for its machine's other lines, and a plain reply waits for it" {
+  sends = "a sends x to b, takes 5, retry every 9\na sends y to b"
+  (slow, quick) = ("b answers x", "b answers y")
+  expect times(["{sends}, retry every 9", slow, quick]) == "0-5 0-1 5-6 1-2"
+  expect times(["{sends}, retry every 9", slow, "b waits 1", quick]) == "0-5 0-1 5-6 6 6-7"
+  expect times([sends, slow, quick]) == "0-5 0-1 5-6 5-6"
+}
+
 // A slow model, in which a machine looks at the clock on every tick until it may go on. It returns
 // when each step happens and whether it timed out, or none for a step that doesn't happen.
 fn tick_by_tick(steps: [Step]) -> List<(Int, Bool)?> {
