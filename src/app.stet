@@ -1,7 +1,7 @@
 // The state of the editor, and what the student can do to it.
 import io
 import extra/tui
-import ./diagram { Diagram }
+import ./diagram { Diagram, Selection }
 import ./diagram_pane
 import ./document { Document }
 import ./drawing
@@ -57,7 +57,7 @@ pub fn App.edit_text(edit self, event: tui.Event) -> Bool {
   true
 }
 
-pub fn App.selected_steps(self) -> List<Size> { @diagram.steps_for(@document.caret_line()) }
+pub fn App.selections(self) -> List<Selection> { @diagram.selections_for(@document.caret_line()) }
 
 pub fn App.has_unsaved_changes(self) -> Bool { @saved_text?.value != @document.text() }
 

@@ -6,7 +6,7 @@ import ./columns { Column, Side }
 import ./meaning
 import ./schedule { Outcome }
 import ./script { Loss, Script, Step }
-import ./sentence
+import ./sentence { WhichCopies }
 import ./timeline { CopyId, Kind, Row }
 
 pub type Diagram {
@@ -24,6 +24,12 @@ pub type Diagram {
 pub data Arrow { id: CopyId, from: Size, to: Size, first_row: Size, last_row: Size }
 
 pub data Caption { text: Text, label: columns.Label }
+
+// The smallest piece of the drawing that can be highlighted.
+pub type Piece = flight(CopyId) | retry_timer(step: Size)
+
+// All that a step draws, or just some of its message's copies.
+pub type Selection = whole(step: Size) | copies(message: Size, WhichCopies)
 
 pub fn Diagram.new(text: Str) -> Diagram {
   claim meaning.is_reading_of(result.script, text.lines())
@@ -51,10 +57,10 @@ pub fn Diagram.new(text: Str) -> Diagram {
       == (step.message is not none and not result.flags.has(step.line))
   }
 
-  // The line that sends a message selects its arrow, and no other.
+  // The line that sends a message selects all that its step draws, and nothing else.
   claim every id, _ in result.arrows {
     id.step < result.script.steps.size
-      and result.steps_for(result.script.steps[id.step].line) == [id.step]
+      and result.selections_for(result.script.steps[id.step].line) == [:whole(id.step)]
   }
 
   // Each arrow has its label. Every label has room, and no slope strays into the labels' bands.
@@ -292,16 +298,31 @@ fn mention(step: Step) -> Text {
   "{message.label} (line {step.line + 1})"
 }
 
-// Returns the steps whose arrows and marks stand for this line. For a line that sends nothing, such
-// as a loss or a wait, those include the message that it's about.
-pub fn Diagram.steps_for(self, line: Size) -> List<Size> {
-  if @script.losses.get(line) is some(loss) { return [loss.message] }
+// Returns the arrows and marks that stand for this line. For a line that sends nothing, such as a
+// loss or a wait, those include the copies that it's about.
+pub fn Diagram.selections_for(self, line: Size) -> List<Selection> {
+  if @script.losses.get(line) is some(loss) { return [:copies(loss.message, loss.which)] }
   index = @script.steps.find_where(step => step.line == line) else return []
   step = @script.steps[index]
-  if step.message is not none { return [index] }
-  match step.trigger {
-    :arrivals(awaited) => awaited + [index]
-    :timeout(_, some(awaited)) => [awaited, index]
-    :timeout(_, none) | :meanwhile | :at(_) => [index]
+  if step.message is not none { return [:whole(index)] }
+  awaited: List<Size> = match step.trigger {
+    :arrivals(messages) => messages
+    :timeout(_, some(message)) => [message]
+    :timeout(_, none) | :meanwhile | :at(_) => []
   }
+
+  awaited.map(message => Selection.copies(message, :every_copy)) + [:whole(index)]
+}
+
+pub fn Piece.of_event(id: CopyId, kind: Kind) -> Piece {
+  if kind is :retry | :give_up { :retry_timer(id.step) } else { :flight(id) }
+}
+
+pub fn Piece.is_in(self, selections: [Selection]) -> Bool {
+  selections.any(selection => match (self, selection) {
+    (:flight(id), :whole(step)) => id.step == step
+    (:flight(id), :copies(message, which)) => id.step == message and which.includes(id.nth)
+    (:retry_timer(own), :whole(step)) => own == step
+    (:retry_timer(_), :copies(..)) => false
+  })
 }

@@ -1,8 +1,7 @@
 // Shows the part of the drawing that fits. The names and the time axis stay in sight as it scrolls.
 import extra/tui { Frame, Style }
-import ./diagram { Diagram }
+import ./diagram { Diagram, Piece, Selection }
 import ./drawing { Ink, Span }
-import ./timeline { CopyId }
 
 // The first column and row of the drawing that are in sight.
 pub data Scroll { column: Int = 0, row: Int = 0 }
@@ -42,18 +41,34 @@ table highlighted_style(ink: Ink) -> Style {
   else   => Style { ..usual_style(ink), bold: true, reverse: true }
 }
 
-// Highlights the steps in `selected`. If `follows` is set, it first scrolls to them.
+// Highlights what's selected. If `follows` is set, it first scrolls to that.
 pub fn draw(
   edit frame: Frame,
   diagram: Diagram,
-  selected: [Size],
+  selected: [Selection],
   edit scroll: Scroll,
   follows: Bool,
 ) {
   title = drawing.axis_title(diagram)
   width = Size.of(frame.columns - title.size) else return
   height = Size.of(frame.rows - 1) else return
-  if follows { follow(edit scroll, diagram, selected, width, height) }
+  if follows {
+    follow(
+      edit scroll,
+      diagram,
+      width,
+      height,
+      piece => piece.is_in(selected) and not is_first_copy(piece),
+    )
+    follow(
+      edit scroll,
+      diagram,
+      width,
+      height,
+      piece => piece.is_in(selected) and is_first_copy(piece),
+    )
+  }
+
   scroll.column = scroll.column.clamp(0, max(diagram.width() - width, 0))
   scroll.row = scroll.row.clamp(0, max(diagram.rows.size - height, 0))
 
@@ -68,19 +83,27 @@ pub fn draw(
   frame.put_frame(title.size, 0, body)
 }
 
-fn put_spans(edit frame: Frame, row: Int, spans: [Span], scroll: Scroll, selected: [Size]) {
+fn put_spans(edit frame: Frame, row: Int, spans: [Span], scroll: Scroll, selected: [Selection]) {
   for span in spans {
-    is_selected = span.step is some(step) and selected.has(step)
+    is_selected = span.piece is some(piece) and piece.is_in(selected)
     style = if is_selected { highlighted_style(span.ink) } else { usual_style(span.ink) }
     frame.put(span.column - scroll.column, row, span.text, style)
   }
 }
 
+fn is_first_copy(piece: Piece) -> Bool { piece is :flight(id) and id.nth == 0 }
+
 // Scrolls as little as it can. What's revealed last wins if they don't all fit, so a label comes
-// after its arrow.
-fn follow(edit scroll: Scroll, diagram: Diagram, selected: [Size], width: Size, height: Size) {
-  for step in selected {
-    arrow = diagram.arrows.get(CopyId { step }) else continue
+// after its arrow, and a first copy after its retries.
+fn follow(
+  edit scroll: Scroll,
+  diagram: Diagram,
+  width: Size,
+  height: Size,
+  is_wanted: fn(Piece) -> Bool,
+) {
+  for id, arrow in diagram.arrows {
+    if not is_wanted(:flight(id)) { continue }
     bring_into_view(edit scroll.row, height, arrow.last_row, arrow.last_row + 1)
     for machine in [arrow.to, arrow.from] {
       start = diagram.columns[machine].name_start
@@ -90,7 +113,7 @@ fn follow(edit scroll: Scroll, diagram: Diagram, selected: [Size], width: Size, 
   }
 
   for row, caption in diagram.captions {
-    if diagram.rows[row].content is :event(id, _) and selected.has(id.step) {
+    if diagram.rows[row].content is :event(id, kind) and is_wanted(Piece.of_event(id, kind)) {
       start = diagram.columns[caption.label.machine].label_start(caption.label)
       bring_into_view(edit scroll.row, height, row, row + 1)
       bring_into_view(edit scroll.column, width, start, start + caption.label.width)

@@ -1,7 +1,7 @@
 // Draws a diagram in ASCII, apart from its names and labels. The screen and the export both use
 // this.
 import extra/tui
-import ./diagram { Arrow, Diagram }
+import ./diagram { Arrow, Diagram, Piece }
 import ./timeline { CopyId, Kind }
 
 // The export is drawn this many rows at a time, so that each row only looks at the arrows near it.
@@ -9,10 +9,10 @@ const rows_per_batch = 256
 
 pub type Ink = name | lifeline | arrow | label | timer | alarm
 
-// A piece of a row, and the step that it belongs to. Columns count from the end of the time axis.
-pub data Span { column: Int, text: Text, ink: Ink, step: Size? = none }
+// A part of a row, and the piece that it belongs to. Columns count from the end of the time axis.
+pub data Span { column: Int, text: Text, ink: Ink, piece: Piece? = none }
 
-type Cell { glyph: u8 = ' ', ink: Ink = :lifeline, step: Size? = none }
+type Cell { glyph: u8 = ' ', ink: Ink = :lifeline, piece: Piece? = none }
 
 pub fn plain_text(diagram: Diagram) -> Text {
   if diagram.columns.is_empty() { return "" }
@@ -87,46 +87,46 @@ fn draw_row(diagram: Diagram, nearby: [Arrow], row: Size) -> List<Span> {
       cell = Cell {
         glyph: if cell.glyph == ' ' { slant } else { '+' },
         ink: :arrow,
-        step: arrow.id.step,
+        piece: :flight(arrow.id),
       }
     }
   }
 
   :event(id, kind) = content else return to_spans(cells)
-  step = id.step
+  piece = Piece.of_event(id, kind)
   draw_event(edit cells, diagram, row, id, kind)
   caption = diagram.captions.get(row) else return to_spans(cells)
 
   // Clear a place for the caption, with a space on each side.
   start = diagram.columns[caption.label.machine].label_start(caption.label)
   for edit cell in cells[start - 1..start + caption.label.width + 1] {
-    if cell.glyph != ' ' and cell.step != step { panic("a label would cover something else") }
+    if cell.glyph != ' ' and cell.piece != piece { panic("a label would cover something else") }
     cell = Cell {}
   }
 
   var spans = to_spans(cells)
   place = spans.partition_point(span => span.column < start)
-  spans.insert(place, Span { column: start, text: caption.text, ink: caption_ink(kind), step })
+  spans.insert(place, Span { column: start, text: caption.text, ink: caption_ink(kind), piece })
   spans
 }
 
 fn draw_event(edit cells: [Cell], diagram: Diagram, row: Size, id: CopyId, kind: Kind) {
-  step = id.step
+  piece = Piece.of_event(id, kind)
   if kind is :timeout | :retry | :give_up | :stuck {
-    lifeline = diagram.columns[diagram.script.steps[step].machine].lifeline
+    lifeline = diagram.columns[diagram.script.steps[id.step].machine].lifeline
     cells[lifeline] = Cell {
       glyph: if kind is :stuck { '?' } else { '*' },
       ink: caption_ink(kind),
-      step,
+      piece,
     }
 
-    cells[lifeline + 1] = Cell { glyph: '-', ink: caption_ink(kind), step }
+    cells[lifeline + 1] = Cell { glyph: '-', ink: caption_ink(kind), piece }
     return
   }
 
   arrow = diagram.arrows[id]
   corner = diagram.slope_column(arrow, row)
-  stroke = Cell { glyph: '-', ink: :arrow, step }
+  stroke = Cell { glyph: '-', ink: :arrow, piece }
   if kind is :send {
     draw_level(edit cells, diagram.columns[arrow.from].lifeline, corner, stroke)
     cells[corner] = Cell { ..stroke, glyph: '.' }
@@ -140,7 +140,7 @@ fn draw_event(edit cells: [Cell], diagram: Diagram, row: Size, id: CopyId, kind:
       cells[lifeline + 1].glyph = '<'
     }
   } else {
-    cells[corner] = Cell { glyph: 'X', ink: :alarm, step }
+    cells[corner] = Cell { glyph: 'X', ink: :alarm, piece }
   }
 }
 
@@ -162,7 +162,7 @@ fn to_spans(cells: [Cell]) -> List<Span> {
   for column, cell in cells {
     if cell.glyph == ' ' { continue }
     if cells.get(column - 1) != cell {
-      spans.push(Span { column, text: "", ink: cell.ink, step: cell.step })
+      spans.push(Span { column, text: "", ink: cell.ink, piece: cell.piece })
     }
 
     spans[spans.size - 1].text.push(cell.glyph)

@@ -267,20 +267,21 @@ test "each name is whole and over its lifeline, and each mark is on its machine'
   }
 }
 
-// The highlight goes by each span's step.
+// The highlight goes by each span's piece.
 test "each stroke belongs to the arrow or the mark that it's part of" (lines: List<stories.Line>) {
   diagram = Diagram.new(stories.text(lines))
   for row, spans in rows(diagram, 0, diagram.rows.size) {
     for span in spans {
       if span.text is "|" | ":" {
-        expect span.step is none
+        expect span.piece is none
       } else if span.text is `\` | "/" | "+" {
-        expect span.step is some(step)
-          and diagram.arrows.get(CopyId { step }) is some(arrow)
+        expect span.piece is some(:flight(id))
+          and diagram.arrows.get(id) is some(arrow)
           and arrow.first_row < row < arrow.last_row
           and diagram.slope_column(arrow, row) == span.column
       } else {
-        expect diagram.rows[row].content is :event(id, _) and span.step == id.step
+        expect diagram.rows[row].content is :event(id, kind)
+          and span.piece == Piece.of_event(id, kind)
       }
     }
   }

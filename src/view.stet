@@ -110,7 +110,7 @@ fn diagram_panel(edit app: App, title: Str) {
       )
     }
 
-    selected = app.selected_steps()
+    selected = app.selections()
     follows = app.mode is :editing
     ui.canvas((edit frame) => {
       diagram_pane.draw(edit frame, app.diagram.value, selected, edit app.scroll, follows)

@@ -128,6 +128,51 @@ test "a wait highlights its message, and a timer only its timeout" {
   expect highlighted(tester.press("")) == expected
 }
 
+// Returns the highlighted labels and marks, with the caret on a line that counts from 1.
+fn highlighted_labels(lines: [Str], line: Int, rows: Int = 60) -> List<Text> {
+  var tester = Tester.new(lines.join("\n"), (160, rows))
+  runs = tester.press("{ctrl_home}{down.repeat(line - 1)}").runs()
+  runs
+    .map(
+      row => row
+        .filter(run => run.style.reverse and run.text != "X")
+        .map(run => copy run.text)
+        .join(" ")
+    )
+    .filter(text => not text.is_empty())
+}
+
+test "a line highlights all its copies and timeouts, and a loss just what it loses" {
+  lines = [
+    "client sends data to server, takes 2, retry every 6",
+    "server replies with ack, takes 2",
+    "client sends next to server",
+    "ack is lost",
+    "copy 2 of data is lost",
+  ]
+
+  expect highlighted_labels(lines, 1)
+    == ["data", "*- timeout", "data (2)", "*- timeout", "data (3)"]
+  expect highlighted_labels(lines, 2) == ["ack", "ack (2)"]
+  expect highlighted_labels(lines, 4) == ["ack"]
+  expect highlighted_labels(lines, 5) == ["data (2)"]
+}
+
+test "only a message's own line highlights its retry timer" {
+  lines = [
+    "a sends x to b, retry every 2, tries 2",
+    each("b waits for x", "every copy of x is lost"),
+  ]
+  expect highlighted_labels(lines, 1) == ["x", "*- timeout", "x (2)", "*- gives up on x"]
+  expect highlighted_labels(lines, 2) == ["x", "x (2)"]
+}
+
+test "the diagram scrolls to the first copy if they don't all fit, or to the one that's lost" {
+  lines = ["a sends x to b, retry every 5, tries 20", "copy 17 of x is lost"]
+  expect highlighted_labels(lines, 1, rows: 12).first() == "x"
+  expect highlighted_labels(lines, 2, rows: 12) == ["x (17)"]
+}
+
 test "of two messages with one name, only the caret's is highlighted" {
   var tester = Tester.new("a sends x to b\nb sends x to a")
   expect highlighted(tester.press("")).contains("<")
