@@ -173,8 +173,9 @@ fn time_of_row(body: [Text], row: Size) -> Int? {
 
 test "every message can be read, and followed from its sender to its end" (
   lines: List<stories.Line>,
+  story: stories.CopyStory,
 ) {
-  diagram = Diagram.new(stories.text(lines))
+  diagram = Diagram.new(each(stories.text(lines), stories.copy_text(story)))
   steps = diagram.script.steps
   text = plain_text(diagram)
   [header, ..] = text.lines() else return
@@ -184,6 +185,7 @@ test "every message can be read, and followed from its sender to its end" (
 
   for (id, flight) in flights_of(diagram) {
     message = steps[id.step].message else panic("only a message has copies")
+    label = if id.nth == 0 { message.label } else { "{message.label} ({id.nth + 1})" }
     arrow = diagram.arrows[id]
     sender = diagram.columns[steps[id.step].machine].lifeline
     recipient = diagram.columns[message.to].lifeline
@@ -192,13 +194,13 @@ test "every message can be read, and followed from its sender to its end" (
     start = grid[arrow.first_row]
     expect time_of_row(body, arrow.first_row) == flight.time
     expect if direction > 0 {
-      start[sender..].join("").starts_with("|- {message.label} -")
+      start[sender..].join("").starts_with("|- {label} -")
     } else {
-      start[..sender + 1].join("").ends_with("- {message.label} -|")
+      start[..sender + 1].join("").ends_with("- {label} -|")
     }
 
     // Past the label, the arrow is level until it turns. It may pass under other arrows.
-    var column = sender + direction * (unicode.display_width(message.label) + 4)
+    var column = sender + direction * (unicode.display_width(label) + 4)
     while start[column] != "." {
       expect `-\/+`.contains(start[column]) and start[column] != ""
       column += direction
@@ -243,8 +245,9 @@ test "any run of rows is drawn as it is in the whole" (lines: List<stories.Line>
 
 test "each name is whole and over its lifeline, and each mark is on its machine's" (
   lines: List<stories.Line>,
+  story: stories.CopyStory,
 ) {
-  diagram = Diagram.new(stories.text(lines))
+  diagram = Diagram.new(each(stories.text(lines), stories.copy_text(story)))
   grid = plain_text(diagram).lines().map(line => cells_of(line[5..]))
   expect grid.all(cells => cells.size <= diagram.width())
   for machine, name in diagram.script.machines {

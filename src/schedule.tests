@@ -1,3 +1,4 @@
+import ./sentence
 import ./stories
 
 // Describes each step, as in "0-3" for a message or "5!" for a wait that timed out.
@@ -150,48 +151,150 @@ test "an answering line waits for its machine's other lines, and a plain reply w
   expect times([sends, slow, quick]) == "0-5 0-1 5-6 5-6"
 }
 
-// A slow model, in which a machine looks at the clock on every tick until it may go on. It returns
-// when each step happens and whether it timed out, or none for a step that doesn't happen.
-fn tick_by_tick(steps: [Step]) -> List<(Int, Bool)?> {
-  var results = List<(Int, Bool)?>(), happened = List<(Size, Int)>(), arrivals = Map<Size, Int>()
+// What the model says of a step that happens. Each copy has the time that it leaves.
+data Played { time: Int, has_expired: Bool, copies: List<Int> = [], gives_up: Int? = none }
+
+fn arrivals(step: Step, departures: [Int]) -> List<Int> {
+  sent = step.message else return []
+  var found = List<Int>()
+  for nth, time in departures {
+    is_lost = sent.losses.has(:every_copy)
+      or sent.losses.has(:numbered(nth + 1))
+      or (nth == 0 and sent.losses.has(:first))
+    if not is_lost { found.push(time + sent.takes) }
+  }
+
+  found
+}
+
+// Plays out a retried message, and its answering line if `answers_from` has the time of that.
+// Returns when the answers leave.
+fn play_retries(edit played: Played, request: Step, reply: Step, answers_from: Int?) -> List<Int> {
+  some(:retried(retry)) = request.message?.repeats else panic("it isn't retried")
+  (played.copies, played.gives_up) = ([played.time], none)
+  var answers = List<Int>(), timer = played.time + retry.interval
+  for now in played.time..(answers_from else played.time) + 50 {
+    // An answer may be back just as the timer ends, and a copy may be answered as soon as it
+    // leaves.
+    for may_retry in [true, false] {
+      ready = arrivals(request, played.copies).count(time => time + reply.delay <= now)
+      if answers_from is some(first) and now >= first { answers.grow_to(ready, now) }
+      if not may_retry or now != timer or arrivals(reply, answers).any(time => time <= now) {
+        continue
+      }
+
+      if played.copies.size < retry.tries {
+        played.copies.push(now)
+        timer = now + retry.interval
+      } else {
+        played.gives_up = now
+      }
+    }
+  }
+
+  answers
+}
+
+// Returns the retried message of each answering line, going by the sentences.
+fn answering_lines(lines: [Str], steps: [Step]) -> Map<Size, Size> {
+  var requests = Map<Size, Size>()
   for index, step in steps {
-    since = happened.last_where(((machine, _)) => machine == step.machine)?.1 else 0
-    latest = happened.map(((_, time)) => time).max() else 0
-    var found: (Int, Bool)? = none
+    if sentence.parse(lines[step.line]) is :action(action)
+        and action.deed is :reply(..)
+        and step.trigger is :arrivals([answered, ..])
+        and lines[steps[answered].line].contains(", retry every")
+        and not requests.values().has(answered) {
+      requests[index] = answered
+    }
+  }
+
+  requests
+}
+
+// A slow model, in which a machine looks at the clock on every tick until it may go on. It leaves
+// out the steps that don't happen.
+fn tick_by_tick(steps: [Step], requests: Map<Size, Size>) -> Map<Size, Played> {
+  var happened = Map<Size, Played>()
+  for index, step in steps {
+    var since = 0, previous = 0, latest = 0, coming = List<(Size, Int)>()
+    for above, played in happened {
+      are_both_answering = requests.has(above) and requests.has(index)
+      if steps[above].machine == step.machine and not are_both_answering {
+        since = max(since, played.time)
+      }
+
+      previous = played.time
+      latest = max(latest, played.copies.last() else played.time)
+      coming += arrivals(steps[above], played.copies).map(time => (above, time))
+    }
 
     // No number in a story is above 14, so nothing is still to come after this.
     for now in since..latest + 15 {
-      here = arrivals.filter_map((message, time) => if time <= now { message } else { none })
+      here = coming.filter_map(((message, time)) => if time <= now { message } else { none })
       (is_ready, has_expired) = match step.trigger {
-        :meanwhile => (now >= (happened.last()?.1 else 0), false)
+        :meanwhile => (now >= previous, false)
         :at(time) => (now == time, false)
         :arrivals(awaited) => (awaited.all(message => here.has(message)), false)
         :timeout(limit, awaited) => (here.any(message => message == awaited), now == since + limit)
       }
 
-      if is_ready or has_expired {
-        found = (now + step.delay, not is_ready)
-        break
+      if not is_ready and not has_expired { continue }
+      var played = Played { time: now + step.delay, has_expired: not is_ready }
+      if requests.get(index) is some(request) {
+        played.copies = play_retries(edit happened[request], steps[request], step, played.time)
+      } else if step.message?.repeats is some(:retried(_)) {
+        _ = play_retries(edit played, step, step, answers_from: none)
+      } else if step.message is not none {
+        played.copies = [played.time]
       }
-    }
 
-    results.push(found)
-    (time, _) = found else continue
-    happened.push((step.machine, time))
-    if step.message is some(sent) and not sent.loses(0) { arrivals[index] = time + sent.takes }
+      happened[index] = played
+      break
+    }
   }
 
-  results
+  happened
+}
+
+fn check_times(text: Str) {
+  parsed = script.read(text)
+  steps = parsed.steps
+  expected = tick_by_tick(steps, answering_lines(text.lines(), steps))
+  for index, outcome in schedule(steps, parsed.machines.size) {
+    expect expected.has(index) == (outcome is :done(_))
+    :done(timing) = outcome else continue
+    flights = timing.sending.flights
+    expect expected[index] == Played {
+      time: timing.time,
+      has_expired: timing.expired is not none,
+      copies: flights.map(flight => flight.time),
+      gives_up: timing.sending.gives_up,
+    }
+
+    expect arrivals(steps[index], expected[index].copies)
+      == flights.filter(flight => not flight.is_lost).map(flight => flight.due)
+  }
 }
 
 test "the times agree with a model that goes tick by tick" (lines: List<stories.Line>) {
-  parsed = script.read(stories.text(lines))
-  expected = tick_by_tick(parsed.steps)
-  for index, outcome in schedule(parsed.steps, parsed.machines.size) {
-    if outcome is :done(timing) {
-      expect expected[index] == (timing.time, timing.expired is not none)
-    } else {
-      expect expected[index] is none
+  check_times(stories.text(lines))
+}
+
+test "the copies and their answers agree with that model" (story: stories.CopyStory) {
+  check_times(stories.copy_text(story))
+}
+
+test "every small exchange agrees with that model, whichever copies are lost" {
+  text = "a sends x to b, takes {each(0..3)}, retry every {each(1..4)}\nb waits {each(0, 4)}\n"
+    + "b replies with y, takes {each(0..3)}, after {each(0..2)}\n"
+  for choice in 0..64 {
+    var losses = ""
+    for bit in 0..6 {
+      if (choice >> bit) % 2 == 1 {
+        losses.add("copy {bit / 2 + 1} of {["x", "y"][bit % 2]} is lost\n")
+      }
     }
+
+    check_times(text + losses)
   }
 }

@@ -18,6 +18,8 @@ pub table Name | text: Str {
 // Long enough for a stretch of time to be left out of the drawing.
 pub type Short = Int where 0 <= it <= 14
 
+pub type Few = Int where 1 <= it <= 4
+
 pub type Opening =
   | plain
   | meanwhile
@@ -36,6 +38,8 @@ pub type Line =
   | wait_with_timeout(Machine, Name, Short)
   | timer(Machine, Short)
   | pause(Machine, Short)
+  | retried_send(Opening, from: Machine, Name, to: Machine, takes: Short, interval: Few, tries: Few)
+  | copy_loss(Name, number: Few?)
 
 pub fn text(lines: [Line]) -> Text { lines.map(line => line.text()).join("\n") }
 
@@ -54,7 +58,14 @@ fn Line.text(self) -> Text {
       "{machine.text} waits for {name.text}, timeout {limit}"
     :timer(machine, limit) => "{machine.text} times out after {limit}"
     :pause(machine, delay) => "{machine.text} waits {delay}"
+    :retried_send(opening, from, name, to, takes, interval, tries) =>
+      "{Line.send(opening, from, name, to, takes).text()}, retry every {interval}, tries {tries}"
+    :copy_loss(name, number) => copy_loss_text(name.text, number)
   }
+}
+
+fn copy_loss_text(name: Str, number: Few?) -> Text {
+  if number is some(nth) { "copy {nth} of {name} is lost" } else { "every copy of {name} is lost" }
 }
 
 pub fn Opening.text(self) -> Text {
@@ -141,3 +152,44 @@ pub table AckLine | text: Str {
 pub type AckStory = [AckLine; 24]
 
 pub fn ack_text(story: [AckLine]) -> Text { story.map(line => line.text).join("\n") }
+
+// Sentences in which most messages are retried and answered, with times so close that many tie.
+pub table Exchange | from: Str | to: Str {
+  x                | "a"       | "b"
+  y                | "a"       | "b"
+  fetch            | "b"       | "c"
+}
+
+pub type Brief = Int where 0 <= it <= 3
+
+pub type CopyLine =
+  | retried(Exchange, takes: Brief, interval: Few, tries: Few)
+  | answer(Exchange, takes: Brief, delay: Brief)
+  | lose_request(Exchange, number: Few?)
+  | lose_answer(Exchange, number: Few?)
+  | lose_first(Exchange, is_answer: Bool)
+  | meanwhile(Exchange)
+  | wait(Exchange, timeout: Short?)
+
+// It starts with a window of two packets, so that the later lines have something to name.
+pub data CopyStory { takes: Brief, interval: Few, lines: [CopyLine; 16] }
+
+pub fn copy_text(story: CopyStory) -> Text {
+  window =
+    [Exchange.x, Exchange.y].map(packet => CopyLine.retried(packet, story.takes, story.interval, 4))
+  (window + story.lines).map(line => line.text()).join("\n")
+}
+
+fn CopyLine.text(self) -> Text {
+  match self {
+    :retried(its, takes, interval, tries) => "{its.from} sends {its.name} to {its.to}, takes {takes}, retry every {interval}, tries {tries}"
+    :answer(its, takes, delay) =>
+      "{its.to} answers {its.name} with ack {its.name}, takes {takes}, after {delay}"
+    :lose_request(its, number) => copy_loss_text(its.name, number)
+    :lose_answer(its, number) => copy_loss_text("ack {its.name}", number)
+    :lose_first(its, is_answer) => "{if is_answer { "ack " } else { "" }}{its.name} is lost"
+    :meanwhile(its) => "meanwhile {its.from} sends {its.name} to {its.to}"
+    :wait(its, some(limit)) => "{its.from} waits for ack {its.name}, timeout {limit}"
+    :wait(its, none) => "{its.from} waits for ack {its.name}"
+  }
+}

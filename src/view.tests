@@ -203,7 +203,8 @@ test "each line that sends a message highlights its own label" (lines: List<stor
     steps = tester.app.diagram.script.steps
     if not tester.app.diagram.flags.has(line)
         and steps.first_where(step => step.line == line)?.message is some(message) {
-      expect labels == [message.label]
+      expect labels.first() == message.label
+      expect labels.size == 1 or message.repeats is not :once
     }
 
     _ = tester.press(up)

@@ -236,6 +236,32 @@ fn has_name(lines: [Str], step: Step, name: Str) -> Bool {
       and sentence.parse(lines[step.line]) is :action(Action { deed: :reply(..), .. }))
 }
 
+// Returns how many copies could get through. For a line that doesn't happen, NOTES.md says which
+// copies count.
+fn survivors(steps: [Step], outcomes: [Outcome], index: Size) -> Int {
+  if outcomes[index] is :done(_) {
+    return outcomes[index].flights().count(flight => not flight.is_lost)
+  }
+
+  sent = steps[index].message else panic("only a message has copies")
+  count: Int = match sent.repeats {
+    :once => 1
+    :retried(retry) => retry.tries
+    :answering(request) => max(1, survivors(steps, outcomes, request))
+  }
+
+  List.filled_by(count, nth => sent.loses(nth)).count(is_lost => not is_lost)
+}
+
+fn lost_lines(steps: [Step], outcomes: [Outcome]) -> List<Size> {
+  var lost = List<Size>()
+  for index, step in steps {
+    if step.message is not none and survivors(steps, outcomes, index) == 0 { lost.push(step.line) }
+  }
+
+  lost
+}
+
 fn timed_wait(parsed: Script, outcomes: [Outcome], lines: [Str], line: Size) -> TimedWait? {
   :action(action) = sentence.parse(lines[line]) else return none
   :timeout(limit, some(name)) = action.start else return none
@@ -248,7 +274,8 @@ fn timed_wait(parsed: Script, outcomes: [Outcome], lines: [Str], line: Size) -> 
   })
 
   last_sent = above.find_last_where(step => step.machine == machine and step.message is not none)
-  lost = above[(last_sent else above.size)..].filter(step => step.message?.loses(0) == true)
+  all_lost = lost_lines(parsed.steps, outcomes)
+  lost = above[(last_sent else above.size)..].filter(step => all_lost.has(step.line))
   var is_fresh = meant is not none
   for at, step in above {
     if meant is some(message) and uses_up(step, outcomes[at], message) { is_fresh = false }
@@ -277,7 +304,9 @@ fn takes_over(text: Str, wait: TimedWait, lost: Size) -> Bool {
   }
 
   with_timer = script.read(lines.join("\n"))
-  with_timer.steps.first_where(step => step.line == lost)?.message?.loses(0) == false
+  outcomes = schedule.schedule(with_timer.steps, with_timer.machines.size)
+  with_timer.steps.any(step => step.line == lost)
+    and not lost_lines(with_timer.steps, outcomes).has(lost)
 }
 
 fn names_sent_by(content: Str) -> List<Text> {
@@ -357,6 +386,13 @@ test "a timed wait is a timer just when there's a loss and nothing new to wait f
   check_timed_waits(stories.text(lines))
 }
 
+test "for a timer, a message with copies is lost just when none gets through" (
+  story: stories.CopyStory,
+) {
+  check_timed_waits(stories.copy_text(story))
+  check_no_timeout_after_arrival(stories.copy_text(story))
+}
+
 // This goes by the drawing alone. A line has had a message if it waited for it and drew no timeout.
 fn check_no_timeout_after_arrival(text: Str) {
   diagram = Diagram.new(text)
@@ -364,7 +400,7 @@ fn check_no_timeout_after_arrival(text: Str) {
   var timeouts = Map<Size, Int>(), arrivals = Map<Size, Int>()
   for row in diagram.rows {
     if row.content is :event(id, :timeout) { timeouts[id.step] = row.time }
-    if row.content is :event(id, :arrival) { arrivals[id.step] = row.time }
+    if row.content is :event(id, :arrival) { _ = arrivals.get_or_insert(id.step, row.time) }
   }
 
   var had = Set<Size>()
@@ -466,7 +502,7 @@ test "a reply, a wait or a loss is only a mistake if no line above sends its mes
     (receiver, label): (Machine?, Name?) = match line {
       :reply(machine, ..) => (machine, none)
       :answer(machine, name, _) | :wait(machine, name) => (machine, name)
-      :loss(name) => (none, name)
+      :loss(name) | :copy_loss(name, _) => (none, name)
       else => continue
     }
 
