@@ -18,6 +18,9 @@ const examples: [(Str, Str)] = [
   ("when pong arrives, client sends ...", "waits for a named message"),
   ("client times out after 5", "a timer by itself"),
   ("at 30, client sends \"a, b\" to server", "an exact time, a quoted label"),
+  ("a sends x to b, retry every 6, tries 5", "resends until b's reply arrives"),
+  ("copy 2 of x is lost", "'x is lost' loses the first"),
+  ("every copy of x is lost", "a gives up after its last try"),
   ("# a comment", "may also end a line"),
 ]
 

@@ -347,6 +347,22 @@ test "F1 lists the sentences, and Esc goes back to the text" {
   expect tester.press("# hi").text().contains("# hi")
 }
 
+test "F1 gives the phrases for retries, and fits 80 by 24" {
+  var tester = Tester.new("", (80, 24))
+  screen = tester.press("\x1bOP").text()
+  expect screen.contains(
+    each(
+      "What you can write",
+      "retry every 6, tries 5",
+      "resends until b's reply arrives",
+      "copy 2 of x is lost",
+      "every copy of x is lost",
+      "Tab shows the diagram alone.",
+      "close",
+    )
+  )
+}
+
 test "a long flag leaves room for the text" {
   var tester = Tester.new("{"name ".repeat(500)}is lost")
   frame = tester.press("")
