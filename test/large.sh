@@ -35,6 +35,13 @@ seq 20000 | sed 's/.*/a sends x to b\nb replies with ack, takes 5\na waits for a
 check late 20000
 [ "$(grep -c -- '\*- timeout' late.txt)" = 20000 ] || { echo "late: not one timeout a round"; exit 1; }
 
+# Each round takes three of its 99 tries, and two of those arrive.
+seq 25000 | sed 's/.*/a sends x to b, retry every 4, tries 99\nb replies with ack\nack is lost\ncopy 2 of x is lost/' > copies.ladder
+check copies 50000
+
+seq 1000 | sed 's/.*/a sends x to b, retry every 1, tries 99\nb replies\nevery copy of reply is lost\na times out after 100/' > hopeless.ladder
+check hopeless 99000
+
 seq 2000 | sed 's/.*/at &, a sends x& to b, takes 5000/' > busy.ladder
 check busy 2000
 
