@@ -3,6 +3,7 @@ part proofs/diagram
 
 import extra/tui
 import ./columns { Column, Side }
+import ./copies { Flight }
 import ./meaning
 import ./schedule { Outcome }
 import ./script { Loss, Script, Step }
@@ -11,6 +12,7 @@ import ./timeline { CopyId, Kind, Row }
 
 pub type Diagram {
   pub readonly script: Script,
+  pub readonly outcomes: ProofOnly<List<Outcome>>,
   pub readonly rows: List<Row>,
   pub readonly columns: List<Column>,
   // In the order that they leave.
@@ -35,6 +37,19 @@ pub fn Diagram.new(text: Str) -> Diagram {
   claim meaning.is_reading_of(result.script, text.lines())
   claim timeline.runs_downward(result.rows)
 
+  // The rows show just what the rules on waits, retries and answers lead to.
+  claim schedule.is_schedule_of(result.outcomes, result.script.steps)
+  claim every index in 0..result.script.steps.size {
+    schedule.retries_until_answered(
+      result.script.steps, result.outcomes, index, result.script.steps.size,
+    )
+  }
+
+  claim timeline.shows_just_what_happens(result.rows, result.outcomes)
+
+  // No answer leaves before the copy that it answers arrives, even within one tick.
+  claim result.answers_copies_in_time()
+
   // A reply is flagged, or its arrow goes to the sender of the message that its words pick out. It
   // doesn't leave before that arrives, even within one tick.
   claim result.replies_in_time(text.lines())
@@ -45,11 +60,7 @@ pub fn Diagram.new(text: Str) -> Diagram {
 
   // Waiting with no timeout is flagged if the message is lost, or if a flag kept it from being
   // sent.
-  claim every step in result.script.steps {
-    if step.trigger is :arrivals(awaited) and not result.flags.has(step.line) {
-      every message in awaited { result.is_delivered(message) }
-    }
-  }
+  claim result.flags_endless_waits()
 
   // A message has an arrow just when its line isn't flagged.
   claim every index, step in result.script.steps {
@@ -73,6 +84,7 @@ pub fn Diagram.new(text: Str) -> Diagram {
   claim every _, arrow in result.arrows { slopes_between_bands(arrow, result.columns) }
 
   parsed = script.read(text)
+  proof answering_lines_are_paired(parsed)
   outcomes = schedule.schedule(parsed.steps, parsed.machines.size)
   rows = timeline.rows(outcomes)
   arrows = find_arrows(parsed.steps, rows)
@@ -84,8 +96,21 @@ pub fn Diagram.new(text: Str) -> Diagram {
   )
 
   flags = find_flags(parsed, outcomes)
-  diagram = Diagram { script: parsed, rows, columns: placed, arrows, captions, flags }
-  prove diagram.waits_for_arrivals() by { arrivals_come_first(diagram, outcomes) }
+  diagram = Diagram {
+    script: parsed,
+    outcomes: proof_only(outcomes),
+    rows,
+    columns: placed,
+    arrows,
+    captions,
+    flags,
+  }
+
+  proof copies_have_arrows(diagram)
+  proof losses_are_not_steps(diagram.script, text.lines())
+  prove diagram.flags_endless_waits() by { endless_waits_are_blocked(diagram) }
+  prove diagram.waits_for_arrivals() by { arrivals_come_first(diagram) }
+  prove diagram.answers_copies_in_time() by { copies_come_first(diagram) }
   prove diagram.replies_in_time(text.lines()) by { answers_come_after(diagram, text.lines()) }
   diagram
 }
@@ -116,6 +141,20 @@ spec fn Diagram.waits_for_arrivals(self) -> Bool {
   }
 }
 
+spec fn Diagram.answers_copies_in_time(self) -> Bool {
+  opaque
+  every id, _ in @arrows {
+    if @script.steps.get(id.step)?.request() is some(request) {
+      @flight(id)?.answered is some(nth) and @leaves_below(id, CopyId { step: request, nth })
+    }
+  }
+}
+
+spec fn Diagram.flight(self, id: CopyId) -> Flight? {
+  some(:done(timing)) = @outcomes.get(id.step) else return none
+  timing.sending.flights.get(id.nth)
+}
+
 // This copy leaves below the arrival of one of the message's.
 spec fn Diagram.follows(self, id: CopyId, message: Size) -> Bool {
   any nth: Size { @leaves_below(id, CopyId { step: message, nth }) }
@@ -128,6 +167,15 @@ spec fn Diagram.leaves_below(self, id: CopyId, awaited: CopyId) -> Bool {
     and incoming.last_row < outgoing.first_row < @rows.size
     and @rows[incoming.last_row].content == :event(awaited, :arrival)
     and @rows[outgoing.first_row].content == :event(id, :send)
+}
+
+spec fn Diagram.flags_endless_waits(self) -> Bool {
+  opaque
+  every step in @script.steps {
+    if step.trigger is :arrivals(awaited) and not @flags.has(step.line) {
+      every message in awaited { @is_delivered(message) }
+    }
+  }
 }
 
 spec fn Diagram.is_delivered(self, message: Size) -> Bool {

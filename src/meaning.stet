@@ -164,6 +164,21 @@ pub spec fn repeats_if_first(above: [Step], step: Step, answered: Size) -> Bool 
   }
 }
 
+// Each answering line has a retried message above it to itself, and waits for that.
+pub spec fn are_paired(steps: [Step]) -> Bool {
+  every step in steps { waits_for_its_request(step) } and every index, step in steps {
+    if step.request() is some(request) {
+      request < index
+        and is_retried(steps, request)
+        and every earlier in 0..index { not is_answering(steps[earlier], request) }
+    }
+  }
+}
+
+pub spec fn waits_for_its_request(step: Step) -> Bool {
+  if step.request() is some(request) { step.trigger is :arrivals(awaited) and awaited.has(request) }
+}
+
 pub spec fn is_retried(steps: [Step], message: Int) -> Bool {
   steps.get(message)?.message?.repeats is some(:retried(_))
 }

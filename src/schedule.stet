@@ -1,6 +1,10 @@
 // Works out when each step happens, or why it can't.
+part proofs/schedule
+
 import ./copies { Flight, Sending }
+import ./meaning
 import ./script { Message, Step }
+import ./sentence { Retry }
 import ./words { Ticks }
 
 pub type Outcome =
@@ -27,23 +31,47 @@ pub fn Outcome.flights(self) -> [Flight] {
 // Apart from its answering lines, each machine does its own steps in order. One that can't happen
 // is skipped, so that a server that missed the first hello can still answer the second.
 pub fn schedule(steps: [Step], machine_count: Size) -> List<Outcome> {
-  claim result.size == steps.size
-  claim every index in 0..steps.size { follows_the_rules(result, steps[index], result[index]) }
+  proved require meaning.are_paired(steps)
+  claim is_schedule_of(result, steps)
+  claim every index in 0..steps.size { retries_until_answered(steps, result, index, steps.size) }
 
-  // A machine never goes back in time, except from one answering line to another.
-  claim every later in 0..steps.size {
-    every earlier in 0..later {
-      if steps[earlier].machine == steps[later].machine
-          and (steps[earlier].request() is none or steps[later].request() is none)
-          and result[earlier] is :done(first)
-          and result[later] is :done(second) {
-        first.time <= second.time
-      }
-    }
+  // No line's time depends on the tries that an answer makes needless, so they can be dropped last.
+  var outcomes = with_every_try(steps, machine_count)
+  for index, step in steps {
+    invariant is_schedule_of(outcomes, steps)
+    invariant every other in 0..steps.size { retries_until_answered(steps, outcomes, other, index) }
+
+    request = step.request() else continue
+    spec before = outcomes
+    stop_retries(edit outcomes, request, index)
+    proof stopping_keeps_the_schedule(steps, before, outcomes, request, index)
+    proof stopping_follows_the_timer(steps, before, outcomes, request, index)
   }
+
+  outcomes
+}
+
+fn with_every_try(steps: [Step], machine_count: Size) -> List<Outcome> {
+  proved require every step in steps { meaning.waits_for_its_request(step) }
+  claim is_schedule_of(result, steps)
+  claim every index in 0..steps.size { follows_its_timer(steps[index], result[index], []) }
 
   var outcomes = List<Outcome>(), clocks = Clocks.new(machine_count)
   for step in steps {
+    invariant every index in 0..outcomes.size {
+      follows_the_rules(outcomes, steps[index], outcomes[index])
+    }
+
+    invariant every index in 0..outcomes.size {
+      sends_its_message(outcomes, steps[index], outcomes[index])
+    }
+
+    invariant every index in 0..outcomes.size {
+      follows_its_timer(steps[index], outcomes[index], [])
+    }
+
+    invariant have_copies_in_order(outcomes)
+    invariant never_goes_back(steps[..outcomes.size], outcomes)
     invariant every index in 0..outcomes.size {
       if outcomes[index] is :done(timing) {
         clocks.by_machine.get(steps[index].machine) is some(clock)
@@ -55,17 +83,18 @@ pub fn schedule(steps: [Step], machine_count: Size) -> List<Outcome> {
     outcomes.push(clocks.advance(outcomes, step))
   }
 
-  // No line's time depends on the tries that an answer makes needless, so they can go last.
-  for index, step in steps {
-    request = step.request() else continue
-    outcomes.edit_two(request, index, (edit asked, edit answered) => {
-      if edit asked is :done(tries) and edit answered is :done(answers) {
-        copies.stop_retries(edit tries.sending, edit answers.sending)
-      }
-    })
-  }
-
   outcomes
+}
+
+fn stop_retries(edit outcomes: [Outcome], request: Size, reply: Size) {
+  proved require request < reply < outcomes.size and can_stop(outcomes[request], outcomes[reply])
+  claim has_stopped(old outcomes, outcomes, request, reply)
+
+  outcomes.edit_two(request, reply, (edit asked, edit answered) => {
+    if edit asked is :done(tries) and edit answered is :done(answers) {
+      copies.stop_retries(edit tries.sending, edit answers.sending)
+    }
+  })
 }
 
 // When a machine last acted, with and without its answering lines. Those don't wait for each other.
@@ -97,7 +126,12 @@ pub fn Clocks.advance(edit self, earlier: [Outcome], step: Step) -> Outcome {
 // `clock` is when this machine is free for the step, and `previous_time` is the time of the
 // previous step of any machine.
 fn time_step(earlier: [Outcome], step: Step, clock: Ticks, previous_time: Ticks) -> Outcome {
-  claim follows_the_rules(earlier, step, result)
+  claim if have_copies_in_order(earlier) { follows_the_rules(earlier, step, result) }
+  claim if have_copies_in_order(earlier) and meaning.waits_for_its_request(step) {
+    sends_its_message(earlier, step, result)
+  }
+
+  claim follows_its_timer(step, result, [])
   claim if result is :done(timing) { timing.time >= clock }
 
   var start = clock, expired: Ticks? = none
@@ -144,17 +178,72 @@ fn arrival_time(outcomes: [Outcome], message: Size) -> Ticks? {
   timing.sending.arrival()
 }
 
+pub spec fn is_schedule_of(outcomes: [Outcome], steps: [Step]) -> Bool {
+  outcomes.size == steps.size
+    and every index in 0..steps.size { follows_the_rules(outcomes, steps[index], outcomes[index]) }
+    and every index in 0..steps.size { sends_its_message(outcomes, steps[index], outcomes[index]) }
+    and never_goes_back(steps, outcomes)
+}
+
+// A machine never goes back in time, except from one answering line to another.
+spec fn never_goes_back(steps: [Step], outcomes: [Outcome]) -> Bool {
+  every later in 0..min(steps.size, outcomes.size) {
+    every earlier in 0..later {
+      if steps[earlier].machine == steps[later].machine
+          and (steps[earlier].request() is none or steps[later].request() is none)
+          and outcomes[earlier] is :done(first)
+          and outcomes[later] is :done(second) {
+        first.time <= second.time
+      }
+    }
+  }
+}
+
+// Only its answering line stops a message's retries. This looks for that in the first `count`
+// steps.
+pub spec fn retries_until_answered(
+  steps: [Step],
+  outcomes: [Outcome],
+  index: Int,
+  count: Int,
+) -> Bool {
+  0 <= index < steps.size
+    and count <= steps.size == outcomes.size
+    and every reply in 0..count {
+      if meaning.is_answering(steps[reply], index) {
+        follows_its_timer(steps[index], outcomes[index], outcomes[reply].flights())
+      }
+    }
+    and (follows_its_timer(steps[index], outcomes[index], [])
+      or any reply in 0..count { meaning.is_answering(steps[reply], index) })
+}
+
+spec fn follows_its_timer(step: Step, outcome: Outcome, answers: [Flight]) -> Bool {
+  if step.message?.repeats is some(:retried(retry)) and outcome is :done(timing) {
+    copies.follows_the_timer(timing.sending, retry, answers)
+  }
+}
+
 pub spec fn follows_the_rules(outcomes: [Outcome], step: Step, outcome: Outcome) -> Bool {
-  sends_its_message(step, outcome)
-    and waits_for_arrivals(outcomes, step, outcome)
+  opaque
+  waits_for_arrivals(outcomes, step, outcome)
     and is_flagged_if_endless(outcomes, step, outcome)
     and times_out_only_if_late(outcomes, step, outcome)
 }
 
-spec fn sends_its_message(step: Step, outcome: Outcome) -> Bool {
+spec fn sends_its_message(outcomes: [Outcome], step: Step, outcome: Outcome) -> Bool {
+  opaque
   :done(timing) = outcome else return true
-  message = step.message else return timing.sending.flights.is_empty()
-  copies.are_copies_of(timing.sending.flights, message, timing.time)
+  Sending { flights, gives_up } = timing.sending
+  message = step.message else return flights.is_empty() and gives_up is none
+  copies.are_copies_of(flights, message, timing.time) and match message.repeats {
+    :once => flights.size == 1 and gives_up is none
+    :retried(_) => true
+    :answering(request) => outcomes.get(request) is some(:done(asked))
+      and copies.answer_each(flights, asked.sending.flights)
+      and copies.leave_when_ready(flights, timing.time, step.delay, asked.sending.flights)
+      and gives_up is none
+  }
 }
 
 // No reply leaves before the message that it answers arrives.
@@ -191,6 +280,5 @@ spec fn arrives(outcomes: [Outcome], message: Int) -> Bool {
 }
 
 spec fn arrives_by(outcomes: [Outcome], message: Int, time: Int) -> Bool {
-  outcomes.get(message) is some(:done(timing))
-    and any flight in timing.sending.flights { not flight.is_lost and flight.due <= time }
+  outcomes.get(message) is some(:done(timing)) and copies.arrives_by(timing.sending.flights, time)
 }

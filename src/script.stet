@@ -44,7 +44,14 @@ pub fn Step.request(self) -> Size? {
   if @message?.repeats is some(:answering(request)) { request } else { none }
 }
 
-pub fn Message.loses(self, nth: Int) -> Bool { @losses.any(which => which.includes(nth)) }
+pub fn Message.loses(self, nth: Int) -> Bool {
+  claim result
+    == ((nth == 0 and @losses.has(:first))
+      or @losses.has(:every_copy)
+      or any which in @losses { which is :numbered(number) and number == nth + 1 })
+
+  @losses.any(which => which.includes(nth))
+}
 
 pub data Loss { message: Size, which: WhichCopies }
 
@@ -201,6 +208,22 @@ fn apply_losses(edit steps: [Step], losses: Map<Size, Loss>) {
   }
 
   for _, loss in losses {
+    invariant differ_only_in_losses(old steps, steps)
+    invariant every index in 0..steps.size {
+      every which: WhichCopies {
+        if meaning.has_loss((old steps)[index], which) {
+          meaning.has_loss(steps[index], which)
+        } else if meaning.has_loss(steps[index], which) {
+          meaning.is_named_in(losses, index, which)
+        }
+      }
+    }
+
+    invariant every line, done in losses {
+      _rest.has(line)
+        or (steps.get(done.message) is some(step) and meaning.has_loss(step, done.which))
+    }
+
     edit message = steps[loss.message].message else panic("only a step that sends has a name")
     _ = message.losses.push_unique(loss.which)
   }

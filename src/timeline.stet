@@ -47,6 +47,9 @@ fn add_events(edit events: List<Event>, outcomes: [Outcome], step: Size) {
     :done(timing) => {
       if timing.expired is some(time) { events.push(Event { time, id, kind: :timeout }) }
       for nth, flight in timing.sending.flights {
+        invariant are_in_step_order(events)
+        invariant are_events_before(events, outcomes, CopyId { step, nth })
+
         add_flight(edit events, CopyId { step, nth }, flight)
       }
 
@@ -200,6 +203,26 @@ spec fn are_events_of(events: [Event], outcomes: [Outcome], count: Int) -> Bool 
         }
       }
     }
+}
+
+// These are all the events of the steps above, the step's own timeout and its earlier flights.
+spec fn are_events_before(events: [Event], outcomes: [Outcome], next: CopyId) -> Bool {
+  every event in events {
+    is_added_before(event.id, event.kind, next)
+      and time_of(outcomes, event.id, event.kind) == event.time
+  }
+    and every id: CopyId {
+      every kind: Kind {
+        if is_added_before(id, kind, next) and time_of(outcomes, id, kind) is not none {
+          any event in events { event.id == id and event.kind == kind }
+        }
+      }
+    }
+}
+
+spec fn is_added_before(id: CopyId, kind: Kind, next: CopyId) -> Bool {
+  id.step < next.step
+    or (id.step == next.step and (kind is :timeout or (id.nth < next.nth and kind is not :give_up)))
 }
 
 spec fn are_in_step_order(events: [Event]) -> Bool {

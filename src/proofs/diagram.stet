@@ -31,18 +31,121 @@ spec fn are_arrows_of(arrows: Map<CopyId, Arrow>, steps: [Step], rows: [Row]) ->
     }
 }
 
-proof fn arrivals_come_first(diagram: Diagram, outcomes: [Outcome]) {
+proof fn answering_lines_are_paired(parsed: Script) {
+  spec steps = parsed.steps
+
+  require every step in steps { meaning.has_its_details(parsed.machines, step) }
+  require every index, step in steps { meaning.waits_as_it_says(steps[..index], step) }
+
+  claim meaning.are_paired(steps)
+
+  prove every index, step in steps {
+    if step.request() is some(request) {
+      meaning.waits_for_its_request(step)
+        and meaning.is_retried(steps[..index], request)
+        and not meaning.has_answering_line(steps[..index], request)
+    }
+  } by {
+    prove meaning.waits_to_answer(steps[..index], step)
+  }
+}
+
+proof fn losses_are_not_steps(parsed: Script, lines: [Str]) {
+  require meaning.has_the_lines(parsed.steps, parsed.mistakes, lines)
+  require meaning.has_the_losses(parsed.steps, parsed.losses, parsed.mistakes, lines)
+  claim every step in parsed.steps { not parsed.losses.has(step.line) }
+}
+
+spec fn Diagram.shows_its_outcomes(self) -> Bool {
+  timeline.keeps_order_in_a_tick(@rows)
+    and timeline.shows_just_what_happens(@rows, @outcomes)
+    and are_arrows_of(@arrows, @script.steps, @rows)
+}
+
+proof fn copies_have_arrows(diagram: Diagram) {
+  require diagram.shows_its_outcomes()
+  claim every id: CopyId { diagram.arrows.has(id) == (diagram.flight(id) is not none) }
+
+  prove every id: CopyId {
+    diagram.arrows.has(id) == (timeline.time_of(diagram.outcomes, id, :send) is not none)
+  }
+}
+
+proof fn endless_waits_are_blocked(diagram: Diagram) {
   spec steps = diagram.script.steps
 
-  require outcomes.size == steps.size
-  require every index, step in steps { meaning.waits_as_it_says(steps[..index], step) }
-  require every index, step in steps { schedule.follows_the_rules(outcomes, step, outcomes[index]) }
+  require schedule.is_schedule_of(diagram.outcomes, steps)
+  require every id: CopyId { diagram.arrows.has(id) == (diagram.flight(id) is not none) }
+  require every index, step in steps {
+    diagram.flags.has(step.line) == (diagram.outcomes[index] is not :done(_))
+  }
 
-  require timeline.keeps_order_in_a_tick(diagram.rows)
-  require timeline.shows_just_what_happens(diagram.rows, outcomes)
-  require are_arrows_of(diagram.arrows, steps, diagram.rows)
+  claim diagram.flags_endless_waits()
+
+  prove every message in 0..steps.size {
+    every nth, flight in diagram.outcomes[message].flights() {
+      if not flight.is_lost { diagram.is_delivered(message) }
+    }
+  } by {
+    prove diagram.arrows.has(CopyId { step: message, nth })
+  }
+}
+
+proof fn a_later_line_leaves_below(diagram: Diagram, id: CopyId, awaited: CopyId) {
+  require diagram.shows_its_outcomes(), awaited.step < id.step
+  require diagram.flight(id) is some(outgoing)
+    and diagram.flight(awaited) is some(incoming)
+    and not incoming.is_lost
+    and incoming.due <= outgoing.time
+  claim diagram.leaves_below(id, awaited)
+
+  prove timeline.time_of(diagram.outcomes, awaited, :arrival) is some(arrival)
+    and timeline.time_of(diagram.outcomes, id, :send) is some(departure)
+    and arrival <= departure
+}
+
+proof fn arrivals_come_first(diagram: Diagram) {
+  spec steps = diagram.script.steps
+
+  require every index, step in steps { meaning.waits_as_it_says(steps[..index], step) }
+  require schedule.is_schedule_of(diagram.outcomes, steps), diagram.shows_its_outcomes()
 
   claim diagram.waits_for_arrivals()
+
+  copies_have_arrows(diagram)
+  prove every id, _ in diagram.arrows {
+    every message: Size {
+      if steps.get(id.step)?.trigger is some(:arrivals(awaited)) and awaited.has(message) {
+        diagram.follows(id, message)
+      }
+    }
+  } by {
+    prove message < id.step
+    if diagram.outcomes[message].flights().find_where(flight => not flight.is_lost) is some(nth) {
+      a_later_line_leaves_below(diagram, id, CopyId { step: message, nth })
+    }
+  }
+}
+
+proof fn copies_come_first(diagram: Diagram) {
+  spec steps = diagram.script.steps
+
+  require meaning.are_paired(steps)
+  require schedule.is_schedule_of(diagram.outcomes, steps), diagram.shows_its_outcomes()
+
+  claim diagram.answers_copies_in_time()
+
+  copies_have_arrows(diagram)
+  prove every id, _ in diagram.arrows {
+    if steps.get(id.step)?.request() is some(request)
+        and diagram.flight(id)?.answered is some(nth) {
+      diagram.leaves_below(id, CopyId { step: request, nth })
+    }
+  } by {
+    if steps[id.step].request() is some(request) and diagram.flight(id)?.answered is some(nth) {
+      a_later_line_leaves_below(diagram, id, CopyId { step: request, nth })
+    }
+  }
 }
 
 proof fn answers_come_after(diagram: Diagram, lines: [Str]) {

@@ -1,0 +1,106 @@
+// Shows that taking back needless tries changes no line's time, for the proof of `schedule`.
+part of schedule
+
+spec fn have_copies_in_order(outcomes: [Outcome]) -> Bool {
+  every outcome in outcomes {
+    if outcome is :done(timing) { copies.are_in_order(timing.sending.flights) }
+  }
+}
+
+spec fn is_shortened(before: Outcome, after: Outcome) -> Bool {
+  after == before
+    or (before is :done(whole)
+      and after is :done(rest)
+      and rest.time == whole.time
+      and rest.expired == whole.expired
+      and copies.keeps_its_arrival(whole.sending.flights, rest.sending.flights))
+}
+
+proof fn shortening_changes_no_arrival(before: [Outcome], after: [Outcome]) {
+  require before.size == after.size
+  require every index in 0..before.size { is_shortened(before[index], after[index]) }
+  claim every message: Size { arrives(before, message) == arrives(after, message) }
+  claim every message: Size {
+    every time: Int {
+      arrives_by(before, message, time) == arrives_by(after, message, time)
+    }
+  }
+}
+
+proof fn shortening_changes_no_wait(steps: [Step], before: [Outcome], after: [Outcome]) {
+  require steps.size == before.size == after.size
+  require every index in 0..steps.size { is_shortened(before[index], after[index]) }
+  require every index in 0..steps.size { follows_the_rules(before, steps[index], before[index]) }
+  claim every index in 0..steps.size { follows_the_rules(after, steps[index], after[index]) }
+
+  shortening_changes_no_arrival(before, after)
+}
+
+spec fn can_stop(request: Outcome, reply: Outcome) -> Bool {
+  if reply is :done(answers) {
+    request is :done(tries)
+      and copies.are_in_order(tries.sending.flights)
+      and copies.are_in_order(answers.sending.flights)
+      and copies.answer_each(answers.sending.flights, tries.sending.flights)
+  }
+}
+
+spec fn has_stopped(before: [Outcome], after: [Outcome], request: Size, reply: Size) -> Bool {
+  request < reply < before.size == after.size
+    and every index in 0..before.size {
+      index == request or index == reply or after[index] == before[index]
+    }
+    and is_shortened(before[request], after[request])
+    and is_shortened(before[reply], after[reply])
+    and if before[request] is :done(all_tries) and before[reply] is :done(all_answers) {
+      after[request] is :done(tries)
+        and after[reply] is :done(answers)
+        and answers.sending.gives_up == all_answers.sending.gives_up
+        and copies.answer_each(answers.sending.flights, tries.sending.flights)
+        and every retry: Retry {
+          if copies.follows_the_timer(all_tries.sending, retry, []) {
+            copies.follows_the_timer(tries.sending, retry, answers.sending.flights)
+          }
+        }
+    } else {
+      after[request] == before[request] and after[reply] == before[reply]
+    }
+}
+
+proof fn stopping_keeps_the_schedule(
+  steps: [Step],
+  before: [Outcome],
+  after: [Outcome],
+  request: Size,
+  reply: Size,
+) {
+  require meaning.are_paired(steps), is_schedule_of(before, steps)
+  require has_stopped(before, after, request, reply), meaning.is_answering(steps[reply], request)
+  claim is_schedule_of(after, steps)
+
+  shortening_changes_no_wait(steps, before, after)
+  prove sends_its_message(after, steps[request], after[request])
+  prove sends_its_message(after, steps[reply], after[reply])
+  prove every index in 0..steps.size {
+    if index != request and index != reply { sends_its_message(after, steps[index], after[index]) }
+  } by {
+    prove not meaning.is_answering(steps[index], request)
+    prove not meaning.is_answering(steps[index], reply)
+  }
+}
+
+proof fn stopping_follows_the_timer(
+  steps: [Step],
+  before: [Outcome],
+  after: [Outcome],
+  request: Size,
+  reply: Size,
+) {
+  require meaning.are_paired(steps), steps.size == before.size
+  require has_stopped(before, after, request, reply), meaning.is_answering(steps[reply], request)
+  require every index in 0..steps.size { retries_until_answered(steps, before, index, reply) }
+  claim every index in 0..steps.size { retries_until_answered(steps, after, index, reply + 1) }
+
+  prove follows_its_timer(steps[request], before[request], [])
+  prove follows_its_timer(steps[request], after[request], after[reply].flights())
+}
