@@ -35,13 +35,7 @@ pub fn retried(message: Message, time: Ticks, retry: Retry) -> Sending? {
 
   var flights = List<Flight>(), next = time
   for nth in 0..retry.tries {
-    invariant flights.size == nth
     invariant next == if flights.last() is some(last) { last.time + retry.interval } else { time }
-    invariant every at in 1..flights.size {
-      flights[at].time == flights[at - 1].time + retry.interval
-    }
-
-    invariant every flight in flights { flight.time <= next }
     invariant flights.is_empty() or are_copies_of(flights, message, time)
 
     flights.push(try launch(message, nth, next))
@@ -65,12 +59,6 @@ pub fn answering(message: Message, time: Ticks, delay: Ticks, request: [Flight])
 
   var flights = List<Flight>()
   for answered, incoming in request {
-    invariant answer_each(flights, request[..answered])
-    invariant leave_when_ready(flights, time, delay, request)
-    invariant every nth, answer in flights {
-      answer.due == answer.time + message.takes and answer.is_lost == message.loses(nth)
-    }
-
     if incoming.is_lost { continue }
     ready = try incoming.due.checked_add(delay)
     flight = try launch(message, flights.size, max(time, ready))

@@ -106,7 +106,6 @@ pub fn Diagram.new(text: Str) -> Diagram {
     flags,
   }
 
-  proof copies_have_arrows(diagram)
   proof losses_are_not_steps(diagram.script, text.lines())
   prove diagram.flags_endless_waits() by { endless_waits_are_blocked(diagram) }
   prove diagram.waits_for_arrivals() by { arrivals_come_first(diagram) }

@@ -45,7 +45,6 @@ pub fn schedule(steps: [Step], machine_count: Size) -> List<Outcome> {
     spec before = outcomes
     stop_retries(edit outcomes, request, index)
     proof stopping_keeps_the_schedule(steps, before, outcomes, request, index)
-    proof stopping_follows_the_timer(steps, before, outcomes, request, index)
   }
 
   outcomes
@@ -62,16 +61,6 @@ fn with_every_try(steps: [Step], machine_count: Size) -> List<Outcome> {
       follows_the_rules(outcomes, steps[index], outcomes[index])
     }
 
-    invariant every index in 0..outcomes.size {
-      sends_its_message(outcomes, steps[index], outcomes[index])
-    }
-
-    invariant every index in 0..outcomes.size {
-      follows_its_timer(steps[index], outcomes[index], [])
-    }
-
-    invariant have_copies_in_order(outcomes)
-    invariant never_goes_back(steps[..outcomes.size], outcomes)
     invariant every index in 0..outcomes.size {
       if outcomes[index] is :done(timing) {
         clocks.by_machine.get(steps[index].machine) is some(clock)

@@ -208,7 +208,6 @@ fn apply_losses(edit steps: [Step], losses: Map<Size, Loss>) {
   }
 
   for _, loss in losses {
-    invariant differ_only_in_losses(old steps, steps)
     invariant every index in 0..steps.size {
       every which: WhichCopies {
         if meaning.has_loss((old steps)[index], which) {

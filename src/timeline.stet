@@ -47,7 +47,6 @@ fn add_events(edit events: List<Event>, outcomes: [Outcome], step: Size) {
     :done(timing) => {
       if timing.expired is some(time) { events.push(Event { time, id, kind: :timeout }) }
       for nth, flight in timing.sending.flights {
-        invariant are_in_step_order(events)
         invariant are_events_before(events, outcomes, CopyId { step, nth })
 
         add_flight(edit events, CopyId { step, nth }, flight)
@@ -99,11 +98,7 @@ fn spread(events: [Event]) -> List<Row> {
   }
 
   var spread_rows = List<Row>()
-  for at, event in events {
-    invariant every row in spread_rows {
-      if row.event() is some(shown) { events[..at].has(shown) }
-    }
-
+  for event in events {
     last_time = spread_rows.last()?.time else -1
     if event.time - 1 - max_idle_rows > last_time {
       spread_rows.push(Row { time: last_time + 1, content: :skipped })

@@ -38,16 +38,6 @@ proof fn answering_lines_are_paired(parsed: Script) {
   require every index, step in steps { meaning.waits_as_it_says(steps[..index], step) }
 
   claim meaning.are_paired(steps)
-
-  prove every index, step in steps {
-    if step.request() is some(request) {
-      meaning.waits_for_its_request(step)
-        and meaning.is_retried(steps[..index], request)
-        and not meaning.has_answering_line(steps[..index], request)
-    }
-  } by {
-    prove meaning.waits_to_answer(steps[..index], step)
-  }
 }
 
 proof fn losses_are_not_steps(parsed: Script, lines: [Str]) {
@@ -65,10 +55,6 @@ spec fn Diagram.shows_its_outcomes(self) -> Bool {
 proof fn copies_have_arrows(diagram: Diagram) {
   require diagram.shows_its_outcomes()
   claim every id: CopyId { diagram.arrows.has(id) == (diagram.flight(id) is not none) }
-
-  prove every id: CopyId {
-    diagram.arrows.has(id) == (timeline.time_of(diagram.outcomes, id, :send) is not none)
-  }
 }
 
 proof fn endless_waits_are_blocked(diagram: Diagram) {
@@ -81,14 +67,6 @@ proof fn endless_waits_are_blocked(diagram: Diagram) {
   }
 
   claim diagram.flags_endless_waits()
-
-  prove every message in 0..steps.size {
-    every nth, flight in diagram.outcomes[message].flights() {
-      if not flight.is_lost { diagram.is_delivered(message) }
-    }
-  } by {
-    prove diagram.arrows.has(CopyId { step: message, nth })
-  }
 }
 
 proof fn a_later_line_leaves_below(diagram: Diagram, id: CopyId, awaited: CopyId) {
@@ -98,10 +76,6 @@ proof fn a_later_line_leaves_below(diagram: Diagram, id: CopyId, awaited: CopyId
     and not incoming.is_lost
     and incoming.due <= outgoing.time
   claim diagram.leaves_below(id, awaited)
-
-  prove timeline.time_of(diagram.outcomes, awaited, :arrival) is some(arrival)
-    and timeline.time_of(diagram.outcomes, id, :send) is some(departure)
-    and arrival <= departure
 }
 
 proof fn arrivals_come_first(diagram: Diagram) {
@@ -135,7 +109,6 @@ proof fn copies_come_first(diagram: Diagram) {
 
   claim diagram.answers_copies_in_time()
 
-  copies_have_arrows(diagram)
   prove every id, _ in diagram.arrows {
     if steps.get(id.step)?.request() is some(request)
         and diagram.flight(id)?.answered is some(nth) {

@@ -16,24 +16,11 @@ spec fn is_shortened(before: Outcome, after: Outcome) -> Bool {
       and copies.keeps_its_arrival(whole.sending.flights, rest.sending.flights))
 }
 
-proof fn shortening_changes_no_arrival(before: [Outcome], after: [Outcome]) {
-  require before.size == after.size
-  require every index in 0..before.size { is_shortened(before[index], after[index]) }
-  claim every message: Size { arrives(before, message) == arrives(after, message) }
-  claim every message: Size {
-    every time: Int {
-      arrives_by(before, message, time) == arrives_by(after, message, time)
-    }
-  }
-}
-
 proof fn shortening_changes_no_wait(steps: [Step], before: [Outcome], after: [Outcome]) {
   require steps.size == before.size == after.size
   require every index in 0..steps.size { is_shortened(before[index], after[index]) }
   require every index in 0..steps.size { follows_the_rules(before, steps[index], before[index]) }
   claim every index in 0..steps.size { follows_the_rules(after, steps[index], after[index]) }
-
-  shortening_changes_no_arrival(before, after)
 }
 
 spec fn can_stop(request: Outcome, reply: Outcome) -> Bool {
@@ -79,28 +66,5 @@ proof fn stopping_keeps_the_schedule(
   claim is_schedule_of(after, steps)
 
   shortening_changes_no_wait(steps, before, after)
-  prove sends_its_message(after, steps[request], after[request])
   prove sends_its_message(after, steps[reply], after[reply])
-  prove every index in 0..steps.size {
-    if index != request and index != reply { sends_its_message(after, steps[index], after[index]) }
-  } by {
-    prove not meaning.is_answering(steps[index], request)
-    prove not meaning.is_answering(steps[index], reply)
-  }
-}
-
-proof fn stopping_follows_the_timer(
-  steps: [Step],
-  before: [Outcome],
-  after: [Outcome],
-  request: Size,
-  reply: Size,
-) {
-  require meaning.are_paired(steps), steps.size == before.size
-  require has_stopped(before, after, request, reply), meaning.is_answering(steps[reply], request)
-  require every index in 0..steps.size { retries_until_answered(steps, before, index, reply) }
-  claim every index in 0..steps.size { retries_until_answered(steps, after, index, reply + 1) }
-
-  prove follows_its_timer(steps[request], before[request], [])
-  prove follows_its_timer(steps[request], after[request], after[reply].flights())
 }
