@@ -18,7 +18,8 @@
 9. A sender's next copy leaves just when its timer runs out with no answer back and a try left.
 10. No answer leaves before the copy that it answers arrives, even within one tick, and a lost copy
     gets none.
-11. Retries change nothing for a text that doesn't use their phrases.
+11. A text without `retry every`, `tries` or the loss of a copy is drawn and flagged as if there were
+    no such phrases.
 
 ## Other rules
 - Times are whole numbers from 0. Doing a line takes no time, and `takes 0` is allowed.

@@ -52,7 +52,8 @@ If the file holds something other than what the editor last read or wrote there,
 | `server answers hello with welcome` | Answer a named message |
 | `server replies to alice`, `server replies to alice with granted`, `server replies with granted to alice` | Answer the last message from alice to server. `answers` works too |
 | `server answers lock with granted to alice` | Answer the last `lock` from alice |
-| `hello is lost` | Lose a message |
+| `hello is lost` | Lose a message, or its first copy |
+| `copy 2 of hello is lost`, `every copy of hello is lost` | Lose one copy, or all of them |
 | `client waits for welcome` | Hold client's later lines until it arrives |
 | `client waits for welcome, timeout 8` | Give up 8 ticks after client's previous line |
 | `client times out after 8` | Run a timer by itself |
@@ -72,7 +73,7 @@ These go at either end of a line:
 | `when hello arrives` | Wait for a named message. You can add `or timeout 8` |
 | `after timeout 8` | Leave when a timer ends |
 
-Each machine does its own lines in order. A line that doesn't say when it happens waits for the last message that the lines above sent to its machine, and for the last one from the machine that it writes to, unless a timeout has given up on them. A name means the last message above with that label, and `reply` means the last one that's a reply or has that label. In a wait or an answer, only messages to that machine count. Put a name in quotes if it has a comma, or a word such as `at`, `and`, `then` or `timeout`. After a sentence, a `#` only starts a comment if it's outside quotes, with a space before it and a space or the line's end after it. So `packet #1` is a name.
+Each machine does its own lines in order, apart from the answering lines of [retries](#retries). A line that doesn't say when it happens waits for the last message that the lines above sent to its machine, and for the last one from the machine that it writes to, unless a timeout has given up on them. A name means the last message above with that label, and `reply` means the last one that's a reply or has that label. In a wait or an answer, only messages to that machine count. Put a name in quotes if it has a comma, or a word such as `at`, `and`, `then` or `timeout`. After a sentence, a `#` only starts a comment if it's outside quotes, with a space before it and a space or the line's end after it. So `packet #1` is a name.
 
 A reply that names a machine is flagged if no line above sends a message from that machine to its own. Just after `replies to` or `answers`, a name that means a message above to the replying machine is that message, even if a machine has the same name. A closing `to NAME` only names the recipient if NAME is a machine on a line above, and the `to` isn't in quotes. Otherwise it stays in the label, as in `clear to send`. So a misspelled recipient there isn't flagged: it shows in the label, and the reply goes where it would with no recipient.
 
@@ -99,15 +100,44 @@ Any other wait is for the message that it names, and is flagged if no line above
 
 A line that can't be understood, or can't happen, gets a `!` and an explanation below the panes, and its message isn't drawn. If the line is a mistake, such as a misspelled name, the other lines are read as if it weren't there.
 
+## Retries
+Write the exchange once, and let the losses decide the rest. Here `data (2)` leaves at 6, and `next` at 10.
+
+    client sends data to server, takes 2, retry every 6
+    server replies with ack, takes 2
+    client sends next to server
+    data is lost
+
+These go at the end of a `sends` or `resends` line. Each needs its own comma, and without one it may be read as part of a name.
+
+| Add | To |
+|-|-|
+| `, retry every 6` | Send another copy 6 ticks after each one, unless an answer has arrived by then. The least is 1 |
+| `, tries 5` | Send at most 5 copies, from 1 to 99. It's 3 otherwise. It needs `retry every` |
+
+Each later copy follows a `timeout`, and has a label such as `data (2)`, which isn't a name. When the last try runs out, the sender shows `gives up on data`, which isn't a flag.
+
+**Only a reply stops the retries. A `sends` line doesn't,** even `server sends ack to client`. The first reply line that answers the message is its *answering line*. That answers every copy that arrives, and its answers are numbered on their own: `ack`, `ack (2)`. The first waits for what any reply waits for. Each later one leaves when its copy arrives, plus the line's `after`, but never before the first.
+
+A machine's answering lines don't wait for each other, so one lost packet doesn't hold up the rest of a window's acks. Each still waits for its machine's other lines above, and the machine's next line of another kind counts from the latest of their first answers.
+
+`lost` and `data is lost` lose the first copy. `copy 2 of data is lost` is flagged if that copy never leaves. Losses of copies also work on answers, and on an ordinary message, which has one copy. If a whole name such as `copy 2 of data` means a message above, it still means that one.
+
+To all other lines, the copies are one message. It arrives when the first copy to get through does, and is lost only if none gets through. Its line's time is when the first copy leaves. The retry timer holds up no line, and excuses no other line's wait for a lost message.
+
+A line that sends highlights all its copies, with its timeouts and its giving up. A loss highlights the copies that it loses, and a wait highlights all of its message's.
+
 ## What's proved
 These hold for every text. They start from what each line is understood to say, and end at the rows and columns of the drawing.
 
 - **Replies.** A reply is flagged, or else goes to the sender of the message that it answers, and leaves on a row below the one where that arrives, even within one tick. If it names a machine that a line above sends from or to, that message is the last from that machine, or the last with the given name. It waits for just that message and what was fetched for it, as described above, and never has a timeout.
 - **Other waits.** A plain line waits for just the messages described above, and a wait for a name is for the last message of that name to its machine. With no timeout, a line's message leaves below the arrival of each of them, and the line is flagged if one is lost or never sent. A wait with a timeout, for a message on a line above, isn't flagged for its loss. Unless it acts as a timer, it only times out if the message hadn't come by then.
-- **Losses.** A message is lost just when its own line or a line below says so. It has an arrow just when its line isn't flagged.
-- **Time.** No machine goes back in time, and the times of the rows never go down. Each departure, arrival, loss and timeout has one row, at the time that was worked out for it.
-- **Labels.** Each arrow has its sentence's label. Every label has room for its full width beside a lifeline, and no slope reaches the labels on the far side. Columns are placed so that names of the given widths don't touch.
-- **The highlight.** A line that sends a message selects that arrow and no other. The editor's diagram is always that of its text.
+- **Retries.** A sender's next copy leaves just when its timer runs out with no answer back from the answering line and a try left. With no try left, it gives up then instead. A message that's neither retried nor an answering line's has one copy.
+- **Answers.** An answering line that isn't flagged answers each copy that arrives once, and no lost copy. Each answer leaves on a row below its copy's arrival, even within one tick. It leaves the line's `after` later, or with the first answer if that's later still.
+- **Losses.** A copy is lost just when its own line or a line below says so. A message has an arrow just when its line isn't flagged.
+- **Time.** No machine goes back in time, except from one answering line to another, and the times of the rows never go down. Each departure, arrival, loss, timeout and giving up has one row, at the time that was worked out for it.
+- **Labels.** Each arrow has its sentence's label, with its number if it's a later copy. Every label has room for its full width beside a lifeline, and no slope reaches the labels on the far side. Columns are placed so that names of the given widths don't touch.
+- **The highlight.** A line that sends a message selects all that it draws, and nothing of another line's. The editor's diagram is always that of its text.
 - **Files.** A save writes the whole text to its own file, and only counts if it succeeded. Unless you answered `y` to replace it, the save has just found that file missing, or holding what the editor last read or wrote. A save that fails tries to make a copy of the whole text. An export writes that diagram's drawing, after checking that its file isn't the sentences. Nothing else writes a file, apart from the rescue of unsaved text, which only makes a new one. The editor's own code only quits once it has found nothing unsaved, or on the `n` that discards the changes.
 
 The proofs say nothing of a run that panics or never ends. They would also allow a line to be flagged needlessly, a message to leave later than it could, or a timeout to end too soon.
@@ -116,11 +146,12 @@ The proofs say nothing of a run that panics or never ends. They would also allow
 
 **Only tested.**
 - Understanding a line, by writing out generated sentences and reading them back, and which lines are mistakes.
+- That the loss of a copy is flagged if it never leaves.
 - That a closing `to` before a machine that's only on the `machines` line is flagged, and that one before any other name stays in the label, against a model.
 - Whether a timed wait for a name acts as a timer, against a model of the rule, and that none times out after a message that no line has had. The model lets a line go without its timer only if it sends and is flagged, and each of its losses is written below a flagged line that would send the same name.
-- That each event happens at exactly the right time, including `at`, `meanwhile` and the length of a timeout, against a model that goes tick by tick.
+- That each event happens at exactly the right time, including `at`, `meanwhile`, the length of a timeout and that answering lines don't wait for each other, against a model that goes tick by tick.
 - Painting the characters. The tests follow every arrow through generated drawings, check each name, mark and stroke, and compare the screen with the export wherever it's scrolled.
-- Finding the caret's line, the highlight on a line that sends nothing, scrolling, editing, telling whether the text is unsaved, and keeping it after a signal or a closed terminal.
+- Finding the caret's line, the highlight on a line that sends nothing, which strokes a selection lights up, scrolling, editing, telling whether the text is unsaved, and keeping it after a signal or a closed terminal.
 - What the editor remembers of the file when it starts, what the questions and notices say, and that `n` to replacing a file makes a copy. A model checks whole sessions, with another editor and a full disk.
 - That the terminal library doesn't quit or suspend the editor on a key such as Ctrl-C or Ctrl-Z.
 - Large inputs, by printing files of 100,000 lines. A drawing's size grows with the square of the number of messages that are in flight at once, and is about 8 MB for 2,000.
@@ -133,6 +164,7 @@ A text goes through these files in src/, in order.
 | words, sentence | What each line says |
 | script | Which machines and messages it means |
 | schedule | When it happens. The script also asks this, through rehearsal, whether a wait ran out |
+| copies | When each copy of a message leaves, for the schedule |
 | timeline, columns, diagram | The rows, the columns and the flags |
 | drawing | The characters, for both the screen and the export |
 
