@@ -323,7 +323,9 @@ fn names_sent_by(content: Str) -> List<Text> {
 fn passes_a_namesake(text: Str, parsed: Script, lost: Size) -> Bool {
   lines = text.lines()
   parsed.losses.any((written, loss) => {
-    :loss(name, _) = sentence.parse(lines[written]) else panic("only a loss names a message")
+    :loss(whole, copies_of) =
+      sentence.parse(lines[written]) else panic("only a loss names a message")
+    name = copies_of?.name else whole
     parsed.steps[loss.message].line == lost and parsed.mistakes.any((flagged, _) => {
       lost < flagged < written and names_sent_by(lines[flagged]).has(name)
     })
@@ -475,6 +477,11 @@ test "no timer runs on a loss that another timer's message has kept" {
     :lose_x,
     :lose_y,
   ]))
+}
+
+test "the loss of every copy is only ignored if a timer would take it over" {
+  resend = "when ack arrives or timeout 6, a resends x to b, retry every 1"
+  check_timed_waits("a sends x to b, retry every 1\n{resend}\nevery copy of x is lost")
 }
 
 test "capitals make no difference to what a line waits for" (
