@@ -4,9 +4,6 @@ import extra/tui
 import ./diagram { Arrow, Diagram, Piece }
 import ./timeline { CopyId, Kind }
 
-// The export is drawn this many rows at a time, so that each row only looks at the arrows near it.
-const rows_per_batch = 256
-
 pub type Ink = name | lifeline | arrow | label | timer | alarm
 
 // A part of a row, and the piece that it belongs to. Columns count from the end of the time axis.
@@ -17,10 +14,13 @@ type Cell { glyph: u8 = ' ', ink: Ink = :lifeline, piece: Piece? = none }
 pub fn plain_text(diagram: Diagram) -> Text {
   if diagram.columns.is_empty() { return "" }
   var text = joined(axis_title(diagram), names(diagram))
-  for first in 0..diagram.rows.size by rows_per_batch {
-    for offset, spans in rows(diagram, first, rows_per_batch) {
-      text.add(joined(axis_label(diagram, first + offset), spans))
-    }
+
+  // Each row only looks at the arrows that are in flight, since a line can have 99 copies.
+  var in_flight = List<Arrow>()
+  for index, row in diagram.rows {
+    in_flight.retain(arrow => arrow.last_row > index)
+    text.add(joined(axis_label(diagram, index), draw_row(diagram, in_flight, index)))
+    if row.content is :event(id, :send) { in_flight.push(diagram.arrows[id]) }
   }
 
   text

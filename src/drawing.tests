@@ -230,7 +230,7 @@ fn flights_of(diagram: Diagram) -> List<(CopyId, Flight)> {
   flights
 }
 
-test "an arrow carries on from one batch of rows to the next" {
+test "an arrow carries on while hundreds of others come and go" {
   lines = draw(["a sends slow to b, takes 999", "at 0, b sends x to c\n".repeat(200)])
   expect lines.size == 404 and lines[2..403].all(line => line.contains(`\`))
 }
