@@ -1,9 +1,7 @@
 # Notes
 
 ## Open questions
-- **If the first reply to a retried message is stuck, should a later reply stop the retries?** It
-  doesn't: the stuck line is still the answering line, so the sender gives up. Only a reply that's a
-  mistake is passed over. The alternative is to take the first reply that isn't flagged.
+None.
 
 ## Rules that must always hold
 1. Time only runs downward: nothing is drawn above something that happened earlier.
@@ -20,6 +18,9 @@
     gets none.
 11. A text without `retry every`, `tries` or the loss of a copy is drawn and flagged as if there were
     no such phrases.
+12. A copy that gets through arrives after its line's `takes` plus the delays that name it, and no
+    others.
+13. A text with no delay is drawn and flagged as if there were no such sentence.
 
 ## Other rules
 - Times are whole numbers from 0. Doing a line takes no time, and `takes 0` is allowed.
@@ -27,7 +28,7 @@
 - Names match in any case, and a leading "the" or a final full stop is ignored.
 - A loss applies wherever its line is, even below a line that waits for the message.
 - A lost message ends halfway through its time, rounded up. A line whose flag names it is marked
-  `stuck` in the drawing, once the last copy has been lost.
+  `stuck` in the drawing, once all its copies have been lost.
 - A flagged line is skipped, and its machine goes on to its next line. If the line is stuck, too early
   or too far in the future, whatever waits for its message is flagged too, unless it has a timeout.
 - The line after a wait happens whether the message arrived or the timeout ran out.
@@ -46,7 +47,7 @@
 - A second wait for a message that also runs out isn't a timer, and gives up on that message alone.
 - For the rule on timers, a flagged line that waits for a message has used it up.
 - If losing a message would make a wait run out, and so lead to a later message that takes the loss
-  over, the timers are chosen as if the first message weren't lost.
+  over, the timers are chosen as if the first message weren't lost. The same goes for a delay.
 - A timeout on one fetched message doesn't give up on a later one from the same machine, so a reply
   still waits for that. `times out after` gives up on both.
 - For the rule on timers, a reply has also waited for what was fetched for it.
@@ -60,10 +61,17 @@
   `and` may come between.
 - Only a message with `retry every` has an answering line, even with `tries 1`. Any other reply, such
   as a second one or a reply to an answer, has one copy and waits for all its machine's lines above.
+- A stuck reply is still the answering line, so a later reply doesn't stop the retries. Only a reply
+  that's a mistake is passed over.
 - Answers are numbered in the order that they leave, so `ack` may answer `data (2)`. One that arrives
   after the sender gave up still counts for the lines that wait for it.
-- A line with `retry every` is too far in the future if its last try or timer would be, even if it's
-  answered sooner. So is an answering line, if its answer to the last try would be.
+- A delayed copy can be overtaken. Copies are answered as they arrive, and the earliest to arrive is
+  the one that ends a wait or stops the retries.
+- A line with `retry every` is too far in the future if any try or timer would be, even if it's
+  answered sooner. So is an answering line, if its answer to any try would be.
+- If delays make a time too large, it's the message's line that's flagged, as with a large `takes`.
+- A delay is a line of its own, with nothing after its number. `gets delayed` isn't understood.
+- A wait that runs out because of a delay hasn't used its message up, wherever the delay is written.
 - If a message's line is stuck, too early or too far in the future, `copy 1 of x is lost` is flagged,
   and `x is lost` and `every copy of x is lost` aren't. For the rule on timers, it's lost if every copy
   that it could have had is. An answering line with nothing to answer counts as having one.
