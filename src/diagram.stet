@@ -6,7 +6,7 @@ import ./columns { Column, Side }
 import ./copies { Flight }
 import ./meaning
 import ./schedule { Outcome }
-import ./script { Loss, Script, Step }
+import ./script { Mishap, Script, Step }
 import ./sentence { WhichCopies }
 import ./timeline { CopyId, Kind, Row }
 
@@ -106,7 +106,7 @@ pub fn Diagram.new(text: Str) -> Diagram {
     flags,
   }
 
-  proof losses_are_not_steps(diagram.script, text.lines())
+  proof mishaps_are_not_steps(diagram.script, text.lines())
   prove diagram.flags_endless_waits() by { endless_waits_are_blocked(diagram) }
   prove diagram.waits_for_arrivals() by { arrivals_come_first(diagram) }
   prove diagram.answers_copies_in_time() by { copies_come_first(diagram) }
@@ -309,7 +309,7 @@ fn find_flags(parsed: Script, outcomes: [Outcome]) -> Map<Size, Text> {
   // So is every mistake, and no other line but a loss.
   claim every line, _ in parsed.mistakes { result.has(line) }
   claim every line, _ in result {
-    parsed.mistakes.has(line) or parsed.losses.has(line) or any index, outcome in outcomes {
+    parsed.mistakes.has(line) or parsed.mishaps.has(line) or any index, outcome in outcomes {
       outcome is not :done(_) and parsed.steps.get(index)?.line == line
     }
   }
@@ -326,9 +326,9 @@ fn find_flags(parsed: Script, outcomes: [Outcome]) -> Map<Size, Text> {
     }
   }
 
-  for line, loss in parsed.losses {
-    if loss.which is :numbered(number) and number > outcomes[loss.message].flights().size {
-      flags[line] = "Copy {number} of {mention(parsed.steps[loss.message])} never leaves."
+  for line, mishap in parsed.mishaps {
+    if mishap.which is :numbered(number) and number > outcomes[mishap.message].flights().size {
+      flags[line] = "Copy {number} of {mention(parsed.steps[mishap.message])} never leaves."
     }
   }
 
@@ -348,7 +348,7 @@ fn mention(step: Step) -> Text {
 // Returns the arrows and marks that stand for this line. For a line that sends nothing, such as a
 // loss or a wait, those include the copies that it's about.
 pub fn Diagram.selections_for(self, line: Size) -> List<Selection> {
-  if @script.losses.get(line) is some(loss) { return [:copies(loss.message, loss.which)] }
+  if @script.mishaps.get(line) is some(mishap) { return [:copies(mishap.message, mishap.which)] }
   index = @script.steps.find_where(step => step.line == line) else return []
   step = @script.steps[index]
   if step.message is not none { return [:whole(index)] }

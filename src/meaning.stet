@@ -2,18 +2,18 @@
 // README.md's words, and looks back over the steps above instead of keeping track as the reader
 // does.
 import unicode
-import ./script { Loss, Script, Step }
+import ./script { Mishap, Script, Step }
 import ./sentence { CopiesOf, WhichCopies, Wording }
 
 pub spec fn is_reading_of(script: Script, lines: [Str]) -> Bool {
   has_the_lines(script.steps, script.mistakes, lines)
     and every step in script.steps { has_its_details(script.machines, step) }
     and every index, step in script.steps { waits_as_it_says(script.steps[..index], step) }
-    and has_the_losses(script.steps, script.losses, script.mistakes, lines)
+    and has_the_mishaps(script.steps, script.mishaps, script.mistakes, lines)
     and every index, step in script.steps {
       every which: WhichCopies {
         has_loss(step, which)
-          == (says_lost(step, which) or is_named_in(script.losses, index, which))
+          == (says_lost(step, which) or is_named_in(script.mishaps, index, which))
       }
     }
 }
@@ -22,8 +22,8 @@ pub spec fn has_loss(step: Step, which: WhichCopies) -> Bool {
   step.message is some(sent) and sent.losses.has(which)
 }
 
-pub spec fn is_named_in(losses: Map<Size, Loss>, message: Int, which: WhichCopies) -> Bool {
-  any _, loss in losses { loss.message == message and loss.which == which }
+pub spec fn is_named_in(mishaps: Map<Size, Mishap>, message: Int, which: WhichCopies) -> Bool {
+  any _, mishap in mishaps { mishap.message == message and mishap.which == which }
 }
 
 // Each step is what one line says, in order, and a line that has an action is a step or a mistake.
@@ -45,20 +45,20 @@ pub spec fn has_the_lines(steps: [Step], mistakes: Map<Size, Text>, lines: [Str]
 }
 
 // A line such as "x is lost" is a mistake, or else loses the last message above with that name.
-pub spec fn has_the_losses(
+pub spec fn has_the_mishaps(
   steps: [Step],
-  losses: Map<Size, Loss>,
+  mishaps: Map<Size, Mishap>,
   mistakes: Map<Size, Text>,
   lines: [Str],
 ) -> Bool {
   opaque
-  every line, loss in losses {
+  every line, mishap in mishaps {
     line < lines.size
-      and sentence.parse(lines[line]) returns :loss(name, copies_of)
-      and is_loss_of(steps_above(steps, line), loss, name, copies_of)
+      and sentence.parse(lines[line]) returns :mishap(name, copies_of)
+      and is_mishap_of(steps_above(steps, line), mishap, name, copies_of)
   }
     and every line, content in lines {
-      if sentence.parse(content) returns :loss(..) { mistakes.has(line) or losses.has(line) }
+      if sentence.parse(content) returns :mishap(..) { mistakes.has(line) or mishaps.has(line) }
     }
 }
 
@@ -71,14 +71,14 @@ pub spec fn steps_above(steps: [Step], line: Size) -> [Step] {
 }
 
 // A whole name such as "copy 2 of data" comes first, if it means a message above.
-pub spec fn is_loss_of(above: [Step], loss: Loss, whole: Str, copies_of: CopiesOf?) -> Bool {
+pub spec fn is_mishap_of(above: [Step], mishap: Mishap, whole: Str, copies_of: CopiesOf?) -> Bool {
   opaque
   if any message in 0..above.size { has_name(above, message, whole) } {
-    loss.which is :first and is_last_with_name(above, loss.message, whole)
+    mishap.which is :first and is_last_with_name(above, mishap.message, whole)
   } else {
     copies_of is some(named)
-      and loss.which == named.which
-      and is_last_with_name(above, loss.message, named.name)
+      and mishap.which == named.which
+      and is_last_with_name(above, mishap.message, named.name)
   }
 }
 

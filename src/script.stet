@@ -53,13 +53,13 @@ pub fn Message.loses(self, nth: Int) -> Bool {
   @losses.any(which => which.includes(nth))
 }
 
-pub data Loss { message: Size, which: WhichCopies }
+pub data Mishap { message: Size, which: WhichCopies }
 
 pub data Script {
   machines: List<Text> = [],
   steps: List<Step> = [],
   // For each line such as "reply is lost", the copies that it names.
-  losses: Map<Size, Loss> = Map(),
+  mishaps: Map<Size, Mishap> = Map(),
   // Why each line that was left out can't be used.
   mistakes: Map<Size, Text> = Map(),
 }
@@ -178,53 +178,53 @@ fn read_lines(lines: [Str], guesses: [Guess], rehearsal_guesses: [CopyGuesses]) 
     invariant meaning.has_the_lines(reader.script.steps, reader.script.mistakes, lines[..line])
 
     // The lemma below carries this from one line to the next.
-    invariant meaning.has_the_losses(
+    invariant meaning.has_the_mishaps(
       reader.script.steps,
-      reader.script.losses,
+      reader.script.mishaps,
       reader.script.mistakes,
       lines[..line],
     )
 
     spec before = reader.script
     reader.read_line(line, content) catch e { reader.script.mistakes[line] = e.message }
-    proof a_line_keeps_the_losses(before, reader.script, lines, line)
+    proof a_line_keeps_the_mishaps(before, reader.script, lines, line)
   }
 
-  spec unlost = reader.script.steps
-  apply_losses(edit reader.script.steps, reader.script.losses)
-  proof losses_change_no_wait(unlost, reader.script.steps)
-  proof losses_change_no_loss(unlost, reader.script, lines)
+  spec untroubled = reader.script.steps
+  apply_mishaps(edit reader.script.steps, reader.script.mishaps)
+  proof mishaps_change_no_wait(untroubled, reader.script.steps)
+  proof mishaps_change_no_name(untroubled, reader.script, lines)
   reader
 }
 
-fn apply_losses(edit steps: [Step], losses: Map<Size, Loss>) {
-  claim differ_only_in_losses(old steps, steps)
+fn apply_mishaps(edit steps: [Step], mishaps: Map<Size, Mishap>) {
+  claim differ_only_in_mishaps(old steps, steps)
   claim every index, step in steps {
     every which: WhichCopies {
       meaning.has_loss(step, which)
         == (meaning.has_loss((old steps)[index], which)
-          or meaning.is_named_in(losses, index, which))
+          or meaning.is_named_in(mishaps, index, which))
     }
   }
 
-  for _, loss in losses {
+  for _, mishap in mishaps {
     invariant every index in 0..steps.size {
       every which: WhichCopies {
         if meaning.has_loss((old steps)[index], which) {
           meaning.has_loss(steps[index], which)
         } else if meaning.has_loss(steps[index], which) {
-          meaning.is_named_in(losses, index, which)
+          meaning.is_named_in(mishaps, index, which)
         }
       }
     }
 
-    invariant every line, done in losses {
+    invariant every line, done in mishaps {
       _rest.has(line)
         or (steps.get(done.message) is some(step) and meaning.has_loss(step, done.which))
     }
 
-    edit message = steps[loss.message].message else panic("only a step that sends has a name")
-    _ = message.losses.push_unique(loss.which)
+    edit message = steps[mishap.message].message else panic("only a step that sends has a name")
+    _ = message.losses.push_unique(mishap.which)
   }
 }
 
@@ -312,21 +312,21 @@ fn Reader.read_line(edit self, line: Size, content: Str) {
   }
 
   claim if succeeds { sentence.parse(content) returns _ }
-  claim if succeeds and sentence.parse(content) returns :loss(name, copies_of) {
-    @script.losses.get(line) is some(loss)
-      and meaning.is_loss_of(@script.steps, loss, name, copies_of)
+  claim if succeeds and sentence.parse(content) returns :mishap(name, copies_of) {
+    @script.mishaps.get(line) is some(mishap)
+      and meaning.is_mishap_of(@script.steps, mishap, name, copies_of)
   } else {
-    @script.losses.get(line) == (old @script.losses).get(line)
+    @script.mishaps.get(line) == (old @script.mishaps).get(line)
   }
 
   claim every other: Size {
-    other == line or @script.losses.get(other) == (old @script.losses).get(other)
+    other == line or @script.mishaps.get(other) == (old @script.mishaps).get(other)
   }
 
   match sentence.parse(content) {
     :blank => {}
     :machines(names) => @declare(names)
-    :loss(name, copies_of) => @lose(line, name, copies_of)
+    :mishap(name, copies_of) => @add_mishap(line, name, copies_of)
     :action(action) => @act(line, action)
   }
 }
@@ -342,16 +342,16 @@ fn Reader.declare(edit self, names: [Text]) {
   for name in names { _ = @add_machine(name) }
 }
 
-fn Reader.lose(edit self, line: Size, name: Str, copies_of: CopiesOf?) {
+fn Reader.add_mishap(edit self, line: Size, name: Str, copies_of: CopiesOf?) {
   proved require @is_in_step()
 
-  loss = @find_loss(name, copies_of)
-  @script.losses[line] = loss
-  _ = @unapplied_losses.get_or_insert(loss.message, []).push_unique(loss.which)
-  @note_if_lost(loss.message)
+  mishap = @find_mishap(name, copies_of)
+  @script.mishaps[line] = mishap
+  _ = @unapplied_losses.get_or_insert(mishap.message, []).push_unique(mishap.which)
+  @note_if_lost(mishap.message)
 
   // With a copy fewer to answer, the only answer that would have got through may be gone.
-  if @answering_steps.get(loss.message) is some(answers) { @note_if_lost(answers) }
+  if @answering_steps.get(mishap.message) is some(answers) { @note_if_lost(answers) }
 }
 
 fn Reader.note_if_lost(edit self, message: Size) {
@@ -360,13 +360,15 @@ fn Reader.note_if_lost(edit self, message: Size) {
   if message < @steps_in_doubt { @has_late_loss = true }
 }
 
-fn Reader.find_loss(self, whole: Str, copies_of: CopiesOf?) -> Loss {
+fn Reader.find_mishap(self, whole: Str, copies_of: CopiesOf?) -> Mishap {
   proved require are_names_of(@messages_by_key, @script.steps)
-  claim if succeeds { meaning.is_loss_of(@script.steps, result, whole, copies_of) }
+  claim if succeeds {
+    meaning.is_mishap_of(@script.steps, result, whole, copies_of)
+  }
 
-  if @messages_named(whole).last() is some(message) { return Loss { message, which: :first } }
+  if @messages_named(whole).last() is some(message) { return Mishap { message, which: :first } }
   if copies_of is some(named) and @messages_named(named.name).last() is some(message) {
-    return Loss { message, which: named.which }
+    return Mishap { message, which: named.which }
   }
 
   fail Mistake { message: "No line above sends {whole}." }

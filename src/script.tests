@@ -13,16 +13,16 @@ test "machines get columns as they're named, in any case, unless they're listed"
 test "a loss applies to the last message above with that name" {
   script = read("a sends x to b\n\na sends x to b\nX is lost\na sends x to b")
   expect script.steps.map(step => step.message?.loses(0) == true) == [false, true, false]
-  expect script.losses == Map.of_pairs([(3, Loss { message: 1, which: :first })])
+  expect script.mishaps == Map.of_pairs([(3, Mishap { message: 1, which: :first })])
 }
 
 test "'reply' means the last message that's a reply or has that label" {
-  expect read("a sends x to b\nb replies with y\na sends z to b\nreply is lost").losses[3].message
+  expect read("a sends x to b\nb replies with y\na sends z to b\nreply is lost").mishaps[3].message
     == 1
-  expect read("a sends reply to b\nb replies with y\nreply is lost").losses[2].message == 1
+  expect read("a sends reply to b\nb replies with y\nreply is lost").mishaps[2].message == 1
   expect read(
     "a sends x to b\nb replies with y\na sends Reply to b\nreply is lost"
-  ).losses[3].message == 2
+  ).mishaps[3].message == 2
 }
 
 test "in a wait or an answer, 'reply' only means a message to that machine" {
@@ -75,11 +75,11 @@ test "a loss that passes over a flagged line counts for a wait above" {
 
 test "a timer can't be set off by the loss of a message that it leads to" {
   direct = read("a sends x to b\n{retry}\nx is lost")
-  expect direct.mistakes.keys() == [1] and direct.losses[2].message == 0
+  expect direct.mistakes.keys() == [1] and direct.mishaps[2].message == 0
 
   ask = "when ack arrives or timeout 6, a sends y to c"
   indirect = read("a sends x to b\n{ask}\nc replies with x\nx is lost")
-  expect indirect.mistakes.keys() == [1, 2] and indirect.losses[3].message == 0
+  expect indirect.mistakes.keys() == [1, 2] and indirect.mishaps[3].message == 0
 }
 
 test "a line that goes without its timer is told to move the loss, and that mends it" {
@@ -147,7 +147,7 @@ test "a line with a mistake is flagged, and changes nothing" {
   script = read("a sends x to b\n{line}")
   expect script.mistakes.size == 1 and script.mistakes.get(1) == message
   alone = read("a sends x to b")
-  expect script.machines == alone.machines and script.losses == alone.losses
+  expect script.machines == alone.machines and script.mishaps == alone.mishaps
   expect script.steps.map(step => fields(step)) == alone.steps.map(step => fields(step))
 }
 
@@ -165,7 +165,7 @@ test "a loss that would change which message it names is read in the end" {
   script =
     read((lines[..] + ["a replies with z", "b answers z with ack", "ack is lost"]).join("\n"))
   expect script.steps[4].trigger == :timeout(6, none)
-  expect script.mistakes.keys() == [6] and script.losses[7].message == 0
+  expect script.mistakes.keys() == [6] and script.mishaps[7].message == 0
 }
 
 test "the loss of a copy that never leaves starts no timer" {

@@ -17,7 +17,7 @@ pub type Sentence =
   | machines(List<Text>)
   // Only the lines above can tell whether "copy 2 of data" is a whole name, so this has it both
   // ways.
-  | loss(name: Text, CopiesOf?)
+  | mishap(name: Text, CopiesOf?)
   | action(Action)
 
 pub data CopiesOf { which: WhichCopies, name: Text }
@@ -99,7 +99,7 @@ pub fn parse(line: Str) -> Sentence {
   if words.find(verbs) is none {
     if words.accept_any(["machines", "machines:"]) { return :machines(read_machines(edit words)) }
     if words.find(loss_phrases) is some(size) and size + 2 == words.size() {
-      return :loss(words.name(0, size), copies_of(words, size))
+      return :mishap(words.name(0, size), copies_of(words, size))
     }
   }
 

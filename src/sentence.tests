@@ -12,17 +12,20 @@ fn mistake(line: Str) -> Text {
 
 expect parse(each("", " \t", "# client sends \"", ".")) == :blank
 expect parse(each("\u{a0}# a sends x to b", "\u{3000}# a note")) == :blank
-expect parse(each("reply is lost", "The reply gets lost.")) == :loss("reply", none)
-expect parse("timeout at noon is lost") == :loss("timeout at noon", none)
+expect parse(each("reply is lost", "The reply gets lost.")) == :mishap("reply", none)
+expect parse("timeout at noon is lost") == :mishap("timeout at noon", none)
 
 test "a loss may be of one copy or of all, and keeps its whole name too" {
   expect parse(each("copy 2 of data is lost", `The copy 2 of "data" gets lost.`))
-    == :loss("copy 2 of data", CopiesOf { which: :numbered(2), name: "data" })
+    == :mishap("copy 2 of data", CopiesOf { which: :numbered(2), name: "data" })
   expect parse("Every copy of the copy 2 of x is lost")
-    == :loss("Every copy of the copy 2 of x", CopiesOf { which: :every_copy, name: "copy 2 of x" })
+    == :mishap("Every copy of the copy 2 of x", CopiesOf {
+      which: :every_copy,
+      name: "copy 2 of x",
+    })
 
   name = each(`"copy 2 of x"`, `copy "2" of x`, "copy 2 of", "copy two of x", "part 2 of x", "copy")
-  expect parse("{name} is lost") is :loss(_, none)
+  expect parse("{name} is lost") is :mishap(_, none)
 }
 
 expect parse(each("machines a, web server, c", "Machines: a, web server and c"))

@@ -322,8 +322,8 @@ fn names_sent_by(content: Str) -> List<Text> {
 // have sent the same name.
 fn passes_a_namesake(text: Str, parsed: Script, lost: Size) -> Bool {
   lines = text.lines()
-  parsed.losses.any((written, loss) => {
-    :loss(whole, copies_of) =
+  parsed.mishaps.any((written, loss) => {
+    :mishap(whole, copies_of) =
       sentence.parse(lines[written]) else panic("only a loss names a message")
     name = copies_of?.name else whole
     parsed.steps[loss.message].line == lost and parsed.mistakes.any((flagged, _) => {
@@ -494,7 +494,7 @@ test "capitals make no difference to what a line waits for" (
   })
 
   mixed = script.read(lines.join("\n"))
-  expect mixed.mistakes.keys() == usual.mistakes.keys() and mixed.losses == usual.losses
+  expect mixed.mistakes.keys() == usual.mistakes.keys() and mixed.mishaps == usual.mishaps
   expect mixed.steps.map(step => step.trigger) == usual.steps.map(step => step.trigger)
 }
 

@@ -40,10 +40,10 @@ proof fn answering_lines_are_paired(parsed: Script) {
   claim meaning.are_paired(steps)
 }
 
-proof fn losses_are_not_steps(parsed: Script, lines: [Str]) {
+proof fn mishaps_are_not_steps(parsed: Script, lines: [Str]) {
   require meaning.has_the_lines(parsed.steps, parsed.mistakes, lines)
-  require meaning.has_the_losses(parsed.steps, parsed.losses, parsed.mistakes, lines)
-  claim every step in parsed.steps { not parsed.losses.has(step.line) }
+  require meaning.has_the_mishaps(parsed.steps, parsed.mishaps, parsed.mistakes, lines)
+  claim every step in parsed.steps { not parsed.mishaps.has(step.line) }
 }
 
 spec fn Diagram.shows_its_outcomes(self) -> Bool {

@@ -167,28 +167,28 @@ proof fn knows_every_machine(reader: Reader) {
   }
 }
 
-proof fn a_line_keeps_the_losses(before: Script, after: Script, lines: [Str], line: Size) {
+proof fn a_line_keeps_the_mishaps(before: Script, after: Script, lines: [Str], line: Size) {
   require line < lines.size and every step in before.steps { step.line < line }
-  require meaning.has_the_losses(before.steps, before.losses, before.mistakes, lines[..line])
+  require meaning.has_the_mishaps(before.steps, before.mishaps, before.mistakes, lines[..line])
   require after.steps == before.steps
     or (after.steps.last() is some(step)
       and after.steps == before.steps + [step]
       and step.line == line)
   require every other: Size {
-    other == line or after.losses.get(other) == before.losses.get(other)
+    other == line or after.mishaps.get(other) == before.mishaps.get(other)
   }
 
   require every other, _ in before.mistakes { after.mistakes.has(other) }
-  require if after.losses.get(line) is some(loss) and not before.losses.has(line) {
-    sentence.parse(lines[line]) returns :loss(name, copies_of)
-      and meaning.is_loss_of(before.steps, loss, name, copies_of)
+  require if after.mishaps.get(line) is some(mishap) and not before.mishaps.has(line) {
+    sentence.parse(lines[line]) returns :mishap(name, copies_of)
+      and meaning.is_mishap_of(before.steps, mishap, name, copies_of)
   }
 
-  require if sentence.parse(lines[line]) returns :loss(..) {
-    after.mistakes.has(line) or after.losses.has(line)
+  require if sentence.parse(lines[line]) returns :mishap(..) {
+    after.mistakes.has(line) or after.mishaps.has(line)
   }
 
-  claim meaning.has_the_losses(after.steps, after.losses, after.mistakes, lines[..line + 1])
+  claim meaning.has_the_mishaps(after.steps, after.mishaps, after.mistakes, lines[..line + 1])
 
   prove meaning.steps_above(after.steps, line) == before.steps
   prove every earlier in 0..line {
@@ -201,7 +201,7 @@ proof fn starts_empty(steps: [Step], machine: Size) {
   claim every sender: Size? { meaning.last_message(steps, machine, sender) is none }
 }
 
-spec fn differ_only_in_losses(before: [Step], after: [Step]) -> Bool {
+spec fn differ_only_in_mishaps(before: [Step], after: [Step]) -> Bool {
   before.size == after.size and every index, step in before {
     after[index] == step
       or (step.message is some(sent)
@@ -210,17 +210,17 @@ spec fn differ_only_in_losses(before: [Step], after: [Step]) -> Bool {
   }
 }
 
-proof fn losses_change_no_wait(before: [Step], after: [Step]) {
-  require differ_only_in_losses(before, after), wait_as_they_say(before)
+proof fn mishaps_change_no_wait(before: [Step], after: [Step]) {
+  require differ_only_in_mishaps(before, after), wait_as_they_say(before)
   claim wait_as_they_say(after)
 
   prove every index in 0..after.size { meaning.waits_as_it_says(after[..index], after[index]) } by {
-    losses_change_no_last_message(before[..index], after[..index], after[index].machine)
+    mishaps_change_no_last_message(before[..index], after[..index], after[index].machine)
   }
 }
 
-proof fn losses_change_no_last_message(before: [Step], after: [Step], machine: Size) {
-  require differ_only_in_losses(before, after)
+proof fn mishaps_change_no_last_message(before: [Step], after: [Step], machine: Size) {
+  require differ_only_in_mishaps(before, after)
   claim every sender: Size? {
     meaning.last_message(before, machine, sender) == meaning.last_message(after, machine, sender)
   }
@@ -230,27 +230,30 @@ proof fn losses_change_no_last_message(before: [Step], after: [Step], machine: S
   }
 
   if before.size > 0 {
-    losses_change_no_last_message(all_but_last(before), all_but_last(after), machine)
+    mishaps_change_no_last_message(all_but_last(before), all_but_last(after), machine)
   }
 }
 
-proof fn losses_change_no_loss(before: [Step], after: Script, lines: [Str]) {
-  require differ_only_in_losses(before, after.steps)
-  require meaning.has_the_losses(before, after.losses, after.mistakes, lines)
-  claim meaning.has_the_losses(after.steps, after.losses, after.mistakes, lines)
+proof fn mishaps_change_no_name(before: [Step], after: Script, lines: [Str]) {
+  require differ_only_in_mishaps(before, after.steps)
+  require meaning.has_the_mishaps(before, after.mishaps, after.mistakes, lines)
+  claim meaning.has_the_mishaps(after.steps, after.mishaps, after.mistakes, lines)
 
   prove every line in 0..lines.size {
-    differ_only_in_losses(meaning.steps_above(before, line), meaning.steps_above(after.steps, line))
+    differ_only_in_mishaps(
+      meaning.steps_above(before, line),
+      meaning.steps_above(after.steps, line),
+    )
   } by {
-    losses_move_no_step(before, after.steps, line)
+    mishaps_move_no_step(before, after.steps, line)
   }
 }
 
-proof fn losses_move_no_step(before: [Step], after: [Step], line: Size) {
-  require differ_only_in_losses(before, after)
-  claim differ_only_in_losses(meaning.steps_above(before, line), meaning.steps_above(after, line))
+proof fn mishaps_move_no_step(before: [Step], after: [Step], line: Size) {
+  require differ_only_in_mishaps(before, after)
+  claim differ_only_in_mishaps(meaning.steps_above(before, line), meaning.steps_above(after, line))
 
   if before.size > 0 {
-    losses_move_no_step(all_but_last(before), all_but_last(after), line)
+    mishaps_move_no_step(all_but_last(before), all_but_last(after), line)
   }
 }
