@@ -69,7 +69,8 @@ pub fn answering(message: Message, time: Ticks, delay: Ticks, request: [Flight])
 }
 
 fn launch(message: Message, nth: Int, time: Ticks) -> Flight? {
-  Flight { time, due: try time.checked_add(message.takes), is_lost: message.loses(nth) }
+  due = try time.checked_add(try message.travel_time(nth))
+  Flight { time, due, is_lost: message.loses(nth) }
 }
 
 // Takes back the tries that the first answer to get through makes needless, and their answers. That

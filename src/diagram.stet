@@ -306,7 +306,7 @@ fn find_flags(parsed: Script, outcomes: [Outcome]) -> Map<Size, Text> {
     }
   }
 
-  // So is every mistake, and no other line but a loss.
+  // So is every mistake, and no other line but a loss or a delay.
   claim every line, _ in parsed.mistakes { result.has(line) }
   claim every line, _ in result {
     parsed.mistakes.has(line) or parsed.mishaps.has(line) or any index, outcome in outcomes {
@@ -346,7 +346,7 @@ fn mention(step: Step) -> Text {
 }
 
 // Returns the arrows and marks that stand for this line. For a line that sends nothing, such as a
-// loss or a wait, those include the copies that it's about.
+// loss, a delay or a wait, those include the copies that it's about.
 pub fn Diagram.selections_for(self, line: Size) -> List<Selection> {
   if @script.mishaps.get(line) is some(mishap) { return [:copies(mishap.message, mishap.which)] }
   index = @script.steps.find_where(step => step.line == line) else return []

@@ -419,3 +419,91 @@ test "one lost packet doesn't hold up the rest of a window's acks" {
       "done b>a 9-10",
     ]
 }
+
+test "a delay is like a longer 'takes', and several add up" {
+  lines: List<Text> = ["a sends x to b, takes 2", "b replies with y", "x is delayed by 3"]
+  expect unflagged_events(lines) == ["x a>b 0-5", "y b>a 5-6"]
+  expect unflagged_events(lines) == events(["a sends x to b, takes 5", "b replies with y"])
+  expect unflagged_events(lines + ["The X is delayed by 1. # a queue"])
+    == ["x a>b 0-6", "y b>a 6-7"]
+  expect unflagged_events(lines + ["x is delayed by 3"]) == ["x a>b 0-8", "y b>a 8-9"]
+}
+
+test "a delayed ack only leads to a retry if it misses the timer" {
+  expect unflagged_events(retried_exchange() + ["ack is delayed by 2"])
+    == ["data client>server 0-2", "ack server>client 2-6", "next client>server 6-7"]
+  expect unflagged_events(retried_exchange() + ["ack is delayed by 3"]) == [
+    "data client>server 0-2",
+    "ack server>client 2-7",
+    "client times out 6",
+    "data (2) client>server 6-8",
+    "next client>server 7-8",
+    "ack (2) server>client 8-10",
+  ]
+}
+
+test "a second copy can only be delayed if something makes it leave" {
+  delay = "copy 2 of data is delayed by 1"
+  expect unflagged_events(retried_exchange() + ["data is lost", delay]) == [
+    "data client>server 0-1 lost",
+    "client times out 6",
+    "data (2) client>server 6-9",
+    "ack server>client 9-11",
+    "next client>server 11-12",
+  ]
+
+  text = retried_exchange().join("\n")
+  expect flags([text, delay]) == [(3, "Copy 2 of data (line 1) never leaves.")]
+  expect events([text, delay]) == untroubled
+}
+
+test "every copy can be delayed" {
+  expect unflagged_events(retried_exchange() + ["every copy of data is delayed by 3"]) == [
+    "data client>server 0-5",
+    "ack server>client 5-7",
+    "client times out 6",
+    "data (2) client>server 6-11",
+    "next client>server 7-8",
+    "ack (2) server>client 11-13",
+  ]
+}
+
+test "a copy that's delayed and lost ends halfway through its longer time" {
+  expect unflagged_events(["a sends x to b, takes 2, lost", "x is delayed by 3"])
+    == ["x a>b 0-3 lost"]
+}
+
+test "a delay below a wait can make it time out" {
+  above = "a sends x to b\nb replies with y\na waits for y, timeout 4\na sends z to b"
+  expect unflagged_events([above, "reply is delayed by 5"])
+    == ["x a>b 0-1", "y b>a 1-7", "a times out 4", "z a>b 4-5"]
+  expect unflagged_events([above, "reply is delayed by 0"])
+    == ["x a>b 0-1", "y b>a 1-2", "z a>b 2-3"]
+}
+
+test "a delay is flagged, and delays nothing, without a number or a copy to name" {
+  line = each(
+    "x is delayed",
+    "x is delayed by",
+    "x is delayed by -1",
+    "x is delayed by 1.5",
+    "y is delayed by 2",
+    "copy 2 of x is delayed by 2",
+  )
+
+  expect flags(["a sends x to b", line]) is [(1, _)]
+  expect events(["a sends x to b", line]) == ["x a>b 0-1"]
+}
+
+test "a reply may have a delay's words in its label" {
+  expect unflagged_events(["a sends x to b", "b replies with flight is delayed by 3"])
+    == ["x a>b 0-1", "flight is delayed by 3 b>a 1-2"]
+}
+
+test "a message's line is flagged if its delays make a time too large" {
+  last = Int.max_value()
+  lines = "at 1, a sends x to b\nx is delayed by {last - 2}"
+  expect unflagged_events([lines]) == ["x a>b 1-{last}"]
+  expect flags([lines, "x is delayed by {each(1, 2, last)}"])
+    == [(0, "This would happen too far in the future.")]
+}

@@ -13,7 +13,7 @@ pub spec fn is_reading_of(script: Script, lines: [Str]) -> Bool {
     and every index, step in script.steps {
       every which: WhichCopies {
         has_loss(step, which)
-          == (says_lost(step, which) or is_named_in(script.mishaps, index, which))
+          == (says_lost(step, which) or is_lost_in(script.mishaps, index, which))
       }
     }
 }
@@ -22,8 +22,10 @@ pub spec fn has_loss(step: Step, which: WhichCopies) -> Bool {
   step.message is some(sent) and sent.losses.has(which)
 }
 
-pub spec fn is_named_in(mishaps: Map<Size, Mishap>, message: Int, which: WhichCopies) -> Bool {
-  any _, mishap in mishaps { mishap.message == message and mishap.which == which }
+pub spec fn is_lost_in(mishaps: Map<Size, Mishap>, message: Int, which: WhichCopies) -> Bool {
+  any _, mishap in mishaps {
+    mishap.fate is :lost and mishap.message == message and mishap.which == which
+  }
 }
 
 // Each step is what one line says, in order, and a line that has an action is a step or a mistake.
@@ -44,7 +46,7 @@ pub spec fn has_the_lines(steps: [Step], mistakes: Map<Size, Text>, lines: [Str]
     }
 }
 
-// A line such as "x is lost" is a mistake, or else loses the last message above with that name.
+// A loss or a delay is a mistake, or else is of the last message above with that name.
 pub spec fn has_the_mishaps(
   steps: [Step],
   mishaps: Map<Size, Mishap>,
@@ -54,7 +56,8 @@ pub spec fn has_the_mishaps(
   opaque
   every line, mishap in mishaps {
     line < lines.size
-      and sentence.parse(lines[line]) returns :mishap(name, copies_of)
+      and sentence.parse(lines[line]) returns :mishap(name, copies_of, fate)
+      and mishap.fate == fate
       and is_mishap_of(steps_above(steps, line), mishap, name, copies_of)
   }
     and every line, content in lines {

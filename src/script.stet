@@ -4,7 +4,7 @@ part proofs/script
 import unicode
 import ./meaning
 import ./rehearsal { Rehearsal }
-import ./sentence { Action, CopiesOf, Packet, Retry, WhichCopies, Wording }
+import ./sentence { Action, CopiesOf, Fate, Packet, Retry, WhichCopies, Wording }
 import ./words { Mistake, Ticks }
 
 // A line on which a machine does something. A machine is a position in `Script.machines`, and a
@@ -30,8 +30,13 @@ pub data Message {
   to: Size,
   takes: Ticks,
   losses: List<WhichCopies>,
+  delays: List<Delay> = [],
   repeats: Repeats,
 }
+
+// What a line such as "x is delayed by 3" adds to the time that copies travel. A step's own `delay`
+// comes before they leave.
+pub data Delay { line: Size, which: WhichCopies, ticks: Ticks }
 
 pub type Repeats =
   | once
@@ -53,12 +58,22 @@ pub fn Message.loses(self, nth: Int) -> Bool {
   @losses.any(which => which.includes(nth))
 }
 
-pub data Mishap { message: Size, which: WhichCopies }
+// Returns none if that's too large for an Int.
+pub fn Message.travel_time(self, nth: Int) -> Ticks? {
+  var total = @takes
+  for delay in @delays {
+    if delay.which.includes(nth) { total = try total.checked_add(delay.ticks) }
+  }
+
+  total
+}
+
+pub data Mishap { message: Size, which: WhichCopies, fate: Fate }
 
 pub data Script {
   machines: List<Text> = [],
   steps: List<Step> = [],
-  // For each line such as "reply is lost", the copies that it names.
+  // For each line such as "reply is lost" or "x is delayed by 3", the copies that it names.
   mishaps: Map<Size, Mishap> = Map(),
   // Why each line that was left out can't be used.
   mistakes: Map<Size, Text> = Map(),
@@ -203,28 +218,32 @@ fn apply_mishaps(edit steps: [Step], mishaps: Map<Size, Mishap>) {
     every which: WhichCopies {
       meaning.has_loss(step, which)
         == (meaning.has_loss((old steps)[index], which)
-          or meaning.is_named_in(mishaps, index, which))
+          or meaning.is_lost_in(mishaps, index, which))
     }
   }
 
-  for _, mishap in mishaps {
+  for line, mishap in mishaps {
     invariant every index in 0..steps.size {
       every which: WhichCopies {
         if meaning.has_loss((old steps)[index], which) {
           meaning.has_loss(steps[index], which)
         } else if meaning.has_loss(steps[index], which) {
-          meaning.is_named_in(mishaps, index, which)
+          meaning.is_lost_in(mishaps, index, which)
         }
       }
     }
 
-    invariant every line, done in mishaps {
-      _rest.has(line)
+    invariant every other, done in mishaps {
+      _rest.has(other)
+        or done.fate is not :lost
         or (steps.get(done.message) is some(step) and meaning.has_loss(step, done.which))
     }
 
     edit message = steps[mishap.message].message else panic("only a step that sends has a name")
-    _ = message.losses.push_unique(mishap.which)
+    match mishap.fate {
+      :lost => _ = message.losses.push_unique(mishap.which)
+      :delayed(ticks) => message.delays.push(Delay { line, which: mishap.which, ticks })
+    }
   }
 }
 
@@ -312,8 +331,9 @@ fn Reader.read_line(edit self, line: Size, content: Str) {
   }
 
   claim if succeeds { sentence.parse(content) returns _ }
-  claim if succeeds and sentence.parse(content) returns :mishap(name, copies_of) {
+  claim if succeeds and sentence.parse(content) returns :mishap(name, copies_of, fate) {
     @script.mishaps.get(line) is some(mishap)
+      and mishap.fate == fate
       and meaning.is_mishap_of(@script.steps, mishap, name, copies_of)
   } else {
     @script.mishaps.get(line) == (old @script.mishaps).get(line)
@@ -326,7 +346,7 @@ fn Reader.read_line(edit self, line: Size, content: Str) {
   match sentence.parse(content) {
     :blank => {}
     :machines(names) => @declare(names)
-    :mishap(name, copies_of) => @add_mishap(line, name, copies_of)
+    :mishap(name, copies_of, fate) => @add_mishap(line, @find_mishap(name, copies_of, fate))
     :action(action) => @act(line, action)
   }
 }
@@ -342,11 +362,10 @@ fn Reader.declare(edit self, names: [Text]) {
   for name in names { _ = @add_machine(name) }
 }
 
-fn Reader.add_mishap(edit self, line: Size, name: Str, copies_of: CopiesOf?) {
-  proved require @is_in_step()
-
-  mishap = @find_mishap(name, copies_of)
+fn Reader.add_mishap(edit self, line: Size, mishap: Mishap) {
   @script.mishaps[line] = mishap
+  if mishap.fate is not :lost { return }
+
   _ = @unapplied_losses.get_or_insert(mishap.message, []).push_unique(mishap.which)
   @note_if_lost(mishap.message)
 
@@ -360,15 +379,18 @@ fn Reader.note_if_lost(edit self, message: Size) {
   if message < @steps_in_doubt { @has_late_loss = true }
 }
 
-fn Reader.find_mishap(self, whole: Str, copies_of: CopiesOf?) -> Mishap {
+fn Reader.find_mishap(self, whole: Str, copies_of: CopiesOf?, fate: Fate) -> Mishap {
   proved require are_names_of(@messages_by_key, @script.steps)
   claim if succeeds {
     meaning.is_mishap_of(@script.steps, result, whole, copies_of)
   }
 
-  if @messages_named(whole).last() is some(message) { return Mishap { message, which: :first } }
+  if @messages_named(whole).last() is some(message) {
+    return Mishap { message, which: :first, fate }
+  }
+
   if copies_of is some(named) and @messages_named(named.name).last() is some(message) {
-    return Mishap { message, which: named.which }
+    return Mishap { message, which: named.which, fate }
   }
 
   fail Mistake { message: "No line above sends {whole}." }

@@ -13,7 +13,7 @@ test "machines get columns as they're named, in any case, unless they're listed"
 test "a loss applies to the last message above with that name" {
   script = read("a sends x to b\n\na sends x to b\nX is lost\na sends x to b")
   expect script.steps.map(step => step.message?.loses(0) == true) == [false, true, false]
-  expect script.mishaps == Map.of_pairs([(3, Mishap { message: 1, which: :first })])
+  expect script.mishaps == Map.of_pairs([(3, Mishap { message: 1, which: :first, fate: :lost })])
 }
 
 test "'reply' means the last message that's a reply or has that label" {
@@ -196,4 +196,10 @@ test "an answer counts as lost for a timer once no copy is left to answer" {
   (wait, loss) = ("b waits for z, timeout 6", "copy 2 of x is lost")
   expect read("{start}\n{wait}").mistakes.keys() == [3]
   expect last_trigger([start, each("{loss}\n{wait}", "{wait}\n{loss}")]) == :timeout(6, none)
+}
+
+test "a delay starts no timer, above the wait or below" {
+  (wait, delay) = ("a waits for ack, timeout 6", "{each("x", "every copy of x")} is delayed by 99")
+  expect read("a sends x to b\n{each("{delay}\n{wait}", "\n{wait}\n{delay}")}").mistakes.keys()
+    == [2]
 }

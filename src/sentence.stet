@@ -17,12 +17,14 @@ pub type Sentence =
   | machines(List<Text>)
   // Only the lines above can tell whether "copy 2 of data" is a whole name, so this has it both
   // ways.
-  | mishap(name: Text, CopiesOf?)
+  | mishap(name: Text, CopiesOf?, Fate)
   | action(Action)
 
 pub data CopiesOf { which: WhichCopies, name: Text }
 
-// A plain loss is of the `first`. Unlike `numbered(1)`, it isn't flagged if that never leaves.
+pub type Fate = lost | delayed(Ticks)
+
+// A plain name means the `first`. Unlike `numbered(1)`, it isn't flagged if that never leaves.
 pub type WhichCopies = first | numbered(CopyNumber) | every_copy
 
 // `nth` counts from 0.
@@ -98,12 +100,36 @@ pub fn parse(line: Str) -> Sentence {
 
   if words.find(verbs) is none {
     if words.accept_any(["machines", "machines:"]) { return :machines(read_machines(edit words)) }
-    if words.find(loss_phrases) is some(size) and size + 2 == words.size() {
-      return :mishap(words.name(0, size), copies_of(words, size))
-    }
+    if read_mishap(edit words) is some(mishap) { return mishap }
   }
 
   :action(read_action(edit words))
+}
+
+// Reads nothing if the line isn't a loss or a delay. One with a comma never is, since it may be an
+// action such as "when flight is delayed arrives, a sends x to b".
+fn read_mishap(edit words: Words) -> Sentence? {
+  if words.clause_size() < words.size() { return none }
+  if words.find(loss_phrases) is some(size) {
+    if size + 2 < words.size() { return none }
+    return :mishap(words.name(0, size), copies_of(words, size), :lost)
+  }
+
+  size = try words.find_last("is delayed")
+  copies = copies_of(words, size)
+  name = words.read_name(size)
+  :mishap(name, copies, :delayed(read_delay(edit words)))
+}
+
+fn read_delay(edit words: Words) -> Ticks {
+  // With no "by", what comes next isn't a number, and the mistake says what to write.
+  _ = words.accept("is delayed by")
+  ticks = words.read_ticks("is delayed by")
+  if words.size() > 0 {
+    fail Mistake { message: "A delay ends with its number, as in 'is delayed by 3'." }
+  }
+
+  ticks
 }
 
 // Reads the first `size` tokens as "copy 2 of NAME" or "every copy of NAME", if they say that.

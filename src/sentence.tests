@@ -12,20 +12,52 @@ fn mistake(line: Str) -> Text {
 
 expect parse(each("", " \t", "# client sends \"", ".")) == :blank
 expect parse(each("\u{a0}# a sends x to b", "\u{3000}# a note")) == :blank
-expect parse(each("reply is lost", "The reply gets lost.")) == :mishap("reply", none)
-expect parse("timeout at noon is lost") == :mishap("timeout at noon", none)
+expect parse(each("reply is lost", "The reply gets lost.")) == :mishap("reply", none, :lost)
+expect parse("timeout at noon is lost") == :mishap("timeout at noon", none, :lost)
 
 test "a loss may be of one copy or of all, and keeps its whole name too" {
   expect parse(each("copy 2 of data is lost", `The copy 2 of "data" gets lost.`))
-    == :mishap("copy 2 of data", CopiesOf { which: :numbered(2), name: "data" })
-  expect parse("Every copy of the copy 2 of x is lost")
-    == :mishap("Every copy of the copy 2 of x", CopiesOf {
-      which: :every_copy,
-      name: "copy 2 of x",
-    })
+    == :mishap("copy 2 of data", CopiesOf { which: :numbered(2), name: "data" }, :lost)
+  expect parse("Every copy of the copy 2 of x is lost") == :mishap(
+    "Every copy of the copy 2 of x",
+    CopiesOf { which: :every_copy, name: "copy 2 of x" },
+    :lost,
+  )
 
   name = each(`"copy 2 of x"`, `copy "2" of x`, "copy 2 of", "copy two of x", "part 2 of x", "copy")
-  expect parse("{name} is lost") is :mishap(_, none)
+  expect parse("{name} is lost") is :mishap(_, none, :lost)
+}
+
+expect parse(each("ack is delayed by 3", "The ack IS Delayed BY 03. # a queue"))
+  == :mishap("ack", none, :delayed(3))
+
+test "a delay names its message just as a loss does" (ticks: Ticks) {
+  opening = each("", "the ", "copy 2 of ", "every copy of the ", "copy 0 of ", "machines ")
+  name =
+    opening + each("x", `"x, y"`, "x, y", "x is delayed by 3", "x is lost", "no answers", "at 1")
+  delay = reading("{name} is delayed by {ticks}").0
+  if reading("{name} is lost").0 is :mishap(whole, copies, _) {
+    expect delay == :mishap(whole, copies, :delayed(ticks))
+  } else {
+    expect delay is not :mishap(..)
+  }
+}
+
+test "a mistake in a delay says what to write" {
+  expect mistake("x is delayed{each("", " 3", " by", " by -1", " by 1.5", ` by "3"`)}")
+    == "'is delayed by' needs a whole number, as in 'is delayed by 3'."
+  expect mistake("x is delayed by 3 ticks").starts_with("A delay ends with its number")
+  expect mistake("x is delayed by 9223372036854775808").ends_with("is too large a number.")
+}
+
+test "in any other sentence, a delay's words are part of a name" {
+  name = each("flight is delayed", "flight is delayed by 3")
+  expect parse("machines {name}") == :machines([name])
+  expect parse("{name} is lost") == :mishap(name, none, :lost)
+  expect action("when {name} arrives{each(",", "")} a sends x to b").start == :arrival(name)
+  expect action("{name} sends {name} to {name}")
+    == Action { machine: name, deed: :send(name, Packet { label: name }) }
+  expect action("takes 1, b replies with {name}").deed == :reply(none, Packet { label: name }, [])
 }
 
 expect parse(each("machines a, web server, c", "Machines: a, web server and c"))
@@ -259,7 +291,7 @@ test "nothing lets a reply start without its message" {
 const vocabulary: [Str] = [
   "a", "b", "3", ",", "\"", "the", "sends", "to", "replies", "answers", "with", "waits", "for",
   "times out", "after", "at", "when", "arrives", "timeout", "takes", "is", "lost", "or", "machines",
-  "retry every", "tries", "copy", "every", "of",
+  "retry every", "tries", "copy", "every", "of", "is delayed", "by",
 ]
 
 test "no stray keyword gives a machine or a message an empty name" {

@@ -158,6 +158,14 @@ test "a line highlights all its copies and timeouts, and a loss just what it los
   expect highlighted_labels(lines, 5) == ["data (2)"]
 }
 
+test "a delay highlights just the copies that it names" {
+  above = "client sends data to server, takes 2, retry every 6\n"
+    + "server replies with ack, takes 2\nclient sends next to server"
+  expect highlighted_labels([above, "ack is delayed by 3"], 4) == ["ack"]
+  expect highlighted_labels([above, "every copy of data is delayed by 3"], 4)
+    == ["data", "data (2)"]
+}
+
 test "only a message's own line highlights its retry timer" {
   lines = [
     "a sends x to b, retry every 2, tries 2",

@@ -322,11 +322,12 @@ fn names_sent_by(content: Str) -> List<Text> {
 // have sent the same name.
 fn passes_a_namesake(text: Str, parsed: Script, lost: Size) -> Bool {
   lines = text.lines()
-  parsed.mishaps.any((written, loss) => {
-    :mishap(whole, copies_of) =
-      sentence.parse(lines[written]) else panic("only a loss names a message")
+  parsed.mishaps.any((written, mishap) => {
+    if mishap.fate is not :lost { return false }
+    :mishap(whole, copies_of, _) =
+      sentence.parse(lines[written]) else panic("only a mishap names a message")
     name = copies_of?.name else whole
-    parsed.steps[loss.message].line == lost and parsed.mistakes.any((flagged, _) => {
+    parsed.steps[mishap.message].line == lost and parsed.mistakes.any((flagged, _) => {
       lost < flagged < written and names_sent_by(lines[flagged]).has(name)
     })
   })

@@ -102,6 +102,15 @@ pub fn Words.find(self, phrases: [Str]) -> Size? {
   none
 }
 
+// Like `find`, for the last place where one phrase is.
+pub fn Words.find_last(self, phrase: Str) -> Size? {
+  for at in reverse 1..@clause_size() {
+    if @has(at, phrase) { return at }
+  }
+
+  none
+}
+
 // Reads `phrase` if it's next.
 pub fn Words.accept(edit self, phrase: Str) -> Bool {
   if not @has(0, phrase) { return false }

@@ -180,7 +180,8 @@ proof fn a_line_keeps_the_mishaps(before: Script, after: Script, lines: [Str], l
 
   require every other, _ in before.mistakes { after.mistakes.has(other) }
   require if after.mishaps.get(line) is some(mishap) and not before.mishaps.has(line) {
-    sentence.parse(lines[line]) returns :mishap(name, copies_of)
+    sentence.parse(lines[line]) returns :mishap(name, copies_of, fate)
+      and mishap.fate == fate
       and meaning.is_mishap_of(before.steps, mishap, name, copies_of)
   }
 
