@@ -103,8 +103,16 @@ fn Sending.count_until(self, is_end: fn(Flight) -> Bool) -> Size {
   @flights.find_where(is_end) else @flights.size
 }
 
-// A message arrives when the first copy to get through does.
-pub fn Sending.arrival(self) -> Ticks? { @flights.first_where(flight => not flight.is_lost)?.due }
+// A message arrives when the first copy to get through does, which needn't be the first that left.
+pub fn Sending.arrival(self) -> Ticks? {
+  var earliest: Ticks? = none
+  for flight in @flights { earliest = earlier_arrival(earliest, flight) }
+  earliest
+}
+
+fn earlier_arrival(earliest: Ticks?, flight: Flight) -> Ticks? {
+  if flight.is_lost { earliest } else { min(flight.due, earliest else flight.due) }
+}
 
 // The first leaves at its line's time, and the others follow in order.
 pub spec fn are_copies_of(flights: [Flight], message: Message, time: Int) -> Bool {

@@ -507,3 +507,19 @@ test "a message's line is flagged if its delays make a time too large" {
   expect flags([lines, "x is delayed by {each(1, 2, last)}"])
     == [(0, "This would happen too far in the future.")]
 }
+
+const overtaken = "a sends x to b, retry every 2, tries 2\nx is delayed by 9"
+
+test "a copy that overtakes a delayed one ends the wait for its message" {
+  wait = each("", "when x arrives, ", "when x arrives or timeout 5, ")
+  expect events([overtaken, "{wait}b sends y to c"])
+    == ["x a>b 0-10", "a times out 2", "x (2) a>b 2-3", "y b>c 3-4", "a gives up 4"]
+}
+
+test "a machine isn't marked as stuck until a delayed copy is lost too" {
+  rows = Diagram.new("{overtaken}\nevery copy of x is lost\nb waits for x").rows
+  expect rows.last_items(2) == [
+    Row { time: 5, content: :event(CopyId { step: 0 }, :loss) },
+    Row { time: 5, content: :event(CopyId { step: 1 }, :stuck) },
+  ]
+}

@@ -58,8 +58,9 @@ fn add_events(edit events: List<Event>, outcomes: [Outcome], step: Size) {
       }
     }
     // One loss can hold up many lines, and only those that wait for it directly get a mark.
-    :blocked(message, since) => if outcomes[message].flights().last() is some(flight) {
-      events.push(Event { time: max(since, loss_time(flight)), id, kind: :stuck })
+    :blocked(message, since) => {
+      last = outcomes[message].flights().max_by(flight => loss_time(flight)) else return
+      events.push(Event { time: max(since, loss_time(last)), id, kind: :stuck })
     }
     :too_early(_) | :too_late => {}
   }
@@ -168,7 +169,7 @@ pub spec fn time_of(outcomes: [Outcome], id: CopyId, kind: Kind) -> Int? {
     (:done(timing), _) => time_in_flight(try timing.sending.flights.get(id.nth), id.nth, kind)
     (:blocked(message, since), :stuck) if id.nth == 0 => {
       some(:done(timing)) = outcomes.get(message) else return none
-      max(since, halfway(try timing.sending.flights.last()))
+      max(since, try timing.sending.flights.map(flight => halfway(flight)).max())
     }
     else => none
   }
