@@ -45,27 +45,40 @@ pub fn retried(message: Message, time: Ticks, retry: Retry) -> Sending? {
   Sending { flights, gives_up: next }
 }
 
-// Answers each copy of `request` that arrives, `delay` later but never before `time`.
+// Answers the copies of `request` as they arrive, `delay` later but never before `time`. It has
+// every try, so this passes over those that an answer keeps from leaving. They mustn't use up a
+// number, which a delayed copy's answer may need.
 pub fn answering(message: Message, time: Ticks, delay: Ticks, request: [Flight]) -> Sending? {
   claim if result is some(sending) {
-    answer_each(sending.flights, request)
-      and leave_when_ready(sending.flights, time, delay, request)
-      and sending.gives_up is none
+    leave_when_ready(sending.flights, time, delay, request) and sending.gives_up is none
   }
 
-  claim if result is some(sending) and are_in_order(request) and arrives_by(request, time - delay) {
-    are_copies_of(sending.flights, message, time)
+  claim if result is some(sending) and are_tries(request) and arrives_by(request, time - delay) {
+    answer_what_leaves(sending.flights, request) and are_copies_of(sending.flights, message, time)
   }
 
-  var flights = List<Flight>()
-  for answered, incoming in request {
-    if incoming.is_lost { continue }
+  var flights = List<Flight>(), back: Ticks? = none
+  for answered in arrival_order(request) {
+    incoming = request[answered]
     ready = try incoming.due.checked_add(delay)
     flight = try launch(message, flights.size, max(time, ready))
+    if back is some(arrival) and arrival <= incoming.time { continue }
     flights.push(Flight { ..flight, answered })
+    back = earlier_arrival(back, flight)
   }
 
   Sending { flights }
+}
+
+// Returns the copies that get through. Those that arrive together keep the order that they left in.
+fn arrival_order(flights: [Flight]) -> List<Size> {
+  var order = List<Size>()
+  for nth, flight in flights {
+    if not flight.is_lost { order.push(nth) }
+  }
+
+  order.sort_by_int(nth => flights[nth].due)
+  order
 }
 
 fn launch(message: Message, nth: Int, time: Ticks) -> Flight? {
@@ -73,34 +86,28 @@ fn launch(message: Message, nth: Int, time: Ticks) -> Flight? {
   Flight { time, due, is_lost: message.loses(nth) }
 }
 
-// Takes back the tries that the first answer to get through makes needless, and their answers. That
-// answer's own copy always stays, so this changes neither message's arrival.
-pub fn stop_retries(edit request: Sending, edit answers: Sending) {
-  proved require are_in_order(request.flights) and are_in_order(answers.flights)
-  proved require answer_each(answers.flights, request.flights)
-  claim answer_each(answers.flights, request.flights) and answers.gives_up == old answers.gives_up
+// Takes back the tries that the first answer to get through makes needless. That answer's own copy
+// always stays, so this doesn't change the request's arrival.
+pub fn stop_retries(edit request: Sending, answers: Sending) {
+  proved require are_tries(request.flights) and answer_what_leaves(answers.flights, request.flights)
+  claim answer_what_leaves(answers.flights, request.flights)
+  claim answer_each(answers.flights, request.flights)
   claim keeps_its_arrival(old request.flights, request.flights)
-  claim keeps_its_arrival(old answers.flights, answers.flights)
   claim every retry: Retry {
     if follows_the_timer(old request, retry, []) {
       follows_the_timer(request, retry, answers.flights)
     }
   }
 
-  back = answers.flights.first_where(answer => not answer.is_lost) else return
-  if request.gives_up is some(time) and time < back.due { return }
+  back = answers.arrival() else return
+  if request.gives_up is some(time) and time < back { return }
 
-  answered = back.answered else panic("an answering line's copies are answers")
-  count = max(answered + 1, request.count_until(flight => flight.time >= back.due))
-  request.flights.truncate(count)
   request.gives_up = none
-  answers.flights.truncate(
-    answers.count_until(answer => answer.answered is some(nth) and nth >= count)
-  )
-}
+  next = request.flights.find_where(flight => flight.time >= back) else return
 
-fn Sending.count_until(self, is_end: fn(Flight) -> Bool) -> Size {
-  @flights.find_where(is_end) else @flights.size
+  // With "takes 0", a copy's own answer can be back in the tick that it leaves.
+  is_answered = answers.flights.any(answer => answer.answered == next)
+  request.flights.truncate(if is_answered { next + 1 } else { next })
 }
 
 // A message arrives when the first copy to get through does, which needn't be the first that left.
@@ -114,7 +121,7 @@ fn earlier_arrival(earliest: Ticks?, flight: Flight) -> Ticks? {
   if flight.is_lost { earliest } else { min(flight.due, earliest else flight.due) }
 }
 
-// The first leaves at its line's time, and the others follow in order.
+// The first leaves at its line's time, and the others leave in order.
 pub spec fn are_copies_of(flights: [Flight], message: Message, time: Int) -> Bool {
   flights.first()?.time == time
     and every nth, flight in flights {
@@ -125,9 +132,14 @@ pub spec fn are_copies_of(flights: [Flight], message: Message, time: Int) -> Boo
 
 pub spec fn are_in_order(flights: [Flight]) -> Bool {
   every later in 0..flights.size {
-    every earlier in 0..later {
-      flights[earlier].time <= flights[later].time and flights[earlier].due <= flights[later].due
-    }
+    every earlier in 0..later { flights[earlier].time <= flights[later].time }
+  }
+}
+
+// Unlike answers, no two tries leave together.
+pub spec fn are_tries(flights: [Flight]) -> Bool {
+  every later in 0..flights.size {
+    every earlier in 0..later { flights[earlier].time < flights[later].time }
   }
 }
 
@@ -135,11 +147,10 @@ pub spec fn arrives_by(flights: [Flight], time: Int) -> Bool {
   any flight in flights { not flight.is_lost and flight.due <= time }
 }
 
-// A copy is only dropped if an earlier one gets through.
+// A copy is only dropped if one that stays gets through no later.
 pub spec fn keeps_its_arrival(before: [Flight], after: [Flight]) -> Bool {
-  are_in_order(before)
-    and after.is_prefix_of(before)
-    and (after.size == before.size or any flight in after { not flight.is_lost })
+  after.is_prefix_of(before)
+    and every nth in after.size..before.size { arrives_by(after, before[nth].due) }
 }
 
 // The next copy leaves just when the timer runs out with no answer back and a try left. With no try
@@ -164,24 +175,44 @@ pub spec fn is_answered_by(answers: [Flight], nth: Int, time: Int) -> Bool {
   }
 }
 
-// Each copy that arrives gets one answer, in order and no sooner, and a lost copy gets none.
+// Each copy that arrives gets one answer, and a lost copy gets none.
 pub spec fn answer_each(answers: [Flight], request: [Flight]) -> Bool {
+  follow_arrivals(answers, request)
+    and every nth, incoming in request { incoming.is_lost or has_answer(answers, nth) }
+}
+
+// The same, for a request that may still have its needless tries.
+pub spec fn answer_what_leaves(answers: [Flight], request: [Flight]) -> Bool {
+  follow_arrivals(answers, request) and every nth, incoming in request {
+    incoming.is_lost or has_answer(answers, nth) != is_answered_by(answers, nth - 1, incoming.time)
+  }
+}
+
+pub spec fn has_answer(answers: [Flight], nth: Int) -> Bool {
+  any answer in answers { answer.answered == nth }
+}
+
+// The answers are to different copies, in the order that those arrive and no sooner.
+pub spec fn follow_arrivals(answers: [Flight], request: [Flight]) -> Bool {
   every answer in answers {
     answer.answered is some(nth)
       and request.get(nth) is some(incoming)
       and not incoming.is_lost
       and answer.time >= incoming.due
   }
-    and every nth, incoming in request {
-      incoming.is_lost or any answer in answers { answer.answered == nth }
-    }
     and every later in 0..answers.size {
       every earlier in 0..later {
         answers[earlier].answered is some(first)
           and answers[later].answered is some(second)
-          and first < second
+          and arrives_before(request, first, second)
       }
     }
+}
+
+pub spec fn arrives_before(flights: [Flight], first: Int, second: Int) -> Bool {
+  flights.get(first) is some(one)
+    and flights.get(second) is some(other)
+    and (one.due < other.due or (one.due == other.due and first < second))
 }
 
 pub spec fn leave_when_ready(answers: [Flight], time: Int, delay: Int, request: [Flight]) -> Bool {

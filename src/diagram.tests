@@ -523,3 +523,45 @@ test "a machine isn't marked as stuck until a delayed copy is lost too" {
     Row { time: 5, content: :event(CopyId { step: 1 }, :stuck) },
   ]
 }
+
+test "copies are answered in the order that they arrive" {
+  expect unflagged_events(retried_exchange() + ["data is delayed by 9"]) == [
+    "data client>server 0-11",
+    "client times out 6",
+    "data (2) client>server 6-8",
+    "ack server>client 8-10",
+    "next client>server 10-11",
+    "ack (2) server>client 11-13",
+  ]
+}
+
+test "an answer that overtakes a delayed one stops the retries" {
+  expect unflagged_events(retried_exchange() + ["ack is delayed by 20"]) == [
+    "data client>server 0-2",
+    "ack server>client 2-24",
+    "client times out 6",
+    "data (2) client>server 6-8",
+    "ack (2) server>client 8-10",
+    "next client>server 10-11",
+  ]
+}
+
+// The third try would have arrived at 14, before the first.
+test "a try that never leaves takes no number from a late copy's answer" {
+  lines = retried_exchange() + ["data is delayed by 20"]
+  (mishap, last) = each(
+    ("", "ack (2) server>client 22-24"),
+    ("copy 2 of ack is lost", "ack (2) server>client 22-23 lost"),
+    ("copy 2 of ack is delayed by 5", "ack (2) server>client 22-29"),
+  )
+
+  expect unflagged_events(lines + [mishap]).last() == last
+  expect flags([lines.join("\n"), "copy 3 of ack is delayed by 5"])
+    == [(4, "Copy 3 of ack (line 2) never leaves.")]
+}
+
+test "an answering line is too far in the future if its answer to a needless try would be" {
+  slow = each(", takes", "\nevery copy of reply is delayed by")
+  expect flags(["a sends x to b, retry every 100", "b replies{slow} {Int.max_value() - 50}"])
+    == [(1, "This would happen too far in the future.")]
+}

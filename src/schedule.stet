@@ -80,8 +80,8 @@ fn stop_retries(edit outcomes: [Outcome], request: Size, reply: Size) {
   claim has_stopped(old outcomes, outcomes, request, reply)
 
   outcomes.edit_two(request, reply, (edit asked, edit answered) => {
-    if edit asked is :done(tries) and edit answered is :done(answers) {
-      copies.stop_retries(edit tries.sending, edit answers.sending)
+    if edit asked is :done(tries) and answered is :done(answers) {
+      copies.stop_retries(edit tries.sending, answers.sending)
     }
   })
 }
