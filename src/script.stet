@@ -120,7 +120,7 @@ type Reader {
   last_lost: Size? = none,
   // By line. The first are for whether a loss starts a timer, and the others for the rehearsal.
   guesses: [Guess],
-  rehearsal_guesses: [CopyGuesses],
+  rehearsal_guesses: GuessesByLine,
   last_guessed_lost: Size? = none,
   last_guessed_to_add_messages: Size? = none,
   // How many steps are above the last wait that went by the guesses.
@@ -150,26 +150,29 @@ table Guess.revised(self, is_lost: Bool) -> Guess {
   _           | true  => :lost
 }
 
-// The rehearsal needs to know when a message arrives, and so which of its copies are lost.
-type CopyGuesses = List<(WhichCopies, Guess)>
+// The rehearsal needs to know when a message arrives, and so which of its copies are lost or
+// delayed.
+data CopyGuesses { losses: Map<WhichCopies, Guess> = Map(), delays: Map<Delay, Guess> = Map() }
 
-// Whether a wait ran out depends on the losses, wherever they're written. So a text that needs the
-// rehearsal is read again if that had the wrong ones.
+type GuessesByLine = Map<Size, CopyGuesses>
+
+// Whether a wait ran out depends on the losses and delays, wherever they're written. So a text that
+// needs the rehearsal is read again if that had the wrong ones.
 pub fn read(text: Str) -> Script {
   claim meaning.is_reading_of(result, text.lines())
 
   lines = text.lines()
-  var guesses = List<CopyGuesses>.filled(lines.size, [])
+  var guesses = Map<Size, CopyGuesses>()
   loop {
     (found, rehearsed) = settle_timers(lines, guesses)
-    if rehearsed.has_the_losses_of(found.steps) { return found }
+    if rehearsed.has_the_mishaps_of(found.steps) { return found }
     if not revise_copies(edit guesses, found.steps) { return found }
   }
 }
 
 // A timed wait can depend on a loss that's written below it, and which message that loss names
 // depends on the lines in between. A text like that is read until the guesses about it are right.
-fn settle_timers(lines: [Str], rehearsal_guesses: [CopyGuesses]) -> (Script, Rehearsal) {
+fn settle_timers(lines: [Str], rehearsal_guesses: GuessesByLine) -> (Script, Rehearsal) {
   claim meaning.is_reading_of(result.0, lines)
 
   first = read_lines(lines, List.filled(lines.size, Guess.not_lost), rehearsal_guesses)
@@ -183,7 +186,7 @@ fn settle_timers(lines: [Str], rehearsal_guesses: [CopyGuesses]) -> (Script, Reh
   }
 }
 
-fn read_lines(lines: [Str], guesses: [Guess], rehearsal_guesses: [CopyGuesses]) -> Reader {
+fn read_lines(lines: [Str], guesses: [Guess], rehearsal_guesses: GuessesByLine) -> Reader {
   claim meaning.is_reading_of(result.script, lines)
 
   var reader = Reader { guesses, rehearsal_guesses }
@@ -288,23 +291,38 @@ fn revise(edit guesses: [Guess], steps: [Step]) -> Bool {
   has_changed
 }
 
-fn revise_copies(edit guesses: [CopyGuesses], steps: [Step]) -> Bool {
+fn revise_copies(edit guesses: GuessesByLine, steps: [Step]) -> Bool {
   var has_changed = false
   for step in steps {
     message = step.message else continue
-    edit known = guesses[step.line]
-    for which in message.losses {
-      if known.all(((other, _)) => other != which) { known.push((which, :not_lost)) }
+    if message.losses.is_empty() and message.delays.is_empty() and not guesses.has(step.line) {
+      continue
     }
 
-    for edit (which, guess) in known {
-      revised = guess.revised(message.losses.has(which))
-      if revised != guess { has_changed = true }
-      guess = revised
-    }
+    edit known = guesses.get_or_insert(step.line, CopyGuesses {})
+    if revise_each(edit known.losses, message.losses) { has_changed = true }
+    if revise_each(edit known.delays, message.delays) { has_changed = true }
   }
 
   has_changed
+}
+
+// A delay is guessed at just as a loss is, so for that `:lost` means that it applies.
+fn revise_each<T: Key + Plain>(edit known: Map<T, Guess>, found: [T]) -> Bool {
+  for mishap in found { _ = known.get_or_insert(mishap, :not_lost) }
+  real = Set.of(found)
+  var has_changed = false
+  for mishap, edit guess in known {
+    revised = guess.revised(real.has(mishap))
+    if revised != guess { has_changed = true }
+    guess = revised
+  }
+
+  has_changed
+}
+
+fn expected_mishaps<T: Key + Plain>(known: Map<T, Guess>) -> List<T> {
+  known.filter_map((mishap, guess) => if guess is :lost { mishap } else { none })
 }
 
 // Once the other guesses have settled, no timer may go by a loss that has stayed with another
@@ -556,11 +574,8 @@ fn Reader.is_used_up(edit self, message: Size) -> Bool {
   if @waited_for.has(message) { return true }
   wait = @last_timed_waits.get(message) else return false
   not @rehearsal.times_out(@script.steps[..wait + 1], step => {
-    @rehearsal_guesses[step.line].filter_map(((which, guess)) => if guess is :lost {
-      which
-    } else {
-      none
-    })
+    known = @rehearsal_guesses.get(step.line) else return ([], [])
+    (expected_mishaps(known.losses), expected_mishaps(known.delays))
   })
 }
 

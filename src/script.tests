@@ -159,11 +159,11 @@ test "a loss below decides whether an earlier wait ran out" {
 }
 
 // If the first ack is lost, the reply goes to b, whose answer then takes the loss over.
-test "a loss that would change which message it names is read in the end" {
+test "a loss or a delay that would change which message it names is read in the end" {
   wait = "a waits for ack, timeout 6"
   lines = ["b sends ack to a", wait, "a sends x to b, lost", "c sends y to a", wait]
-  script =
-    read((lines[..] + ["a replies with z", "b answers z with ack", "ack is lost"]).join("\n"))
+  mishap = each("ack is lost", "ack is delayed by 6")
+  script = read((lines[..] + ["a replies with z", "b answers z with ack", mishap]).join("\n"))
   expect script.steps[4].trigger == :timeout(6, none)
   expect script.mistakes.keys() == [6] and script.mishaps[7].message == 0
 }
@@ -202,4 +202,18 @@ test "a delay starts no timer, above the wait or below" {
   (wait, delay) = ("a waits for ack, timeout 6", "{each("x", "every copy of x")} is delayed by 99")
   expect read("a sends x to b\n{each("{delay}\n{wait}", "\n{wait}\n{delay}")}").mistakes.keys()
     == [2]
+}
+
+test "a delay decides whether an earlier wait ran out, wherever its line is" {
+  wait = "a waits for ack, timeout 6"
+  var lines: List<Str> = [
+    "b sends ack to a",
+    wait,
+    "a sends x to b, lost",
+    wait,
+    "ack is delayed by 3",
+  ]
+  expect last_trigger(lines) == :timeout(6, none)
+  lines.insert(each(1..6), "ack is delayed by 3")
+  expect last_trigger(lines) == :timeout(6, 0)
 }
