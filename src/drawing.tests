@@ -105,6 +105,53 @@ test "a slow proxy answers every copy once its page has come" {
     ]
 }
 
+test "a retry overtakes a delayed copy, which is answered last" {
+  expect draw(["a sends x to b, retry every 2", "b replies with y", "x is delayed by 4"]) == [
+    `time   a                             b`,
+    `   0   |- x -------.                 |`,
+    `   1   |            \                |`,
+    `   2   *- timeout    \               |`,
+    `       |- x (2) ---.  \              |`,
+    `   3   |            '--\------------>|`,
+    `       |                \  .----- y -|`,
+    `   4   |<----------------\'          |`,
+    `   5   |                  '--------->|`,
+    `       |                   .- y (2) -|`,
+    `   6   |<-----------------'          |`,
+  ]
+}
+
+test "delaying every copy of each message draws the same as a longer 'takes'" (
+  lines: List<stories.Line>,
+) {
+  plain = Diagram.new(stories.text(lines))
+  var delayed = List<stories.Line>()
+  for at, line in lines {
+    if plain.script.mistakes.has(at) {
+      delayed.push(line)
+      continue
+    }
+
+    delayed += match line {
+      :send(opening, from, name, to, takes) => [
+        :send(opening, from, name, to, 0),
+        :delay(:every_copy, name, takes),
+      ]
+      :reply(machine, name, takes, after) => [
+        :reply(machine, name, 0, after),
+        :delay(:every_copy, name, takes),
+      ]
+      :retried_send(opening, from, name, to, takes, interval, tries) => [
+        :retried_send(opening, from, name, to, 0, interval, tries),
+        :delay(:every_copy, name, takes),
+      ]
+      else => [line]
+    }
+  }
+
+  expect plain_text(Diagram.new(stories.text(delayed))) == plain_text(plain)
+}
+
 test "messages cross" {
   expect draw(["a sends FIN to b, takes 4", "meanwhile b sends FIN to a, takes 4"]) == [
     `time   a                     b`,

@@ -161,10 +161,22 @@ fn arrivals(step: Step, departures: [Int]) -> List<Int> {
     is_lost = sent.losses.has(:every_copy)
       or sent.losses.has(:numbered(nth + 1))
       or (nth == 0 and sent.losses.has(:first))
-    if not is_lost { found.push(time + sent.takes) }
+    delays = sent.delays.filter(delay => {
+      delay.which is :every_copy
+        or delay.which == :numbered(nth + 1)
+        or (nth == 0 and delay.which is :first)
+    })
+
+    if not is_lost {
+      found.push(time + sent.takes + delays.sum(delay => delay.ticks))
+    }
   }
 
   found
+}
+
+fn all_delays(step: Step) -> Int {
+  if step.message is some(sent) { sent.delays.sum(delay => delay.ticks) } else { 0 }
 }
 
 // Plays out a retried message, and its answering line if `answers_from` has the time of that.
@@ -173,7 +185,8 @@ fn play_retries(edit played: Played, request: Step, reply: Step, answers_from: I
   some(:retried(retry)) = request.message?.repeats else panic("it isn't retried")
   (played.copies, played.gives_up) = ([played.time], none)
   var answers = List<Int>(), timer = played.time + retry.interval
-  for now in played.time..(answers_from else played.time) + 50 {
+  end = (answers_from else played.time) + 50 + all_delays(request)
+  for now in played.time..end {
     // An answer may be back just as the timer ends, and a copy may be answered as soon as it
     // leaves.
     for may_retry in [true, false] {
@@ -224,7 +237,7 @@ fn tick_by_tick(steps: [Step], requests: Map<Size, Size>) -> Map<Size, Played> {
       }
 
       previous = played.time
-      latest = max(latest, played.copies.last() else played.time)
+      latest = max(latest, (played.copies.last() else played.time) + all_delays(steps[above]))
       coming += arrivals(steps[above], played.copies).map(time => (above, time))
     }
 
@@ -296,5 +309,18 @@ test "every small exchange agrees with that model, whichever copies are lost" {
     }
 
     check_times(text + losses)
+  }
+}
+
+test "every small exchange agrees with that model, whichever copies overtake each other" {
+  text = "a sends x to b, takes {each(0..2)}, retry every 2\nb waits {each(0, 4)}\n"
+    + "b replies with y, takes {each(0..2)}\n{each("", "y is lost", "copy 2 of y is lost")}\n"
+  for choice in 0..256 {
+    var delays = ""
+    for at, name in ["x", "copy 2 of x", "y", "copy 2 of y"] {
+      delays.add("{name} is delayed by {[0, 2, 3, 7][(choice >> (2 * at)) % 4]}\n")
+    }
+
+    check_times(text + delays)
   }
 }

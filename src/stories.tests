@@ -40,6 +40,14 @@ pub type Line =
   | pause(Machine, Short)
   | retried_send(Opening, from: Machine, Name, to: Machine, takes: Short, interval: Few, tries: Few)
   | copy_loss(Name, number: Few?)
+  | delay(Copies, Name, ticks: Short)
+
+pub table Copies | text: Str {
+  first          | ""
+  second         | "copy 2 of "
+  third          | "copy 3 of "
+  every_copy     | "every copy of "
+}
 
 pub fn text(lines: [Line]) -> Text { lines.map(line => line.text()).join("\n") }
 
@@ -61,6 +69,7 @@ fn Line.text(self) -> Text {
     :retried_send(opening, from, name, to, takes, interval, tries) =>
       "{Line.send(opening, from, name, to, takes).text()}, retry every {interval}, tries {tries}"
     :copy_loss(name, number) => copy_loss_text(name.text, number)
+    :delay(copies, name, ticks) => "{copies.text}{name.text} is delayed by {ticks}"
   }
 }
 
@@ -147,9 +156,12 @@ pub table AckLine | text: Str {
   lose_x          | "x is lost"
   lose_ack        | "ack is lost"
   lose_news       | "news is lost"
+  delay_x         | "x is delayed by 5"
+  delay_ack       | "ack is delayed by 4"
+  delay_news      | "news is delayed by 1"
 }
 
-pub type AckStory = [AckLine; 24]
+pub type AckStory = [AckLine; 28]
 
 pub fn ack_text(story: [AckLine]) -> Text { story.map(line => line.text).join("\n") }
 
@@ -168,11 +180,13 @@ pub type CopyLine =
   | lose_request(Exchange, number: Few?)
   | lose_answer(Exchange, number: Few?)
   | lose_first(Exchange, is_answer: Bool)
+  | delay_request(Copies, Exchange, ticks: Short)
+  | delay_answer(Copies, Exchange, ticks: Short)
   | meanwhile(Exchange)
   | wait(Exchange, timeout: Short?)
 
 // It starts with a window of two packets, so that the later lines have something to name.
-pub data CopyStory { takes: Brief, interval: Few, lines: [CopyLine; 16] }
+pub data CopyStory { takes: Brief, interval: Few, lines: [CopyLine; 20] }
 
 pub fn copy_text(story: CopyStory) -> Text {
   window =
@@ -188,6 +202,8 @@ fn CopyLine.text(self) -> Text {
     :lose_request(its, number) => copy_loss_text(its.name, number)
     :lose_answer(its, number) => copy_loss_text("ack {its.name}", number)
     :lose_first(its, is_answer) => "{if is_answer { "ack " } else { "" }}{its.name} is lost"
+    :delay_request(copies, its, ticks) => "{copies.text}{its.name} is delayed by {ticks}"
+    :delay_answer(copies, its, ticks) => "{copies.text}ack {its.name} is delayed by {ticks}"
     :meanwhile(its) => "meanwhile {its.from} sends {its.name} to {its.to}"
     :wait(its, some(limit)) => "{its.from} waits for ack {its.name}, timeout {limit}"
     :wait(its, none) => "{its.from} waits for ack {its.name}"

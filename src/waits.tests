@@ -500,7 +500,7 @@ test "capitals make no difference to what a line waits for" (
 }
 
 // The proofs allow any line to be flagged as a mistake, so this says which may be.
-test "a reply, a wait or a loss is only a mistake if no line above sends its message" (
+test "a reply, a wait, a loss or a delay is only a mistake if no line above sends its message" (
   lines: List<stories.Line>,
 ) {
   text = stories.text(lines)
@@ -510,7 +510,7 @@ test "a reply, a wait or a loss is only a mistake if no line above sends its mes
     (receiver, label): (Machine?, Name?) = match line {
       :reply(machine, ..) => (machine, none)
       :answer(machine, name, _) | :wait(machine, name) => (machine, name)
-      :loss(name) | :copy_loss(name, _) => (none, name)
+      :loss(name) | :copy_loss(name, _) | :delay(_, name, _) => (none, name)
       else => continue
     }
 
