@@ -21,6 +21,7 @@ const examples: [(Str, Str)] = [
   ("a sends x to b, retry every 6, tries 5", "resends until b's reply arrives"),
   ("copy 2 of x is lost", "'x is lost' loses the first"),
   ("every copy of x is lost", "a gives up after its last try"),
+  ("x is delayed by 3", "its first copy takes 3 longer"),
   ("# a comment", "may also end a line"),
 ]
 

@@ -355,7 +355,7 @@ test "F1 lists the sentences, and Esc goes back to the text" {
   expect tester.press("# hi").text().contains("# hi")
 }
 
-test "F1 gives the phrases for retries, and fits 80 by 24" {
+test "F1 gives the phrases for retries and delays, and fits 80 by 24" {
   var tester = Tester.new("", (80, 24))
   screen = tester.press("\x1bOP").text()
   expect screen.contains(
@@ -365,6 +365,8 @@ test "F1 gives the phrases for retries, and fits 80 by 24" {
       "resends until b's reply arrives",
       "copy 2 of x is lost",
       "every copy of x is lost",
+      "x is delayed by 3",
+      "its first copy takes 3 longer",
       "Tab shows the diagram alone.",
       "close",
     )
