@@ -42,6 +42,20 @@ check copies 50000
 seq 1000 | sed 's/.*/a sends x to b, retry every 1, tries 99\nb replies\nevery copy of reply is lost\na times out after 100/' > hopeless.ladder
 check hopeless 99000
 
+# As in late.ladder, but it's a delay below the waits that makes each ack late.
+seq 16000 | sed 's/.*/a sends x to b\nb replies with ack\na waits for ack, timeout 2\na resends x to b, lost\na waits for ack, timeout 6\nack is delayed by 4/' > delayed.ladder
+check delayed 16000
+[ "$(grep -c -- '\*- timeout' delayed.txt)" = 16000 ] || { echo "delayed: not one timeout a round"; exit 1; }
+
+# Each round's second copy overtakes its first.
+seq 33000 | sed 's/.*/a sends x to b, retry every 4, tries 99\nb replies with ack\nx is delayed by 9/' > overtaken.ladder
+check overtaken 66000
+
+# One message has all the delays, and a wait's timer depends on them.
+printf 'a sends x to b, retry every 1, tries 99\nb waits for x, timeout 2\nb sends y to a, lost\nb waits for x, timeout 2\n' > queued.ladder
+seq 100000 | sed 's/.*/every copy of x is delayed by &/' >> queued.ladder
+check queued 99
+
 seq 2000 | sed 's/.*/at &, a sends x& to b, takes 5000/' > busy.ladder
 check busy 2000
 
