@@ -1,4 +1,5 @@
 // Works out when each copy of a message leaves.
+import ./meaning
 import ./script { Message }
 import ./sentence { Retry }
 import ./words { Ticks }
@@ -30,7 +31,9 @@ pub fn once(message: Message, time: Ticks) -> Sending? {
 // Returns every try, as it would be with no answer.
 pub fn retried(message: Message, time: Ticks, retry: Retry) -> Sending? {
   claim if result is some(sending) {
-    are_copies_of(sending.flights, message, time) and follows_the_timer(sending, retry, [])
+    are_copies_of(sending.flights, message, time)
+      and are_tries(sending.flights)
+      and follows_the_timer(sending, retry, [])
   }
 
   var flights = List<Flight>(), next = time
@@ -58,7 +61,19 @@ pub fn answering(message: Message, time: Ticks, delay: Ticks, request: [Flight])
   }
 
   var flights = List<Flight>(), back: Ticks? = none
-  for answered in arrival_order(request) {
+  order = arrival_order(request)
+  for at, answered in order {
+    invariant is_earliest_arrival(back, flights)
+    invariant follow_arrivals(flights, request) and leave_when_ready(flights, time, delay, request)
+    invariant every answer in flights { answer.answered is some(nth) and order[..at].has(nth) }
+    invariant if are_tries(request) {
+      every nth in order[..at] { is_answered_if_it_leaves(flights, nth, request[nth]) }
+    }
+
+    invariant if at > 0 and arrives_by(request, time - delay) {
+      are_copies_of(flights, message, time)
+    }
+
     incoming = request[answered]
     ready = try incoming.due.checked_add(delay)
     flight = try launch(message, flights.size, max(time, ready))
@@ -72,8 +87,19 @@ pub fn answering(message: Message, time: Ticks, delay: Ticks, request: [Flight])
 
 // Returns the copies that get through. Those that arrive together keep the order that they left in.
 fn arrival_order(flights: [Flight]) -> List<Size> {
+  claim every nth in result { flights.get(nth)?.is_lost == false }
+  claim every nth, flight in flights { flight.is_lost or result.has(nth) }
+  claim every later in 0..result.size {
+    every earlier in 0..later { arrives_before(flights, result[earlier], result[later]) }
+  }
+
   var order = List<Size>()
   for nth, flight in flights {
+    invariant every earlier in order { earlier < nth }
+    invariant every later in 0..order.size {
+      every earlier in 0..later { order[earlier] < order[later] }
+    }
+
     if not flight.is_lost { order.push(nth) }
   }
 
@@ -100,9 +126,7 @@ pub fn stop_retries(edit request: Sending, answers: Sending) {
   }
 
   back = answers.arrival() else return
-  if request.gives_up is some(time) and time < back { return }
-
-  request.gives_up = none
+  if request.gives_up is some(time) and time >= back { request.gives_up = none }
   next = request.flights.find_where(flight => flight.time >= back) else return
 
   // With "takes 0", a copy's own answer can be back in the tick that it leaves.
@@ -112,6 +136,8 @@ pub fn stop_retries(edit request: Sending, answers: Sending) {
 
 // A message arrives when the first copy to get through does, which needn't be the first that left.
 pub fn Sending.arrival(self) -> Ticks? {
+  claim is_earliest_arrival(result, @flights)
+
   var earliest: Ticks? = none
   for flight in @flights { earliest = earlier_arrival(earliest, flight) }
   earliest
@@ -125,7 +151,8 @@ fn earlier_arrival(earliest: Ticks?, flight: Flight) -> Ticks? {
 pub spec fn are_copies_of(flights: [Flight], message: Message, time: Int) -> Bool {
   flights.first()?.time == time
     and every nth, flight in flights {
-      flight.due == flight.time + message.takes and flight.is_lost == message.loses(nth)
+      flight.due == flight.time + message.takes + meaning.extra_time(message.delays, nth)
+        and flight.is_lost == message.loses(nth)
     }
     and are_in_order(flights)
 }
@@ -133,6 +160,16 @@ pub spec fn are_copies_of(flights: [Flight], message: Message, time: Int) -> Boo
 pub spec fn are_in_order(flights: [Flight]) -> Bool {
   every later in 0..flights.size {
     every earlier in 0..later { flights[earlier].time <= flights[later].time }
+  }
+}
+
+// So where nothing is delayed, copies arrive and are answered in the order that they leave.
+pub proof fn only_a_delayed_copy_is_overtaken(flights: [Flight], message: Message, time: Int) {
+  require are_copies_of(flights, message, time)
+  claim every later in 0..flights.size {
+    every earlier in 0..later {
+      arrives_before(flights, earlier, later) or meaning.extra_time(message.delays, earlier) > 0
+    }
   }
 }
 
@@ -145,6 +182,12 @@ pub spec fn are_tries(flights: [Flight]) -> Bool {
 
 pub spec fn arrives_by(flights: [Flight], time: Int) -> Bool {
   any flight in flights { not flight.is_lost and flight.due <= time }
+}
+
+pub spec fn is_earliest_arrival(earliest: Ticks?, flights: [Flight]) -> Bool {
+  (if earliest is some(time) { arrives_by(flights, time) }) and every flight in flights {
+    flight.is_lost or (earliest is some(time) and time <= flight.due)
+  }
 }
 
 // A copy is only dropped if one that stays gets through no later.
@@ -184,8 +227,12 @@ pub spec fn answer_each(answers: [Flight], request: [Flight]) -> Bool {
 // The same, for a request that may still have its needless tries.
 pub spec fn answer_what_leaves(answers: [Flight], request: [Flight]) -> Bool {
   follow_arrivals(answers, request) and every nth, incoming in request {
-    incoming.is_lost or has_answer(answers, nth) != is_answered_by(answers, nth - 1, incoming.time)
+    incoming.is_lost or is_answered_if_it_leaves(answers, nth, incoming)
   }
+}
+
+spec fn is_answered_if_it_leaves(answers: [Flight], nth: Int, incoming: Flight) -> Bool {
+  has_answer(answers, nth) == not is_answered_by(answers, nth - 1, incoming.time)
 }
 
 pub spec fn has_answer(answers: [Flight], nth: Int) -> Bool {

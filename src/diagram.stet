@@ -47,6 +47,10 @@ pub fn Diagram.new(text: Str) -> Diagram {
 
   claim timeline.shows_just_what_happens(result.rows, result.outcomes)
 
+  // A copy that gets through arrives after its line's `takes` plus the delays that name it, and no
+  // others. A lost one ends halfway through that time, rounded up.
+  claim result.copies_take_their_time()
+
   // No answer leaves before the copy that it answers arrives, even within one tick.
   claim result.answers_copies_in_time()
 
@@ -107,11 +111,26 @@ pub fn Diagram.new(text: Str) -> Diagram {
   }
 
   proof mishaps_are_not_steps(diagram.script, text.lines())
+  prove diagram.copies_take_their_time() by { arrows_span_their_flights(diagram) }
   prove diagram.flags_endless_waits() by { endless_waits_are_blocked(diagram) }
   prove diagram.waits_for_arrivals() by { arrivals_come_first(diagram) }
   prove diagram.answers_copies_in_time() by { copies_come_first(diagram) }
   prove diagram.replies_in_time(text.lines()) by { answers_come_after(diagram, text.lines()) }
   diagram
+}
+
+spec fn Diagram.copies_take_their_time(self) -> Bool {
+  opaque
+  every id, arrow in @arrows { @takes_its_time(id, arrow) }
+}
+
+spec fn Diagram.takes_its_time(self, id: CopyId, arrow: Arrow) -> Bool {
+  some(:send(_, packet) | :reply(_, packet, _)) =
+    @script.steps.get(id.step)?.said.deed else return false
+  (some(start), some(end)) =
+    (@rows.get(arrow.first_row), @rows.get(arrow.last_row)) else return false
+  whole = packet.takes + meaning.delay_in(@script.mishaps.entry_list(), id.step, id.nth)
+  end.time - start.time == if end.content is :event(_, :loss) { whole.ceil_div(2) } else { whole }
 }
 
 spec fn Diagram.replies_in_time(self, lines: [Str]) -> Bool {

@@ -2,7 +2,7 @@
 // README.md's words, and looks back over the steps above instead of keeping track as the reader
 // does.
 import unicode
-import ./script { Mishap, Script, Step }
+import ./script { Delay, Mishap, Script, Step }
 import ./sentence { CopiesOf, WhichCopies, Wording }
 
 pub spec fn is_reading_of(script: Script, lines: [Str]) -> Bool {
@@ -16,6 +16,37 @@ pub spec fn is_reading_of(script: Script, lines: [Str]) -> Bool {
           == (says_lost(step, which) or is_lost_in(script.mishaps, index, which))
       }
     }
+    and have_their_delays(script.steps, script.mishaps)
+}
+
+pub spec fn have_their_delays(steps: [Step], mishaps: Map<Size, Mishap>) -> Bool {
+  opaque
+  every index, step in steps {
+    every nth: Size {
+      if step.message is some(sent) {
+        extra_time(sent.delays, nth) == delay_in(mishaps.entry_list(), index, nth)
+      }
+    }
+  }
+}
+
+// The total of the delays that name this copy of this message.
+pub spec fn delay_in(mishaps: [MapEntry<Size, Mishap>], message: Int, nth: Int) -> Int {
+  mishaps.sum(entry => match entry.value.fate {
+    :delayed(ticks) if entry.value.message == message and names_copy(entry.value.which, nth) =>
+      ticks
+    else => 0
+  })
+}
+
+pub spec fn extra_time(delays: [Delay], nth: Int) -> Int {
+  delays.sum(delay => if names_copy(delay.which, nth) { delay.ticks } else { 0 })
+}
+
+spec fn names_copy(which: WhichCopies, nth: Int) -> Bool {
+  which is :every_copy
+    or (which is :first and nth == 0)
+    or (which is :numbered(number) and number == nth + 1)
 }
 
 pub spec fn has_loss(step: Step, which: WhichCopies) -> Bool {

@@ -38,7 +38,8 @@ pub fn schedule(steps: [Step], machine_count: Size) -> List<Outcome> {
   // No line's time depends on the tries that an answer makes needless, so they can be dropped last.
   var outcomes = with_every_try(steps, machine_count)
   for index, step in steps {
-    invariant is_schedule_of(outcomes, steps)
+    invariant is_draft_of(outcomes, steps)
+    invariant every reply in 0..index { answers_each_copy(outcomes, steps[reply], outcomes[reply]) }
     invariant every other in 0..steps.size { retries_until_answered(steps, outcomes, other, index) }
 
     request = step.request() else continue
@@ -51,8 +52,8 @@ pub fn schedule(steps: [Step], machine_count: Size) -> List<Outcome> {
 }
 
 fn with_every_try(steps: [Step], machine_count: Size) -> List<Outcome> {
-  proved require every step in steps { meaning.waits_for_its_request(step) }
-  claim is_schedule_of(result, steps)
+  proved require meaning.are_paired(steps)
+  claim is_draft_of(result, steps)
   claim every index in 0..steps.size { follows_its_timer(steps[index], result[index], []) }
 
   var outcomes = List<Outcome>(), clocks = Clocks.new(machine_count)
@@ -115,8 +116,8 @@ pub fn Clocks.advance(edit self, earlier: [Outcome], step: Step) -> Outcome {
 // `clock` is when this machine is free for the step, and `previous_time` is the time of the
 // previous step of any machine.
 fn time_step(earlier: [Outcome], step: Step, clock: Ticks, previous_time: Ticks) -> Outcome {
-  claim if have_copies_in_order(earlier) { follows_the_rules(earlier, step, result) }
-  claim if have_copies_in_order(earlier) and meaning.waits_for_its_request(step) {
+  claim follows_the_rules(earlier, step, result)
+  claim if has_tries_to_answer(earlier, step) and meaning.waits_for_its_request(step) {
     sends_its_message(earlier, step, result)
   }
 
@@ -168,6 +169,20 @@ fn arrival_time(outcomes: [Outcome], message: Size) -> Ticks? {
 }
 
 pub spec fn is_schedule_of(outcomes: [Outcome], steps: [Step]) -> Bool {
+  is_draft_of(outcomes, steps)
+    and every index in 0..steps.size { answers_each_copy(outcomes, steps[index], outcomes[index]) }
+}
+
+spec fn answers_each_copy(outcomes: [Outcome], step: Step, outcome: Outcome) -> Bool {
+  opaque
+  if step.request() is some(request) and outcome is :done(timing) {
+    outcomes.get(request) is some(:done(asked))
+      and copies.answer_each(timing.sending.flights, asked.sending.flights)
+  }
+}
+
+// A draft may still have needless tries, which get no answers.
+spec fn is_draft_of(outcomes: [Outcome], steps: [Step]) -> Bool {
   outcomes.size == steps.size
     and every index in 0..steps.size { follows_the_rules(outcomes, steps[index], outcomes[index]) }
     and every index in 0..steps.size { sends_its_message(outcomes, steps[index], outcomes[index]) }
@@ -227,9 +242,9 @@ spec fn sends_its_message(outcomes: [Outcome], step: Step, outcome: Outcome) -> 
   message = step.message else return flights.is_empty() and gives_up is none
   copies.are_copies_of(flights, message, timing.time) and match message.repeats {
     :once => flights.size == 1 and gives_up is none
-    :retried(_) => true
+    :retried(_) => copies.are_tries(flights)
     :answering(request) => outcomes.get(request) is some(:done(asked))
-      and copies.answer_each(flights, asked.sending.flights)
+      and copies.answer_what_leaves(flights, asked.sending.flights)
       and copies.leave_when_ready(flights, timing.time, step.delay, asked.sending.flights)
       and gives_up is none
   }

@@ -60,8 +60,16 @@ pub fn Message.loses(self, nth: Int) -> Bool {
 
 // Returns none if that's too large for an Int.
 pub fn Message.travel_time(self, nth: Int) -> Ticks? {
+  claim if result is some(time) {
+    time == @takes + meaning.extra_time(@delays, nth)
+  } else {
+    @takes + meaning.extra_time(@delays, nth) > Int.max_value()
+  }
+
   var total = @takes
-  for delay in @delays {
+  for at, delay in @delays {
+    invariant total == @takes + meaning.extra_time(@delays[..at], nth)
+
     if delay.which.includes(nth) { total = try total.checked_add(delay.ticks) }
   }
 
@@ -216,7 +224,8 @@ fn read_lines(lines: [Str], guesses: [Guess], rehearsal_guesses: GuessesByLine) 
 }
 
 fn apply_mishaps(edit steps: [Step], mishaps: Map<Size, Mishap>) {
-  claim differ_only_in_mishaps(old steps, steps)
+  proved require every step in steps { has_no_delays(step) }
+  claim differ_only_in_mishaps(old steps, steps) and meaning.have_their_delays(steps, mishaps)
   claim every index, step in steps {
     every which: WhichCopies {
       meaning.has_loss(step, which)
@@ -240,6 +249,15 @@ fn apply_mishaps(edit steps: [Step], mishaps: Map<Size, Mishap>) {
       _rest.has(other)
         or done.fate is not :lost
         or (steps.get(done.message) is some(step) and meaning.has_loss(step, done.which))
+    }
+
+    invariant every index, step in steps {
+      every nth: Size {
+        if step.message is some(sent) {
+          meaning.extra_time(sent.delays, nth) + meaning.delay_in(_rest.entry_list(), index, nth)
+            == meaning.delay_in(mishaps.entry_list(), index, nth)
+        }
+      }
     }
 
     edit message = steps[mishap.message].message else panic("only a step that sends has a name")

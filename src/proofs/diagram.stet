@@ -57,6 +57,16 @@ proof fn copies_have_arrows(diagram: Diagram) {
   claim every id: CopyId { diagram.arrows.has(id) == (diagram.flight(id) is not none) }
 }
 
+proof fn arrows_span_their_flights(diagram: Diagram) {
+  spec steps = diagram.script.steps
+
+  require every step in steps { meaning.has_its_details(diagram.script.machines, step) }
+  require meaning.have_their_delays(steps, diagram.script.mishaps)
+  require schedule.is_schedule_of(diagram.outcomes, steps), diagram.shows_its_outcomes()
+
+  claim diagram.copies_take_their_time()
+}
+
 proof fn endless_waits_are_blocked(diagram: Diagram) {
   spec steps = diagram.script.steps
 
@@ -95,7 +105,10 @@ proof fn arrivals_come_first(diagram: Diagram) {
     }
   } by {
     prove message < id.step
-    if diagram.outcomes[message].flights().find_where(flight => not flight.is_lost) is some(nth) {
+    if diagram.flight(id) is some(outgoing)
+        and diagram.outcomes[message].flights()
+            .find_where(flight => not flight.is_lost and flight.due <= outgoing.time)
+          is some(nth) {
       a_later_line_leaves_below(diagram, id, CopyId { step: message, nth })
     }
   }

@@ -1,9 +1,9 @@
 // Shows that taking back needless tries changes no line's time, for the proof of `schedule`.
 part of schedule
 
-spec fn have_copies_in_order(outcomes: [Outcome]) -> Bool {
-  every outcome in outcomes {
-    if outcome is :done(timing) { copies.are_in_order(timing.sending.flights) }
+spec fn has_tries_to_answer(outcomes: [Outcome], step: Step) -> Bool {
+  if step.request() is some(request) and outcomes.get(request) is some(:done(asked)) {
+    copies.are_tries(asked.sending.flights)
   }
 }
 
@@ -26,23 +26,18 @@ proof fn shortening_changes_no_wait(steps: [Step], before: [Outcome], after: [Ou
 spec fn can_stop(request: Outcome, reply: Outcome) -> Bool {
   if reply is :done(answers) {
     request is :done(tries)
-      and copies.are_in_order(tries.sending.flights)
-      and copies.are_in_order(answers.sending.flights)
-      and copies.answer_each(answers.sending.flights, tries.sending.flights)
+      and copies.are_tries(tries.sending.flights)
+      and copies.answer_what_leaves(answers.sending.flights, tries.sending.flights)
   }
 }
 
 spec fn has_stopped(before: [Outcome], after: [Outcome], request: Size, reply: Size) -> Bool {
   request < reply < before.size == after.size
-    and every index in 0..before.size {
-      index == request or index == reply or after[index] == before[index]
-    }
+    and every index in 0..before.size { index == request or after[index] == before[index] }
     and is_shortened(before[request], after[request])
-    and is_shortened(before[reply], after[reply])
-    and if before[request] is :done(all_tries) and before[reply] is :done(all_answers) {
+    and if before[request] is :done(all_tries) and before[reply] is :done(answers) {
       after[request] is :done(tries)
-        and after[reply] is :done(answers)
-        and answers.sending.gives_up == all_answers.sending.gives_up
+        and copies.answer_what_leaves(answers.sending.flights, tries.sending.flights)
         and copies.answer_each(answers.sending.flights, tries.sending.flights)
         and every retry: Retry {
           if copies.follows_the_timer(all_tries.sending, retry, []) {
@@ -50,7 +45,7 @@ spec fn has_stopped(before: [Outcome], after: [Outcome], request: Size, reply: S
           }
         }
     } else {
-      after[request] == before[request] and after[reply] == before[reply]
+      after[request] == before[request]
     }
 }
 
@@ -61,9 +56,9 @@ proof fn stopping_keeps_the_schedule(
   request: Size,
   reply: Size,
 ) {
-  require meaning.are_paired(steps), is_schedule_of(before, steps)
+  require meaning.are_paired(steps), is_draft_of(before, steps)
   require has_stopped(before, after, request, reply), meaning.is_answering(steps[reply], request)
-  claim is_schedule_of(after, steps)
+  claim is_draft_of(after, steps)
 
   shortening_changes_no_wait(steps, before, after)
   prove sends_its_message(after, steps[reply], after[reply])

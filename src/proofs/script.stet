@@ -5,7 +5,7 @@ spec fn Reader.is_in_step(self) -> Bool {
   @inboxes.size == @script.machines.size
     and are_machines_of(@machine_by_key, @script.machines)
     and have_their_details(@script.machines, @script.steps)
-    and every step in @script.steps { is_lost_as_said(step) }
+    and every step in @script.steps { is_lost_as_said(step) and has_no_delays(step) }
     and wait_as_they_say(@script.steps)
     and are_inboxes_of(@inboxes, @script.steps)
     and are_last_messages_of(@last_messages, @script.steps)
@@ -37,6 +37,11 @@ spec fn fits(machines: [Text], above: [Step], step: Step, action: Action) -> Boo
     and meaning.has_its_details(machines, step)
     and meaning.waits_as_it_says(above, step)
     and is_lost_as_said(step)
+    and has_no_delays(step)
+}
+
+spec fn has_no_delays(step: Step) -> Bool {
+  if step.message is some(sent) { sent.delays.is_empty() }
 }
 
 spec fn is_lost_as_said(step: Step) -> Bool {
@@ -207,7 +212,8 @@ spec fn differ_only_in_mishaps(before: [Step], after: [Step]) -> Bool {
     after[index] == step
       or (step.message is some(sent)
         and after[index].message is some(now)
-        and after[index] == Step { ..step, message: Message { ..sent, losses: now.losses } })
+        and after[index]
+          == Step { ..step, message: Message { ..sent, losses: now.losses, delays: now.delays } })
   }
 }
 
