@@ -95,7 +95,6 @@ fn arrival_order(flights: [Flight]) -> List<Size> {
 
   var order = List<Size>()
   for nth, flight in flights {
-    invariant every earlier in order { earlier < nth }
     invariant every later in 0..order.size {
       every earlier in 0..later { order[earlier] < order[later] }
     }

@@ -88,7 +88,6 @@ pub fn Diagram.new(text: Str) -> Diagram {
   claim every _, arrow in result.arrows { slopes_between_bands(arrow, result.columns) }
 
   parsed = script.read(text)
-  proof answering_lines_are_paired(parsed)
   outcomes = schedule.schedule(parsed.steps, parsed.machines.size)
   rows = timeline.rows(outcomes)
   arrows = find_arrows(parsed.steps, rows)

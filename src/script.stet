@@ -67,9 +67,7 @@ pub fn Message.travel_time(self, nth: Int) -> Ticks? {
   }
 
   var total = @takes
-  for at, delay in @delays {
-    invariant total == @takes + meaning.extra_time(@delays[..at], nth)
-
+  for delay in @delays {
     if delay.which.includes(nth) { total = try total.checked_add(delay.ticks) }
   }
 

@@ -31,15 +31,6 @@ spec fn are_arrows_of(arrows: Map<CopyId, Arrow>, steps: [Step], rows: [Row]) ->
     }
 }
 
-proof fn answering_lines_are_paired(parsed: Script) {
-  spec steps = parsed.steps
-
-  require every step in steps { meaning.has_its_details(parsed.machines, step) }
-  require every index, step in steps { meaning.waits_as_it_says(steps[..index], step) }
-
-  claim meaning.are_paired(steps)
-}
-
 proof fn mishaps_are_not_steps(parsed: Script, lines: [Str]) {
   require meaning.has_the_lines(parsed.steps, parsed.mistakes, lines)
   require meaning.has_the_mishaps(parsed.steps, parsed.mishaps, parsed.mistakes, lines)

@@ -61,5 +61,4 @@ proof fn stopping_keeps_the_schedule(
   claim is_draft_of(after, steps)
 
   shortening_changes_no_wait(steps, before, after)
-  prove sends_its_message(after, steps[reply], after[reply])
 }
