@@ -1,7 +1,10 @@
 # Notes
 
 ## Open questions
-None.
+- **Should a huge delay of a copy that never leaves flag its message's line too?** It does, since a
+  retried line is already too far in the future if a needless try would be. So `copy 2 of data is
+  delayed by 9223372036854775807` takes a retried `data` out of the drawing. The alternative is to
+  count only the tries that are made, which would change how some texts with no delay are flagged.
 
 ## Rules that must always hold
 1. Time only runs downward: nothing is drawn above something that happened earlier.

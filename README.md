@@ -54,6 +54,7 @@ If the file holds something other than what the editor last read or wrote there,
 | `server answers lock with granted to alice` | Answer the last `lock` from alice |
 | `hello is lost` | Lose a message, or its first copy |
 | `copy 2 of hello is lost`, `every copy of hello is lost` | Lose one copy, or all of them |
+| `hello is delayed by 3` | Make a message, or its first copy, travel 3 ticks longer. See [Delays](#delays) |
 | `client waits for welcome` | Hold client's later lines until it arrives |
 | `client waits for welcome, timeout 8` | Give up 8 ticks after client's previous line |
 | `client times out after 8` | Run a timer by itself |
@@ -127,14 +128,28 @@ To all other lines, the copies are one message. It arrives when the first copy t
 
 A line that sends highlights all its copies, with its timeouts and its giving up. A loss highlights the copies that it loses, and a wait highlights all of its message's.
 
+## Delays
+To see what happens if a message is only late, change `ack is lost` to `ack is delayed by 3`. Here `ack` arrives at 7, so `data (2)` has already left at 6.
+
+    client sends data to server, takes 2, retry every 6
+    server replies with ack, takes 2
+    ack is delayed by 3
+
+The message leaves when it would have, keeps its label, and travels that much longer than its line says. The number is a whole number from 0.
+
+A delay names its message just as a loss does, applies wherever its line is, and is flagged where that loss would be. It means the first copy, unless it begins with `copy 2 of` or `every copy of`, and it highlights the copies that it names. Several delays of one copy add up, and a later copy may overtake it. A copy that's also lost ends halfway through its longer time, rounded up. A delay isn't a loss for the rule on timers.
+
+In any other sentence these words are part of a name, so `b replies with flight is delayed by 3` is a reply.
+
 ## What's proved
 These hold for every text. They start from what each line is understood to say, and end at the rows and columns of the drawing.
 
 - **Replies.** A reply is flagged, or else goes to the sender of the message that it answers, and leaves on a row below the one where that arrives, even within one tick. If it names a machine that a line above sends from or to, that message is the last from that machine, or the last with the given name. It waits for just that message and what was fetched for it, as described above, and never has a timeout.
 - **Other waits.** A plain line waits for just the messages described above, and a wait for a name is for the last message of that name to its machine. With no timeout, a line's message leaves below the arrival of each of them, and the line is flagged if one is lost or never sent. A wait with a timeout, for a message on a line above, isn't flagged for its loss. Unless it acts as a timer, it only times out if the message hadn't come by then.
 - **Retries.** A sender's next copy leaves just when its timer runs out with no answer back from the answering line and a try left. With no try left, it gives up then instead. A message that's neither retried nor an answering line's has one copy.
-- **Answers.** An answering line that isn't flagged answers each copy that arrives once, and no lost copy. Each answer leaves on a row below its copy's arrival, even within one tick. It leaves the line's `after` later, or with the first answer if that's later still.
+- **Answers.** An answering line that isn't flagged answers each copy that arrives once, in the order that they arrive, and no lost copy. Each answer leaves on a row below its copy's arrival, even within one tick. It leaves the line's `after` later, or with the first answer if that's later still.
 - **Losses.** A copy is lost just when its own line or a line below says so. A message has an arrow just when its line isn't flagged.
+- **Delays.** A copy that gets through arrives after its line's `takes` plus the delays that name it, and no others. A lost one ends halfway through that time, rounded up. Only a delayed copy can be overtaken by another of its message's.
 - **Time.** No machine goes back in time, except from one answering line to another, and the times of the rows never go down. Each departure, arrival, loss, timeout and giving up has one row, at the time that was worked out for it.
 - **Labels.** Each arrow has its sentence's label, with its number if it's a later copy. Every label has room for its full width beside a lifeline, and no slope reaches the labels on the far side. Columns are placed so that names of the given widths don't touch.
 - **The highlight.** A line that sends a message selects all that it draws, and nothing of another line's. The editor's diagram is always that of its text.
@@ -146,10 +161,10 @@ The proofs say nothing of a run that panics or never ends. They would also allow
 
 **Only tested.**
 - Understanding a line, by writing out generated sentences and reading them back, and which lines are mistakes.
-- That the loss of a copy is flagged if it never leaves.
+- That the loss or delay of a copy is flagged if it never leaves.
 - That a closing `to` before a machine that's only on the `machines` line is flagged, and that one before any other name stays in the label, against a model.
 - Whether a timed wait for a name acts as a timer, against a model of the rule, and that none times out after a message that no line has had. The model lets a line go without its timer only if it sends and is flagged, and each of its losses is written below a flagged line that would send the same name.
-- That each event happens at exactly the right time, including `at`, `meanwhile`, the length of a timeout and that answering lines don't wait for each other, against a model that goes tick by tick.
+- That each event happens at exactly the right time, including `at`, `meanwhile`, the length of a timeout, that a wait ends with the earliest copy to arrive and that answering lines don't wait for each other, against a model that goes tick by tick.
 - Painting the characters. The tests follow every arrow through generated drawings, check each name, mark and stroke, and compare the screen with the export wherever it's scrolled.
 - Finding the caret's line, the highlight on a line that sends nothing, which strokes a selection lights up, scrolling, editing, telling whether the text is unsaved, and keeping it after a signal or a closed terminal.
 - What the editor remembers of the file when it starts, what the questions and notices say, and that `n` to replacing a file makes a copy. A model checks whole sessions, with another editor and a full disk.
@@ -164,7 +179,7 @@ A text goes through these files in src/, in order.
 | words, sentence | What each line says |
 | script | Which machines and messages it means |
 | schedule | When it happens. The script also asks this, through rehearsal, whether a wait ran out |
-| copies | When each copy of a message leaves, for the schedule |
+| copies | When each copy of a message leaves and arrives, for the schedule |
 | timeline, columns, diagram | The rows, the columns and the flags |
 | drawing | The characters, for both the screen and the export |
 

@@ -1,4 +1,4 @@
-// Works out when each copy of a message leaves.
+// Works out when each copy of a message leaves and arrives.
 import ./meaning
 import ./script { Message }
 import ./sentence { Retry }
