@@ -142,20 +142,22 @@ A delay names its message just as a loss does, applies wherever its line is, and
 In any other sentence these words are part of a name, so `b replies with flight is delayed by 3` is a reply.
 
 ## What's proved
-These hold for every text. They start from what each line is understood to say, and end at the rows and columns of the drawing.
+These hold for every text. They take each line's meaning as given, and say which row and column each thing goes in. Understanding the words and painting the characters are only tested.
 
 - **Replies.** A reply is flagged, or else goes to the sender of the message that it answers, and leaves on a row below the one where that arrives, even within one tick. If it names a machine that a line above sends from or to, that message is the last from that machine, or the last with the given name. It waits for just that message and what was fetched for it, as described above, and never has a timeout.
-- **Other waits.** A plain line waits for just the messages described above, and a wait for a name is for the last message of that name to its machine. With no timeout, a line's message leaves below the arrival of each of them, and the line is flagged if one is lost or never sent. A wait with a timeout, for a message on a line above, isn't flagged for its loss. Unless it acts as a timer, it only times out if the message hadn't come by then.
+- **Other waits.** A plain line waits for just the messages described above, and a wait for a name is for the last message of that name to its machine. With no timeout, a line's message leaves below the arrival of each of them, and the line is flagged if one is lost or never sent. A wait with a timeout only times out if its message hadn't come by then, unless it acts as a timer. Which waits act as timers is only tested.
 - **Retries.** A sender's next copy leaves just when its timer runs out with no answer back from the answering line and a try left. With no try left, it gives up then instead. A message that's neither retried nor an answering line's has one copy.
-- **Answers.** An answering line that isn't flagged answers each copy that arrives once, in the order that they arrive, and no lost copy. Each answer leaves on a row below its copy's arrival, even within one tick. It leaves the line's `after` later, or with the first answer if that's later still.
+- **Answers.** An answering line that isn't flagged answers each copy that arrives once, in the order that they arrive, and no lost copy. Each answer leaves on a row below its copy's arrival, even within one tick. It leaves when the copy arrives, plus the line's `after`, but never before the first answer.
 - **Losses.** A copy is lost just when its own line or a line below says so. A message has an arrow just when its line isn't flagged.
 - **Delays.** A copy that gets through arrives after its line's `takes` plus the delays that name it, and no others. A lost one ends halfway through that time, rounded up. Only a delayed copy can be overtaken by another of its message's.
-- **Time.** No machine goes back in time, except from one answering line to another, and the times of the rows never go down. Each departure, arrival, loss, timeout and giving up has one row, at the time that was worked out for it.
-- **Labels.** Each arrow has its sentence's label, with its number if it's a later copy. Every label has room for its full width beside a lifeline, and no slope reaches the labels on the far side. Columns are placed so that names of the given widths don't touch.
-- **The highlight.** A line that sends a message selects all that it draws, and nothing of another line's. The editor's diagram is always that of its text.
-- **Files.** A save writes the whole text to its own file, and only counts if it succeeded. Unless you answered `y` to replace it, the save has just found that file missing, or holding what the editor last read or wrote. A save that fails tries to make a copy of the whole text. An export writes that diagram's drawing, after checking that its file isn't the sentences. Nothing else writes a file, apart from the rescue of unsaved text, which only makes a new one. The editor's own code only quits once it has found nothing unsaved, or on the `n` that discards the changes.
+- **Time.** Each machine's lines happen in order, except that its answering lines may pass each other. No row has an earlier time than the one above it. Each departure, arrival, loss, timeout and giving up has one row, at the time that was worked out for it.
+- **Labels.** Each arrow has its sentence's label, with its number if it's a later copy. Every label has room for its full width beside a lifeline, clear of the sloping parts of the arrows. The columns are spread so that the machines' names don't touch, though measuring those names is only tested.
+- **The highlight.** For a line that has an arrow, what's chosen for the highlight is all that the line draws, and nothing of another line's. The editor's diagram always matches its text.
+- **Saving.** A save writes the whole text to its own file, and only counts if it succeeded. Unless you answered `y` to replace the file, it first checks that the file is missing, or holds what the editor last read or wrote. A save that fails tries to make a `.unsaved` copy, which never replaces a file. That the copy holds your text is only tested.
+- **Exporting.** An export writes nothing but the current drawing, and first checks that its file isn't the sentences. That it does write the file is only tested. Only a save, an export or a `.unsaved` copy ever writes a file.
+- **Quitting.** The editor only chooses to quit once it has found nothing unsaved, or on the `n` that discards the changes.
 
-The proofs say nothing of a run that panics or never ends. They would also allow a line to be flagged needlessly, a message to leave later than it could, or a timeout to end too soon.
+The proofs say nothing of a run that panics or never ends. They would also allow a line to be flagged needlessly, even a wait that has a timeout. And they would allow a message to leave later than it could, or `at`, `meanwhile` or a wait's timeout to give the wrong time.
 
 **Checked at run time.** Each time a label is drawn, the program checks that it covers nothing else.
 
@@ -166,10 +168,10 @@ The proofs say nothing of a run that panics or never ends. They would also allow
 - Whether a timed wait for a name acts as a timer, against a model of the rule, and that none times out after a message that no line has had. The model lets a line go without its timer only if it sends and is flagged, and each of its losses is written below a flagged line that would send the same name.
 - That each event happens at exactly the right time, including `at`, `meanwhile`, the length of a timeout, that a wait ends with the earliest copy to arrive and that answering lines don't wait for each other, against a model that goes tick by tick.
 - Painting the characters. The tests follow every arrow through generated drawings, check each name, mark and stroke, and compare the screen with the export wherever it's scrolled.
-- Finding the caret's line, the highlight on a line that sends nothing, which strokes a selection lights up, scrolling, editing, telling whether the text is unsaved, and keeping it after a signal or a closed terminal.
+- Finding the caret's line, the highlight on a line that sends nothing, which strokes light up, scrolling, editing, telling whether the text is unsaved, and keeping it after a signal or a closed terminal.
 - What the editor remembers of the file when it starts, what the questions and notices say, and that `n` to replacing a file makes a copy. A model checks whole sessions, with another editor and a full disk.
 - That the terminal library doesn't quit or suspend the editor on a key such as Ctrl-C or Ctrl-Z.
-- Large inputs, by printing files of 100,000 lines. A drawing's size grows with the square of the number of messages that are in flight at once, and is about 8 MB for 2,000.
+- Large inputs, by printing files of 100,000 lines. A drawing gets a column wider for each row that its longest arrow spans. So it's about 8 MB for 2,000 messages that are in flight at once, and 16 MB if one message is delayed past 2,000 others.
 
 ## Where things are
 A text goes through these files in src/, in order.
