@@ -40,3 +40,30 @@ Each of these follows README.md or NOTES.md, but could hurt a student.
 - The editor in a terminal: pasting, undo and redo, F1, a tiny window, a delay's highlight, SIGTERM, a file that's changed while it's open, one cut short, one in another folder, and links.
 - The gap in NOTES.md about exporting through a link to a file that isn't saved yet. The drawing goes to that file, but the next save asks about it, and no sentence is lost.
 - 125,000 lines of retries and delays, which print in 0.4 s and take about 0.3 s a key to edit.
+
+## 2027-01-07, a second look (bf918c6)
+I found no new bug. The code hasn't changed since the review above, so its bug and its questions are still open.
+
+### For the owner to decide
+None of these clearly breaks README.md or NOTES.md, but each could hurt a student. The worst is first.
+
+1. **Should one typed letter discard all unsaved work?** I typed a line, pressed Ctrl-C, as one might to copy, and went on typing `client sends`. The `n` of `client` answered "Save your changes?". The editor quit, with no save and no `.unsaved` copy. Question 2 above is the same slip in the other dialog.
+2. **Should a delay at the end of a line be flagged?** `server replies with nak is lost` loses `nak`. But change `is lost` to `is delayed by 3`, and the reply arrives on time, with those words in its label. `client sends query to server delayed by 3`, with or without `is`, makes a machine of that whole name. Nothing is flagged, and only the label or the name shows the slip.
+3. **Should a loss win when its name ends in a verb?** Below, `DNS answers` still arrives at 2, and line 3 draws a second reply, which is lost. Nothing is flagged. Quotes on line 3 mend it, but line 2 needs none, and README.md's examples of words to quote have no verb.
+
+       client sends query to DNS
+       DNS replies with DNS answers
+       DNS answers is lost
+
+4. **Should quitting look at the file?** I deleted the file from outside, and pressed Ctrl-Q with no edits. The editor quit without asking, though it held the only copy.
+5. **Which signals should keep unsaved text?** NOTES.md says "a signal". SIGHUP, SIGINT, SIGQUIT and a closed terminal each left a `.unsaved` copy. SIGUSR1 and SIGALRM left none, but a student is unlikely to send those.
+
+### What I tried
+- 94,000 generated texts of up to 36 lines, full of timers, each changed in ways that shouldn't matter: joined to an unrelated exchange, with losses and delays swapped, with a delay split in two, and with `delayed by 0` added. None of those changes mattered.
+- 208,000 more of up to 15 lines, to see if a line with an unknown name is read as if it weren't there. Taking it out changed the drawing or the other flags in 202. Each of those had a line that's told to move its loss, as NOTES.md allows.
+- 28,000 texts of about 1,500 lines, each repeating a few random lines, to find slow rereading. The slowest took 1.6 s, and had 748 flagged lines.
+- 109,000 random keys, pastes and resizes in a terminal, down to one row and one column, with wide, combining and zero-width characters. There was no panic, and each export matched `--print` of the saved file. I also tried 42 editing, Ctrl and Alt keys by themselves, and pasting and F1 in the quit dialog.
+- Files with lone CRs, two byte order marks, NULs and escapes. A private file, a missing folder, a file that becomes a folder, a name of 252 bytes, and `--out` as a pipe or as another path to the sentences. No text was lost. A save parts a file from its hard links, which keep the old text.
+- About 35 odd sentences, with verbs, `#`, dots and curly quotes in their names.
+
+I couldn't try a save that permissions refuse, since my user could write to any file.
