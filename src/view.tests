@@ -24,6 +24,9 @@ const export = "\x05"
 const quit = "\x11"
 const escape = "\x1b"
 const redo = "\x19"
+const ctrl_c = "\x03"
+const ctrl_d = "\x04"
+const ctrl_r = "\x12"
 
 type Tester { app: App, session: ui.Session }
 
@@ -442,6 +445,35 @@ test "a save asks before it replaces what another editor wrote" {
   expect tester.press("{save}y").text().contains("Saved") and Fs.files["a.ladder"] == mine
   expect tester.press("#{save}").text().contains("Saved") and Fs.files["a.ladder"] == "{mine}#"
   expect not tester.session.has_quit()
+}
+
+test "typing on after Ctrl-C discards nothing, and Ctrl-D only discards in that question" {
+  var tester = Tester { app: App.new(none), session: ui.Session.new((80, 24)) }
+  asked = tester.press("a sends x to b{ctrl_c}client sends").text()
+  expect not tester.session.has_quit()
+  expect asked.contains("Save your changes") and asked.contains("ctrl+d discard")
+  expect tester.press(ctrl_r).text() == asked
+
+  editing = tester.press(escape).text()
+  expect not editing.contains("Save your changes") and tester.press(ctrl_d).text() == editing
+  expect tester.app.document.text() == "a sends x to b" and not tester.session.has_quit()
+
+  _ = tester.press("{quit}{ctrl_d}")
+  expect tester.session.has_quit() and Fs.files.is_empty()
+}
+
+test "typing on after a save asks replaces nothing, and Ctrl-R does" {
+  var tester = Tester.new("# old")
+  Fs.files["a.ladder"] = copy theirs.bytes
+  asked = tester.press(", mine{save}reply is lost\r").text()
+  expect Fs.files["a.ladder"] == theirs
+  expect asked.contains("Replace it") and asked.contains("ctrl+r replace")
+  expect tester.press(ctrl_d).text() == asked and not tester.session.has_quit()
+
+  (answer, in_file, in_copy): (Str, Str, Str?) =
+    each(("n", theirs, "# old, mine"), (ctrl_r, "# old, mine", none))
+  _ = tester.press(answer)
+  expect Fs.files["a.ladder"] == in_file and Fs.files.get("a.ladder.unsaved")?.utf8() == in_copy
 }
 
 type Move = typing | saving | quitting | yes | no | going_back | other_edit | undone_edit | deletion
