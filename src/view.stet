@@ -32,6 +32,18 @@ pub fn show(edit app: App, places: Places) {
     }
   }
 
+  // A student may type on without seeing a question, so no key that text has can cost any work.
+  claim before ui.quit() {
+    last App.has_unsaved_changes returned false
+      or (last ui.is_pressed(_, mods, _) returned true and mods.has_ctrl)
+  }
+
+  claim before App.save(_, _, may_replace) {
+    if may_replace {
+      last ui.is_pressed(_, mods, _) returned true and mods.has_ctrl
+    }
+  }
+
   ui.intercept_keys(event => {
     app.notice = none
 

@@ -476,6 +476,43 @@ test "typing on after a save asks replaces nothing, and Ctrl-R does" {
   expect Fs.files["a.ladder"] == in_file and Fs.files.get("a.ladder.unsaved")?.utf8() == in_copy
 }
 
+// Enters these on every screen, while there's both unsaved text and another editor's work to lose.
+fn check_nothing_is_lost(inputs: [Text]) {
+  var tester = Tester.new("")
+  Fs.files["a.ladder"] = copy theirs.bytes
+  _ = tester.press("# mine{each("", "\t", "\x1bOP", quit, save, "{quit}y")}")
+  for input in inputs {
+    _ = tester.press(input)
+    expect not tester.session.has_quit() and tester.app.document.text().starts_with("# mine")
+    expect Fs.files["a.ladder"] == theirs
+  }
+}
+
+fn pasted(text: Str) -> Text { "\x1b[200~{text}\x1b[201~" }
+
+type Printable = u8 where 32 <= it <= 126
+
+test "no character that's typed or pasted loses anyone's work, on any screen" {
+  byte = u8(each(0..128))
+  text = "{Char(byte)}"
+  is_text = Printable.of(byte) is not none or byte is '\t' | '\n' | '\r'
+  check_nothing_is_lost([pasted(text), if is_text { text } else { "" }])
+}
+
+type Input = typed(Printable) | yes | no | enter | paste(List<Printable>)
+
+test "no run of typing and pasting loses anyone's work, whichever questions it leads through" (
+  inputs: [Input; 8],
+) {
+  check_nothing_is_lost(inputs.map(input => match input {
+    :typed(byte) => "{Char(byte)}"
+    :yes => "y"
+    :no => "n"
+    :enter => "\r"
+    :paste(bytes) => pasted(bytes.map(byte => "{Char(byte)}").join("") + ctrl_d + ctrl_r)
+  }))
+}
+
 type Move = typing | saving | quitting | yes | no | going_back | other_edit | undone_edit | deletion
 
 type Question = none_asked | save_changes | replace(quits: Bool)
