@@ -14,7 +14,8 @@
 4. Every label and name can be read in full: nothing is written over it.
 5. The highlighted arrow is the one for the caret's line.
 6. What I export is the drawing that I see.
-7. Nothing that I typed, here or in another editor, is lost unless I say so.
+7. Nothing that I typed, here or in another editor, is lost unless I say so. No text that I type or
+   paste, whatever question is showing, discards my unsaved work or replaces another editor's.
 8. A reply that names a machine goes to that machine, or is flagged.
 9. A sender's next copy leaves just when its timer runs out with no answer back and a try left.
 10. No answer leaves before the copy that it answers arrives, even within one tick, and a lost copy

@@ -38,9 +38,11 @@ give this drawing, in which `X` is a loss and `+` is a crossing.
 | Ctrl-E | Exports the drawing to hello-diagram.txt in the working folder, or to the file that `--out` names |
 | Tab | Shows the diagram alone, to scroll with the arrow keys, and goes back |
 | Ctrl-Z, Ctrl-Y | Undoes and redoes |
-| Ctrl-Q, Ctrl-C | Quits, and asks about unsaved changes |
+| Ctrl-Q, Ctrl-C | Quits, and asks about unsaved changes. There `y` saves them, Ctrl-D discards them, and Escape goes back |
 
-If the file holds something other than what the editor last read or wrote there, or has appeared since it started, a save asks first. `y` replaces it, `n` makes the save fail, and Escape goes back. A deleted file is just written again. When a save fails, the text goes to a new file in the working folder, such as hello.ladder.unsaved, and the editor stays open. The save on quitting does the same.
+If the file holds something other than what the editor last read or wrote there, or has appeared since it started, a save asks first. Ctrl-R replaces it, `n` makes the save fail, and Escape goes back. A deleted file is just written again. When a save fails, the text goes to a new file in the working folder, such as hello.ladder.unsaved, and the editor stays open. The save on quitting does the same.
+
+Ctrl-D and Ctrl-R each work only in their own question. So if you type or paste on without seeing a question, no work is lost.
 
 `tmp/main hello.ladder --print` prints the drawing without opening the editor. It exits with 1 if a line is flagged, and with 2 if it can't read the file.
 
@@ -153,9 +155,9 @@ These hold for every text. They take each line's meaning as given, and say which
 - **Time.** Each machine's lines happen in order, except that its answering lines may pass each other. No row has an earlier time than the one above it. Each departure, arrival, loss, timeout and giving up has one row, at the time that was worked out for it.
 - **Labels.** Each arrow has its sentence's label, with its number if it's a later copy. Every label has room for its full width beside a lifeline, clear of the sloping parts of the arrows. The columns are spread so that the machines' names don't touch, though measuring those names is only tested.
 - **The highlight.** For a line that has an arrow, what's chosen for the highlight is all that the line draws, and nothing of another line's. The editor's diagram always matches its text.
-- **Saving.** A save writes the whole text to its own file, and only counts if it succeeded. Unless you answered `y` to replace the file, it first checks that the file is missing, or holds what the editor last read or wrote. A save that fails tries to make a `.unsaved` copy, which never replaces a file. That the copy holds your text is only tested.
+- **Saving.** A save writes the whole text to its own file, and only counts if it succeeded. Unless you pressed Ctrl-R to replace the file, it first checks that the file is missing, or holds what the editor last read or wrote. A save that fails tries to make a `.unsaved` copy, which never replaces a file. That the copy holds your text is only tested.
 - **Exporting.** An export writes nothing but the current drawing, and first checks that its file isn't the sentences. That it does write the file is only tested. Only a save, an export or a `.unsaved` copy ever writes a file.
-- **Quitting.** The editor only chooses to quit once it has found nothing unsaved, or on the `n` that discards the changes.
+- **Quitting.** The editor only chooses to quit once it has found nothing unsaved, or on the Ctrl-D that discards the changes.
 
 The proofs say nothing of a run that panics or never ends. They would also allow a line to be flagged needlessly, even a wait that has a timeout. And they would allow a message to leave later than it could, or `at`, `meanwhile` or a wait's timeout to give the wrong time.
 
@@ -170,7 +172,7 @@ The proofs say nothing of a run that panics or never ends. They would also allow
 - Painting the characters. The tests follow every arrow through generated drawings, check each name, mark and stroke, and compare the screen with the export wherever it's scrolled.
 - Finding the caret's line, the highlight on a line that sends nothing, which strokes light up, scrolling, editing, telling whether the text is unsaved, and keeping it after a signal or a closed terminal.
 - What the editor remembers of the file when it starts, what the questions and notices say, and that `n` to replacing a file makes a copy. A model checks whole sessions, with another editor and a full disk.
-- That the terminal library doesn't quit or suspend the editor on a key such as Ctrl-C or Ctrl-Z.
+- That the terminal library doesn't quit or suspend the editor on a key such as Ctrl-C or Ctrl-Z, or take pasted text for keys, and that Ctrl-D and Ctrl-R do nothing outside their questions.
 - Large inputs, by printing files of 100,000 lines. A drawing gets a column wider for each row that its longest arrow spans. So it's about 8 MB for 2,000 messages that are in flight at once, and 16 MB if one message is delayed past 2,000 others.
 
 ## Where things are

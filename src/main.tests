@@ -17,6 +17,7 @@ with Env = FakeEnv { vars: Map(), arguments: ["tcp.ladder"] },
 const save = "\x13"
 const export = "\x05"
 const quit = "\x11"
+const discard = "\x04"
 const undo = "\x1a"
 const help = "\x1bOP"
 
@@ -31,7 +32,7 @@ test "a file is opened, changed and saved, and the terminal is put back" {
 test "a file that appears after the start isn't replaced without asking" {
   run_as_written()
   Stdin.after(1s, "# mine{save}")
-  Stdin.after(2s, "n{quit}n")
+  Stdin.after(2s, "n{quit}{discard}")
   Fs.files["tcp.ladder"] = copy "# theirs".bytes
   expect edit_on_screen(none, Places { name: "tcp.ladder", text: "tcp.ladder", drawing: "out" })
     == 0
@@ -53,13 +54,15 @@ test "Ctrl-Z doesn't leave for the shell when the diagram is shown alone" {
 }
 
 // The view's claim doesn't cover what term_ui does with a key that the view leaves alone.
-test "on every screen, no control key leaves the editor while the text is unsaved" {
+test "with unsaved text, the only control key that leaves the editor is Ctrl-D at its question" {
   run_as_written()
-  Stdin.after(1s, "a sends SYN to b{each("", "\t")}{each("", help, quit)}")
-  Stdin.after(2s, "{Char(u8(each(0..32)))}")
+  (dialog, key) = (each("", help, quit), "{Char(u8(each(0..32)))}")
+  Stdin.after(1s, "a sends SYN to b{each("", "\t")}{dialog}")
+  Stdin.after(2s, key)
   Signals.after(3s, :term)
   _ = main()
-  expect Signals.exit_signal == :term and ScreenIo.suspend never called
+  expect (Signals.exit_signal == :term) == not (dialog == quit and key == discard)
+  expect ScreenIo.suspend never called
 }
 
 test "after a signal, unsaved text is kept in a new file, and the terminal is put back" {
@@ -100,7 +103,7 @@ test "if there's no folder to save in, the editor stays open and keeps a copy" {
   run_as_written()
   Env.arguments = ["week3/hw.ladder"]
   Stdin.after(1s, "a sends x to b{quit}y")
-  Stdin.after(2s, "{quit}n")
+  Stdin.after(2s, "{quit}{discard}")
   expect main() == 0 and Fs.files.keys() == ["hw.ladder.unsaved"]
   expect Fs.files["hw.ladder.unsaved"] == "a sends x to b"
   expect Stdout.out.contains("Not saved") and Stdout.out.contains("hw.ladder.unsaved")
@@ -123,7 +126,7 @@ test "the drawing is exported under the file's name, or to --out" {
   run_as_written()
   has_out = each(false, true)
   if has_out { Env.arguments = ["tcp.ladder", "--out", "answer.txt"] }
-  Stdin.after(1s, "a sends SYN to b{export}{quit}n")
+  Stdin.after(1s, "a sends SYN to b{export}{quit}{discard}")
   expect main() == 0 and Fs.files.size == 1
   expect Fs.files[if has_out { "answer.txt" } else { "tcp-diagram.txt" }] == syn_drawing
 }
@@ -142,7 +145,7 @@ test "an export doesn't go to the sentences' file before their first save" {
   run_as_written()
   Env.arguments = ["tcp.ladder", "--out", "tcp.ladder"]
   Stdin.after(1s, "a sends SYN to b{export}")
-  Stdin.after(2s, "{quit}n")
+  Stdin.after(2s, "{quit}{discard}")
   expect main() == 0 and Fs.files.is_empty()
   expect Stdout.out.contains("Not exported")
 }
@@ -161,7 +164,7 @@ test "however the files are named, an export is refused just when it would go to
   out = each(names + ["tcp.ladder.txt", "notes/tcp.ladder"])
   Env.arguments = [each(names), "--out", out]
   Stdin.after(1s, "a sends SYN to b{export}")
-  Stdin.after(2s, "{quit}n")
+  Stdin.after(2s, "{quit}{discard}")
   expect main() == 0 and Fs.files.has("tcp.ladder") == is_saved
   if is_saved { expect Fs.files["tcp.ladder"] == "# saved\n" }
   expect if names.has(out) {

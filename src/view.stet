@@ -17,30 +17,23 @@ const max_flag_rows = 3
 // This runs again after every key, so only a handler may change the text. Drawing a pane scrolls
 // it, which comes to the same however often it's done.
 pub fn show(edit app: App, places: Places) {
-  // It only quits once it has found nothing unsaved, or on the key that discards the changes.
+  // It only quits once it has found nothing unsaved, or on the key that discards the changes. A
+  // student may type on without seeing a question, so that key and the next one need Ctrl.
   claim before ui.quit() {
     last App.has_unsaved_changes returned false
-      or (last ui.is_pressed(key, _, shown) returned true
-        and key == :char('n')
+      or (last ui.is_pressed(key, mods, shown) returned true
+        and mods.has_ctrl
+        and key == :char('d')
         and shown == "discard")
   }
 
   // A file that has changed is only replaced on the key that says so.
   claim before App.save(_, _, may_replace) {
     if may_replace {
-      last ui.is_pressed(key, _, shown) returned true and key == :char('y') and shown == "replace"
-    }
-  }
-
-  // A student may type on without seeing a question, so no key that text has can cost any work.
-  claim before ui.quit() {
-    last App.has_unsaved_changes returned false
-      or (last ui.is_pressed(_, mods, _) returned true and mods.has_ctrl)
-  }
-
-  claim before App.save(_, _, may_replace) {
-    if may_replace {
-      last ui.is_pressed(_, mods, _) returned true and mods.has_ctrl
+      last ui.is_pressed(key, mods, shown) returned true
+        and mods.has_ctrl
+        and key == :char('r')
+        and shown == "replace"
     }
   }
 
@@ -150,7 +143,7 @@ fn quit_dialog(edit app: App, places: Places) {
   ui.dialog("quit", "Quit", () => {
     ui.text("Save your changes to {places.name}?")
     if ui.is_pressed(:char('y'), help: "save") { save_or_ask(edit app, places, quits: true) }
-    if ui.is_pressed(:char('n'), help: "discard") { ui.quit() }
+    if ui.is_pressed(:char('d'), mods: :ctrl, help: "discard") { ui.quit() }
     if ui.is_pressed(:escape, help: "go back") { app.dialog = none }
     ui.key_help()
   })
@@ -159,7 +152,7 @@ fn quit_dialog(edit app: App, places: Places) {
 fn replace_dialog(edit app: App, places: Places, quits: Bool) {
   ui.dialog("replace", "Save", () => {
     ui.text("Another program has written to {places.name}.\nReplace it with your text?")
-    if ui.is_pressed(:char('y'), help: "replace") {
+    if ui.is_pressed(:char('r'), mods: :ctrl, help: "replace") {
       save_or_ask(edit app, places, quits, may_replace: true)
     }
 

@@ -277,11 +277,11 @@ test "the title says whether the text is saved" {
 
 test "quitting with unsaved changes asks first" {
   var tester = Tester.new("")
-  expect tester.press("# hi{each(quit, "\x03")}").text().contains("Save your changes to a.ladder?")
+  expect tester.press("# hi{each(quit, ctrl_c)}").text().contains("Save your changes to a.ladder?")
   _ = tester.press("abc\r{escape}")
   expect not tester.session.has_quit() and tester.app.document.text() == "# hi"
 
-  answer = each("y", "n")
+  answer = each("y", ctrl_d)
   _ = tester.press("{quit}{answer}")
   expect tester.session.has_quit() and Fs.files.has("a.ladder") == (answer == "y")
 }
@@ -421,11 +421,11 @@ test "after any edits, the caret is in sight and the diagram is that of the text
 
 const theirs = "a sends x to b\nb replies\n"
 
-test "a file that has appeared is only replaced on y, even if it's empty" {
+test "a file that has appeared is only replaced on Ctrl-R, even if it's empty" {
   var tester = Tester { app: App.new(none), session: ui.Session.new((80, 24)) }
   Fs.files["a.ladder"] = []
   expect tester.press("# hi{quit}y").text().contains("Replace it") and Fs.files["a.ladder"] == ""
-  _ = tester.press("y")
+  _ = tester.press(ctrl_r)
   expect tester.session.has_quit() and Fs.files["a.ladder"] == "# hi"
 }
 
@@ -442,7 +442,7 @@ test "a save asks before it replaces what another editor wrote" {
   expect refused.contains("Not saved") and refused.contains("a.ladder (unsaved)")
   expect Fs.files["a.ladder"] == theirs and Fs.files["a.ladder.unsaved"] == mine
 
-  expect tester.press("{save}y").text().contains("Saved") and Fs.files["a.ladder"] == mine
+  expect tester.press("{save}{ctrl_r}").text().contains("Saved") and Fs.files["a.ladder"] == mine
   expect tester.press("#{save}").text().contains("Saved") and Fs.files["a.ladder"] == "{mine}#"
   expect not tester.session.has_quit()
 }
@@ -575,7 +575,7 @@ test "whatever another editor and the disk do, neither one's work is lost withou
       }
       (:replace(quits), :yes) => {
         model.save(text, is_disk_full, quits, may_replace: true)
-        "y"
+        ctrl_r
       }
       (:replace(_), :no) => {
         if not is_disk_full { model.copies.push(text) }
