@@ -420,6 +420,48 @@ test "one lost packet doesn't hold up the rest of a window's acks" {
     ]
 }
 
+fn lost_ack(retry: Str, losses: Str, awaited: Str) -> List<Text> {
+  [
+    "client sends data to server, {retry}",
+    losses,
+    "server replies with ack, lost",
+    "server waits for {awaited}, timeout 10",
+    "server sends RST to client",
+  ]
+}
+
+test "a wait acts as a timer if the answer to the only copy that arrives is lost" {
+  awaited = each("data", "next")
+  expect unflagged_events(lost_ack("retry every 3, tries 2", "data is lost", awaited)) == [
+    "data client>server 0-1 lost",
+    "client times out 3",
+    "data (2) client>server 3-4",
+    "ack server>client 4-5 lost",
+    "client gives up 6",
+    "server times out 14",
+    "RST server>client 14-15",
+  ]
+
+  two_lost = lost_ack("retry every 3", "data is lost\ncopy 2 of data is lost", awaited)
+  expect unflagged_events(two_lost)[4..] == [
+    "data (3) client>server 6-7",
+    "ack server>client 7-8 lost",
+    "client gives up 9",
+    "server times out 17",
+    "RST server>client 17-18",
+  ]
+}
+
+test "a wait isn't a timer if a later answer gets through" {
+  expect unflagged_events(lost_ack("retry every 3", "data is lost", "data"))[3..] == [
+    "ack server>client 4-5 lost",
+    "RST server>client 4-5",
+    "client times out 6",
+    "data (3) client>server 6-7",
+    "ack (2) server>client 7-8",
+  ]
+}
+
 test "a delay is like a longer 'takes', and several add up" {
   lines: List<Text> = ["a sends x to b, takes 2", "b replies with y", "x is delayed by 3"]
   expect unflagged_events(lines) == ["x a>b 0-5", "y b>a 5-6"]
