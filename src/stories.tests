@@ -209,3 +209,24 @@ fn CopyLine.text(self) -> Text {
     :wait(its, none) => "{its.from} waits for ack {its.name}"
   }
 }
+
+// Sentences that lose copies of one request and of its answers, while both ends wait.
+pub table AnswerLine | text: Str {
+  lose_x             | "x is lost"
+  lose_second_x      | "copy 2 of x is lost"
+  lose_third_x       | "copy 3 of x is lost"
+  ack                | "b replies with ack"
+  lost_ack           | "b replies with ack, lost"
+  lose_ack           | "ack is lost"
+  lose_second_ack    | "copy 2 of ack is lost"
+  wait_for_ack       | "a waits for ack, timeout 9"
+  wait_for_x         | "b waits for x, timeout 9"
+  wait_for_next      | "b waits for next, timeout 9"
+}
+
+pub data AnswerStory { tries: Few, lines: [AnswerLine; 8] }
+
+pub fn answer_text(story: AnswerStory) -> Text {
+  rest = story.lines.map(line => line.text).join("\n")
+  "a sends x to b, retry every 3, tries {story.tries}\n{rest}"
+}

@@ -4,7 +4,9 @@ import ./diagram { Diagram }
 import ./schedule { Outcome }
 import ./script { Script, Step }
 import ./sentence { Action }
-import ./stories { AckLine, AckStory, Machine, Name, ProxyStory, RetryLine, RetryStory, Short }
+import ./stories {
+  AckLine, AckStory, AnswerLine, Machine, Name, ProxyStory, RetryLine, RetryStory, Short,
+}
 import ./timeline { CopyId }
 
 // A machine that has to ask the next one before it can answer.
@@ -394,6 +396,14 @@ test "for a timer, a message with copies is lost just when none gets through" (
 ) {
   check_timed_waits(stories.copy_text(story))
   check_no_timeout_after_arrival(stories.copy_text(story))
+}
+
+test "for a timer, an answer is lost just when none gets through, in every short text" {
+  first = [each(AnswerLine.all), each(AnswerLine.all), each(AnswerLine.all)]
+  text = first.map(line => line.text).join("\n")
+  check_timed_waits(
+    "a sends x to b, retry every 3, tries {each(2, 3)}\n{text}\nb waits for x, timeout 9"
+  )
 }
 
 // This goes by the drawing alone. A line has had a message if it waited for it and drew no timeout.
