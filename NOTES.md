@@ -1,6 +1,20 @@
 # Notes
 
 ## Open questions
+- **Should a loss that would undo itself through a reply be told to move up too?** Below, if line 3's
+  `z` is lost, line 4 is a timer. Then line 5 goes to a, so line 6 sends a `z` that takes the loss
+  over. No reading fits, so line 3's `z` is lost, line 4 isn't a timer, and line 6 is flagged as having
+  nothing to answer. With `, lost` on line 3, line 4 is a timer. That's a second exception to rule 14,
+  kept because texts like this were to be drawn and flagged as before. The alternative is a new flag.
+
+      b sends x to c
+      a sends y to c
+      c answers x with z
+      c waits for x, timeout 6
+      c replies
+      a replies with z
+      z is lost
+
 - **Should a huge delay of a copy that never leaves flag its message's line too?** It does, since a
   retried line is already too far in the future if a needless try would be. So `copy 2 of data is
   delayed by 9223372036854775807` takes a retried `data` out of the drawing. The alternative is to
@@ -25,6 +39,9 @@
 12. A copy that gets through arrives after its line's `takes` plus the delays that name it, and no
     others.
 13. A text with no delay is drawn and flagged as if there were no such sentence.
+14. Where a loss is written, as `, lost` or on a line of its own, doesn't change which waits act as
+    timers, so long as it names the same copy. A line that's told to move its loss up is the one
+    exception.
 
 ## Other rules
 - Times are whole numbers from 0. Doing a line takes no time, and `takes 0` is allowed.

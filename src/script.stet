@@ -266,8 +266,9 @@ fn apply_mishaps(edit steps: [Step], mishaps: Map<Size, Mishap>) {
   }
 }
 
-// Returns true if none of the message's copies can get through.
-fn is_lost(steps: [Step], message: Size, unapplied: LossesByMessage = Map()) -> Bool {
+// Returns true if none of the message's copies can get through. While the lines are being read, the
+// losses that have lines of their own are in `unapplied`, and not yet in the steps.
+fn is_lost(steps: [Step], message: Size, unapplied: LossesByMessage) -> Bool {
   count_survivors(steps, message, unapplied) == 0
 }
 
@@ -296,7 +297,7 @@ fn revise(edit guesses: [Guess], steps: [Step]) -> Bool {
   for index, step in steps {
     if step.message is none { continue }
     guess = guesses[step.line]
-    revised = guess.revised(is_lost(steps, index))
+    revised = guess.revised(is_lost(steps, index, Map()))
     if revised.is_lost != guess.is_lost or revised.adds_messages != guess.adds_messages {
       has_changed = true
     }
@@ -346,7 +347,7 @@ fn expected_mishaps<T: Key + Plain>(known: Map<T, Guess>) -> List<T> {
 fn rule_out(edit guesses: [Guess], steps: [Step]) -> Bool {
   var has_changed = false
   for index, step in steps {
-    if guesses[step.line] is :taken_over and not is_lost(steps, index) {
+    if guesses[step.line] is :taken_over and not is_lost(steps, index, Map()) {
       guesses[step.line] = :ruled_out
       has_changed = true
     }
@@ -735,7 +736,7 @@ fn Reader.note_for_timers(edit self) {
 
   if step.message is none { return }
   @last_sent[step.machine] = index
-  if is_lost(@script.steps, index) { @last_lost = index }
+  @note_if_lost(index)
   if @guesses[step.line].is_lost { @last_guessed_lost = index }
   if @guesses[step.line].adds_messages { @last_guessed_to_add_messages = index }
 }

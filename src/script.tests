@@ -168,6 +168,16 @@ test "a loss or a delay that would change which message it names is read in the 
   expect script.mistakes.keys() == [6] and script.mishaps[7].message == 0
 }
 
+// NOTES.md has an open question about this text.
+test "a loss starts no timer that would turn a reply toward a message that takes it over" {
+  above = "b sends x to c\na sends y to c\nc answers x with z"
+  below = "c waits for x, timeout 6\nc replies\na replies with z"
+  script = read("{above}\n{below}\nz is lost")
+  expect script.steps[3].trigger == :timeout(6, 0)
+  expect script.mistakes.keys() == [5] and script.mishaps[6].message == 2
+  expect read("{above}, lost\n{below}").steps[3].trigger == :timeout(6, none)
+}
+
 test "the loss of a copy that never leaves starts no timer" {
   (send, wait) = ("a sends x to b", "a waits for ack, timeout 6")
   expect last_trigger([send, wait, "{each("copy 1", "every copy")} of x is lost"])
