@@ -542,6 +542,27 @@ test "a reply may have a delay's words in its label" {
     == ["x a>b 0-1", "flight is delayed by 3 b>a 1-2"]
 }
 
+test "a delay or a retry that would vanish into a name is flagged, and isn't drawn" {
+  line = each(
+    "b replies with nak is delayed by 3",
+    "b replies with nak to a delayed by 3",
+    "a sends y to b delayed by 3",
+    "a sends y delayed by 3 to b",
+    "a sends y to b retry every 3",
+    "a sends y to b tries 2, retry every 3",
+  )
+
+  expect flags(["a sends x to b", line]) is [(1, why)] and why.contains("needs quotes")
+  expect events(["a sends x to b", line]) == ["x a>b 0-1"]
+  expect Diagram.new("a sends x to b\n{line}").columns.size == 2
+}
+
+test "a label may have those words in quotes, or with no number after them" {
+  label = each(`"flight is delayed by 3"`, "delayed ack", "3 tries left", "delayed by fog")
+  expect unflagged_events(["a sends x to b", "b replies with {label}"])
+    == ["x a>b 0-1", "{label.replace("\"", "")} b>a 1-2"]
+}
+
 test "a message's line is flagged if its delays make a time too large" {
   last = Int.max_value()
   lines = "at 1, a sends x to b\nx is delayed by {last - 2}"
