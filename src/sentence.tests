@@ -126,6 +126,46 @@ test "a retry's words are part of a name, unless they follow a closing comma" {
     == Action { machine: name, start: :at(1), deed: :send("b {name}", Packet { label: name }) }
 }
 
+// Each place for a name on a line that sends or replies.
+const name_places: [Str] = [
+  "NAME sends x to b",
+  "at 1, NAME resends x to b",
+  "a sends NAME to b",
+  "a sends x to NAME",
+  "a sends x to NAME takes 2, retry every 4, tries 5",
+  "when NAME arrives, a sends x to b",
+  "a sends x to b after NAME arrives or timeout 4",
+  "NAME replies",
+  "b replies NAME",
+  "b replies with NAME is lost",
+  "b replies with NAME to a",
+  "b replies with x to NAME",
+  "b replies to NAME with x",
+  "b answers NAME",
+]
+
+const name_words: [Str] = [
+  "x",
+  "delayed",
+  "BY",
+  "Retry every",
+  "tries",
+  `"tries"`,
+  "3",
+  `"3"`,
+  "2.5",
+]
+
+test "a name on a line that sends is a mistake just when it has a whole delay or retry" {
+  name = "{each(name_words)} {each(name_words)} {each(name_words)}"
+  has_phrase = ["delayed BY 3", "Retry every 3", "tries 3"].any(phrase => name.contains(phrase))
+  for place in name_places {
+    why = reading(place.replace("NAME", name)).1
+    expect if has_phrase { why.ends_with("needs quotes.") } else { why.is_empty() }
+    expect parse(place.replace("NAME", "\"{name.replace("\"", "")}\"")) is :action(_)
+  }
+}
+
 test "a mistake in a retry says what to write" {
   (ending, start) = each(
     ("retry every 0", "'retry every' needs at least 1"),
