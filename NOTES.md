@@ -38,7 +38,8 @@
     no such phrases.
 12. A copy that gets through arrives after its line's `takes` plus the delays that name it, and no
     others.
-13. A text with no delay is drawn and flagged as if there were no such sentence.
+13. A text with no delay is drawn and flagged as if there were no such sentence, unless a line that
+    sends or replies has `delayed by` and a whole number in a name, outside quotes.
 14. Where a loss is written, as `, lost` or on a line of its own, doesn't change which waits act as
     timers, so long as it names the same copy. A line that's told to move its loss up is the one
     exception.

@@ -78,6 +78,8 @@ These go at either end of a line:
 
 Each machine does its own lines in order, apart from the answering lines of [retries](#retries). A line that doesn't say when it happens waits for the last message that the lines above sent to its machine, and for the last one from the machine that it writes to, unless a timeout has given up on them. A name means the last message above with that label, and `reply` means the last one that's a reply or has that label. In a wait or an answer, only messages to that machine count. Put a name in quotes if it has a comma, or a word such as `at`, `and`, `then` or `timeout`. After a sentence, a `#` only starts a comment if it's outside quotes, with a space before it and a space or the line's end after it. So `packet #1` is a name.
 
+A line that sends or replies is flagged if any name in it has `delayed by`, `retry every` or `tries` followed by a whole number, outside quotes. A delay needs its own line, a retry needs its comma, and a name with those words needs quotes.
+
 A reply that names a machine is flagged if no line above sends a message from that machine to its own. Just after `replies to` or `answers`, a name that means a message above to the replying machine is that message, even if a machine has the same name. A closing `to NAME` only names the recipient if NAME is a machine on a line above, and the `to` isn't in quotes. Otherwise it stays in the label, as in `clear to send`. So a misspelled recipient there isn't flagged: it shows in the label, and the reply goes where it would with no recipient.
 
 A reply waits for the message that it answers, and for what its machine went to fetch for it. Here `copy` leaves when `page` arrives, and is flagged if `page` is lost or never sent.
@@ -111,7 +113,7 @@ Write the exchange once, and let the losses decide the rest. Here `data (2)` lea
     client sends next to server
     data is lost
 
-These go at the end of a `sends` or `resends` line. Each needs its own comma, and without one it may be read as part of a name.
+These go at the end of a `sends` or `resends` line. Each needs its own comma, and is flagged without one.
 
 | Add | To |
 |-|-|
@@ -141,7 +143,7 @@ The message leaves when it would have, keeps its label, and travels that much lo
 
 A delay names its message just as a loss does, applies wherever its line is, and is flagged where that loss would be. It means the first copy, unless it begins with `copy 2 of` or `every copy of`, and it highlights the copies that it names. Several delays of one copy add up, and a later copy may overtake it. A copy that's also lost ends halfway through its longer time, rounded up. A delay isn't a loss for the rule on timers.
 
-In any other sentence these words are part of a name, so `b replies with flight is delayed by 3` is a reply.
+A delay needs its own line, so `b replies with nak is delayed by 3` is flagged.
 
 ## What's proved
 These hold for every text. They take each line's meaning as given, and say which row and column each thing goes in. Understanding the words and painting the characters are only tested.

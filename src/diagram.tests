@@ -537,11 +537,6 @@ test "a delay is flagged, and delays nothing, without a number or a copy to name
   expect events(["a sends x to b", line]) == ["x a>b 0-1"]
 }
 
-test "a reply may have a delay's words in its label" {
-  expect unflagged_events(["a sends x to b", "b replies with flight is delayed by 3"])
-    == ["x a>b 0-1", "flight is delayed by 3 b>a 1-2"]
-}
-
 test "a delay or a retry that would vanish into a name is flagged, and isn't drawn" {
   line = each(
     "b replies with nak is delayed by 3",

@@ -168,6 +168,7 @@ fn read_action(edit words: Words) -> Action {
   machine = words.read_name(size)
   var deed = read_deed(edit words, edit details)
   details.read(edit words, is_closing: true)
+  if deed is not :wait { check_names(words) }
   if words.size() > 0 {
     extra = words.read_name(words.clause_size())
     fail Mistake { message: "'{extra}' isn't understood here. If it's part of a name, use quotes." }
@@ -191,6 +192,15 @@ fn read_action(edit words: Words) -> Action {
   }
 
   Action { machine, start, delay: details.delay else 0, deed }
+}
+
+// A delay or a retry that's out of place would otherwise vanish into a name.
+fn check_names(words: Words) {
+  phrase = words.find_numbered_in_names(["delayed by", "retry every", "tries"]) else return
+  fail Mistake {
+    message: "'{phrase}' is inside a name. A delay needs its own line, a retry needs its comma, "
+      + "and a name with those words needs quotes.",
+  }
 }
 
 fn read_deed(edit words: Words, edit details: Details) -> Deed {

@@ -50,10 +50,16 @@ test "a mistake in a delay says what to write" {
   expect mistake("x is delayed by 9223372036854775808").ends_with("is too large a number.")
 }
 
-test "in any other sentence, a delay's words are part of a name" {
-  name = each("flight is delayed", "flight is delayed by 3")
+test "on a line that sends nothing, a name may have a whole delay or retry" {
+  name = each("flight is delayed", "flight is delayed by 3", "b retry every 3", "b tries 2")
   expect parse("machines {name}") == :machines([name])
   expect parse("{name} is lost") == :mishap(name, none, :lost)
+  expect action("{name} waits for {name}")
+    == Action { machine: name, start: :arrival(name), deed: :wait }
+}
+
+test "with no number, a delay's words are part of a name on a line that sends" {
+  name = each("flight is delayed", "flight is delayed by fog")
   expect action("when {name} arrives{each(",", "")} a sends x to b").start == :arrival(name)
   expect action("{name} sends {name} to {name}")
     == Action { machine: name, deed: :send(name, Packet { label: name }) }
@@ -120,8 +126,8 @@ test "a retry's phrases may come in any order with the other closing ones" {
     == :send("b", Packet { label: "x", retry: Retry { interval: 1, tries: 3 } })
 }
 
-test "a retry's words are part of a name, unless they follow a closing comma" {
-  name = each("tries", "tries 2", "retry every 3")
+test "with no number, a retry's words are part of a name, unless they follow a closing comma" {
+  name = each("tries", "tries two", "retry every day")
   expect action("at 1, {name} sends {name} to b {name}")
     == Action { machine: name, start: :at(1), deed: :send("b {name}", Packet { label: name }) }
 }
@@ -164,6 +170,13 @@ test "a name on a line that sends is a mistake just when it has a whole delay or
     expect if has_phrase { why.ends_with("needs quotes.") } else { why.is_empty() }
     expect parse(place.replace("NAME", "\"{name.replace("\"", "")}\"")) is :action(_)
   }
+}
+
+test "a delay or a retry in a name is told what to write, however large its number" {
+  phrase = "{each("delayed by", "retry every", "tries")} {each("0", "99999999999999999999")}"
+  expect mistake("a sends x to b {phrase}{each("", ".", ", tries 2")}")
+    == "'{phrase}' is inside a name. A delay needs its own line, a retry needs its comma, "
+      + "and a name with those words needs quotes."
 }
 
 test "a mistake in a retry says what to write" {

@@ -10,8 +10,13 @@ pub data Mistake { message: Text }
 // Text in quotes is one token, and is never taken for a keyword.
 type Token = word(Text) | quoted(Text) | comma
 
-// The part of a line that hasn't been read yet.
-pub type Words { tokens: List<Token>, next: Size = 0 } where next <= tokens.size
+// A line, and how much of it has been read.
+pub type Words {
+  tokens: List<Token>,
+  next: Size = 0,
+  // Where each name that has been read starts and ends.
+  names: List<(Size, Size)> = [],
+} where next <= tokens.size
 
 pub fn Words.new(line: Str) -> Words {
   said = without_comment(line)
@@ -144,8 +149,25 @@ pub fn Words.read_name(edit self, count: Size) -> Text {
   require count <= @size()
 
   name = @name(0, count)
+  @names.push((@next, @next + count))
   @next += count
   name
+}
+
+// Looks in the names that have been read for one of these phrases with a whole number after it, and
+// returns both.
+pub fn Words.find_numbered_in_names(self, phrases: [Str]) -> Text? {
+  for (start, end) in @names {
+    for place in start + 1..end {
+      digits = @tokens[place].digits() else continue
+      for phrase in phrases {
+        first = place - phrase.words().count()
+        if first >= start and @has(first - @next, phrase) { return "{phrase} {digits}" }
+      }
+    }
+  }
+
+  none
 }
 
 pub fn Words.number(self, at: Int) -> u64? {
@@ -154,10 +176,8 @@ pub fn Words.number(self, at: Int) -> u64? {
 }
 
 pub fn Words.read_ticks(edit self, keyword: Str) -> Ticks {
-  digits = if @tokens.get(@next) is some(:word(word)) { word } else { "" }
-  if digits.is_empty() or not digits.bytes.all(byte => byte.is_digit()) {
-    fail Mistake { message: "'{keyword}' needs a whole number, as in '{keyword} 3'." }
-  }
+  digits = @tokens.get(@next)?.digits()
+    else fail Mistake { message: "'{keyword}' needs a whole number, as in '{keyword} 3'." }
 
   number = digits.to_int() else fail Mistake { message: "{digits} is too large a number." }
   @next += 1
@@ -174,6 +194,12 @@ fn Token.new(written: Str) -> Token {
   }
 
   :quoted(text)
+}
+
+// Returns none unless it's a whole number, which may be too large for an Int.
+fn Token.digits(self) -> Str? {
+  :word(word) = self else return none
+  if word.bytes.all(byte => byte.is_digit()) { word } else { none }
 }
 
 fn Token.text(self) -> Text {
