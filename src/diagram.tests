@@ -256,6 +256,24 @@ test "a whole name that reads like a copy still means its own message" {
   expect events(lines) == ["please retry a>b 0-1", "copy 2 of please retry b>a 1-2 lost"]
 }
 
+const query = "client sends query to DNS"
+
+test "a loss or a delay may name a message that has a verb" {
+  (mishap, answer) = each(
+    ("DNS answers is lost", "1-2 lost"),
+    ("every copy of DNS answers is lost", "1-2 lost"),
+    ("DNS answers is delayed by 3", "1-5"),
+  )
+
+  expect unflagged_events([query, "DNS replies with DNS answers", mishap])
+    == ["query client>DNS 0-1", "DNS answers DNS>client {answer}"]
+}
+
+test "a line that ends like a loss is still a reply if it names no message above" {
+  expect unflagged_events([query, "DNS answers is lost"])
+    == ["query client>DNS 0-1", "reply DNS>client 1-2 lost"]
+}
+
 const instant = "a sends x to b, takes 0, lost, retry every 2"
 
 test "a message that nobody answers is tried three times, which isn't flagged" {
