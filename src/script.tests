@@ -16,6 +16,43 @@ test "a loss applies to the last message above with that name" {
   expect script.mishaps == Map.of_pairs([(3, Mishap { message: 1, which: :first, fate: :lost })])
 }
 
+const keywords: [Str] = [
+  "b", "3", "sends", "resends", "replies", "answers", "waits", "waits for", "times out", "to a",
+  "with", "machines", "at", "when", "arrives", "lost", "is lost", "is delayed by", "tries", "and",
+]
+
+test "a loss or a delay finds its message, whatever keywords the name has" {
+  name = "{each(keywords)} {each(keywords)}{each("", " x", " 3", " x to a")}"
+  (opening, which): (Str, WhichCopies) =
+    each(("", :first), ("the copy 2 of ", :numbered(2)), ("every copy of ", :every_copy))
+  endings: [(Str, Fate)] = [
+    ("is lost", :lost),
+    ("Gets LOST. # a, b", :lost),
+    ("is DELAYED by 3", :delayed(3)),
+  ]
+  for (ending, fate) in endings {
+    script = read("a sends x to b\nb replies with \"{name}\"\n{opening}{name} {ending}")
+    expect script.mishaps.get(2) == Mishap { message: 1, which, fate }
+    expect script.steps.size == 2 and script.mistakes.is_empty()
+  }
+}
+
+test "a line with a verb is an action, unless it has no comma and ends in a message's loss" {
+  line = each(
+    "b answers, is lost",
+    "b answers lost",
+    "b answers is lost takes 2",
+    `b answers "is lost"`,
+    "b replies is lost",
+    "takes 2, b answers is lost",
+  )
+
+  above =
+    `a sends "is lost" to b` + "\na sends \"takes 2 , b answers\" to b\na sends b answers to b"
+  script = read("{above}\n{line}\na sends b replies to b")
+  expect script.steps.size == 5 and script.mishaps.is_empty()
+}
+
 test "'reply' means the last message that's a reply or has that label" {
   expect read("a sends x to b\nb replies with y\na sends z to b\nreply is lost").mishaps[3].message
     == 1
