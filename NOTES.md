@@ -93,6 +93,8 @@
   answered sooner. So is an answering line, if its answer to any try would be.
 - If delays make a time too large, it's the message's line that's flagged, as with a large `takes`.
 - A delay is a line of its own, with nothing after its number. `gets delayed` isn't understood.
+- A line with a verb isn't a delay if its number is above 9223372036854775807. If it then sends or
+  replies, it's flagged for a delay inside a name.
 - A wait that runs out because of a delay hasn't used its message up, wherever the delay is written.
 - If a message's line is stuck, too early or too far in the future, `copy 1 of x is lost` is flagged,
   and `x is lost` and `every copy of x is lost` aren't. For the rule on timers, it's lost if every copy

@@ -78,6 +78,8 @@ These go at either end of a line:
 
 Each machine does its own lines in order, apart from the answering lines of [retries](#retries). A line that doesn't say when it happens waits for the last message that the lines above sent to its machine, and for the last one from the machine that it writes to, unless a timeout has given up on them. A name means the last message above with that label, and `reply` means the last one that's a reply or has that label. In a wait or an answer, only messages to that machine count. Put a name in quotes if it has a comma, or a word such as `at`, `and`, `then` or `timeout`. After a sentence, a `#` only starts a comment if it's outside quotes, with a space before it and a space or the line's end after it. So `packet #1` is a name.
 
+A line with no comma that ends in `is lost`, `gets lost` or `is delayed by 3` is a loss or a delay whenever the words before that name a message above, even if they include a verb. The name may follow `copy 2 of` or `every copy of`. So `DNS answers is lost` loses a message called `DNS answers`, and is only a reply if there's none above.
+
 A line that sends or replies is flagged if any name in it has `delayed by`, `retry every` or `tries` followed by a whole number, outside quotes. A delay needs its own line, a retry needs its comma, and a name with those words needs quotes.
 
 A reply that names a machine is flagged if no line above sends a message from that machine to its own. Just after `replies to` or `answers`, a name that means a message above to the replying machine is that message, even if a machine has the same name. A closing `to NAME` only names the recipient if NAME is a machine on a line above, and the `to` isn't in quotes. Otherwise it stays in the label, as in `clear to send`. So a misspelled recipient there isn't flagged: it shows in the label, and the reply goes where it would with no recipient.
@@ -152,7 +154,7 @@ These hold for every text. They take each line's meaning as given, and say which
 - **Other waits.** A plain line waits for just the messages described above, and a wait for a name is for the last message of that name to its machine. With no timeout, a line's message leaves below the arrival of each of them, and the line is flagged if one is lost or never sent. A wait with a timeout only times out if its message hadn't come by then, unless it acts as a timer. Which waits act as timers is only tested.
 - **Retries.** A sender's next copy leaves just when its timer runs out with no answer back from the answering line and a try left. With no try left, it gives up then instead. A message that's neither retried nor an answering line's has one copy.
 - **Answers.** An answering line that isn't flagged answers each copy that arrives once, in the order that they arrive, and no lost copy. Each answer leaves on a row below its copy's arrival, even within one tick. It leaves when the copy arrives, plus the line's `after`, but never before the first answer.
-- **Losses.** A copy is lost just when its own line or a line below says so. A message has an arrow just when its line isn't flagged.
+- **Losses.** A line that can be read as the loss or delay of a message above is taken as that, and sends nothing. A copy is lost just when its own line or a line below says so. A message has an arrow just when its line isn't flagged.
 - **Delays.** A copy that gets through arrives after its line's `takes` plus the delays that name it, and no others. A lost one ends halfway through that time, rounded up. Only a delayed copy can be overtaken by another of its message's.
 - **Time.** Each machine's lines happen in order, except that its answering lines may pass each other. No row has an earlier time than the one above it. Each departure, arrival, loss, timeout and giving up has one row, at the time that was worked out for it.
 - **Labels.** Each arrow has its sentence's label, with its number if it's a later copy. Every label has room for its full width beside a lifeline, clear of the sloping parts of the arrows. The columns are spread so that the machines' names don't touch, though measuring those names is only tested.

@@ -109,7 +109,6 @@ pub fn Diagram.new(text: Str) -> Diagram {
     flags,
   }
 
-  proof mishaps_are_not_steps(diagram.script, text.lines())
   prove diagram.copies_take_their_time() by { arrows_span_their_flights(diagram) }
   prove diagram.flags_endless_waits() by { endless_waits_are_blocked(diagram) }
   prove diagram.waits_for_arrivals() by { arrivals_come_first(diagram) }
@@ -135,7 +134,9 @@ spec fn Diagram.takes_its_time(self, id: CopyId, arrow: Arrow) -> Bool {
 spec fn Diagram.replies_in_time(self, lines: [Str]) -> Bool {
   opaque
   every line, content in lines {
-    if sentence.parse(content) returns :action(action) and action.deed is :reply(..) {
+    if sentence.parse(content) returns :action(action)
+        and action.deed is :reply(..)
+        and not @script.mishaps.has(line) {
       @flags.has(line)
         or any reply, step in @script.steps { step.line == line and @answers_in_time(reply) }
     }

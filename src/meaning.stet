@@ -3,13 +3,13 @@
 // does.
 import unicode
 import ./script { Delay, Mishap, Script, Step }
-import ./sentence { CopiesOf, WhichCopies, Wording }
+import ./sentence { NamedMishap, WhichCopies, Wording }
 
 pub spec fn is_reading_of(script: Script, lines: [Str]) -> Bool {
-  has_the_lines(script.steps, script.mistakes, lines)
+  has_the_lines(script, lines)
     and every step in script.steps { has_its_details(script.machines, step) }
     and every index, step in script.steps { waits_as_it_says(script.steps[..index], step) }
-    and has_the_mishaps(script.steps, script.mishaps, script.mistakes, lines)
+    and has_the_mishaps(script.steps, script.mishaps, lines)
     and every index, step in script.steps {
       every which: WhichCopies {
         has_loss(step, which)
@@ -59,41 +59,49 @@ pub spec fn is_lost_in(mishaps: Map<Size, Mishap>, message: Int, which: WhichCop
   }
 }
 
-// Each step is what one line says, in order, and a line that has an action is a step or a mistake.
-pub spec fn has_the_lines(steps: [Step], mistakes: Map<Size, Text>, lines: [Str]) -> Bool {
+// Each step is what one line says, in order. No action, loss or delay is left out unless it's a
+// mistake.
+pub spec fn has_the_lines(script: Script, lines: [Str]) -> Bool {
+  Script { steps, mishaps, mistakes, .. } = script
   every step in steps {
     step.line < lines.size
       and sentence.parse(lines[step.line]) returns :action(action)
       and step.said == action
       and not mistakes.has(step.line)
+      and not mishaps.has(step.line)
   }
     and every later in 0..steps.size {
       every earlier in 0..later { steps[earlier].line < steps[later].line }
     }
     and every line, content in lines {
-      if sentence.parse(content) returns :action(_) {
-        mistakes.has(line) or any step in steps { step.line == line }
+      if sentence.parse(content) returns :action(_) | :mishap(_) {
+        mistakes.has(line) or mishaps.has(line) or any step in steps { step.line == line }
       }
     }
 }
 
-// A loss or a delay is a mistake, or else is of the last message above with that name.
-pub spec fn has_the_mishaps(
-  steps: [Step],
-  mishaps: Map<Size, Mishap>,
-  mistakes: Map<Size, Text>,
-  lines: [Str],
-) -> Bool {
+pub spec fn has_the_mishaps(steps: [Step], mishaps: Map<Size, Mishap>, lines: [Str]) -> Bool {
   opaque
-  every line, mishap in mishaps {
-    line < lines.size
-      and sentence.parse(lines[line]) returns :mishap(name, copies_of, fate)
-      and mishap.fate == fate
-      and is_mishap_of(steps_above(steps, line), mishap, name, copies_of)
+  every line, _ in mishaps { line < lines.size } and every line, content in lines {
+    is_mishap_on(steps_above(steps, line), mishaps.get(line), content)
   }
-    and every line, content in lines {
-      if sentence.parse(content) returns :mishap(..) { mistakes.has(line) or mishaps.has(line) }
-    }
+}
+
+// A line is a loss or a delay just when it ends like one and names a message above. It's then of
+// the last message with that name.
+pub spec fn is_mishap_on(above: [Step], found: Mishap?, content: Str) -> Bool {
+  if sentence.parse_mishap(content) returns some(named) and names_a_message(above, named) {
+    found is some(mishap) and is_mishap_of(above, mishap, named)
+  } else {
+    found is none
+  }
+}
+
+pub spec fn names_a_message(above: [Step], named: NamedMishap) -> Bool {
+  any message in 0..above.size {
+    has_name(above, message, named.name)
+      or (named.copies_of is some(copies) and has_name(above, message, copies.name))
+  }
 }
 
 pub spec fn steps_above(steps: [Step], line: Size) -> [Step] {
@@ -105,14 +113,15 @@ pub spec fn steps_above(steps: [Step], line: Size) -> [Step] {
 }
 
 // A whole name such as "copy 2 of data" comes first, if it means a message above.
-pub spec fn is_mishap_of(above: [Step], mishap: Mishap, whole: Str, copies_of: CopiesOf?) -> Bool {
+pub spec fn is_mishap_of(above: [Step], mishap: Mishap, named: NamedMishap) -> Bool {
   opaque
-  if any message in 0..above.size { has_name(above, message, whole) } {
-    mishap.which is :first and is_last_with_name(above, mishap.message, whole)
+  if mishap.fate != named.fate { return false }
+  if any message in 0..above.size { has_name(above, message, named.name) } {
+    mishap.which is :first and is_last_with_name(above, mishap.message, named.name)
   } else {
-    copies_of is some(named)
-      and mishap.which == named.which
-      and is_last_with_name(above, mishap.message, named.name)
+    named.copies_of is some(copies)
+      and mishap.which == copies.which
+      and is_last_with_name(above, mishap.message, copies.name)
   }
 }
 

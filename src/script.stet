@@ -4,7 +4,7 @@ part proofs/script
 import unicode
 import ./meaning
 import ./rehearsal { Rehearsal }
-import ./sentence { Action, CopiesOf, Fate, Packet, Retry, WhichCopies, Wording }
+import ./sentence { Action, Fate, NamedMishap, Packet, Retry, WhichCopies, Wording }
 import ./words { Mistake, Ticks }
 
 // A line on which a machine does something. A machine is a position in `Script.machines`, and a
@@ -199,15 +199,11 @@ fn read_lines(lines: [Str], guesses: [Guess], rehearsal_guesses: GuessesByLine) 
   for line, content in lines {
     invariant reader.is_in_step()
     invariant every above, _ in reader.script.mistakes { above < line }
-    invariant meaning.has_the_lines(reader.script.steps, reader.script.mistakes, lines[..line])
+    invariant every above, _ in reader.script.mishaps { above < line }
+    invariant meaning.has_the_lines(reader.script, lines[..line])
 
     // The lemma below carries this from one line to the next.
-    invariant meaning.has_the_mishaps(
-      reader.script.steps,
-      reader.script.mishaps,
-      reader.script.mistakes,
-      lines[..line],
-    )
+    invariant meaning.has_the_mishaps(reader.script.steps, reader.script.mishaps, lines[..line])
 
     spec before = reader.script
     reader.read_line(line, content) catch e { reader.script.mistakes[line] = e.message }
@@ -357,31 +353,33 @@ fn rule_out(edit guesses: [Guess], steps: [Step]) -> Bool {
 }
 
 fn Reader.read_line(edit self, line: Size, content: Str) {
-  proved require @is_in_step()
+  proved require @is_in_step() and not @script.mishaps.has(line)
   claim @is_in_step() and identical(@script.mistakes, old @script.mistakes)
-  claim if succeeds and sentence.parse(content) returns :action(action) {
+  claim if succeeds
+      and not @script.mishaps.has(line)
+      and sentence.parse(content) returns :action(action) {
     has_added(old @script.steps, @script.steps, line, action)
   } else {
     @script.steps == old @script.steps
   }
 
-  claim if succeeds { sentence.parse(content) returns _ }
-  claim if succeeds and sentence.parse(content) returns :mishap(name, copies_of, fate) {
-    @script.mishaps.get(line) is some(mishap)
-      and mishap.fate == fate
-      and meaning.is_mishap_of(@script.steps, mishap, name, copies_of)
-  } else {
-    @script.mishaps.get(line) == (old @script.mishaps).get(line)
+  claim if succeeds and not @script.mishaps.has(line) {
+    sentence.parse(content) returns :blank | :machines(_) | :action(_)
   }
 
+  claim meaning.is_mishap_on(old @script.steps, @script.mishaps.get(line), content)
   claim every other: Size {
     other == line or @script.mishaps.get(other) == (old @script.mishaps).get(other)
+  }
+
+  if sentence.parse_mishap(content) is some(named) and @find_mishap(named) is some(mishap) {
+    return @add_mishap(line, mishap)
   }
 
   match sentence.parse(content) {
     :blank => {}
     :machines(names) => @declare(names)
-    :mishap(name, copies_of, fate) => @add_mishap(line, @find_mishap(name, copies_of, fate))
+    :mishap(name) => fail Mistake { message: "No line above sends {name}." }
     :action(action) => @act(line, action)
   }
 }
@@ -414,21 +412,17 @@ fn Reader.note_if_lost(edit self, message: Size) {
   if message < @steps_in_doubt { @has_late_loss = true }
 }
 
-fn Reader.find_mishap(self, whole: Str, copies_of: CopiesOf?, fate: Fate) -> Mishap {
+fn Reader.find_mishap(self, named: NamedMishap) -> Mishap? {
   proved require are_names_of(@messages_by_key, @script.steps)
-  claim if succeeds {
-    meaning.is_mishap_of(@script.steps, result, whole, copies_of)
+  claim (result is not none) == meaning.names_a_message(@script.steps, named)
+  claim if result is some(mishap) { meaning.is_mishap_of(@script.steps, mishap, named) }
+
+  if @messages_named(named.name).last() is some(message) {
+    return Mishap { message, which: :first, fate: named.fate }
   }
 
-  if @messages_named(whole).last() is some(message) {
-    return Mishap { message, which: :first, fate }
-  }
-
-  if copies_of is some(named) and @messages_named(named.name).last() is some(message) {
-    return Mishap { message, which: named.which, fate }
-  }
-
-  fail Mistake { message: "No line above sends {whole}." }
+  copies = try named.copies_of
+  Mishap { message: try @messages_named(copies.name).last(), which: copies.which, fate: named.fate }
 }
 
 // Everything that can fail comes before the first change, so a mistake doesn't add a column.

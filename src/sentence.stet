@@ -15,10 +15,12 @@ pub type CopyNumber = Int where 1 <= it <= max_tries
 pub type Sentence =
   | blank
   | machines(List<Text>)
-  // Only the lines above can tell whether "copy 2 of data" is a whole name, so this has it both
-  // ways.
-  | mishap(name: Text, CopiesOf?, Fate)
+  // A loss or a delay that can't be read as anything else.
+  | mishap(name: Text)
   | action(Action)
+
+// Only the lines above can tell whether "copy 2 of data" is a whole name, so this has it both ways.
+pub data NamedMishap { name: Text, copies_of: CopiesOf? = none, fate: Fate }
 
 pub data CopiesOf { which: WhichCopies, name: Text }
 
@@ -94,13 +96,35 @@ const detail_words: List<Str> = ["takes", "after", "at", "when", "times out", "m
   + timeout_phrases
   + joining_words
 
+// Reads a line that has no comma and ends like a loss or a delay, whatever words come before that.
+// It only is one if those name a message above.
+pub fn parse_mishap(line: Str) -> NamedMishap? {
+  // This saves splitting most lines twice.
+  lower = line.lower_ascii()
+  if not lower.contains("lost") and not lower.contains("delayed") { return none }
+
+  words = Words.new(line)
+  end = words.size()
+  if words.clause_size() < end { return none }
+  (size, fate): (Size, Fate) = if end > 2 and words.has_any(end - 2, loss_phrases) {
+    (end - 2, :lost)
+  } else if end > 4 and words.has(end - 4, "is delayed by") {
+    (end - 4, :delayed(try Ticks.of(try words.number(end - 1))))
+  } else {
+    return none
+  }
+
+  NamedMishap { name: words.name(0, size), copies_of: copies_of(words, size), fate }
+}
+
+// Reads a line that isn't the loss or delay of a message above.
 pub fn parse(line: Str) -> Sentence {
   var words = Words.new(line)
   if words.size() == 0 { return :blank }
 
   if words.find(verbs) is none {
     if words.accept_any(["machines", "machines:"]) { return :machines(read_machines(edit words)) }
-    if read_mishap(edit words) is some(mishap) { return mishap }
+    if read_mishap_name(edit words) is some(name) { return :mishap(name) }
   }
 
   :action(read_action(edit words))
@@ -108,28 +132,23 @@ pub fn parse(line: Str) -> Sentence {
 
 // Reads nothing if the line isn't a loss or a delay. One with a comma never is, since it may be an
 // action such as "when flight is delayed arrives, a sends x to b".
-fn read_mishap(edit words: Words) -> Sentence? {
+fn read_mishap_name(edit words: Words) -> Text? {
   if words.clause_size() < words.size() { return none }
   if words.find(loss_phrases) is some(size) {
     if size + 2 < words.size() { return none }
-    return :mishap(words.name(0, size), copies_of(words, size), :lost)
+    return words.read_name(size)
   }
 
-  size = try words.find_last("is delayed")
-  copies = copies_of(words, size)
-  name = words.read_name(size)
-  :mishap(name, copies, :delayed(read_delay(edit words)))
-}
+  name = words.read_name(try words.find_last("is delayed"))
 
-fn read_delay(edit words: Words) -> Ticks {
   // With no "by", what comes next isn't a number, and the mistake says what to write.
   _ = words.accept("is delayed by")
-  ticks = words.read_ticks("is delayed by")
+  _ = words.read_ticks("is delayed by")
   if words.size() > 0 {
     fail Mistake { message: "A delay ends with its number, as in 'is delayed by 3'." }
   }
 
-  ticks
+  name
 }
 
 // Reads the first `size` tokens as "copy 2 of NAME" or "every copy of NAME", if they say that.

@@ -5,6 +5,13 @@ fn action(line: Str) -> Action {
   parsed
 }
 
+// For a line with no verb, which both parsers have to take for a loss or a delay.
+fn mishap(line: Str) -> (Text, CopiesOf?, Fate) {
+  named = parse_mishap(line) else panic("not a loss or a delay")
+  expect parse(line) == :mishap(named.name)
+  (named.name, named.copies_of, named.fate)
+}
+
 fn mistake(line: Str) -> Text {
   _ = parse(line) catch e { return e.message }
   panic("it was accepted")
@@ -12,32 +19,36 @@ fn mistake(line: Str) -> Text {
 
 expect parse(each("", " \t", "# client sends \"", ".")) == :blank
 expect parse(each("\u{a0}# a sends x to b", "\u{3000}# a note")) == :blank
-expect parse(each("reply is lost", "The reply gets lost.")) == :mishap("reply", none, :lost)
-expect parse("timeout at noon is lost") == :mishap("timeout at noon", none, :lost)
+expect mishap(each("reply is lost", "The reply gets lost.")) == ("reply", none, :lost)
+expect mishap("timeout at noon is lost") == ("timeout at noon", none, :lost)
 
 test "a loss may be of one copy or of all, and keeps its whole name too" {
-  expect parse(each("copy 2 of data is lost", `The copy 2 of "data" gets lost.`))
-    == :mishap("copy 2 of data", CopiesOf { which: :numbered(2), name: "data" }, :lost)
-  expect parse("Every copy of the copy 2 of x is lost") == :mishap(
-    "Every copy of the copy 2 of x",
-    CopiesOf { which: :every_copy, name: "copy 2 of x" },
-    :lost,
-  )
+  expect mishap(each("copy 2 of data is lost", `The copy 2 of "data" gets lost.`))
+    == ("copy 2 of data", CopiesOf { which: :numbered(2), name: "data" }, :lost)
+  expect mishap("Every copy of the copy 2 of x is lost")
+    == (
+      "Every copy of the copy 2 of x",
+      CopiesOf { which: :every_copy, name: "copy 2 of x" },
+      :lost,
+    )
 
   name = each(`"copy 2 of x"`, `copy "2" of x`, "copy 2 of", "copy two of x", "part 2 of x", "copy")
-  expect parse("{name} is lost") is :mishap(_, none, :lost)
+  expect mishap("{name} is lost") is (_, none, :lost)
 }
 
-expect parse(each("ack is delayed by 3", "The ack IS Delayed BY 03. # a queue"))
-  == :mishap("ack", none, :delayed(3))
+expect mishap(each("ack is delayed by 3", "The ack IS Delayed BY 03. # a queue"))
+  == ("ack", none, :delayed(3))
 
 test "a delay names its message just as a loss does" (ticks: Ticks) {
   opening = each("", "the ", "copy 2 of ", "every copy of the ", "copy 0 of ", "machines ")
   name =
     opening + each("x", `"x, y"`, "x, y", "x is delayed by 3", "x is lost", "no answers", "at 1")
+  expect parse_mishap("{name} is delayed by {ticks}")
+    == parse_mishap("{name} is lost").map(loss => NamedMishap { ..loss, fate: :delayed(ticks) })
+
   delay = reading("{name} is delayed by {ticks}").0
-  if reading("{name} is lost").0 is :mishap(whole, copies, _) {
-    expect delay == :mishap(whole, copies, :delayed(ticks))
+  if reading("{name} is lost").0 is :mishap(whole) {
+    expect delay == :mishap(whole)
   } else {
     expect delay is not :mishap(..)
   }
@@ -53,7 +64,7 @@ test "a mistake in a delay says what to write" {
 test "on a line that sends nothing, a name may have a whole delay or retry" {
   name = each("flight is delayed", "flight is delayed by 3", "b retry every 3", "b tries 2")
   expect parse("machines {name}") == :machines([name])
-  expect parse("{name} is lost") == :mishap(name, none, :lost)
+  expect mishap("{name} is lost") == (name, none, :lost)
   expect action("{name} waits for {name}")
     == Action { machine: name, start: :arrival(name), deed: :wait }
 }
@@ -361,8 +372,10 @@ test "no stray keyword gives a machine or a message an empty name" {
 test "any run of keywords is a sentence or a mistake" (choices: List<u8>) {
   line = choices.map(choice => vocabulary[Int(choice) % vocabulary.size]).join(" ")
   _ = parse(line) catch _ { :blank }
+  _ = parse_mishap(line) catch _ { none }
 }
 
 test "any text is a sentence or a mistake" (line: Str) {
   _ = parse(line) catch _ { :blank }
+  _ = parse_mishap(line) catch _ { none }
 }

@@ -326,9 +326,8 @@ fn passes_a_namesake(text: Str, parsed: Script, lost: Size) -> Bool {
   lines = text.lines()
   parsed.mishaps.any((written, mishap) => {
     if mishap.fate is not :lost { return false }
-    :mishap(whole, copies_of, _) =
-      sentence.parse(lines[written]) else panic("only a mishap names a message")
-    name = copies_of?.name else whole
+    named = sentence.parse_mishap(lines[written]) else panic("only a mishap names a message")
+    name = named.copies_of?.name else named.name
     parsed.steps[mishap.message].line == lost and parsed.mistakes.any((flagged, _) => {
       lost < flagged < written and names_sent_by(lines[flagged]).has(name)
     })

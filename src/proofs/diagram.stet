@@ -31,12 +31,6 @@ spec fn are_arrows_of(arrows: Map<CopyId, Arrow>, steps: [Step], rows: [Row]) ->
     }
 }
 
-proof fn mishaps_are_not_steps(parsed: Script, lines: [Str]) {
-  require meaning.has_the_lines(parsed.steps, parsed.mistakes, lines)
-  require meaning.has_the_mishaps(parsed.steps, parsed.mishaps, parsed.mistakes, lines)
-  claim every step in parsed.steps { not parsed.mishaps.has(step.line) }
-}
-
 spec fn Diagram.shows_its_outcomes(self) -> Bool {
   timeline.keeps_order_in_a_tick(@rows)
     and timeline.shows_just_what_happens(@rows, @outcomes)
@@ -128,7 +122,7 @@ proof fn copies_come_first(diagram: Diagram) {
 proof fn answers_come_after(diagram: Diagram, lines: [Str]) {
   spec steps = diagram.script.steps
 
-  require meaning.has_the_lines(steps, diagram.script.mistakes, lines)
+  require meaning.has_the_lines(diagram.script, lines)
   require every index, step in steps { meaning.waits_as_it_says(steps[..index], step) }
   require every line, _ in diagram.script.mistakes { diagram.flags.has(line) }
   require every index, step in steps {

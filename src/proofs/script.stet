@@ -174,7 +174,7 @@ proof fn knows_every_machine(reader: Reader) {
 
 proof fn a_line_keeps_the_mishaps(before: Script, after: Script, lines: [Str], line: Size) {
   require line < lines.size and every step in before.steps { step.line < line }
-  require meaning.has_the_mishaps(before.steps, before.mishaps, before.mistakes, lines[..line])
+  require meaning.has_the_mishaps(before.steps, before.mishaps, lines[..line])
   require after.steps == before.steps
     or (after.steps.last() is some(step)
       and after.steps == before.steps + [step]
@@ -183,18 +183,8 @@ proof fn a_line_keeps_the_mishaps(before: Script, after: Script, lines: [Str], l
     other == line or after.mishaps.get(other) == before.mishaps.get(other)
   }
 
-  require every other, _ in before.mistakes { after.mistakes.has(other) }
-  require if after.mishaps.get(line) is some(mishap) and not before.mishaps.has(line) {
-    sentence.parse(lines[line]) returns :mishap(name, copies_of, fate)
-      and mishap.fate == fate
-      and meaning.is_mishap_of(before.steps, mishap, name, copies_of)
-  }
-
-  require if sentence.parse(lines[line]) returns :mishap(..) {
-    after.mistakes.has(line) or after.mishaps.has(line)
-  }
-
-  claim meaning.has_the_mishaps(after.steps, after.mishaps, after.mistakes, lines[..line + 1])
+  require meaning.is_mishap_on(before.steps, after.mishaps.get(line), lines[line])
+  claim meaning.has_the_mishaps(after.steps, after.mishaps, lines[..line + 1])
 
   prove meaning.steps_above(after.steps, line) == before.steps
   prove every earlier in 0..line {
@@ -243,8 +233,8 @@ proof fn mishaps_change_no_last_message(before: [Step], after: [Step], machine: 
 
 proof fn mishaps_change_no_name(before: [Step], after: Script, lines: [Str]) {
   require differ_only_in_mishaps(before, after.steps)
-  require meaning.has_the_mishaps(before, after.mishaps, after.mistakes, lines)
-  claim meaning.has_the_mishaps(after.steps, after.mishaps, after.mistakes, lines)
+  require meaning.has_the_mishaps(before, after.mishaps, lines)
+  claim meaning.has_the_mishaps(after.steps, after.mishaps, lines)
 
   prove every line in 0..lines.size {
     differ_only_in_mishaps(
