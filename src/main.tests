@@ -131,6 +131,24 @@ test "the drawing is exported under the file's name, or to --out" {
   expect Fs.files[if has_out { "answer.txt" } else { "tcp-diagram.txt" }] == syn_drawing
 }
 
+test "each exercise is exported under its own name" {
+  run_as_written()
+  (name, exported) = each(
+    ("lab1.1", "lab1.1-diagram.txt"),
+    ("lab1.2", "lab1.2-diagram.txt"),
+    ("lab1.3.ladder", "lab1.3-diagram.txt"),
+    ("notes.txt", "notes-diagram.txt"),
+    ("tcp", "tcp-diagram.txt"),
+    ("tcp.ladder.txt", "tcp.ladder-diagram.txt"),
+    ("tcp.txt.ladder", "tcp.txt-diagram.txt"),
+  )
+
+  Env.arguments = [name]
+  Stdin.after(1s, "a sends SYN to b{export}{quit}{discard}")
+  expect main() == 0 and Fs.files.keys() == [exported]
+  expect Fs.files[exported] == syn_drawing
+}
+
 test "an export never replaces the sentences" {
   run_as_written()
   Env.arguments = ["tcp.ladder", "--out", "./tcp.ladder"]
