@@ -5,7 +5,16 @@ import io
 pub data Places { name: Text, text: Path, drawing: Path }
 
 // Returns the name to export to, such as tcp-diagram.txt for tcp.ladder.
-pub fn drawing_name(text_name: Str) -> Text { "{text_name.cut_last('.').0}-diagram.txt" }
+pub fn drawing_name(text_name: Str) -> Text {
+  // Nothing else is dropped, so two names only share an export if they differ in just these
+  // endings.
+  claim any ending in ["", ".ladder", ".txt"] {
+    result.strip_suffix("-diagram.txt") is some(kept)
+      and text_name.bytes == kept.bytes + ending.bytes
+  }
+
+  "{text_name.cut_last('.').0}-diagram.txt"
+}
 
 // Returns the sentences in a file's contents. Their lines end in LF, whatever wrote the file.
 pub fn sentences(contents: Str) -> Text { contents.trim_prefix("\u{feff}").replace("\r\n", "\n") }
