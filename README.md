@@ -44,6 +44,8 @@ If the file holds something other than what the editor last read or wrote there,
 
 Ctrl-D and Ctrl-R each work only in their own question. So if you type or paste on without seeing a question, no work is lost.
 
+The export's name drops a final `.ladder` or `.txt`, and keeps any other ending, so lab1.2 exports to lab1.2-diagram.txt. `hello`, `hello.txt` and `hello.ladder` still share an export, as do files of one name in different folders.
+
 `tmp/main hello.ladder --print` prints the drawing without opening the editor. It exits with 1 if a line is flagged, and with 2 if it can't read the file.
 
 ## Sentences
@@ -160,7 +162,7 @@ These hold for every text. They take each line's meaning as given, and say which
 - **Labels.** Each arrow has its sentence's label, with its number if it's a later copy. Every label has room for its full width beside a lifeline, clear of the sloping parts of the arrows. The columns are spread so that the machines' names don't touch, though measuring those names is only tested.
 - **The highlight.** For a line that has an arrow, what's chosen for the highlight is all that the line draws, and nothing of another line's. The editor's diagram always matches its text.
 - **Saving.** A save writes the whole text to its own file, and only counts if it succeeded. Unless you pressed Ctrl-R to replace the file, it first checks that the file is missing, or holds what the editor last read or wrote. A save that fails tries to make a `.unsaved` copy, which never replaces a file. That the copy holds your text is only tested.
-- **Exporting.** An export writes nothing but the current drawing, and first checks that its file isn't the sentences. That it does write the file is only tested. Only a save, an export or a `.unsaved` copy ever writes a file.
+- **Exporting.** An export writes nothing but the current drawing, and first checks that its file isn't the sentences. The name that's worked out for it keeps all of the file's name, apart from a final `.ladder` or `.txt`. That those are dropped, that the export uses that name and that it does write the file are only tested. Only a save, an export or a `.unsaved` copy ever writes a file.
 - **Quitting.** The editor only chooses to quit once it has found nothing unsaved, or on the Ctrl-D that discards the changes.
 
 The proofs say nothing of a run that panics or never ends. They would also allow a line to be flagged needlessly, even a wait that has a timeout. And they would allow a message to leave later than it could, or `at`, `meanwhile` or a wait's timeout to give the wrong time.

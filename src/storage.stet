@@ -6,14 +6,14 @@ pub data Places { name: Text, text: Path, drawing: Path }
 
 // Returns the name to export to, such as tcp-diagram.txt for tcp.ladder.
 pub fn drawing_name(text_name: Str) -> Text {
-  // Nothing else is dropped, so two names only share an export if they differ in just these
-  // endings.
+  // Two names only share an export if they differ in just these endings.
   claim any ending in ["", ".ladder", ".txt"] {
     result.strip_suffix("-diagram.txt") is some(kept)
       and text_name.bytes == kept.bytes + ending.bytes
   }
 
-  "{text_name.cut_last('.').0}-diagram.txt"
+  stem = text_name.strip_suffix(".ladder") else text_name.trim_suffix(".txt")
+  "{stem}-diagram.txt"
 }
 
 // Returns the sentences in a file's contents. Their lines end in LF, whatever wrote the file.
