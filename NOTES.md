@@ -15,11 +15,6 @@
       a replies with z
       z is lost
 
-- **Should a huge delay of a copy that never leaves flag its message's line too?** It does, since a
-  retried line is already too far in the future if a needless try would be. So `copy 2 of data is
-  delayed by 9223372036854775807` takes a retried `data` out of the drawing. The alternative is to
-  count only the tries that are made, which would change how some texts with no delay are flagged.
-
 ## Rules that must always hold
 1. Time only runs downward: nothing is drawn above something that happened earlier.
 2. No reply leaves before the message that it answers arrives, nor before what its machine went to
@@ -92,6 +87,7 @@
 - A line with `retry every` is too far in the future if any try or timer would be, even if it's
   answered sooner. So is an answering line, if its answer to any try would be.
 - If delays make a time too large, it's the message's line that's flagged, as with a large `takes`.
+  That includes the delay of a try that an answer keeps from leaving.
 - A delay is a line of its own, with nothing after its number. `gets delayed` isn't understood.
 - A line with a verb isn't a delay if its number is above 9223372036854775807. If it then sends or
   replies, it's flagged for a delay inside a name.
@@ -110,5 +106,6 @@
   isn't noticed. If the file can't be read, the save fails.
 - After a failed save the text counts as unsaved until a save succeeds, even if it has no changes.
   Each failure makes its own copy: NAME.unsaved, then NAME.unsaved2 and so on.
-- If a signal or a closed terminal ends the editor, unsaved text goes to a new file, NAME.unsaved, in
-  the working folder. If that fails, it's printed.
+- Quitting with no changes doesn't look at the file, so it doesn't ask even if that has been deleted.
+- If SIGHUP, SIGINT, SIGQUIT, SIGTERM or a closed terminal ends the editor, unsaved text goes to a new
+  file, NAME.unsaved, in the working folder. If that fails, it's printed. No other signal keeps it.

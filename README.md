@@ -145,7 +145,9 @@ To see what happens if a message is only late, change `ack is lost` to `ack is d
 
 The message leaves when it would have, keeps its label, and travels that much longer than its line says. The number is a whole number from 0.
 
-A delay names its message just as a loss does, applies wherever its line is, and is flagged where that loss would be. It means the first copy, unless it begins with `copy 2 of` or `every copy of`, and it highlights the copies that it names. Several delays of one copy add up, and a later copy may overtake it. A copy that's also lost ends halfway through its longer time, rounded up. A delay isn't a loss for the rule on timers.
+A delay names its message just as a loss does, applies wherever its line is, and is flagged where that loss would be. It means the first copy, unless it begins with `copy 2 of` or `every copy of`, and it highlights the copies that it names. Several delays of one copy add up, and a later copy may overtake it. A copy that's also lost ends halfway through its longer time, rounded up.
+
+A delay isn't a loss for the rule on timers. So a delayed request, unlike a lost one, needs its answer written above a timed wait for that answer. Otherwise the wait is flagged, or takes an earlier message of that name.
 
 A delay needs its own line, so `b replies with nak is delayed by 3` is flagged.
 
@@ -170,10 +172,11 @@ The proofs say nothing of a run that panics or never ends. They would also allow
 **Checked at run time.** Each time a label is drawn, the program checks that it covers nothing else.
 
 **Only tested.**
-- Understanding a line, by writing out generated sentences and reading them back, and which lines are mistakes.
+- Understanding a line, by writing out generated sentences and reading them back, which lines can be read as a loss or a delay, and which are mistakes, such as for a delay or a retry inside a name.
 - That the loss or delay of a copy is flagged if it never leaves.
 - That a closing `to` before a machine that's only on the `machines` line is flagged, and that one before any other name stays in the label, against a model.
 - Whether a timed wait for a name acts as a timer, against a model of the rule, and that none times out after a message that no line has had. The model lets a line go without its timer only if it sends and is flagged, and each of its losses is written below a flagged line that would send the same name.
+- That moving a loss to its message's line, or just below it, changes no timer. NOTES.md has the exceptions.
 - That each event happens at exactly the right time, including `at`, `meanwhile`, the length of a timeout, that a wait ends with the earliest copy to arrive and that answering lines don't wait for each other, against a model that goes tick by tick.
 - Painting the characters. The tests follow every arrow through generated drawings, check each name, mark and stroke, and compare the screen with the export wherever it's scrolled.
 - Finding the caret's line, the highlight on a line that sends nothing, which strokes light up, scrolling, editing, telling whether the text is unsaved, and keeping it after a signal or a closed terminal.

@@ -1,4 +1,5 @@
 # Reviews
+Nothing below is still open. The ticket "Five faults that give no warning" fixed the bug, questions 2 and 3 of the first review, and 1 to 3 of the second. The owner settled the others as the program stands.
 
 ## 2027-01-07, after "Late, not lost" (e10dad9)
 I found one bug.
