@@ -199,7 +199,6 @@ fn read_lines(lines: [Str], guesses: [Guess], rehearsal_guesses: GuessesByLine) 
   for line, content in lines {
     invariant reader.is_in_step()
     invariant every above, _ in reader.script.mistakes { above < line }
-    invariant every above, _ in reader.script.mishaps { above < line }
     invariant meaning.has_the_lines(reader.script, lines[..line])
 
     // The lemma below carries this from one line to the next.

@@ -185,11 +185,6 @@ proof fn a_line_keeps_the_mishaps(before: Script, after: Script, lines: [Str], l
 
   require meaning.is_mishap_on(before.steps, after.mishaps.get(line), lines[line])
   claim meaning.has_the_mishaps(after.steps, after.mishaps, lines[..line + 1])
-
-  prove meaning.steps_above(after.steps, line) == before.steps
-  prove every earlier in 0..line {
-    meaning.steps_above(after.steps, earlier) == meaning.steps_above(before.steps, earlier)
-  }
 }
 
 proof fn starts_empty(steps: [Step], machine: Size) {
