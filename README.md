@@ -42,7 +42,7 @@ give this drawing, in which `X` is a loss and `+` is a crossing.
 
 If the file holds something other than what the editor last read or wrote there, or has appeared since it started, a save asks first. Ctrl-R replaces it, `n` makes the save fail, and Escape goes back. A deleted file is just written again. When a save fails, the text goes to a new file in the working folder, such as hello.ladder.unsaved, and the editor stays open. The save on quitting does the same.
 
-Ctrl-D and Ctrl-R each work only in their own question. So if you type or paste on without seeing a question, no work is lost.
+Ctrl-D and Ctrl-R each work only in their own question. So no text that you type or paste can discard your changes, or replace another program's.
 
 The export's name drops a final `.ladder` or `.txt`, and keeps any other ending, so lab1.2 exports to lab1.2-diagram.txt. `hello`, `hello.txt` and `hello.ladder` still share an export, as do files of one name in different folders.
 
