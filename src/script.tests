@@ -205,7 +205,7 @@ test "a loss or a delay that would change which message it names is read in the 
   expect script.mistakes.keys() == [6] and script.mishaps[7].message == 0
 }
 
-// NOTES.md has an open question about this text.
+// This is the second exception to the rule in NOTES.md on where a loss is written.
 test "a loss starts no timer that would turn a reply toward a message that takes it over" {
   above = "b sends x to c\na sends y to c\nc answers x with z"
   below = "c waits for x, timeout 6\nc replies\na replies with z"
