@@ -53,11 +53,32 @@ test "each flag is on its own line, and says what's wrong" {
     ]
 }
 
+test "a line that's nearly a loss or a delay is flagged, and changes nothing" {
+  general = "Write a sentence such as 'client sends hello to server' or 'hello is lost'."
+  (line, flag) = each(
+    ("x gets delayed by 2", general),
+    ("x is lost today", general),
+    ("y is lost is lost", general),
+    ("y is lost is delayed by 2", general),
+    ("y is delayed by 2", "No line above sends y."),
+  )
+
+  expect flags(["a sends x to b", line]) == [(1, flag)]
+  expect events(["a sends x to b", line]) == ["x a>b 0-1"]
+}
+
 test "an arrow runs from the row where it leaves to the row where it arrives or is lost" {
   expect Diagram.new(exchange).arrows.values() == [
     Arrow { id: CopyId { step: 0 }, from: 0, to: 1, first_row: 0, last_row: 3 },
     Arrow { id: CopyId { step: 1 }, from: 1, to: 0, first_row: 4, last_row: 5 },
   ]
+}
+
+test "a machine that's listed twice has one column, under its first spelling" {
+  lines = ["machines c, A, a, b", "a sends x to B"]
+  diagram = Diagram.new(lines.join("\n"))
+  expect diagram.columns.size == 3 and diagram.script.machines == ["c", "A", "b"]
+  expect flags(lines).is_empty() and events(lines) == ["x A>b 0-1"]
 }
 
 // Lists what's drawn at each time, as in "x a>b 0-1", "y b>a 1-2 lost" and "a times out 5".
@@ -274,6 +295,13 @@ test "a line that ends like a loss is still a reply if it names no message above
     == ["query client>DNS 0-1", "reply DNS>client 1-2 lost"]
 }
 
+test "a line with a verb isn't a delay if its number is too large" {
+  lines = [query, "DNS replies with DNS answers", "DNS answers is delayed by 9223372036854775808"]
+  expect events(lines) == ["query client>DNS 0-1", "DNS answers DNS>client 1-2"]
+  expect flags(lines) is [(2, why)]
+    and why.starts_with("'delayed by 9223372036854775808' is inside a name.")
+}
+
 const instant = "a sends x to b, takes 0, lost, retry every 2"
 
 test "a message that nobody answers is tried three times, which isn't flagged" {
@@ -407,6 +435,29 @@ test "only the first reply stops the retries, and any other answer has one copy"
   drawn = unflagged_events(["a sends x to b, retry every 4", first, second])
   expect drawn.filter(event => event.starts_with("z")) == ["z b>a 1-2"]
   expect drawn.last() == "a gives up 12"
+}
+
+test "a stuck reply is still the answering line, so a later reply stops nothing" {
+  lines = [
+    "a sends x to b, retry every 4, tries 2",
+    "b sends q to c",
+    "c replies with r, lost",
+    "b answers x with y",
+    "b times out after 1",
+    "b answers x with z",
+  ]
+
+  expect flags(lines) == [(3, "b waits for r (line 3), which is lost, with no timeout.")]
+  expect events(lines) == [
+    "x a>b 0-1",
+    "q b>c 1-2",
+    "r c>b 2-3 lost",
+    "b times out 2",
+    "z b>a 2-3",
+    "a times out 4",
+    "x (2) a>b 4-5",
+    "a gives up 8",
+  ]
 }
 
 test "an answer that comes after the sender gave up still ends a wait" {
@@ -620,6 +671,16 @@ test "an answer that overtakes a delayed one stops the retries" {
     "ack (2) server>client 8-10",
     "next client>server 10-11",
   ]
+}
+
+test "an answer's 'after' holds for every copy, and its delay only for the first" {
+  lines: List<Text> = [
+    "a sends x to b, retry every 4",
+    "b replies with y, after 2",
+    "y is delayed by 3",
+  ]
+  expect unflagged_events(lines)
+    == ["x a>b 0-1", "y b>a 3-7", "a times out 4", "x (2) a>b 4-5", "y (2) b>a 7-8"]
 }
 
 // The third try would have arrived at 14, before the first.

@@ -212,5 +212,16 @@ test "--print reports flagged lines in order" {
   expect main() == 1 and Stderr.bytes.starts_with("ladder: line 2: b waits for SYN")
 }
 
+test "--print takes no --out" {
+  run_as_written()
+  Env.arguments = ["t.ladder", "--print", "--out", "o.txt"]
+  Fs.files["t.ladder"] = copy "a sends SYN to b".bytes
+  expect main() == 2 and Fs.files.keys() == ["t.ladder"] and Stdout.out.is_empty()
+
+  // The real log is standard error.
+  expect Log.lines
+    == ["ladder: --print writes to standard output, so it takes no --out (see --help)"]
+}
+
 // Otherwise tcp.v1.ladder and tcp.v2.ladder would replace each other's drawings.
 expect storage.drawing_name("tcp.v2.ladder") == "tcp.v2-diagram.txt"

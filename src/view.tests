@@ -286,6 +286,15 @@ test "quitting with unsaved changes asks first" {
   expect tester.session.has_quit() and Fs.files.has("a.ladder") == (answer == "y")
 }
 
+test "quitting with no changes doesn't ask or write, even if the file has been deleted" {
+  Fs.files["a.ladder"] = copy "# old".bytes
+  var tester = Tester.new("# old")
+  _ = tester.press("")
+  io.remove("a.ladder")
+  _ = tester.press(quit)
+  expect tester.session.has_quit() and Fs.files.is_empty()
+}
+
 test "a save that fails says so, and doesn't quit" {
   Fs.free_bytes = 0
   var tester = Tester.new("")
@@ -356,6 +365,16 @@ test "F1 lists the sentences, and Esc goes back to the text" {
   expect tester.press("\x1bOP").text().contains("client waits for reply, timeout 8")
   expect not tester.press(escape).text().contains("timeout 8")
   expect tester.press("# hi").text().contains("# hi")
+}
+
+test "Esc leaves the lone diagram, F1 closes its own list, and an export counts the flags" {
+  var tester = Tester.new("a sends x to b\ny is lost\nz is lost")
+  editing = tester.press("").text()
+  expect not tester.press("\t").text().contains("y is lost")
+  expect tester.press(escape).text() == editing
+  expect tester.press("\x1bOP").text().contains("What you can write")
+  expect tester.press("\x1bOP").text() == editing
+  expect tester.press(export).text().contains("Exported to a.txt, with 2 lines flagged.")
 }
 
 test "F1 gives the phrases for retries and delays, and fits 80 by 24" {
