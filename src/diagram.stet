@@ -5,6 +5,7 @@ import extra/tui
 import ./columns { Column, Side }
 import ./copies { Flight }
 import ./meaning
+import ./reader
 import ./schedule { Outcome }
 import ./script { Mishap, Script, Step }
 import ./sentence { WhichCopies }
@@ -87,7 +88,7 @@ pub fn Diagram.new(text: Str) -> Diagram {
   claim every _, its in result.captions { has_room(its, result.columns) }
   claim every _, arrow in result.arrows { slopes_between_bands(arrow, result.columns) }
 
-  parsed = script.read(text)
+  parsed = reader.read(text)
   outcomes = schedule.schedule(parsed.steps, parsed.machines.size)
   rows = timeline.rows(outcomes)
   arrows = find_arrows(parsed.steps, rows)

@@ -1,4 +1,5 @@
 // Checks that it makes no difference to the timers where a loss is written.
+import ./reader
 import ./script { Script }
 import ./stories { AckStory, AnswerStory, CopyStory, ProxyStory, RetryStory }
 
@@ -7,7 +8,7 @@ type Place = where_it_was | on_its_message | just_below_its_message
 // Moves each loss that has a line of its own to the next of `places`. Only a first copy can be lost
 // on its message's line.
 fn with_losses_moved(text: Str, places: [Place]) -> Text {
-  parsed = script.read(text)
+  parsed = reader.read(text)
   var lines = text.lines().map(line => copy line), below = List.filled(lines.size, Text())
   for line, mishap in parsed.mishaps {
     place = places[line % places.size]
@@ -29,7 +30,7 @@ fn is_told_to_move_a_loss(parsed: Script) -> Bool {
 }
 
 fn check_moved_losses(text: Str, places: [Place]) {
-  (before, after) = (script.read(text), script.read(with_losses_moved(text, places)))
+  (before, after) = (reader.read(text), reader.read(with_losses_moved(text, places)))
   if is_told_to_move_a_loss(before) or is_told_to_move_a_loss(after) { return }
   expect after.steps.map(step => step.trigger) == before.steps.map(step => step.trigger)
   expect after.mistakes.values() == before.mistakes.values()

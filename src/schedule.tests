@@ -1,9 +1,10 @@
+import ./reader
 import ./sentence
 import ./stories
 
 // Describes each step, as in "0-3" for a message or "5!" for a wait that timed out.
 fn times(lines: [Str]) -> Text {
-  parsed = script.read(lines.join("\n"))
+  parsed = reader.read(lines.join("\n"))
   expect parsed.mistakes.is_empty()
   schedule(parsed.steps, parsed.machines.size).map(outcome => describe(outcome)).join(" ")
 }
@@ -270,7 +271,7 @@ fn tick_by_tick(steps: [Step], requests: Map<Size, Size>) -> Map<Size, Played> {
 }
 
 fn check_times(text: Str) {
-  parsed = script.read(text)
+  parsed = reader.read(text)
   steps = parsed.steps
   expected = tick_by_tick(steps, answering_lines(text.lines(), steps))
   for index, outcome in schedule(steps, parsed.machines.size) {

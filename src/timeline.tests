@@ -1,8 +1,8 @@
-import ./script
+import ./reader
 import ./stories
 
 fn rows_for(text: Str) -> List<Row> {
-  parsed = script.read(text)
+  parsed = reader.read(text)
   rows(schedule.schedule(parsed.steps, parsed.machines.size))
 }
 
@@ -52,7 +52,7 @@ test "an answer in the same tick doesn't stop the copy that it answers" {
 
 test "a message leaves below every arrival that it waits for" (lines: List<stories.Line>) {
   text = stories.text(lines)
-  steps = script.read(text).steps
+  steps = reader.read(text).steps
   var arrived = Set<Size>()
   for row in rows_for(text) {
     if row.content is :event(id, :arrival) { _ = arrived.add(id.step) }

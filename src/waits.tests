@@ -1,6 +1,7 @@
 // Checks what lines wait for. The models here follow README.md's words, and look back over all the
 // lines above instead of keeping track as the reader does.
 import ./diagram { Diagram }
+import ./reader
 import ./schedule { Outcome }
 import ./script { Script, Step }
 import ./sentence { Action }
@@ -62,7 +63,7 @@ fn actions_of(text: Str, steps: [Step]) -> List<Action> {
 }
 
 fn check_replies(text: Str) {
-  parsed = script.read(text)
+  parsed = reader.read(text)
   steps = parsed.steps
   is_reply = actions_of(text, steps).map(action => action.deed is :reply(..))
 
@@ -117,7 +118,7 @@ fn last_message(steps: [Step], actions: [Action], now: Size, sender: Size? = non
 }
 
 fn check_plain_lines(text: Str) {
-  steps = script.read(text).steps
+  steps = reader.read(text).steps
   actions = actions_of(text, steps)
   is_implied = actions.map(action => action.start is :unstated)
   for now, step in steps {
@@ -305,7 +306,7 @@ fn takes_over(text: Str, wait: TimedWait, lost: Size) -> Bool {
     "{wait.machine} times out after {wait.limit}"
   }
 
-  with_timer = script.read(lines.join("\n"))
+  with_timer = reader.read(lines.join("\n"))
   outcomes = schedule.schedule(with_timer.steps, with_timer.machines.size)
   with_timer.steps.any(step => step.line == lost)
     and not lost_lines(with_timer.steps, outcomes).has(lost)
@@ -349,7 +350,7 @@ fn timed_waits(text: Str, parsed: Script) -> List<TimedWait> {
 // NOTES.md. This returns the losses that started no timer for that reason, which may only happen on
 // a line that sends and is flagged.
 fn check_timers(text: Str) -> List<Size> {
-  parsed = script.read(text)
+  parsed = reader.read(text)
   var ignored = List<Size>()
   for wait in timed_waits(text, parsed) {
     trigger = parsed.steps.first_where(step => step.line == wait.line)?.trigger
@@ -376,7 +377,7 @@ fn check_timers(text: Str) -> List<Size> {
 }
 
 fn check_timed_waits(text: Str) {
-  waits = timed_waits(text, script.read(text))
+  waits = timed_waits(text, reader.read(text))
   for lost in check_timers(text) {
     expect waits.any(wait => wait.losses.has(lost) and takes_over(text, wait, lost))
   }
@@ -498,12 +499,12 @@ test "capitals make no difference to what a line waits for" (
   story: ProxyStory,
   is_loud: [Bool; 40],
 ) {
-  usual = script.read(stories.proxy_text(story))
+  usual = reader.read(stories.proxy_text(story))
   lines = List.filled_by(story.size, at => {
     if is_loud[at] { story[at].text.upper_ascii() } else { copy story[at].text }
   })
 
-  mixed = script.read(lines.join("\n"))
+  mixed = reader.read(lines.join("\n"))
   expect mixed.mistakes.keys() == usual.mistakes.keys() and mixed.mishaps == usual.mishaps
   expect mixed.steps.map(step => step.trigger) == usual.steps.map(step => step.trigger)
 }
@@ -513,7 +514,7 @@ test "a reply, a wait, a loss or a delay is only a mistake if no line above send
   lines: List<stories.Line>,
 ) {
   text = stories.text(lines)
-  parsed = script.read(text)
+  parsed = reader.read(text)
   contents = text.lines()
   for at, line in lines {
     (receiver, label): (Machine?, Name?) = match line {

@@ -1,5 +1,5 @@
 // What the reader's records say about the steps so far, for the proof of `read`.
-part of script
+part of reader
 
 spec fn Reader.is_in_step(self) -> Bool {
   @inboxes.size == @script.machines.size

@@ -1,3 +1,6 @@
+import ./sentence { Fate }
+import ./words { Ticks }
+
 fn last_trigger(lines: [Str]) -> Trigger {
   script = read(lines.join("\n"))
   expect script.mistakes.is_empty()
