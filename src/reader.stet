@@ -3,9 +3,9 @@ part proofs/reader
 
 import unicode
 import ./meaning
-import ./rehearsal { Rehearsal }
 import ./script { Delay, Message, Mishap, Script, Step, Trigger }
 import ./sentence { Action, NamedMishap, Packet, WhichCopies, Wording }
+import ./timers { Timers }
 import ./words { Mistake }
 
 // What the lines so far have sent to one machine.
@@ -25,8 +25,6 @@ type Inbox {
 // A message that came back from a machine, and the last request to that machine above it.
 data Fetch { request: Size, response: Size }
 
-type LossesByMessage = Map<Size, List<WhichCopies>>
-
 type Reader {
   script: Script = Script {},
   inboxes: List<Inbox> = [],
@@ -36,89 +34,27 @@ type Reader {
   // By sender and recipient. A request is any message that isn't a reply.
   last_messages: Map<(Size, Size), Size> = Map(),
   last_requests: Map<(Size, Size), Size> = Map(),
-  // By sender.
-  last_sent: Map<Size, Size> = Map(),
-  // The messages that a line has waited for with no timeout.
-  waited_for: Set<Size> = Set(),
-  // By message.
-  last_timed_waits: Map<Size, Size> = Map(),
+  // By the retried message that each one answers.
   answering_steps: Map<Size, Size> = Map(),
-  rehearsal: Rehearsal = Rehearsal.new(),
-  unapplied_losses: LossesByMessage = Map(),
-  // The last message that the lines so far have lost.
-  last_lost: Size? = none,
-  // By line. The first are for whether a loss starts a timer, and the others for the rehearsal.
-  guesses: [Guess],
-  rehearsal_guesses: GuessesByLine,
-  last_guessed_lost: Size? = none,
-  last_guessed_to_add_messages: Size? = none,
-  // How many steps are above the last wait that went by the guesses.
-  steps_in_doubt: Size = 0,
-  // Set when a line below that wait loses one of them.
-  has_late_loss: Bool = false,
+  timers: Timers,
 }
 
-// Whether a line's message will have been lost by the end of the text, and whether that may start a
-// timer that adds a message to the script.
-table Guess  | is_lost: Bool | adds_messages: Bool {
-  // Hoping for a loss lets a whole chain of resends settle in one reading.
-  unread     | true          | true
-  not_lost   | false         | false
-  lost       | true          | true
-  // A message that a timer added took over its loss. Timers that add none can still go by it.
-  taken_over | true          | false
-  ruled_out  | false         | false
-}
-
-// A guess never goes back to an earlier value, so rereading comes to an end.
-table Guess.revised(self, is_lost: Bool) -> Guess {
-  :ruled_out  | _     => :ruled_out
-  :taken_over | _     => :taken_over
-  :lost       | false => :taken_over
-  _           | false => :not_lost
-  _           | true  => :lost
-}
-
-// The rehearsal needs to know when a message arrives, and so which of its copies are lost or
-// delayed.
-data CopyGuesses { losses: Map<WhichCopies, Guess> = Map(), delays: Map<Delay, Guess> = Map() }
-
-type GuessesByLine = Map<Size, CopyGuesses>
-
-// Whether a wait ran out depends on the losses and delays, wherever they're written. So a text that
-// needs the rehearsal is read again if that had the wrong ones.
+// The timers may need the text to be read more than once. Their file says why.
 pub fn read(text: Str) -> Script {
   claim meaning.is_reading_of(result, text.lines())
 
   lines = text.lines()
-  var guesses = Map<Size, CopyGuesses>()
+  var timers = Timers.for_first_reading(lines.size)
   loop {
-    (found, rehearsed) = settle_timers(lines, guesses)
-    if rehearsed.has_the_mishaps_of(found.steps) { return found }
-    if not revise_copies(edit guesses, found.steps) { return found }
+    reader = read_lines(lines, timers)
+    timers = reader.timers.for_next_reading(reader.script.steps) else return reader.script
   }
 }
 
-// A timed wait can depend on a loss that's written below it, and which message that loss names
-// depends on the lines in between. A text like that is read until the guesses about it are right.
-fn settle_timers(lines: [Str], rehearsal_guesses: GuessesByLine) -> (Script, Rehearsal) {
-  claim meaning.is_reading_of(result.0, lines)
-
-  first = read_lines(lines, List.filled(lines.size, Guess.not_lost), rehearsal_guesses)
-  if not first.has_late_loss { return (first.script, first.rehearsal) }
-
-  var guesses = List.filled(lines.size, Guess.unread)
-  loop {
-    reader = read_lines(lines, guesses, rehearsal_guesses)
-    if revise(edit guesses, reader.script.steps) { continue }
-    if not rule_out(edit guesses, reader.script.steps) { return (reader.script, reader.rehearsal) }
-  }
-}
-
-fn read_lines(lines: [Str], guesses: [Guess], rehearsal_guesses: GuessesByLine) -> Reader {
+fn read_lines(lines: [Str], take timers: Timers) -> Reader {
   claim meaning.is_reading_of(result.script, lines)
 
-  var reader = Reader { guesses, rehearsal_guesses }
+  var reader = Reader { timers }
   for line, content in lines {
     invariant reader.is_in_step()
     invariant every above, _ in reader.script.mistakes { above < line }
@@ -184,96 +120,6 @@ fn apply_mishaps(edit steps: [Step], mishaps: Map<Size, Mishap>) {
   }
 }
 
-// Returns true if none of the message's copies can get through. While the lines are being read, the
-// losses that have lines of their own are in `unapplied`, and not yet in the steps.
-fn is_lost(steps: [Step], message: Size, unapplied: LossesByMessage) -> Bool {
-  count_survivors(steps, message, unapplied) == 0
-}
-
-// Returns how many copies would get through if every try were made.
-fn count_survivors(steps: [Step], index: Size, unapplied: LossesByMessage) -> Int {
-  message = steps[index].message else panic("only a message can be lost")
-  count: Int = match message.repeats {
-    :once => 1
-    :retried(retry) => retry.tries
-    // With nothing to answer, it's only lost if a line says so, like any reply that's never sent.
-    :answering(request) => max(count_survivors(steps, request, unapplied), 1)
-  }
-
-  more: [WhichCopies] = if unapplied.get(index) is some(losses) { losses } else { [] }
-  var survivors = 0
-  for nth in 0..count {
-    if not message.loses(nth) and not more.any(which => which.includes(nth)) { survivors += 1 }
-  }
-
-  survivors
-}
-
-// Returns true if any guess now says something else.
-fn revise(edit guesses: [Guess], steps: [Step]) -> Bool {
-  var has_changed = false
-  for index, step in steps {
-    if step.message is none { continue }
-    guess = guesses[step.line]
-    revised = guess.revised(is_lost(steps, index, Map()))
-    if revised.is_lost != guess.is_lost or revised.adds_messages != guess.adds_messages {
-      has_changed = true
-    }
-
-    guesses[step.line] = revised
-  }
-
-  has_changed
-}
-
-fn revise_copies(edit guesses: GuessesByLine, steps: [Step]) -> Bool {
-  var has_changed = false
-  for step in steps {
-    message = step.message else continue
-    if message.losses.is_empty() and message.delays.is_empty() and not guesses.has(step.line) {
-      continue
-    }
-
-    edit known = guesses.get_or_insert(step.line, CopyGuesses {})
-    if revise_each(edit known.losses, message.losses) { has_changed = true }
-    if revise_each(edit known.delays, message.delays) { has_changed = true }
-  }
-
-  has_changed
-}
-
-// A delay is guessed at just as a loss is, so for that `:lost` means that it applies.
-fn revise_each<T: Key + Plain>(edit known: Map<T, Guess>, found: [T]) -> Bool {
-  for mishap in found { _ = known.get_or_insert(mishap, :not_lost) }
-  real = Set.of(found)
-  var has_changed = false
-  for mishap, edit guess in known {
-    revised = guess.revised(real.has(mishap))
-    if revised != guess { has_changed = true }
-    guess = revised
-  }
-
-  has_changed
-}
-
-fn expected_mishaps<T: Key + Plain>(known: Map<T, Guess>) -> List<T> {
-  known.filter_map((mishap, guess) => if guess is :lost { mishap } else { none })
-}
-
-// Once the other guesses have settled, no timer may go by a loss that has stayed with another
-// message. Returns true if there was one.
-fn rule_out(edit guesses: [Guess], steps: [Step]) -> Bool {
-  var has_changed = false
-  for index, step in steps {
-    if guesses[step.line] is :taken_over and not is_lost(steps, index, Map()) {
-      guesses[step.line] = :ruled_out
-      has_changed = true
-    }
-  }
-
-  has_changed
-}
-
 fn Reader.read_line(edit self, line: Size, content: Str) {
   proved require @is_in_step() and not @script.mishaps.has(line)
   claim @is_in_step() and identical(@script.mistakes, old @script.mistakes)
@@ -319,19 +165,9 @@ fn Reader.declare(edit self, names: [Text]) {
 
 fn Reader.add_mishap(edit self, line: Size, mishap: Mishap) {
   @script.mishaps[line] = mishap
-  if mishap.fate is not :lost { return }
-
-  _ = @unapplied_losses.get_or_insert(mishap.message, []).push_unique(mishap.which)
-  @note_if_lost(mishap.message)
-
-  // With a copy fewer to answer, the only answer that would have got through may be gone.
-  if @answering_steps.get(mishap.message) is some(answers) { @note_if_lost(answers) }
-}
-
-fn Reader.note_if_lost(edit self, message: Size) {
-  if not is_lost(@script.steps, message, @unapplied_losses) { return }
-  @last_lost = max(message, @last_lost else message)
-  if message < @steps_in_doubt { @has_late_loss = true }
+  if mishap.fate is :lost {
+    @timers.note_loss(@script.steps, mishap, @answering_steps.get(mishap.message))
+  }
 }
 
 fn Reader.find_mishap(self, named: NamedMishap) -> Mishap? {
@@ -461,49 +297,25 @@ fn Reader.stated_trigger(edit self, action: Action) -> Trigger? {
     :meanwhile => :meanwhile
     :at(time) => :at(time)
     :arrival(name) => :arrivals([@find_received(action.machine, name).1])
-    :timeout(limit, some(name)) if not @waits_in_vain(action, name) =>
-      :timeout(limit, @find_received(action.machine, name).1)
-    :timeout(limit, _) => :timeout(limit, none)
+    :timeout(limit, some(name)) => :timeout(limit, @find_awaited(action, name))
+    :timeout(limit, none) => :timeout(limit, none)
   }
 }
 
-// Returns true if there's no new message of this name to wait for, and a loss explains why: that of
-// the machine's last message, or of any since. It fails if that loss may not start this timer.
-fn Reader.waits_in_vain(edit self, action: Action, name: Text) -> Bool {
+// Returns the message that a timed wait is for, or none if the wait acts as a timer.
+fn Reader.find_awaited(edit self, action: Action, name: Text) -> Size? {
   proved require @is_in_step()
 
-  machine = @machine_called(action.machine) else return false
-  sent = @last_sent.get(machine) else return false
-  meant = @last_received(machine, name)
-  if meant is some(index) and not @is_used_up(index) { return false }
-  if @last_lost is some(index) and index >= sent { return true }
-
-  @steps_in_doubt = @script.steps.size
-  is_lost_below = @last_guessed_lost is some(index) and index >= sent
-  if not is_lost_below { return false }
-
-  // With no message to wait for, the line is left out unless its timer runs.
-  adds_message = meant is none and action.deed is :send(..)
-  may_add_message = @last_guessed_to_add_messages is some(index) and index >= sent
-  if adds_message and not may_add_message {
-    fail Mistake {
-      message: "A timer's own message could take over the loss that this timeout needs. "
-        + "Move the loss above this line.",
+  if @machine_called(action.machine) is some(machine) {
+    meant = @last_received(machine, name)
+    if @timers.is_timer(@script.steps, machine, meant, sends: action.deed is :send(..)) {
+      return none
     }
+
+    if meant is not none { return meant }
   }
 
-  true
-}
-
-// A wait that ran out without the message doesn't use it up. Once a timed wait has had it, so have
-// all the later ones, and it's enough to look at the last.
-fn Reader.is_used_up(edit self, message: Size) -> Bool {
-  if @waited_for.has(message) { return true }
-  wait = @last_timed_waits.get(message) else return false
-  not @rehearsal.times_out(@script.steps[..wait + 1], step => {
-    known = @rehearsal_guesses.get(step.line) else return ([], [])
-    (expected_mishaps(known.losses), expected_mishaps(known.delays))
-  })
+  fail never_received(action.machine, name)
 }
 
 // A line that doesn't say when it happens follows from the last message to its machine. It may also
@@ -567,10 +379,10 @@ fn Reader.add_step(edit self, take step: Step, action: Action) {
   @note_pair()
   @note_answering()
   @note_name(action)
-  @note_for_timers()
+  @timers.note_last_step(@script.steps)
 }
 
-// This and the next five methods are about the step that was just added.
+// This and the next four methods are about the step that was just added.
 fn Reader.note_in_inboxes(edit self, action: Action) {
   proved require @has_just_added(action) and are_inboxes_of(@inboxes, all_but_last(@script.steps))
   claim are_inboxes_of(@inboxes, @script.steps) and @inboxes.size == old @inboxes.size
@@ -633,22 +445,6 @@ fn Reader.note_name(edit self, action: Action) {
   if action.deed is :reply(..) and key != sentence.usual_reply_label {
     @messages_by_key.get_or_insert(sentence.usual_reply_label, []).push(index)
   }
-}
-
-fn Reader.note_for_timers(edit self) {
-  index = @script.steps.size - 1
-  step = @script.steps[index]
-  match step.trigger {
-    :arrivals(awaited) => @waited_for.extend(awaited)
-    :timeout(_, some(awaited)) => @last_timed_waits[awaited] = index
-    :timeout(_, none) | :meanwhile | :at(_) => {}
-  }
-
-  if step.message is none { return }
-  @last_sent[step.machine] = index
-  @note_if_lost(index)
-  if @guesses[step.line].is_lost { @last_guessed_lost = index }
-  if @guesses[step.line].adds_messages { @last_guessed_to_add_messages = index }
 }
 
 // The lines after a wait follow from the message that it names.
@@ -744,7 +540,11 @@ fn Reader.find_received(self, machine_name: Str, name: Text?) -> (Size, Size) {
     return (machine, index)
   }
 
-  fail Mistake { message: "No line above sends {name else "anything"} to {machine_name}." }
+  fail never_received(machine_name, name)
+}
+
+fn never_received(machine_name: Str, name: Text?) -> Mistake {
+  Mistake { message: "No line above sends {name else "anything"} to {machine_name}." }
 }
 
 // Like `find_received`, for one sender's messages. No wait changes which of those is the last.
