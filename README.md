@@ -190,8 +190,9 @@ A text goes through these files in src/, in order.
 | File | What it works out |
 |-|-|
 | words, sentence | What each line says |
-| script | Which machines and messages it means |
-| schedule | When it happens. The script also asks this, through rehearsal, whether a wait ran out |
+| reader, with its parts names and inboxes | Which machines and messages it means, and what it waits for. The types of that answer are in script |
+| timers, rehearsal | Which waits act as timers, for the reader. The top of timers.stet says how |
+| schedule | When it happens |
 | copies | When each copy of a message leaves and arrives, for the schedule |
 | timeline, columns, diagram | The rows, the columns and the flags |
 | drawing | The characters, for both the screen and the export |
