@@ -59,8 +59,8 @@ pub spec fn is_lost_in(mishaps: Map<Size, Mishap>, message: Int, which: WhichCop
   }
 }
 
-// Each step is what one line says, in order. No action, loss or delay is left out unless it's a
-// mistake.
+// Each step is what one line says, in order. No line is left out unless it's blank, lists the
+// machines or is a mistake.
 pub spec fn has_the_lines(script: Script, lines: [Str]) -> Bool {
   Script { steps, mishaps, mistakes, .. } = script
   every step in steps {
@@ -74,7 +74,7 @@ pub spec fn has_the_lines(script: Script, lines: [Str]) -> Bool {
       every earlier in 0..later { steps[earlier].line < steps[later].line }
     }
     and every line, content in lines {
-      if sentence.parse(content) returns :action(_) | :mishap(_) {
+      if not (sentence.parse(content) returns :blank | :machines(_)) {
         mistakes.has(line) or mishaps.has(line) or any step in steps { step.line == line }
       }
     }

@@ -133,7 +133,6 @@ fn Reader.read_line(edit self, line: Size, content: Str) {
   match sentence.parse(content) {
     :blank => {}
     :machines(names) => @declare(names)
-    :mishap(name) => fail Mistake { message: "No line above sends {name}." }
     :action(action) => @act(line, action)
   }
 }

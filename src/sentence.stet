@@ -12,12 +12,7 @@ const max_tries = 99
 
 pub type CopyNumber = Int where 1 <= it <= max_tries
 
-pub type Sentence =
-  | blank
-  | machines(List<Text>)
-  // A loss or a delay that can't be read as anything else.
-  | mishap(name: Text)
-  | action(Action)
+pub type Sentence = blank | machines(List<Text>) | action(Action)
 
 // Only the lines above can tell whether "copy 2 of data" is a whole name, so this has it both ways.
 pub data NamedMishap { name: Text, copies_of: CopiesOf? = none, fate: Fate }
@@ -103,7 +98,10 @@ pub fn parse_mishap(line: Str) -> NamedMishap? {
   lower = line.lower_ascii()
   if not lower.contains("lost") and not lower.contains("delayed") { return none }
 
-  words = Words.new(line)
+  mishap_in(Words.new(line))
+}
+
+fn mishap_in(words: Words) -> NamedMishap? {
   end = words.size()
   if words.clause_size() < end { return none }
   (size, fate): (Size, Fate) = if end > 2 and words.has_any(end - 2, loss_phrases) {
@@ -124,31 +122,30 @@ pub fn parse(line: Str) -> Sentence {
 
   if words.find(verbs) is none {
     if words.accept_any(["machines", "machines:"]) { return :machines(read_machines(edit words)) }
-    if read_mishap_name(edit words) is some(name) { return :mishap(name) }
+    flag_attempted_mishap(edit words)
   }
 
   :action(read_action(edit words))
 }
 
-// Reads nothing if the line isn't a loss or a delay. One with a comma never is, since it may be an
-// action such as "when flight is delayed arrives, a sends x to b".
-fn read_mishap_name(edit words: Words) -> Text? {
-  if words.clause_size() < words.size() { return none }
-  if words.find(loss_phrases) is some(size) {
-    if size + 2 < words.size() { return none }
-    return words.read_name(size)
+// Fails with a more helpful flag if a line with no verb seems meant as a loss or a delay. Otherwise
+// it reads nothing. A line with a comma may still be an action, such as "when flight is delayed
+// arrives, a sends x to b".
+fn flag_attempted_mishap(edit words: Words) {
+  if words.clause_size() < words.size() { return }
+
+  // A line such as "x is lost today" gets the usual flag, which shows how to write a loss.
+  if words.find(loss_phrases) is some(at) and at + 2 < words.size() { return }
+  if mishap_in(words) is some(named) {
+    fail Mistake { message: "No line above sends {named.name}." }
   }
 
-  name = words.read_name(try words.find_last("is delayed"))
-
-  // With no "by", what comes next isn't a number, and the mistake says what to write.
+  // So if it's a delay, its ending is wrong. With no "by", what comes next isn't a number.
+  name_size = words.find_last("is delayed") else return
+  _ = words.read_name(name_size)
   _ = words.accept("is delayed by")
   _ = words.read_ticks("is delayed by")
-  if words.size() > 0 {
-    fail Mistake { message: "A delay ends with its number, as in 'is delayed by 3'." }
-  }
-
-  name
+  fail Mistake { message: "A delay ends with its number, as in 'is delayed by 3'." }
 }
 
 // Reads the first `size` tokens as "copy 2 of NAME" or "every copy of NAME", if they say that.

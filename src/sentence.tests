@@ -5,10 +5,8 @@ fn action(line: Str) -> Action {
   parsed
 }
 
-// For a line with no verb, which both parsers have to take for a loss or a delay.
 fn mishap(line: Str) -> (Text, CopiesOf?, Fate) {
   named = parse_mishap(line) else panic("not a loss or a delay")
-  expect parse(line) == :mishap(named.name)
   (named.name, named.copies_of, named.fate)
 }
 
@@ -46,12 +44,24 @@ test "a delay names its message just as a loss does" (ticks: Ticks) {
   expect parse_mishap("{name} is delayed by {ticks}")
     == parse_mishap("{name} is lost").map(loss => NamedMishap { ..loss, fate: :delayed(ticks) })
 
-  delay = reading("{name} is delayed by {ticks}").0
-  if reading("{name} is lost").0 is :mishap(whole) {
-    expect delay == :mishap(whole)
-  } else {
-    expect delay is not :mishap(..)
+  (loss_flag, delay_flag) = (reading("{name} is lost").1, reading("{name} is delayed by {ticks}").1)
+  if loss_flag.starts_with("No line above") or delay_flag.starts_with("No line above") {
+    expect delay_flag == loss_flag
   }
+}
+
+test "a loss or a delay with no verb and no message above is flagged with its whole name" {
+  (written, name) = each(
+    ("The reply", "reply"),
+    ("timeout at noon", "timeout at noon"),
+    (`The copy 2 of "data"`, "copy 2 of data"),
+    ("Every copy of the copy 2 of x", "Every copy of the copy 2 of x"),
+    ("flight is delayed by 3", "flight is delayed by 3"),
+    ("b retry every 3", "b retry every 3"),
+  )
+
+  ending = each("is lost", "gets lost.", "IS Delayed BY 03. # a queue")
+  expect mistake("{written} {ending}") == "No line above sends {name}."
 }
 
 test "a mistake in a delay says what to write" {

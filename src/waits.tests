@@ -266,6 +266,7 @@ fn lost_lines(steps: [Step], outcomes: [Outcome]) -> List<Size> {
 }
 
 fn timed_wait(parsed: Script, outcomes: [Outcome], lines: [Str], line: Size) -> TimedWait? {
+  if sentence.parse_mishap(lines[line]) is not none { return none }
   :action(action) = sentence.parse(lines[line]) else return none
   :timeout(limit, some(name)) = action.start else return none
   if action.deed is :send(to, _) and to == action.machine { return none }
