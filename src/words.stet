@@ -71,16 +71,11 @@ fn split_spaces(text: Str) -> (Str, Str) {
   unicode.split_prefix_where(text, char => char.is_space())
 }
 
-// The number of tokens that are left. The methods below count from the first of those.
-pub fn Words.size(self) -> Size { @tokens.size - @next }
-
-pub fn Words.is_comma(self, at: Int) -> Bool { @tokens.get(@next + at) is some(:comma) }
-
 // Returns true if the words of `phrase` come at this place, in any case.
-pub fn Words.has(self, at: Int, phrase: Str) -> Bool {
-  var place = @next + at
+fn has_phrase(tokens: [Token], first: Int, phrase: Str) -> Bool {
+  var place = first
   for keyword in phrase.words() {
-    some(:word(word)) = @tokens.get(place) else return false
+    some(:word(word)) = tokens.get(place) else return false
     if not word.equals_no_case_ascii(keyword) { return false }
     place += 1
   }
@@ -88,7 +83,30 @@ pub fn Words.has(self, at: Int, phrase: Str) -> Bool {
   true
 }
 
-pub fn Words.has_any(self, at: Int, phrases: [Str]) -> Bool {
+// Looks in the names that have been read for one of these phrases with a whole number after it, and
+// returns both.
+pub fn Words.find_numbered_in_names(self, phrases: [Str]) -> Text? {
+  for (start, end) in @names {
+    for place in start + 1..end {
+      digits = @tokens[place].digits() else continue
+      for phrase in phrases {
+        first = place - phrase.words().count()
+        if first >= start and has_phrase(@tokens, first, phrase) { return "{phrase} {digits}" }
+      }
+    }
+  }
+
+  none
+}
+
+// The number of tokens that are left. The methods below count from the first of those.
+pub fn Words.size(self) -> Size { @tokens.size - @next }
+
+pub fn Words.is_comma(self, at: Size) -> Bool { @tokens.get(@next + at) is some(:comma) }
+
+pub fn Words.has(self, at: Size, phrase: Str) -> Bool { has_phrase(@tokens, @next + at, phrase) }
+
+pub fn Words.has_any(self, at: Size, phrases: [Str]) -> Bool {
   phrases.any(phrase => @has(at, phrase))
 }
 
@@ -154,23 +172,7 @@ pub fn Words.read_name(edit self, count: Size) -> Text {
   name
 }
 
-// Looks in the names that have been read for one of these phrases with a whole number after it, and
-// returns both.
-pub fn Words.find_numbered_in_names(self, phrases: [Str]) -> Text? {
-  for (start, end) in @names {
-    for place in start + 1..end {
-      digits = @tokens[place].digits() else continue
-      for phrase in phrases {
-        first = place - phrase.words().count()
-        if first >= start and @has(first - @next, phrase) { return "{phrase} {digits}" }
-      }
-    }
-  }
-
-  none
-}
-
-pub fn Words.number(self, at: Int) -> u64? {
+pub fn Words.number(self, at: Size) -> u64? {
   some(:word(word)) = @tokens.get(@next + at) else return none
   word.to_u64()
 }
