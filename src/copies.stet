@@ -48,15 +48,15 @@ pub fn retried(message: Message, time: Ticks, retry: Retry) -> Sending? {
   Sending { flights, gives_up: next }
 }
 
-// Answers the copies of `request` as they arrive, `delay` later but never before `time`. It has
+// Answers the copies of `request` as they arrive, `pause` later but never before `time`. It has
 // every try, so this passes over those that an answer keeps from leaving. They mustn't use up a
 // number, which a delayed copy's answer may need.
-pub fn answering(message: Message, time: Ticks, delay: Ticks, request: [Flight]) -> Sending? {
+pub fn answering(message: Message, time: Ticks, pause: Ticks, request: [Flight]) -> Sending? {
   claim if result is some(sending) {
-    leave_when_ready(sending.flights, time, delay, request) and sending.gives_up is none
+    leave_when_ready(sending.flights, time, pause, request) and sending.gives_up is none
   }
 
-  claim if result is some(sending) and are_tries(request) and arrives_by(request, time - delay) {
+  claim if result is some(sending) and are_tries(request) and arrives_by(request, time - pause) {
     answer_what_leaves(sending.flights, request) and are_copies_of(sending.flights, message, time)
   }
 
@@ -64,18 +64,18 @@ pub fn answering(message: Message, time: Ticks, delay: Ticks, request: [Flight])
   order = arrival_order(request)
   for at, answered in order {
     invariant is_earliest_arrival(back, flights)
-    invariant follow_arrivals(flights, request) and leave_when_ready(flights, time, delay, request)
+    invariant follow_arrivals(flights, request) and leave_when_ready(flights, time, pause, request)
     invariant every answer in flights { answer.answered is some(nth) and order[..at].has(nth) }
     invariant if are_tries(request) {
       every nth in order[..at] { is_answered_if_it_leaves(flights, nth, request[nth]) }
     }
 
-    invariant if at > 0 and arrives_by(request, time - delay) {
+    invariant if at > 0 and arrives_by(request, time - pause) {
       are_copies_of(flights, message, time)
     }
 
     incoming = request[answered]
-    ready = try incoming.due.checked_add(delay)
+    ready = try incoming.due.checked_add(pause)
     flight = try launch(message, flights.size, max(time, ready))
     if back is some(arrival) and arrival <= incoming.time { continue }
     flights.push(Flight { ..flight, answered })
@@ -261,10 +261,10 @@ pub spec fn arrives_before(flights: [Flight], first: Int, second: Int) -> Bool {
     and (one.due < other.due or (one.due == other.due and first < second))
 }
 
-pub spec fn leave_when_ready(answers: [Flight], time: Int, delay: Int, request: [Flight]) -> Bool {
+pub spec fn leave_when_ready(answers: [Flight], time: Int, pause: Int, request: [Flight]) -> Bool {
   every answer in answers {
     if answer.answered is some(nth) and request.get(nth) is some(incoming) {
-      answer.time == max(time, incoming.due + delay)
+      answer.time == max(time, incoming.due + pause)
     }
   }
 }

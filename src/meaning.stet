@@ -137,7 +137,7 @@ pub spec fn says_lost(step: Step, which: WhichCopies) -> Bool {
 pub spec fn has_its_details(machines: [Text], step: Step) -> Bool {
   is_called(machines, step.machine, step.said.machine)
     and (if step.message is some(sent) { sent.to < machines.size and sent.to != step.machine })
-    and step.delay == step.said.delay
+    and step.pause == step.said.pause
     and match step.said.deed {
       :send(to, packet) =>
         step.message is some(sent) and is_called(machines, sent.to, to) and carries(step, packet)

@@ -188,7 +188,7 @@ fn Reader.reply_step(self, line: Size, action: Action) -> Step {
     message.repeats = :answering(answered)
   }
 
-  Step { line, machine, trigger, delay: action.delay, message, said: proof_only(action) }
+  Step { line, machine, trigger, pause: action.pause, message, said: proof_only(action) }
 }
 
 fn Reader.other_step(edit self, line: Size, action: Action) -> Step {
@@ -209,7 +209,7 @@ fn Reader.other_step(edit self, line: Size, action: Action) -> Step {
   }
 
   trigger = stated else :arrivals(@implied_waits(machine, message?.to))
-  Step { line, machine, trigger, delay: action.delay, message, said: proof_only(action) }
+  Step { line, machine, trigger, pause: action.pause, message, said: proof_only(action) }
 }
 
 fn Reader.stated_trigger(edit self, action: Action) -> Trigger? {

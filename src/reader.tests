@@ -170,7 +170,7 @@ test "losing an earlier message doesn't hide the loss of a later one" {
 
 // A Step has no `==`, because of its field for proofs.
 fn fields(step: Step) -> (Size, Size, Trigger, Ticks, Message?) {
-  (step.line, step.machine, step.trigger, step.delay, step.message)
+  (step.line, step.machine, step.trigger, step.pause, step.message)
 }
 
 test "a line with a mistake is flagged, and changes nothing" {

@@ -148,17 +148,17 @@ fn time_step(earlier: [Outcome], step: Step, clock: Ticks, previous_time: Ticks)
     }
   }
 
-  time = start.checked_add(step.delay) else return :too_late
+  time = start.checked_add(step.pause) else return :too_late
   message = step.message else return :done(Timing { time, expired })
-  sending = send(earlier, message, time, step.delay) else return :too_late
+  sending = send(earlier, message, time, step.pause) else return :too_late
   :done(Timing { time, expired, sending })
 }
 
-fn send(earlier: [Outcome], message: Message, time: Ticks, delay: Ticks) -> Sending? {
+fn send(earlier: [Outcome], message: Message, time: Ticks, pause: Ticks) -> Sending? {
   match message.repeats {
     :once => copies.once(message, time)
     :retried(retry) => copies.retried(message, time, retry)
-    :answering(request) => copies.answering(message, time, delay, earlier[request].flights())
+    :answering(request) => copies.answering(message, time, pause, earlier[request].flights())
   }
 }
 
@@ -245,7 +245,7 @@ spec fn sends_its_message(outcomes: [Outcome], step: Step, outcome: Outcome) -> 
     :retried(_) => copies.are_tries(flights)
     :answering(request) => outcomes.get(request) is some(:done(asked))
       and copies.answer_what_leaves(flights, asked.sending.flights)
-      and copies.leave_when_ready(flights, timing.time, step.delay, asked.sending.flights)
+      and copies.leave_when_ready(flights, timing.time, step.pause, asked.sending.flights)
       and gives_up is none
   }
 }
@@ -253,7 +253,7 @@ spec fn sends_its_message(outcomes: [Outcome], step: Step, outcome: Outcome) -> 
 // No reply leaves before the message that it answers arrives.
 spec fn waits_for_arrivals(outcomes: [Outcome], step: Step, outcome: Outcome) -> Bool {
   if step.trigger is :arrivals(awaited) and outcome is :done(timing) {
-    every message in awaited { arrives_by(outcomes, message, timing.time - step.delay) }
+    every message in awaited { arrives_by(outcomes, message, timing.time - step.pause) }
   }
 }
 

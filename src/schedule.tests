@@ -191,7 +191,7 @@ fn play_retries(edit played: Played, request: Step, reply: Step, answers_from: I
     // An answer may be back just as the timer ends, and a copy may be answered as soon as it
     // leaves.
     for may_retry in [true, false] {
-      ready = arrivals(request, played.copies).count(time => time + reply.delay <= now)
+      ready = arrivals(request, played.copies).count(time => time + reply.pause <= now)
       if answers_from is some(first) and now >= first { answers.grow_to(ready, now) }
       if not may_retry or now != timer or arrivals(reply, answers).any(time => time <= now) {
         continue
@@ -253,7 +253,7 @@ fn tick_by_tick(steps: [Step], requests: Map<Size, Size>) -> Map<Size, Played> {
       }
 
       if not is_ready and not has_expired { continue }
-      var played = Played { time: now + step.delay, has_expired: not is_ready }
+      var played = Played { time: now + step.pause, has_expired: not is_ready }
       if requests.get(index) is some(request) {
         played.copies = play_retries(edit happened[request], steps[request], step, played.time)
       } else if step.message?.repeats is some(:retried(_)) {

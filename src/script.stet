@@ -10,7 +10,7 @@ pub data Step {
   line: Size,
   machine: Size,
   trigger: Trigger,
-  delay: Ticks = 0,
+  pause: Ticks = 0,
   message: Message? = none,
   said: ProofOnly<Action>,
 }
@@ -31,8 +31,7 @@ pub data Message {
   repeats: Repeats,
 }
 
-// What a line such as "x is delayed by 3" adds to the time that copies travel. A step's own `delay`
-// comes before they leave.
+// What a line such as "x is delayed by 3" adds to the time that copies travel.
 pub data Delay { line: Size, which: WhichCopies, ticks: Ticks }
 
 pub type Repeats =

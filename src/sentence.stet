@@ -33,8 +33,9 @@ pub fn WhichCopies.includes(self, nth: Int) -> Bool {
   }
 }
 
-// A machine waits for `start`, then for `delay` more, and then does `deed`.
-pub data Action { machine: Text, start: Start = :unstated, delay: Ticks = 0, deed: Deed }
+// A machine waits for `start`, then for `pause` more, and then does `deed`. The pause is a line's
+// "after 2" or "waits 2".
+pub data Action { machine: Text, start: Start = :unstated, pause: Ticks = 0, deed: Deed }
 
 pub type Start =
   | unstated
@@ -69,7 +70,7 @@ pub data Retry { interval: Interval, tries: CopyNumber }
 type Details {
   takes: Ticks? = none,
   is_lost: Bool = false,
-  delay: Ticks? = none,
+  pause: Ticks? = none,
   is_meanwhile: Bool = false,
   at: Ticks? = none,
   awaited: Text? = none,
@@ -207,7 +208,7 @@ fn read_action(edit words: Words) -> Action {
     }
   }
 
-  Action { machine, start, delay: details.delay else 0, deed }
+  Action { machine, start, pause: details.pause else 0, deed }
 }
 
 // A delay or a retry that's out of place would otherwise vanish into a name.
@@ -231,7 +232,7 @@ fn read_deed(edit words: Words, edit details: Details) -> Deed {
       set_once(edit details.awaited, read_last_name(edit words, "what it waits for"), "waits for")
     }
   } else if words.accept("waits") {
-    set_once(edit details.delay, words.read_ticks("waits"), "after")
+    set_once(edit details.pause, words.read_ticks("waits"), "after")
   } else {
     _ = words.accept_any(["times out after", "times out"])
     details.read_timer(edit words)
@@ -335,7 +336,7 @@ fn Details.read(edit self, edit words: Words, is_closing: Bool = false) {
       if words.find(["arrives", "when", "after"]) is some(at) and words.has(at, "arrives") {
         @read_arrival(edit words)
       } else {
-        set_once(edit @delay, words.read_ticks("after"), "after")
+        set_once(edit @pause, words.read_ticks("after"), "after")
       }
     } else {
       return

@@ -120,7 +120,7 @@ test "a reply may leave out its label or what it answers" {
   expect action(each("b answers ping with pong", "b replies to ping with pong")).deed
     == :reply("ping", Packet { label: "pong" }, [])
   expect action("b answers ping after 2")
-    == Action { machine: "b", delay: 2, deed: :reply("ping", Packet { label: "reply" }, []) }
+    == Action { machine: "b", pause: 2, deed: :reply("ping", Packet { label: "reply" }, []) }
 }
 
 test "a line can say when it starts, at either end" {
@@ -219,7 +219,7 @@ test "a mistake in a retry says what to write" {
 
 test "a machine can wait without sending" {
   expect action("a waits for y") == Action { machine: "a", start: :arrival("y"), deed: :wait }
-  expect action("a waits 2") == Action { machine: "a", delay: 2, deed: :wait }
+  expect action("a waits 2") == Action { machine: "a", pause: 2, deed: :wait }
   expect action(each("a waits for y, timeout 8", "a waits for y or times out after 8")).start
     == :timeout(8, "y")
   expect action(each("a times out after 8", "a waits for timeout 8")).start == :timeout(8, none)
@@ -246,7 +246,7 @@ test "a sentence's details can come in any order, at either end" (
   verb: Verb,
   label: Name,
   takes: Ticks?,
-  delay: Ticks?,
+  pause: Ticks?,
   is_lost: Bool,
   places: [u8; 5],
 ) {
@@ -259,7 +259,7 @@ test "a sentence's details can come in any order, at either end" (
 
   var clauses: List<Text> = ["{machine.text} {main_clause}"], start: Start = :unstated
   if takes is some(ticks) { clauses.push("takes {ticks}") }
-  if delay is some(ticks) { clauses.push("after {ticks}") }
+  if pause is some(ticks) { clauses.push("after {ticks}") }
   if is_lost { clauses.push("lost") }
   if verb is :sends(_, opening) and opening is not :plain {
     clauses.push(opening.text().trim_chars(ascii_set(", ")))
@@ -268,7 +268,7 @@ test "a sentence's details can come in any order, at either end" (
 
   for at in 1..clauses.size { clauses.swap(at, Int(places[at]) % (at + 1)) }
   expect action(clauses.join(", "))
-    == Action { machine: machine.text, start, delay: delay else 0, deed }
+    == Action { machine: machine.text, start, pause: pause else 0, deed }
 }
 
 const separators: [Str] = [" ", " and ", " but ", " or ", " then ", ", then "]

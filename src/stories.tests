@@ -31,7 +31,7 @@ pub type Opening =
 pub type Line =
   | send(Opening, from: Machine, Name, to: Machine, takes: Short)
   | lost_send(from: Machine, Name, to: Machine, takes: Short)
-  | reply(Machine, Name, takes: Short, delay: Short)
+  | reply(Machine, Name, takes: Short, pause: Short)
   | answer(Machine, answered: Name, Name)
   | loss(Name)
   | wait(Machine, Name)
@@ -57,15 +57,15 @@ fn Line.text(self) -> Text {
       "{opening.text()}{from.text} sends {name.text} to {to.text}, takes {takes}"
     :lost_send(from, name, to, takes) =>
       "meanwhile {from.text} sends {name.text} to {to.text}, takes {takes}, lost"
-    :reply(machine, name, takes, delay) =>
-      "{machine.text} replies with {name.text}, takes {takes}, after {delay}"
+    :reply(machine, name, takes, pause) =>
+      "{machine.text} replies with {name.text}, takes {takes}, after {pause}"
     :answer(machine, answered, name) => "{machine.text} answers {answered.text} with {name.text}"
     :loss(name) => "{name.text} is lost"
     :wait(machine, name) => "{machine.text} waits for {name.text}"
     :wait_with_timeout(machine, name, limit) =>
       "{machine.text} waits for {name.text}, timeout {limit}"
     :timer(machine, limit) => "{machine.text} times out after {limit}"
-    :pause(machine, delay) => "{machine.text} waits {delay}"
+    :pause(machine, pause) => "{machine.text} waits {pause}"
     :retried_send(opening, from, name, to, takes, interval, tries) =>
       "{Line.send(opening, from, name, to, takes).text()}, retry every {interval}, tries {tries}"
     :copy_loss(name, number) => copy_loss_text(name.text, number)
@@ -176,7 +176,7 @@ pub type Brief = Int where 0 <= it <= 3
 
 pub type CopyLine =
   | retried(Exchange, takes: Brief, interval: Few, tries: Few)
-  | answer(Exchange, takes: Brief, delay: Brief)
+  | answer(Exchange, takes: Brief, pause: Brief)
   | lose_request(Exchange, number: Few?)
   | lose_answer(Exchange, number: Few?)
   | lose_first(Exchange, is_answer: Bool)
@@ -197,8 +197,8 @@ pub fn copy_text(story: CopyStory) -> Text {
 fn CopyLine.text(self) -> Text {
   match self {
     :retried(its, takes, interval, tries) => "{its.from} sends {its.name} to {its.to}, takes {takes}, retry every {interval}, tries {tries}"
-    :answer(its, takes, delay) =>
-      "{its.to} answers {its.name} with ack {its.name}, takes {takes}, after {delay}"
+    :answer(its, takes, pause) =>
+      "{its.to} answers {its.name} with ack {its.name}, takes {takes}, after {pause}"
     :lose_request(its, number) => copy_loss_text(its.name, number)
     :lose_answer(its, number) => copy_loss_text("ack {its.name}", number)
     :lose_first(its, is_answer) => "{if is_answer { "ack " } else { "" }}{its.name} is lost"

@@ -11,7 +11,7 @@ import ./stories {
 import ./timeline { CopyId }
 
 // A machine that has to ask the next one before it can answer.
-data Hop { out: Short, back: Short, delay: Short, is_lost: Bool }
+data Hop { out: Short, back: Short, pause: Short, is_lost: Bool }
 
 test "a lookup through any number of machines takes the whole trip, or is flagged" (
   hops: List<Hop>,
@@ -23,7 +23,7 @@ test "a lookup through any number of machines takes the whole trip, or is flagge
   }
 
   for at, hop in reverse hops {
-    lines.push("m{at + 1} answers q{at} with a{at}, takes {hop.back}, after {hop.delay}")
+    lines.push("m{at + 1} answers q{at} with a{at}, takes {hop.back}, after {hop.pause}")
     if hop.is_lost { lines.push("a{at} is lost") }
   }
 
@@ -34,7 +34,7 @@ test "a lookup through any number of machines takes the whole trip, or is flagge
   expect diagram.flags.size == (hops.find_last_where(hop => hop.is_lost) else 0)
   if diagram.flags.is_empty() {
     expect schedule.schedule(parsed.steps, parsed.machines.size).last() is some(:done(timing))
-      and timing.sending.flights[0].due == hops.sum(hop => hop.out + hop.delay + hop.back)
+      and timing.sending.flights[0].due == hops.sum(hop => hop.out + hop.pause + hop.back)
   }
 }
 
@@ -156,7 +156,7 @@ test "a plain line waits for the last message to its machine, and the last from 
 
 // The tests of times compare with the same lists of messages that the schedule gets. This one works
 // out the drawing's times from the sentences alone.
-data Turn { from: Machine, to: Machine, takes: Short, delay: Short }
+data Turn { from: Machine, to: Machine, takes: Short, pause: Short }
 
 test "plain lines leave as soon as the messages that they follow from have come" (
   turns: List<Turn>,
@@ -164,7 +164,7 @@ test "plain lines leave as soon as the messages that they follow from have come"
   var lines = List<Text>(), sent = List<(Turn, Int)>()
   for turn in turns {
     if turn.from == turn.to { continue }
-    lines.push("{turn.from.text} sends m to {turn.to.text}, takes {turn.takes}, after {turn.delay}")
+    lines.push("{turn.from.text} sends m to {turn.to.text}, takes {turn.takes}, after {turn.pause}")
     var ready = sent.last_where(((other, _)) => other.from == turn.from)?.1 else 0
     received = sent.filter(((other, _)) => other.to == turn.from)
     if received.last() is some((other, time)) { ready = max(ready, time + other.takes) }
@@ -172,7 +172,7 @@ test "plain lines leave as soon as the messages that they follow from have come"
       ready = max(ready, time + other.takes)
     }
 
-    sent.push((turn, ready + turn.delay))
+    sent.push((turn, ready + turn.pause))
   }
 
   diagram = Diagram.new(lines.join("\n"))
