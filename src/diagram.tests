@@ -230,8 +230,8 @@ test "a late ack ends the next wait for it, and is then used up" {
 }
 
 test "a late ack that's already there ends the wait at once" {
-  retry = "when ack arrives or timeout 6, client sends next to server"
-  expect events(late_ack + ["client waits 5", retry])[4..] == ["next client>server 9-10"]
+  next = "when ack arrives or timeout 6, client sends next to server"
+  expect events(late_ack + ["client waits 5", next])[4..] == ["next client>server 9-10"]
 }
 
 test "a wait that a late ack ends gives up on nothing else" {

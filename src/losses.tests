@@ -1,7 +1,7 @@
 // Checks that it makes no difference to the timers where a loss is written.
 import ./reader
 import ./script { Script }
-import ./stories { AckStory, AnswerStory, CopyStory, ProxyStory, RetryStory }
+import ./stories { AckStory, AnswerStory, CopyStory, ProxyStory, ResendStory }
 
 type Place = where_it_was | on_its_message | just_below_its_message
 
@@ -47,11 +47,11 @@ test "any other loss starts the same timers wherever it's written" (
   acks: AckStory,
   copies: CopyStory,
   proxy: ProxyStory,
-  retries: RetryStory,
+  resends: ResendStory,
   places: [Place; 8],
 ) {
   check_moved_losses(stories.ack_text(acks), places)
   check_moved_losses(stories.copy_text(copies), places)
   check_moved_losses(stories.proxy_text(proxy), places)
-  check_moved_losses(stories.retry_text(retries), places)
+  check_moved_losses(stories.resend_text(resends), places)
 }

@@ -101,20 +101,20 @@ test "a timeout on one machine's message doesn't let an answer to another leave 
   expect last_trigger(lines) == :arrivals([0])
 }
 
-const retry = "when ack arrives or timeout 6, a resends x to b"
+const resend = "when ack arrives or timeout 6, a resends x to b"
 
 test "a loss below a wait counts, even for a message that an earlier timer sent" {
-  lines = ["a sends w to b", retry, "a waits for ack, timeout 7", "w is lost", "x is lost"]
+  lines = ["a sends w to b", resend, "a waits for ack, timeout 7", "w is lost", "x is lost"]
   expect last_trigger(lines) == :timeout(7, none)
 }
 
 test "a loss that passes over a flagged line counts for a wait above" {
-  script = read("a sends x to b\na waits for ack, timeout 7\na sends y to b\n{retry}\nx is lost")
+  script = read("a sends x to b\na waits for ack, timeout 7\na sends y to b\n{resend}\nx is lost")
   expect script.mistakes.keys() == [3] and script.steps[1].trigger == :timeout(7, none)
 }
 
 test "a timer can't be set off by the loss of a message that it leads to" {
-  direct = read("a sends x to b\n{retry}\nx is lost")
+  direct = read("a sends x to b\n{resend}\nx is lost")
   expect direct.mistakes.keys() == [1] and direct.mishaps[2].message == 0
 
   ask = "when ack arrives or timeout 6, a sends y to c"
@@ -125,32 +125,33 @@ test "a timer can't be set off by the loss of a message that it leads to" {
 test "a line that goes without its timer is told to move the loss, and that mends it" {
   sends = "c sends w to b\na sends x to b"
   other = "when ack arrives or timeout 6, c sends y to d"
-  flagged = read("{sends}\n{other}\n{retry}\nx is lost").mistakes
+  flagged = read("{sends}\n{other}\n{resend}\nx is lost").mistakes
   expect flagged.keys() == [2, 3] and flagged.all((_, why) => why.contains("Move the loss above"))
-  expect read("{sends}\nx is lost\n{other}\n{retry}").mistakes.is_empty()
+  expect read("{sends}\nx is lost\n{other}\n{resend}").mistakes.is_empty()
 }
 
 test "a loss that a resend would take over still starts the other timers" {
   wait = "a waits for ack, timeout 7"
-  unsent = read("a sends x to b\n{wait}\n{retry}\nx is lost")
+  unsent = read("a sends x to b\n{wait}\n{resend}\nx is lost")
   expect unsent.mistakes.keys() == [2] and unsent.steps[1].trigger == :timeout(7, none)
 
   // The wait mustn't quietly settle for the first round's ack.
-  resend = "when done arrives or timeout 6, a resends x to b"
-  stale = read("a sends w to b\nb replies with ack\na sends x to b\n{wait}\n{resend}\nx is lost")
+  other_resend = "when done arrives or timeout 6, a resends x to b"
+  stale =
+    read("a sends w to b\nb replies with ack\na sends x to b\n{wait}\n{other_resend}\nx is lost")
   expect stale.mistakes.keys() == [4] and stale.steps[3].trigger == :timeout(7, none)
 }
 
 test "such a loss starts the timer of a line that would send even without it" {
   again = "when ack arrives or timeout 7, a sends y to b"
-  resend = "when done arrives or timeout 6, c resends x to b"
+  other_resend = "when done arrives or timeout 6, c resends x to b"
   lines = [
     "a sends w to b",
     "b replies with ack",
     "a sends v to b",
     "c sends x to b",
     again,
-    resend,
+    other_resend,
   ]
   script = read("{lines.join("\n")}\nx is lost")
   expect script.mistakes.keys() == [5] and script.steps[4].trigger == :timeout(7, none)

@@ -110,7 +110,7 @@ pub table ProxyLine | text: Str {
   lose_page         | "page is lost"
   lose_fetch        | "fetch is lost"
   lost_look_up      | "proxy sends query to cache, lost"
-  retry             | "when page arrives or timeout 6, proxy resends fetch to origin"
+  resend            | "when page arrives or timeout 6, proxy resends fetch to origin"
   browser_wait      | "browser waits for copy, timeout 9"
 }
 
@@ -120,24 +120,24 @@ pub type ProxyStory = [ProxyLine; 40]
 pub fn proxy_text(story: ProxyStory) -> Text { story.map(line => line.text).join("\n") }
 
 // Sentences in which timers send messages with the names that the losses below them use.
-pub table RetryLine | text: Str {
-  send_x            | "a sends x to b"
-  send_y            | "c sends y to b"
-  ack               | "b answers x with ack"
-  wait              | "a waits for ack, timeout 7"
-  other_wait        | "c waits for ack, timeout 7"
-  resend_x          | "when ack arrives or timeout 6, a resends x to b"
-  resend_y          | "when ack arrives or timeout 6, c resends y to b"
-  ask               | "when done arrives or timeout 6, a sends y to c"
-  other_ask         | "when done arrives or timeout 6, c sends x to a"
-  answer            | "c answers y with x"
-  lose_x            | "x is lost"
-  lose_y            | "y is lost"
+pub table ResendLine | text: Str {
+  send_x             | "a sends x to b"
+  send_y             | "c sends y to b"
+  ack                | "b answers x with ack"
+  wait               | "a waits for ack, timeout 7"
+  other_wait         | "c waits for ack, timeout 7"
+  resend_x           | "when ack arrives or timeout 6, a resends x to b"
+  resend_y           | "when ack arrives or timeout 6, c resends y to b"
+  ask                | "when done arrives or timeout 6, a sends y to c"
+  other_ask          | "when done arrives or timeout 6, c sends x to a"
+  answer             | "c answers y with x"
+  lose_x             | "x is lost"
+  lose_y             | "y is lost"
 }
 
-pub type RetryStory = [RetryLine; 12]
+pub type ResendStory = [ResendLine; 12]
 
-pub fn retry_text(story: [RetryLine]) -> Text { story.map(line => line.text).join("\n") }
+pub fn resend_text(story: [ResendLine]) -> Text { story.map(line => line.text).join("\n") }
 
 // Sentences in which an ack comes before, during or after the waits for it, or never.
 pub table AckLine | text: Str {
@@ -148,7 +148,7 @@ pub table AckLine | text: Str {
   news            | "c sends news to a, takes 4"
   short_wait      | "a waits for ack, timeout 2"
   long_wait       | "a waits for ack, timeout 7"
-  retry           | "when ack arrives or timeout 3, a resends x to b, lost"
+  resend          | "when ack arrives or timeout 3, a resends x to b, lost"
   news_wait       | "a waits for news, timeout 5"
   untimed_wait    | "a waits for ack"
   timer           | "a times out after 3"

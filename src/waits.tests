@@ -6,7 +6,7 @@ import ./schedule { Outcome }
 import ./script { Script, Step }
 import ./sentence { Action }
 import ./stories {
-  AckLine, AckStory, AnswerLine, Machine, Name, ProxyStory, RetryLine, RetryStory, Short,
+  AckLine, AckStory, AnswerLine, Machine, Name, ProxyStory, ResendLine, ResendStory, Short,
 }
 import ./timeline { CopyId }
 
@@ -464,20 +464,20 @@ test "an ack is used up just when a line has had it, whatever is lost above or b
   ])
 }
 
-test "in every short text of retries, a loss is only ignored if a timer would take it over" {
-  between = [each(RetryLine.all), each(RetryLine.all), each(RetryLine.all)]
-  check_timed_waits(stories.retry_text([RetryLine.send_x] + between + [:lose_x]))
+test "in every short text of resends, a loss is only ignored if a timer would take it over" {
+  between = [each(ResendLine.all), each(ResendLine.all), each(ResendLine.all)]
+  check_timed_waits(stories.resend_text([ResendLine.send_x] + between + [:lose_x]))
 }
 
 // In a longer one, several timers may take a loss over together, where none would by itself.
 test "however timers and losses tangle, no line goes without its timer unflagged" (
-  story: RetryStory,
+  story: ResendStory,
 ) {
-  _ = check_timers(stories.retry_text(story))
+  _ = check_timers(stories.resend_text(story))
 }
 
 test "no timer runs on a loss that another timer's message has kept" {
-  _ = check_timers(stories.retry_text([
+  _ = check_timers(stories.resend_text([
     :send_x,
     :wait,
     :send_y,

@@ -19,9 +19,9 @@ seq 25000 | sed 's/.*/a sends x to s\nb sends x to s\ns replies to a\ns answers 
 check named 50000
 
 # Each resend depends on the one before, whose loss is written below it.
-echo "a sends x0 to b" > retries.ladder
-seq 50000 | awk '{ print "when ack arrives or timeout 6, a sends x" $1 " to b\nx" $1 - 1 " is lost" }' >> retries.ladder
-check retries 1
+echo "a sends x0 to b" > resends.ladder
+seq 50000 | awk '{ print "when ack arrives or timeout 6, a sends x" $1 " to b\nx" $1 - 1 " is lost" }' >> resends.ladder
+check resends 1
 
 # Each resend would take over its own loss and is flagged, but the wait above it still times out.
 seq 25000 | sed 's/.*/a sends x to b\na waits for ack, timeout 3\nwhen ack arrives or timeout 6, a resends x to b\nx is lost/' > circular.ladder
