@@ -89,7 +89,7 @@ pub fn Diagram.new(text: Str) -> Diagram {
   claim every _, arrow in result.arrows { slopes_between_bands(arrow, result.columns) }
 
   parsed = reader.read(text)
-  outcomes = schedule.schedule(parsed.steps, parsed.machines.size)
+  outcomes = schedule.schedule(parsed.steps)
   rows = timeline.rows(outcomes)
   arrows = find_arrows(parsed.steps, rows)
   captions = find_captions(parsed.steps, rows)

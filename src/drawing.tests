@@ -270,7 +270,7 @@ test "every message can be read, and followed from its sender to its end" (
 
 fn flights_of(diagram: Diagram) -> List<(CopyId, Flight)> {
   var flights = List<(CopyId, Flight)>()
-  for step, outcome in schedule.schedule(diagram.script.steps, diagram.script.machines.size) {
+  for step, outcome in schedule.schedule(diagram.script.steps) {
     for nth, flight in outcome.flights() { flights.push((CopyId { step, nth }, flight)) }
   }
 

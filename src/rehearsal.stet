@@ -10,7 +10,7 @@ pub type Rehearsal {
   // Copies of the first steps, with the losses and delays that were guessed for them.
   steps: List<Step> = [],
   outcomes: List<Outcome> = [],
-  clocks: Clocks = Clocks.new(0),
+  clocks: Clocks = Clocks.new(),
 }
 
 // The losses and delays that earlier readings found for one message.

@@ -30,13 +30,13 @@ pub fn Outcome.flights(self) -> [Flight] {
 
 // Apart from its answering lines, each machine does its own steps in order. One that can't happen
 // is skipped, so that a server that missed the first hello can still answer the second.
-pub fn schedule(steps: [Step], machine_count: Size) -> List<Outcome> {
+pub fn schedule(steps: [Step]) -> List<Outcome> {
   proved require meaning.are_paired(steps)
   claim is_schedule_of(result, steps)
   claim every index in 0..steps.size { retries_until_answered(steps, result, index, steps.size) }
 
   // No line's time depends on the tries that an answer makes needless, so they can be dropped last.
-  var outcomes = with_every_try(steps, machine_count)
+  var outcomes = with_every_try(steps)
   for index, step in steps {
     invariant is_draft_of(outcomes, steps)
     invariant every reply in 0..index { answers_each_copy(outcomes, steps[reply], outcomes[reply]) }
@@ -51,12 +51,12 @@ pub fn schedule(steps: [Step], machine_count: Size) -> List<Outcome> {
   outcomes
 }
 
-fn with_every_try(steps: [Step], machine_count: Size) -> List<Outcome> {
+fn with_every_try(steps: [Step]) -> List<Outcome> {
   proved require meaning.are_paired(steps)
   claim is_draft_of(result, steps)
   claim every index in 0..steps.size { follows_its_timer(steps[index], result[index], []) }
 
-  var outcomes = List<Outcome>(), clocks = Clocks.new(machine_count)
+  var outcomes = List<Outcome>(), clocks = Clocks.new()
   for step in steps {
     invariant every index in 0..outcomes.size {
       follows_the_rules(outcomes, steps[index], outcomes[index])
@@ -90,13 +90,11 @@ fn stop_retries(edit outcomes: [Outcome], request: Size, reply: Size) {
 // When a machine last acted, with and without its answering lines. Those don't wait for each other.
 data MachineClock { latest: Ticks = 0, for_answering: Ticks = 0 } where for_answering <= latest
 
-// `previous_time` is that of the last step that happened.
-pub type Clocks { by_machine: List<MachineClock>, previous_time: Ticks = 0 }
+// A machine gets its clock at its first step. `previous_time` is that of the last step that
+// happened.
+pub type Clocks { by_machine: List<MachineClock> = [], previous_time: Ticks = 0 }
 
-// A machine that's named later gets its clock at its first step.
-pub fn Clocks.new(machine_count: Size) -> Clocks {
-  Clocks { by_machine: List.filled(machine_count, MachineClock {}) }
-}
+pub fn Clocks.new() -> Clocks { Clocks {} }
 
 pub fn Clocks.advance(edit self, earlier: [Outcome], step: Step) -> Outcome {
   if step.machine >= @by_machine.size { @by_machine.grow_to(step.machine + 1, MachineClock {}) }

@@ -6,7 +6,7 @@ import ./stories
 fn times(lines: [Str]) -> Text {
   parsed = reader.read(lines.join("\n"))
   expect parsed.mistakes.is_empty()
-  schedule(parsed.steps, parsed.machines.size).map(outcome => describe(outcome)).join(" ")
+  schedule(parsed.steps).map(outcome => describe(outcome)).join(" ")
 }
 
 fn describe(outcome: Outcome) -> Text {
@@ -271,10 +271,9 @@ fn tick_by_tick(steps: [Step], requests: Map<Size, Size>) -> Map<Size, Played> {
 }
 
 fn check_times(text: Str) {
-  parsed = reader.read(text)
-  steps = parsed.steps
+  steps = reader.read(text).steps
   expected = tick_by_tick(steps, answering_lines(text.lines(), steps))
-  for index, outcome in schedule(steps, parsed.machines.size) {
+  for index, outcome in schedule(steps) {
     expect expected.has(index) == (outcome is :done(_))
     :done(timing) = outcome else continue
     flights = timing.sending.flights

@@ -1,10 +1,7 @@
 import ./reader
 import ./stories
 
-fn rows_for(text: Str) -> List<Row> {
-  parsed = reader.read(text)
-  rows(schedule.schedule(parsed.steps, parsed.machines.size))
-}
+fn rows_for(text: Str) -> List<Row> { rows(schedule.schedule(reader.read(text).steps)) }
 
 fn summary(text: Str) -> Text {
   rows_for(text)

@@ -28,12 +28,11 @@ test "a lookup through any number of machines takes the whole trip, or is flagge
   }
 
   diagram = Diagram.new(lines.join("\n"))
-  parsed = diagram.script
 
   // Every machine on the near side of the farthest loss is left with nothing to answer with.
   expect diagram.flags.size == (hops.find_last_where(hop => hop.is_lost) else 0)
   if diagram.flags.is_empty() {
-    expect schedule.schedule(parsed.steps, parsed.machines.size).last() is some(:done(timing))
+    expect schedule.schedule(diagram.script.steps).last() is some(:done(timing))
       and timing.sending.flights[0].due == hops.sum(hop => hop.out + hop.pause + hop.back)
   }
 }
@@ -308,7 +307,7 @@ fn takes_over(text: Str, wait: TimedWait, lost: Size) -> Bool {
   }
 
   with_timer = reader.read(lines.join("\n"))
-  outcomes = schedule.schedule(with_timer.steps, with_timer.machines.size)
+  outcomes = schedule.schedule(with_timer.steps)
   with_timer.steps.any(step => step.line == lost)
     and not lost_lines(with_timer.steps, outcomes).has(lost)
 }
@@ -339,7 +338,7 @@ fn passes_a_namesake(text: Str, parsed: Script, lost: Size) -> Bool {
 fn timed_waits(text: Str, parsed: Script) -> List<TimedWait> {
   var waits = List<TimedWait>()
   lines = text.lines()
-  outcomes = schedule.schedule(parsed.steps, parsed.machines.size)
+  outcomes = schedule.schedule(parsed.steps)
   for line in 0..lines.size {
     if timed_wait(parsed, outcomes, lines, line) is some(wait) { waits.push(wait) }
   }
