@@ -214,6 +214,8 @@ fn Reader.other_step(edit self, line: Size, action: Action) -> Step {
 
 fn Reader.stated_trigger(edit self, action: Action) -> Trigger? {
   proved require @is_in_step()
+  claim @is_in_step()
+  claim if succeeds { @is_stated(action, result) }
 
   match action.start {
     :unstated => none

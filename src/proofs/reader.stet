@@ -40,6 +40,25 @@ spec fn fits(machines: [Text], above: [Step], step: Step, action: Action) -> Boo
     and has_no_delays(step)
 }
 
+spec fn Reader.is_stated(self, action: Action, trigger: Trigger?) -> Bool {
+  match action.start {
+    :unstated => trigger is none
+    :meanwhile => trigger is some(:meanwhile)
+    :at(time) => trigger is some(:at(its_time)) and its_time == time
+    :arrival(name) => trigger is some(:arrivals(awaited))
+      and awaited.size == 1
+      and @means(action, name, awaited[0])
+    :timeout(limit, name) => trigger is some(:timeout(its_limit, awaited))
+      and its_limit == limit
+      and if awaited is some(message) { name is some(label) and @means(action, label, message) }
+  }
+}
+
+spec fn Reader.means(self, action: Action, name: Str, message: Size) -> Bool {
+  @machine_called(action.machine) is some(machine)
+    and meaning.is_last_named(@script.steps, message, machine, name)
+}
+
 spec fn has_no_delays(step: Step) -> Bool {
   if step.message is some(sent) { sent.delays.is_empty() }
 }
