@@ -4,6 +4,7 @@ import file_details
 import sockets { FakeSignals }
 import system { FakeDisk, FakeEnv, FakeLog, FakeStdin, FakeStdout }
 import unix { FakeStderr, FakeTerminal }
+import ./keys { ctrl_c, discard, export, f1, quit, save, undo }
 
 with Env = FakeEnv { vars: Map(), arguments: ["tcp.ladder"] },
   Fs, Disk, FileInfo, FileControl = FakeDisk.new(),
@@ -13,13 +14,6 @@ with Env = FakeEnv { vars: Map(), arguments: ["tcp.ladder"] },
   Stdin = FakeStdin { input: [], stays_open: true },
   Stdout, Console = FakeStdout.new(),
   Terminal = FakeTerminal.new()
-
-const save = "\x13"
-const export = "\x05"
-const quit = "\x11"
-const discard = "\x04"
-const undo = "\x1a"
-const help = "\x1bOP"
 
 test "a file is opened, changed and saved, and the terminal is put back" {
   run_as_written()
@@ -41,7 +35,7 @@ test "a file that appears after the start isn't replaced without asking" {
 
 test "with nothing changed, Ctrl-C quits and writes nothing" {
   run_as_written()
-  Stdin.after(1s, "\x03")
+  Stdin.after(1s, ctrl_c)
   expect main() == 0 and Fs.files.is_empty()
 }
 
@@ -56,7 +50,7 @@ test "Ctrl-Z doesn't leave for the shell when the diagram is shown alone" {
 // The view's claim doesn't cover what term_ui does with a key that the view leaves alone.
 test "with unsaved text, the only control key that leaves the editor is Ctrl-D at its question" {
   run_as_written()
-  (dialog, key) = (each("", help, quit), "{Char(u8(each(0..32)))}")
+  (dialog, key) = (each("", f1, quit), "{Char(u8(each(0..32)))}")
   Stdin.after(1s, "a sends SYN to b{each("", "\t")}{dialog}")
   Stdin.after(2s, key)
   Signals.after(3s, :term)

@@ -4,29 +4,13 @@ import system { FakeDisk }
 import extra/tui { Frame }
 import ./diagram { Diagram }
 import ./drawing
+import ./keys {
+  backspace, ctrl_c, ctrl_end, ctrl_home, discard, down, end, escape, export, f1, home, left,
+  page_down, page_up, quit, redo, replace_file, right, save, undo, up,
+}
 import ./stories
 
 with Fs, Disk, FileInfo, FileControl = FakeDisk.new()
-
-const up = "\x1b[A"
-const down = "\x1b[B"
-const right = "\x1b[C"
-const home = "\x1b[H"
-const end = "\x1b[F"
-const page_up = "\x1b[5~"
-const page_down = "\x1b[6~"
-const ctrl_end = "\x1b[1;5F"
-const ctrl_home = "\x1b[1;5H"
-const backspace = "\x7f"
-const undo = "\x1a"
-const save = "\x13"
-const export = "\x05"
-const quit = "\x11"
-const escape = "\x1b"
-const redo = "\x19"
-const ctrl_c = "\x03"
-const ctrl_d = "\x04"
-const ctrl_r = "\x12"
 
 type Tester { app: App, session: ui.Session }
 
@@ -69,7 +53,7 @@ test "a change can be undone and redone" {
 
 test "a long line wraps, and the caret follows it" {
   var tester = Tester.new("", (60, 10))
-  frame = tester.press("the quick brown fox jumps over the lazy dog\x1b[D\x1b[D\x1b[D")
+  frame = tester.press("the quick brown fox jumps over the lazy dog{left}{left}{left}")
   expect frame.text().contains("1! the quick") and text_at_caret(frame).starts_with("dog")
 }
 
@@ -84,7 +68,7 @@ test "the text scrolls to keep the caret in sight" {
 
 test "the caret counts columns, and not bytes" {
   var tester = Tester.new("# café au lait")
-  expect text_at_caret(tester.press("\x1b[D".repeat(4))).starts_with("lait")
+  expect text_at_caret(tester.press(left.repeat(4))).starts_with("lait")
 }
 
 test "a flag stays beside its line when the text scrolls" {
@@ -281,7 +265,7 @@ test "quitting with unsaved changes asks first" {
   _ = tester.press("abc\r{escape}")
   expect not tester.session.has_quit() and tester.app.document.text() == "# hi"
 
-  answer = each("y", ctrl_d)
+  answer = each("y", discard)
   _ = tester.press("{quit}{answer}")
   expect tester.session.has_quit() and Fs.files.has("a.ladder") == (answer == "y")
 }
@@ -362,7 +346,7 @@ test "an export that fails or has nothing to draw leaves the last one" {
 
 test "F1 lists the sentences, and Esc goes back to the text" {
   var tester = Tester.new("")
-  expect tester.press("\x1bOP").text().contains("client waits for reply, timeout 8")
+  expect tester.press(f1).text().contains("client waits for reply, timeout 8")
   expect not tester.press(escape).text().contains("timeout 8")
   expect tester.press("# hi").text().contains("# hi")
 }
@@ -372,14 +356,14 @@ test "Esc leaves the lone diagram, F1 closes its own list, and an export counts 
   editing = tester.press("").text()
   expect not tester.press("\t").text().contains("y is lost")
   expect tester.press(escape).text() == editing
-  expect tester.press("\x1bOP").text().contains("What you can write")
-  expect tester.press("\x1bOP").text() == editing
+  expect tester.press(f1).text().contains("What you can write")
+  expect tester.press(f1).text() == editing
   expect tester.press(export).text().contains("Exported to a.txt, with 2 lines flagged.")
 }
 
 test "F1 gives the phrases for retries and delays, and fits 80 by 24" {
   var tester = Tester.new("", (80, 24))
-  screen = tester.press("\x1bOP").text()
+  screen = tester.press(f1).text()
   expect screen.contains(
     each(
       "What you can write",
@@ -405,7 +389,7 @@ const editing_keys: [Str] = [
   up,
   down,
   right,
-  "\x1b[D",
+  left,
   home,
   end,
   page_up,
@@ -444,7 +428,7 @@ test "a file that has appeared is only replaced on Ctrl-R, even if it's empty" {
   var tester = Tester { app: App.new(none), session: ui.Session.new((80, 24)) }
   Fs.files["a.ladder"] = []
   expect tester.press("# hi{quit}y").text().contains("Replace it") and Fs.files["a.ladder"] == ""
-  _ = tester.press(ctrl_r)
+  _ = tester.press(replace_file)
   expect tester.session.has_quit() and Fs.files["a.ladder"] == "# hi"
 }
 
@@ -461,7 +445,8 @@ test "a save asks before it replaces what another editor wrote" {
   expect refused.contains("Not saved") and refused.contains("a.ladder (unsaved)")
   expect Fs.files["a.ladder"] == theirs and Fs.files["a.ladder.unsaved"] == mine
 
-  expect tester.press("{save}{ctrl_r}").text().contains("Saved") and Fs.files["a.ladder"] == mine
+  expect tester.press("{save}{replace_file}").text().contains("Saved")
+    and Fs.files["a.ladder"] == mine
   expect tester.press("#{save}").text().contains("Saved") and Fs.files["a.ladder"] == "{mine}#"
   expect not tester.session.has_quit()
 }
@@ -471,13 +456,13 @@ test "typing on after Ctrl-C discards nothing, and Ctrl-D only discards in that 
   asked = tester.press("a sends x to b{ctrl_c}client sends").text()
   expect not tester.session.has_quit()
   expect asked.contains("Save your changes") and asked.contains("ctrl+d discard")
-  expect tester.press(ctrl_r).text() == asked
+  expect tester.press(replace_file).text() == asked
 
   editing = tester.press(escape).text()
-  expect not editing.contains("Save your changes") and tester.press(ctrl_d).text() == editing
+  expect not editing.contains("Save your changes") and tester.press(discard).text() == editing
   expect tester.app.document.text() == "a sends x to b" and not tester.session.has_quit()
 
-  _ = tester.press("{quit}{ctrl_d}")
+  _ = tester.press("{quit}{discard}")
   expect tester.session.has_quit() and Fs.files.is_empty()
 }
 
@@ -487,10 +472,10 @@ test "typing on after a save asks replaces nothing, and Ctrl-R does" {
   asked = tester.press(", mine{save}reply is lost\r").text()
   expect Fs.files["a.ladder"] == theirs
   expect asked.contains("Replace it") and asked.contains("ctrl+r replace")
-  expect tester.press(ctrl_d).text() == asked and not tester.session.has_quit()
+  expect tester.press(discard).text() == asked and not tester.session.has_quit()
 
   (answer, in_file, in_copy): (Str, Str, Str?) =
-    each(("n", theirs, "# old, mine"), (ctrl_r, "# old, mine", none))
+    each(("n", theirs, "# old, mine"), (replace_file, "# old, mine", none))
   _ = tester.press(answer)
   expect Fs.files["a.ladder"] == in_file and Fs.files.get("a.ladder.unsaved")?.utf8() == in_copy
 }
@@ -499,7 +484,7 @@ test "typing on after a save asks replaces nothing, and Ctrl-R does" {
 fn check_nothing_is_lost(inputs: [Text]) {
   var tester = Tester.new("")
   Fs.files["a.ladder"] = copy theirs.bytes
-  _ = tester.press("# mine{each("", "\t", "\x1bOP", quit, save, "{quit}y")}")
+  _ = tester.press("# mine{each("", "\t", f1, quit, save, "{quit}y")}")
   for input in inputs {
     _ = tester.press(input)
     expect not tester.session.has_quit() and tester.app.document.text().starts_with("# mine")
@@ -528,7 +513,7 @@ test "no run of typing and pasting loses anyone's work, whichever questions it l
     :yes => "y"
     :no => "n"
     :enter => "\r"
-    :paste(bytes) => pasted(bytes.map(byte => "{Char(byte)}").join("") + ctrl_d + ctrl_r)
+    :paste(bytes) => pasted(bytes.map(byte => "{Char(byte)}").join("") + discard + replace_file)
   }))
 }
 
@@ -594,7 +579,7 @@ test "whatever another editor and the disk do, neither one's work is lost withou
       }
       (:replace(quits), :yes) => {
         model.save(text, is_disk_full, quits, may_replace: true)
-        ctrl_r
+        replace_file
       }
       (:replace(_), :no) => {
         if not is_disk_full { model.copies.push(text) }

@@ -45,9 +45,8 @@ spec fn Reader.is_stated(self, action: Action, trigger: Trigger?) -> Bool {
     :unstated => trigger is none
     :meanwhile => trigger is some(:meanwhile)
     :at(time) => trigger is some(:at(its_time)) and its_time == time
-    :arrival(name) => trigger is some(:arrivals(awaited))
-      and awaited.size == 1
-      and @means(action, name, awaited[0])
+    :arrival(name) =>
+      trigger is some(:arrivals(awaited)) and awaited.size == 1 and @means(action, name, awaited[0])
     :timeout(limit, name) => trigger is some(:timeout(its_limit, awaited))
       and its_limit == limit
       and if awaited is some(message) { name is some(label) and @means(action, label, message) }
