@@ -1,7 +1,37 @@
-// Checks that it makes no difference to the timers where a loss is written.
+// Which copies a loss names, and where it may be written.
+import ./helpers { events, flags }
 import ./reader
 import ./script { Script }
 import ./stories { AckStory, AnswerStory, CopyStory, ProxyStory, ResendStory }
+
+test "an ordinary message has one copy" {
+  lines = ["a sends x to b", "{each("copy 1", "every copy")} of x is lost"]
+  expect flags(lines).is_empty() and events(lines) == ["x a>b 0-1 lost"]
+}
+
+test "the loss of a copy that never leaves is flagged, and loses nothing" {
+  (number, flag) = each(
+    ("2", "Copy 2 of x (line 1) never leaves."),
+    ("0", "No line above sends copy 0 of x."),
+    ("99999999999999999999", "No line above sends copy 99999999999999999999 of x."),
+  )
+
+  lines = ["a sends x to b", "copy {number} of x is lost"]
+  expect flags(lines) == [(1, flag)] and events(lines) == ["x a>b 0-1"]
+}
+
+test "of the losses of a message that's never sent, only a numbered one is flagged" {
+  lines = [
+    "a sends x to b, lost",
+    "b replies with y",
+    "y is lost",
+    "every copy of y is lost",
+    "copy 1 of y is lost",
+  ]
+  expect flags(lines).map(((line, _)) => line) == [1, 4]
+}
+
+// The rest checks that it makes no difference to the timers where a loss is written.
 
 type Place = where_it_was | on_its_message | just_below_its_message
 
