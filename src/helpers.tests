@@ -1,5 +1,8 @@
 // What the tests of the rules share: ways to sum up a text, and an exchange to start from.
 import ./diagram { Diagram }
+import ./reader { read }
+import ./script { Step, Trigger }
+import ./sentence { Action }
 
 // Lists each flag with its line, which counts from 0.
 pub fn flags(lines: [Str]) -> List<(Size, Text)> {
@@ -29,6 +32,28 @@ pub fn unflagged_events(lines: [Text]) -> List<Text> {
   text = lines.join("\n")
   expect flags([text]).is_empty()
   events([text])
+}
+
+pub fn last_trigger(lines: [Str]) -> Trigger {
+  script = read(lines.join("\n"))
+  expect script.mistakes.is_empty()
+  script.steps[script.steps.size - 1].trigger
+}
+
+// Returns what each step's line says.
+pub fn actions_of(text: Str, steps: [Step]) -> List<Action> {
+  lines = text.lines()
+  steps.map(step => {
+    :action(action) = sentence.parse(lines[step.line]) else panic("only an action is a step")
+    action
+  })
+}
+
+// "reply" also stands for a reply with any label.
+pub fn has_name(lines: [Str], step: Step, name: Str) -> Bool {
+  step.message?.label == name
+    or (name == "reply"
+      and sentence.parse(lines[step.line]) is :action(Action { deed: :reply(..), .. }))
 }
 
 pub fn retried_exchange(retry: Str = "retry every 6") -> List<Text> {
