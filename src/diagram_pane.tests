@@ -11,7 +11,7 @@ test "wherever it's scrolled to, the pane shows that part of the export" (
   row: u8,
   size: (u8, u8),
 ) {
-  diagram = Diagram.new(stories.proxy_text(story))
+  diagram = Diagram.new(stories.fixed_text(story))
   exported = drawing.plain_text(diagram)
   [names, ..] = exported.lines() else return
   body = exported.lines()[1..]

@@ -80,8 +80,8 @@ test "any other loss starts the same timers wherever it's written" (
   resends: ResendStory,
   places: [Place; 8],
 ) {
-  check_moved_losses(stories.ack_text(acks), places)
+  check_moved_losses(stories.fixed_text(acks), places)
   check_moved_losses(stories.copy_text(copies), places)
-  check_moved_losses(stories.proxy_text(proxy), places)
-  check_moved_losses(stories.resend_text(resends), places)
+  check_moved_losses(stories.fixed_text(proxy), places)
+  check_moved_losses(stories.fixed_text(resends), places)
 }

@@ -88,6 +88,13 @@ pub fn Opening.text(self) -> Text {
   }
 }
 
+// A table whose cases are whole sentences.
+pub trait FixedLine { sentence(self) -> Str }
+
+pub fn fixed_text<T: FixedLine>(lines: [T]) -> Text {
+  lines.map(line => line.sentence()).join("\n")
+}
+
 // Sentences about one proxy. Its rules need several lines that fit together, which a list of
 // `Line`s seldom has.
 pub table ProxyLine | text: Str {
@@ -114,10 +121,12 @@ pub table ProxyLine | text: Str {
   browser_wait      | "browser waits for copy, timeout 9"
 }
 
+pub ProxyLine is FixedLine {
+  fn sentence(self) -> Str { @text }
+}
+
 // Long enough that most have a request, a fetch, what comes back and an answer, in that order.
 pub type ProxyStory = [ProxyLine; 40]
-
-pub fn proxy_text(story: ProxyStory) -> Text { story.map(line => line.text).join("\n") }
 
 // Sentences in which timers send messages with the names that the losses below them use.
 pub table ResendLine | text: Str {
@@ -135,9 +144,11 @@ pub table ResendLine | text: Str {
   lose_y             | "y is lost"
 }
 
-pub type ResendStory = [ResendLine; 12]
+pub ResendLine is FixedLine {
+  fn sentence(self) -> Str { @text }
+}
 
-pub fn resend_text(story: [ResendLine]) -> Text { story.map(line => line.text).join("\n") }
+pub type ResendStory = [ResendLine; 12]
 
 // Sentences in which an ack comes before, during or after the waits for it, or never.
 pub table AckLine | text: Str {
@@ -161,9 +172,11 @@ pub table AckLine | text: Str {
   delay_news      | "news is delayed by 1"
 }
 
-pub type AckStory = [AckLine; 28]
+pub AckLine is FixedLine {
+  fn sentence(self) -> Str { @text }
+}
 
-pub fn ack_text(story: [AckLine]) -> Text { story.map(line => line.text).join("\n") }
+pub type AckStory = [AckLine; 28]
 
 // Sentences in which most messages are retried and answered, with times so close that many tie.
 pub table Exchange | from: Str | to: Str {
@@ -224,9 +237,13 @@ pub table AnswerLine | text: Str {
   wait_for_next      | "b waits for next, timeout 9"
 }
 
+pub AnswerLine is FixedLine {
+  fn sentence(self) -> Str { @text }
+}
+
 pub data AnswerStory { tries: Few, lines: [AnswerLine; 8] }
 
 pub fn answer_text(story: AnswerStory) -> Text {
-  rest = story.lines.map(line => line.text).join("\n")
+  rest = fixed_text(story.lines)
   "a sends x to b, retry every 3, tries {story.tries}\n{rest}"
 }

@@ -178,7 +178,7 @@ test "a timed wait is a timer just when there's a loss and nothing new to wait f
   story: ProxyStory,
   lines: List<stories.Line>,
 ) {
-  check_timed_waits(stories.proxy_text(story))
+  check_timed_waits(stories.fixed_text(story))
   check_timed_waits(stories.text(lines))
 }
 
@@ -191,7 +191,7 @@ test "for a timer, a message with copies is lost just when none gets through" (
 
 test "for a timer, an answer is lost just when none gets through, in every short text" {
   first = [each(AnswerLine.all), each(AnswerLine.all), each(AnswerLine.all)]
-  text = first.map(line => line.text).join("\n")
+  text = stories.fixed_text(first)
   check_timed_waits(
     "a sends x to b, retry every 3, tries {each(2, 3)}\n{text}\nb waits for x, timeout 9"
   )
@@ -228,8 +228,8 @@ fn check_no_timeout_after_arrival(text: Str) {
 }
 
 fn check_late_acks(story: [AckLine]) {
-  check_no_timeout_after_arrival(stories.ack_text(story))
-  check_timed_waits(stories.ack_text(story))
+  check_no_timeout_after_arrival(stories.fixed_text(story))
+  check_timed_waits(stories.fixed_text(story))
 }
 
 test "a wait never times out once its message has come, unless an earlier line had that" (
@@ -255,19 +255,19 @@ test "an ack is used up just when a line has had it, whatever is lost above or b
 }
 
 test "in every short text of resends, a loss is only ignored if a timer would take it over" {
-  between = [each(ResendLine.all), each(ResendLine.all), each(ResendLine.all)]
-  check_timed_waits(stories.resend_text([ResendLine.send_x] + between + [:lose_x]))
+  between: List<ResendLine> = [each(ResendLine.all), each(ResendLine.all), each(ResendLine.all)]
+  check_timed_waits(stories.fixed_text([ResendLine.send_x] + between + [:lose_x]))
 }
 
 // In a longer one, several timers may take a loss over together, where none would by itself.
 test "however timers and losses tangle, no line goes without its timer unflagged" (
   story: ResendStory,
 ) {
-  _ = check_timers(stories.resend_text(story))
+  _ = check_timers(stories.fixed_text(story))
 }
 
 test "no timer runs on a loss that another timer's message has kept" {
-  _ = check_timers(stories.resend_text([
+  _ = check_timers(stories.fixed_text<ResendLine>([
     :send_x,
     :wait,
     :send_y,

@@ -85,7 +85,7 @@ test "a reply waits for its message, for what was fetched for it, and for nothin
   story: ProxyStory,
   lines: List<stories.Line>,
 ) {
-  check_replies(stories.proxy_text(story))
+  check_replies(stories.fixed_text(story))
   check_replies(stories.text(lines))
 }
 
@@ -139,7 +139,7 @@ test "a plain line waits for the last message to its machine, and the last from 
   story: ProxyStory,
   lines: List<stories.Line>,
 ) {
-  check_plain_lines(stories.proxy_text(story))
+  check_plain_lines(stories.fixed_text(story))
   check_plain_lines(stories.text(lines))
 }
 
@@ -177,7 +177,7 @@ test "capitals make no difference to what a line waits for" (
   story: ProxyStory,
   is_loud: [Bool; 40],
 ) {
-  usual = reader.read(stories.proxy_text(story))
+  usual = reader.read(stories.fixed_text(story))
   lines = List.filled_by(story.size, at => {
     if is_loud[at] { story[at].text.upper_ascii() } else { copy story[at].text }
   })
