@@ -140,7 +140,7 @@ fn timed_waits(text: Str, parsed: Script) -> List<TimedWait> {
 // The rule has no answer for a loss that sets off the very message that would take it over. See
 // NOTES.md. This returns the losses that started no timer for that reason, which may only happen on
 // a line that sends and is flagged.
-fn check_timers(text: Str) -> List<Size> {
+fn check_timers_unless_flagged(text: Str) -> List<Size> {
   parsed = reader.read(text)
   var ignored = List<Size>()
   for wait in timed_waits(text, parsed) {
@@ -167,9 +167,10 @@ fn check_timers(text: Str) -> List<Size> {
   ignored
 }
 
-fn check_timed_waits(text: Str) {
+// The same, and also that for each loss that was ignored, one timer alone would take it over.
+fn check_timers_unless_taken_over(text: Str) {
   waits = timed_waits(text, reader.read(text))
-  for lost in check_timers(text) {
+  for lost in check_timers_unless_flagged(text) {
     expect waits.any(wait => wait.losses.has(lost) and takes_over(text, wait, lost))
   }
 }
@@ -178,21 +179,21 @@ test "a timed wait is a timer just when there's a loss and nothing new to wait f
   story: ProxyStory,
   lines: List<stories.Line>,
 ) {
-  check_timed_waits(stories.fixed_text(story))
-  check_timed_waits(stories.text(lines))
+  check_timers_unless_taken_over(stories.fixed_text(story))
+  check_timers_unless_taken_over(stories.text(lines))
 }
 
 test "for a timer, a message with copies is lost just when none gets through" (
   story: stories.CopyStory,
 ) {
-  check_timed_waits(stories.copy_text(story))
+  check_timers_unless_taken_over(stories.copy_text(story))
   check_no_timeout_after_arrival(stories.copy_text(story))
 }
 
 test "for a timer, an answer is lost just when none gets through, in every short text" {
   first = [each(AnswerLine.all), each(AnswerLine.all), each(AnswerLine.all)]
   text = stories.fixed_text(first)
-  check_timed_waits(
+  check_timers_unless_taken_over(
     "a sends x to b, retry every 3, tries {each(2, 3)}\n{text}\nb waits for x, timeout 9"
   )
 }
@@ -229,7 +230,7 @@ fn check_no_timeout_after_arrival(text: Str) {
 
 fn check_late_acks(story: [AckLine]) {
   check_no_timeout_after_arrival(stories.fixed_text(story))
-  check_timed_waits(stories.fixed_text(story))
+  check_timers_unless_taken_over(stories.fixed_text(story))
 }
 
 test "a wait never times out once its message has come, unless an earlier line had that" (
@@ -256,18 +257,18 @@ test "an ack is used up just when a line has had it, whatever is lost above or b
 
 test "in every short text of resends, a loss is only ignored if a timer would take it over" {
   between: List<ResendLine> = [each(ResendLine.all), each(ResendLine.all), each(ResendLine.all)]
-  check_timed_waits(stories.fixed_text([ResendLine.send_x] + between + [:lose_x]))
+  check_timers_unless_taken_over(stories.fixed_text([ResendLine.send_x] + between + [:lose_x]))
 }
 
 // In a longer one, several timers may take a loss over together, where none would by itself.
 test "however timers and losses tangle, no line goes without its timer unflagged" (
   story: ResendStory,
 ) {
-  _ = check_timers(stories.fixed_text(story))
+  _ = check_timers_unless_flagged(stories.fixed_text(story))
 }
 
 test "no timer runs on a loss that another timer's message has kept" {
-  _ = check_timers(stories.fixed_text<ResendLine>([
+  _ = check_timers_unless_flagged(stories.fixed_text<ResendLine>([
     :send_x,
     :wait,
     :send_y,
@@ -283,5 +284,5 @@ test "no timer runs on a loss that another timer's message has kept" {
 
 test "the loss of every copy is only ignored if a timer would take it over" {
   resend = "when ack arrives or timeout 6, a resends x to b, retry every 1"
-  check_timed_waits("a sends x to b, retry every 1\n{resend}\nevery copy of x is lost")
+  check_timers_unless_taken_over("a sends x to b, retry every 1\n{resend}\nevery copy of x is lost")
 }
