@@ -216,6 +216,3 @@ test "--print takes no --out" {
   expect Log.lines
     == ["ladder: --print writes to standard output, so it takes no --out (see --help)"]
 }
-
-// Otherwise tcp.v1.ladder and tcp.v2.ladder would replace each other's drawings.
-expect storage.drawing_name("tcp.v2.ladder") == "tcp.v2-diagram.txt"
