@@ -62,7 +62,6 @@
 - Time starts at 0. Doing a line takes no time, and `takes 0` is allowed.
 - `at` is flagged if it's earlier than its machine's previous line. `meanwhile` waits for that line.
 - A message that arrives just as its timeout ends is in time.
-- A loss applies wherever its line is, even below a line that waits for the message.
 - The line after a wait happens whether the message arrived or the timeout ran out.
 - After `waits for x` or `when x arrives`, x counts as the last message to that machine. A reply that
   names a machine still answers the last message that the lines above send from it.
