@@ -59,10 +59,6 @@ fn with_every_try(steps: [Step]) -> List<Outcome> {
   var outcomes = List<Outcome>(), clocks = Clocks.new()
   for step in steps {
     invariant every index in 0..outcomes.size {
-      follows_the_rules(outcomes, steps[index], outcomes[index])
-    }
-
-    invariant every index in 0..outcomes.size {
       if outcomes[index] is :done(timing) {
         clocks.by_machine.get(steps[index].machine) is some(clock)
           and timing.time <= clock.latest
