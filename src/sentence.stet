@@ -99,21 +99,19 @@ pub fn parse_mishap(line: Str) -> NamedMishap? {
   lower = line.lower_ascii()
   if not lower.contains("lost") and not lower.contains("delayed") { return none }
 
-  mishap_in(Words.new(line))
+  words = Words.new(line)
+  if words.clause_size() < words.size() { return none }
+  (size, fate) = try mishap_ending(words)
+  NamedMishap { name: words.name(0, size), copies_of: copies_of(words, size), fate }
 }
 
-fn mishap_in(words: Words) -> NamedMishap? {
+// If the words end like a loss or a delay, returns how many tokens come before that, and which it
+// is.
+fn mishap_ending(words: Words) -> (Size, Fate)? {
   end = words.size()
-  if words.clause_size() < end { return none }
-  (size, fate): (Size, Fate) = if end > 2 and words.has_any(end - 2, loss_phrases) {
-    (end - 2, :lost)
-  } else if end > 4 and words.has(end - 4, "is delayed by") {
-    (end - 4, :delayed(try Ticks.of(try words.number(end - 1))))
-  } else {
-    return none
-  }
-
-  NamedMishap { name: words.name(0, size), copies_of: copies_of(words, size), fate }
+  if end > 2 and words.has_any(end - 2, loss_phrases) { return (end - 2, :lost) }
+  if end <= 4 or not words.has(end - 4, "is delayed by") { return none }
+  (end - 4, :delayed(try Ticks.of(try words.number(end - 1))))
 }
 
 // Reads a line that isn't the loss or delay of a message above.
@@ -137,8 +135,8 @@ fn flag_attempted_mishap(edit words: Words) {
 
   // A line such as "x is lost today" gets the usual flag, which shows how to write a loss.
   if words.find(loss_phrases) is some(at) and at + 2 < words.size() { return }
-  if mishap_in(words) is some(named) {
-    fail Mistake { message: "No line above sends {named.name}." }
+  if mishap_ending(words) is some((size, _)) {
+    fail Mistake { message: "No line above sends {words.name(0, size)}." }
   }
 
   // So if it's a delay, its ending is wrong. With no "by", what comes next isn't a number.
